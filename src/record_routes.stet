@@ -1,0 +1,37 @@
+// Uploading records.
+import error
+import json { Json }
+import server/http { Request, Response }
+import server/verbs { Verbs }
+import ./access { Admin }
+import ./catalog { RecordId, RecordText }
+import ./state { database }
+
+pub fn add_routes(edit router: http.Router<Text>) {
+  router.with(http.Options { max_body: 16 << 20, cpu: 5s }, group => {
+    group.write("POST /records", upload)
+  })
+}
+
+data NewRecord is Json { id: RecordId, text: RecordText }
+type Batch = List<NewRecord> where it.size <= 10_000, "must have at most 10000 records"
+data Upload is Json { records: Batch }
+data Uploaded is Json { added: Int, unchanged: Int }
+
+fn upload(admin: Admin, request: Request, sent: Upload) -> Response {
+  database.write(request, admin.caller, (state, _) => {
+    var counts = Uploaded { added: 0, unchanged: 0 }
+    for at, record in sent.records {
+      match state.catalog.add(record.id, record.text) {
+        :added => counts.added += 1
+        :unchanged => counts.unchanged += 1
+        :id_taken => {
+          taken = error.conflict("a record with another text has this id", code: "id_taken")
+          fail error.with_field(taken, "records[{at}].id")
+        }
+      }
+    }
+
+    http.json_of(200, counts)
+  })
+}

@@ -1,0 +1,26 @@
+// The stored data, and the rules that every change to it has to pass.
+import server/saved_state { Tx }
+import server/store
+import ./access
+import ./catalog { Catalog }
+
+pub type State { pub catalog: Catalog = Catalog() }
+pub State is store.Tables
+
+pub const database = saved_state.Database<State>.new()
+
+pub State is saved_state.Stored {
+  keeps_members = true
+
+  // The routes refuse bad requests themselves. These rules are for the day that one has a bug.
+  fn rules(before: State, after: State, edit tx: Tx) {
+    // A new table won't compile until it's listed here.
+    State { catalog } = after
+
+    records_last = catalog.records.all_changes(before.catalog.records, (_, was, now) => {
+      if was is some(record) { now?.text == record.text } else { tx.role >= access.admin_rank }
+    })
+
+    tx.guard_rule("only an administrator adds a record, and its text stays", records_last)
+  }
+}

@@ -1,0 +1,14 @@
+// These tests break each rule in `State.rules` on purpose. The routes never do, so nothing else
+// would notice if a rule were weakened or removed.
+
+fn is_allowed(before: State, user_id: Str, role: Int, make_edit: fn(edit State)) -> Bool {
+  var after = copy before, tx = saved_state.fake_tx(user_id, Moment.epoch(), role: role)
+  make_edit(edit after)
+  saved_state.run_rules(before, after, edit tx)
+  tx.broken_rule is none
+}
+
+test "only an administrator adds a record" {
+  expect is_allowed(State {}, "root", 2, state => { _ = state.catalog.add("a", "kettle") })
+  expect not is_allowed(State {}, "sue", 1, state => { _ = state.catalog.add("a", "kettle") })
+}
