@@ -1,6 +1,22 @@
 // Who may do what. Everyone works on the same records, and a role includes those below it.
-import server/verbs
+import json { Json }
+import server/http
 
+pub const senior_rank = 1
 pub const admin_rank = 2
 
-pub type Admin = verbs.HasRole<Text, admin_rank>
+// `rank` is the number that server/members stores.
+pub table Role | rank: Int {
+  reviewer     | 0
+  senior       | senior_rank
+  admin        | admin_rank
+}
+
+pub Role is Json
+
+pub fn Role.of_rank(rank: Int) -> Role {
+  Role.all.first_where(role => role.rank == rank) else panic("a member's rank comes from a Role")
+}
+
+// main makes this the role of `http.Staff`.
+pub type Admin = http.Staff<Text>

@@ -42,3 +42,52 @@ test "an upload with one bad record saves nothing" {
     expect upload(admin, [("a", "green kettle")]).int_at("added") == 1
   })
 }
+
+fn add_member(admin: TestClient, name: Str, role: Str) -> Reply {
+  member = json.object().put("name", name).put("password", "{name} password").put("role", role)
+  admin.post("/members", member.finish())
+}
+
+// Adds a member, and logs them in.
+fn hire(admin: TestClient, name: Str, role: Str = "reviewer") -> TestClient {
+  expect add_member(admin, name, role).status() == 201
+  log_in(name)
+}
+
+test "only an administrator adds members and records" {
+  with_server(() => {
+    admin = log_in("root")
+    for member in [hire(admin, "ann"), hire(admin, "sue", "senior")] {
+      expect add_member(member, "eve", "reviewer").status() == 403
+      expect upload(member, [("a", "red kettle")]).status() == 403
+    }
+
+    expect add_member(admin, "ann", "senior").status() == 409
+    expect admin.get("/members").int_at("members.size") == 3
+  })
+}
+
+test "an administrator changes a member's role, and disables them" {
+  with_server(() => {
+    admin = log_in("root")
+    id = add_member(admin, "ann", "reviewer").text_at("id")
+    ann = log_in("ann")
+    expect ann.patch("/members/{id}", `{"role":"admin"}`).status() == 403
+    expect admin.patch("/members/{id}", `{"role":"senior"}`).text_at("role") == "senior"
+    expect admin.patch("/members/{id}", `{"disabled":true}`).status() == 200
+    expect ann.post("/logout", "").status() == 401
+    expect admin.patch("/members/{id}", `{"disabled":false}`).status() == 200
+    expect log_in("ann").post("/logout", "").status() == 204
+    expect admin.patch("/members/nobody", `{"role":"senior"}`).status() == 404
+  })
+}
+
+test "a member replaces the password that they were given" {
+  with_server(() => {
+    ann = hire(log_in("root"), "ann")
+    passwords = `{"old_password":"ann password","password":"only ann knows"}`
+    expect ann.post("/password", passwords).status() == 200
+    expect anonymous().post("/login", `{"name":"ann","password":"ann password"}`).status() == 401
+    expect anonymous().post("/login", `{"name":"ann","password":"only ann knows"}`).status() == 200
+  })
+}

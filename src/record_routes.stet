@@ -19,7 +19,7 @@ data Upload is Json { records: Batch }
 data Uploaded is Json { added: Int, unchanged: Int }
 
 fn upload(admin: Admin, request: Request, sent: Upload) -> Response {
-  database.write(request, admin.caller, (state, _) => {
+  database.write(request, admin, (state, _) => {
     var counts = Uploaded { added: 0, unchanged: 0 }
     for at, record in sent.records {
       match state.catalog.add(record.id, record.text) {
