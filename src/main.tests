@@ -1,6 +1,6 @@
 // These tests run the real server on a simulated network, disk and clock.
 import json
-import server/scenarios { Reply, TestClient, anonymous, as_user, kill, start }
+import server/scenarios { Reply, TestClient, anonymous, as_user, becomes_true, kill, start }
 
 with scenarios
 
@@ -89,5 +89,24 @@ test "a member replaces the password that they were given" {
     expect ann.post("/password", passwords).status() == 200
     expect anonymous().post("/login", `{"name":"ann","password":"ann password"}`).status() == 401
     expect anonymous().post("/login", `{"name":"ann","password":"only ann knows"}`).status() == 200
+  })
+}
+
+fn wait_for_pairs(member: TestClient) {
+  expect becomes_true(5m, () => member.get("/progress").int_at("records_waiting") == 0)
+}
+
+test "pairs are found within an upload and between uploads, even after a crash" {
+  with_server(() => {
+    admin = log_in("root")
+    _ = upload(admin, [("a", "red kettle"), ("b", "Kettle, red"), ("c", "blue mug")])
+    wait_for_pairs(admin)
+    expect admin.get("/progress").int_at("pairs") == 1
+
+    _ = upload(admin, [("d", "large blue mug")])
+    kill()
+    start([])
+    wait_for_pairs(admin)
+    expect admin.get("/progress").int_at("pairs") == 2
   })
 }

@@ -1,13 +1,14 @@
-// Uploading records.
+// Uploading records, and seeing how far their review has come.
 import error
 import json { Json }
-import server/http { Request, Response }
+import server/http { Request, Response, SignedIn }
 import server/verbs { Verbs }
 import ./access { Admin }
 import ./catalog { RecordId, RecordText }
 import ./state { database }
 
 pub fn add_routes(edit router: http.Router<Text>) {
+  router.read("GET /progress", show_progress)
   router.with(http.Options { max_body: 16 << 20, cpu: 5s }, group => {
     group.write("POST /records", upload)
   })
@@ -19,10 +20,10 @@ data Upload is Json { records: Batch }
 data Uploaded is Json { added: Int, unchanged: Int }
 
 fn upload(admin: Admin, request: Request, sent: Upload) -> Response {
-  database.write(request, admin, (state, _) => {
+  database.write(request, admin, (state, tx) => {
     var counts = Uploaded { added: 0, unchanged: 0 }
     for at, record in sent.records {
-      match state.catalog.add(record.id, record.text) {
+      match state.catalog.add(record.id, record.text, tx.now) {
         :added => counts.added += 1
         :unchanged => counts.unchanged += 1
         :id_taken => {
@@ -33,5 +34,15 @@ fn upload(admin: Admin, request: Request, sent: Upload) -> Response {
     }
 
     http.json_of(200, counts)
+  })
+}
+
+data Progress is Json { records: Int, records_waiting: Int, pairs: Int }
+
+fn show_progress(_: SignedIn<Text>, request: Request) -> Progress {
+  database.read(request, state => Progress {
+    records: state.catalog.records.size(),
+    records_waiting: state.catalog.records.all_by(it => it.waiting.index).count(),
+    pairs: state.questions.pairs.size(),
   })
 }

@@ -3,11 +3,18 @@ import server/saved_state { Tx }
 import server/store
 import ./access
 import ./catalog { Catalog }
+import ./questions { Questions }
 
-pub type State { pub catalog: Catalog = Catalog() }
+pub type State { pub catalog: Catalog = Catalog(), pub questions: Questions = Questions() }
 pub State is store.Tables
 
 pub const database = saved_state.Database<State>.new()
+
+// Pairs a waiting record with the earlier ones that are like it.
+pub fn State.find_pairs(edit self, record: Str) {
+  matches = @catalog.compare(record)
+  @questions.add(record, matches)
+}
 
 pub State is saved_state.Stored {
   keeps_members = true
@@ -15,7 +22,7 @@ pub State is saved_state.Stored {
   // The routes refuse bad requests themselves. These rules are for the day that one has a bug.
   fn rules(before: State, after: State, edit tx: Tx) {
     // A new table won't compile until it's listed here.
-    State { catalog } = after
+    State { catalog, questions: _ } = after
 
     records_last = catalog.records.all_changes(before.catalog.records, (_, was, now) => {
       if was is some(record) { now?.text == record.text } else { tx.role >= access.admin_rank }

@@ -9,6 +9,11 @@ fn is_allowed(before: State, user_id: Str, role: Int, make_edit: fn(edit State))
 }
 
 test "only an administrator adds a record" {
-  expect is_allowed(State {}, "root", 2, state => { _ = state.catalog.add("a", "kettle") })
-  expect not is_allowed(State {}, "sue", 1, state => { _ = state.catalog.add("a", "kettle") })
+  expect is_allowed(State {}, "root", 2, state => {
+    _ = state.catalog.add("a", "kettle", Moment.epoch())
+  })
+
+  expect not is_allowed(State {}, "sue", 1, state => {
+    _ = state.catalog.add("a", "kettle", Moment.epoch())
+  })
 }

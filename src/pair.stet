@@ -1,0 +1,11 @@
+// Two different records. The ids are in order, so that a pair has one form.
+pub data Pair { a: Text, b: Text } where a < b
+pub Pair is Ordered
+
+// Returns none if the two ids are equal.
+pub fn Pair.between(x: Str, y: Str) -> Pair? {
+  if x < y { Pair { a: x, b: y } } else if y < x { Pair { a: y, b: x } } else { none }
+}
+
+expect Pair.between("y", "x") == Pair { a: "x", b: "y" }
+expect Pair.between("x", "x") is none

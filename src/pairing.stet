@@ -1,0 +1,20 @@
+// Finds the likely pairs in the background, since a large upload would hold up every other write.
+import server/http
+import server/jobs
+import server/saved_state { Tx }
+import ./state { database, State }
+
+// Other writers wait for a step, so it's kept short.
+const records_per_step = 20
+
+pub fn add_job(edit router: http.Router<Text>) {
+  router.background(
+    () => jobs.when_due(database, state => state.catalog.records.times(it => it.waiting), step)
+  )
+}
+
+fn step(edit state: State, edit _tx: Tx, due: Str) {
+  var ids = state.catalog.records.all_by(it => it.waiting.index).limit(records_per_step).keys()
+  ids.push_unique(due)
+  for id in ids { state.find_pairs(id) }
+}

@@ -1,0 +1,45 @@
+// A record's words, and how similar two records are by them.
+import text_search
+import unicode
+
+// In thousandths.
+pub type Similarity = Int where 0 <= it <= 1_000
+
+// Returns the distinct words of `text` in sorted order, ignoring case, accents and punctuation.
+pub fn of(text: Str) -> List<Text> {
+  folded = text_search.fold(unicode.nfkc(text))
+  var words = List<Text>()
+  for word in unicode.split_where(folded, c => not is_in_word(c)) {
+    if not word.is_empty() { words.push(word) }
+  }
+
+  words.sort()
+  words.dedup()
+  words
+}
+
+// Marks count because many scripts write their vowels with them.
+fn is_in_word(c: Char) -> Bool {
+  unicode.is_letter(c)
+    or unicode.is_digit(c)
+    or unicode.category(c) is :nonspacing_mark | :spacing_mark
+}
+
+// Returns the share of all their words that both lists have (the Jaccard index), rounded down. The
+// lists come from `of`.
+pub fn similarity(left: [Text], right: [Text]) -> Similarity {
+  var shared = 0, i = 0, j = 0
+  while i < left.size and j < right.size {
+    if left[i] == right[j] {
+      shared += 1
+      i += 1
+      j += 1
+    } else if left[i] < right[j] {
+      i += 1
+    } else {
+      j += 1
+    }
+  }
+
+  if shared == 0 { 0 } else { shared * 1_000 / (left.size + right.size - shared) }
+}

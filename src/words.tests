@@ -1,0 +1,16 @@
+expect of("Red kettle, RED lid (1.5-l)") == ["1", "5", "kettle", "l", "lid", "red"]
+expect of("Café Ｘ２") == of("cafe x2")
+expect of("किताब").size == 1
+expect of("-- ?").is_empty()
+
+expect similarity(of("red kettle"), of("Kettle, red")) == 1_000
+expect similarity(of("red kettle"), of("blue kettle")) == 333
+expect similarity(of("red kettle"), of("blue mug")) == 0
+expect similarity([], []) == 0
+
+test "similarity is the shared words over all words" (left: List<u8>, right: List<u8>) {
+  (xs, ys) = (Set.of(left.map(n => n % 12)), Set.of(right.map(n => n % 12)))
+  expected = xs.intersection(ys).size * 1_000 / max(xs.union(ys).size, 1)
+  expect similarity(of(xs.map(n => "w{n}").join(" ")), of(ys.map(n => "W{n}").join("/")))
+    == expected
+}
