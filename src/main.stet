@@ -12,11 +12,13 @@ import ./access
 import ./accounts
 import ./pairing
 import ./record_routes
+import ./review_routes
 import ./state { database }
 
 fn add_routes(edit router: http.Router<Text>) {
   accounts.add_routes(edit router)
   record_routes.add_routes(edit router)
+  review_routes.add_routes(edit router)
   pairing.add_job(edit router)
   router.health("/healthz", () => true)
 }

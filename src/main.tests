@@ -110,3 +110,52 @@ test "pairs are found within an upload and between uploads, even after a crash" 
     expect admin.get("/progress").int_at("pairs") == 2
   })
 }
+
+// Every two of these are a likely pair. From the most similar, they're ab, bc, ac, cd, bd and ad.
+const kettles: List<(Text, Text)> = [
+  ("a", "acme red steel kettle 2 l"),
+  ("b", "acme red steel kettle 2 l new"),
+  ("c", "acme red steel kettle 2 l new boxed gift"),
+  ("d", "acme red steel kettle new boxed gift with lid"),
+]
+
+// Returns the administrator.
+fn upload_kettles() -> TestClient {
+  admin = log_in("root")
+  expect upload(admin, kettles.map(kettle => (kettle.0[..], kettle.1[..]))).status() == 200
+  wait_for_pairs(admin)
+  admin
+}
+
+// Here a record's id is one letter, so "ab" is a pair.
+fn answer(reviewer: TestClient, pair: Str, verdict: Str) -> Reply {
+  body = json.object().put("a", pair[..1]).put("b", pair[1..]).put("verdict", verdict)
+  reviewer.post("/answers", body.finish())
+}
+
+fn verdict_on(member: TestClient, pair: Str) -> Text {
+  member.get("/verdict?a={pair[..1]}&b={pair[1..]}").json_at("verdict").replace(`"`, "")
+}
+
+test "further answers follow from those that were given" {
+  with_server(() => {
+    ann = hire(upload_kettles(), "ann")
+    expect answer(ann, "ab", "same").text_at("status") == "accepted"
+    expect verdict_on(ann, "ac") == "null"
+    _ = answer(ann, "cb", "same")
+    _ = answer(ann, "cd", "different")
+    expect verdict_on(ann, "ac") == "same" and verdict_on(ann, "da") == "different"
+    expect answer(ann, "ad", "same").text_at("status") == "disputed"
+  })
+}
+
+test "an answer is about two known records, and a reviewer gives one for each pair" {
+  with_server(() => {
+    ann = hire(upload_kettles(), "ann")
+    expect answer(ann, "aa", "same").status() == 400
+    expect answer(ann, "ax", "same").status() == 404
+    expect answer(ann, "ab", "maybe").status() == 400
+    expect answer(ann, "ab", "same").status() == 201
+    expect answer(ann, "ba", "different").text_at("error") == "already_answered"
+  })
+}

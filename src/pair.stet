@@ -7,5 +7,9 @@ pub fn Pair.between(x: Str, y: Str) -> Pair? {
   if x < y { Pair { a: x, b: y } } else if y < x { Pair { a: y, b: x } } else { none }
 }
 
+pub fn Pair.other(self, record: Str) -> Text {
+  if record == @a { @b } else { @a }
+}
+
 expect Pair.between("y", "x") == Pair { a: "x", b: "y" }
 expect Pair.between("x", "x") is none

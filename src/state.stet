@@ -2,10 +2,16 @@
 import server/saved_state { Tx }
 import server/store
 import ./access
+import ./answers { Answers }
 import ./catalog { Catalog }
 import ./questions { Questions }
 
-pub type State { pub catalog: Catalog = Catalog(), pub questions: Questions = Questions() }
+pub type State {
+  pub catalog: Catalog = Catalog(),
+  pub questions: Questions = Questions(),
+  pub answers: Answers = Answers(),
+}
+
 pub State is store.Tables
 
 pub const database = saved_state.Database<State>.new()
@@ -22,7 +28,7 @@ pub State is saved_state.Stored {
   // The routes refuse bad requests themselves. These rules are for the day that one has a bug.
   fn rules(before: State, after: State, edit tx: Tx) {
     // A new table won't compile until it's listed here.
-    State { catalog, questions: _ } = after
+    State { catalog, questions: _, answers: _ } = after
 
     records_last = catalog.records.all_changes(before.catalog.records, (_, was, now) => {
       if was is some(record) { now?.text == record.text } else { tx.role >= access.admin_rank }

@@ -1,0 +1,38 @@
+// In these tests a record's id is one letter, so "ab" is a pair, and also the id of its answer.
+fn pair_of(letters: Str) -> Pair { Pair { a: letters[..1], b: letters[1..] } }
+
+fn Answers.say(edit self, letters: Str, verdict: Verdict) -> Status {
+  @add(letters, "ann", pair_of(letters), verdict, Moment.epoch()).status
+}
+
+fn accepted(same: [Str], different: [Str] = []) -> Answers {
+  var answers = Answers()
+  for letters in same { expect answers.say(letters, :same) == :accepted }
+  for letters in different { expect answers.say(letters, :different) == :accepted }
+  answers
+}
+
+test "two records that match a third match each other" {
+  expect accepted(["ac", "bc"]).verdict_on(pair_of("ab")) == :same
+}
+
+test "one different answer separates two whole groups" {
+  expect accepted(["ab", "cd"], ["bc"]).verdict_on(pair_of("ad")) == :different
+}
+
+test "nothing follows from two different answers" {
+  expect accepted([], ["ab", "bc"]).verdict_on(pair_of("ac")) is none
+}
+
+test "unsure settles nothing, and contradicts nothing" {
+  var answers = accepted(["ab", "bc"])
+  expect answers.say("ac", :unsure) == :accepted and answers.say("ad", :unsure) == :accepted
+  expect answers.verdict_on(pair_of("ac")) == :same and answers.verdict_on(pair_of("ad")) is none
+}
+
+test "a contradiction is disputed, and counts for nothing" {
+  var answers = accepted(["ab", "bc"], ["cd"])
+  expect answers.say("ac", :different) == :disputed and answers.say("ad", :same) == :disputed
+  known = answers.known_about("a")
+  expect known.same == Set.of(["a", "b", "c"]) and known.different == Set.of(["d"])
+}

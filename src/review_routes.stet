@@ -1,0 +1,52 @@
+// A reviewer's work.
+import error
+import json { Json }
+import server/http { Request, Response, SignedIn }
+import server/verbs { Verbs }
+import ./answers { Verdict }
+import ./catalog { RecordId }
+import ./pair { Pair }
+import ./state { database, State }
+import ./views
+
+pub fn add_routes(edit router: http.Router<Text>) {
+  router.write("POST /answers", give_answer)
+  router.read("GET /verdict", show_verdict)
+}
+
+fn find_pair(state: State, a: Str, b: Str) -> Pair {
+  for (field, id) in [("a", a), ("b", b)] {
+    if not state.catalog.records.has(id) {
+      fail error.with_field(error.new(404, "no record has this id", code: "no_record"), field)
+    }
+  }
+
+  Pair.between(a, b) else fail error.bad_request("a and b are one record", code: "one_record")
+}
+
+data NewAnswer is Json { a: RecordId, b: RecordId, verdict: Verdict }
+
+// The pair needn't have been handed out, since a reviewer may spot a match or a mistake.
+fn give_answer(caller: SignedIn<Text>, request: Request, new: NewAnswer) -> Response {
+  database.write(request, caller, (state, tx) => {
+    pair = find_pair(state, new.a, new.b)
+    if state.answers.has_answered(tx.user_id, pair) {
+      fail error.conflict("you have answered this pair already", code: "already_answered")
+    }
+
+    id = tx.new_id()
+    answer = state.answers.add(id, tx.user_id, pair, new.verdict, tx.now)
+    http.json_of(201, views.answer(id, answer))
+  })
+}
+
+data WantedPair is http.Query { a: RecordId, b: RecordId }
+
+data VerdictView { verdict: Verdict? }
+VerdictView is Json { writes_null = true }
+
+fn show_verdict(_: SignedIn<Text>, request: Request, wanted: WantedPair) -> VerdictView {
+  database.read(request, state => {
+    VerdictView { verdict: state.answers.verdict_on(find_pair(state, wanted.a, wanted.b)) }
+  })
+}
