@@ -1,6 +1,6 @@
 // These tests run the real server on a simulated network, disk and clock.
 import json
-import server/scenarios { Reply, TestClient, anonymous, as_user, becomes_true, kill, start }
+import server/scenarios { Reply, TestClient, anonymous, as_user, becomes_true, kill, start, wait }
 
 with scenarios
 
@@ -111,12 +111,12 @@ test "pairs are found within an upload and between uploads, even after a crash" 
   })
 }
 
-// Every two of these are a likely pair. From the most similar, they're ab, bc, ac, cd, bd and ad.
+// Every two of these are a likely pair. From the most similar, they're ab, bc, cd, ac, bd and ad.
 const kettles: List<(Text, Text)> = [
   ("a", "acme red steel kettle 2 l"),
   ("b", "acme red steel kettle 2 l new"),
   ("c", "acme red steel kettle 2 l new boxed gift"),
-  ("d", "acme red steel kettle new boxed gift with lid"),
+  ("d", "acme red steel kettle l new boxed gift with lid"),
 ]
 
 // Returns the administrator.
@@ -157,5 +157,63 @@ test "an answer is about two known records, and a reviewer gives one for each pa
     expect answer(ann, "ab", "maybe").status() == 400
     expect answer(ann, "ab", "same").status() == 201
     expect answer(ann, "ba", "different").text_at("error") == "already_answered"
+  })
+}
+
+// Returns the pair that the reviewer is handed, or "" if there's none.
+fn next(reviewer: TestClient) -> Text {
+  reply = reviewer.post("/next", "")
+  if reply.status() == 204 { "" } else { reply.text_at("a.id") + reply.text_at("b.id") }
+}
+
+test "the most similar pair comes first, and settled pairs are skipped" {
+  with_server(() => {
+    ann = hire(upload_kettles(), "ann")
+    first = ann.post("/next", "")
+    expect first.text_at("a.text") == "acme red steel kettle 2 l"
+      and first.int_at("similarity") == 857
+    for (pair, verdict) in [("ab", "same"), ("bc", "same"), ("cd", "different")] {
+      expect next(ann) == pair
+      expect answer(ann, pair, verdict).status() == 201
+    }
+
+    expect next(ann) == ""
+    progress = ann.get("/progress")
+    expect progress.int_at("pairs") == 6 and progress.int_at("pairs_open") == 0
+  })
+}
+
+test "a pair is held for one reviewer for 15 minutes" {
+  with_server(() => {
+    admin = upload_kettles()
+    (ann, bo, cy) = (hire(admin, "ann"), hire(admin, "bo"), hire(admin, "cy"))
+    expect next(ann) == "ab"
+    wait(14m)
+    expect next(ann) == "ab" and next(bo) == "bc"
+    wait(1m)
+    expect next(cy) == "ab" and next(ann) == "cd"
+  })
+}
+
+test "a held pair isn't handed out again once it's settled, even for a repeated request" {
+  with_server(() => {
+    admin = upload_kettles()
+    ann = hire(admin, "ann").with_header("idempotency-key", "k")
+    expect next(ann) == "ab"
+    _ = answer(admin, "ac", "same")
+    _ = answer(admin, "bc", "same")
+    expect next(ann) == "cd"
+  })
+}
+
+test "a pair that one reviewer is unsure of goes to another" {
+  with_server(() => {
+    admin = upload_kettles()
+    (ann, bo) = (hire(admin, "ann"), hire(admin, "bo"))
+    expect next(ann) == "ab"
+    _ = answer(ann, "ab", "unsure")
+    expect next(bo) == "ab"
+    wait(1h)
+    expect next(ann) == "bc"
   })
 }

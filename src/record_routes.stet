@@ -37,12 +37,13 @@ fn upload(admin: Admin, request: Request, sent: Upload) -> Response {
   })
 }
 
-data Progress is Json { records: Int, records_waiting: Int, pairs: Int }
+data Progress is Json { records: Int, records_waiting: Int, pairs: Int, pairs_open: Int }
 
 fn show_progress(_: SignedIn<Text>, request: Request) -> Progress {
   database.read(request, state => Progress {
     records: state.catalog.records.size(),
     records_waiting: state.catalog.records.all_by(it => it.waiting.index).count(),
     pairs: state.questions.pairs.size(),
+    pairs_open: state.questions.pairs.all_by(it => it.open).count(),
   })
 }

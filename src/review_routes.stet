@@ -2,16 +2,34 @@
 import error
 import json { Json }
 import server/http { Request, Response, SignedIn }
+import server/rules
 import server/verbs { Verbs }
 import ./answers { Verdict }
 import ./catalog { RecordId }
 import ./pair { Pair }
 import ./state { database, State }
-import ./views
+import ./views { RecordView }
 
 pub fn add_routes(edit router: http.Router<Text>) {
+  router.write("POST /next", next_question)
   router.write("POST /answers", give_answer)
   router.read("GET /verdict", show_verdict)
+}
+
+data QuestionView is Json { a: RecordView, b: RecordView, similarity: Int, held_until: Moment }
+
+fn next_question(caller: SignedIn<Text>, request: Request) -> Response {
+  // A stored reply could hand out a pair that has been settled since. Asking twice is safe anyway.
+  database.write(request, rules.caller(caller).ignore_idempotency_key(), (state, tx) => {
+    hold = state.questions.hand_out(state.answers, tx.user_id, tx.now) else return http.empty(204)
+    question = state.questions.pairs.get(hold.pair) else panic("a pair is never removed")
+    http.json_of(200, QuestionView {
+      a: views.record(state.catalog, hold.pair.a),
+      b: views.record(state.catalog, hold.pair.b),
+      similarity: question.similarity,
+      held_until: hold.until,
+    })
+  })
 }
 
 fn find_pair(state: State, a: Str, b: Str) -> Pair {
@@ -35,7 +53,7 @@ fn give_answer(caller: SignedIn<Text>, request: Request, new: NewAnswer) -> Resp
     }
 
     id = tx.new_id()
-    answer = state.answers.add(id, tx.user_id, pair, new.verdict, tx.now)
+    answer = state.give_answer(id, tx.user_id, pair, new.verdict, tx.now)
     http.json_of(201, views.answer(id, answer))
   })
 }

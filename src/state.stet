@@ -2,8 +2,9 @@
 import server/saved_state { Tx }
 import server/store
 import ./access
-import ./answers { Answers }
+import ./answers { Answer, Answers, Verdict }
 import ./catalog { Catalog }
+import ./pair { Pair }
 import ./questions { Questions }
 
 pub type State {
@@ -19,7 +20,21 @@ pub const database = saved_state.Database<State>.new()
 // Pairs a waiting record with the earlier ones that are like it.
 pub fn State.find_pairs(edit self, record: Str) {
   matches = @catalog.compare(record)
-  @questions.add(record, matches)
+  @questions.add(@answers, record, matches)
+}
+
+pub fn State.give_answer(
+  edit self,
+  id: Str,
+  reviewer: Str,
+  pair: Pair,
+  verdict: Verdict,
+  now: Moment,
+) -> Answer {
+  answer = @answers.add(id, reviewer, pair, verdict, now)
+  @questions.release(reviewer, pair)
+  @questions.refresh(@answers, pair)
+  answer
 }
 
 pub State is saved_state.Stored {

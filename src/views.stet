@@ -1,6 +1,14 @@
 // The stored rows, as several routes show them.
 import json { Json }
 import ./answers { Answer, Status, Verdict }
+import ./catalog { Catalog }
+
+pub data RecordView { id: Text, text: Text }
+pub RecordView is Json
+
+pub fn record(catalog: Catalog, id: Str) -> RecordView {
+  RecordView { id, text: catalog.record(id).text }
+}
 
 pub data AnswerView {
   id: Text,
