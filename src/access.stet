@@ -1,6 +1,7 @@
 // Who may do what. Everyone works on the same records, and a role includes those below it.
 import json { Json }
 import server/http
+import server/saved_state { Tx }
 
 pub const senior_rank = 1
 pub const admin_rank = 2
@@ -20,3 +21,5 @@ pub fn Role.of_rank(rank: Int) -> Role {
 
 // main makes this the role of `http.Staff`.
 pub type Admin = http.Staff<Text>
+
+pub fn may_withdraw(tx: Tx, author: Str) -> Bool { tx.user_id == author or tx.role >= senior_rank }

@@ -11,21 +11,34 @@ pub type Verdict = same | different | unsure
 pub Verdict is Json
 
 // Only an accepted answer counts. A disputed one contradicted those when it was given.
-pub type Status = accepted | disputed
+pub type Status = accepted | disputed | withdrawn
 pub Status is Json
 
-pub data Answer { pair: Pair, verdict: Verdict, reviewer: Text, given_at: Moment, status: Status }
+// Whether the answer is still its reviewer's word on the pair.
+pub fn Status.stands(self) -> Bool { self is :accepted | :disputed }
+
+// `decided_by` is the member who last changed the status.
+pub data Answer {
+  pair: Pair,
+  verdict: Verdict,
+  reviewer: Text,
+  given_at: Moment,
+  status: Status,
+  decided_by: Text? = none,
+}
 
 // `same` and `different` find the accepted answers about a record.
 pub data AnswerIndexes {
   same: store.Index<Text>,
   different: store.Index<Text>,
   standing: store.Index<(Text, Pair)>,
+  reviewer: store.Index<Text>,
 }
 
 pub AnswerIndexes is store.Indexes<Text, Answer> {
   fn add_keys(edit self, _id: Text, answer: Answer) {
-    @standing.add_unique((answer.reviewer, answer.pair))
+    @reviewer.add(answer.reviewer)
+    if answer.status.stands() { @standing.add_unique((answer.reviewer, answer.pair)) }
     if answer.status is :accepted and answer.verdict is :same {
       @same.add(answer.pair.a)
       @same.add(answer.pair.b)
@@ -45,6 +58,10 @@ pub type Answers {
 pub Answers is store.Tables { may edit }
 
 pub fn Answers.new() -> Answers { Answers {} }
+
+pub fn Answers.answer(self, id: Str) -> Answer {
+  @rows.get(id) else panic("an answer is never removed")
+}
 
 // Returns the records that an accepted answer calls the same as this one.
 fn Answers.called_same(self, record: Str) -> List<Text> {
@@ -96,4 +113,12 @@ pub fn Answers.add(
   answer = Answer { pair, verdict, reviewer, given_at: now, status }
   @rows.insert(id, answer)
   answer
+}
+
+// Returns false unless there's such an answer, and it stands.
+pub fn Answers.withdraw(edit self, id: Str, member: Str) -> Bool {
+  answer = @rows.get(id) else return false
+  if not answer.status.stands() { return false }
+  @rows.put(id, Answer { ..answer, status: :withdrawn, decided_by: member })
+  true
 }

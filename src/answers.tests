@@ -36,3 +36,17 @@ test "a contradiction is disputed, and counts for nothing" {
   known = answers.known_about("a")
   expect known.same == Set.of(["a", "b", "c"]) and known.different == Set.of(["d"])
 }
+
+test "a withdrawal splits a group, and ends what followed from the answer" {
+  var answers = accepted(["ab", "bc"], ["cd"])
+  expect answers.withdraw("bc", "ann")
+  expect answers.known_about("a") == Known { same: Set.of(["a", "b"]), different: Set() }
+  expect answers.verdict_on(pair_of("cd")) == :different
+  expect not answers.withdraw("bc", "ann")
+}
+
+test "a group stays whole while other answers support it" {
+  var answers = accepted(["ab", "bc", "ac"])
+  expect answers.withdraw("ab", "ann")
+  expect answers.verdict_on(pair_of("ab")) == :same
+}

@@ -217,3 +217,42 @@ test "a pair that one reviewer is unsure of goes to another" {
     expect next(ann) == "bc"
   })
 }
+
+test "withdrawing an answer brings back the pairs that it settled" {
+  with_server(() => {
+    ann = hire(upload_kettles(), "ann")
+    _ = answer(ann, "ab", "same")
+    id = answer(ann, "bc", "same").text_at("id")
+    _ = answer(ann, "cd", "different")
+    expect ann.delete("/answers/{id}").text_at("status") == "withdrawn"
+    expect verdict_on(ann, "ab") == "same" and verdict_on(ann, "ad") == "null"
+    expect ann.get("/progress").int_at("pairs_open") == 4
+    expect next(ann) == "bc" and answer(ann, "bc", "different").text_at("status") == "accepted"
+  })
+}
+
+test "only its author or a senior withdraws an answer, and only once" {
+  with_server(() => {
+    admin = upload_kettles()
+    (ann, bo, sue) = (hire(admin, "ann"), hire(admin, "bo"), hire(admin, "sue", "senior"))
+    id = answer(ann, "ab", "same").text_at("id")
+    expect bo.delete("/answers/{id}").status() == 403
+    expect sue.delete("/answers/{id}").status() == 200
+    expect ann.delete("/answers/{id}").status() == 409
+    expect ann.delete("/answers/nothing").status() == 404
+  })
+}
+
+test "a reviewer's answers are listed in pages, newest first" {
+  with_server(() => {
+    admin = upload_kettles()
+    ann = hire(admin, "ann")
+    for pair in ["ab", "bc", "cd"] { _ = answer(ann, pair, "unsure") }
+    first = ann.get("/answers?limit=2")
+    expect first.int_at("answers.size") == 2 and first.text_at("answers.0.a") == "c"
+    expect ann.get("/answers?from={first.text_at("next")}").text_at("answers.0.a") == "a"
+    expect admin.get("/answers").int_at("answers.size") == 0
+    reviewer = first.text_at("answers.0.reviewer")
+    expect admin.get("/answers?reviewer={reviewer}").int_at("answers.size") == 3
+  })
+}

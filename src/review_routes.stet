@@ -4,15 +4,18 @@ import json { Json }
 import server/http { Request, Response, SignedIn }
 import server/rules
 import server/verbs { Verbs }
+import ./access
 import ./answers { Verdict }
 import ./catalog { RecordId }
 import ./pair { Pair }
 import ./state { database, State }
-import ./views { RecordView }
+import ./views { AnswerView, PageSize, RecordView }
 
 pub fn add_routes(edit router: http.Router<Text>) {
   router.write("POST /next", next_question)
   router.write("POST /answers", give_answer)
+  router.read("GET /answers", list_answers)
+  router.write("DELETE /answers/:id", withdraw)
   router.read("GET /verdict", show_verdict)
 }
 
@@ -55,6 +58,33 @@ fn give_answer(caller: SignedIn<Text>, request: Request, new: NewAnswer) -> Resp
     id = tx.new_id()
     answer = state.give_answer(id, tx.user_id, pair, new.verdict, tx.now)
     http.json_of(201, views.answer(id, answer))
+  })
+}
+
+data WantedAnswers is http.Query { reviewer: Text?, from: Text = "", limit: PageSize = 50 }
+data AnswerPage is Json { answers: List<AnswerView>, next: Text? }
+
+// Lists one reviewer's answers, newest first. By default they're the caller's own.
+fn list_answers(caller: SignedIn<Text>, request: Request, wanted: WantedAnswers) -> AnswerPage {
+  reviewer = wanted.reviewer else caller.id
+  database.read(request, state => {
+    rows = state.answers.rows.all_with_key(it => it.reviewer, reviewer).reversed()
+    page = rows.page(wanted.from, wanted.limit, (id, answer) => views.answer(id, answer))
+    AnswerPage { answers: page.items, next: page.next }
+  })
+}
+
+fn withdraw(caller: SignedIn<Text>, request: Request, id: Str) -> Response {
+  database.write(request, caller, (state, tx) => {
+    if not access.may_withdraw(tx, error.found(state.answers.rows.get(id)).reviewer) {
+      fail error.forbidden("only its author or a senior reviewer can withdraw an answer")
+    }
+
+    if not state.withdraw(id, tx.user_id) {
+      fail error.conflict("this answer no longer stands", code: "not_standing")
+    }
+
+    http.json_of(200, views.answer(id, state.answers.answer(id)))
   })
 }
 

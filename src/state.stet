@@ -37,18 +37,41 @@ pub fn State.give_answer(
   answer
 }
 
+// Returns false unless there's such an answer, and it stands.
+pub fn State.withdraw(edit self, id: Str, member: Str) -> Bool {
+  if not @answers.withdraw(id, member) { return false }
+  @questions.refresh(@answers, @answers.answer(id).pair)
+  true
+}
+
+fn may_change_answer(tx: Tx, was: Answer?, now: Answer?) -> Bool {
+  answer = now else return false
+  earlier = was else return answer.reviewer == tx.user_id and answer.status.stands()
+  answer == Answer { ..earlier, status: answer.status, decided_by: tx.user_id }
+    and match (earlier.status, answer.status) {
+      (:accepted | :disputed, :withdrawn) => access.may_withdraw(tx, answer.reviewer)
+      else => false
+    }
+}
+
 pub State is saved_state.Stored {
   keeps_members = true
 
   // The routes refuse bad requests themselves. These rules are for the day that one has a bug.
   fn rules(before: State, after: State, edit tx: Tx) {
     // A new table won't compile until it's listed here.
-    State { catalog, questions: _, answers: _ } = after
+    State { catalog, questions: _, answers } = after
 
     records_last = catalog.records.all_changes(before.catalog.records, (_, was, now) => {
       if was is some(record) { now?.text == record.text } else { tx.role >= access.admin_rank }
     })
 
     tx.guard_rule("only an administrator adds a record, and its text stays", records_last)
+
+    answers_last = answers.rows.all_changes(
+      before.answers.rows,
+      (_, was, now) => may_change_answer(tx, was, now),
+    )
+    tx.guard_rule("an answer stays as it was given, and few may change its status", answers_last)
   }
 }

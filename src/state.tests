@@ -17,3 +17,33 @@ test "only an administrator adds a record" {
     _ = state.catalog.add("a", "kettle", Moment.epoch())
   })
 }
+
+fn State.say(edit self, id: Str, reviewer: Str, verdict: Verdict) {
+  _ = @give_answer(id, reviewer, Pair { a: "a", b: "b" }, verdict, Moment.epoch())
+}
+
+test "nobody answers in another's name" {
+  expect is_allowed(State {}, "ann", 0, state => state.say("1", "ann", :same))
+  expect not is_allowed(State {}, "root", 2, state => state.say("1", "ann", :same))
+}
+
+test "only its author or a senior withdraws an answer" {
+  var before = State {}
+  before.say("1", "ann", :same)
+  for (member, role, expected) in [("ann", 0, true), ("sue", 1, true), ("bo", 0, false)] {
+    expect is_allowed(before, member, role, state => { _ = state.withdraw("1", member) })
+      == expected
+  }
+}
+
+test "an answer isn't rewritten, removed or brought back" {
+  tx = saved_state.fake_tx("ann", Moment.epoch(), role: 2)
+  var state = State {}
+  state.say("1", "ann", :same)
+  given = state.answers.answer("1")
+  gone = Answer { ..given, status: :withdrawn, decided_by: "ann" }
+  expect may_change_answer(tx, given, gone)
+  expect not may_change_answer(tx, given, Answer { ..gone, verdict: :different })
+  expect not may_change_answer(tx, given, none)
+  expect not may_change_answer(tx, gone, Answer { ..gone, status: :accepted })
+}

@@ -3,6 +3,8 @@ import json { Json }
 import ./answers { Answer, Status, Verdict }
 import ./catalog { Catalog }
 
+pub type PageSize = Int where 1 <= it <= 200
+
 pub data RecordView { id: Text, text: Text }
 pub RecordView is Json
 
@@ -18,6 +20,7 @@ pub data AnswerView {
   reviewer: Text,
   given_at: Moment,
   status: Status,
+  decided_by: Text?,
 }
 
 pub AnswerView is Json
@@ -31,5 +34,6 @@ pub fn answer(id: Str, row: Answer) -> AnswerView {
     reviewer: row.reviewer,
     given_at: row.given_at,
     status: row.status,
+    decided_by: row.decided_by,
   }
 }
