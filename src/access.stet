@@ -2,6 +2,7 @@
 import json { Json }
 import server/http
 import server/saved_state { Tx }
+import server/verbs
 
 pub const senior_rank = 1
 pub const admin_rank = 2
@@ -18,6 +19,8 @@ pub Role is Json
 pub fn Role.of_rank(rank: Int) -> Role {
   Role.all.first_where(role => role.rank == rank) else panic("a member's rank comes from a Role")
 }
+
+pub type Senior = verbs.HasRole<Text, senior_rank>
 
 // main makes this the role of `http.Staff`.
 pub type Admin = http.Staff<Text>

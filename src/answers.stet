@@ -11,7 +11,7 @@ pub type Verdict = same | different | unsure
 pub Verdict is Json
 
 // Only an accepted answer counts. A disputed one contradicted those when it was given.
-pub type Status = accepted | disputed | withdrawn
+pub type Status = accepted | disputed | rejected | withdrawn
 pub Status is Json
 
 // Whether the answer is still its reviewer's word on the pair.
@@ -33,11 +33,13 @@ pub data AnswerIndexes {
   different: store.Index<Text>,
   standing: store.Index<(Text, Pair)>,
   reviewer: store.Index<Text>,
+  status: store.Index<Text>,
 }
 
 pub AnswerIndexes is store.Indexes<Text, Answer> {
   fn add_keys(edit self, _id: Text, answer: Answer) {
     @reviewer.add(answer.reviewer)
+    @status.add(answer.status.name)
     if answer.status.stands() { @standing.add_unique((answer.reviewer, answer.pair)) }
     if answer.status is :accepted and answer.verdict is :same {
       @same.add(answer.pair.a)
@@ -121,4 +123,17 @@ pub fn Answers.withdraw(edit self, id: Str, member: Str) -> Bool {
   if not answer.status.stands() { return false }
   @rows.put(id, Answer { ..answer, status: :withdrawn, decided_by: member })
   true
+}
+
+pub type Ruling = accept | reject
+pub type Outcome = done | missing | not_disputed | contradicted
+
+// Ends a dispute. To accept the answer, first withdraw the ones that contradict it.
+pub fn Answers.decide(edit self, id: Str, ruling: Ruling, senior: Str) -> Outcome {
+  answer = @rows.get(id) else return :missing
+  if answer.status is not :disputed { return :not_disputed }
+  if ruling is :accept and @contradicts(answer.pair, answer.verdict) { return :contradicted }
+  status: Status = if ruling is :accept { :accepted } else { :rejected }
+  @rows.put(id, Answer { ..answer, status, decided_by: senior })
+  :done
 }

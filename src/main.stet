@@ -10,6 +10,7 @@ import server/members
 import server/saved_state
 import ./access
 import ./accounts
+import ./dispute_routes
 import ./pairing
 import ./record_routes
 import ./review_routes
@@ -19,6 +20,7 @@ fn add_routes(edit router: http.Router<Text>) {
   accounts.add_routes(edit router)
   record_routes.add_routes(edit router)
   review_routes.add_routes(edit router)
+  dispute_routes.add_routes(edit router)
   pairing.add_job(edit router)
   router.health("/healthz", () => true)
 }

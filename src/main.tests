@@ -256,3 +256,46 @@ test "a reviewer's answers are listed in pages, newest first" {
     expect admin.get("/answers?reviewer={reviewer}").int_at("answers.size") == 3
   })
 }
+
+test "a contradictory chain goes to a senior, who breaks it and accepts the new answer" {
+  with_server(() => {
+    admin = upload_kettles()
+    (ann, bo, sue) = (hire(admin, "ann"), hire(admin, "bo"), hire(admin, "sue", "senior"))
+    (ab, bc) = (answer(ann, "ab", "same").text_at("id"), answer(ann, "bc", "same").text_at("id"))
+    id = answer(bo, "ac", "different").text_at("id")
+    expect bo.get("/disputes").status() == 403
+      and bo.post("/disputes/{id}/reject", "").status() == 403
+    expect bo.get("/progress").int_at("disputes") == 1
+    expect bo.get("/verdict?a=a&b=c").text_at("because.1.id") == bc
+
+    listed = sue.get("/disputes")
+    expect listed.text_at("disputes.0.answer.id") == id
+      and listed.int_at("disputes.0.records.size") == 3
+    expect listed.text_at("disputes.0.against.0.id") == ab
+      and listed.text_at("disputes.0.against.1.id") == bc
+    expect sue.post("/disputes/{id}/accept", "").text_at("error") == "contradicted"
+
+    _ = sue.delete("/answers/{bc}")
+    expect sue.get("/disputes").int_at("disputes.0.against.size") == 0
+    expect verdict_on(sue, "ac") == "null"
+
+    expect sue.post("/disputes/{id}/accept", "").text_at("status") == "accepted"
+    expect verdict_on(sue, "bc") == "different"
+      and sue.get("/disputes").int_at("disputes.size") == 0
+    expect sue.get("/progress").int_at("pairs_open") == 3
+  })
+}
+
+test "a rejected answer stays rejected" {
+  with_server(() => {
+    admin = upload_kettles()
+    (ann, bo) = (hire(admin, "ann"), hire(admin, "bo"))
+    first = answer(ann, "ab", "different").text_at("id")
+    id = answer(bo, "ab", "same").text_at("id")
+    expect admin.post("/disputes/{id}/reject", "").text_at("status") == "rejected"
+    _ = ann.delete("/answers/{first}")
+    expect admin.post("/disputes/{id}/accept", "").text_at("error") == "not_disputed"
+    expect admin.post("/disputes/nothing/accept", "").status() == 404
+    expect verdict_on(admin, "ab") == "null"
+  })
+}

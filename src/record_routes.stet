@@ -4,6 +4,7 @@ import json { Json }
 import server/http { Request, Response, SignedIn }
 import server/verbs { Verbs }
 import ./access { Admin }
+import ./answers { Status }
 import ./catalog { RecordId, RecordText }
 import ./state { database }
 
@@ -37,7 +38,13 @@ fn upload(admin: Admin, request: Request, sent: Upload) -> Response {
   })
 }
 
-data Progress is Json { records: Int, records_waiting: Int, pairs: Int, pairs_open: Int }
+data Progress is Json {
+  records: Int,
+  records_waiting: Int,
+  pairs: Int,
+  pairs_open: Int,
+  disputes: Int,
+}
 
 fn show_progress(_: SignedIn<Text>, request: Request) -> Progress {
   database.read(request, state => Progress {
@@ -45,5 +52,6 @@ fn show_progress(_: SignedIn<Text>, request: Request) -> Progress {
     records_waiting: state.catalog.records.all_by(it => it.waiting.index).count(),
     pairs: state.questions.pairs.size(),
     pairs_open: state.questions.pairs.all_by(it => it.open).count(),
+    disputes: state.answers.rows.count_by(it => it.status, Status.disputed.name),
   })
 }

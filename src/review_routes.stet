@@ -7,6 +7,7 @@ import server/verbs { Verbs }
 import ./access
 import ./answers { Verdict }
 import ./catalog { RecordId }
+import ./chains
 import ./pair { Pair }
 import ./state { database, State }
 import ./views { AnswerView, PageSize, RecordView }
@@ -90,11 +91,15 @@ fn withdraw(caller: SignedIn<Text>, request: Request, id: Str) -> Response {
 
 data WantedPair is http.Query { a: RecordId, b: RecordId }
 
-data VerdictView { verdict: Verdict? }
+data VerdictView { verdict: Verdict?, because: List<AnswerView> }
 VerdictView is Json { writes_null = true }
 
 fn show_verdict(_: SignedIn<Text>, request: Request, wanted: WantedPair) -> VerdictView {
   database.read(request, state => {
-    VerdictView { verdict: state.answers.verdict_on(find_pair(state, wanted.a, wanted.b)) }
+    pair = find_pair(state, wanted.a, wanted.b)
+    VerdictView {
+      verdict: state.answers.verdict_on(pair),
+      because: views.answers(state.answers, chains.settling(state.answers, pair)),
+    }
   })
 }

@@ -2,7 +2,7 @@
 import server/saved_state { Tx }
 import server/store
 import ./access
-import ./answers { Answer, Answers, Verdict }
+import ./answers { Answer, Answers, Outcome, Ruling, Verdict }
 import ./catalog { Catalog }
 import ./pair { Pair }
 import ./questions { Questions }
@@ -44,12 +44,19 @@ pub fn State.withdraw(edit self, id: Str, member: Str) -> Bool {
   true
 }
 
+pub fn State.decide(edit self, id: Str, ruling: Ruling, senior: Str) -> Outcome {
+  outcome = @answers.decide(id, ruling, senior)
+  if outcome is :done { @questions.refresh(@answers, @answers.answer(id).pair) }
+  outcome
+}
+
 fn may_change_answer(tx: Tx, was: Answer?, now: Answer?) -> Bool {
   answer = now else return false
   earlier = was else return answer.reviewer == tx.user_id and answer.status.stands()
   answer == Answer { ..earlier, status: answer.status, decided_by: tx.user_id }
     and match (earlier.status, answer.status) {
       (:accepted | :disputed, :withdrawn) => access.may_withdraw(tx, answer.reviewer)
+      (:disputed, :accepted | :rejected) => tx.role >= access.senior_rank
       else => false
     }
 }

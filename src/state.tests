@@ -47,3 +47,13 @@ test "an answer isn't rewritten, removed or brought back" {
   expect not may_change_answer(tx, given, none)
   expect not may_change_answer(tx, gone, Answer { ..gone, status: :accepted })
 }
+
+test "only a senior decides a dispute" {
+  var before = State {}
+  before.say("1", "ann", :same)
+  before.say("2", "bo", :different)
+  expect before.withdraw("1", "ann")
+  ruling = each(Ruling.all)
+  expect is_allowed(before, "sue", 1, state => { _ = state.decide("2", ruling, "sue") })
+  expect not is_allowed(before, "bo", 0, state => { _ = state.decide("2", ruling, "bo") })
+}

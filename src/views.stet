@@ -1,6 +1,6 @@
 // The stored rows, as several routes show them.
 import json { Json }
-import ./answers { Answer, Status, Verdict }
+import ./answers { Answer, Answers, Status, Verdict }
 import ./catalog { Catalog }
 
 pub type PageSize = Int where 1 <= it <= 200
@@ -36,4 +36,8 @@ pub fn answer(id: Str, row: Answer) -> AnswerView {
     status: row.status,
     decided_by: row.decided_by,
   }
+}
+
+pub fn answers(all: Answers, ids: [Text]) -> List<AnswerView> {
+  ids.map(id => answer(id, all.answer(id)))
 }

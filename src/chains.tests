@@ -1,0 +1,19 @@
+// A record's id is one letter, so "ab" is a pair, and also the id of its answer.
+fn chain_for(wanted: Str, same: [Str], different: [Str]) -> List<Text> {
+  var given = Answers()
+  for letters in same {
+    _ = given.add(letters, "ann", pair_of(letters), :same, Moment.epoch())
+  }
+
+  for letters in different {
+    _ = given.add(letters, "ann", pair_of(letters), :different, Moment.epoch())
+  }
+
+  settling(given, pair_of(wanted))
+}
+
+fn pair_of(letters: Str) -> Pair { Pair { a: letters[..1], b: letters[1..] } }
+
+expect chain_for("ad", ["ab", "bc", "cd", "bd"], []) == ["ab", "bd"]
+expect chain_for("ab", ["ad", "bc"], ["cd"]) == ["ad", "cd", "bc"]
+expect chain_for("ac", [], ["ab", "bc"]).is_empty()
