@@ -27,6 +27,8 @@ pub data Answer {
   decided_by: Text? = none,
 }
 
+fn Answer.counts_as(self, verdict: Verdict) -> Bool { @status is :accepted and @verdict == verdict }
+
 // `same` and `different` find the accepted answers about a record.
 pub data AnswerIndexes {
   same: store.Index<Text>,
@@ -41,12 +43,12 @@ pub AnswerIndexes is store.Indexes<Text, Answer> {
     @reviewer.add(answer.reviewer)
     @status.add(answer.status.name)
     if answer.status.stands() { @standing.add_unique((answer.reviewer, answer.pair)) }
-    if answer.status is :accepted and answer.verdict is :same {
+    if answer.counts_as(:same) {
       @same.add(answer.pair.a)
       @same.add(answer.pair.b)
     }
 
-    if answer.status is :accepted and answer.verdict is :different {
+    if answer.counts_as(:different) {
       @different.add(answer.pair.a)
       @different.add(answer.pair.b)
     }
@@ -77,6 +79,22 @@ fn Answers.called_different(self, record: Str) -> List<Text> {
 // Returns these records, and all that are in a group with one of them.
 fn Answers.spread(self, records: [Text]) -> Set<Text> {
   graph.reachable(records, record => @called_same(record))
+}
+
+// Returns every group of two or more records. Each is sorted, and so is the list.
+pub fn Answers.groups(self) -> List<List<Text>> {
+  var groups = List<List<Text>>(), seen = Set<Text>()
+  for row in @rows.all() {
+    answer = row.value()
+    if answer.counts_as(:same) and not seen.has(answer.pair.a) {
+      group = @spread([answer.pair.a])
+      seen.add_all(group)
+      groups.push(group.keys().sorted())
+    }
+  }
+
+  groups.sort()
+  groups
 }
 
 // All that the accepted answers say about one record. `same` is its group, itself included.

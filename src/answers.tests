@@ -50,3 +50,6 @@ test "a group stays whole while other answers support it" {
   expect answers.withdraw("ab", "ann")
   expect answers.verdict_on(pair_of("ab")) == :same
 }
+
+expect accepted(["yz", "cd", "ad"], ["az", "ef"]).groups() == [["a", "c", "d"], ["y", "z"]]
+expect accepted([]).groups().is_empty()

@@ -299,3 +299,17 @@ test "a rejected answer stays rejected" {
     expect verdict_on(admin, "ab") == "null"
   })
 }
+
+test "the export has the groups that the standing answers support" {
+  with_server(() => {
+    ann = hire(upload_kettles(), "ann")
+    expect ann.get("/groups").body == `{"groups":[]}`
+    _ = answer(ann, "cd", "same")
+    _ = answer(ann, "ab", "same")
+    id = answer(ann, "bc", "same").text_at("id")
+    _ = answer(ann, "ad", "different")
+    expect ann.get("/groups").body == `{"groups":[["a","b","c","d"]]}`
+    _ = ann.delete("/answers/{id}")
+    expect ann.get("/groups").body == `{"groups":[["a","b"],["c","d"]]}`
+  })
+}

@@ -1,4 +1,4 @@
-// Uploading records, and seeing how far their review has come.
+// Uploading records, seeing how far their review has come, and exporting the groups.
 import error
 import json { Json }
 import server/http { Request, Response, SignedIn }
@@ -10,6 +10,7 @@ import ./state { database }
 
 pub fn add_routes(edit router: http.Router<Text>) {
   router.read("GET /progress", show_progress)
+  router.read("GET /groups", export_groups)
   router.with(http.Options { max_body: 16 << 20, cpu: 5s }, group => {
     group.write("POST /records", upload)
   })
@@ -54,4 +55,11 @@ fn show_progress(_: SignedIn<Text>, request: Request) -> Progress {
     pairs_open: state.questions.pairs.all_by(it => it.open).count(),
     disputes: state.answers.rows.count_by(it => it.status, Status.disputed.name),
   })
+}
+
+data Groups is Json { groups: List<List<Text>> }
+
+// This isn't in pages, since an answer between two pages could put one record in two groups.
+fn export_groups(_: SignedIn<Text>, request: Request) -> Response {
+  database.read(request, state => http.json_of(200, Groups { groups: state.answers.groups() }))
 }
