@@ -1,5 +1,8 @@
 // These tests run the real server on a simulated network, disk and clock.
 import json
+import tasks
+import server/access_test { Customer }
+import server/request_search
 import server/scenarios { Reply, TestClient, anonymous, as_user, becomes_true, kill, start, wait }
 
 with scenarios
@@ -312,4 +315,114 @@ test "the export has the groups that the standing answers support" {
     _ = ann.delete("/answers/{id}")
     expect ann.get("/groups").body == `{"groups":[["a","b"],["c","d"]]}`
   })
+}
+
+test "reviewers who ask at the same time get different pairs" {
+  with_server(() => {
+    admin = upload_kettles()
+    team = [hire(admin, "ann"), hire(admin, "bo"), admin]
+    pairs = simulate(only: [], () => tasks.map_index(3, i => next(team[i])))
+    expect pairs.sorted() == ["ab", "bc", "cd"]
+  })
+}
+
+const triangle: List<(Text, Text)> = [("ab", "same"), ("bc", "same"), ("ac", "different")]
+
+// Whichever answer of the triangle comes last is disputed, and the others make the groups.
+fn expect_one_dispute(senior: TestClient) {
+  disputes = senior.get("/disputes")
+  expect disputes.int_at("disputes.size") == 1
+  groups = match disputes.text_at("disputes.0.answer.a") + disputes.text_at("disputes.0.answer.b") {
+    "ab" => `[["b","c"]]`
+    "bc" => `[["a","b"]]`
+    else => `[["a","b","c"]]`
+  }
+
+  expect senior.get("/groups").json_at("groups") == groups
+}
+
+test "of three answers at the same time that can't all hold, one is disputed" {
+  with_server(() => {
+    admin = upload_kettles()
+    team = [hire(admin, "ann"), hire(admin, "bo"), admin]
+    _ = simulate(
+      only: [],
+      () => tasks.map_index(3, i => answer(team[i], triangle[i].0, triangle[i].1)),
+    )
+    expect_one_dispute(admin)
+  })
+}
+
+test "whatever fails, a confirmed answer is kept, and a retry doesn't save it twice" {
+  set_time_limit(120s)
+  with_server(() => {
+    admin = upload_kettles()
+    clients = List.filled_by(3, i => admin.with_header("idempotency-key", "key-{i}"))
+    replies =
+      simulate(() => tasks.map_index(3, i => answer(clients[i], triangle[i].0, triangle[i].1)))
+
+    saved = admin.get("/answers")
+    for i, reply in replies {
+      if reply.end is :status(201) { expect saved.contains(reply.text_at("id")) }
+      expect answer(clients[i], triangle[i].0, triangle[i].1).status() == 201
+    }
+
+    expect admin.get("/answers").int_at("answers.size") == 3
+    expect_one_dispute(admin)
+  })
+}
+
+test "whatever fails, uploads at the same time end with every pair found once" {
+  set_time_limit(120s)
+  with_server(() => {
+    admin = log_in("root")
+    replies =
+      simulate(() => tasks.map_index(4, i => upload(admin, [(kettles[i].0[..], kettles[i].1[..])])))
+    for i, reply in replies {
+      if reply.end is not :status(200) { _ = upload(admin, [(kettles[i].0[..], kettles[i].1[..])]) }
+    }
+
+    wait_for_pairs(admin)
+    expect admin.get("/progress").int_at("pairs_open") == 6
+  })
+}
+
+// The whole server is one team, so a "customer" here is just some more of its members.
+fn set_up_team(name: Str) -> Customer {
+  admin = upload_kettles()
+  (senior, reviewer) = (hire(admin, "{name}_senior", "senior"), hire(admin, name))
+  _ = upload(admin, [("{name}1", "{name} mug"), ("{name}2", "{name} big mug")])
+  _ = next(reviewer)
+  for (pair, verdict) in triangle { _ = answer(reviewer, pair, verdict) }
+  _ = reviewer.get("/verdict?a=a&b=c")
+
+  // This leaves a disputed answer that can be accepted, and one that can't.
+  blocker = answer(reviewer, "cd", "different").text_at("id")
+  _ = answer(senior, "cd", "same")
+  _ = reviewer.delete("/answers/{blocker}")
+
+  // The search can't make up a password.
+  passwords =
+    json.object().put("old_password", "{name}_spare password").put("password", "another password")
+  _ = hire(admin, "{name}_spare").post("/password", passwords.finish())
+
+  Customer {
+    people: [admin, senior, reviewer],
+    refused: [
+      (senior, "/records"),
+      (senior, "/members/*"),
+      (reviewer, "/records"),
+      (reviewer, "/members/*"),
+      (reviewer, "/disputes/*"),
+    ],
+  }
+}
+
+test "each route refuses strangers, and the roles below its own" {
+  set_time_limit(5m)
+  access_test.run(with_server, set_up_team, [:shared("/*")])
+}
+
+test "no sequence of requests breaks a rule" (seed: request_search.Seed) {
+  request_search.run(with_server, seed, set_up_team)
 }
