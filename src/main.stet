@@ -19,8 +19,14 @@ import ./state { database }
 fn add_routes(edit router: http.Router<Text>) {
   accounts.add_routes(edit router)
   record_routes.add_routes(edit router)
-  review_routes.add_routes(edit router)
-  dispute_routes.add_routes(edit router)
+
+  // An answer's work grows with its group, and a huge group's answers still have to be
+  // withdrawable.
+  router.with(http.Options { cpu: 10s }, group => {
+    review_routes.add_routes(edit group)
+    dispute_routes.add_routes(edit group)
+  })
+
   pairing.add_job(edit router)
   router.health("/healthz", () => true)
 }
