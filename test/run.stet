@@ -1,0 +1,94 @@
+// Runs the built server on the largest upload and a long chain of answers, and kills it on the way.
+import exec
+import json { Json }
+import settings
+import tasks
+import web
+
+data Login is Json { name: Text, password: Text }
+data LoggedIn is Json { token: Text }
+data Record is Json { id: Text, text: Text }
+data Upload is Json { records: List<Record> }
+data Uploaded is Json { added: Int }
+data Progress is Json { records_waiting: Int, pairs_open: Int }
+data NewAnswer is Json { a: Text, b: Text, verdict: Text }
+data Answer is Json { id: Text, status: Text }
+data Question is Json { a: Record, b: Record }
+data Groups is Json { groups: List<List<Text>> }
+
+const largest_upload = 10_000
+const chain_size = 500
+
+// Starts the server, and waits until it says that it's ready.
+fn start() -> exec.Child {
+  program = settings.program("PROGRAM") else panic("PROGRAM isn't set")
+  options = exec.Start {
+    output: :pipe,
+    error: :inherit,
+    overrides: exec.any_environment(),
+    env: [
+      exec.Variable { name: "ADMIN_NAME", value: "root" },
+      exec.Variable { name: "ADMIN_PASSWORD", value: "root password" },
+    ],
+  }
+
+  :started(server) = exec.start(program, options) else panic("the server didn't start")
+  if Exec.stream(server, :output)?.next() is none { panic("the server didn't start") }
+  server
+}
+
+fn id_of(n: Int) -> Text { n.zero_pad(100) }
+
+// Each record has the longest id and text, and is only like the two that are next to it.
+fn record(n: Int) -> Record {
+  Record { id: id_of(n), text: "{n.zero_pad(499)} {(n + 1).zero_pad(499)}." }
+}
+
+fn answer(api: web.Client, a: Int, b: Int, verdict: Str) -> Answer {
+  api.post_json<Answer>("/answers", json.encode(NewAnswer { a: id_of(a), b: id_of(b), verdict }))
+}
+
+fn group_sizes(api: web.Client) -> List<Int> {
+  api.get_json<Groups>("/groups").groups.map(group => group.size)
+}
+
+fn main() {
+  url = settings.url("URL") else panic("URL isn't set")
+  var api = web.Client { site: web.site(url) }, server = start()
+  login = Login { name: "root", password: "root password" }
+  api.auth =
+    web.bearer_from_secret(api.post_json<LoggedIn>("/login", json.encode(login)).token, url)
+
+  upload = Upload { records: List.filled_by(largest_upload, n => record(n)) }
+  if api.post_json<Uploaded>("/records", json.encode(upload)).added != largest_upload {
+    panic("the upload wasn't saved")
+  }
+
+  _ = exec.stop(server, :kill, 0s)
+  server = start()
+  for _ in 0..600 {
+    if api.get_json<Progress>("/progress").records_waiting == 0 { break }
+    _ = tasks.sleep(200ms)
+  }
+
+  if api.get_json<Progress>("/progress").pairs_open != largest_upload - 1 {
+    panic("pairs are missing")
+  }
+
+  links = List.filled_by(chain_size - 1, n => answer(api, n, n + 1, "same").id)
+  if answer(api, 0, chain_size - 1, "different").status != "disputed" {
+    panic("a contradiction was accepted")
+  }
+
+  _ = exec.stop(server, :kill, 0s)
+  server = start()
+  if group_sizes(api) != [chain_size] { panic("an answer was lost") }
+
+  _ = api.request("/answers/{links[99]}", web.Request { method: "DELETE" })
+  if group_sizes(api) != [100, chain_size - 100] { panic("the group wasn't split") }
+  if api.post_json<Question>("/next", "\{}").a.id != id_of(99) {
+    panic("the pair didn't come back")
+  }
+
+  if exec.stop(server, :term, 10s) is not :exited(0) { panic("the server didn't stop cleanly") }
+}
