@@ -2,10 +2,11 @@
 //
 // Groups aren't stored. They're worked out from the accepted answers whenever they're needed, so
 // that nothing has to be undone when an answer is withdrawn.
-import graph
 import json { Json }
 import server/store
 import ./pair { Pair }
+
+part lemmas/answers
 
 pub type Verdict = same | different | unsure
 pub Verdict is Json
@@ -67,18 +68,94 @@ pub fn Answers.answer(self, id: Str) -> Answer {
   @rows.get(id) else panic("an answer is never removed")
 }
 
+// The claims' terms. They read only the stored rows, and use none of the code's indexes or helpers.
+
+// An accepted answer gives this verdict on x and y.
+pub spec fn Answers.says(self, verdict: Verdict, x: Text, y: Text) -> Bool {
+  any id: Text {
+    @rows.row(id) is some(answer)
+      and answer.status is :accepted
+      and answer.verdict == verdict
+      and ((answer.pair.a == x and answer.pair.b == y)
+        or (answer.pair.a == y and answer.pair.b == x))
+  }
+}
+
+// At most `steps` accepted answers of same lead from x to y.
+pub spec fn Answers.leads(self, steps: Int, x: Text, y: Text) -> Bool {
+  decreases steps
+
+  x == y or (steps > 0 and any via: Text { @leads(steps - 1, x, via) and @says(:same, via, y) })
+}
+
+pub spec data Steps { count: Int }
+
+pub spec fn Answers.are_same(self, x: Text, y: Text) -> Bool {
+  any steps: Steps { @leads(steps.count, x, y) }
+}
+
+pub spec fn Answers.are_different(self, x: Text, y: Text) -> Bool {
+  any p: Text {
+    any q: Text {
+      @are_same(x, p) and @says(:different, p, q) and @are_same(q, y)
+    }
+  }
+}
+
 // Returns the records that an accepted answer calls the same as this one.
-fn Answers.called_same(self, record: Str) -> List<Text> {
+fn Answers.called_same(self, record: Text) -> List<Text> {
+  claim every other: Text { result.has(other) == @says(:same, record, other) }
+
   @rows.all_with_key(it => it.same, record).values().map(answer => answer.pair.other(record))
 }
 
-fn Answers.called_different(self, record: Str) -> List<Text> {
+fn Answers.called_different(self, record: Text) -> List<Text> {
+  claim every other: Text { result.has(other) == @says(:different, record, other) }
+
   @rows.all_with_key(it => it.different, record).values().map(answer => answer.pair.other(record))
 }
 
 // Returns these records, and all that are in a group with one of them.
 fn Answers.spread(self, records: [Text]) -> Set<Text> {
-  graph.reachable(records, record => @called_same(record))
+  claim every y: Text {
+    result.has(y) == any x in records { @are_same(x, y) }
+  }
+
+  var found = Set.of(records), pending = copy records
+  prove every x in records { @are_same(x, x) } by { same_as_itself(self, x) }
+  while pending.pop() is some(record) {
+    invariant every x in records { found.has(x) }
+    invariant every x in pending { found.has(x) }
+    invariant every y: Text {
+      if found.has(y) { is_reached(self, records, y) }
+    }
+
+    invariant every x: Text {
+      if found.has(x) and not pending.has(x) { has_neighbors(self, found, x) }
+    }
+
+    neighbors = @called_same(record)
+    prove every y in neighbors { is_reached(self, records, y) } by {
+      reach_further(self, records, record, y)
+    }
+
+    add_new(edit found, edit pending, neighbors)
+  }
+
+  proof search_is_complete(self, records, found)
+  found
+}
+
+// Adds the records to `found`, and those that weren't there yet to `pending` too.
+fn add_new(edit found: Set<Text>, edit pending: List<Text>, records: [Text]) {
+  claim every x: Text { found.has(x) == ((old found).has(x) or records.has(x)) }
+  claim every x: Text {
+    pending.has(x) == ((old pending).has(x) or (found.has(x) and not (old found).has(x)))
+  }
+
+  for record in records {
+    if found.add(record) { pending.push(record) }
+  }
 }
 
 // Returns every group of two or more records. Each is sorted, and so is the list.
@@ -101,8 +178,25 @@ pub fn Answers.groups(self) -> List<List<Text>> {
 pub data Known { same: Set<Text>, different: Set<Text> }
 
 pub fn Answers.known_about(self, record: Text) -> Known {
+  claim every other: Text { result.same.has(other) == @are_same(record, other) }
+  claim every other: Text { result.different.has(other) == @are_different(record, other) }
+
   same = @spread([record])
-  Known { same, different: @spread(same.keys().flat_map(member => @called_different(member))) }
+  var opposed = List<Text>()
+  members = same.keys()
+  for at, member in members {
+    invariant every q: Text {
+      opposed.has(q) == any i in 0..at { @says(:different, members[i], q) }
+    }
+
+    opposed += @called_different(member)
+  }
+
+  prove every q: Text {
+    opposed.has(q) == any p: Text { @are_same(record, p) and @says(:different, p, q) }
+  }
+
+  Known { same, different: @spread(opposed) }
 }
 
 pub fn Known.verdict_on(self, other: Str) -> Verdict? {
@@ -110,7 +204,17 @@ pub fn Known.verdict_on(self, other: Str) -> Verdict? {
 }
 
 // Returns none unless the accepted answers settle the pair.
-pub fn Answers.verdict_on(self, pair: Pair) -> Verdict? { @known_about(pair.a).verdict_on(pair.b) }
+pub fn Answers.verdict_on(self, pair: Pair) -> Verdict? {
+  claim if @are_same(pair.a, pair.b) {
+    result == :same
+  } else if @are_different(pair.a, pair.b) {
+    result == :different
+  } else {
+    result is none
+  }
+
+  @known_about(pair.a).verdict_on(pair.b)
+}
 
 pub fn Answers.contradicts(self, pair: Pair, verdict: Verdict) -> Bool {
   verdict != :unsure and @verdict_on(pair) is some(settled) and settled != verdict
