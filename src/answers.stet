@@ -62,7 +62,11 @@ pub type Answers {
 
 pub Answers is store.Tables { may edit }
 
-pub fn Answers.new() -> Answers { Answers {} }
+pub fn Answers.new() -> Answers {
+  claim result.is_consistent()
+
+  Answers {}
+}
 
 pub fn Answers.answer(self, id: Str) -> Answer {
   @rows.get(id) else panic("an answer is never removed")
@@ -99,6 +103,23 @@ pub spec fn Answers.are_different(self, x: Text, y: Text) -> Bool {
     any q: Text {
       @are_same(x, p) and @says(:different, p, q) and @are_same(q, y)
     }
+  }
+}
+
+// No two records of one group have an accepted answer of different.
+pub spec fn Answers.is_consistent(self) -> Bool {
+  every x: Text {
+    every y: Text {
+      if @says(:different, x, y) { not @are_same(x, y) }
+    }
+  }
+}
+
+pub spec fn Answers.rules_out(self, pair: Pair, verdict: Verdict) -> Bool {
+  match verdict {
+    :same => not @are_same(pair.a, pair.b) and @are_different(pair.a, pair.b)
+    :different => @are_same(pair.a, pair.b)
+    :unsure => false
   }
 }
 
@@ -217,6 +238,8 @@ pub fn Answers.verdict_on(self, pair: Pair) -> Verdict? {
 }
 
 pub fn Answers.contradicts(self, pair: Pair, verdict: Verdict) -> Bool {
+  claim result == @rules_out(pair, verdict)
+
   verdict != :unsure and @verdict_on(pair) is some(settled) and settled != verdict
 }
 
@@ -233,17 +256,32 @@ pub fn Answers.add(
   verdict: Verdict,
   now: Moment,
 ) -> Answer {
+  claim if (old self).is_consistent() { @is_consistent() }
+  claim result.status == if (old self).rules_out(pair, verdict) { :disputed } else { :accepted }
+  claim result.pair == pair and result.verdict == verdict and result.reviewer == reviewer
+  claim @rows.row(id) == result and @rows.differs_only_at(old @rows, id)
+
   status: Status = if @contradicts(pair, verdict) { :disputed } else { :accepted }
   answer = Answer { pair, verdict, reviewer, given_at: now, status }
   @rows.insert(id, answer)
+  proof stays_consistent(old self, self, id)
   answer
 }
 
 // Returns false unless there's such an answer, and it stands.
 pub fn Answers.withdraw(edit self, id: Str, member: Str) -> Bool {
+  claim if (old self).is_consistent() { @is_consistent() }
+  claim result == ((old @rows).row(id) is some(was) and was.status is :accepted | :disputed)
+  claim if result {
+    @rows.row(id)?.status == :withdrawn and @rows.differs_only_at(old @rows, id)
+  } else {
+    identical(self, old self)
+  }
+
   answer = @rows.get(id) else return false
   if not answer.status.stands() { return false }
   @rows.put(id, Answer { ..answer, status: :withdrawn, decided_by: member })
+  proof stays_consistent(old self, self, id)
   true
 }
 
@@ -252,10 +290,13 @@ pub type Outcome = done | missing | not_disputed | contradicted
 
 // Ends a dispute. To accept the answer, first withdraw the ones that contradict it.
 pub fn Answers.decide(edit self, id: Str, ruling: Ruling, senior: Str) -> Outcome {
+  claim if (old self).is_consistent() { @is_consistent() }
+
   answer = @rows.get(id) else return :missing
   if answer.status is not :disputed { return :not_disputed }
   if ruling is :accept and @contradicts(answer.pair, answer.verdict) { return :contradicted }
   status: Status = if ruling is :accept { :accepted } else { :rejected }
   @rows.put(id, Answer { ..answer, status, decided_by: senior })
+  proof stays_consistent(old self, self, id)
   :done
 }

@@ -17,6 +17,8 @@ pub State is store.Tables
 
 pub const database = saved_state.Database<State>.new()
 
+pub proof fn new_state_is_consistent() { claim State {}.answers.is_consistent() }
+
 // Pairs a waiting record with the earlier ones that are like it.
 pub fn State.find_pairs(edit self, record: Str) {
   matches = @catalog.compare(record)
@@ -80,5 +82,10 @@ pub State is saved_state.Stored {
       (_, was, now) => may_change_answer(tx, was, now),
     )
     tx.guard_rule("an answer stays as it was given, and few may change its status", answers_last)
+
+    // No route or job can put two records that were answered as different in one group.
+    if not tx.skips_proof {
+      proved require if before.answers.is_consistent() { answers.is_consistent() }
+    }
   }
 }

@@ -81,3 +81,161 @@ proof fn search_is_complete(answers: Answers, starts: [Text], found: Set<Text>) 
     stays_inside(answers, found, steps.count, x, y)
   }
 }
+
+proof fn chains_join(answers: Answers, steps: Int, x: Text, y: Text, z: Text) {
+  require answers.are_same(x, y), answers.leads(steps, y, z)
+  claim answers.are_same(x, z)
+  decreases steps
+
+  if steps > 0 {
+    prove every via: Text {
+      if answers.leads(steps - 1, y, via) and answers.says(:same, via, z) { answers.are_same(x, z) }
+    } by {
+      chains_join(answers, steps - 1, x, y, via)
+      one_more_step(answers, x, via, z)
+    }
+  }
+}
+
+proof fn same_is_transitive(answers: Answers, x: Text, y: Text, z: Text) {
+  claim if answers.are_same(x, y) and answers.are_same(y, z) { answers.are_same(x, z) }
+  prove every steps: Steps {
+    if answers.are_same(x, y) and answers.leads(steps.count, y, z) { answers.are_same(x, z) }
+  } by {
+    chains_join(answers, steps.count, x, y, z)
+  }
+}
+
+proof fn chain_reverses(answers: Answers, steps: Int, x: Text, y: Text) {
+  require answers.leads(steps, x, y)
+  claim answers.are_same(y, x)
+  decreases steps
+
+  same_as_itself(answers, y)
+  if steps > 0 {
+    prove every via: Text {
+      if answers.leads(steps - 1, x, via) and answers.says(:same, via, y) { answers.are_same(y, x) }
+    } by {
+      chain_reverses(answers, steps - 1, x, via)
+      one_more_step(answers, y, y, via)
+      same_is_transitive(answers, y, via, x)
+    }
+  }
+}
+
+proof fn same_is_symmetric(answers: Answers, x: Text, y: Text) {
+  claim if answers.are_same(x, y) { answers.are_same(y, x) }
+  prove every steps: Steps {
+    if answers.leads(steps.count, x, y) { answers.are_same(y, x) }
+  } by {
+    chain_reverses(answers, steps.count, x, y)
+  }
+}
+
+// `after` gives this verdict on no pair that `before` doesn't, except perhaps on a and b.
+spec fn adds_only(before: Answers, after: Answers, verdict: Verdict, a: Text, b: Text) -> Bool {
+  every x: Text {
+    every y: Text {
+      if after.says(verdict, x, y) {
+        before.says(verdict, x, y) or (x == a and y == b) or (x == b and y == a)
+      }
+    }
+  }
+}
+
+// x and y would be in one group if a and b were.
+spec fn meet_through(answers: Answers, a: Text, b: Text, x: Text, y: Text) -> Bool {
+  answers.are_same(x, y)
+    or (answers.are_same(x, a) and answers.are_same(b, y))
+    or (answers.are_same(x, b) and answers.are_same(a, y))
+}
+
+proof fn new_chain_meets(
+  before: Answers,
+  after: Answers,
+  a: Text,
+  b: Text,
+  steps: Int,
+  x: Text,
+  y: Text,
+) {
+  require adds_only(before, after, :same, a, b), after.leads(steps, x, y)
+  claim meet_through(before, a, b, x, y)
+  decreases steps
+
+  same_as_itself(before, y)
+  if steps > 0 {
+    prove every via: Text {
+      if after.leads(steps - 1, x, via) and after.says(:same, via, y) {
+        meet_through(before, a, b, x, y)
+      }
+    } by {
+      new_chain_meets(before, after, a, b, steps - 1, x, via)
+      if before.says(:same, via, y) {
+        if before.are_same(x, via) { one_more_step(before, x, via, y) }
+        if before.are_same(a, via) { one_more_step(before, a, via, y) }
+        if before.are_same(b, via) { one_more_step(before, b, via, y) }
+      }
+    }
+  }
+}
+
+// A change that adds no answer of same joins no records.
+proof fn nothing_joins(before: Answers, after: Answers, x: Text, y: Text) {
+  require adds_only(before, after, :same, x, x)
+  claim if after.are_same(x, y) { before.are_same(x, y) }
+  prove every steps: Steps {
+    if after.leads(steps.count, x, y) { before.are_same(x, y) }
+  } by {
+    new_chain_meets(before, after, x, x, steps.count, x, y)
+  }
+}
+
+// Joining a and b can't join two different records, unless a and b are different themselves.
+proof fn join_is_safe(before: Answers, after: Answers, pair: Pair, x: Text, y: Text) {
+  require adds_only(before, after, :same, pair.a, pair.b), not before.rules_out(pair, :same)
+  require before.says(:different, x, y), not before.are_same(x, y)
+  claim not after.are_same(x, y)
+
+  (a, b) = (pair.a, pair.b)
+  prove every steps: Steps {
+    if after.leads(steps.count, x, y) { meet_through(before, a, b, x, y) }
+  } by {
+    new_chain_meets(before, after, a, b, steps.count, x, y)
+  }
+
+  same_is_symmetric(before, x, a)
+  same_is_symmetric(before, b, y)
+  same_is_symmetric(before, a, b)
+  same_is_transitive(before, x, a, b)
+  same_is_transitive(before, x, b, y)
+  same_is_transitive(before, x, b, a)
+  same_is_transitive(before, x, a, y)
+  prove before.says(:different, y, x)
+}
+
+proof fn stays_consistent(before: Answers, after: Answers, id: Text) {
+  require after.rows.differs_only_at(before.rows, id)
+  require after.rows.row(id) is some(answer)
+    and (answer.status is not :accepted or not before.rules_out(answer.pair, answer.verdict))
+  claim if before.is_consistent() { after.is_consistent() }
+
+  changed = after.rows.row(id) else return
+  pair = changed.pair
+  prove every other: Text {
+    other == id or after.rows.row(other) == before.rows.row(other)
+  }
+
+  prove every x: Text {
+    every y: Text {
+      if before.is_consistent() and after.says(:different, x, y) { not after.are_same(x, y) }
+    }
+  } by {
+    if changed.status is :accepted and changed.verdict is :same {
+      join_is_safe(before, after, pair, x, y)
+    } else {
+      nothing_joins(before, after, x, y)
+      same_is_symmetric(before, x, y)
+    }
+  }
+}
