@@ -106,6 +106,13 @@ pub spec fn Answers.are_different(self, x: Text, y: Text) -> Bool {
   }
 }
 
+// The list has all that's the same as any of its records, and nothing else.
+pub spec fn Answers.is_whole_group(self, group: [Text]) -> Bool {
+  every x in group {
+    every y: Text { group.has(y) == @are_same(x, y) }
+  }
+}
+
 // No two records of one group have an accepted answer of different.
 pub spec fn Answers.is_consistent(self) -> Bool {
   every x: Text {
@@ -181,18 +188,75 @@ fn add_new(edit found: Set<Text>, edit pending: List<Text>, records: [Text]) {
 
 // Returns every group of two or more records. Each is sorted, and so is the list.
 pub fn Answers.groups(self) -> List<List<Text>> {
-  var groups = List<List<Text>>(), seen = Set<Text>()
-  for row in @rows.all() {
-    answer = row.value()
-    if answer.counts_as(:same) and not seen.has(answer.pair.a) {
-      group = @spread([answer.pair.a])
-      seen.add_all(group)
-      groups.push(group.keys().sorted())
+  claim every group in result { @is_whole_group(group) }
+  claim every x: Text {
+    every y: Text {
+      if @says(:same, x, y) {
+        any group in result { group.has(x) and group.has(y) }
+      }
     }
+  }
+
+  claim every group in result {
+    every x in group {
+      every y in group { not (@is_consistent() and @says(:different, x, y)) }
+    }
+  }
+
+  var groups = List<List<Text>>(), seen = Set<Text>()
+  matches = @rows.all().values().filter(answer => answer.counts_as(:same))
+  for at, answer in matches {
+    invariant every group in groups { @is_whole_group(group) }
+    invariant every x: Text {
+      if seen.has(x) {
+        any group in groups { group.has(x) }
+      }
+    }
+
+    invariant every i in 0..at { seen.has(matches[i].pair.a) }
+
+    if not seen.has(answer.pair.a) {
+      group = @group_of(answer.pair.a)
+      seen.extend(group)
+      groups.push(group)
+    }
+  }
+
+  prove every x: Text {
+    every y: Text {
+      if @says(:same, x, y) { seen.has(x) or seen.has(y) }
+    }
+  }
+
+  prove every x: Text {
+    every y: Text {
+      if @says(:same, x, y) { @are_same(x, y) and @are_same(y, x) }
+    }
+  } by {
+    same_as_itself(self, x)
+    one_more_step(self, x, x, y)
+    same_is_symmetric(self, x, y)
   }
 
   groups.sort()
   groups
+}
+
+fn Answers.group_of(self, record: Text) -> List<Text> {
+  claim result.has(record) and @is_whole_group(result)
+
+  group = @spread([record]).keys().sorted()
+  proof same_as_itself(self, record)
+  prove every y: Text { group.has(y) == @are_same(record, y) }
+  prove every x in group {
+    every y: Text { group.has(y) == @are_same(x, y) }
+  } by {
+    same_is_symmetric(self, record, x)
+    same_is_transitive(self, record, x, y)
+    same_is_transitive(self, x, record, y)
+  }
+
+  group
 }
 
 // All that the accepted answers say about one record. `same` is its group, itself included.

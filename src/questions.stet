@@ -68,6 +68,11 @@ pub fn Questions.refresh(edit self, answers: Answers, changed: Pair) {
 
 // Returns the pair that the reviewer holds, or else gives them the most similar one that's free.
 pub fn Questions.hand_out(edit self, answers: Answers, reviewer: Str, now: Moment) -> Hold? {
+  claim if result is some(hold) {
+    not answers.are_same(hold.pair.a, hold.pair.b)
+      and not answers.are_different(hold.pair.a, hold.pair.b)
+  }
+
   if @holds.get(reviewer) is some(held)
       and now < held.until
       and can_ask(answers, reviewer, held.pair) {
