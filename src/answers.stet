@@ -355,6 +355,17 @@ pub type Outcome = done | missing | not_disputed | contradicted
 // Ends a dispute. To accept the answer, first withdraw the ones that contradict it.
 pub fn Answers.decide(edit self, id: Str, ruling: Ruling, senior: Str) -> Outcome {
   claim if (old self).is_consistent() { @is_consistent() }
+  claim (result == :done)
+    == ((old @rows).row(id) is some(was)
+      and was.status is :disputed
+      and (ruling is :reject or not (old self).rules_out(was.pair, was.verdict)))
+  claim if result == :done {
+    @rows.differs_only_at(old @rows, id)
+      and @rows.row(id) is some(now)
+      and now.status == if ruling is :accept { :accepted } else { :rejected }
+  } else {
+    identical(self, old self)
+  }
 
   answer = @rows.get(id) else return :missing
   if answer.status is not :disputed { return :not_disputed }
