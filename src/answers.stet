@@ -150,9 +150,7 @@ fn Answers.spread(self, records: [Text]) -> Set<Text> {
   }
 
   var found = Set.of(records), pending = copy records
-  prove every x in records { @are_same(x, x) } by { same_as_itself(self, x) }
   while pending.pop() is some(record) {
-    invariant every x in records { found.has(x) }
     invariant every x in pending { found.has(x) }
     invariant every y: Text {
       if found.has(y) { is_reached(self, records, y) }
@@ -233,9 +231,7 @@ pub fn Answers.groups(self) -> List<List<Text>> {
       if @says(:same, x, y) { @are_same(x, y) and @are_same(y, x) }
     }
   } by {
-    same_as_itself(self, x)
     one_more_step(self, x, x, y)
-    same_is_symmetric(self, x, y)
   }
 
   groups.sort()
@@ -247,13 +243,11 @@ fn Answers.group_of(self, record: Text) -> List<Text> {
 
   group = @spread([record]).keys().sorted()
   proof same_as_itself(self, record)
-  prove every y: Text { group.has(y) == @are_same(record, y) }
   prove every x in group {
     every y: Text { group.has(y) == @are_same(x, y) }
   } by {
     same_is_symmetric(self, record, x)
     same_is_transitive(self, record, x, y)
-    same_is_transitive(self, x, record, y)
   }
 
   group

@@ -17,12 +17,7 @@ spec fn is_reached(answers: Answers, starts: [Text], y: Text) -> Bool {
   any x in starts { answers.are_same(x, y) }
 }
 
-proof fn same_as_itself(answers: Answers, x: Text) {
-  claim answers.are_same(x, x)
-
-  steps = Steps { count: 0 }
-  prove answers.leads(steps.count, x, x)
-}
+proof fn same_as_itself(answers: Answers, x: Text) { claim answers.are_same(x, x) }
 
 proof fn same_by(answers: Answers, steps: Steps, x: Text, y: Text) {
   require answers.leads(steps.count, x, y)
@@ -111,7 +106,6 @@ proof fn chain_reverses(answers: Answers, steps: Int, x: Text, y: Text) {
   claim answers.are_same(y, x)
   decreases steps
 
-  same_as_itself(answers, y)
   if steps > 0 {
     prove every via: Text {
       if answers.leads(steps - 1, x, via) and answers.says(:same, via, y) { answers.are_same(y, x) }
@@ -163,7 +157,6 @@ proof fn new_chain_meets(
   claim meet_through(before, a, b, x, y)
   decreases steps
 
-  same_as_itself(before, y)
   if steps > 0 {
     prove every via: Text {
       if after.leads(steps - 1, x, via) and after.says(:same, via, y) {
@@ -172,9 +165,10 @@ proof fn new_chain_meets(
     } by {
       new_chain_meets(before, after, a, b, steps - 1, x, via)
       if before.says(:same, via, y) {
+        // An old answer extends the chain's last part, whichever record that part began at.
         if before.are_same(x, via) { one_more_step(before, x, via, y) }
-        if before.are_same(a, via) { one_more_step(before, a, via, y) }
-        if before.are_same(b, via) { one_more_step(before, b, via, y) }
+        if before.are_same(a, via) { one_more_step(before, a, via, y) }  // as above
+        if before.are_same(b, via) { one_more_step(before, b, via, y) }  // as above
       }
     }
   }
@@ -208,10 +202,6 @@ proof fn join_is_safe(before: Answers, after: Answers, pair: Pair, x: Text, y: T
   same_is_symmetric(before, b, y)
   same_is_symmetric(before, a, b)
   same_is_transitive(before, x, a, b)
-  same_is_transitive(before, x, b, y)
-  same_is_transitive(before, x, b, a)
-  same_is_transitive(before, x, a, y)
-  prove before.says(:different, y, x)
 }
 
 proof fn stays_consistent(before: Answers, after: Answers, id: Text) {
@@ -222,9 +212,6 @@ proof fn stays_consistent(before: Answers, after: Answers, id: Text) {
 
   changed = after.rows.row(id) else return
   pair = changed.pair
-  prove every other: Text {
-    other == id or after.rows.row(other) == before.rows.row(other)
-  }
 
   prove every x: Text {
     every y: Text {
