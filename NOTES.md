@@ -20,3 +20,21 @@
    or reject it.
 6. An answer that the service has confirmed is never lost or rewritten. Only its author or a senior
    reviewer can withdraw it.
+
+## Other rules
+- A record can't be edited or removed, since answers are about its text.
+- A word is a run of letters and digits, so "1.5-l" is three words. Similarity is rounded down to
+  thousandths, and pairs that tie are offered in the order of their ids.
+- A reviewer keeps the pair that they hold even if a more similar one turns up. Asking again doesn't
+  extend the hold.
+- While an upload's pairs are still being found, reviewers are offered those found so far.
+- A reviewer has one standing (accepted or disputed) answer for each pair, "unsure" included. To
+  change it, they withdraw it and answer again. Once it's withdrawn or rejected, they may be offered
+  the pair again.
+- An answer that agrees with what was already inferred is accepted too, and goes on supporting the
+  group if the others are withdrawn.
+- Withdrawing and rejecting are final. The answer stays in its reviewer's list, with who did it.
+- A senior may decide a dispute about their own answer.
+- Every member can read the groups, the progress and everyone's answers.
+- Accounts are disabled and never deleted. A disabled member's answers still count. An administrator
+  can't disable or demote an administrator.

@@ -1,4 +1,86 @@
 # Duplicate Record Review
 
 An HTTP service that asks reviewers whether pairs of records match, and skips every question whose
-answer follows from earlier ones.
+answer follows from earlier ones. If A is the same as B, and B as C, nobody is asked about A and C.
+If C also differs from D, nobody is asked about A and D.
+
+## Running it
+
+    stet build
+    ADMIN_NAME=root ADMIN_PASSWORD='a long password' tmp/main
+
+It listens on 127.0.0.1:8080 (`HOST`, `PORT`), and keeps its data in data/ (`DATA`). In another
+shell:
+
+    token=$(curl -s 127.0.0.1:8080/login --json '{"name":"root","password":"a long password"}' |
+      sed 's/.*"token":"\([^"]*\)".*/\1/')
+    api() { route=$1; shift; curl -s "127.0.0.1:8080$route" -H "Authorization: Bearer $token" "$@"; echo; }
+
+    api /records --json '{"records":[{"id":"a","text":"Acme red kettle"},
+      {"id":"b","text":"Kettle, red (Acme)"},{"id":"c","text":"Acme red kettle 2L"}]}'
+    sleep 1
+    api /next -X POST    # a and b
+    api /answers --json '{"a":"a","b":"b","verdict":"same"}'
+    api /next -X POST    # a and c
+    api /answers --json '{"a":"a","b":"c","verdict":"same"}'
+    api /next -X POST    # nothing, since b and c follows
+    api /groups          # {"groups":[["a","b","c"]]}
+
+## Routes
+The roles are `reviewer`, `senior` and `admin`, and each may do all that the ones before it may.
+
+| Route | Who | What it does |
+|-|-|-|
+| `POST /login` | anyone | Takes `name` and `password`, and returns a bearer `token` |
+| `POST /logout`, `POST /password` | reviewer | Ends the session, or replaces `old_password` with `password` |
+| `POST /members`, `GET /members` | admin | Adds a member from `name`, `password` and `role`, or lists them |
+| `PATCH /members/:id` | admin | Sets `role` or `disabled` |
+| `POST /records` | admin | Adds all or none of up to 10,000 `records` (16 MiB), each with an `id` of up to 100 bytes and a `text` of up to 1,000. Repeating a record is harmless, but its id with another text gets 409 |
+| `GET /progress` | reviewer | Counts `records`, `records_waiting` to be paired, `pairs`, `pairs_open` and `disputes` |
+| `POST /next` | reviewer | Hands out the most similar open pair, which is then kept from the others for 15 minutes. It's 204 if there's none for you now |
+| `POST /answers` | reviewer | Takes `a`, `b` and a `verdict` of `same`, `different` or `unsure`, about any two records. The reply's `status` is `accepted`, or `disputed` if it contradicts accepted answers |
+| `GET /answers` | reviewer | Lists your answers, or those of `?reviewer=ID`, newest first |
+| `DELETE /answers/:id` | its author, or a senior | Withdraws the answer. Pairs that it had settled are asked again |
+| `GET /verdict?a=…&b=…` | reviewer | Gives the `verdict` that follows, or null, and the chain of answers as `because` |
+| `GET /groups` | reviewer | Exports the ids of every group of two or more records |
+| `GET /disputes` | senior | Lists each disputed `answer`, a shortest chain of accepted answers `against` it, and their `records` |
+| `POST /disputes/:id/reject` | senior | Rejects the disputed answer |
+| `POST /disputes/:id/accept` | senior | Accepts it. That gets 409 while a chain is still against it, so withdraw the wrong answer first |
+
+A list of answers or disputes takes `limit`, and has a `next` to pass as `from` if there's more. An
+error looks like `{"error":"already_answered","message":"…"}`. A write is safe to retry with the
+same `Idempotency-Key` header.
+
+## Likely pairs
+Two records' similarity is the share of all their words that both have, ignoring case, accents and
+punctuation. After an upload, each new record is paired in the background with its 10 most similar
+earlier records that reach 30%. It's compared with those that have exactly its words, and with up to
+1,000 others, starting with its rarest words. So in a large catalog, a match that shares only very
+common words can be missed.
+
+On a four-core machine, 100,000 records of ten words were paired in 95 seconds and took 80 MB, and
+an answer then took a millisecond. An answer's time grows with its group and that group's pairs, and
+was about 0.1 s among 20,000 identical records.
+
+## What's proved
+These hold for any answers, assuming that the store's tables and indexes work as documented.
+- Two records are inferred to be the same exactly when a chain of accepted "same" answers links
+  them, and different exactly when an accepted "different" joins their two groups.
+- The pair that's chosen for a reviewer is never one that those answers settle.
+- No route or job can put two records with an accepted "different" in one group.
+- Each exported group has exactly the records that accepted answers link, and no linked records are
+  left out. A withdrawn answer stops being accepted and no other answer changes, so the groups are
+  then exactly those that the rest support.
+- A new answer is disputed exactly when it contradicts the accepted ones, and a senior's acceptance
+  of it goes through exactly when it no longer does.
+
+## What's checked at run time
+Every change is refused unless records keep their text, answers stay as they were given, and a status
+is changed only by someone who may.
+
+## What's only tested
+- Against a plain model: that the most similar free pair is offered, that no open pair is forgotten,
+  the holds, that each group is listed once, and that a chain supports its verdict.
+- Finding and scoring likely pairs, and that a chain is a shortest one.
+- The routes: that they pass on the right values, who may call them, reviewers who act at the same
+  time, and that confirmed answers survive crashes and disk faults.
