@@ -424,5 +424,6 @@ test "each route refuses strangers, and the roles below its own" {
 }
 
 test "no sequence of requests breaks a rule" (seed: request_search.Seed) {
+  set_time_limit(120s)
   request_search.run(with_server, seed, set_up_team)
 }
