@@ -130,6 +130,19 @@ pub spec fn Answers.rules_out(self, pair: Pair, verdict: Verdict) -> Bool {
   }
 }
 
+// The one change since `before` is that `member` has given this answer this status.
+spec fn Answers.has_new_status(
+  self,
+  before: Answers,
+  id: Text,
+  status: Status,
+  member: Text,
+) -> Bool {
+  @rows.differs_only_at(before.rows, id)
+    and before.rows.row(id) is some(was)
+    and @rows.row(id) == Answer { ..was, status, decided_by: member }
+}
+
 // Returns the records that an accepted answer calls the same as this one.
 fn Answers.called_same(self, record: Text) -> List<Text> {
   claim every other: Text { result.has(other) == @says(:same, record, other) }
@@ -317,6 +330,8 @@ pub fn Answers.add(
   claim if (old self).is_consistent() { @is_consistent() }
   claim result.status == if (old self).rules_out(pair, verdict) { :disputed } else { :accepted }
   claim result.pair == pair and result.verdict == verdict and result.reviewer == reviewer
+  claim result.given_at == now and result.decided_by is none
+  claim (old @rows).row(id) is none
   claim @rows.row(id) == result and @rows.differs_only_at(old @rows, id)
 
   status: Status = if @contradicts(pair, verdict) { :disputed } else { :accepted }
@@ -331,7 +346,7 @@ pub fn Answers.withdraw(edit self, id: Str, member: Str) -> Bool {
   claim if (old self).is_consistent() { @is_consistent() }
   claim result == ((old @rows).row(id) is some(was) and was.status is :accepted | :disputed)
   claim if result {
-    @rows.row(id)?.status == :withdrawn and @rows.differs_only_at(old @rows, id)
+    @has_new_status(old self, id, :withdrawn, member)
   } else {
     identical(self, old self)
   }
@@ -354,9 +369,7 @@ pub fn Answers.decide(edit self, id: Str, ruling: Ruling, senior: Str) -> Outcom
       and was.status is :disputed
       and (ruling is :reject or not (old self).rules_out(was.pair, was.verdict)))
   claim if result == :done {
-    @rows.differs_only_at(old @rows, id)
-      and @rows.row(id) is some(now)
-      and now.status == if ruling is :accept { :accepted } else { :rejected }
+    @has_new_status(old self, id, if ruling is :accept { :accepted } else { :rejected }, senior)
   } else {
     identical(self, old self)
   }

@@ -45,6 +45,18 @@ test "a withdrawal splits a group, and ends what followed from the answer" {
   expect not answers.withdraw("bc", "ann")
 }
 
+test "a withdrawal or a ruling changes only the status, and says who changed it" {
+  var answers = accepted(["ab", "bc"])
+  expect answers.say("ac", :different) == :disputed
+  (link, disputed) = (answers.answer("bc"), answers.answer("ac"))
+  expect answers.withdraw("bc", "sue") and not answers.withdraw("nothing", "sue")
+  expect answers.answer("bc") == Answer { ..link, status: :withdrawn, decided_by: "sue" }
+
+  (ruling, status) = each((Ruling.accept, Status.accepted), (Ruling.reject, Status.rejected))
+  expect answers.decide("ac", ruling, "sam") == :done
+  expect answers.answer("ac") == Answer { ..disputed, status, decided_by: "sam" }
+}
+
 test "a group stays whole while other answers support it" {
   var answers = accepted(["ab", "bc", "ac"])
   expect answers.withdraw("ab", "ann")
