@@ -113,6 +113,17 @@ pub spec fn Answers.is_whole_group(self, group: [Text]) -> Bool {
   }
 }
 
+// The records are in order, and none is there twice.
+spec fn is_ascending(group: [Text]) -> Bool {
+  every j in 0..group.size {
+    every i in 0..j { group[i] < group[j] }
+  }
+}
+
+spec fn are_apart(group: [Text], other: [Text]) -> Bool {
+  every x: Text { not (group.has(x) and other.has(x)) }
+}
+
 // No two records of one group have an accepted answer of different.
 pub spec fn Answers.is_consistent(self) -> Bool {
   every x: Text {
@@ -200,6 +211,11 @@ fn add_new(edit found: Set<Text>, edit pending: List<Text>, records: [Text]) {
 // Returns every group of two or more records. Each is sorted, and so is the list.
 pub fn Answers.groups(self) -> List<List<Text>> {
   claim every group in result { @is_whole_group(group) }
+  claim every group in result { group.size >= 2 and is_ascending(group) }
+  claim every j in 0..result.size {
+    every i in 0..j { are_apart(result[i], result[j]) }
+  }
+
   claim every x: Text {
     every y: Text {
       if @says(:same, x, y) {
@@ -216,8 +232,18 @@ pub fn Answers.groups(self) -> List<List<Text>> {
 
   var groups = List<List<Text>>(), seen = Set<Text>()
   matches = @rows.all().values().filter(answer => answer.counts_as(:same))
+  prove every answer in matches { @says(:same, answer.pair.a, answer.pair.b) }
   for at, answer in matches {
     invariant every group in groups { @is_whole_group(group) }
+    invariant every group in groups { group.size >= 2 and is_ascending(group) }
+    invariant every j in 0..groups.size {
+      every i in 0..j { are_apart(groups[i], groups[j]) }
+    }
+
+    invariant every group in groups {
+      every x in group { seen.has(x) }
+    }
+
     invariant every x: Text {
       if seen.has(x) {
         any group in groups { group.has(x) }
@@ -228,6 +254,11 @@ pub fn Answers.groups(self) -> List<List<Text>> {
 
     if not seen.has(answer.pair.a) {
       group = @group_of(answer.pair.a)
+      proof has_two_records(self, group, answer.pair)
+      prove every earlier in groups { are_apart(earlier, group) } by {
+        groups_are_apart(self, earlier, group, answer.pair.a)
+      }
+
       seen.extend(group)
       groups.push(group)
     }
@@ -253,6 +284,7 @@ pub fn Answers.groups(self) -> List<List<Text>> {
 
 fn Answers.group_of(self, record: Text) -> List<Text> {
   claim result.has(record) and @is_whole_group(result)
+  claim is_ascending(result)
 
   group = @spread([record]).keys().sorted()
   proof same_as_itself(self, record)

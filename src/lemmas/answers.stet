@@ -126,6 +126,20 @@ proof fn same_is_symmetric(answers: Answers, x: Text, y: Text) {
   }
 }
 
+proof fn has_two_records(answers: Answers, group: [Text], pair: Pair) {
+  require answers.is_whole_group(group), group.has(pair.a), answers.says(:same, pair.a, pair.b)
+  claim group.size >= 2
+
+  one_more_step(answers, pair.a, pair.a, pair.b)
+  prove group.has(pair.b)
+}
+
+proof fn groups_are_apart(answers: Answers, group: [Text], other: [Text], record: Text) {
+  require answers.is_whole_group(group), answers.is_whole_group(other)
+  require other.has(record), not group.has(record)
+  claim are_apart(group, other)
+}
+
 // `after` gives this verdict on no pair that `before` doesn't, except perhaps on a and b.
 spec fn adds_only(before: Answers, after: Answers, verdict: Verdict, a: Text, b: Text) -> Bool {
   every x: Text {
