@@ -1,8 +1,9 @@
-import ./answers { Status }
+import ./answers { forge_answer, Status }
+import ./catalog { forge_record, Record }
 import ./chains
 
-// These tests break each rule in `State.rules` on purpose. The routes never do, so nothing else
-// would notice if a rule were weakened or removed.
+// These tests break each rule that `State.rules` checks at run time, on purpose. The routes never
+// do, so nothing else would notice if a rule were weakened or removed.
 
 fn is_allowed(before: State, user_id: Str, role: Int, make_edit: fn(edit State)) -> Bool {
   var after = copy before, tx = saved_state.fake_tx(user_id, Moment.epoch(), role: role)
@@ -19,6 +20,24 @@ test "only an administrator adds a record" {
   expect not is_allowed(State {}, "sue", 1, state => {
     _ = state.catalog.add("a", "kettle", Moment.epoch())
   })
+}
+
+test "nobody changes a record's text or removes a record, even while it waits" {
+  var before = State {}
+  _ = before.catalog.add("a", "kettle", Moment.epoch())
+  expect is_allowed(before, "", 0, state => state.find_pairs("a"))
+  if each(false, true) { before.find_pairs("a") }
+
+  // A job's changes are made by "".
+  (member, role) = each(("", 0), ("ann", 0), ("sue", 1), ("root", 2))
+  reworded = Record { ..before.catalog.record("a"), text: "Kettle" }
+  expect not is_allowed(
+    before,
+    member,
+    role,
+    state => forge_record(edit state.catalog, "a", reworded),
+  )
+  expect not is_allowed(before, member, role, state => forge_record(edit state.catalog, "a", none))
 }
 
 fn State.say(edit self, id: Str, reviewer: Str, verdict: Verdict) {
@@ -39,16 +58,53 @@ test "only its author or a senior withdraws an answer" {
   }
 }
 
+fn answer_by_ann(status: Status) -> Answer {
+  pair = Pair { a: "a", b: "b" }
+  Answer { pair, verdict: :same, reviewer: "ann", given_at: Moment.epoch(), status }
+}
+
+fn may_replace(member: Str, role: Int, was: Answer?, now: Answer?) -> Bool {
+  var before = State {}
+  forge_answer(edit before.answers, "1", was)
+  is_allowed(before, member, role, state => forge_answer(edit state.answers, "1", now))
+}
+
 test "an answer isn't rewritten, removed or brought back" {
-  tx = saved_state.fake_tx("ann", Moment.epoch(), role: 2)
-  var state = State {}
-  state.say("1", "ann", :same)
-  given = state.answers.answer("1")
+  given = answer_by_ann(:accepted)
   gone = Answer { ..given, status: :withdrawn, decided_by: "ann" }
-  expect may_change_answer(tx, given, gone)
-  expect not may_change_answer(tx, given, Answer { ..gone, verdict: :different })
-  expect not may_change_answer(tx, given, none)
-  expect not may_change_answer(tx, gone, Answer { ..gone, status: :accepted })
+  expect may_replace("ann", 2, given, gone)
+  expect not may_replace("ann", 2, given, none)
+  expect not may_replace("ann", 2, gone, Answer { ..gone, status: :accepted })
+  for forged in [
+    Answer { ..gone, pair: Pair { a: "a", b: "c" } },
+    Answer { ..gone, verdict: :different },
+    Answer { ..gone, reviewer: "bo" },
+    Answer { ..gone, given_at: Moment.epoch() + 1s },
+    Answer { ..gone, decided_by: "bo" },
+    Answer { ..gone, decided_by: none },
+  ] {
+    expect not may_replace("ann", 2, given, forged)
+  }
+}
+
+test "every change of status is refused, but for withdrawals and a senior's rulings" {
+  withdrawals = ["accepted to withdrawn", "disputed to withdrawn"]
+  rulings = ["disputed to accepted", "disputed to rejected"]
+  (was, now) = (each(Status.all), each(Status.all))
+  change = "{was.name} to {now.name}"
+  for (member, role, expected) in [
+    ("bo", 0, false),
+    ("ann", 0, withdrawals.has(change)),
+    ("sue", 1, withdrawals.has(change) or rulings.has(change)),
+  ] {
+    changed = Answer { ..answer_by_ann(now), decided_by: member }
+    expect may_replace(member, role, answer_by_ann(was), changed) == expected
+  }
+}
+
+test "a new answer is accepted or disputed" {
+  expect Status.all.filter(status => may_replace("ann", 2, none, answer_by_ann(status)))
+    == [:accepted, :disputed]
 }
 
 test "only a senior decides a dispute" {
