@@ -16,5 +16,9 @@ pub fn add_job(edit router: http.Router<Text>) {
 fn step(edit state: State, edit _tx: Tx, due: Str) {
   var ids = state.catalog.records.all_by(it => it.waiting.index).limit(records_per_step).keys()
   ids.push_unique(due)
-  for id in ids { state.find_pairs(id) }
+  for id in ids {
+    invariant state.questions.keeps_pairs_of(old state.questions)
+
+    state.find_pairs(id)
+  }
 }

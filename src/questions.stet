@@ -1,6 +1,6 @@
 // The likely pairs, and which of them each reviewer is asked about.
 import server/store
-import ./answers { Answers }
+import ./answers { Answers, Known }
 import ./catalog { Match }
 import ./pair { Pair }
 import ./words { Similarity }
@@ -39,9 +39,20 @@ pub Questions is store.Tables { may edit }
 
 pub fn Questions.new() -> Questions { Questions {} }
 
+// Every pair of `before` is still here, with its similarity.
+pub spec fn Questions.keeps_pairs_of(self, before: Questions) -> Bool {
+  every pair: Pair {
+    if before.pairs.row(pair) is some(was) { @pairs.row(pair)?.similarity == was.similarity }
+  }
+}
+
 pub fn Questions.add(edit self, answers: Answers, record: Str, matches: [Match]) {
+  claim @keeps_pairs_of(old self)
+
   known = answers.known_about(record)  // A record can be answered about while it waits.
   for found in matches {
+    invariant @keeps_pairs_of(old self)
+
     pair = Pair.between(record, found.id) else panic("a record is only compared with earlier ones")
     is_settled = known.verdict_on(found.id) is not none
     @pairs.insert(pair, Question { similarity: found.similarity, is_settled })
@@ -51,18 +62,31 @@ pub fn Questions.add(edit self, answers: Answers, record: Str, matches: [Match])
 // Brings the queue up to date after an answer about `changed` began or ceased to count. That can
 // only affect a pair that has a record in the group of one of those two.
 pub fn Questions.refresh(edit self, answers: Answers, changed: Pair) {
-  for end in [changed.a, changed.b] {
-    known = answers.known_about(end)
-    for member in known.same {
-      for (pair, question) in @pairs.all_with_key(it => it.record, member).to_list() {
-        is_settled = known.verdict_on(pair.other(member)) is not none
-        if is_settled != question.is_settled {
-          @pairs.put(pair, Question { ..question, is_settled })
-        }
-      }
-    }
+  claim @keeps_pairs_of(old self)
 
-    if known.same.has(changed.b) { return }
+  known = answers.known_about(changed.a)
+  @refresh_group(known)
+  if not known.same.has(changed.b) { @refresh_group(answers.known_about(changed.b)) }
+}
+
+fn Questions.refresh_group(edit self, known: Known) {
+  claim @keeps_pairs_of(old self)
+
+  for member in known.same {
+    invariant @keeps_pairs_of(old self)
+
+    @refresh_record(known, member)
+  }
+}
+
+fn Questions.refresh_record(edit self, known: Known, record: Text) {
+  claim @keeps_pairs_of(old self)
+
+  for (pair, question) in @pairs.all_with_key(it => it.record, record).to_list() {
+    invariant @keeps_pairs_of(old self)
+
+    is_settled = known.verdict_on(pair.other(record)) is not none
+    if is_settled != question.is_settled { @pairs.put(pair, Question { ..question, is_settled }) }
   }
 }
 

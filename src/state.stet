@@ -58,7 +58,7 @@ fn may_change_answer(tx: Tx, was: Answer?, now: Answer?) -> Bool {
   answer == Answer { ..earlier, status: answer.status, decided_by: tx.user_id }
     and match (earlier.status, answer.status) {
       (:accepted | :disputed, :withdrawn) => access.may_withdraw(tx, answer.reviewer)
-      (:disputed, :accepted | :rejected) => tx.role >= access.senior_rank
+      (:disputed, :accepted | :rejected) => true  // Another rule says who may.
       else => false
     }
 }
@@ -69,19 +69,41 @@ pub State is saved_state.Stored {
   // The routes refuse bad requests themselves. These rules are for the day that one has a bug.
   fn rules(before: State, after: State, edit tx: Tx) {
     // A new table won't compile until it's listed here.
-    State { catalog, questions: _, answers } = after
+    State { catalog, questions, answers } = after
 
     records_last = catalog.records.all_changes(before.catalog.records, (_, was, now) => {
-      if was is some(record) { now?.text == record.text } else { tx.role >= access.admin_rank }
+      was is none or now?.text == was?.text
     })
 
-    tx.guard_rule("only an administrator adds a record, and its text stays", records_last)
+    kept_records = tx.keeps_rule("a record stays, with its text", records_last)
+    proved require kept_records
+
+    pairs_last = questions.pairs.all_changes(before.questions.pairs, (_, was, now) => {
+      was is none or now?.similarity == was?.similarity
+    })
+
+    kept_pairs = tx.keeps_rule("a likely pair stays, with its similarity", pairs_last)
+    proved require kept_pairs
 
     answers_last = answers.rows.all_changes(
       before.answers.rows,
       (_, was, now) => may_change_answer(tx, was, now),
     )
-    tx.guard_rule("an answer stays as it was given, and few may change its status", answers_last)
+    kept_answers =
+      tx.keeps_rule("an answer stays as it was given, and few may withdraw it", answers_last)
+    proved require kept_answers
+
+    // The router checks these two roles before the change begins, where a proof can't see it.
+    by_admin = tx.role >= access.admin_rank
+      or catalog.records.all_changes(before.catalog.records, (_, was, _) => was is not none)
+    tx.guard_rule("only an administrator adds a record", by_admin)
+
+    by_senior = tx.role >= access.senior_rank
+      or answers.rows.all_changes(before.answers.rows, (_, was, now) => {
+        was is none or now?.status == :withdrawn
+      })
+
+    tx.guard_rule("only a senior decides a dispute", by_senior)
 
     // No route or job can put two records that were answered as different in one group.
     if not tx.skips_proof {

@@ -1,6 +1,7 @@
 import ./answers { forge_answer, Status }
 import ./catalog { forge_record, Record }
 import ./chains
+import ./questions { forge_question, Question }
 
 // These tests break each rule that `State.rules` checks at run time, on purpose. The routes never
 // do, so nothing else would notice if a rule were weakened or removed.
@@ -38,6 +39,20 @@ test "nobody changes a record's text or removes a record, even while it waits" {
     state => forge_record(edit state.catalog, "a", reworded),
   )
   expect not is_allowed(before, member, role, state => forge_record(edit state.catalog, "a", none))
+}
+
+fn may_replace_question(was: Question, now: Question?) -> Bool {
+  var before = State {}
+  pair = Pair { a: "a", b: "b" }
+  forge_question(edit before.questions, pair, was)
+  is_allowed(before, "root", 2, state => forge_question(edit state.questions, pair, now))
+}
+
+test "nobody removes a likely pair, or changes its similarity" {
+  was = Question { similarity: 500 }
+  expect may_replace_question(was, Question { similarity: 500, is_settled: true })
+  expect not may_replace_question(was, Question { similarity: 499 })
+  expect not may_replace_question(was, none)
 }
 
 fn State.say(edit self, id: Str, reviewer: Str, verdict: Verdict) {
