@@ -140,6 +140,7 @@ type Person = Int where 0 <= it < 3
 
 type Step =
   | upload(Item)
+  | find_pairs(Item)
   | say(Person, Item, Item, Verdict)
   | ask(Person)
   | ask_and_say(Person, Verdict)
@@ -149,7 +150,14 @@ type Step =
 
 data Said { who: Int, x: Int, y: Int, verdict: Verdict, status: Status }
 data Lent { who: Int, x: Int, y: Int, minutes_left: Int }
-data Model { items: Set<Int> = Set(), said: List<Said> = [], lent: List<Lent> = [] }
+
+// An item that has been uploaded is in no likely pair until it's `paired`.
+data Model {
+  uploaded: Set<Int> = Set(),
+  paired: Set<Int> = Set(),
+  said: List<Said> = [],
+  lent: List<Lent> = [],
+}
 
 // Item n has the words 0 to n + 1, so two items share the smaller one's words.
 fn text_of(item: Int) -> Text { List.filled_by(item + 2, n => "w{n}").join(" ") }
@@ -160,7 +168,7 @@ fn Model.pairs(self) -> List<(Int, Int)> {
   var pairs = List<(Int, Int)>()
   for x in 0..6 {
     for y in x + 1..6 {
-      if @items.has(x) and @items.has(y) and (x + 2) * 10 >= (y + 2) * 3 { pairs.push((x, y)) }
+      if @paired.has(x) and @paired.has(y) and (x + 2) * 10 >= (y + 2) * 3 { pairs.push((x, y)) }
     }
   }
 
@@ -221,13 +229,19 @@ fn Model.ask(edit self, who: Int) -> (Int, Int)? {
 data Both { state: State = State {}, model: Model = Model {}, now: Moment = Moment.epoch() }
 
 fn Both.upload(edit self, item: Int) {
-  if @model.items.add(item) {
-    expect @state.catalog.add("{item}", text_of(item), @now) == :added
-    @state.find_pairs("{item}")
-  }
+  is_new = @model.uploaded.add(item)
+  expect @state.catalog.add("{item}", text_of(item), @now)
+    == if is_new { :added } else { :unchanged }
 }
 
+fn Both.find_pairs(edit self, item: Int) {
+  @upload(item)
+  if @model.paired.add(item) { @state.find_pairs("{item}") }
+}
+
+// An item that's new here is answered about while it waits to be paired.
 fn Both.say(edit self, who: Int, x: Int, y: Int, verdict: Verdict) {
+  for item in [x, y] { @upload(item) }
   expect @state.answers.has_answered("{who}", pair_of(x, y)) == @model.has_said(who, x, y)
   if @model.has_said(who, x, y) { return }
   var said = Said { who, x, y, verdict, status: :accepted }
@@ -263,6 +277,7 @@ fn Both.take_step(edit self, step: Step) {
   count = @model.said.size
   match step {
     :upload(item) => @upload(item)
+    :find_pairs(item) => @find_pairs(item)
     :say(who, x, y, verdict) => if x != y { @say(who, min(x, y), max(x, y), verdict) }
     :ask(who) => _ = @ask(who)
     :ask_and_say(who, verdict) => if @ask(who) is some((x, y)) { @say(who, x, y, verdict) }
@@ -297,6 +312,10 @@ fn Both.check_chain(self, x: Int, y: Int, verdict: Verdict?) {
 fn Both.check(self) {
   for at, said in @model.said { expect @state.answers.answer("{at}").status == said.status }
 
+  waiting = @state.catalog.records.all_by(it => it.waiting.index).keys()
+  expect waiting.sorted()
+    == @model.uploaded.difference(@model.paired).map(item => "{item}").sorted()
+
   open = @model.pairs().filter(((x, y)) => @model.verdict(x, y) is none)
   expect @state.questions.pairs.all_by(it => it.open).keys() == open.map(((x, y)) => pair_of(x, y))
 
@@ -318,9 +337,36 @@ fn Both.check(self) {
 test "the State agrees with the model after every step" (steps: [Step; 30]) {
   set_time_limit(120s)
   var both = Both {}
-  for item in [4, 0, 2, 3] { both.upload(item) }
+  for item in [4, 0, 2, 3] { both.find_pairs(item) }
   for step in steps {
     both.take_step(step)
     both.check()
   }
+}
+
+test "answers about waiting records settle the pairs that are found later, until they're withdrawn" {
+  var both = Both {}
+  for x in 0..3 { both.say(0, x, x + 1, each(Verdict.same, Verdict.different)) }
+  for item in each([0, 1, 2, 3], [3, 2, 1, 0], [1, 3, 0, 2]) {
+    both.find_pairs(item)
+    both.check()
+    _ = both.ask(1)
+  }
+
+  both.withdraw(each(0..3))
+  both.check()
+  expect both.ask(1) is not none
+}
+
+test "answers that lead through a waiting record settle a pair that's already in the queue" {
+  var both = Both {}
+  for item in [0, 1] { both.find_pairs(item) }
+  both.say(0, 0, 2, :same)
+  both.say(0, 1, 2, each(Verdict.same, Verdict.different))
+  both.check()
+  expect both.ask(1) is none
+
+  both.withdraw(each(0, 1))
+  both.check()
+  expect both.ask(1) == (0, 1)
 }
