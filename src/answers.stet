@@ -106,6 +106,15 @@ pub spec fn Answers.are_different(self, x: Text, y: Text) -> Bool {
   }
 }
 
+pub spec fn Answers.settles(self, x: Text, y: Text) -> Bool {
+  @are_same(x, y) or @are_different(x, y)
+}
+
+// x is in the group of one of the pair's records.
+pub spec fn Answers.is_near(self, pair: Pair, x: Text) -> Bool {
+  @are_same(pair.a, x) or @are_same(pair.b, x)
+}
+
 // The list has all that's the same as any of its records, and nothing else.
 pub spec fn Answers.is_whole_group(self, group: [Text]) -> Bool {
   every x in group {
@@ -300,6 +309,8 @@ fn Answers.group_of(self, record: Text) -> List<Text> {
 
 // All that the accepted answers say about one record. `same` is its group, itself included.
 pub data Known { same: Set<Text>, different: Set<Text> }
+
+pub spec fn Known.settles(self, other: Text) -> Bool { @same.has(other) or @different.has(other) }
 
 pub fn Answers.known_about(self, record: Text) -> Known {
   claim every other: Text { result.same.has(other) == @are_same(record, other) }

@@ -7,6 +7,8 @@ pub fn Pair.between(x: Str, y: Str) -> Pair? {
   if x < y { Pair { a: x, b: y } } else if y < x { Pair { a: y, b: x } } else { none }
 }
 
+pub spec fn Pair.has(self, record: Text) -> Bool { record == @a or record == @b }
+
 pub fn Pair.other(self, record: Str) -> Text {
   if record == @a { @b } else { @a }
 }

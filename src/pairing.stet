@@ -18,6 +18,7 @@ fn step(edit state: State, edit _tx: Tx, due: Str) {
   ids.push_unique(due)
   for id in ids {
     invariant state.questions.keeps_pairs_of(old state.questions)
+    invariant if (old state).has_current_queue() { state.has_current_queue() }
 
     state.find_pairs(id)
   }

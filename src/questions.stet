@@ -1,6 +1,6 @@
 // The likely pairs, and which of them each reviewer is asked about.
 import server/store
-import ./answers { Answers, Known }
+import ./answers { Answers, group_settles_alike, Known, same_is_transitive, settles_is_symmetric }
 import ./catalog { Match }
 import ./pair { Pair }
 import ./words { Similarity }
@@ -46,15 +46,29 @@ pub spec fn Questions.keeps_pairs_of(self, before: Questions) -> Bool {
   }
 }
 
+// If this is a likely pair, it's marked as settled exactly when the accepted answers settle it.
+pub spec fn Questions.is_right_about(self, answers: Answers, pair: Pair) -> Bool {
+  question = @pairs.row(pair) else return true
+  question.is_settled == answers.settles(pair.a, pair.b)
+}
+
+pub spec fn Questions.is_current(self, answers: Answers) -> Bool {
+  every pair: Pair { @is_right_about(answers, pair) }
+}
+
 pub fn Questions.add(edit self, answers: Answers, record: Str, matches: [Match]) {
   claim @keeps_pairs_of(old self)
+  claim if (old self).is_current(answers) { @is_current(answers) }
 
   known = answers.known_about(record)  // A record can be answered about while it waits.
   for found in matches {
     invariant @keeps_pairs_of(old self)
+    invariant if (old self).is_current(answers) { @is_current(answers) }
 
     pair = Pair.between(record, found.id) else panic("a record is only compared with earlier ones")
     is_settled = known.verdict_on(found.id) is not none
+    proof settles_is_symmetric(answers, record, found.id)
+    prove is_settled == answers.settles(pair.a, pair.b)
     @pairs.insert(pair, Question { similarity: found.similarity, is_settled })
   }
 }
@@ -63,27 +77,82 @@ pub fn Questions.add(edit self, answers: Answers, record: Str, matches: [Match])
 // only affect a pair that has a record in the group of one of those two.
 pub fn Questions.refresh(edit self, answers: Answers, changed: Pair) {
   claim @keeps_pairs_of(old self)
+  claim every pair: Pair {
+    if answers.is_near(changed, pair.a)
+        or answers.is_near(changed, pair.b)
+        or (old self).is_right_about(answers, pair) {
+      @is_right_about(answers, pair)
+    }
+  }
 
-  known = answers.known_about(changed.a)
-  @refresh_group(known)
-  if not known.same.has(changed.b) { @refresh_group(answers.known_about(changed.b)) }
-}
-
-fn Questions.refresh_group(edit self, known: Known) {
-  claim @keeps_pairs_of(old self)
-
-  for member in known.same {
-    invariant @keeps_pairs_of(old self)
-
-    @refresh_record(known, member)
+  group = @refresh_group(answers, changed.a)
+  if not group.has(changed.b) { _ = @refresh_group(answers, changed.b) }
+  prove every x: Text {
+    if group.has(changed.b) and answers.are_same(changed.b, x) { answers.are_same(changed.a, x) }
+  } by {
+    same_is_transitive(answers, changed.a, changed.b, x)
   }
 }
 
+// Refreshes the pairs of the record's group, and returns that group.
+fn Questions.refresh_group(edit self, answers: Answers, record: Text) -> Set<Text> {
+  claim every x: Text { result.has(x) == answers.are_same(record, x) }
+  claim @keeps_pairs_of(old self)
+  claim every pair: Pair {
+    if result.has(pair.a) or result.has(pair.b) or (old self).is_right_about(answers, pair) {
+      @is_right_about(answers, pair)
+    }
+  }
+
+  known = answers.known_about(record)
+  for member in known.same {
+    invariant @keeps_pairs_of(old self)
+    invariant every pair: Pair {
+      if (known.same.has(pair.a) and not _rest.has(pair.a))
+          or (known.same.has(pair.b) and not _rest.has(pair.b))
+          or (old self).is_right_about(answers, pair) {
+        @is_right_about(answers, pair)
+      }
+    }
+
+    prove every pair: Pair {
+      if pair.has(member) {
+        known.settles(pair.other(member)) == answers.settles(pair.a, pair.b)
+      }
+    } by {
+      group_settles_alike(answers, record, member, pair.other(member))
+      settles_is_symmetric(answers, pair.a, pair.b)
+    }
+
+    @refresh_record(known, member)
+  }
+
+  known.same
+}
+
+// `known` is about the record's group.
 fn Questions.refresh_record(edit self, known: Known, record: Text) {
   claim @keeps_pairs_of(old self)
+  claim every pair: Pair {
+    if not pair.has(record) { @pairs.row(pair) == (old @pairs).row(pair) }
+  }
 
-  for (pair, question) in @pairs.all_with_key(it => it.record, record).to_list() {
+  claim every pair: Pair {
+    if pair.has(record) and @pairs.row(pair) is some(question) {
+      question.is_settled == known.settles(pair.other(record))
+    }
+  }
+
+  rows = @pairs.all_with_key(it => it.record, record).to_list()
+  for at, (pair, question) in rows {
     invariant @keeps_pairs_of(old self)
+    invariant every other: Pair {
+      @pairs.row(other) == (old @pairs).row(other) or any i in 0..at { rows[i].0 == other }
+    }
+
+    invariant every i in 0..at {
+      @pairs.row(rows[i].0)?.is_settled == known.settles(rows[i].0.other(record))
+    }
 
     is_settled = known.verdict_on(pair.other(record)) is not none
     if is_settled != question.is_settled { @pairs.put(pair, Question { ..question, is_settled }) }

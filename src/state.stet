@@ -2,7 +2,7 @@
 import server/saved_state { Tx }
 import server/store
 import ./access
-import ./answers { Answer, Answers, Outcome, Ruling, Verdict }
+import ./answers { Answer, Answers, change_is_local, Outcome, Ruling, Verdict }
 import ./catalog { Catalog }
 import ./pair { Pair }
 import ./questions { Questions }
@@ -19,6 +19,11 @@ pub const database = saved_state.Database<State>.new()
 
 pub proof fn new_state_is_consistent() { claim State {}.answers.is_consistent() }
 
+// The queue has exactly the likely pairs that the accepted answers don't settle.
+pub spec fn State.has_current_queue(self) -> Bool { @questions.is_current(@answers) }
+
+pub proof fn new_state_has_current_queue() { claim State {}.has_current_queue() }
+
 // Pairs a waiting record with the earlier ones that are like it.
 pub fn State.find_pairs(edit self, record: Str) {
   matches = @catalog.compare(record)
@@ -33,7 +38,10 @@ pub fn State.give_answer(
   verdict: Verdict,
   now: Moment,
 ) -> Answer {
+  claim if (old self).has_current_queue() { @has_current_queue() }
+
   answer = @answers.add(id, reviewer, pair, verdict, now)
+  proof change_is_local(old @answers, @answers, id, pair)
   @questions.release(reviewer, pair)
   @questions.refresh(@answers, pair)
   answer
@@ -41,14 +49,25 @@ pub fn State.give_answer(
 
 // Returns false unless there's such an answer, and it stands.
 pub fn State.withdraw(edit self, id: Str, member: Str) -> Bool {
+  claim if (old self).has_current_queue() { @has_current_queue() }
+
   if not @answers.withdraw(id, member) { return false }
-  @questions.refresh(@answers, @answers.answer(id).pair)
+  pair = @answers.answer(id).pair
+  proof change_is_local(old @answers, @answers, id, pair)
+  @questions.refresh(@answers, pair)
   true
 }
 
 pub fn State.decide(edit self, id: Str, ruling: Ruling, senior: Str) -> Outcome {
+  claim if (old self).has_current_queue() { @has_current_queue() }
+
   outcome = @answers.decide(id, ruling, senior)
-  if outcome is :done { @questions.refresh(@answers, @answers.answer(id).pair) }
+  if outcome is :done {
+    pair = @answers.answer(id).pair
+    proof change_is_local(old @answers, @answers, id, pair)
+    @questions.refresh(@answers, pair)
+  }
+
   outcome
 }
 
@@ -105,9 +124,12 @@ pub State is saved_state.Stored {
 
     tx.guard_rule("only a senior decides a dispute", by_senior)
 
-    // No route or job can put two records that were answered as different in one group.
     if not tx.skips_proof {
+      // No route or job can put two records that were answered as different in one group.
       proved require if before.answers.is_consistent() { answers.is_consistent() }
+
+      // Nor can one leave an unsettled pair out of the queue, or a settled one in it.
+      proved require if before.has_current_queue() { after.has_current_queue() }
     }
   }
 }

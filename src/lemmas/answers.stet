@@ -92,7 +92,7 @@ proof fn chains_join(answers: Answers, steps: Int, x: Text, y: Text, z: Text) {
   }
 }
 
-proof fn same_is_transitive(answers: Answers, x: Text, y: Text, z: Text) {
+pub proof fn same_is_transitive(answers: Answers, x: Text, y: Text, z: Text) {
   claim if answers.are_same(x, y) and answers.are_same(y, z) { answers.are_same(x, z) }
   prove every steps: Steps {
     if answers.are_same(x, y) and answers.leads(steps.count, y, z) { answers.are_same(x, z) }
@@ -238,5 +238,112 @@ proof fn stays_consistent(before: Answers, after: Answers, id: Text) {
       nothing_joins(before, after, x, y)
       same_is_symmetric(before, x, y)
     }
+  }
+}
+
+proof fn different_is_symmetric(answers: Answers, x: Text, y: Text) {
+  claim if answers.are_different(x, y) { answers.are_different(y, x) }
+  prove every p: Text {
+    every q: Text {
+      if answers.are_same(x, p) and answers.says(:different, p, q) and answers.are_same(q, y) {
+        answers.are_different(y, x)
+      }
+    }
+  } by {
+    same_is_symmetric(answers, x, p)
+    same_is_symmetric(answers, q, y)
+    prove answers.says(:different, q, p)
+  }
+}
+
+pub proof fn settles_is_symmetric(answers: Answers, x: Text, y: Text) {
+  claim answers.settles(x, y) == answers.settles(y, x)
+
+  same_is_symmetric(answers, x, y)
+  same_is_symmetric(answers, y, x)
+  different_is_symmetric(answers, x, y)
+  different_is_symmetric(answers, y, x)
+}
+
+proof fn settles_through(answers: Answers, x: Text, via: Text, y: Text) {
+  require answers.are_same(x, via)
+  claim if answers.settles(via, y) { answers.settles(x, y) }
+  prove every p: Text {
+    if answers.are_same(via, p) { answers.are_same(x, p) }
+  } by {
+    same_is_transitive(answers, x, via, p)
+  }
+}
+
+// What's settled about one record is settled about all of its group.
+pub proof fn group_settles_alike(answers: Answers, x: Text, member: Text, y: Text) {
+  claim if answers.are_same(x, member) { answers.settles(member, y) == answers.settles(x, y) }
+
+  if answers.are_same(x, member) {
+    same_is_symmetric(answers, x, member)
+    settles_through(answers, x, member, y)
+    settles_through(answers, member, x, y)
+  }
+}
+
+// The two give the same verdicts on every pair but this one.
+spec fn agree_except_on(one: Answers, other: Answers, pair: Pair) -> Bool {
+  adds_only(one, other, :same, pair.a, pair.b)
+    and adds_only(other, one, :same, pair.a, pair.b)
+    and adds_only(one, other, :different, pair.a, pair.b)
+    and adds_only(other, one, :different, pair.a, pair.b)
+}
+
+proof fn far_group_gains_nothing(before: Answers, after: Answers, pair: Pair, x: Text, y: Text) {
+  require adds_only(before, after, :same, pair.a, pair.b), not before.is_near(pair, x)
+  claim if after.are_same(x, y) or after.are_same(y, x) {
+    before.are_same(x, y) and before.are_same(y, x)
+  }
+
+  prove every steps: Steps {
+    if after.leads(steps.count, x, y) { meet_through(before, pair.a, pair.b, x, y) }
+  } by {
+    new_chain_meets(before, after, pair.a, pair.b, steps.count, x, y)
+  }
+
+  same_is_symmetric(after, y, x)
+  same_is_symmetric(before, x, y)
+  same_is_symmetric(before, x, pair.a)
+  same_is_symmetric(before, x, pair.b)
+}
+
+proof fn far_pair_stays_open(before: Answers, after: Answers, pair: Pair, x: Text, y: Text) {
+  require agree_except_on(before, after, pair)
+  require not before.is_near(pair, x), not before.is_near(pair, y)
+  claim if after.settles(x, y) { before.settles(x, y) }
+  claim not after.is_near(pair, x) and not after.is_near(pair, y)
+
+  prove every z: Text {
+    if after.are_same(x, z) or after.are_same(z, x) {
+      before.are_same(x, z) and before.are_same(z, x)
+    }
+  } by {
+    far_group_gains_nothing(before, after, pair, x, z)
+  }
+
+  prove every z: Text {
+    if after.are_same(z, y) { before.are_same(z, y) }
+  } by {
+    far_group_gains_nothing(before, after, pair, y, z)
+  }
+}
+
+// A change to one answer can only settle or reopen a pair that has a record near that answer.
+pub proof fn change_is_local(before: Answers, after: Answers, id: Text, changed: Pair) {
+  require after.rows.differs_only_at(before.rows, id), after.rows.row(id)?.pair == changed
+  require before.rows.row(id) is none or before.rows.row(id)?.pair == changed
+  claim every pair: Pair {
+    if not after.is_near(changed, pair.a) and not after.is_near(changed, pair.b) {
+      after.settles(pair.a, pair.b) == before.settles(pair.a, pair.b)
+    }
+  } by {
+    prove agree_except_on(before, after, changed)
+    far_pair_stays_open(after, before, changed, pair.a, pair.b)
+    far_pair_stays_open(before, after, changed, pair.a, pair.b)
   }
 }
