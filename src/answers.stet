@@ -150,6 +150,15 @@ pub spec fn Answers.rules_out(self, pair: Pair, verdict: Verdict) -> Bool {
   }
 }
 
+pub spec fn Answers.has_standing_answer(self, reviewer: Text, pair: Pair) -> Bool {
+  any id: Text {
+    @rows.row(id) is some(answer)
+      and answer.reviewer == reviewer
+      and answer.pair == pair
+      and answer.status is :accepted | :disputed
+  }
+}
+
 // The one change since `before` is that `member` has given this answer this status.
 spec fn Answers.has_new_status(
   self,
@@ -358,6 +367,8 @@ pub fn Answers.contradicts(self, pair: Pair, verdict: Verdict) -> Bool {
 }
 
 pub fn Answers.has_answered(self, reviewer: Str, pair: Pair) -> Bool {
+  claim result == @has_standing_answer(reviewer, pair)
+
   @rows.count_by(it => it.standing, (reviewer, pair)) > 0
 }
 

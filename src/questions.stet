@@ -159,11 +159,54 @@ fn Questions.refresh_record(edit self, known: Known, record: Text) {
   }
 }
 
+// Nothing settles the pair, and the reviewer hasn't answered it.
+spec fn is_open_to(answers: Answers, reviewer: Text, pair: Pair) -> Bool {
+  not answers.settles(pair.a, pair.b) and not answers.has_standing_answer(reviewer, pair)
+}
+
+spec fn Questions.is_held_by(self, reviewer: Text, pair: Pair, now: Moment) -> Bool {
+  @holds.row(reviewer) is some(hold) and hold.pair == pair and now < hold.until
+}
+
+// It's a likely pair that's open to the reviewer, and nobody else holds it.
+spec fn Questions.is_free_for(
+  self,
+  answers: Answers,
+  reviewer: Text,
+  pair: Pair,
+  now: Moment,
+) -> Bool {
+  @pairs.row(pair) is not none
+    and is_open_to(answers, reviewer, pair)
+    and every other: Text { other == reviewer or not @is_held_by(other, pair, now) }
+}
+
 // Returns the pair that the reviewer holds, or else gives them the most similar one that's free.
 pub fn Questions.hand_out(edit self, answers: Answers, reviewer: Str, now: Moment) -> Hold? {
   claim if result is some(hold) {
     not answers.are_same(hold.pair.a, hold.pair.b)
       and not answers.are_different(hold.pair.a, hold.pair.b)
+  }
+
+  // A reviewer only gets nothing if no pair is free for them.
+  claim every pair: Pair {
+    if (old self).is_current(answers) and (old self).is_free_for(answers, reviewer, pair, now) {
+      result is not none
+    }
+  }
+
+  // A hold lasts until it ends or its pair needs no answer. A new one is on a free pair.
+  claim if (old @holds).row(reviewer) is some(held)
+      and now < held.until
+      and is_open_to(answers, reviewer, held.pair) {
+    result == held
+  } else if result is some(hold) {
+    (old self).is_free_for(answers, reviewer, hold.pair, now) and hold.until == now + 15m
+  }
+
+  claim @holds.row(reviewer) == result
+  claim every other: Text {
+    other == reviewer or @holds.row(other) == (old @holds).row(other)
   }
 
   if @holds.get(reviewer) is some(held)
@@ -179,7 +222,19 @@ pub fn Questions.hand_out(edit self, answers: Answers, reviewer: Str, now: Momen
 }
 
 fn Questions.first_free(self, answers: Answers, reviewer: Str, now: Moment) -> Pair? {
+  proved require @holds.row(reviewer) is none
+  claim if result is some(pair) { @is_free_for(answers, reviewer, pair, now) }
+  claim every pair: Pair {
+    if @is_current(answers) and @is_free_for(answers, reviewer, pair, now) { result is not none }
+  }
+
   for row in @pairs.all_by(it => it.open) {
+    invariant every free: Pair {
+      if @is_current(answers) and @is_free_for(answers, reviewer, free, now) {
+        _rest.rows_left().has(free)
+      }
+    }
+
     pair = row.key()
     if not @is_held(pair, now) and can_ask(answers, reviewer, pair) { return pair }
   }
@@ -188,10 +243,14 @@ fn Questions.first_free(self, answers: Answers, reviewer: Str, now: Moment) -> P
 }
 
 fn Questions.is_held(self, pair: Pair, now: Moment) -> Bool {
+  claim result == any reviewer: Text { @is_held_by(reviewer, pair, now) }
+
   @holds.all_with_key(it => it.pair, pair).values().any(hold => now < hold.until)
 }
 
 fn can_ask(answers: Answers, reviewer: Str, pair: Pair) -> Bool {
+  claim result == is_open_to(answers, reviewer, pair)
+
   not answers.has_answered(reviewer, pair) and answers.verdict_on(pair) is none
 }
 
