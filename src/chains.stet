@@ -1,46 +1,142 @@
 // Why a pair is settled: the chain of accepted answers that leads from one record to the other.
-import ./answers { Answers }
+import ./answers { Answers, never_both, one_more_step, Steps }
 import ./pair { Pair }
 
+part lemmas/chains
+
 // A chain may have one answer of different, since nothing follows from two.
-data Place { record: Text, is_past_different: Bool }
+pub data Place { record: Text, is_past_different: Bool }
+
+// The claims' terms. They read only the stored rows, and use none of the code's indexes or helpers.
+
+// Where this answer leads from `place`, or none if a chain that has come there can't go on by it.
+spec fn follow(answers: Answers, place: Place, id: Text) -> Place? {
+  answer = try answers.rows.row(id)
+  if answer.status is not :accepted or not answer.pair.has(place.record) { return none }
+  record = if answer.pair.a == place.record { answer.pair.b } else { answer.pair.a }
+  match answer.verdict {
+    :same => Place { ..place, record }
+    :different if not place.is_past_different => Place { record, is_past_different: true }
+    else => none
+  }
+}
+
+// Where these answers lead from `record`, one after another, or none if they aren't a chain.
+pub spec fn end_of(answers: Answers, record: Text, chain: [Text]) -> Place? {
+  id = chain.last() else return Place { record, is_past_different: false }
+  follow(answers, try end_of(answers, record, chain[..chain.size - 1]), id)
+}
+
+pub spec fn joins(answers: Answers, pair: Pair, chain: [Text]) -> Bool {
+  end_of(answers, pair.a, chain)?.record == pair.b
+}
+
+data Link { answer: Text, to: Place }
 data Step { from: Place, answer: Text }
+
+// A breadth-first search. `steps` says how it first came to each place.
+data Search { start: Place, steps: Map<Place, Step> = Map(), queue: Deque<Place> = Deque() }
 
 // Returns the ids of the answers in a shortest chain from `pair.a` to `pair.b`. The list is empty
 // if the pair isn't settled.
 pub fn settling(answers: Answers, pair: Pair) -> List<Text> {
-  start = Place { record: pair.a, is_past_different: false }
-  var steps = Map<Place, Step>(), queue = Deque<Place>()
-  queue.push_back(start)
-  while queue.pop_front() is some(place) {
-    if place.record == pair.b { return trace_back(steps, place) }
+  claim result.is_empty() == not answers.settles(pair.a, pair.b)
+  claim result.is_empty() or joins(answers, pair, result)
 
-    var links = answers.rows.all_with_key(it => it.same, place.record).to_list()
-    if not place.is_past_different {
-      links += answers.rows.all_with_key(it => it.different, place.record).to_list()
-    }
-
-    for (id, answer) in links {
-      next = Place {
-        record: answer.pair.other(place.record),
-        is_past_different: place.is_past_different or answer.verdict is :different,
-      }
-
-      if next != start and not steps.has(next) {
-        steps[next] = Step { from: place, answer: id }
-        queue.push_back(next)
-      }
-    }
+  // The chain supports the pair's verdict, and not the opposite one.
+  claim if answers.is_consistent() {
+    end_of(answers, pair.a, result)?.is_past_different == answers.are_different(pair.a, pair.b)
   }
 
+  var search = Search { start: Place { record: pair.a, is_past_different: false } }
+  search.queue.push_back(search.start)
+  while search.queue.pop_front() is some(place) {
+    invariant search.start == Place { record: pair.a, is_past_different: false }
+    invariant search.has_true_steps(answers)
+    invariant every waiting in search.queue.items() { search.has_seen(waiting) }
+    invariant every seen: Place {
+      if search.has_seen(seen) and not search.queue.items().has(seen) {
+        seen.record != pair.b and search.has_left(answers, seen)
+      }
+    }
+
+    if place.record == pair.b {
+      chain = search.trace_back(place)
+      proof chain_is_sound(answers, pair.a, chain)
+      proof never_both(answers, pair.a, pair.b)
+      return chain
+    }
+
+    search.go_on(answers, place)
+  }
+
+  proof search_is_complete(answers, search, pair.b)
   []
 }
 
-fn trace_back(steps: Map<Place, Step>, end: Place) -> List<Text> {
+fn links_from(answers: Answers, place: Place) -> List<Link> {
+  claim every link in result { follow(answers, place, link.answer) == link.to }
+  claim every id: Text {
+    if follow(answers, place, id) is not none {
+      any link in result { link.answer == id }
+    }
+  }
+
+  var rows = answers.rows.all_with_key(it => it.same, place.record).to_list()
+  if not place.is_past_different {
+    rows += answers.rows.all_with_key(it => it.different, place.record).to_list()
+  }
+
+  rows.map(((id, answer)) => Link {
+    answer: id,
+    to: Place {
+      record: answer.pair.other(place.record),
+      is_past_different: place.is_past_different or answer.verdict is :different,
+    },
+  })
+}
+
+// Queues each new place that's one answer away from this one.
+fn Search.go_on(edit self, answers: Answers, place: Place) {
+  proved require @has_true_steps(answers), @has_seen(place)
+  claim @has_true_steps(answers) and @has_left(answers, place)
+  claim @extends(old self)
+
+  links = links_from(answers, place)
+  for at, link in links {
+    invariant @has_true_steps(answers) and @extends(old self)
+    invariant every i in 0..at { @has_seen(links[i].to) }
+
+    if link.to != @start and not @steps.has(link.to) {
+      @steps[link.to] = Step { from: place, answer: link.answer }
+      @queue.push_back(link.to)
+    }
+  }
+}
+
+fn Search.trace_back(self, end: Place) -> List<Text> {
+  claim every answers: Answers {
+    if @has_true_steps(answers) and @has_seen(end) { end_of(answers, @start.record, result) == end }
+  }
+
   var chain = List<Text>(), place = end
-  while steps.get(place) is some(step) {
+  while @steps.get(place) is some(step) {
+    invariant every answers: Answers {
+      if @has_true_steps(answers) and @has_seen(end) {
+        @has_seen(place) and follow_backward(answers, place, chain) == end
+      }
+    }
+
     chain.push(step.answer)
     place = step.from
+  }
+
+  prove every answers: Answers {
+    if not place.is_past_different and follow_backward(answers, place, chain) == end {
+      end_of(answers, place.record, chain.reversed()) == end
+    }
+  } by {
+    reversal_ends_alike(answers, place.record, [], place, chain)
   }
 
   chain.reversed()

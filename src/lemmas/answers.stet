@@ -24,7 +24,7 @@ proof fn same_by(answers: Answers, steps: Steps, x: Text, y: Text) {
   claim answers.are_same(x, y)
 }
 
-proof fn one_more_step(answers: Answers, x: Text, via: Text, y: Text) {
+pub proof fn one_more_step(answers: Answers, x: Text, via: Text, y: Text) {
   require answers.are_same(x, via), answers.says(:same, via, y)
   claim answers.are_same(x, y)
   prove every steps: Steps {
@@ -253,6 +253,22 @@ proof fn different_is_symmetric(answers: Answers, x: Text, y: Text) {
     same_is_symmetric(answers, x, p)
     same_is_symmetric(answers, q, y)
     prove answers.says(:different, q, p)
+  }
+}
+
+pub proof fn never_both(answers: Answers, x: Text, y: Text) {
+  claim not (answers.is_consistent() and answers.are_same(x, y) and answers.are_different(x, y))
+  prove every p: Text {
+    every q: Text {
+      if answers.are_same(x, y) and answers.are_same(x, p) and answers.are_same(q, y) {
+        answers.are_same(p, q)
+      }
+    }
+  } by {
+    same_is_symmetric(answers, x, p)
+    same_is_symmetric(answers, q, y)
+    same_is_transitive(answers, p, x, y)
+    same_is_transitive(answers, p, y, q)
   }
 }
 
