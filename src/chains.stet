@@ -32,7 +32,9 @@ pub spec fn joins(answers: Answers, pair: Pair, chain: [Text]) -> Bool {
 }
 
 data Link { answer: Text, to: Place }
-data Step { from: Place, answer: Text }
+
+// `length` counts the answers from the start, this one included.
+data Step { from: Place, answer: Text, length: ProofOnly<Steps> }
 
 // A breadth-first search. `steps` says how it first came to each place.
 data Search { start: Place, steps: Map<Place, Step> = Map(), queue: Deque<Place> = Deque() }
@@ -42,6 +44,9 @@ data Search { start: Place, steps: Map<Place, Step> = Map(), queue: Deque<Place>
 pub fn settling(answers: Answers, pair: Pair) -> List<Text> {
   claim result.is_empty() == not answers.settles(pair.a, pair.b)
   claim result.is_empty() or joins(answers, pair, result)
+  claim every other: List<Text> {
+    if joins(answers, pair, other) { 0 < result.size <= other.size }
+  }
 
   // The chain supports the pair's verdict, and not the opposite one.
   claim if answers.is_consistent() {
@@ -53,17 +58,21 @@ pub fn settling(answers: Answers, pair: Pair) -> List<Text> {
   while search.queue.pop_front() is some(place) {
     invariant search.start == Place { record: pair.a, is_past_different: false }
     invariant search.has_true_steps(answers)
-    invariant every waiting in search.queue.items() { search.has_seen(waiting) }
-    invariant every seen: Place {
-      if search.has_seen(seen) and not search.queue.items().has(seen) {
-        seen.record != pair.b and search.has_left(answers, seen)
-      }
-    }
+    invariant search.has_nearest_first()
+    invariant search.has_searched_all_but(answers, pair.b, search.queue.items())
 
     if place.record == pair.b {
       chain = search.trace_back(place)
       proof chain_is_sound(answers, pair.a, chain)
       proof never_both(answers, pair.a, pair.b)
+      spec waiting = [place] + search.queue.items()
+      prove search.has_searched_all_but(answers, pair.b, waiting)
+      prove every other: List<Text> {
+        if joins(answers, pair, other) { chain.size <= other.size }
+      } by {
+        sees_shorter_chains(answers, search, pair.b, waiting, chain.size, other)
+      }
+
       return chain
     }
 
@@ -71,6 +80,10 @@ pub fn settling(answers: Answers, pair: Pair) -> List<Text> {
   }
 
   proof search_is_complete(answers, search, pair.b)
+  prove every other: List<Text> { not joins(answers, pair, other) } by {
+    chain_is_sound(answers, pair.a, other)
+  }
+
   []
 }
 
@@ -99,16 +112,22 @@ fn links_from(answers: Answers, place: Place) -> List<Link> {
 // Queues each new place that's one answer away from this one.
 fn Search.go_on(edit self, answers: Answers, place: Place) {
   proved require @has_true_steps(answers), @has_seen(place)
+  proved require @has_seen_only_within(@distance(place) + 1)
   claim @has_true_steps(answers) and @has_left(answers, place)
-  claim @extends(old self)
+  claim @extends(old self, @distance(place) + 1)
 
   links = links_from(answers, place)
   for at, link in links {
-    invariant @has_true_steps(answers) and @extends(old self)
+    invariant @has_true_steps(answers) and @extends(old self, @distance(place) + 1)
     invariant every i in 0..at { @has_seen(links[i].to) }
 
     if link.to != @start and not @steps.has(link.to) {
-      @steps[link.to] = Step { from: place, answer: link.answer }
+      @steps[link.to] = Step {
+        from: place,
+        answer: link.answer,
+        length: proof_only(Steps { count: @distance(place) + 1 }),
+      }
+
       @queue.push_back(link.to)
     }
   }
@@ -116,14 +135,18 @@ fn Search.go_on(edit self, answers: Answers, place: Place) {
 
 fn Search.trace_back(self, end: Place) -> List<Text> {
   claim every answers: Answers {
-    if @has_true_steps(answers) and @has_seen(end) { end_of(answers, @start.record, result) == end }
+    if @has_true_steps(answers) and @has_seen(end) {
+      end_of(answers, @start.record, result) == end and result.size == @distance(end)
+    }
   }
 
   var chain = List<Text>(), place = end
   while @steps.get(place) is some(step) {
     invariant every answers: Answers {
       if @has_true_steps(answers) and @has_seen(end) {
-        @has_seen(place) and follow_backward(answers, place, chain) == end
+        @has_seen(place)
+          and follow_backward(answers, place, chain) == end
+          and @distance(place) + chain.size == @distance(end)
       }
     }
 

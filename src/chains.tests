@@ -17,3 +17,9 @@ fn pair_of(letters: Str) -> Pair { Pair { a: letters[..1], b: letters[1..] } }
 expect chain_for("ad", ["ab", "bc", "cd", "bd"], []) == ["ab", "bd"]
 expect chain_for("ab", ["ad", "bc"], ["cd"]) == ["ad", "cd", "bc"]
 expect chain_for("ac", [], ["ab", "bc"]).is_empty()
+
+// The shorter of two chains is found, whichever the search tries first.
+expect chain_for("az", ["ab", "bc", "cz", "ay", "yz"], []) == ["ay", "yz"]
+expect chain_for("az", ["ab", "bz", "ax", "xy", "yz"], []) == ["ab", "bz"]
+expect chain_for("az", ["ab", "xy", "yz"], ["ax", "bz"]) == ["ab", "bz"]
+expect chain_for("az", ["ab", "bc", "yz"], ["ay", "cz"]) == ["ay", "yz"]

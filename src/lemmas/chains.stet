@@ -3,11 +3,17 @@ part of chains
 
 spec fn Search.has_seen(self, place: Place) -> Bool { place == @start or @steps.has(place) }
 
+spec fn Search.distance(self, place: Place) -> Int {
+  if @steps.get(place) is some(step) { step.length.count } else { 0 }
+}
+
 // Each step is an answer that leads to its place, from one that has been seen.
 spec fn Search.has_true_steps(self, answers: Answers) -> Bool {
   not @start.is_past_different and not @steps.has(@start) and every place: Place {
     if @steps.get(place) is some(step) {
-      @has_seen(step.from) and follow(answers, step.from, step.answer) == place
+      @has_seen(step.from)
+        and follow(answers, step.from, step.answer) == place
+        and step.length.count == @distance(step.from) + 1
     }
   }
 }
@@ -15,19 +21,46 @@ spec fn Search.has_true_steps(self, answers: Answers) -> Bool {
 // Every way on from this place has been seen.
 spec fn Search.has_left(self, answers: Answers, place: Place) -> Bool {
   every id: Text {
-    if follow(answers, place, id) is some(next) { @has_seen(next) }
+    if follow(answers, place, id) is some(next) {
+      @has_seen(next) and @distance(next) <= @distance(place) + 1
+    }
   }
 }
 
-// It has only seen new places since `before`, and has put just those at the back of its queue.
-spec fn Search.extends(self, before: Search) -> Bool {
+// The places that have been seen and aren't waiting have been left, and none of them was the goal.
+spec fn Search.has_searched_all_but(self, answers: Answers, goal: Text, waiting: [Place]) -> Bool {
+  every place: Place {
+    if @has_seen(place) and not waiting.has(place) {
+      place.record != goal and @has_left(answers, place)
+    }
+  }
+}
+
+spec fn Search.has_seen_only_within(self, distance: Int) -> Bool {
+  every place: Place {
+    if @has_seen(place) { @distance(place) <= distance }
+  }
+}
+
+// The queue is in order of distance, and nothing has been seen that's two steps past its front.
+spec fn Search.has_nearest_first(self) -> Bool {
+  queue = @queue.items()
+  (every waiting in queue { @has_seen(waiting) })
+    and (every j in 0..queue.size {
+      every i in 0..j { @distance(queue[i]) <= @distance(queue[j]) }
+    })
+    and every waiting in queue { @has_seen_only_within(@distance(waiting) + 1) }
+}
+
+// Since `before`, it has only seen new places at this distance, and put those at the queue's back.
+spec fn Search.extends(self, before: Search, distance: Int) -> Bool {
   @start == before.start
     and before.queue.items().is_prefix_of(@queue.items())
     and (every place: Place {
       if before.has_seen(place) {
         identical(@steps.get(place), before.steps.get(place))
       } else if @has_seen(place) {
-        @queue.items().has(place)
+        @queue.items().has(place) and @distance(place) == distance
       }
     })
     and every i in before.queue.size..@queue.size {
@@ -137,5 +170,27 @@ proof fn search_is_complete(answers: Answers, search: Search, y: Text) {
     }
   } by {
     prove search.has_left(answers, Place { record: p, is_past_different: false })
+  }
+}
+
+// A chain that's shorter than the way to any waiting place ends where the search has been already.
+proof fn sees_shorter_chains(
+  answers: Answers,
+  search: Search,
+  goal: Text,
+  waiting: [Place],
+  nearest: Int,
+  chain: [Text],
+) {
+  require search.has_true_steps(answers), search.has_searched_all_but(answers, goal, waiting)
+  require every place in waiting { nearest <= search.distance(place) }
+  claim if chain.size < nearest and end_of(answers, search.start.record, chain) is some(end) {
+    search.has_seen(end) and search.distance(end) <= chain.size and end.record != goal
+  }
+
+  decreases chain.size
+
+  if not chain.is_empty() {
+    sees_shorter_chains(answers, search, goal, waiting, nearest, chain[..chain.size - 1])
   }
 }
