@@ -25,6 +25,15 @@ pub fn add_routes(edit router: http.Router<Text>) {
 data Dispute is Json { answer: AnswerView, against: List<AnswerView>, records: List<RecordView> }
 
 fn dispute(state: State, id: Str, answer: Answer) -> Dispute {
+  claim result.against.is_empty() == not state.answers.rules_out(answer.pair, answer.verdict)
+  claim result.against.is_empty()
+    or chains.joins(state.answers, answer.pair, result.against.map(link => link.id))
+  claim every other: List<Text> {
+    if chains.joins(state.answers, answer.pair, other) { result.against.size <= other.size }
+  }
+
+  claim every link in result.against { link.is_true_to(state.answers) }
+
   var against = List<AnswerView>(), records = Set.of([answer.pair.a, answer.pair.b])
   if state.answers.contradicts(answer.pair, answer.verdict) {
     against = views.answers(state.answers, chains.settling(state.answers, answer.pair))

@@ -38,6 +38,16 @@ pub fn answer(id: Str, row: Answer) -> AnswerView {
   }
 }
 
+// It shows the stored answer that has its id.
+pub spec fn AnswerView.is_true_to(self, all: Answers) -> Bool {
+  all.rows.row(@id) is some(row)
+    and (@a, @b, @verdict, @status) == (row.pair.a, row.pair.b, row.verdict, row.status)
+    and (@reviewer, @given_at, @decided_by) == (row.reviewer, row.given_at, row.decided_by)
+}
+
 pub fn answers(all: Answers, ids: [Text]) -> List<AnswerView> {
+  claim result.map(view => view.id) == ids
+  claim every view in result { view.is_true_to(all) }
+
   ids.map(id => answer(id, all.answer(id)))
 }
