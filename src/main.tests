@@ -3,7 +3,9 @@ import json
 import tasks
 import server/access_test { Customer }
 import server/request_search
-import server/scenarios { Reply, TestClient, anonymous, as_user, becomes_true, kill, start, wait }
+import server/scenarios {
+  Reply, TestClient, anonymous, as_user, becomes_true, kill, power_loss, start, wait,
+}
 
 with scenarios
 
@@ -82,6 +84,21 @@ test "an administrator changes a member's role, and disables them" {
     expect admin.patch("/members/{id}", `{"disabled":false}`).status() == 200
     expect log_in("ann").post("/logout", "").status() == 204
     expect admin.patch("/members/nobody", `{"role":"senior"}`).status() == 404
+  })
+}
+
+test "an administrator can't disable or demote an administrator" {
+  with_server(() => {
+    admin = log_in("root")
+    other = hire(admin, "ada", "admin")
+    team = admin.get("/members")
+    for at in 0..2 {
+      for change in [`{"disabled":true}`, `{"role":"senior"}`] {
+        expect admin.patch("/members/{team.text_at("members.{at}.id")}", change).status() == 403
+      }
+    }
+
+    expect other.get("/members").body == team.body
   })
 }
 
@@ -303,6 +320,60 @@ test "a rejected answer stays rejected" {
   })
 }
 
+test "disputes are listed in pages, each with its own chain" {
+  with_server(() => {
+    admin = upload_kettles()
+    chain = [("ab", "same"), ("bc", "different"), ("cd", "same")].map(
+      ((pair, verdict)) => answer(admin, pair, verdict).body
+    )
+    for pair in ["ad", "bd"] { _ = answer(admin, pair, "same") }
+
+    first = admin.get("/disputes?limit=1")
+    expect first.int_at("disputes.size") == 1 and first.int_at("disputes.0.records.size") == 4
+    expect first.json_at("disputes.0.against") == "[{chain.join(",")}]"
+
+    second = admin.get("/disputes?from={first.text_at("next")}")
+    expect second.int_at("disputes.size") == 1 and second.int_at("disputes.0.records.size") == 3
+    expect second.json_at("disputes.0.against") == "[{chain[1..].join(",")}]"
+  })
+}
+
+test "a demoted senior decides nothing, and a disabled member's answers still count" {
+  with_server(() => {
+    admin = upload_kettles()
+    sue = hire(admin, "sue", "senior")
+    sue_id = answer(sue, "ab", "same").text_at("reviewer")
+    id = answer(admin, "ab", "different").text_at("id")
+    expect admin.patch("/members/{sue_id}", `{"role":"reviewer"}`).status() == 200
+    expect sue.post("/disputes/{id}/reject", "").status() == 403
+    expect sue.delete("/answers/{id}").status() == 403
+
+    expect admin.patch("/members/{sue_id}", `{"disabled":true}`).status() == 200
+    expect admin.get("/groups").json_at("groups") == `[["a","b"]]`
+  })
+}
+
+test "withdrawals, rulings, holds and the queue outlast a power failure" {
+  with_server(() => {
+    admin = upload_kettles()
+    sue = hire(admin, "sue", "senior")
+    ids = triangle.map(((pair, verdict)) => answer(sue, pair, verdict).text_at("id"))
+    withdrawn = admin.delete("/answers/{ids[1]}")
+    accepted = sue.post("/disputes/{ids[2]}/accept", "")  // It's her own answer.
+    expect accepted.text_at("decided_by") == accepted.text_at("reviewer")
+    expect withdrawn.text_at("decided_by") != withdrawn.text_at("reviewer")
+    expect next(sue) == "cd"
+
+    power_loss()
+    start([])
+    listed = sue.get("/answers")
+    expect listed.json_at("answers.0") == accepted.body
+    expect listed.json_at("answers.1") == withdrawn.body
+    expect sue.get("/progress").int_at("pairs_open") == 3
+    expect next(admin) == "bd" and next(sue) == "cd"
+  })
+}
+
 test "the export has the groups that the standing answers support" {
   with_server(() => {
     ann = hire(upload_kettles(), "ann")
@@ -349,6 +420,35 @@ test "of three answers at the same time that can't all hold, one is disputed" {
       only: [],
       () => tasks.map_index(3, i => answer(team[i], triangle[i].0, triangle[i].1)),
     )
+    expect_one_dispute(admin)
+  })
+}
+
+test "of two seniors who rule on one dispute at the same time, one is refused" {
+  with_server(() => {
+    admin = upload_kettles()
+    seniors = [admin, hire(admin, "sue", "senior")]
+    ids = triangle.map(((pair, verdict)) => answer(admin, pair, verdict).text_at("id"))
+    _ = admin.delete("/answers/{ids[0]}")
+    paths = ["/disputes/{ids[2]}/accept", "/disputes/{ids[2]}/reject"]
+    statuses =
+      simulate(only: [], () => tasks.map_index(2, i => seniors[i].post(paths[i], "").status()))
+    expect statuses.sorted() == [200, 409]
+    expect verdict_on(admin, "ac") == if statuses[0] == 200 { "different" } else { "null" }
+  })
+}
+
+test "an acceptance and an answer that contradicts it can't both count" {
+  with_server(() => {
+    admin = upload_kettles()
+    ann = hire(admin, "ann")
+    ids = triangle.map(((pair, verdict)) => answer(admin, pair, verdict).text_at("id"))
+    _ = admin.delete("/answers/{ids[0]}")
+    replies = simulate(only: [], () => tasks.map_index(2, i => {
+      if i == 0 { admin.post("/disputes/{ids[2]}/accept", "") } else { answer(ann, "ab", "same") }
+    }))
+
+    expect replies[0].status() == if replies[1].text_at("status") == "disputed" { 200 } else { 409 }
     expect_one_dispute(admin)
   })
 }
