@@ -56,12 +56,20 @@ pub spec fn Questions.is_current(self, answers: Answers) -> Bool {
   every pair: Pair { @is_right_about(answers, pair) }
 }
 
+spec fn Questions.has_match(self, record: Text, found: Match) -> Bool {
+  any pair: Pair {
+    pair.has(record) and pair.has(found.id) and @pairs.row(pair)?.similarity == found.similarity
+  }
+}
+
 pub fn Questions.add(edit self, answers: Answers, record: Str, matches: [Match]) {
   claim @keeps_pairs_of(old self)
   claim if (old self).is_current(answers) { @is_current(answers) }
+  claim every found in matches { @has_match(record, found) }
 
   known = answers.known_about(record)  // A record can be answered about while it waits.
-  for found in matches {
+  for at, found in matches {
+    invariant every i in 0..at { @has_match(record, matches[i]) }
     invariant @keeps_pairs_of(old self)
     invariant if (old self).is_current(answers) { @is_current(answers) }
 
