@@ -66,7 +66,6 @@ pub fn settling(answers: Answers, pair: Pair) -> List<Text> {
       proof chain_is_sound(answers, pair.a, chain)
       proof never_both(answers, pair.a, pair.b)
       spec waiting = [place] + search.queue.items()
-      prove search.has_searched_all_but(answers, pair.b, waiting)
       prove every other: List<Text> {
         if joins(answers, pair, other) { chain.size <= other.size }
       } by {
@@ -80,10 +79,6 @@ pub fn settling(answers: Answers, pair: Pair) -> List<Text> {
   }
 
   proof search_is_complete(answers, search, pair.b)
-  prove every other: List<Text> { not joins(answers, pair, other) } by {
-    chain_is_sound(answers, pair.a, other)
-  }
-
   []
 }
 

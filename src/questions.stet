@@ -68,11 +68,7 @@ pub fn Questions.add(edit self, answers: Answers, record: Str, matches: [Match])
   claim every found in matches { @has_match(record, found) }
 
   known = answers.known_about(record)  // A record can be answered about while it waits.
-  for at, found in matches {
-    invariant every i in 0..at { @has_match(record, matches[i]) }
-    invariant @keeps_pairs_of(old self)
-    invariant if (old self).is_current(answers) { @is_current(answers) }
-
+  for found in matches {
     pair = Pair.between(record, found.id) else panic("a record is only compared with earlier ones")
     is_settled = known.verdict_on(found.id) is not none
     proof settles_is_symmetric(answers, record, found.id)
@@ -153,7 +149,6 @@ fn Questions.refresh_record(edit self, known: Known, record: Text) {
 
   rows = @pairs.all_with_key(it => it.record, record).to_list()
   for at, (pair, question) in rows {
-    invariant @keeps_pairs_of(old self)
     invariant every other: Pair {
       @pairs.row(other) == (old @pairs).row(other) or any i in 0..at { rows[i].0 == other }
     }

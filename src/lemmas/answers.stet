@@ -131,7 +131,6 @@ proof fn has_two_records(answers: Answers, group: [Text], pair: Pair) {
   claim group.size >= 2
 
   one_more_step(answers, pair.a, pair.a, pair.b)
-  prove group.has(pair.b)
 }
 
 proof fn groups_are_apart(answers: Answers, group: [Text], other: [Text], record: Text) {
@@ -250,9 +249,9 @@ proof fn different_is_symmetric(answers: Answers, x: Text, y: Text) {
       }
     }
   } by {
-    same_is_symmetric(answers, x, p)
+    // The same chain, read backward, leads from y to q, across to p, and on to x.
     same_is_symmetric(answers, q, y)
-    prove answers.says(:different, q, p)
+    same_is_symmetric(answers, x, p)
   }
 }
 
@@ -265,10 +264,10 @@ pub proof fn never_both(answers: Answers, x: Text, y: Text) {
       }
     }
   } by {
-    same_is_symmetric(answers, x, p)
+    same_is_symmetric(answers, x, p)      // p to x
+    same_is_transitive(answers, p, x, y)  // and on to y
     same_is_symmetric(answers, q, y)
-    same_is_transitive(answers, p, x, y)
-    same_is_transitive(answers, p, y, q)
+    same_is_transitive(answers, p, y, q)  // and on to q
   }
 }
 
@@ -276,9 +275,7 @@ pub proof fn settles_is_symmetric(answers: Answers, x: Text, y: Text) {
   claim answers.settles(x, y) == answers.settles(y, x)
 
   same_is_symmetric(answers, x, y)
-  same_is_symmetric(answers, y, x)
   different_is_symmetric(answers, x, y)
-  different_is_symmetric(answers, y, x)
 }
 
 proof fn settles_through(answers: Answers, x: Text, via: Text, y: Text) {
@@ -298,7 +295,6 @@ pub proof fn group_settles_alike(answers: Answers, x: Text, member: Text, y: Tex
   if answers.are_same(x, member) {
     same_is_symmetric(answers, x, member)
     settles_through(answers, x, member, y)
-    settles_through(answers, member, x, y)
   }
 }
 
@@ -323,9 +319,6 @@ proof fn far_group_gains_nothing(before: Answers, after: Answers, pair: Pair, x:
   }
 
   same_is_symmetric(after, y, x)
-  same_is_symmetric(before, x, y)
-  same_is_symmetric(before, x, pair.a)
-  same_is_symmetric(before, x, pair.b)
 }
 
 proof fn far_pair_stays_open(before: Answers, after: Answers, pair: Pair, x: Text, y: Text) {
@@ -344,8 +337,6 @@ proof fn far_pair_stays_open(before: Answers, after: Answers, pair: Pair, x: Tex
 
   prove every z: Text {
     if after.are_same(z, y) { before.are_same(z, y) }
-  } by {
-    far_group_gains_nothing(before, after, pair, y, z)
   }
 }
 

@@ -88,7 +88,6 @@ proof fn reversal_ends_alike(
 
   if rest.last() is some(id) and follow(answers, place, id) is some(next) {
     reversal_ends_alike(answers, record, done + [id], next, rest[..rest.size - 1])
-    prove done + rest.reversed() == done + [id] + rest[..rest.size - 1].reversed()
   }
 }
 
@@ -108,7 +107,6 @@ proof fn chain_is_sound(answers: Answers, x: Text, chain: [Text]) {
   end = end_of(answers, x, chain) else return
   chain_is_sound(answers, x, chain[..chain.size - 1])
   if via.is_past_different == end.is_past_different {
-    prove answers.says(:same, via.record, end.record)
     prove every q: Text {
       if answers.are_same(q, via.record) { answers.are_same(q, end.record) }
     } by {
@@ -138,7 +136,6 @@ proof fn sees_the_group(answers: Answers, search: Search, place: Place, steps: I
       }
     } by {
       sees_the_group(answers, search, place, steps - 1, via)
-      prove search.has_left(answers, Place { ..place, record: via })
     }
   }
 }
@@ -162,14 +159,13 @@ proof fn search_is_complete(answers: Answers, search: Search, y: Text) {
     sees_the_group(answers, search, place, steps.count, z)
   }
 
+  // It also crosses each answer of different from the start's group, and so sees that group too.
   prove every p: Text {
     every q: Text {
       if answers.are_same(search.start.record, p) and answers.says(:different, p, q) {
         search.has_seen(Place { record: q, is_past_different: true })
       }
     }
-  } by {
-    prove search.has_left(answers, Place { record: p, is_past_different: false })
   }
 }
 
