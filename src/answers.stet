@@ -160,7 +160,7 @@ pub spec fn Answers.has_standing_answer(self, reviewer: Text, pair: Pair) -> Boo
 }
 
 // The one change since `before` is that `member` has given this answer this status.
-spec fn Answers.has_new_status(
+pub spec fn Answers.has_new_status(
   self,
   before: Answers,
   id: Text,

@@ -39,6 +39,8 @@ pub fn State.give_answer(
   now: Moment,
 ) -> Answer {
   claim if (old self).has_current_queue() { @has_current_queue() }
+  claim result.pair == pair and result.verdict == verdict and result.reviewer == reviewer
+  claim @answers.rows.row(id) == result and @answers.rows.differs_only_at(old @answers.rows, id)
 
   answer = @answers.add(id, reviewer, pair, verdict, now)
   proof change_is_local(old @answers, @answers, id, pair)
@@ -50,6 +52,10 @@ pub fn State.give_answer(
 // Returns false unless there's such an answer, and it stands.
 pub fn State.withdraw(edit self, id: Str, member: Str) -> Bool {
   claim if (old self).has_current_queue() { @has_current_queue() }
+  claim result == ((old @answers).rows.row(id) is some(was) and was.status is :accepted | :disputed)
+  claim if result {
+    @answers.has_new_status(old @answers, id, :withdrawn, member)
+  }
 
   if not @answers.withdraw(id, member) { return false }
   pair = @answers.answer(id).pair
@@ -60,6 +66,14 @@ pub fn State.withdraw(edit self, id: Str, member: Str) -> Bool {
 
 pub fn State.decide(edit self, id: Str, ruling: Ruling, senior: Str) -> Outcome {
   claim if (old self).has_current_queue() { @has_current_queue() }
+  claim if result == :done {
+    @answers.has_new_status(
+      old @answers,
+      id,
+      if ruling is :accept { :accepted } else { :rejected },
+      senior,
+    )
+  }
 
   outcome = @answers.decide(id, ruling, senior)
   if outcome is :done {
@@ -71,12 +85,14 @@ pub fn State.decide(edit self, id: Str, ruling: Ruling, senior: Str) -> Outcome 
   outcome
 }
 
+// This doesn't call `access.may_withdraw`, since a slip there would then loosen the rule too.
 fn may_change_answer(tx: Tx, was: Answer?, now: Answer?) -> Bool {
   answer = now else return false
   earlier = was else return answer.reviewer == tx.user_id and answer.status.stands()
   answer == Answer { ..earlier, status: answer.status, decided_by: tx.user_id }
     and match (earlier.status, answer.status) {
-      (:accepted | :disputed, :withdrawn) => access.may_withdraw(tx, answer.reviewer)
+      (:accepted | :disputed, :withdrawn) =>
+        tx.user_id == earlier.reviewer or tx.role >= access.senior_rank
       (:disputed, :accepted | :rejected) => true  // Another rule says who may.
       else => false
     }
