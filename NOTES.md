@@ -20,6 +20,9 @@
    or reject it.
 6. An answer that the service has confirmed is never lost or rewritten. Only its author or a senior
    reviewer can withdraw it.
+7. The export lists a record at most once, and only in a group of two or more.
+8. The chain that I'm shown for a verdict or against a disputed answer is made of accepted answers,
+   supports that verdict, and is a shortest one.
 
 ## Other rules
 - A record can't be edited or removed, since answers are about its text.

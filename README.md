@@ -63,24 +63,52 @@ an answer then took a millisecond. An answer's time grows with its group and tha
 was about 0.1 s among 20,000 identical records.
 
 ## What's proved
-These hold for any answers, assuming that the store's tables and indexes work as documented.
-- Two records are inferred to be the same exactly when a chain of accepted "same" answers links
-  them, and different exactly when an accepted "different" joins their two groups.
-- The pair that's chosen for a reviewer is never one that those answers settle.
-- No route or job can put two records with an accepted "different" in one group.
-- Each exported group has exactly the records that accepted answers link, and no linked records are
-  left out. A withdrawn answer stops being accepted and no other answer changes, so the groups are
-  then exactly those that the rest support.
-- A new answer is disputed exactly when it contradicts the accepted ones, and a senior's acceptance
-  of it goes through exactly when it no longer does.
+These hold for any number of records and answers.
+
+**No route or job can**
+- put two records with an accepted "different" in one group.
+- leave an unsettled likely pair out of the queue, or a settled one in it. That covers withdrawals,
+  rulings, and answers about records that still wait to be paired.
+- remove a record or a likely pair, or change its text or its similarity.
+- remove or rewrite an answer, give one in another's name, or bring back one that was withdrawn or
+  rejected. Nor can one withdraw an answer for anyone but its author or a senior.
+
+**Of the functions that the routes call:**
+- *Inference.* Two records are the same exactly when a chain of accepted "same" answers links them,
+  and different exactly when an accepted "different" joins their two groups.
+- *Handing out.* A reviewer never gets a pair that's settled, or on which they have a standing
+  answer. They get nothing only if each other likely pair is held by someone else. A new hold is for
+  15 minutes, on a pair that nobody else holds. Until it ends, asking again gives the same pair, if
+  that still needs their answer.
+- *Groups.* Each exported group has exactly the records that accepted answers link, at least two and
+  in order. No linked record is left out, and none is listed twice, in one group or in two.
+- *Disputes.* A new answer is disputed exactly when it contradicts the accepted ones, and a senior's
+  acceptance of it goes through exactly when it no longer does.
+- *Withdrawals and rulings.* Each changes one answer's status and who decided it, and nothing else
+  in any answer. So the groups are then exactly those that the accepted answers still support.
+- *Chains.* A pair has a chain exactly when it's settled. The chain leads from one record to the
+  other by accepted answers and supports the pair's verdict, and no chain is shorter. A dispute's
+  `against` shows a shortest chain's answers as they're stored, and is empty exactly when nothing
+  contradicts the disputed answer.
+
+**Where the proofs stop**
+- They assume that the store's tables and indexes work as documented.
+- They cover calls that return, so they don't rule out a panic or a request that runs out of time.
+- That the groups are free of contradictions, and that the queue is right, are proved of an empty
+  store and then of each change. Nothing checks them of data that's edited in another way.
+- A "likely pair" is one that the search found. Each match that it returns is proved to be stored,
+  but nothing is proved about which it returns.
 
 ## What's checked at run time
-Every change is refused unless records keep their text, answers stay as they were given, and a status
-is changed only by someone who may.
+A change is refused if anyone but an administrator adds a record, or anyone below a senior decides a
+dispute. The proved rules against removing or rewriting records, pairs and answers are checked at
+every change too.
 
 ## What's only tested
-- Against a plain model: that the most similar free pair is offered, that no open pair is forgotten,
-  the holds, that each group is listed once, and that a chain supports its verdict.
-- Finding and scoring likely pairs, and that a chain is a shortest one.
-- The routes: that they pass on the right values, who may call them, reviewers who act at the same
-  time, and that confirmed answers survive crashes and disk faults.
+- That the free pair which is offered is the most similar one, and the order of ties and of the
+  groups. These are compared with a plain model of six records.
+- Finding and scoring likely pairs, and that every uploaded record gets its turn.
+- The routes: that they pass on the right values, who may call them, and their pages, including that
+  every dispute is listed with its records.
+- Reviewers and seniors who act at the same time, and that confirmed answers survive crashes and
+  disk faults.

@@ -8,7 +8,7 @@ import ./words { Similarity }
 const hold_time = 15m
 
 // `is_settled` keeps a pair out of the queue, so that finding the next one stays quick. Call
-// `Questions.refresh` whenever the accepted answers change.
+// `Questions.refresh` whenever the accepted answers change, or `State.rules` won't be proved.
 pub data Question { similarity: Similarity, is_settled: Bool = false }
 
 // `open` is the queue, with the most similar pair first.
