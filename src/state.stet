@@ -66,6 +66,10 @@ pub fn State.withdraw(edit self, id: Str, member: Str) -> Bool {
 
 pub fn State.decide(edit self, id: Str, ruling: Ruling, senior: Str) -> Outcome {
   claim if (old self).has_current_queue() { @has_current_queue() }
+  claim (result == :done)
+    == ((old @answers).rows.row(id) is some(was)
+      and was.status is :disputed
+      and (ruling is :reject or not (old @answers).rules_out(was.pair, was.verdict)))
   claim if result == :done {
     @answers.has_new_status(
       old @answers,

@@ -137,6 +137,16 @@ proof fn groups_are_apart(answers: Answers, group: [Text], other: [Text], record
   require answers.is_whole_group(group), answers.is_whole_group(other)
   require other.has(record), not group.has(record)
   claim are_apart(group, other)
+
+  // A record that was in both would bring `record` into the first group.
+  prove every x: Text {
+    if other.has(x) { answers.are_same(x, record) }
+  }
+
+  // as above
+  prove every x: Text {
+    if group.has(x) { not answers.are_same(x, record) }
+  }
 }
 
 // `after` gives this verdict on no pair that `before` doesn't, except perhaps on a and b.
