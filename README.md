@@ -78,8 +78,8 @@ These hold for any number of records and answers.
   and different exactly when an accepted "different" joins their two groups.
 - *Handing out.* A reviewer never gets a pair that's settled, or on which they have a standing
   answer. They get nothing only if each other likely pair is held by someone else. A new hold is for
-  15 minutes, on a pair that nobody else holds. Until it ends, asking again gives the same pair, if
-  that still needs their answer.
+  15 minutes, on a pair that nobody else holds. A reviewer who has a hold gets that pair again, if
+  it still needs their answer.
 - *Groups.* Each exported group has exactly the records that accepted answers link, at least two and
   in order. No linked record is left out, and none is listed twice, in one group or in two.
 - *Disputes.* A new answer is disputed exactly when it contradicts the accepted ones, and a senior's
@@ -105,8 +105,9 @@ dispute. The proved rules against removing or rewriting records, pairs and answe
 every change too.
 
 ## What's only tested
-- That the free pair which is offered is the most similar one, and the order of ties and of the
-  groups. These are compared with a plain model of six records.
+- That the free pair which is offered is the most similar one, the order of ties and of the groups,
+  and that an answer ends only its reviewer's hold on that pair. These are compared with a plain
+  model of six records.
 - Finding and scoring likely pairs, and that every uploaded record gets its turn.
 - The routes: that they pass on the right values, who may call them, and their pages, including that
   every dispute is listed with its records.
