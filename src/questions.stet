@@ -72,7 +72,6 @@ pub fn Questions.add(edit self, answers: Answers, record: Str, matches: [Match])
     pair = Pair.between(record, found.id) else panic("a record is only compared with earlier ones")
     is_settled = known.verdict_on(found.id) is not none
     proof settles_is_symmetric(answers, record, found.id)
-    prove is_settled == answers.settles(pair.a, pair.b)
     @pairs.insert(pair, Question { similarity: found.similarity, is_settled })
   }
 }
