@@ -1,3 +1,5 @@
+import tasks
+
 // In these tests a record's id is one letter, so "ab" is a pair, and also the id of its answer.
 fn pair_of(letters: Str) -> Pair { Pair { a: letters[..1], b: letters[1..] } }
 
@@ -65,3 +67,14 @@ test "a group stays whole while other answers support it" {
 
 expect accepted(["yz", "cd", "ad"], ["az", "ef"]).groups() == [["a", "c", "d"], ["y", "z"]]
 expect accepted([]).groups().is_empty()
+
+// A request's memory is limited too, and a large review is mostly answers of different.
+test "the export fits in a little memory, however many pairs were answered as different" {
+  var answers = accepted(["ab"])
+  for n in 0..10_000 {
+    _ = answers.add("{n}", "ann", Pair { a: "x{n}", b: "y{n}" }, :different, Moment.epoch())
+  }
+
+  groups = tasks.isolated(limits: tasks.Limits { memory: 200_000 }, () => answers.groups())
+  expect groups == [["a", "b"]]
+}
