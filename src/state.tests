@@ -1,3 +1,4 @@
+import tasks
 import ./answers { forge_answer, Status }
 import ./catalog { forge_record, Record }
 import ./chains
@@ -369,4 +370,26 @@ test "answers that lead through a waiting record settle a pair that's already in
   both.withdraw(each(0, 1))
   both.check()
   expect both.ask(1) == (0, 1)
+}
+
+// A request's memory is limited, and answers are never removed. So one that needed memory for every
+// answer would fail for good once the review was large enough.
+test "no lookup needs memory for the answers about other records, whatever became of them" {
+  var both = Both {}
+  both.say(0, 0, 1, :same)
+  (verdict, status) = (each(Verdict.all), each(Status.all))
+  if verdict is :same and status is :accepted { return }  // The export has to show those.
+  for n in 0..5_000 {
+    pair = Pair { a: "x{n}", b: "y{n}" }
+    other = Answer { pair, verdict, reviewer: "bo", given_at: both.now, status }
+    forge_answer(edit both.state.answers, "other {n}", other)
+  }
+
+  answers = both.state.answers
+  tasks.isolated(limits: tasks.Limits { memory: 200_000 }, () => {
+    expect answers.groups() == [["0", "1"]]
+    expect answers.verdict_on(pair_of(0, 1)) == :same
+    expect not answers.has_answered("bo", pair_of(0, 1))
+    expect chains.settling(answers, pair_of(0, 1)) == ["0"]
+  })
 }
