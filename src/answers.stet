@@ -249,9 +249,7 @@ pub fn Answers.groups(self) -> List<List<Text>> {
   }
 
   var groups = List<List<Text>>(), seen = Set<Text>()
-  matches = @rows.all().values().filter(answer => answer.counts_as(:same))
-  prove every answer in matches { @says(:same, answer.pair.a, answer.pair.b) }
-  for at, answer in matches {
+  for row in @rows.all_by(it => it.same) {
     invariant every group in groups { @is_whole_group(group) }
     invariant every group in groups { group.size >= 2 and is_ascending(group) }
     invariant every j in 0..groups.size {
@@ -268,8 +266,14 @@ pub fn Answers.groups(self) -> List<List<Text>> {
       }
     }
 
-    invariant every i in 0..at { seen.has(matches[i].pair.a) }
+    invariant every id: Text {
+      if @rows.row(id) is some(answer) and answer.counts_as(:same) {
+        seen.has(answer.pair.a) or _rest.rows_left().has(id)
+      }
+    }
 
+    answer = row.value()
+    prove @says(:same, answer.pair.a, answer.pair.b)
     if not seen.has(answer.pair.a) {
       group = @group_of(answer.pair.a)
       proof has_two_records(self, group, answer.pair)
