@@ -53,3 +53,32 @@ test "the search finds what comparing every earlier record would" (masks: List<u
     earlier.push(("r{n}", mask))
   }
 }
+
+// Adds a record as if it had been compared already, which is quicker.
+fn Catalog.stock(edit self, id: Str, text: RecordText) {
+  @records.insert(id, Record { text, words: words.of(text), waiting_since: none })
+}
+
+test "a near copy is found in a catalog where every word is common" {
+  var catalog = Catalog()
+  for n in 0..4_096 {
+    var text = ""
+    for feature in 0..6 { text.add("f{feature}v{(n >> (2 * feature)) % 4} ") }
+    catalog.stock(n.zero_pad(4), text)
+  }
+
+  expect catalog.matches_for("z", "f0v3 f1v3 f2v3 f3v3 f4v3 f5v3 new")[0] == ("4095", 857)
+}
+
+fn numbered(prefix: Str, count: Int) -> Text { List.filled_by(count, n => "{prefix}{n}").join(" ") }
+
+test "a hundred records with ten of the rarer words don't hide a match" {
+  var catalog = Catalog()
+  for n in 0..100 {
+    catalog.stock("rare{n}", "{numbered("r", 10)} {numbered("x", 30)}")
+    catalog.stock("common{n}", "{numbered("c", 30)} {numbered("y", 90)}")
+  }
+
+  catalog.stock("match", numbered("c", 30))
+  expect catalog.matches_for("z", "{numbered("c", 30)} {numbered("r", 10)}") == [("match", 750)]
+}
