@@ -1,3 +1,5 @@
+import random
+
 fn Catalog.matches_for(edit self, id: RecordId, text: RecordText) -> List<(Text, Int)> {
   expect @add(id, text, Moment.epoch()) == :added
   @compare(id).map(found => (found.id, Int(found.similarity)))
@@ -81,4 +83,43 @@ test "a hundred records with ten of the rarer words don't hide a match" {
 
   catalog.stock("match", numbered("c", 30))
   expect catalog.matches_for("z", "{numbered("c", 30)} {numbered("r", 10)}") == [("match", 750)]
+}
+
+type Vocabulary = Int where 2 <= it <= 60
+type Length = Int where 1 <= it <= 20
+
+// Returns up to `most` words, of which the low numbers are the common ones.
+fn draw_words(edit rng: random.Rng, vocabulary: Vocabulary, most: Length) -> Set<Text> {
+  var drawn = Set<Text>()
+  for _ in 0..=rng.below(most) {
+    _ = drawn.add("w{min(rng.below(vocabulary), rng.below(vocabulary))}")
+  }
+
+  drawn
+}
+
+test "among thousands of records too, the search finds what comparing them all would" (
+  seed: u64,
+  vocabulary: Vocabulary,
+  most: Length,
+) {
+  set_time_limit(120s)
+  var rng = random.new(seed), catalog = Catalog(), earlier = List<(Text, Set<Text>)>()
+  for n in 0..2_005 {
+    drawn = draw_words(edit rng, vocabulary, most)
+    text = drawn.keys().join(" ")
+    if n < 2_000 {
+      catalog.stock("r{n}", text)
+    } else {
+      var expected = earlier
+        .map(
+          ((id, other)) => (id, drawn.intersection(other).size * 1_000 / drawn.union(other).size)
+        )
+        .filter(found => found.1 >= 300)
+      expected.sort_by(found => (-found.1, found.0[..]))
+      expect catalog.matches_for("r{n}", text) == expected.first_items(10)
+    }
+
+    earlier.push(("r{n}", drawn))
+  }
 }
