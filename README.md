@@ -54,13 +54,15 @@ same `Idempotency-Key` header.
 ## Likely pairs
 Two records' similarity is the share of all their words that both have, ignoring case, accents and
 punctuation. After an upload, each new record is paired in the background with its 10 most similar
-earlier records that reach 30%. It's compared with those that have exactly its words, and with up to
-1,000 others, starting with its rarest words. So in a large catalog, a match that shares only very
-common words can be missed.
+earlier records that reach 30%. The search starts with those that have exactly its words, goes on
+from its rarest word, and skips those that can't be among the ten. It gives up after reading 200,000
+words, which is 20,000 records of ten. So a match can be missed if that many others have the
+record's rarer words.
 
-On a four-core machine, 100,000 records of ten words were paired in 95 seconds and took 80 MB, and
+On a four-core machine, 100,000 records of ten words were paired in five minutes and took 80 MB, and
 an answer then took a millisecond. An answer's time grows with its group and that group's pairs, and
-was about 0.1 s among 20,000 identical records.
+was up to 0.4 s in a group of 20,000 identical records. A page of disputes takes 0.1 s for each one
+in such a group.
 
 ## What's proved
 These hold for any number of records and answers.

@@ -8,8 +8,9 @@ import ./words { Similarity }
 const max_matches = 10
 const min_similarity = 300
 
-// The search for one record's matches looks at no more entries of the word index than this.
-const max_compared = 1_000
+// Other writers wait for a search, so it ends once the records that it has read have this many
+// words.
+const max_words_read = 200_000
 
 pub type RecordId = Text where 1 <= it.size <= 100
 
@@ -21,13 +22,18 @@ pub type RecordText = Text
 pub data Record { text: RecordText, words: List<Text>, waiting_since: Moment? }
 
 // A record can only be found by its words once it has been compared, so each pair is found once.
-pub data RecordIndexes { waiting: store.Due, word: store.Index<Text>, wording: store.Index<Text> }
+// The key of `word` is a word, and how many words the record has.
+pub data RecordIndexes {
+  waiting: store.Due,
+  word: store.Index<(Text, Int)>,
+  wording: store.Index<Text>,
+}
 
 pub RecordIndexes is store.Indexes<Text, Record> {
   fn add_keys(edit self, _id: Text, record: Record) {
     @waiting.add(record.waiting_since)
     if record.waiting_since is none {
-      for word in record.words { @word.add(word) }
+      for word in record.words { @word.add((word, record.words.size)) }
       @wording.add(record.wording())
     }
   }
@@ -63,34 +69,71 @@ pub data Match { id: Text, similarity: Similarity }
 
 // Ends a record's wait, and returns the earlier records that are most like it, best first.
 pub fn Catalog.compare(edit self, id: Str) -> List<Match> {
-  record = @record(id)
-  var matches = List<Match>()
-  for other in @candidates(record) {
-    similarity = words.similarity(record.words, @record(other).words)
-    if similarity >= min_similarity { matches.push(Match { id: other, similarity }) }
-  }
-
-  matches.sort_by(found => (-found.similarity, found.id[..]))
-  matches.truncate(max_matches)
+  matches = @best_matches(@record(id), max_words_read)
   _ = @records.update(id, compared => { compared.waiting_since = none })
   matches
 }
 
-// Returns the records that have just the same words, and those that share the rarest ones.
-fn Catalog.candidates(self, record: Record) -> Set<Text> {
-  var found =
-    Set.of(@records.all_with_key(it => it.wording, record.wording()).limit(max_matches).keys())
-  var by_rarity = record.words.map(word => (@records.count_by(it => it.word, word), word))
-  by_rarity.sort()
+// Only skips records that can't be among the best, unless it runs out of `room` for their words.
+fn Catalog.best_matches(self, record: Record, room: Int) -> List<Match> {
+  var search = Search { words: record.words, room }
 
-  // A match has at least `needed` of these words, so it can't have only the commonest `needed - 1`.
-  needed = (record.words.size * min_similarity).ceil_div(1_000)
-  var room = max_compared
-  for (_, word) in by_rarity.first_items(record.words.size + 1 - needed) {
-    ids = @records.all_with_key(it => it.word, word).limit(room).keys()
-    room -= ids.size
-    found.extend(ids)
+  // These come first, so that they're found even by a search that runs out of room.
+  for row in @records.all_with_key(it => it.wording, record.wording()).limit(max_matches) {
+    search.consider(row.key(), record.words)
   }
 
-  found
+  var by_rarity =
+    record.words.map(word => (@records.all_by(it => it.word).under(word).count(), word))
+  by_rarity.sort()
+  for at, (_, word) in by_rarity {
+    // A record that hasn't been met yet lacks the rarer words.
+    @search_word(edit search, word, by_rarity.size - at)
+  }
+
+  search.best
+}
+
+// Considers the records with this word that could be among the best if they shared `most_shared`.
+fn Catalog.search_word(self, edit search: Search, word: Text, most_shared: Int) {
+  var size = 0
+  while @next_size(word, size) is some(next) {
+    size = next
+    at_best = words.share(min(most_shared, size), search.words.size, size)
+    if at_best < search.least_kept() and size >= most_shared { return }  // Longer ones do worse.
+
+    // They come in the order of their ids, so if one would lose a tie, so would the rest.
+    for row in @records.all_with_key(it => it.word, (word, size)) {
+      id = row.key()
+      if search.room <= 0 { return }
+      if not search.would_keep(id, at_best) { break }
+      if not search.seen.has(id) { search.consider(id, row.value().words) }
+    }
+  }
+}
+
+// Returns the next larger number of words that a record with this word has.
+fn Catalog.next_size(self, word: Text, size: Int) -> Int? {
+  var rows = @records.all_by(it => it.word).under(word).after((word, size))
+  rows.next()?.walk_key().1
+}
+
+// The search for the matches of a record with these words. `best` has the best first.
+data Search { words: List<Text>, room: Int, best: List<Match> = [], seen: Set<Text> = Set() }
+
+fn Search.least_kept(self) -> Int { @best.get(max_matches - 1)?.similarity else min_similarity }
+
+fn Search.would_keep(self, id: Str, similarity: Similarity) -> Bool {
+  last = @best.get(max_matches - 1) else return similarity >= min_similarity
+  similarity > last.similarity or (similarity == last.similarity and id < last.id)
+}
+
+fn Search.consider(edit self, id: Str, other: [Text]) {
+  _ = @seen.add(id)
+  @room -= other.size
+  similarity = words.similarity(@words, other)
+  if not @would_keep(id, similarity) { return }
+  @best.push(Match { id, similarity })
+  @best.sort_by(found => (-found.similarity, found.id[..]))
+  @best.truncate(max_matches)
 }

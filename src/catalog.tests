@@ -123,3 +123,15 @@ test "among thousands of records too, the search finds what comparing them all w
     earlier.push(("r{n}", drawn))
   }
 }
+
+test "a search that runs out of room has found the same words, and those with the rarest one" {
+  var catalog = Catalog()
+  for n in 0..5 { catalog.stock("common{n}", "blue shirt x{n}") }
+  catalog.stock("rare", "acme blue sock")
+  catalog.stock("same", "shirt blue acme")
+  _ = catalog.add("z", "acme blue shirt", Moment.epoch())
+  for (room, expected) in [(0, "same"), (6, "same rare"), (9, "same common0 rare")] {
+    found = catalog.best_matches(catalog.record("z"), room)
+    expect found.map(it => it.id).join(" ") == expected
+  }
+}

@@ -5,7 +5,7 @@ import server/saved_state { Tx }
 import ./state { database, State }
 
 // Other writers wait for a step, so it's kept short.
-const records_per_step = 20
+const records_per_step = 5
 
 pub fn add_job(edit router: http.Router<Text>) {
   router.background(

@@ -41,5 +41,10 @@ pub fn similarity(left: [Text], right: [Text]) -> Similarity {
     }
   }
 
-  if shared == 0 { 0 } else { shared * 1_000 / (left.size + right.size - shared) }
+  share(shared, left.size, right.size)
+}
+
+// Returns the similarity of two records that have `left` and `right` words, and `shared` in common.
+pub fn share(shared: Int, left: Int, right: Int) -> Similarity {
+  if shared == 0 { 0 } else { shared * 1_000 / (left + right - shared) }
 }
