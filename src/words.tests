@@ -14,3 +14,14 @@ test "similarity is the shared words over all words" (left: List<u8>, right: Lis
   expect similarity(of(xs.map(n => "w{n}").join(" ")), of(ys.map(n => "W{n}").join("/")))
     == expected
 }
+
+test "a trademark sign or an emoji doesn't change the word beside it" {
+  for text in ["Acme™ Brew™ kettle", "✔\u{FE0F}Acme ✔\u{FE0F}Brew kettle"] {
+    expect of(text) == ["acme", "brew", "kettle"]
+  }
+}
+
+test "a sign or a fraction doesn't join the number beside it" {
+  expect of("Chanel №5") == of("Chanel No 5")
+  expect of("pipe 1½") == of("pipe 1 1/2")
+}
