@@ -25,3 +25,25 @@ test "a sign or a fraction doesn't join the number beside it" {
   expect of("Chanel №5") == of("Chanel No 5")
   expect of("pipe 1½") == of("pipe 1 1/2")
 }
+
+// These are written for a part of a word, as in "m²", "10㎏" or a Chinese character's radical.
+fn stands_for_part_of_word(c: Char) -> Bool {
+  c is '¹' | '²' | '³' | '⁰'..='₉' | '\u{2E80}'..='\u{33FF}'
+}
+
+expect of("5m² 10㎏ 25℃") == of("5m2 10kg 25°C")
+
+test "no punctuation, space, symbol or emoji changes the words on either side of it" {
+  selector = each("", "\u{FE0E}", "\u{FE0F}")  // These choose how an emoji is drawn.
+  var joining = List<Char>()
+  for code in u32(0)..0x20000 {
+    c = Char.of(code) else continue
+    label = unicode.category(c).label
+    is_sign = label[0] is 'P' | 'S' | 'Z' or label == "No"
+    if not is_sign or stands_for_part_of_word(c) { continue }
+    found = of("acme{c}{selector}kettle")
+    if not (found.has("acme") and found.has("kettle")) { joining.push(c) }
+  }
+
+  expect joining.is_empty()
+}
