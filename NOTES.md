@@ -26,8 +26,11 @@
 
 ## Other rules
 - A record can't be edited or removed, since answers are about its text.
-- A word is a run of letters and digits, so "1.5-l" is three words. Similarity is rounded down to
-  thousandths, and pairs that tie are offered in the order of their ids.
+- A word is a run of letters and digits, so "1.5-l" is three words. "™" and "®" are ignored. A sign
+  that stands for letters or digits, such as "№" or "½", is read as words of its own, but "m²" and
+  "10㎏" are "m2" and "10kg".
+- Similarity is rounded down to thousandths, and pairs that tie are offered in the order of their
+  ids.
 - A reviewer keeps the pair that they hold even if a more similar one turns up. Asking again doesn't
   extend the hold.
 - While an upload's pairs are still being found, reviewers are offered those found so far.

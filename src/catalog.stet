@@ -21,6 +21,18 @@ pub type RecordText = Text
 // `waiting_since` is none once the record has been compared with the earlier ones.
 pub data Record { text: RecordText, words: List<Text>, waiting_since: Moment? }
 
+// `words` is saved, so raise the version whenever `words.of` changes.
+pub Record is store.Row {
+  version = 2
+  fn upgrade(take old: RecordV1) -> Record {
+    _ = old.words
+    Record { text: old.text, words: words.of(old.text), waiting_since: old.waiting_since }
+  }
+}
+
+data RecordV1 { text: RecordText, words: List<Text>, waiting_since: Moment? }
+pub RecordV1 is store.Row
+
 // A record can only be found by its words once it has been compared, so each pair is found once.
 // The key of `word` is a word, and how many words the record has.
 pub data RecordIndexes {

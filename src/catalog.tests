@@ -135,3 +135,9 @@ test "a search that runs out of room has found the same words, and those with th
     expect found.map(it => it.id).join(" ") == expected
   }
 }
+
+test "a record that an earlier release saved gets today's words" {
+  saved = RecordV1 { text: "Acme™ kettle", words: ["acmetm", "kettle"], waiting_since: none }
+  expect Record.upgrade(saved)
+    == Record { text: "Acme™ kettle", words: ["acme", "kettle"], waiting_since: none }
+}

@@ -7,7 +7,7 @@ pub type Similarity = Int where 0 <= it <= 1_000
 
 // Returns the distinct words of `text` in sorted order, ignoring case, accents and punctuation.
 pub fn of(text: Str) -> List<Text> {
-  folded = text_search.fold(unicode.nfkc(text))
+  folded = text_search.fold(unicode.nfkc(set_signs_apart(text)))
   var words = List<Text>()
   for word in unicode.split_where(folded, c => not is_in_word(c)) {
     if not word.is_empty() { words.push(word) }
@@ -16,6 +16,25 @@ pub fn of(text: Str) -> List<Text> {
   words.sort()
   words.dedup()
   words
+}
+
+// NFKC spells some signs out, as "No" for "№", and those letters mustn't join the word beside them.
+fn set_signs_apart(text: Str) -> Text {
+  var spaced = ""
+  for c in text.chars {
+    match c {
+      '™' | '℠' => spaced.push(' ')  // They say no more than "®" does.
+      '\u{FE00}'..='\u{FE0F}' => {}  // These marks only choose how an emoji or a letter is drawn.
+
+      // These are part of a word, as in "m²" and "10㎏".
+      '¹' | '²' | '³' | '⁰'..='₉' | '\u{2E80}'..='\u{33FF}' => spaced.push_char(c)
+      _ if unicode.category(c) is :other_symbol | :currency_symbol | :other_number =>
+        spaced.add(" {c} ")
+      else => spaced.push_char(c)
+    }
+  }
+
+  spaced
 }
 
 // Marks count because many scripts write their vowels with them.
