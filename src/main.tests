@@ -102,6 +102,17 @@ test "an administrator can't disable or demote an administrator" {
   })
 }
 
+test "a disabled member has to be enabled to become an administrator" {
+  with_server(() => {
+    admin = log_in("root")
+    path = "/members/{add_member(admin, "ann", "senior").text_at("id")}"
+    expect admin.patch(path, `{"disabled":true}`).status() == 200
+    expect admin.patch(path, `{"role":"admin"}`).status() == 409
+    expect admin.patch(path, `{"role":"admin","disabled":false}`).status() == 200
+    expect log_in("ann").get("/members").status() == 200
+  })
+}
+
 test "a member replaces the password that they were given" {
   with_server(() => {
     ann = hire(log_in("root"), "ann")
