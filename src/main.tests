@@ -113,6 +113,23 @@ test "a disabled member has to be enabled to become an administrator" {
   })
 }
 
+test "whatever is done to a member, they can be let in again" {
+  set_time_limit(120s)
+  with_server(() => {
+    admin = log_in("root")
+    path = "/members/{add_member(admin, "ann", "reviewer").text_at("id")}"
+    if each(false, true) {
+      expect admin.patch(path, `{"disabled":true}`).status() == 200
+    }
+
+    role = each("null", `"reviewer"`, `"senior"`, `"admin"`)
+    _ = admin.patch(path, "\{\"role\":{role},\"disabled\":{each("null", "false", "true")}}")
+
+    _ = admin.patch(path, `{"disabled":false}`)
+    expect anonymous().post("/login", `{"name":"ann","password":"ann password"}`).status() == 200
+  })
+}
+
 test "a member replaces the password that they were given" {
   with_server(() => {
     ann = hire(log_in("root"), "ann")
