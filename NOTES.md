@@ -43,4 +43,4 @@
 - A senior may decide a dispute about their own answer.
 - Every member can read the groups, the progress and everyone's answers.
 - Accounts are disabled and never deleted. A disabled member's answers still count. An administrator
-  can't disable or demote an administrator.
+  can't disable or demote an administrator, or make a disabled member one.

@@ -77,6 +77,12 @@ fn change_access(admin: Admin, request: Request, id: Str, wanted: Access) -> Res
       members.set_role(edit tx, id, role.rank, permission, database)
     }
 
-    http.json_of(200, view(error.found(tx.members.get(id))))
+    // Nobody outranks an administrator, so nobody could enable one.
+    member = view(error.found(tx.members.get(id)))
+    if member.disabled and member.role is :admin {
+      fail error.conflict("an administrator can't be disabled", code: "disabled_admin")
+    }
+
+    http.json_of(200, member)
   })
 }
