@@ -95,11 +95,11 @@ These hold for any number of records and answers.
 
 **Where the proofs stop**
 - They assume that the store's tables and indexes work as documented.
-- They cover calls that return, so they don't rule out a panic or a request that runs out of time.
+- They cover calls that return, so they don't rule out a panic, or a request that runs out of time
+  or memory.
 - That the groups are free of contradictions, and that the queue is right, are proved of an empty
   store and then of each change. Nothing checks them of data that's edited in another way.
-- A "likely pair" is one that the search found. Each match that it returns is proved to be stored,
-  but nothing is proved about which it returns.
+- A "likely pair" is one that the search found and stored. Nothing is proved about which those are.
 
 ## What's checked at run time
 A change is refused if anyone but an administrator adds a record, or anyone below a senior decides a
@@ -110,7 +110,9 @@ every change too.
 - That the free pair which is offered is the most similar one, the order of ties and of the groups,
   and that an answer ends only its reviewer's hold on that pair. These are compared with a plain
   model of six records.
-- Finding and scoring likely pairs, and that every uploaded record gets its turn.
+- Finding, scoring and storing likely pairs, and that every uploaded record gets its turn. The
+  search is compared with a plain one on catalogs of 2,000 records.
+- That the export needs no memory for answers that make no group.
 - The routes: that they pass on the right values, who may call them, and their pages, including that
   every dispute is listed with its records.
 - Reviewers and seniors who act at the same time, and that confirmed answers survive crashes and

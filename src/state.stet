@@ -39,6 +39,7 @@ pub fn State.give_answer(
   now: Moment,
 ) -> Answer {
   claim if (old self).has_current_queue() { @has_current_queue() }
+  claim result.status == if (old @answers).rules_out(pair, verdict) { :disputed } else { :accepted }
   claim result.pair == pair and result.verdict == verdict and result.reviewer == reviewer
   claim @answers.rows.row(id) == result and @answers.rows.differs_only_at(old @answers.rows, id)
 
