@@ -9,7 +9,24 @@
   therefore means the remaining accepted ones.
 - **What is a "likely" pair?** Here at least 30% of the two records' words are shared. Any two
   records can be a pair, since one catalog may hold duplicates too.
-- **Does "unsure" go to a senior?** Here it doesn't. The pair is offered to the other reviewers.
+- **Does "unsure" go to a senior?** Here it doesn't. The pair is offered to the other reviewers. If
+  they're all unsure, it stays in `pairs_open`, and no route lists it.
+- **Should a pair with a dispute be kept from reviewers?** Here it isn't. Once a senior withdraws
+  the answer against it, it's offered again, and an answer that comes before their acceptance can
+  block it. They then have to withdraw that one too.
+- **Should the export show which groups have a dispute?** Here it doesn't. Two records stay in one
+  group while an answer of "different" about them waits for a senior.
+- **Are ten matches for each record enough?** Ten copies of one product can take all ten places. If
+  reviewers call that product different, the record's next best match is never offered. The service
+  could look further then, at the cost of more questions.
+- **Should a search ever give up?** Here it does, so that it can't hold up other writers, and nobody
+  is told. That takes a large catalog of only common words: among 25,000 records of 18 yes-or-no
+  features, 31 of 200 near copies were missed. Without the limit, such uploads would take longer.
+- **Should text without spaces, such as Chinese, be matched?** Here a whole phrase is one word, so
+  such records are seldom paired unless they're equal. Pairs of characters could serve as words.
+- **How does an administrator lose access?** Here they can't, even if they leave or their password
+  is stolen, and no member's lost password can be reset. Administrators could be allowed to change
+  each other, or the first one could outrank the rest.
 
 ## Rules that must always hold
 1. I am never handed a pair that accepted answers already settle.
