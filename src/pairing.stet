@@ -17,6 +17,7 @@ fn step(edit state: State, edit _tx: Tx, due: Str) {
   var ids = state.catalog.records.all_by(it => it.waiting.index).limit(records_per_step).keys()
   ids.push_unique(due)
   for id in ids {
+    // `State.rules` needs both of these.
     invariant state.questions.keeps_pairs_of(old state.questions)
     invariant if (old state).has_current_queue() { state.has_current_queue() }
 
