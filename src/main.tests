@@ -231,6 +231,44 @@ test "the most similar pair comes first, and settled pairs are skipped" {
   })
 }
 
+fn upload_and_wait(admin: TestClient, ids: [Text], text: Str) {
+  expect upload(admin, ids.map(id => (id[..], text))).status() == 200
+  wait_for_pairs(admin)
+}
+
+// Uploads d0 to d9, and returns the administrator.
+fn upload_ten_copies() -> TestClient {
+  admin = log_in("root")
+  upload_and_wait(admin, List.filled_by(10, n => "d{n}"), "Acme steel kettle red 2L")
+  admin
+}
+
+// Answers the reviewer's next question, and returns its ids and similarity.
+fn answer_next(reviewer: TestClient, verdict: Str) -> Text {
+  question = reviewer.post("/next", "")
+  (a, b) = (question.text_at("a.id"), question.text_at("b.id"))
+  body = json.object().put("a", a).put("b", b).put("verdict", verdict)
+  expect reviewer.post("/answers", body.finish()).status() == 201
+  "{a} {b} {question.int_at("similarity")}"
+}
+
+test "ten copies of one product don't hide a duplicate" {
+  with_server(() => {
+    admin = upload_ten_copies()
+    upload_and_wait(admin, ["t"], "Acme kettle 1L cordless")
+    upload_and_wait(admin, ["u"], "Acme steel kettle red 1L")
+    expect admin.get("/progress").int_at("pairs") == 56
+
+    ann = hire(admin, "ann")
+    for n in 1..10 { expect answer_next(ann, "same") == "d0 d{n} 1000" }
+    expect answer_next(ann, "different") == "d0 u 666"
+    expect answer_next(ann, "same") == "t u 500"
+    expect next(ann) == ""
+    expect ann.get("/groups").json_at("groups")
+      == `[["d0","d1","d2","d3","d4","d5","d6","d7","d8","d9"],["t","u"]]`
+  })
+}
+
 test "a pair is held for one reviewer for 15 minutes" {
   with_server(() => {
     admin = upload_kettles()
