@@ -33,27 +33,68 @@ test "a rare word, or the same words, find a match among many records with commo
   expect catalog.matches_for("zz", "blue shirt a999 new")[0] == ("a999", 750)
 }
 
-test "the search finds what comparing every earlier record would" (masks: List<u8>) {
-  var catalog = Catalog(), earlier = List<(Text, u8)>()
-  for n, mask in masks.first_items(60) {
-    if mask == 0 { continue }
-    var text = ""
-    for bit in 0..8 {
-      if (mask >> bit) % 2 == 1 { text.add("w{bit} ") }
+// The plain rule: the ten most similar earlier records, and the lowest id of each of the ten most
+// similar wordings. It compares them all.
+fn plain_matches(earlier: [(Text, Set<Text>)], new: Set<Text>) -> List<(Text, Int)> {
+  var ranked = List<(Text, Int, Text)>()
+  for (id, other) in earlier {
+    similarity = new.intersection(other).size * 1_000 / new.union(other).size
+    if similarity >= 300 {
+      ranked.push((id, similarity, other.keys().sorted().join(" ")))
     }
-
-    var expected = earlier
-      .map(
-        ((id, other)) => (
-          id,
-          Int((mask & other).count_ones()) * 1_000 / Int((mask | other).count_ones()),
-        )
-      )
-      .filter(found => found.1 >= 300)
-    expected.sort_by(found => (-found.1, found.0[..]))
-    expect catalog.matches_for("r{n}", text) == expected.first_items(10)
-    earlier.push(("r{n}", mask))
   }
+
+  ranked.sort_by(found => (-found.1, found.0[..]))
+  var matches = List<(Text, Int)>(), wordings = Set<Text>()
+  for place, (id, similarity, wording) in ranked {
+    is_lowest = wordings.add(wording)
+    if place < 10 or (is_lowest and wordings.size <= 10) { matches.push((id, similarity)) }
+  }
+
+  matches
+}
+
+fn words_in(mask: u8) -> Set<Text> {
+  var drawn = Set<Text>()
+  for bit in 0..8 {
+    if (mask >> bit) % 2 == 1 { _ = drawn.add("w{bit}") }
+  }
+
+  drawn
+}
+
+type Copies = Int where 0 <= it <= 12
+
+// The ids are scrambled, so that a copy may have a lower one than the record that it repeats.
+test "the search finds what comparing every earlier record would" (products: List<(u8, Copies)>) {
+  set_time_limit(120s)
+  var catalog = Catalog(), earlier = List<(Text, Set<Text>)>()
+  for (mask, copies) in products.first_items(60) {
+    if mask == 0 { continue }
+    drawn = words_in(mask)
+    for _ in 0..=if earlier.size < 100 { copies } else { 0 } {
+      id = "r{(earlier.size * 389 + 500) % 1_000}"
+      expect catalog.matches_for(id, drawn.keys().join(" ")) == plain_matches(earlier, drawn)
+      earlier.push((id, drawn))
+    }
+  }
+}
+
+test "copies of other records never cost a record a match" (products: List<(u8, Copies)>, new: u8) {
+  var single = Catalog(), repeated = Catalog()
+  for n, (mask, copies) in products.first_items(20) {
+    text = "item {words_in(mask).keys().join(" ")}"
+    _ = single.matches_for("r{n}", text)
+    _ = repeated.matches_for("r{n}", text)
+    for count in 0..copies { _ = repeated.matches_for("s{n} {count}", text) }
+  }
+
+  text = "item {words_in(new).keys().join(" ")}"
+  found = repeated.matches_for("new", text)
+
+  // Two drawn products may be one wording, and then only the first has to be found.
+  wordings = found.map(((id, _)) => repeated.record(id).words)
+  for (id, _) in single.matches_for("new", text) { expect wordings.has(single.record(id).words) }
 }
 
 // Adds a record as if it had been compared already, which is quicker.
@@ -111,13 +152,7 @@ test "among thousands of records too, the search finds what comparing them all w
     if n < 2_000 {
       catalog.stock("r{n}", text)
     } else {
-      var expected = earlier
-        .map(
-          ((id, other)) => (id, drawn.intersection(other).size * 1_000 / drawn.union(other).size)
-        )
-        .filter(found => found.1 >= 300)
-      expected.sort_by(found => (-found.1, found.0[..]))
-      expect catalog.matches_for("r{n}", text) == expected.first_items(10)
+      expect catalog.matches_for("r{n}", text) == plain_matches(earlier, drawn)
     }
 
     earlier.push(("r{n}", drawn))
