@@ -16,14 +16,6 @@
   block it. They then have to withdraw that one too.
 - **Should the export show which groups have a dispute?** Here it doesn't. Two records stay in one
   group while an answer of "different" about them waits for a senior.
-- **Are ten matches for each record enough?** Ten copies of one product can take all ten places. If
-  reviewers call that product different, the record's next best match is never offered. The service
-  could look further then, at the cost of more questions.
-- **Should a search ever give up?** Here it does, so that it can't hold up other writers, and nobody
-  is told. That takes a large catalog of only common words: among 25,000 records of 18 yes-or-no
-  features, 31 of 200 near copies were missed. Without the limit, such uploads would take longer.
-- **Should text without spaces, such as Chinese, be matched?** Here a whole phrase is one word, so
-  such records are seldom paired unless they're equal. Pairs of characters could serve as words.
 - **How does an administrator lose access?** Here they can't, even if they leave or their password
   is stolen, and no member's lost password can be reset. Administrators could be allowed to change
   each other, or the first one could outrank the rest.
@@ -48,6 +40,8 @@
   "10㎏" are "m2" and "10kg".
 - Similarity is rounded down to thousandths, and pairs that tie are offered in the order of their
   ids.
+- A record's own wording counts as one of its ten, if an earlier record has it.
+- A record is only searched for once, so a pair that an earlier release missed stays missed.
 - A reviewer keeps the pair that they hold even if a more similar one turns up. Asking again doesn't
   extend the hold.
 - While an upload's pairs are still being found, reviewers are offered those found so far.

@@ -53,11 +53,17 @@ same `Idempotency-Key` header.
 
 ## Likely pairs
 Two records' similarity is the share of all their words that both have, ignoring case, accents and
-punctuation. After an upload, each new record is paired in the background with its 10 most similar
-earlier records that reach 30%. The search starts with those that have exactly its words, goes on
-from its rarest word, and skips those that can't be among the ten. It gives up after reading 200,000
-words, which is 20,000 records of ten. So a match can be missed if that many others have the
-record's rarer words.
+punctuation. Records with exactly the same words are one *wording*. After an upload, each new record
+is paired in the background with its 10 most similar earlier records that reach 30%, and with the
+lowest id of each of its 10 most similar earlier wordings that do. So copies of one product can't
+hide another. Ties go to the lower id.
+
+The search starts with the record's own wording, goes on from its rarest word, and skips wordings
+that can't be among the ten. It has two limits:
+- It gives up, and tells nobody, after reading 200,000 words, which is 20,000 wordings of ten. So a
+  match can be missed if that many other wordings have the record's rarer words.
+- Text without spaces, such as Chinese, is one word. Such records are seldom paired unless they're
+  equal.
 
 On a four-core machine, 100,000 records of ten words were paired in five minutes and took 80 MB, and
 an answer then took a millisecond. An answer's time grows with its group and that group's pairs, and
@@ -111,7 +117,8 @@ every change too.
   and that an answer ends only its reviewer's hold on that pair. These are compared with a plain
   model of six records.
 - Finding, scoring and storing likely pairs, and that every uploaded record gets its turn. The
-  search is compared with a plain one on catalogs of 2,000 records.
+  search is compared with a plain one on catalogs of 2,000 records, and on ones with many copies.
+- Marking the copies in an earlier release's data, which the first start does.
 - That the export needs no memory for answers that make no group.
 - The routes: that they pass on the right values, who may call them, and their pages, including that
   every dispute is listed with its records.

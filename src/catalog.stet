@@ -3,12 +3,12 @@ import unicode
 import server/store
 import ./words { Similarity }
 
-// A record is paired with this many of the earlier ones at most, so that a thousand copies of one
-// product don't make half a million pairs.
+// A record is paired with this many earlier records, so that a thousand copies of one product don't
+// make half a million pairs, and with this many wordings, so that those copies hide nothing.
 const max_matches = 10
 const min_similarity = 300
 
-// Other writers wait for a search, so it ends once the records that it has read have this many
+// Other writers wait for a search, so it ends once the wordings that it has read have this many
 // words.
 const max_words_read = 200_000
 
@@ -18,8 +18,14 @@ pub type RecordText = Text
   where it.size <= 1_000 and not unicode.trim(it).is_empty(),
     "must have 1 to 1000 bytes, and not be blank"
 
-// `waiting_since` is none once the record has been compared with the earlier ones.
-pub data Record { text: RecordText, words: List<Text>, waiting_since: Moment? }
+// `waiting_since` is none once the record has been compared with the earlier ones. Of the compared
+// records with one wording, the lowest id stands for them all, and the others are copies.
+pub data Record {
+  text: RecordText,
+  words: List<Text>,
+  waiting_since: Moment?,
+  is_copy: Bool = false,
+}
 
 // `words` is saved, so raise the version whenever `words.of` changes.
 pub Record is store.Row {
@@ -34,7 +40,8 @@ data RecordV1 { text: RecordText, words: List<Text>, waiting_since: Moment? }
 pub RecordV1 is store.Row
 
 // A record can only be found by its words once it has been compared, so each pair is found once.
-// The key of `word` is a word, and how many words the record has.
+// The key of `word` is a word, and how many words the record has. It leaves out copies, so they
+// cost a search nothing.
 pub data RecordIndexes {
   waiting: store.Due,
   word: store.Index<(Text, Int)>,
@@ -44,9 +51,10 @@ pub data RecordIndexes {
 pub RecordIndexes is store.Indexes<Text, Record> {
   fn add_keys(edit self, _id: Text, record: Record) {
     @waiting.add(record.waiting_since)
-    if record.waiting_since is none {
+    if record.waiting_since is not none { return }
+    @wording.add(record.wording())
+    if not record.is_copy {
       for word in record.words { @word.add((word, record.words.size)) }
-      @wording.add(record.wording())
     }
   }
 }
@@ -77,36 +85,84 @@ pub fn Catalog.record(self, id: Str) -> Record {
   @records.get(id) else panic("a record is never removed")
 }
 
+// Returns the lowest ids of the compared records that have exactly this one's words.
+fn Catalog.worded_like(self, record: Record, most: Int) -> List<Text> {
+  @records.all_with_key(it => it.wording, record.wording()).limit(most).keys()
+}
+
+// Returns the copies that were compared by an earlier release, which didn't mark them.
+pub fn Catalog.unmarked_copies(self) -> List<Text> {
+  var ids = List<Text>(), previous: Text? = none
+  for row in @records.all_by(it => it.wording) {
+    wording = row.walk_key()
+    if wording == previous and not row.read(record => record.is_copy) { ids.push(row.key()) }
+    previous = wording
+  }
+
+  ids
+}
+
+pub fn Catalog.mark_copies(edit self, ids: [Text]) {
+  for id in ids {
+    _ = @records.update(id, record => { record.is_copy = true })
+  }
+}
+
 pub data Match { id: Text, similarity: Similarity }
 
-// Ends a record's wait, and returns the earlier records that are most like it, best first.
+fn rank(edit matches: List<Match>) { matches.sort_by(found => (-found.similarity, found.id[..])) }
+
+// Ends a record's wait, and returns the earlier records to pair it with, best first.
 pub fn Catalog.compare(edit self, id: Str) -> List<Match> {
   matches = @best_matches(@record(id), max_words_read)
-  _ = @records.update(id, compared => { compared.waiting_since = none })
+  @end_wait(id)
   matches
 }
 
-// Only skips records that can't be among the best, unless it runs out of `room` for their words.
+fn Catalog.end_wait(edit self, id: Str) {
+  lowest = @worded_like(@record(id), 1)
+  is_copy = lowest.any(earlier => earlier < id)
+  if not is_copy { @mark_copies(lowest) }
+  _ = @records.update(id, record => {
+    record.waiting_since = none
+    record.is_copy = is_copy
+  })
+}
+
+// Returns the most similar records, and the lowest id of each of the most similar wordings.
 fn Catalog.best_matches(self, record: Record, room: Int) -> List<Match> {
+  wordings = @best_wordings(record, room)
+
+  // A record of any other wording ranks below the lowest id of each of these.
+  var matches = wordings.flat_map(found => {
+    @worded_like(@record(found.id), max_matches).map(id => Match { ..found, id })
+  })
+
+  rank(edit matches)
+  matches.truncate(max_matches)
+  for found in wordings { matches.push_unique(found) }
+  matches
+}
+
+// Only skips wordings that can't be among the best, unless it runs out of `room` for their words.
+fn Catalog.best_wordings(self, record: Record, room: Int) -> List<Match> {
   var search = Search { words: record.words, room }
 
-  // These come first, so that they're found even by a search that runs out of room.
-  for row in @records.all_with_key(it => it.wording, record.wording()).limit(max_matches) {
-    search.consider(row.key(), record.words)
-  }
+  // This comes first, so that it's found even by a search that runs out of room.
+  for id in @worded_like(record, 1) { search.consider(id, record.words) }
 
   var by_rarity =
     record.words.map(word => (@records.all_by(it => it.word).under(word).count(), word))
   by_rarity.sort()
   for at, (_, word) in by_rarity {
-    // A record that hasn't been met yet lacks the rarer words.
+    // A wording that hasn't been met yet lacks the rarer words.
     @search_word(edit search, word, by_rarity.size - at)
   }
 
   search.best
 }
 
-// Considers the records with this word that could be among the best if they shared `most_shared`.
+// Considers the wordings with this word that could be among the best if they shared `most_shared`.
 fn Catalog.search_word(self, edit search: Search, word: Text, most_shared: Int) {
   var size = 0
   while @next_size(word, size) is some(next) {
@@ -130,7 +186,7 @@ fn Catalog.next_size(self, word: Text, size: Int) -> Int? {
   rows.next()?.walk_key().1
 }
 
-// The search for the matches of a record with these words. `best` has the best first.
+// The search for the wordings that are most like these words. `best` has the best first.
 data Search { words: List<Text>, room: Int, best: List<Match> = [], seen: Set<Text> = Set() }
 
 fn Search.least_kept(self) -> Int { @best.get(max_matches - 1)?.similarity else min_similarity }
@@ -146,6 +202,6 @@ fn Search.consider(edit self, id: Str, other: [Text]) {
   similarity = words.similarity(@words, other)
   if not @would_keep(id, similarity) { return }
   @best.push(Match { id, similarity })
-  @best.sort_by(found => (-found.similarity, found.id[..]))
+  rank(edit @best)
   @best.truncate(max_matches)
 }

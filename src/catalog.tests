@@ -19,15 +19,7 @@ test "records with no words don't match" {
 
 test "a rare word, or the same words, find a match among many records with common words" {
   var catalog = Catalog()
-  for n in 0..1_100 {
-    id = "a{n}"
-    catalog.records.insert(id, Record {
-      text: "-",
-      words: [id, "blue", "shirt"],
-      waiting_since: none,
-    })
-  }
-
+  for n in 0..1_100 { catalog.stock("a{n}", "a{n} blue shirt") }
   _ = catalog.matches_for("y", "blue shirt")
   expect catalog.matches_for("z", "Shirt, blue")[0] == ("y", 1_000)
   expect catalog.matches_for("zz", "blue shirt a999 new")[0] == ("a999", 750)
@@ -99,7 +91,8 @@ test "copies of other records never cost a record a match" (products: List<(u8, 
 
 // Adds a record as if it had been compared already, which is quicker.
 fn Catalog.stock(edit self, id: Str, text: RecordText) {
-  @records.insert(id, Record { text, words: words.of(text), waiting_since: none })
+  expect @add(id, text, Moment.epoch()) == :added
+  @end_wait(id)
 }
 
 test "a near copy is found in a catalog where every word is common" {
@@ -169,6 +162,37 @@ test "a search that runs out of room has found the same words, and those with th
     found = catalog.best_matches(catalog.record("z"), room)
     expect found.map(it => it.id).join(" ") == expected
   }
+}
+
+test "copies use up none of a search's room" {
+  var catalog = Catalog()
+  for n in reverse 0..1_000 {
+    catalog.stock("copy{n.zero_pad(3)}", "acme steel kettle red 2l")
+  }
+
+  catalog.stock("t", "acme kettle 1l cordless")
+  _ = catalog.add("u", "acme steel kettle red", Moment.epoch())
+  found = catalog.best_matches(catalog.record("u"), 9)
+  expect found.map(it => it.id) == List.filled_by(10, n => "copy00{n}") + ["t"]
+}
+
+test "an earlier release's copies end up marked as today's are" (records: List<(u8, u8, Bool)>) {
+  var catalog = Catalog()
+  for (id, mask, is_compared) in records {
+    text = "item {words_in(mask % 8).keys().join(" ")}"
+    if catalog.add("{id}", text, Moment.epoch()) is :added and is_compared {
+      _ = catalog.compare("{id}")
+    }
+  }
+
+  var upgraded = Catalog()
+  for (id, record) in catalog.records.all().to_list() {
+    upgraded.records.insert(id, Record { ..record, is_copy: false })
+  }
+
+  upgraded.mark_copies(upgraded.unmarked_copies())
+  expect upgraded.records.all().to_list() == catalog.records.all().to_list()
+  expect upgraded.unmarked_copies().is_empty()
 }
 
 test "a record that an earlier release saved gets today's words" {

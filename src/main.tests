@@ -269,6 +269,25 @@ test "ten copies of one product don't hide a duplicate" {
   })
 }
 
+test "a wording is paired by its lowest id, even after a restart" {
+  with_server(() => {
+    admin = upload_ten_copies()
+    for id in ["t2", "t1"] { upload_and_wait(admin, [id], "Acme kettle 1L cordless") }
+    if each(false, true) {
+      power_loss()
+      start([])
+    }
+
+    upload_and_wait(admin, ["u"], "Acme steel kettle red 1L")
+    expect admin.get("/progress").int_at("pairs") == 57
+
+    // "unsure" settles nothing, so this goes through every pair.
+    asked = List.filled_by(57, _ => answer_next(admin, "unsure"))
+    expect asked.filter(question => question.contains(" u "))
+      == List.filled_by(10, n => "d{n} u 666") + ["t1 u 500"]
+  })
+}
+
 test "a pair is held for one reviewer for 15 minutes" {
   with_server(() => {
     admin = upload_kettles()

@@ -1,11 +1,26 @@
 // Finds the likely pairs in the background, since a large upload would hold up every other write.
 import server/http
 import server/jobs
+import server/rules
 import server/saved_state { Tx }
 import ./state { database, State }
 
 // Other writers wait for a step, so it's kept short.
 const records_per_step = 5
+
+// One change may only write so much.
+const copies_per_change = 1_000
+
+// The search counts on copies being marked, so call this before the job starts.
+pub fn mark_old_copies() {
+  copies = database.state().catalog.unmarked_copies()
+  for ids in copies.chunks(copies_per_change) {
+    database.change(rules.no_caller(), (state, tx) => {
+      tx.allow_when_full()  // A server that's short of memory still has to start.
+      state.catalog.mark_copies(ids)
+    })
+  }
+}
 
 pub fn add_job(edit router: http.Router<Text>) {
   router.background(
