@@ -1,24 +1,7 @@
 # Notes
 
 ## Open questions about the spec
-- **Which answers are "accepted"?** Here an answer is accepted at once, unless it contradicts the
-  answers that are already accepted. Then it is *disputed*: it counts for nothing, and goes to a
-  senior reviewer. So the earlier answers stand until a senior says otherwise.
-- **Does a disputed answer take effect once the answers against it are withdrawn?** Here it doesn't
-  until a senior accepts it, so that a withdrawal never joins two groups. "The remaining answers"
-  therefore means the remaining accepted ones.
-- **What is a "likely" pair?** Here at least 30% of the two records' words are shared. Any two
-  records can be a pair, since one catalog may hold duplicates too.
-- **Does "unsure" go to a senior?** Here it doesn't. The pair is offered to the other reviewers. If
-  they're all unsure, it stays in `pairs_open`, and no route lists it.
-- **Should a pair with a dispute be kept from reviewers?** Here it isn't. Once a senior withdraws
-  the answer against it, it's offered again, and an answer that comes before their acceptance can
-  block it. They then have to withdraw that one too.
-- **Should the export show which groups have a dispute?** Here it doesn't. Two records stay in one
-  group while an answer of "different" about them waits for a senior.
-- **How does an administrator lose access?** Here they can't, even if they leave or their password
-  is stolen, and no member's lost password can be reset. Administrators could be allowed to change
-  each other, or the first one could outrank the rest.
+None.
 
 ## Rules that must always hold
 1. I am never handed a pair that accepted answers already settle.
@@ -32,8 +15,18 @@
 7. The export lists a record at most once, and only in a group of two or more.
 8. The chain that I'm shown for a verdict or against a disputed answer is made of accepted answers,
    supports that verdict, and is a shortest one.
+9. There's always an enabled administrator, even when several act at once.
+10. An overruling happens whole or not at all, and leaves exactly the groups that the accepted
+    answers then support.
+11. A group that holds a record of a disputed answer is never exported without being in
+    `in_dispute`.
 
 ## Other rules
+- An answer is accepted at once, unless it contradicts those that are accepted already. Then it's
+  disputed, and counts for nothing.
+- A disputed answer waits for a senior even after those against it are withdrawn, and its pair may
+  be offered meanwhile.
+- Any two records can be a likely pair, even from one upload.
 - A record can't be edited or removed, since answers are about its text.
 - A word is a run of letters and digits, so "1.5-l" is three words. "™" and "®" are ignored. A sign
   that stands for letters or digits, such as "№" or "½", is read as words of its own, but "m²" and
@@ -52,6 +45,12 @@
   group if the others are withdrawn.
 - Withdrawing and rejecting are final. The answer stays in its reviewer's list, with who did it.
 - A senior may decide a dispute about their own answer.
+- An overruling may withdraw any accepted answer, even one that's in no chain against the disputed
+  one. Its limit of 100 is on the list as it's sent, repeats included.
+- An overruling is refused for the first of these that applies: the disputed answer is unknown or
+  isn't disputed, an id to withdraw is unknown, one isn't accepted, a contradiction would remain.
+- A pair that a reviewer is unsure of is still offered to the others.
 - Every member can read the groups, the progress and everyone's answers.
-- Accounts are disabled and never deleted. A disabled member's answers still count. An administrator
-  can't disable or demote an administrator, or make a disabled member one.
+- Accounts are disabled and never deleted. A disabled member's answers still count.
+- An administrator may change the role, access or password of any member but themselves. A disabled
+  member stays disabled when they get a new role or password.
