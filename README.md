@@ -34,7 +34,7 @@ The roles are `reviewer`, `senior` and `admin`, and each may do all that the one
 | `POST /login` | anyone | Takes `name` and `password`, and returns a bearer `token` |
 | `POST /logout`, `POST /password` | reviewer | Ends the session, or replaces `old_password` with `password` |
 | `POST /members`, `GET /members` | admin | Adds a member from `name`, `password` and `role`, or lists them |
-| `PATCH /members/:id` | admin | Sets `role` or `disabled` |
+| `PATCH /members/:id` | admin | Sets `role` or `disabled` of any other member. One's own id gets 403 |
 | `POST /records` | admin | Adds all or none of up to 10,000 `records` (16 MiB), each with an `id` of up to 100 bytes and a `text` of up to 1,000. Repeating a record is harmless, but its id with another text gets 409 |
 | `GET /progress` | reviewer | Counts `records`, `records_waiting` to be paired, `pairs`, `pairs_open` and `disputes` |
 | `POST /next` | reviewer | Hands out the most similar open pair, which is then kept from the others for 15 minutes. It's 204 if there's none for you now |
@@ -109,8 +109,8 @@ These hold for any number of records and answers.
 
 ## What's checked at run time
 A change is refused if anyone but an administrator adds a record, or anyone below a senior decides a
-dispute. The proved rules against removing or rewriting records, pairs and answers are checked at
-every change too.
+dispute, or if it leaves the administrator who makes it disabled or demoted. The proved rules
+against removing or rewriting records, pairs and answers are checked at every change too.
 
 ## What's only tested
 - That the free pair which is offered is the most similar one, the order of ties and of the groups,
@@ -122,5 +122,6 @@ every change too.
 - That the export needs no memory for answers that make no group.
 - The routes: that they pass on the right values, who may call them, and their pages, including that
   every dispute is listed with its records.
+- That an enabled administrator is left when several remove each other at the same time.
 - Reviewers and seniors who act at the same time, and that confirmed answers survive crashes and
   disk faults.

@@ -65,24 +65,24 @@ data Team is Json { members: List<MemberView> }
 
 fn list(_: Admin) -> Team { Team { members: database.members().list().items.map(view) } }
 
+// An administrator may change anyone but themselves, which `as_staff` refuses with 403. So one is
+// always left: the store checks a change's caller again in that change.
+fn permission_over(id: Str, admin: Admin) -> members.Permission {
+  if id == admin.id { members.as_staff(admin) } else { members.allowed_by_app() }
+}
+
 data Access is Json { role: Role?, disabled: Bool? }
 
 // Accounts are disabled and never deleted, so that every answer keeps its author.
 fn change_access(admin: Admin, request: Request, id: Str, wanted: Access) -> Response {
   database.write(request, admin, (_, tx) => {
-    permission = members.as_staff(admin)
+    permission = permission_over(id, admin)
     if wanted.disabled == true { members.disable(edit tx, id, permission, database) }
     if wanted.disabled == false { members.enable(edit tx, id, permission, database) }
     if wanted.role is some(role) {
       members.set_role(edit tx, id, role.rank, permission, database)
     }
 
-    // Nobody outranks an administrator, so nobody could enable one.
-    member = view(error.found(tx.members.get(id)))
-    if member.disabled and member.role is :admin {
-      fail error.conflict("an administrator can't be disabled", code: "disabled_admin")
-    }
-
-    http.json_of(200, member)
+    http.json_of(200, view(error.found(tx.members.get(id))))
   })
 }

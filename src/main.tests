@@ -87,29 +87,79 @@ test "an administrator changes a member's role, and disables them" {
   })
 }
 
-test "an administrator can't disable or demote an administrator" {
+fn path_of(admin: TestClient, name: Str) -> Text {
+  team = admin.get("/members")
+  for at in 0..team.int_at("members.size") {
+    if team.text_at("members.{at}.name") == name {
+      return "/members/{team.text_at("members.{at}.id")}"
+    }
+  }
+
+  panic("no member has this name")
+}
+
+test "administrators change each other, but not themselves" {
   with_server(() => {
-    admin = log_in("root")
-    other = hire(admin, "ada", "admin")
-    team = admin.get("/members")
-    for at in 0..2 {
-      for change in [`{"disabled":true}`, `{"role":"senior"}`] {
-        expect admin.patch("/members/{team.text_at("members.{at}.id")}", change).status() == 403
-      }
+    root = log_in("root")
+    first_session = hire(root, "ada", "admin")
+    (root_path, ada_path) = (path_of(root, "root"), path_of(root, "ada"))
+    expect root.patch(ada_path, `{"disabled":true}`).status() == 200
+    expect first_session.get("/members").status() == 401
+    expect root.patch(ada_path, `{"disabled":false}`).status() == 200
+
+    ada = log_in("ada")
+    expect ada.patch(root_path, `{"role":"reviewer"}`).status() == 200
+    expect root.get("/members").status() == 403
+    team = ada.get("/members").body
+    for change in [`{"disabled":true}`, `{"role":"senior"}`, `{"role":"admin","disabled":false}`] {
+      expect ada.patch(ada_path, change).status() == 403
     }
 
-    expect other.get("/members").body == team.body
+    expect ada.get("/members").body == team
   })
 }
 
-test "a disabled member has to be enabled to become an administrator" {
+test "a disabled member who becomes an administrator stays disabled until they're enabled" {
   with_server(() => {
     admin = log_in("root")
     path = "/members/{add_member(admin, "ann", "senior").text_at("id")}"
     expect admin.patch(path, `{"disabled":true}`).status() == 200
-    expect admin.patch(path, `{"role":"admin"}`).status() == 409
-    expect admin.patch(path, `{"role":"admin","disabled":false}`).status() == 200
+    expect admin.patch(path, `{"role":"admin"}`).json_at("disabled") == "true"
+    expect admin.patch(path, `{"disabled":false}`).status() == 200
     expect log_in("ann").get("/members").status() == 200
+  })
+}
+
+const removals: List<Text> = [`{"disabled":true}`, `{"role":"reviewer"}`]
+
+test "of two administrators who remove each other at the same time, one stays" {
+  set_time_limit(120s)
+  with_server(() => {
+    root = log_in("root")
+    admins = [root, hire(root, "ada", "admin")]
+    paths = [path_of(root, "ada"), path_of(root, "root")]
+    changes = [each(removals), each(removals)]
+    statuses = simulate(
+      only: [],
+      () => tasks.map_index(2, i => admins[i].patch(paths[i], changes[i]).status()),
+    )
+
+    winner = if statuses[0] == 200 { 0 } else { 1 }
+    refusal = if changes[winner].contains("disabled") { 401 } else { 403 }
+    expect statuses[winner] == 200 and statuses[1 - winner] == refusal
+    expect admins[winner].get("/members").status() == 200
+    expect admins[1 - winner].get("/members").status() == refusal
+  })
+}
+
+test "whatever fails, three administrators who each remove the next leave one" {
+  set_time_limit(120s)
+  with_server(() => {
+    root = log_in("root")
+    admins = [root, hire(root, "ada", "admin"), hire(root, "al", "admin")]
+    paths = ["ada", "al", "root"].map(name => path_of(root, name))
+    _ = simulate(() => tasks.map_index(3, i => admins[i].patch(paths[i], removals[i % 2])))
+    expect admins.any(admin => admin.get("/members").status() == 200)
   })
 }
 

@@ -145,6 +145,12 @@ pub State is saved_state.Stored {
 
     tx.guard_rule("only a senior decides a dispute", by_senior)
 
+    // Only administrators change members, so this leaves one whatever they do.
+    stays_admin = tx.role < access.admin_rank
+      or not (tx.members.get(tx.user_id) is some(member)
+        and (member.disabled or member.role < access.admin_rank))
+    tx.guard_rule("an administrator is still one after their own change", stays_admin)
+
     if not tx.skips_proof {
       // No route or job can put two records that were answered as different in one group.
       proved require if before.answers.is_consistent() { answers.is_consistent() }

@@ -1,4 +1,5 @@
 import tasks
+import server/members
 import ./answers { forge_answer, Status }
 import ./catalog { forge_record, Record }
 import ./chains
@@ -22,6 +23,21 @@ test "only an administrator adds a record" {
   expect not is_allowed(State {}, "sue", 1, state => {
     _ = state.catalog.add("a", "kettle", Moment.epoch())
   })
+}
+
+test "an administrator can't end their own access" {
+  var signing_up = saved_state.fake_tx("", Moment.epoch())
+  id = members.add_account(edit signing_up, "ada", members.no_password(), database).id
+  var tx = saved_state.fake_tx(id, Moment.epoch(), role: 2)
+  tx.members = signing_up.members
+  (role, is_disabled) = (each(0..=2), each(false, true))
+  members.set_role(edit tx, id, role, members.allowed_by_app(), database)
+  if is_disabled {
+    members.disable(edit tx, id, members.allowed_by_app(), database)
+  }
+
+  saved_state.run_rules(State {}, State {}, edit tx)
+  expect (tx.broken_rule is none) == (role == 2 and not is_disabled)
 }
 
 test "nobody changes a record's text or removes a record, even while it waits" {
