@@ -26,6 +26,10 @@ shell:
     api /next -X POST    # nothing, since b and c follows
     api /groups          # {"groups":[["a","b","c"]]}
 
+**If no administrator can log in,** restart the service with an `ADMIN_NAME` that has never been
+used, and an `ADMIN_PASSWORD`. That adds an administrator, who can set the others' passwords, or
+enable or disable them. Restarting with a name that's been used changes nothing.
+
 ## Routes
 The roles are `reviewer`, `senior` and `admin`, and each may do all that the ones before it may.
 
@@ -35,6 +39,7 @@ The roles are `reviewer`, `senior` and `admin`, and each may do all that the one
 | `POST /logout`, `POST /password` | reviewer | Ends the session, or replaces `old_password` with `password` |
 | `POST /members`, `GET /members` | admin | Adds a member from `name`, `password` and `role`, or lists them |
 | `PATCH /members/:id` | admin | Sets `role` or `disabled` of any other member. One's own id gets 403 |
+| `POST /members/:id/password` | admin | Sets another member's `password` and ends their sessions. A disabled member stays disabled |
 | `POST /records` | admin | Adds all or none of up to 10,000 `records` (16 MiB), each with an `id` of up to 100 bytes and a `text` of up to 1,000. Repeating a record is harmless, but its id with another text gets 409 |
 | `GET /progress` | reviewer | Counts `records`, `records_waiting` to be paired, `pairs`, `pairs_open` and `disputes` |
 | `POST /next` | reviewer | Hands out the most similar open pair, which is then kept from the others for 15 minutes. It's 204 if there's none for you now |

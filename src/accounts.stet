@@ -18,6 +18,7 @@ pub fn add_routes(edit router: http.Router<Text>) {
     group.write("POST /login", log_in)
     group.write("POST /password", change_password)
     group.write("POST /members", add)
+    group.write("POST /members/:id/password", set_password)
   })
 }
 
@@ -83,6 +84,16 @@ fn change_access(admin: Admin, request: Request, id: Str, wanted: Access) -> Res
       members.set_role(edit tx, id, role.rank, permission, database)
     }
 
+    http.json_of(200, view(error.found(tx.members.get(id))))
+  })
+}
+
+data NewPassword is Json { password: Text }
+
+fn set_password(admin: Admin, request: Request, id: Str, new: NewPassword) -> Response {
+  password = members.hash_password(new.password, database)
+  database.write(request, admin, (_, tx) => {
+    members.set_password(edit tx, id, password, permission_over(id, admin), database)
     http.json_of(200, view(error.found(tx.members.get(id))))
   })
 }

@@ -190,6 +190,63 @@ test "a member replaces the password that they were given" {
   })
 }
 
+fn login_status(name: Str, password: Str) -> Int {
+  login = json.object().put("name", name).put("password", password)
+  anonymous().post("/login", login.finish()).status()
+}
+
+const new_password = `{"password":"a brand new password"}`
+
+test "an administrator sets another member's password, which ends their sessions" {
+  with_server(() => {
+    root = log_in("root")
+    ann = hire(root, "ann", each("reviewer", "admin"))
+    reply = root.post("{path_of(root, "ann")}/password", new_password)
+    expect reply.status() == 200 and reply.body == root.get("/members").json_at("members.1")
+    expect ann.get("/progress").status() == 401
+    expect login_status("ann", "ann password") == 401
+    expect login_status("ann", "a brand new password") == 200
+  })
+}
+
+test "a password that's refused changes nothing" {
+  with_server(() => {
+    root = log_in("root")
+    (ann, sue) = (hire(root, "ann"), hire(root, "sue", "senior"))
+    path = "{path_of(root, "ann")}/password"
+    expect root.post(path, `{"password":"abc"}`).status() == 400
+    expect sue.post(path, new_password).status() == 403
+    expect root.post("{path_of(root, "root")}/password", new_password).status() == 403
+    expect root.post("/members/nobody/password", new_password).status() == 404
+    for (name, member) in [("ann", ann), ("root", root)] {
+      expect member.get("/progress").status() == 200
+      expect login_status(name, "{name} password") == 200
+    }
+  })
+}
+
+test "a disabled member who gets a new password stays disabled" {
+  with_server(() => {
+    root = log_in("root")
+    path = "/members/{add_member(root, "ann", "reviewer").text_at("id")}"
+    _ = root.patch(path, `{"disabled":true}`)
+    expect root.post("{path}/password", new_password).json_at("disabled") == "true"
+    expect login_status("ann", "a brand new password") == 403
+    _ = root.patch(path, `{"disabled":false}`)
+    expect login_status("ann", "a brand new password") == 200
+  })
+}
+
+test "whoever runs the service gets back in by starting it with a new name" {
+  with_server(() => {
+    kill()
+    start(["ADMIN_NAME=rescue", "ADMIN_PASSWORD=rescue password"])
+    rescue = log_in("rescue")
+    expect rescue.post("{path_of(rescue, "root")}/password", new_password).status() == 200
+    expect login_status("root", "a brand new password") == 200
+  })
+}
+
 fn wait_for_pairs(member: TestClient) {
   expect becomes_true(5m, () => member.get("/progress").int_at("records_waiting") == 0)
 }
@@ -639,7 +696,8 @@ fn set_up_team(name: Str) -> Customer {
   // The search can't make up a password.
   passwords =
     json.object().put("old_password", "{name}_spare password").put("password", "another password")
-  _ = hire(admin, "{name}_spare").post("/password", passwords.finish())
+  spare = hire(admin, "{name}_spare").post("/password", passwords.finish()).text_at("id")
+  _ = admin.post("/members/{spare}/password", new_password)
 
   Customer {
     people: [admin, senior, reviewer],
