@@ -50,7 +50,7 @@ The roles are `reviewer`, `senior` and `admin`, and each may do all that the one
 | `GET /groups` | reviewer | Exports the ids of every group of two or more records |
 | `GET /disputes` | senior | Lists each disputed `answer`, a shortest chain of accepted answers `against` it, and their `records` |
 | `POST /disputes/:id/reject` | senior | Rejects the disputed answer |
-| `POST /disputes/:id/accept` | senior | Accepts it. That gets 409 while a chain is still against it, so withdraw the wrong answer first |
+| `POST /disputes/:id/accept` | senior | Accepts it, and withdraws the up to 100 accepted answers in the optional list `withdraw`, all or nothing. An unknown id gets 404, and one that isn't accepted 409 `not_accepted`. If a chain would still be against it, that's 409 `contradicted`, with a shortest one as `against` |
 
 A list of answers or disputes takes `limit`, and has a `next` to pass as `from` if there's more. An
 error looks like `{"error":"already_answered","message":"…"}`. A write is safe to retry with the

@@ -110,9 +110,9 @@ pub spec fn Answers.settles(self, x: Text, y: Text) -> Bool {
   @are_same(x, y) or @are_different(x, y)
 }
 
-// x is in the group of one of the pair's records.
-pub spec fn Answers.is_near(self, pair: Pair, x: Text) -> Bool {
-  @are_same(pair.a, x) or @are_same(pair.b, x)
+// x is in the group of one of these records.
+pub spec fn Answers.is_near(self, records: [Text], x: Text) -> Bool {
+  any record in records { @are_same(record, x) }
 }
 
 // The list has all that's the same as any of its records, and nothing else.
@@ -172,6 +172,33 @@ pub spec fn Answers.has_new_status(
     and @rows.row(id) == Answer { ..was, status, decided_by: member }
 }
 
+pub spec fn Answers.are_accepted(self, ids: [Text]) -> Bool {
+  every id in ids { @rows.row(id)?.status == :accepted }
+}
+
+// The only changes since `before` are that `senior` has given this answer this status, and has
+// withdrawn the `wrong` ones.
+pub spec fn Answers.has_ruling(
+  self,
+  before: Answers,
+  id: Text,
+  status: Status,
+  wrong: [Text],
+  senior: Text,
+) -> Bool {
+  every other: Text {
+    if before.rows.row(other) is some(was) and (other == id or wrong.has(other)) {
+      @rows.row(other) == Answer {
+        ..was,
+        status: if other == id { status } else { :withdrawn },
+        decided_by: senior,
+      }
+    } else {
+      @rows.row(other) == before.rows.row(other)
+    }
+  }
+}
+
 // Returns the records that an accepted answer calls the same as this one.
 fn Answers.called_same(self, record: Text) -> List<Text> {
   claim every other: Text { result.has(other) == @says(:same, record, other) }
@@ -195,7 +222,7 @@ fn Answers.spread(self, records: [Text]) -> Set<Text> {
   while pending.pop() is some(record) {
     invariant every x in pending { found.has(x) }
     invariant every y: Text {
-      if found.has(y) { is_reached(self, records, y) }
+      if found.has(y) { @is_near(records, y) }
     }
 
     invariant every x: Text {
@@ -203,7 +230,7 @@ fn Answers.spread(self, records: [Text]) -> Set<Text> {
     }
 
     neighbors = @called_same(record)
-    prove every y in neighbors { is_reached(self, records, y) } by {
+    prove every y in neighbors { @is_near(records, y) } by {
       reach_further(self, records, record, y)
     }
 
@@ -416,27 +443,73 @@ pub fn Answers.withdraw(edit self, id: Str, member: Str) -> Bool {
   true
 }
 
-pub type Ruling = accept | reject
-pub type Outcome = done | missing | not_disputed | contradicted
+// Returns the answers as they'd be once `member` had withdrawn these. Copying a table is cheap.
+pub fn Answers.without(self, ids: [Text], member: Str) -> Answers {
+  claim if @is_consistent() { result.is_consistent() }
+  claim if ids.is_empty() { identical(result, self) }
+  claim every id: Text {
+    if ids.has(id) and @rows.row(id) is some(was) and was.status is :accepted | :disputed {
+      result.rows.row(id) == Answer { ..was, status: :withdrawn, decided_by: member }
+    } else {
+      result.rows.row(id) == @rows.row(id)
+    }
+  }
 
-// Ends a dispute. To accept the answer, first withdraw the ones that contradict it.
-pub fn Answers.decide(edit self, id: Str, ruling: Ruling, senior: Str) -> Outcome {
+  var rest = copy self
+  for id in ids { _ = rest.withdraw(id, member) }
+  rest
+}
+
+pub type Ruling = accept | reject
+pub type Outcome = done | missing | not_disputed | not_accepted | contradicted
+
+// Ends a dispute and withdraws the `wrong` answers, or else changes nothing.
+pub fn Answers.decide(
+  edit self,
+  id: Str,
+  ruling: Ruling,
+  senior: Str,
+  wrong: [Text] = [],
+) -> Outcome {
   claim if (old self).is_consistent() { @is_consistent() }
   claim (result == :done)
     == ((old @rows).row(id) is some(was)
       and was.status is :disputed
-      and (ruling is :reject or not (old self).rules_out(was.pair, was.verdict)))
+      and (old self).are_accepted(wrong)
+      and (ruling is :reject
+        or not (old self).without(wrong, senior).rules_out(was.pair, was.verdict)))
   claim if result == :done {
-    @has_new_status(old self, id, if ruling is :accept { :accepted } else { :rejected }, senior)
+    @has_ruling(old self, id, if ruling is :accept { :accepted } else { :rejected }, wrong, senior)
   } else {
     identical(self, old self)
   }
 
   answer = @rows.get(id) else return :missing
   if answer.status is not :disputed { return :not_disputed }
-  if ruling is :accept and @contradicts(answer.pair, answer.verdict) { return :contradicted }
+  if not wrong.all(other => @rows.has(other)) { return :missing }
+  if not wrong.all(other => @answer(other).status is :accepted) { return :not_accepted }
+  rest = @without(wrong, senior)
+  if ruling is :accept and rest.contradicts(answer.pair, answer.verdict) { return :contradicted }
+
+  self = rest
+  spec before = self
   status: Status = if ruling is :accept { :accepted } else { :rejected }
   @rows.put(id, Answer { ..answer, status, decided_by: senior })
-  proof stays_consistent(old self, self, id)
+  proof stays_consistent(before, self, id)
   :done
+}
+
+// Returns the records that these answers are about.
+pub fn Answers.records_in(self, ids: [Text]) -> List<Text> {
+  claim every id in ids {
+    @rows.row(id) is some(answer) and result.has(answer.pair.a) and result.has(answer.pair.b)
+  }
+
+  var records = List<Text>()
+  for id in ids {
+    pair = @answer(id).pair
+    records.extend([pair.a, pair.b])
+  }
+
+  records
 }

@@ -3,22 +3,33 @@ import error
 import json { Json }
 import server/http { Request, Response }
 import server/verbs { Verbs }
-import ./access { Senior }
-import ./answers { Answer, Ruling, Status }
+import ./access { Senior, senior_rank }
+import ./answers { Answer, Answers, Ruling, Status }
 import ./chains
 import ./state { database, State }
 import ./views { AnswerView, PageSize, RecordView }
 
 pub fn add_routes(edit router: http.Router<Text>) {
   router.read("GET /disputes", list)
-  router.write(
-    "POST /disputes/:id/accept",
-    (senior: Senior, request: Request, id: Str) => decide(senior, request, id, :accept),
-  )
+  router.write("POST /disputes/:id/accept", accept)
   router.write(
     "POST /disputes/:id/reject",
-    (senior: Senior, request: Request, id: Str) => decide(senior, request, id, :reject),
+    (senior: Senior, request: Request, id: Str) => decide(senior, request, id, :reject, []),
   )
+}
+
+// Returns a shortest chain of accepted answers that contradicts this one, if there's any.
+fn chain_against(answers: Answers, answer: Answer) -> List<AnswerView> {
+  claim result.is_empty() == not answers.rules_out(answer.pair, answer.verdict)
+  claim result.is_empty() or chains.joins(answers, answer.pair, result.map(link => link.id))
+  claim every other: List<Text> {
+    if chains.joins(answers, answer.pair, other) { result.size <= other.size }
+  }
+
+  claim every link in result { link.is_true_to(answers) }
+
+  if not answers.contradicts(answer.pair, answer.verdict) { return [] }
+  views.answers(answers, chains.settling(answers, answer.pair))
 }
 
 // `against` is empty if the answers that it contradicted have been withdrawn since.
@@ -34,11 +45,8 @@ fn dispute(state: State, id: Str, answer: Answer) -> Dispute {
 
   claim every link in result.against { link.is_true_to(state.answers) }
 
-  var against = List<AnswerView>(), records = Set.of([answer.pair.a, answer.pair.b])
-  if state.answers.contradicts(answer.pair, answer.verdict) {
-    against = views.answers(state.answers, chains.settling(state.answers, answer.pair))
-  }
-
+  against = chain_against(state.answers, answer)
+  var records = Set.of([answer.pair.a, answer.pair.b])
   for link in against { records.extend([link.a, link.b]) }
 
   Dispute {
@@ -59,14 +67,40 @@ fn list(_: Senior, request: Request, wanted: Wanted) -> DisputePage {
   })
 }
 
-fn decide(senior: Senior, request: Request, id: Str, ruling: Ruling) -> Response {
+type Withdrawals = List<Text> where it.size <= 100, "must have at most 100 ids"
+data Overruling is Json { withdraw: Withdrawals? }
+
+// The body may be left out.
+fn accept(
+  senior: Senior,
+  request: Request,
+  id: Str,
+  body: http.Body,
+  sent: http.Later<Overruling>,
+) -> Response {
+  wrong = if body.bytes.is_empty() { none } else { sent.read().withdraw }
+  decide(senior, request, id, :accept, wrong else [])
+}
+
+// It's an error like the others, with one more field.
+data Contradicted is Json { error: Text, message: Text, against: List<AnswerView> }
+
+fn decide(senior: Senior, request: Request, id: Str, ruling: Ruling, wrong: [Text]) -> Response {
   database.write(request, senior.caller, (state, tx) => {
-    match state.decide(id, ruling, tx.user_id) {
+    // The router has checked this, but the proof of who may withdraw an answer can't see that.
+    if tx.role < senior_rank { fail error.forbidden() }
+
+    match state.decide(id, ruling, tx.user_id, wrong) {
       :done => http.json_of(200, views.answer(id, state.answers.answer(id)))
       :missing => fail error.not_found()
       :not_disputed => fail error.conflict("this answer isn't disputed", code: "not_disputed")
-      :contradicted =>
-        fail error.conflict("accepted answers still contradict this one", code: "contradicted")
+      :not_accepted =>
+        fail error.conflict("an answer to withdraw isn't accepted", code: "not_accepted")
+      :contradicted => http.json(409, json.encode(Contradicted {
+        error: "contradicted",
+        message: "accepted answers still contradict this one",
+        against: chain_against(state.answers.without(wrong, tx.user_id), state.answers.answer(id)),
+      }))
     }
   })
 }

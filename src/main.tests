@@ -498,6 +498,121 @@ test "a contradictory chain goes to a senior, who breaks it and accepts the new 
   })
 }
 
+data Team { ann: TestClient, bob: TestClient, sue: TestClient }
+
+// Uploads three records, of which every two are a likely pair.
+fn three_kettles() -> Team {
+  root = log_in("root")
+  records = [("a", "Acme red kettle"), ("b", "Kettle, red (Acme)"), ("c", "Acme red kettle 2L")]
+  expect upload(root, records).status() == 200
+  wait_for_pairs(root)
+  Team { ann: hire(root, "ann"), bob: hire(root, "bob"), sue: hire(root, "sue", "senior") }
+}
+
+// Returns the ids of Ann's "same" about ab and bc, and of Bob's disputed "different" about ac.
+fn Team.disagree(self) -> (Text, Text, Text) {
+  x = answer(@ann, "ab", "same").text_at("id")
+  y = answer(@ann, "bc", "same").text_at("id")
+  (x, y, answer(@bob, "ac", "different").text_at("id"))
+}
+
+fn overrule(senior: TestClient, id: Str, wrong: [Text]) -> Reply {
+  senior.post("/disputes/{id}/accept", json.object().put("withdraw", wrong).finish())
+}
+
+test "a senior overrules in one step" {
+  with_server(() => {
+    team = three_kettles()
+    (_, y, d) = team.disagree()
+    expect overrule(team.sue, d, [y, "nothing"]).status() == 404
+    expect overrule(team.bob, d, [y]).status() == 403
+    expect team.ann.get("/answers").text_at("answers.0.status") == "accepted"
+
+    accepted = overrule(team.sue, d, [y])
+    expect accepted.status() == 200 and accepted.text_at("status") == "accepted"
+    if each(false, true) {
+      power_loss()
+      start([])
+    }
+
+    listed = team.ann.get("/answers")
+    expect listed.text_at("answers.0.status") == "withdrawn"
+    expect "/members/{listed.text_at("answers.0.decided_by")}" == path_of(log_in("root"), "sue")
+    expect team.ann.get("/groups").json_at("groups") == `[["a","b"]]`
+    expect next(team.ann) == ""
+  })
+}
+
+test "an overruling that would leave a contradiction shows it, and changes nothing" {
+  with_server(() => {
+    Team { ann, bob, sue } = three_kettles()
+    x = answer(ann, "ab", "same")
+    y = answer(ann, "bc", "same").text_at("id")
+    z = answer(bob, "bc", "same")
+    d = answer(bob, "ac", "different").text_at("id")
+    refused = overrule(sue, d, [y])
+    expect refused.status() == 409 and refused.text_at("error") == "contradicted"
+    expect refused.json_at("against") == "[{x.body},{z.body}]"
+    expect ann.get("/answers").text_at("answers.0.status") == "accepted"
+    expect bob.get("/answers").text_at("answers.0.status") == "disputed"
+
+    with_itself = overrule(sue, d, [y, z.text_at("id"), d])
+    expect with_itself.status() == 409 and with_itself.text_at("error") == "not_accepted"
+    expect overrule(sue, d, [y, z.text_at("id"), y]).status() == 200
+    expect ann.get("/groups").json_at("groups") == `[["a","b"]]`
+  })
+}
+
+test "an acceptance withdraws nothing unless it's given a list, of up to 100 ids" {
+  with_server(() => {
+    team = three_kettles()
+    (_, y, d) = team.disagree()
+    against = team.sue.get("/disputes").json_at("disputes.0.against")
+    for body in ["", `{}`, `{"withdraw":[]}`, `{"withdraw":null}`] {
+      expect team.sue.post("/disputes/{d}/accept", body).json_at("against") == against
+    }
+
+    expect team.sue.post("/disputes/{d}/accept", "\{\"withdraw\":\"{y}\"}").status() == 400
+    expect overrule(team.sue, d, List.filled(101, y)).status() == 400
+    expect overrule(team.sue, d, List.filled(100, y)).status() == 200
+  })
+}
+
+test "of two seniors who overrule one dispute at the same time, one withdraws nothing" {
+  with_server(() => {
+    team = three_kettles()
+    (x, y, d) = team.disagree()
+    (seniors, wrong) = ([team.sue, log_in("root")], [x, y])
+    statuses = simulate(
+      only: [],
+      () => tasks.map_index(2, i => overrule(seniors[i], d, [wrong[i]]).status()),
+    )
+    expect statuses.sorted() == [200, 409]
+    expect team.ann.get("/groups").json_at("groups")
+      == if statuses[0] == 200 { `[["b","c"]]` } else { `[["a","b"]]` }
+  })
+}
+
+test "whatever fails, an overruling is whole or absent, and no reviewer is asked in between" {
+  set_time_limit(120s)
+  with_server(() => {
+    team = three_kettles()
+    (_, y, d) = team.disagree()
+    replies = simulate(() => tasks.map_index(2, i => {
+      if i == 0 { overrule(team.sue, d, [y]) } else { team.bob.post("/next", "") }
+    }))
+
+    expect replies[1].end is not :status(200)
+    statuses = [team.ann, team.bob].map(one => one.get("/answers").text_at("answers.0.status"))
+    groups = team.ann.get("/groups").json_at("groups")
+    if replies[0].end is :status(200) or statuses[0] == "withdrawn" {
+      expect statuses == ["withdrawn", "accepted"] and groups == `[["a","b"]]`
+    } else {
+      expect statuses == ["accepted", "disputed"] and groups == `[["a","b","c"]]`
+    }
+  })
+}
+
 test "a rejected answer stays rejected" {
   with_server(() => {
     admin = upload_kettles()

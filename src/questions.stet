@@ -76,9 +76,9 @@ pub fn Questions.add(edit self, answers: Answers, record: Str, matches: [Match])
   }
 }
 
-// Brings the queue up to date after an answer about `changed` began or ceased to count. That can
-// only affect a pair that has a record in the group of one of those two.
-pub fn Questions.refresh(edit self, answers: Answers, changed: Pair) {
+// Brings the queue up to date after answers about the `changed` records began or ceased to count.
+// That can only affect a pair that has a record in the group of one of those.
+pub fn Questions.refresh(edit self, answers: Answers, changed: [Text]) {
   claim @keeps_pairs_of(old self)
   claim every pair: Pair {
     if answers.is_near(changed, pair.a)
@@ -88,12 +88,30 @@ pub fn Questions.refresh(edit self, answers: Answers, changed: Pair) {
     }
   }
 
-  group = @refresh_group(answers, changed.a)
-  if not group.has(changed.b) { _ = @refresh_group(answers, changed.b) }
-  prove every x: Text {
-    if group.has(changed.b) and answers.are_same(changed.b, x) { answers.are_same(changed.a, x) }
-  } by {
-    same_is_transitive(answers, changed.a, changed.b, x)
+  var done = Set<Text>()
+  for at, record in changed {
+    invariant @keeps_pairs_of(old self)
+    invariant every i in 0..at { done.has(changed[i]) }
+    invariant every x: Text {
+      every y: Text {
+        if done.has(x) and answers.are_same(x, y) { done.has(y) }
+      }
+    }
+
+    invariant every pair: Pair {
+      if done.has(pair.a) or done.has(pair.b) or (old self).is_right_about(answers, pair) {
+        @is_right_about(answers, pair)
+      }
+    }
+
+    if not done.has(record) { done.add_all(@refresh_group(answers, record)) }
+    prove every x: Text {
+      every y: Text {
+        if answers.are_same(record, x) and answers.are_same(x, y) { answers.are_same(record, y) }
+      }
+    } by {
+      same_is_transitive(answers, record, x, y)
+    }
   }
 }
 

@@ -44,9 +44,10 @@ pub fn State.give_answer(
   claim @answers.rows.row(id) == result and @answers.rows.differs_only_at(old @answers.rows, id)
 
   answer = @answers.add(id, reviewer, pair, verdict, now)
-  proof change_is_local(old @answers, @answers, id, pair)
+  changed = @answers.records_in([id])
+  proof change_is_local(old @answers, @answers, changed)
   @questions.release(reviewer, pair)
-  @questions.refresh(@answers, pair)
+  @questions.refresh(@answers, changed)
   answer
 }
 
@@ -59,32 +60,44 @@ pub fn State.withdraw(edit self, id: Str, member: Str) -> Bool {
   }
 
   if not @answers.withdraw(id, member) { return false }
-  pair = @answers.answer(id).pair
-  proof change_is_local(old @answers, @answers, id, pair)
-  @questions.refresh(@answers, pair)
+  changed = @answers.records_in([id])
+  proof change_is_local(old @answers, @answers, changed)
+  @questions.refresh(@answers, changed)
   true
 }
 
-pub fn State.decide(edit self, id: Str, ruling: Ruling, senior: Str) -> Outcome {
+// Ends a dispute and withdraws the `wrong` answers, or else changes nothing.
+pub fn State.decide(
+  edit self,
+  id: Str,
+  ruling: Ruling,
+  senior: Str,
+  wrong: [Text] = [],
+) -> Outcome {
   claim if (old self).has_current_queue() { @has_current_queue() }
   claim (result == :done)
     == ((old @answers).rows.row(id) is some(was)
       and was.status is :disputed
-      and (ruling is :reject or not (old @answers).rules_out(was.pair, was.verdict)))
+      and (old @answers).are_accepted(wrong)
+      and (ruling is :reject
+        or not (old @answers).without(wrong, senior).rules_out(was.pair, was.verdict)))
   claim if result == :done {
-    @answers.has_new_status(
+    @answers.has_ruling(
       old @answers,
       id,
       if ruling is :accept { :accepted } else { :rejected },
+      wrong,
       senior,
     )
+  } else {
+    identical(self, old self)
   }
 
-  outcome = @answers.decide(id, ruling, senior)
+  outcome = @answers.decide(id, ruling, senior, wrong)
   if outcome is :done {
-    pair = @answers.answer(id).pair
-    proof change_is_local(old @answers, @answers, id, pair)
-    @questions.refresh(@answers, pair)
+    changed = @answers.records_in([id]) + @answers.records_in(wrong)
+    proof change_is_local(old @answers, @answers, changed)
+    @questions.refresh(@answers, changed)
   }
 
   outcome

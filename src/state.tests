@@ -163,6 +163,7 @@ type Step =
   | ask_and_say(Person, Verdict)
   | withdraw(u8)
   | decide(u8, Ruling)
+  | overrule(u8, [u8; 2])
   | wait_five_minutes
 
 data Said { who: Int, x: Int, y: Int, verdict: Verdict, status: Status }
@@ -290,6 +291,38 @@ fn Both.decide(edit self, at: Int, ruling: Ruling) {
   }
 }
 
+// The ids in `wrong` may be unknown.
+fn Both.overrule(edit self, at: Int, wrong: [Int]) {
+  var model = copy @model
+  for n in wrong {
+    if n < model.said.size { model.said[n].status = :withdrawn }
+  }
+
+  expected: Outcome = if @model.said[at].status is not :disputed {
+    :not_disputed
+  } else if wrong.any(n => n >= @model.said.size) {
+    :missing
+  } else if wrong.any(n => @model.said[n].status is not :accepted) {
+    :not_accepted
+  } else if model.is_absurd_with(model.said[at]) {
+    :contradicted
+  } else {
+    :done
+  }
+
+  expect @state.decide("{at}", :accept, "sue", wrong.map(n => "{n}")) == expected
+  if expected is :done {
+    model.said[at].status = :accepted
+    @model = model
+  }
+}
+
+// Few answers are disputed, so this goes on from the drawn one to the next that is.
+fn Model.dispute_from(self, n: u8) -> Int {
+  at = Int(n) % @said.size
+  at + (@said[at..].find_where(said => said.status is :disputed) else 0)
+}
+
 fn Both.take_step(edit self, step: Step) {
   count = @model.said.size
   match step {
@@ -299,10 +332,9 @@ fn Both.take_step(edit self, step: Step) {
     :ask(who) => _ = @ask(who)
     :ask_and_say(who, verdict) => if @ask(who) is some((x, y)) { @say(who, x, y, verdict) }
     :withdraw(n) => if count > 0 { @withdraw(Int(n) % count) }
-    :decide(n, ruling) => if count > 0 {
-      // Few answers are disputed, so this goes on to the next one that is.
-      at = Int(n) % count
-      @decide(at + (@model.said[at..].find_where(said => said.status is :disputed) else 0), ruling)
+    :decide(n, ruling) => if count > 0 { @decide(@model.dispute_from(n), ruling) }
+    :overrule(n, wrong) => if count > 0 {
+      @overrule(@model.dispute_from(n), wrong.map(other => Int(other) % (count + 1)))
     }
     :wait_five_minutes => {
       @now += 5m
@@ -359,6 +391,19 @@ test "the State agrees with the model after every step" (steps: [Step; 30]) {
     both.take_step(step)
     both.check()
   }
+}
+
+// Drawn steps seldom reach an overruling that goes through, so this tries every list.
+test "the State agrees with the model after any overruling" {
+  set_time_limit(120s)
+  var both = Both {}
+  for item in 0..6 { both.find_pairs(item) }
+  for (x, y) in [(0, 1), (1, 2), (0, 2), (4, 5)] { both.say(0, x, y, :same) }
+  both.say(0, 2, 3, :different)
+  both.say(1, 0, 1, :different)
+  both.say(1, 0, 3, :same)
+  both.overrule(each(5, 6), [0, 1, 2, 3, 4, 5, 7].filter(_ => each(false, true)))
+  both.check()
 }
 
 test "answers about waiting records settle the pairs that are found later, until they're withdrawn" {

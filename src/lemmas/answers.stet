@@ -13,10 +13,6 @@ spec fn is_closed(answers: Answers, found: Set<Text>) -> Bool {
   }
 }
 
-spec fn is_reached(answers: Answers, starts: [Text], y: Text) -> Bool {
-  any x in starts { answers.are_same(x, y) }
-}
-
 proof fn same_as_itself(answers: Answers, x: Text) { claim answers.are_same(x, x) }
 
 proof fn same_by(answers: Answers, steps: Steps, x: Text, y: Text) {
@@ -51,8 +47,8 @@ proof fn stays_inside(answers: Answers, found: Set<Text>, steps: Int, x: Text, y
 }
 
 proof fn reach_further(answers: Answers, starts: [Text], via: Text, y: Text) {
-  require is_reached(answers, starts, via), answers.says(:same, via, y)
-  claim is_reached(answers, starts, y)
+  require answers.is_near(starts, via), answers.says(:same, via, y)
+  claim answers.is_near(starts, y)
   prove every x in starts {
     if answers.are_same(x, via) { answers.are_same(x, y) }
   } by {
@@ -63,7 +59,7 @@ proof fn reach_further(answers: Answers, starts: [Text], via: Text, y: Text) {
 proof fn search_is_complete(answers: Answers, starts: [Text], found: Set<Text>) {
   require is_closed(answers, found), every x in starts { found.has(x) }
   claim every y: Text {
-    if is_reached(answers, starts, y) { found.has(y) }
+    if answers.is_near(starts, y) { found.has(y) }
   }
 
   prove every x in starts {
@@ -308,59 +304,81 @@ pub proof fn group_settles_alike(answers: Answers, x: Text, member: Text, y: Tex
   }
 }
 
-// The two give the same verdicts on every pair but this one.
-spec fn agree_except_on(one: Answers, other: Answers, pair: Pair) -> Bool {
-  adds_only(one, other, :same, pair.a, pair.b)
-    and adds_only(other, one, :same, pair.a, pair.b)
-    and adds_only(one, other, :different, pair.a, pair.b)
-    and adds_only(other, one, :different, pair.a, pair.b)
-}
-
-proof fn far_group_gains_nothing(before: Answers, after: Answers, pair: Pair, x: Text, y: Text) {
-  require adds_only(before, after, :same, pair.a, pair.b), not before.is_near(pair, x)
-  claim if after.are_same(x, y) or after.are_same(y, x) {
-    before.are_same(x, y) and before.are_same(y, x)
-  }
-
-  prove every steps: Steps {
-    if after.leads(steps.count, x, y) { meet_through(before, pair.a, pair.b, x, y) }
-  } by {
-    new_chain_meets(before, after, pair.a, pair.b, steps.count, x, y)
-  }
-
-  same_is_symmetric(after, y, x)
-}
-
-proof fn far_pair_stays_open(before: Answers, after: Answers, pair: Pair, x: Text, y: Text) {
-  require agree_except_on(before, after, pair)
-  require not before.is_near(pair, x), not before.is_near(pair, y)
-  claim if after.settles(x, y) { before.settles(x, y) }
-  claim not after.is_near(pair, x) and not after.is_near(pair, y)
-
-  prove every z: Text {
-    if after.are_same(x, z) or after.are_same(z, x) {
-      before.are_same(x, z) and before.are_same(z, x)
+// The two give the same verdicts on every pair that isn't made of these records.
+spec fn agree_outside(one: Answers, other: Answers, records: [Text]) -> Bool {
+  every verdict: Verdict {
+    every x: Text {
+      every y: Text {
+        (records.has(x) and records.has(y)) or one.says(verdict, x, y) == other.says(verdict, x, y)
+      }
     }
-  } by {
-    far_group_gains_nothing(before, after, pair, x, z)
-  }
-
-  prove every z: Text {
-    if after.are_same(z, y) { before.are_same(z, y) }
   }
 }
 
-// A change to one answer can only settle or reopen a pair that has a record near that answer.
-pub proof fn change_is_local(before: Answers, after: Answers, id: Text, changed: Pair) {
-  require after.rows.differs_only_at(before.rows, id), after.rows.row(id)?.pair == changed
-  require before.rows.row(id) is none or before.rows.row(id)?.pair == changed
+proof fn far_chain_stays(
+  before: Answers,
+  after: Answers,
+  records: [Text],
+  steps: Int,
+  x: Text,
+  y: Text,
+) {
+  require agree_outside(before, after, records), not after.is_near(records, x)
+  claim before.leads(steps, x, y) == after.leads(steps, x, y)
+  decreases steps
+
+  if steps > 0 {
+    prove every via: Text {
+      before.leads(steps - 1, x, via) == after.leads(steps - 1, x, via)
+    } by {
+      far_chain_stays(before, after, records, steps - 1, x, via)
+    }
+
+    prove every via: Text {
+      if after.leads(steps - 1, x, via) { not records.has(via) }
+    } by {
+      chain_reverses(after, steps - 1, x, via)
+    }
+  }
+}
+
+proof fn far_group_stays(before: Answers, after: Answers, records: [Text], x: Text) {
+  require agree_outside(before, after, records), not after.is_near(records, x)
+  claim every y: Text {
+    before.are_same(x, y) == after.are_same(x, y)
+      and before.are_same(y, x) == after.are_same(y, x)
+      and not (after.are_same(x, y) and records.has(y))
+  } by {
+    prove every steps: Steps {
+      before.leads(steps.count, x, y) == after.leads(steps.count, x, y)
+    } by {
+      far_chain_stays(before, after, records, steps.count, x, y)
+    }
+
+    same_is_symmetric(before, x, y)
+    same_is_symmetric(before, y, x)
+    same_is_symmetric(after, x, y)
+    same_is_symmetric(after, y, x)
+  }
+}
+
+// A change to the answers about some records can only settle or reopen a pair that's near them.
+pub proof fn change_is_local(before: Answers, after: Answers, records: [Text]) {
+  require every id: Text {
+    after.rows.row(id) == before.rows.row(id)
+      or (after.rows.row(id) is some(now)
+        and records.has(now.pair.a)
+        and records.has(now.pair.b)
+        and (before.rows.row(id) is none or before.rows.row(id)?.pair == now.pair))
+  }
+
   claim every pair: Pair {
-    if not after.is_near(changed, pair.a) and not after.is_near(changed, pair.b) {
+    if not after.is_near(records, pair.a) and not after.is_near(records, pair.b) {
       after.settles(pair.a, pair.b) == before.settles(pair.a, pair.b)
     }
   } by {
-    prove agree_except_on(before, after, changed)
-    far_pair_stays_open(after, before, changed, pair.a, pair.b)
-    far_pair_stays_open(before, after, changed, pair.a, pair.b)
+    prove agree_outside(before, after, records)
+    far_group_stays(before, after, records, pair.a)
+    far_group_stays(before, after, records, pair.b)
   }
 }
