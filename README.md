@@ -24,7 +24,7 @@ shell:
     api /next -X POST    # a and c
     api /answers --json '{"a":"a","b":"c","verdict":"same"}'
     api /next -X POST    # nothing, since b and c follows
-    api /groups          # {"groups":[["a","b","c"]]}
+    api /groups          # {"groups":[["a","b","c"]],"in_dispute":[]}
 
 **If no administrator can log in,** restart the service with an `ADMIN_NAME` that has never been
 used, and an `ADMIN_PASSWORD`. That adds an administrator, who can set the others' passwords, or
@@ -47,7 +47,7 @@ The roles are `reviewer`, `senior` and `admin`, and each may do all that the one
 | `GET /answers` | reviewer | Lists your answers, or those of `?reviewer=ID`, newest first |
 | `DELETE /answers/:id` | its author, or a senior | Withdraws the answer. Pairs that it had settled are asked again |
 | `GET /verdict?a=…&b=…` | reviewer | Gives the `verdict` that follows, or null, and the chain of answers as `because` |
-| `GET /groups` | reviewer | Exports the ids of every group of two or more records |
+| `GET /groups` | reviewer | Exports the ids of every group of two or more records as `groups`. Those that hold a record of a disputed answer are also `in_dispute` |
 | `GET /disputes` | senior | Lists each disputed `answer`, a shortest chain of accepted answers `against` it, and their `records` |
 | `POST /disputes/:id/reject` | senior | Rejects the disputed answer |
 | `POST /disputes/:id/accept` | senior | Accepts it, and withdraws the up to 100 accepted answers in the optional list `withdraw`, all or nothing. An unknown id gets 404, and one that isn't accepted 409 `not_accepted`. If a chain would still be against it, that's 409 `contradicted`, with a shortest one as `against` |

@@ -30,10 +30,12 @@ pub data Answer {
 
 fn Answer.counts_as(self, verdict: Verdict) -> Bool { @status is :accepted and @verdict == verdict }
 
-// `same` and `different` find the accepted answers about a record.
+// `same` and `different` find the accepted answers about a record, and `disputed` the disputed
+// ones.
 pub data AnswerIndexes {
   same: store.Index<Text>,
   different: store.Index<Text>,
+  disputed: store.Index<Text>,
   standing: store.Index<(Text, Pair)>,
   reviewer: store.Index<Text>,
   status: store.Index<Text>,
@@ -52,6 +54,11 @@ pub AnswerIndexes is store.Indexes<Text, Answer> {
     if answer.counts_as(:different) {
       @different.add(answer.pair.a)
       @different.add(answer.pair.b)
+    }
+
+    if answer.status is :disputed {
+      @disputed.add(answer.pair.a)
+      @disputed.add(answer.pair.b)
     }
   }
 }
@@ -156,6 +163,13 @@ pub spec fn Answers.has_standing_answer(self, reviewer: Text, pair: Pair) -> Boo
       and answer.reviewer == reviewer
       and answer.pair == pair
       and answer.status is :accepted | :disputed
+  }
+}
+
+// The record is one of the two of a disputed answer.
+pub spec fn Answers.has_dispute_about(self, record: Text) -> Bool {
+  any id: Text {
+    @rows.row(id) is some(answer) and answer.status is :disputed and answer.pair.has(record)
   }
 }
 
@@ -345,6 +359,12 @@ fn Answers.group_of(self, record: Text) -> List<Text> {
   }
 
   group
+}
+
+pub fn Answers.is_in_dispute(self, group: [Text]) -> Bool {
+  claim result == any record in group { @has_dispute_about(record) }
+
+  group.any(record => @rows.count_by(it => it.disputed, record) > 0)
 }
 
 // All that the accepted answers say about one record. `same` is its group, itself included.

@@ -524,6 +524,7 @@ test "a senior overrules in one step" {
   with_server(() => {
     team = three_kettles()
     (_, y, d) = team.disagree()
+    expect team.ann.get("/groups").body == `{"groups":[["a","b","c"]],"in_dispute":[["a","b","c"]]}`
     expect overrule(team.sue, d, [y, "nothing"]).status() == 404
     expect overrule(team.bob, d, [y]).status() == 403
     expect team.ann.get("/answers").text_at("answers.0.status") == "accepted"
@@ -538,7 +539,7 @@ test "a senior overrules in one step" {
     listed = team.ann.get("/answers")
     expect listed.text_at("answers.0.status") == "withdrawn"
     expect "/members/{listed.text_at("answers.0.decided_by")}" == path_of(log_in("root"), "sue")
-    expect team.ann.get("/groups").json_at("groups") == `[["a","b"]]`
+    expect team.ann.get("/groups").body == `{"groups":[["a","b"]],"in_dispute":[]}`
     expect next(team.ann) == ""
   })
 }
@@ -684,14 +685,35 @@ test "withdrawals, rulings, holds and the queue outlast a power failure" {
 test "the export has the groups that the standing answers support" {
   with_server(() => {
     ann = hire(upload_kettles(), "ann")
-    expect ann.get("/groups").body == `{"groups":[]}`
+    expect ann.get("/groups").body == `{"groups":[],"in_dispute":[]}`
     _ = answer(ann, "cd", "same")
     _ = answer(ann, "ab", "same")
     id = answer(ann, "bc", "same").text_at("id")
     _ = answer(ann, "ad", "different")
-    expect ann.get("/groups").body == `{"groups":[["a","b","c","d"]]}`
+    expect ann.get("/groups").body
+      == `{"groups":[["a","b","c","d"]],"in_dispute":[["a","b","c","d"]]}`
     _ = ann.delete("/answers/{id}")
-    expect ann.get("/groups").body == `{"groups":[["a","b"],["c","d"]]}`
+    expect ann.get("/groups").body
+      == `{"groups":[["a","b"],["c","d"]],"in_dispute":[["a","b"],["c","d"]]}`
+  })
+}
+
+test "a group is in dispute while it holds either record of a disputed answer" {
+  with_server(() => {
+    admin = upload_kettles()
+    upload_and_wait(admin, ["e"], "mug")
+    for pair in ["ab", "cd"] { _ = answer(admin, pair, "same") }
+    _ = answer(admin, "de", "different")
+    id = answer(admin, "ce", "same").text_at("id")
+    expect admin.get("/groups").body == `{"groups":[["a","b"],["c","d"]],"in_dispute":[["c","d"]]}`
+
+    _ = if each(false, true) {
+      admin.delete("/answers/{id}")
+    } else {
+      admin.post("/disputes/{id}/reject", "")
+    }
+
+    expect admin.get("/groups").json_at("in_dispute") == "[]"
   })
 }
 

@@ -4,7 +4,7 @@ import json { Json }
 import server/http { Request, Response, SignedIn }
 import server/verbs { Verbs }
 import ./access { Admin }
-import ./answers { Status }
+import ./answers { Answers, Status }
 import ./catalog { RecordId, RecordText }
 import ./state { database }
 
@@ -57,9 +57,25 @@ fn show_progress(_: SignedIn<Text>, request: Request) -> Progress {
   })
 }
 
-data Groups is Json { groups: List<List<Text>> }
+data Groups is Json { groups: List<List<Text>>, in_dispute: List<List<Text>> }
+
+fn groups_of(answers: Answers) -> Groups {
+  claim result.groups == answers.groups()
+  claim result.in_dispute == result.groups.filter(group => answers.is_in_dispute(group))
+
+  // Nobody merges a disputed record's group without a warning.
+  claim every group in result.groups {
+    every record in group {
+      if answers.has_dispute_about(record) { result.in_dispute.has(group) }
+    }
+  }
+
+  groups = answers.groups()
+  in_dispute = groups.filter(group => answers.is_in_dispute(group))
+  Groups { groups, in_dispute }
+}
 
 // This isn't in pages, since an answer between two pages could put one record in two groups.
 fn export_groups(_: SignedIn<Text>, request: Request) -> Response {
-  database.read(request, state => http.json_of(200, Groups { groups: state.answers.groups() }))
+  database.read(request, state => http.json_of(200, groups_of(state.answers)))
 }

@@ -372,7 +372,14 @@ fn Both.check(self) {
   var groups = List<List<Text>>()
   for x in 0..6 {
     group = [0, 1, 2, 3, 4, 5].filter(y => facts.has((x, y, :same)))
-    if group.first() == x { groups.push(group.map(y => "{y}")) }
+    if group.first() == x {
+      ids = group.map(y => "{y}")
+      expect @state.answers.is_in_dispute(ids) == @model.said.any(
+        said => said.status is :disputed and (group.has(said.x) or group.has(said.y))
+      )
+      groups.push(ids)
+    }
+
     for y in x + 1..6 {
       verdict = @model.verdict(x, y)
       expect @state.answers.verdict_on(pair_of(x, y)) == verdict
@@ -449,6 +456,7 @@ test "no lookup needs memory for the answers about other records, whatever becam
   answers = both.state.answers
   tasks.isolated(limits: tasks.Limits { memory: 200_000 }, () => {
     expect answers.groups() == [["0", "1"]]
+    expect not answers.is_in_dispute(["0", "1"])
     expect answers.verdict_on(pair_of(0, 1)) == :same
     expect not answers.has_answered("bo", pair_of(0, 1))
     expect chains.settling(answers, pair_of(0, 1)) == ["0"]
