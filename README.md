@@ -51,10 +51,11 @@ The roles are `reviewer`, `senior` and `admin`, and each may do all that the one
 | `GET /disputes` | senior | Lists each disputed `answer`, a shortest chain of accepted answers `against` it, and their `records` |
 | `POST /disputes/:id/reject` | senior | Rejects the disputed answer |
 | `POST /disputes/:id/accept` | senior | Accepts it, and withdraws the up to 100 accepted answers in the optional list `withdraw`, all or nothing. An unknown id gets 404, and one that isn't accepted 409 `not_accepted`. If a chain would still be against it, that's 409 `contradicted`, with a shortest one as `against` |
+| `GET /unsure` | senior | Lists the `pairs`, likely or not, that have an accepted "unsure" and aren't settled, by their ids. Each has `a`, `b` and those `answers`, oldest first. Settle one by an ordinary answer |
 
-A list of answers or disputes takes `limit`, and has a `next` to pass as `from` if there's more. An
-error looks like `{"error":"already_answered","message":"…"}`. A write is safe to retry with the
-same `Idempotency-Key` header.
+A list of answers, disputes or unsure pairs takes `limit`, and has a `next` to pass as `from` if
+there's more. An error looks like `{"error":"already_answered","message":"…"}`. A write is safe to
+retry with the same `Idempotency-Key` header.
 
 ## Likely pairs
 Two records' similarity is the share of all their words that both have, ignoring case, accents and

@@ -36,6 +36,7 @@ pub data AnswerIndexes {
   same: store.Index<Text>,
   different: store.Index<Text>,
   disputed: store.Index<Text>,
+  unsure: store.Index<Pair>,
   standing: store.Index<(Text, Pair)>,
   reviewer: store.Index<Text>,
   status: store.Index<Text>,
@@ -56,6 +57,7 @@ pub AnswerIndexes is store.Indexes<Text, Answer> {
       @different.add(answer.pair.b)
     }
 
+    if answer.counts_as(:unsure) { @unsure.add(answer.pair) }
     if answer.status is :disputed {
       @disputed.add(answer.pair.a)
       @disputed.add(answer.pair.b)
@@ -377,8 +379,17 @@ pub fn Answers.known_about(self, record: Text) -> Known {
   claim every other: Text { result.different.has(other) == @are_different(record, other) }
 
   same = @spread([record])
+  Known { same, different: @spread(@opposed_to(same)) }
+}
+
+// Returns the records that an accepted answer calls different from one of these.
+fn Answers.opposed_to(self, group: Set<Text>) -> List<Text> {
+  claim every q: Text {
+    result.has(q) == any p: Text { group.has(p) and @says(:different, p, q) }
+  }
+
   var opposed = List<Text>()
-  members = same.keys()
+  members = group.keys()
   for at, member in members {
     invariant every q: Text {
       opposed.has(q) == any i in 0..at { @says(:different, members[i], q) }
@@ -387,11 +398,7 @@ pub fn Answers.known_about(self, record: Text) -> Known {
     opposed += @called_different(member)
   }
 
-  prove every q: Text {
-    opposed.has(q) == any p: Text { @are_same(record, p) and @says(:different, p, q) }
-  }
-
-  Known { same, different: @spread(opposed) }
+  opposed
 }
 
 pub fn Known.verdict_on(self, other: Str) -> Verdict? {
@@ -409,6 +416,46 @@ pub fn Answers.verdict_on(self, pair: Pair) -> Verdict? {
   }
 
   @known_about(pair.a).verdict_on(pair.b)
+}
+
+data Group { members: Set<Text>, opposed: Set<Text> }
+
+spec fn Group.is_of(self, answers: Answers, record: Text) -> Bool {
+  (every x: Text { @members.has(x) == answers.are_same(record, x) }) and every q: Text {
+    @opposed.has(q) == any p: Text { @members.has(p) and answers.says(:different, p, q) }
+  }
+}
+
+// For asking about many pairs. `verdict_on` would work a large group out again for each of them.
+pub type GroupCache { groups: Map<Text, Frozen<Group>> = Map() }
+
+pub spec fn GroupCache.is_true_to(self, answers: Answers) -> Bool {
+  every record: Text {
+    if @groups.get(record) is some(group) { group.is_of(answers, record) }
+  }
+}
+
+pub fn GroupCache.new() -> GroupCache { GroupCache {} }
+
+fn GroupCache.group_of(edit self, answers: Answers, record: Text) -> Frozen<Group> {
+  proved require @is_true_to(answers)
+  claim @is_true_to(answers) and result.is_of(answers, record)
+
+  if @groups.get(record) is some(group) { return group }
+  members = answers.spread([record])
+  opposed = Set.of(answers.opposed_to(members))
+  group = Frozen.of(Group { members, opposed })
+  for member in group.members { @groups[member] = group }
+  group
+}
+
+pub fn GroupCache.settles(edit self, answers: Answers, pair: Pair) -> Bool {
+  proved require @is_true_to(answers)
+  claim @is_true_to(answers) and result == answers.settles(pair.a, pair.b)
+
+  first = @group_of(answers, pair.a)
+  second = @group_of(answers, pair.b)
+  first.members.has(pair.b) or first.opposed.has_any(second.members)
 }
 
 pub fn Answers.contradicts(self, pair: Pair, verdict: Verdict) -> Bool {

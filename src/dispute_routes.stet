@@ -7,7 +7,7 @@ import ./access { Senior, senior_rank }
 import ./answers { Answer, Answers, Ruling, Status }
 import ./chains
 import ./state { database, State }
-import ./views { AnswerView, PageSize, RecordView }
+import ./views { AnswerView, RecordView, WantedPage }
 
 pub fn add_routes(edit router: http.Router<Text>) {
   router.read("GET /disputes", list)
@@ -56,10 +56,9 @@ fn dispute(state: State, id: Str, answer: Answer) -> Dispute {
   }
 }
 
-data Wanted is http.Query { from: Text = "", limit: PageSize = 50 }
 data DisputePage is Json { disputes: List<Dispute>, next: Text? }
 
-fn list(_: Senior, request: Request, wanted: Wanted) -> DisputePage {
+fn list(_: Senior, request: Request, wanted: WantedPage) -> DisputePage {
   database.read(request, state => {
     rows = state.answers.rows.all_with_key(it => it.status, Status.disputed.name)
     page = rows.page(wanted.from, wanted.limit, (id, answer) => dispute(state, id, answer))

@@ -15,6 +15,7 @@ import ./pairing
 import ./record_routes
 import ./review_routes
 import ./state { database }
+import ./unsure
 
 fn add_routes(edit router: http.Router<Text>) {
   accounts.add_routes(edit router)
@@ -25,6 +26,7 @@ fn add_routes(edit router: http.Router<Text>) {
   router.with(http.Options { cpu: 10s }, group => {
     review_routes.add_routes(edit group)
     dispute_routes.add_routes(edit group)
+    unsure.add_routes(edit group)
   })
 
   pairing.add_job(edit router)

@@ -614,6 +614,53 @@ test "whatever fails, an overruling is whole or absent, and no reviewer is asked
   })
 }
 
+test "a senior sees what reviewers were unsure of, until it's settled" {
+  with_server(() => {
+    Team { ann, bob, sue } = three_kettles()
+    (first, second) = (answer(ann, "bc", "unsure"), answer(bob, "cb", "unsure"))
+    listed = sue.get("/unsure")
+    expect listed.int_at("pairs.size") == 1
+    expect listed.json_at("pairs.0.a") == `{"id":"b","text":"Kettle, red (Acme)"}`
+    expect listed.json_at("pairs.0.b") == `{"id":"c","text":"Acme red kettle 2L"}`
+    expect listed.json_at("pairs.0.answers") == "[{first.body},{second.body}]"
+    expect ann.get("/unsure").status() == 403
+
+    _ = answer(sue, "ab", "same")
+    id = answer(sue, "ac", "same").text_at("id")
+    expect sue.get("/unsure").body == `{"pairs":[]}`
+    _ = sue.delete("/answers/{id}")
+    expect sue.get("/unsure").body == listed.body
+
+    _ = ann.delete("/answers/{first.text_at("id")}")
+    expect sue.get("/unsure").json_at("pairs.0.answers") == "[{second.body}]"
+  })
+}
+
+fn pairs_on(page: Reply) -> List<Text> {
+  List.filled_by(
+    page.int_at("pairs.size"),
+    n => page.text_at("pairs.{n}.a.id") + page.text_at("pairs.{n}.b.id"),
+  )
+}
+
+test "unsure pairs are listed once each, likely or not, even if they change between pages" {
+  with_server(() => {
+    Team { ann, bob, sue } = three_kettles()
+    upload_and_wait(log_in("root"), ["m"], "mug")
+    ids = ["cm", "bc", "am", "ab", "bm"].map(pair => answer(ann, pair, "unsure").text_at("id"))
+    _ = answer(sue, "cm", "different")
+    first = sue.get("/unsure?limit=2")
+    expect pairs_on(first) == ["ab", "am"]
+
+    _ = answer(bob, "am", "unsure")
+    _ = ann.delete("/answers/{ids[2]}")
+    second = sue.get("/unsure?limit=2&from={first.text_at("next")}")
+    expect pairs_on(second) == ["bc", "bm"] and not second.contains(`"next"`)
+    expect pairs_on(sue.get("/unsure?from=nonsense")) == ["ab", "am", "bc", "bm"]
+    for limit in [0, 201] { expect sue.get("/unsure?limit={limit}").status() == 400 }
+  })
+}
+
 test "a rejected answer stays rejected" {
   with_server(() => {
     admin = upload_kettles()
@@ -824,6 +871,8 @@ fn set_up_team(name: Str) -> Customer {
   _ = next(reviewer)
   for (pair, verdict) in triangle { _ = answer(reviewer, pair, verdict) }
   _ = reviewer.get("/verdict?a=a&b=c")
+  unsure = json.object().put("a", "{name}1").put("b", "{name}2").put("verdict", "unsure")
+  _ = reviewer.post("/answers", unsure.finish())
 
   // This leaves a disputed answer that can be accepted, and one that can't.
   blocker = answer(reviewer, "cd", "different").text_at("id")
@@ -844,6 +893,7 @@ fn set_up_team(name: Str) -> Customer {
       (reviewer, "/records"),
       (reviewer, "/members/*"),
       (reviewer, "/disputes/*"),
+      (reviewer, "/unsure"),
     ],
   }
 }

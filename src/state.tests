@@ -4,6 +4,7 @@ import ./answers { forge_answer, Status }
 import ./catalog { forge_record, Record }
 import ./chains
 import ./questions { forge_question, Question }
+import ./unsure
 
 // These tests break each rule that `State.rules` checks at run time, on purpose. The routes never
 // do, so nothing else would notice if a rule were weakened or removed.
@@ -231,6 +232,10 @@ fn Model.has_said(self, who: Int, x: Int, y: Int) -> Bool {
   )
 }
 
+fn Model.is_unsure_of(self, x: Int, y: Int) -> Bool {
+  @said.any(said => (said.x, said.y, said.verdict, said.status) == (x, y, :unsure, :accepted))
+}
+
 fn Model.ask(edit self, who: Int) -> (Int, Int)? {
   askable = @pairs().filter(((x, y)) => @verdict(x, y) is none and not @has_said(who, x, y))
   if @lent.first_where(lent => lent.who == who) is some(own) and askable.has((own.x, own.y)) {
@@ -369,7 +374,7 @@ fn Both.check(self) {
   expect @state.questions.pairs.all_by(it => it.open).keys() == open.map(((x, y)) => pair_of(x, y))
 
   facts = @model.facts()
-  var groups = List<List<Text>>()
+  var groups = List<List<Text>>(), in_doubt = List<Pair>()
   for x in 0..6 {
     group = [0, 1, 2, 3, 4, 5].filter(y => facts.has((x, y, :same)))
     if group.first() == x {
@@ -384,10 +389,15 @@ fn Both.check(self) {
       verdict = @model.verdict(x, y)
       expect @state.answers.verdict_on(pair_of(x, y)) == verdict
       @check_chain(x, y, verdict)
+      if verdict is none and @model.is_unsure_of(x, y) { in_doubt.push(pair_of(x, y)) }
     }
   }
 
   expect @state.answers.groups() == groups
+  expect unsure.open_pairs(@state, none, 100) == in_doubt
+  for at, pair in in_doubt {
+    expect unsure.open_pairs(@state, pair, 2) == in_doubt[at + 1..].first_items(2)
+  }
 }
 
 test "the State agrees with the model after every step" (steps: [Step; 30]) {
@@ -411,6 +421,22 @@ test "the State agrees with the model after any overruling" {
   both.say(1, 0, 3, :same)
   both.overrule(each(5, 6), [0, 1, 2, 3, 4, 5, 7].filter(_ => each(false, true)))
   both.check()
+}
+
+test "the State agrees with the model when every pair has an unsure answer" (
+  said: [(Item, Item, Verdict); 6],
+  paired: List<Item>,
+) {
+  var both = Both {}
+  for item in paired.first_items(3) { both.find_pairs(item) }
+  for x in 0..6 {
+    for y in x + 1..6 { both.say(0, x, y, :unsure) }
+  }
+
+  for (x, y, verdict) in said {
+    both.take_step(:say(1, x, y, verdict))
+    both.check()
+  }
 }
 
 test "answers about waiting records settle the pairs that are found later, until they're withdrawn" {

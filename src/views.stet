@@ -1,9 +1,13 @@
 // The stored rows, as several routes show them.
 import json { Json }
+import server/http
 import ./answers { Answer, Answers, Status, Verdict }
 import ./catalog { Catalog }
 
 pub type PageSize = Int where 1 <= it <= 200
+
+pub data WantedPage { from: Text = "", limit: PageSize = 50 }
+pub WantedPage is http.Query
 
 pub data RecordView { id: Text, text: Text }
 pub RecordView is Json
