@@ -96,10 +96,15 @@ These hold for any number of records and answers.
   it still needs their answer.
 - *Groups.* Each exported group has exactly the records that accepted answers link, at least two and
   in order. No linked record is left out, and none is listed twice, in one group or in two.
+  `in_dispute` has exactly those groups that hold a record of a disputed answer, in the same order.
 - *Disputes.* A new answer is disputed exactly when it contradicts the accepted ones, and a senior's
-  acceptance of it goes through exactly when it no longer does.
-- *Withdrawals and rulings.* Each changes one answer's status and who decided it, and nothing else
-  in any answer. So the groups are then exactly those that the accepted answers still support.
+  acceptance of it goes through exactly when the answers to withdraw are all accepted, and it
+  doesn't contradict the rest.
+- *Withdrawals and rulings.* Each changes the status of the answers that it names and who decided
+  them, and nothing else in any answer. So the groups are then exactly those that the accepted
+  answers still support. An overruling makes all of its changes, or none.
+- *Unsure pairs.* A listed pair has an accepted "unsure" and isn't settled. If the first page isn't
+  full, it has every such pair.
 - *Chains.* A pair has a chain exactly when it's settled. The chain leads from one record to the
   other by accepted answers and supports the pair's verdict, and no chain is shorter. A dispute's
   `against` shows a shortest chain's answers as they're stored, and is empty exactly when nothing
@@ -125,6 +130,9 @@ against removing or rewriting records, pairs and answers are checked at every ch
 - Finding, scoring and storing likely pairs, and that every uploaded record gets its turn. The
   search is compared with a plain one on catalogs of 2,000 records, and on ones with many copies.
 - Marking the copies in an earlier release's data, which the first start does.
+- The order and later pages of the unsure pairs, and the answers that are shown with each.
+- Which refusal an overruling gets, and that its `against` is looked for among the answers that
+  would remain.
 - That the export needs no memory for answers that make no group.
 - The routes: that they pass on the right values, who may call them, and their pages, including that
   every dispute is listed with its records.

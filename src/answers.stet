@@ -445,7 +445,13 @@ fn GroupCache.group_of(edit self, answers: Answers, record: Text) -> Frozen<Grou
   members = answers.spread([record])
   opposed = Set.of(answers.opposed_to(members))
   group = Frozen.of(Group { members, opposed })
-  for member in group.members { @groups[member] = group }
+  for member in group.members {
+    invariant @is_true_to(answers)
+
+    proof group_is_shared(answers, group, record, member)
+    @groups[member] = group
+  }
+
   group
 }
 
@@ -455,6 +461,7 @@ pub fn GroupCache.settles(edit self, answers: Answers, pair: Pair) -> Bool {
 
   first = @group_of(answers, pair.a)
   second = @group_of(answers, pair.b)
+  proof groups_settle(answers, first, second, pair.a, pair.b)
   first.members.has(pair.b) or first.opposed.has_any(second.members)
 }
 

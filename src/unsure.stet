@@ -32,8 +32,25 @@ pub fn open_pairs(state: State, last: Pair?, most: Int) -> List<Pair> {
 
   var pairs = List<Pair>(), groups = GroupCache()
   for row in state.answers.rows.all_by(it => it.unsure).after(last) {
+    invariant groups.is_true_to(state.answers)
+    invariant every pair in pairs {
+      if state.has_current_queue() { is_in_doubt(state, pair) }
+    }
+
+    invariant every id: Text {
+      if state.has_current_queue()
+          and last is none
+          and state.answers.rows.row(id) is some(answer)
+          and answer.status is :accepted
+          and answer.verdict is :unsure
+          and not state.answers.settles(answer.pair.a, answer.pair.b) {
+        pairs.has(answer.pair) or _rest.rows_left().has(id)
+      }
+    }
+
     if pairs.size == most { break }
-    pair = row.walk_key()
+    pair = row.value().pair
+    prove state.answers.says(:unsure, pair.a, pair.b)
     if pairs.last() == pair { continue }
 
     // Most of these are likely pairs, which the queue already knows about.

@@ -304,6 +304,28 @@ pub proof fn group_settles_alike(answers: Answers, x: Text, member: Text, y: Tex
   }
 }
 
+proof fn group_is_shared(answers: Answers, group: Group, record: Text, member: Text) {
+  require group.is_of(answers, record), group.members.has(member)
+  claim group.is_of(answers, member)
+
+  same_is_symmetric(answers, record, member)
+  prove every x: Text { answers.are_same(member, x) == answers.are_same(record, x) } by {
+    same_is_transitive(answers, record, member, x)
+    same_is_transitive(answers, member, record, x)
+  }
+}
+
+proof fn groups_settle(answers: Answers, first: Group, second: Group, x: Text, y: Text) {
+  require first.is_of(answers, x), second.is_of(answers, y)
+  claim answers.are_different(x, y)
+    == any q: Text { first.opposed.has(q) and second.members.has(q) }
+
+  prove every q: Text { second.members.has(q) == answers.are_same(q, y) } by {
+    same_is_symmetric(answers, q, y)
+    same_is_symmetric(answers, y, q)
+  }
+}
+
 // The two give the same verdicts on every pair that isn't made of these records.
 spec fn agree_outside(one: Answers, other: Answers, records: [Text]) -> Bool {
   every verdict: Verdict {
