@@ -74,7 +74,8 @@ that can't be among the ten. It has two limits:
 On a four-core machine, 100,000 records of ten words were paired in five minutes and took 80 MB, and
 an answer then took a millisecond. An answer's time grows with its group and that group's pairs, and
 was up to 0.4 s in a group of 20,000 identical records. A page of disputes takes 0.1 s for each one
-in such a group.
+in such a group. An overruling that cut it into 101 took 1.5 s. One that split 99 other groups, each
+answered as different from it, took almost the 10 s that a request may use, so send fewer ids then.
 
 ## What's proved
 These hold for any number of records and answers.

@@ -1,4 +1,4 @@
-// Runs the built server on the largest upload and a long chain of answers, and kills it on the way.
+// Runs the built server on the largest upload, overruling and page, and kills it on the way.
 import exec
 import json { Json }
 import settings
@@ -15,8 +15,12 @@ data NewAnswer is Json { a: Text, b: Text, verdict: Text }
 data Answer is Json { id: Text, status: Text }
 data Question is Json { a: Record, b: Record }
 data Groups is Json { groups: List<List<Text>> }
+data Overruling is Json { withdraw: List<Text> }
+data UnsurePage is Json { pairs: List<Question>, next: Text? }
 
 const largest_upload = 10_000
+const largest_overruling = 100
+const largest_page = 200
 const chain_size = 500
 
 // Starts the server, and waits until it says that it's ready.
@@ -76,9 +80,8 @@ fn main() {
   }
 
   links = List.filled_by(chain_size - 1, n => answer(api, n, n + 1, "same").id)
-  if answer(api, 0, chain_size - 1, "different").status != "disputed" {
-    panic("a contradiction was accepted")
-  }
+  dispute = answer(api, 0, chain_size - 1, "different")
+  if dispute.status != "disputed" { panic("a contradiction was accepted") }
 
   _ = exec.stop(server, :kill, 0s)
   server = start()
@@ -88,6 +91,17 @@ fn main() {
   if group_sizes(api) != [100, chain_size - 100] { panic("the group wasn't split") }
   if api.post_json<Question>("/next", "\{}").a.id != id_of(99) {
     panic("the pair didn't come back")
+  }
+
+  overruling = Overruling { withdraw: links[200..200 + largest_overruling] }
+  _ = api.post_json<Answer>("/disputes/{dispute.id}/accept", json.encode(overruling))
+  if group_sizes(api) != [100, 101, chain_size - 300] { panic("the overruling wasn't whole") }
+
+  for n in 0..=largest_page { _ = answer(api, n, largest_upload - 1, "unsure") }
+  page = api.get_json<UnsurePage>("/unsure?limit={largest_page}")
+  rest = api.get_json<UnsurePage>("/unsure?from={page.next else panic("a page is missing")}")
+  if page.pairs.size != largest_page or rest.pairs.map(pair => pair.a.id) != [id_of(largest_page)] {
+    panic("the unsure pairs weren't all listed")
   }
 
   if exec.stop(server, :term, 10s) is not :exited(0) { panic("the server didn't stop cleanly") }
