@@ -446,8 +446,6 @@ fn GroupCache.group_of(edit self, answers: Answers, record: Text) -> Frozen<Grou
   opposed = Set.of(answers.opposed_to(members))
   group = Frozen.of(Group { members, opposed })
   for member in group.members {
-    invariant @is_true_to(answers)
-
     proof group_is_shared(answers, group, record, member)
     @groups[member] = group
   }

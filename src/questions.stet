@@ -90,7 +90,6 @@ pub fn Questions.refresh(edit self, answers: Answers, changed: [Text]) {
 
   var done = Set<Text>()
   for at, record in changed {
-    invariant @keeps_pairs_of(old self)
     invariant every i in 0..at { done.has(changed[i]) }
     invariant every x: Text {
       every y: Text {

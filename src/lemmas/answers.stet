@@ -311,7 +311,6 @@ proof fn group_is_shared(answers: Answers, group: Group, record: Text, member: T
   same_is_symmetric(answers, record, member)
   prove every x: Text { answers.are_same(member, x) == answers.are_same(record, x) } by {
     same_is_transitive(answers, record, member, x)
-    same_is_transitive(answers, member, record, x)
   }
 }
 
@@ -322,7 +321,6 @@ proof fn groups_settle(answers: Answers, first: Group, second: Group, x: Text, y
 
   prove every q: Text { second.members.has(q) == answers.are_same(q, y) } by {
     same_is_symmetric(answers, q, y)
-    same_is_symmetric(answers, y, q)
   }
 }
 
@@ -376,11 +374,6 @@ proof fn far_group_stays(before: Answers, after: Answers, records: [Text], x: Te
     } by {
       far_chain_stays(before, after, records, steps.count, x, y)
     }
-
-    same_is_symmetric(before, x, y)
-    same_is_symmetric(before, y, x)
-    same_is_symmetric(after, x, y)
-    same_is_symmetric(after, y, x)
   }
 }
 
@@ -399,7 +392,6 @@ pub proof fn change_is_local(before: Answers, after: Answers, records: [Text]) {
       after.settles(pair.a, pair.b) == before.settles(pair.a, pair.b)
     }
   } by {
-    prove agree_outside(before, after, records)
     far_group_stays(before, after, records, pair.a)
     far_group_stays(before, after, records, pair.b)
   }
