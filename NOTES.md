@@ -4,40 +4,55 @@
 None.
 
 ## Rules that must always hold
-1. I am never handed a pair that accepted answers already settle.
+1. I am never handed a pair that accepted answers and clean catalogs already settle.
 2. No group contains two records with an accepted answer of "different".
 3. The groups are exactly those that the accepted answers support, also after a withdrawal.
-4. I am offered the most similar pair that is free, and no unsettled pair is forgotten.
-5. An answer that contradicts accepted ones waits for a senior reviewer, and nobody else can accept
-   or reject it.
+4. I am offered the most similar pair that is free, and no unsettled pair is forgotten. After a
+   catalog's `clean` changes, the queue may lag, but only while `records_waiting` is above 0.
+5. An answer that contradicts accepted ones or a clean catalog waits for a senior reviewer, and
+   nobody else can accept or reject it.
 6. An answer that the service has confirmed is never lost or rewritten. Only its author or a senior
    reviewer can withdraw it.
 7. The export lists a record at most once, and only in a group of two or more.
-8. The chain that I'm shown for a verdict or against a disputed answer is made of accepted answers,
-   supports that verdict, and is a shortest one.
+8. The chain that I'm shown for a verdict or against a disputed answer is made of accepted answers
+   and at most one clean catalog, supports that verdict, and has the fewest answers.
 9. There's always an enabled administrator, even when several act at once.
 10. An overruling happens whole or not at all, and leaves exactly the groups that the accepted
     answers then support.
 11. A group that holds a record of a disputed answer is never exported without being in
     `in_dispute`.
+12. No group holds two records of one clean catalog.
+13. If I use no catalog, every reply is as it was before there were catalogs, also on my existing
+    data.
 
 ## Other rules
-- An answer is accepted at once, unless it contradicts those that are accepted already. Then it's
-  disputed, and counts for nothing.
-- A disputed answer waits for a senior even after those against it are withdrawn, and its pair may
-  be offered meanwhile.
+- An answer is accepted at once, unless it contradicts those that are accepted already, or a clean
+  catalog. Then it's disputed, and counts for nothing.
+- A disputed answer waits for a senior even after those against it are withdrawn, or the catalog
+  against it stops being clean. Its pair may be offered meanwhile.
 - Any two records can be a likely pair, even from one upload.
-- A record can't be edited or removed, since answers are about its text.
+- A record can't be edited, removed or given another catalog, since answers are about it as it was.
+- `clean` has no default, so adding or changing a catalog without it gets 400.
+- An upload's `catalog` that's no valid name gets 404 `no_catalog`, as any unknown one does, even if
+  the upload is empty. A null is the same as no catalog.
+- A catalog's count of `records` includes those that wait to be paired.
 - A word is a run of letters and digits, so "1.5-l" is three words. "™" and "®" are ignored. A sign
   that stands for letters or digits, such as "№" or "½", is read as words of its own, but "m²" and
   "10㎏" are "m2" and "10kg".
 - Similarity is rounded down to thousandths, and pairs that tie are offered in the order of their
   ids.
-- A record's own wording counts as one of its ten, if an earlier record has it.
+- A record's own wording counts as one of a search's ten, if an earlier record there has it.
+- A wording that several other catalogs have is one wording, with the lowest of their ids.
 - A record is only searched for once, so a pair that an earlier release missed stays missed.
 - A reviewer keeps the pair that they hold even if a more similar one turns up. Asking again doesn't
   extend the hold.
 - While an upload's pairs are still being found, reviewers are offered those found so far.
+- While the queue catches up with a change to `clean`, `records_waiting` also counts the records
+  whose pairs are still to be checked, in any catalog. A reviewer may then get 204, or a less
+  similar pair, though a better one is open. The unsure list follows at once.
+- Setting `clean` to what it is already changes nothing.
+- If a chain that rests on a clean catalog ties with one that doesn't, the one that doesn't is shown.
+- A dispute that rests on a clean catalog lists that catalog's two `records` first.
 - A reviewer has one standing (accepted or disputed) answer for each pair, "unsure" included. To
   change it, they withdraw it and answer again. Once it's withdrawn or rejected, they may be offered
   the pair again.
