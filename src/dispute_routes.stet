@@ -52,7 +52,7 @@ fn dispute(state: State, id: Str, answer: Answer) -> Dispute {
   Dispute {
     answer: views.answer(id, answer),
     against,
-    records: records.map(record => views.record(state.catalog, record)),
+    records: records.map(record => views.record(state.inventory, record)),
   }
 }
 

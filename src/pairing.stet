@@ -13,23 +13,23 @@ const copies_per_change = 1_000
 
 // The search counts on copies being marked, so call this before the job starts.
 pub fn mark_old_copies() {
-  copies = database.state().catalog.unmarked_copies()
+  copies = database.state().inventory.unmarked_copies()
   for ids in copies.chunks(copies_per_change) {
     database.change(rules.no_caller(), (state, tx) => {
       tx.allow_when_full()  // A server that's short of memory still has to start.
-      state.catalog.mark_copies(ids)
+      state.inventory.mark_copies(ids)
     })
   }
 }
 
 pub fn add_job(edit router: http.Router<Text>) {
   router.background(
-    () => jobs.when_due(database, state => state.catalog.records.times(it => it.waiting), step)
+    () => jobs.when_due(database, state => state.inventory.records.times(it => it.waiting), step)
   )
 }
 
 fn step(edit state: State, edit _tx: Tx, due: Str) {
-  var ids = state.catalog.records.all_by(it => it.waiting.index).limit(records_per_step).keys()
+  var ids = state.inventory.records.all_by(it => it.waiting.index).limit(records_per_step).keys()
   ids.push_unique(due)
   for id in ids {
     // `State.rules` needs both of these.

@@ -1,7 +1,7 @@
 // The likely pairs, and which of them each reviewer is asked about.
 import server/store
 import ./answers { Answers, group_settles_alike, Known, same_is_transitive, settles_is_symmetric }
-import ./catalog { Match }
+import ./inventory { Match }
 import ./pair { Pair }
 import ./words { Similarity }
 

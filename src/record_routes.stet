@@ -5,7 +5,7 @@ import server/http { Request, Response, SignedIn }
 import server/verbs { Verbs }
 import ./access { Admin }
 import ./answers { Answers, Status }
-import ./catalog { RecordId, RecordText }
+import ./inventory { RecordId, RecordText }
 import ./state { database }
 
 pub fn add_routes(edit router: http.Router<Text>) {
@@ -25,7 +25,7 @@ fn upload(admin: Admin, request: Request, sent: Upload) -> Response {
   database.write(request, admin, (state, tx) => {
     var counts = Uploaded { added: 0, unchanged: 0 }
     for at, record in sent.records {
-      match state.catalog.add(record.id, record.text, tx.now) {
+      match state.inventory.add(record.id, record.text, tx.now) {
         :added => counts.added += 1
         :unchanged => counts.unchanged += 1
         :id_taken => {
@@ -49,8 +49,8 @@ data Progress is Json {
 
 fn show_progress(_: SignedIn<Text>, request: Request) -> Progress {
   database.read(request, state => Progress {
-    records: state.catalog.records.size(),
-    records_waiting: state.catalog.records.all_by(it => it.waiting.index).count(),
+    records: state.inventory.records.size(),
+    records_waiting: state.inventory.records.all_by(it => it.waiting.index).count(),
     pairs: state.questions.pairs.size(),
     pairs_open: state.questions.pairs.all_by(it => it.open).count(),
     disputes: state.answers.rows.count_by(it => it.status, Status.disputed.name),

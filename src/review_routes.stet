@@ -6,7 +6,7 @@ import server/rules
 import server/verbs { Verbs }
 import ./access
 import ./answers { Verdict }
-import ./catalog { RecordId }
+import ./inventory { RecordId }
 import ./chains
 import ./pair { Pair }
 import ./state { database, State }
@@ -28,8 +28,8 @@ fn next_question(caller: SignedIn<Text>, request: Request) -> Response {
     hold = state.questions.hand_out(state.answers, tx.user_id, tx.now) else return http.empty(204)
     question = state.questions.pairs.get(hold.pair) else panic("a pair is never removed")
     http.json_of(200, QuestionView {
-      a: views.record(state.catalog, hold.pair.a),
-      b: views.record(state.catalog, hold.pair.b),
+      a: views.record(state.inventory, hold.pair.a),
+      b: views.record(state.inventory, hold.pair.b),
       similarity: question.similarity,
       held_until: hold.until,
     })
@@ -38,7 +38,7 @@ fn next_question(caller: SignedIn<Text>, request: Request) -> Response {
 
 fn find_pair(state: State, a: Str, b: Str) -> Pair {
   for (field, id) in [("a", a), ("b", b)] {
-    if not state.catalog.records.has(id) {
+    if not state.inventory.records.has(id) {
       fail error.with_field(error.new(404, "no record has this id", code: "no_record"), field)
     }
   }

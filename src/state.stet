@@ -3,17 +3,18 @@ import server/saved_state { Tx }
 import server/store
 import ./access
 import ./answers { Answer, Answers, change_is_local, Outcome, Ruling, Verdict }
-import ./catalog { Catalog }
+import ./inventory { Inventory }
 import ./pair { Pair }
 import ./questions { Questions }
 
 pub type State {
-  pub catalog: Catalog = Catalog(),
+  pub inventory: Inventory = Inventory(),
   pub questions: Questions = Questions(),
   pub answers: Answers = Answers(),
 }
 
-pub State is store.Tables
+// The inventory is still saved under its first name.
+pub State is store.Tables { inventory as "catalog" }
 
 pub const database = saved_state.Database<State>.new()
 
@@ -26,7 +27,7 @@ pub proof fn new_state_has_current_queue() { claim State {}.has_current_queue() 
 
 // Pairs a waiting record with the earlier ones that are like it.
 pub fn State.find_pairs(edit self, record: Str) {
-  matches = @catalog.compare(record)
+  matches = @inventory.compare(record)
   @questions.add(@answers, record, matches)
 }
 
@@ -122,9 +123,9 @@ pub State is saved_state.Stored {
   // The routes refuse bad requests themselves. These rules are for the day that one has a bug.
   fn rules(before: State, after: State, edit tx: Tx) {
     // A new table won't compile until it's listed here.
-    State { catalog, questions, answers } = after
+    State { inventory, questions, answers } = after
 
-    records_last = catalog.records.all_changes(before.catalog.records, (_, was, now) => {
+    records_last = inventory.records.all_changes(before.inventory.records, (_, was, now) => {
       was is none or now?.text == was?.text
     })
 
@@ -148,7 +149,7 @@ pub State is saved_state.Stored {
 
     // The router checks these two roles before the change begins, where a proof can't see it.
     by_admin = tx.role >= access.admin_rank
-      or catalog.records.all_changes(before.catalog.records, (_, was, _) => was is not none)
+      or inventory.records.all_changes(before.inventory.records, (_, was, _) => was is not none)
     tx.guard_rule("only an administrator adds a record", by_admin)
 
     by_senior = tx.role >= access.senior_rank

@@ -1,7 +1,7 @@
 import tasks
 import server/members
 import ./answers { forge_answer, Status }
-import ./catalog { forge_record, Record }
+import ./inventory { forge_record, Record }
 import ./chains
 import ./questions { forge_question, Question }
 import ./unsure
@@ -18,11 +18,11 @@ fn is_allowed(before: State, user_id: Str, role: Int, make_edit: fn(edit State))
 
 test "only an administrator adds a record" {
   expect is_allowed(State {}, "root", 2, state => {
-    _ = state.catalog.add("a", "kettle", Moment.epoch())
+    _ = state.inventory.add("a", "kettle", Moment.epoch())
   })
 
   expect not is_allowed(State {}, "sue", 1, state => {
-    _ = state.catalog.add("a", "kettle", Moment.epoch())
+    _ = state.inventory.add("a", "kettle", Moment.epoch())
   })
 }
 
@@ -43,20 +43,25 @@ test "an administrator can't end their own access" {
 
 test "nobody changes a record's text or removes a record, even while it waits" {
   var before = State {}
-  _ = before.catalog.add("a", "kettle", Moment.epoch())
+  _ = before.inventory.add("a", "kettle", Moment.epoch())
   expect is_allowed(before, "", 0, state => state.find_pairs("a"))
   if each(false, true) { before.find_pairs("a") }
 
   // A job's changes are made by "".
   (member, role) = each(("", 0), ("ann", 0), ("sue", 1), ("root", 2))
-  reworded = Record { ..before.catalog.record("a"), text: "Kettle" }
+  reworded = Record { ..before.inventory.record("a"), text: "Kettle" }
   expect not is_allowed(
     before,
     member,
     role,
-    state => forge_record(edit state.catalog, "a", reworded),
+    state => forge_record(edit state.inventory, "a", reworded),
   )
-  expect not is_allowed(before, member, role, state => forge_record(edit state.catalog, "a", none))
+  expect not is_allowed(
+    before,
+    member,
+    role,
+    state => forge_record(edit state.inventory, "a", none),
+  )
 }
 
 fn may_replace_question(was: Question, now: Question?) -> Bool {
@@ -253,7 +258,7 @@ data Both { state: State = State {}, model: Model = Model {}, now: Moment = Mome
 
 fn Both.upload(edit self, item: Int) {
   is_new = @model.uploaded.add(item)
-  expect @state.catalog.add("{item}", text_of(item), @now)
+  expect @state.inventory.add("{item}", text_of(item), @now)
     == if is_new { :added } else { :unchanged }
 }
 
@@ -366,7 +371,7 @@ fn Both.check_chain(self, x: Int, y: Int, verdict: Verdict?) {
 fn Both.check(self) {
   for at, said in @model.said { expect @state.answers.answer("{at}").status == said.status }
 
-  waiting = @state.catalog.records.all_by(it => it.waiting.index).keys()
+  waiting = @state.inventory.records.all_by(it => it.waiting.index).keys()
   expect waiting.sorted()
     == @model.uploaded.difference(@model.paired).map(item => "{item}").sorted()
 

@@ -79,8 +79,8 @@ data Entry is Json { a: RecordView, b: RecordView, answers: List<AnswerView> }
 fn entry(state: State, pair: Pair) -> Entry {
   ids = state.answers.rows.all_with_key(it => it.unsure, pair).keys()
   Entry {
-    a: views.record(state.catalog, pair.a),
-    b: views.record(state.catalog, pair.b),
+    a: views.record(state.inventory, pair.a),
+    b: views.record(state.inventory, pair.b),
     answers: views.answers(state.answers, ids),
   }
 }

@@ -2,7 +2,7 @@
 import json { Json }
 import server/http
 import ./answers { Answer, Answers, Status, Verdict }
-import ./catalog { Catalog }
+import ./inventory { Inventory }
 
 pub type PageSize = Int where 1 <= it <= 200
 
@@ -12,8 +12,8 @@ pub WantedPage is http.Query
 pub data RecordView { id: Text, text: Text }
 pub RecordView is Json
 
-pub fn record(catalog: Catalog, id: Str) -> RecordView {
-  RecordView { id, text: catalog.record(id).text }
+pub fn record(inventory: Inventory, id: Str) -> RecordView {
+  RecordView { id, text: inventory.record(id).text }
 }
 
 pub data AnswerView {

@@ -61,18 +61,18 @@ pub RecordIndexes is store.Indexes<Text, Record> {
 
 fn Record.wording(self) -> Text { @words.join(" ") }
 
-pub type Catalog {
+pub type Inventory {
   pub readonly records: store.Table<Text, Record, store.InMemory, RecordIndexes> = store.Table(),
 }
 
-pub Catalog is store.Tables { may edit }
+pub Inventory is store.Tables { may edit }
 
-pub fn Catalog.new() -> Catalog { Catalog {} }
+pub fn Inventory.new() -> Inventory { Inventory {} }
 
 pub type Addition = added | unchanged | id_taken
 
 // A record never changes, since reviewers' answers are about its text.
-pub fn Catalog.add(edit self, id: RecordId, text: RecordText, now: Moment) -> Addition {
+pub fn Inventory.add(edit self, id: RecordId, text: RecordText, now: Moment) -> Addition {
   if @records.get(id) is some(record) {
     return if record.text == text { :unchanged } else { :id_taken }
   }
@@ -81,17 +81,17 @@ pub fn Catalog.add(edit self, id: RecordId, text: RecordText, now: Moment) -> Ad
   :added
 }
 
-pub fn Catalog.record(self, id: Str) -> Record {
+pub fn Inventory.record(self, id: Str) -> Record {
   @records.get(id) else panic("a record is never removed")
 }
 
 // Returns the lowest ids of the compared records that have exactly this one's words.
-fn Catalog.worded_like(self, record: Record, most: Int) -> List<Text> {
+fn Inventory.worded_like(self, record: Record, most: Int) -> List<Text> {
   @records.all_with_key(it => it.wording, record.wording()).limit(most).keys()
 }
 
 // Returns the copies that were compared by an earlier release, which didn't mark them.
-pub fn Catalog.unmarked_copies(self) -> List<Text> {
+pub fn Inventory.unmarked_copies(self) -> List<Text> {
   var ids = List<Text>(), previous: Text? = none
   for row in @records.all_by(it => it.wording) {
     wording = row.walk_key()
@@ -102,7 +102,7 @@ pub fn Catalog.unmarked_copies(self) -> List<Text> {
   ids
 }
 
-pub fn Catalog.mark_copies(edit self, ids: [Text]) {
+pub fn Inventory.mark_copies(edit self, ids: [Text]) {
   for id in ids {
     _ = @records.update(id, record => { record.is_copy = true })
   }
@@ -113,13 +113,13 @@ pub data Match { id: Text, similarity: Similarity }
 fn rank(edit matches: List<Match>) { matches.sort_by(found => (-found.similarity, found.id[..])) }
 
 // Ends a record's wait, and returns the earlier records to pair it with, best first.
-pub fn Catalog.compare(edit self, id: Str) -> List<Match> {
+pub fn Inventory.compare(edit self, id: Str) -> List<Match> {
   matches = @best_matches(@record(id), max_words_read)
   @end_wait(id)
   matches
 }
 
-fn Catalog.end_wait(edit self, id: Str) {
+fn Inventory.end_wait(edit self, id: Str) {
   lowest = @worded_like(@record(id), 1)
   is_copy = lowest.any(earlier => earlier < id)
   if not is_copy { @mark_copies(lowest) }
@@ -130,7 +130,7 @@ fn Catalog.end_wait(edit self, id: Str) {
 }
 
 // Returns the most similar records, and the lowest id of each of the most similar wordings.
-fn Catalog.best_matches(self, record: Record, room: Int) -> List<Match> {
+fn Inventory.best_matches(self, record: Record, room: Int) -> List<Match> {
   wordings = @best_wordings(record, room)
 
   // A record of any other wording ranks below the lowest id of each of these.
@@ -145,7 +145,7 @@ fn Catalog.best_matches(self, record: Record, room: Int) -> List<Match> {
 }
 
 // Only skips wordings that can't be among the best, unless it runs out of `room` for their words.
-fn Catalog.best_wordings(self, record: Record, room: Int) -> List<Match> {
+fn Inventory.best_wordings(self, record: Record, room: Int) -> List<Match> {
   var search = Search { words: record.words, room }
 
   // This comes first, so that it's found even by a search that runs out of room.
@@ -163,7 +163,7 @@ fn Catalog.best_wordings(self, record: Record, room: Int) -> List<Match> {
 }
 
 // Considers the wordings with this word that could be among the best if they shared `most_shared`.
-fn Catalog.search_word(self, edit search: Search, word: Text, most_shared: Int) {
+fn Inventory.search_word(self, edit search: Search, word: Text, most_shared: Int) {
   var size = 0
   while @next_size(word, size) is some(next) {
     size = next
@@ -181,7 +181,7 @@ fn Catalog.search_word(self, edit search: Search, word: Text, most_shared: Int) 
 }
 
 // Returns the next larger number of words that a record with this word has.
-fn Catalog.next_size(self, word: Text, size: Int) -> Int? {
+fn Inventory.next_size(self, word: Text, size: Int) -> Int? {
   var rows = @records.all_by(it => it.word).under(word).after((word, size))
   rows.next()?.walk_key().1
 }

@@ -1,28 +1,28 @@
 import random
 
-fn Catalog.matches_for(edit self, id: RecordId, text: RecordText) -> List<(Text, Int)> {
+fn Inventory.matches_for(edit self, id: RecordId, text: RecordText) -> List<(Text, Int)> {
   expect @add(id, text, Moment.epoch()) == :added
   @compare(id).map(found => (found.id, Int(found.similarity)))
 }
 
 test "a match shares at least 30% of the words" {
-  var catalog = Catalog()
-  expect catalog.matches_for("a", "1 2 3 4 5 6").is_empty()
-  expect catalog.matches_for("b", "1 2 3 7 8 9 10") == [("a", 300)]
-  expect catalog.matches_for("c", "4 5 6 11 12 13 14 15").is_empty()
+  var inventory = Inventory()
+  expect inventory.matches_for("a", "1 2 3 4 5 6").is_empty()
+  expect inventory.matches_for("b", "1 2 3 7 8 9 10") == [("a", 300)]
+  expect inventory.matches_for("c", "4 5 6 11 12 13 14 15").is_empty()
 }
 
 test "records with no words don't match" {
-  var catalog = Catalog()
-  expect catalog.matches_for("a", "?").is_empty() and catalog.matches_for("b", "?").is_empty()
+  var inventory = Inventory()
+  expect inventory.matches_for("a", "?").is_empty() and inventory.matches_for("b", "?").is_empty()
 }
 
 test "a rare word, or the same words, find a match among many records with common words" {
-  var catalog = Catalog()
-  for n in 0..1_100 { catalog.stock("a{n}", "a{n} blue shirt") }
-  _ = catalog.matches_for("y", "blue shirt")
-  expect catalog.matches_for("z", "Shirt, blue")[0] == ("y", 1_000)
-  expect catalog.matches_for("zz", "blue shirt a999 new")[0] == ("a999", 750)
+  var inventory = Inventory()
+  for n in 0..1_100 { inventory.stock("a{n}", "a{n} blue shirt") }
+  _ = inventory.matches_for("y", "blue shirt")
+  expect inventory.matches_for("z", "Shirt, blue")[0] == ("y", 1_000)
+  expect inventory.matches_for("zz", "blue shirt a999 new")[0] == ("a999", 750)
 }
 
 // The plain rule: the ten most similar earlier records, and the lowest id of each of the ten most
@@ -60,20 +60,20 @@ type Copies = Int where 0 <= it <= 12
 // The ids are scrambled, so that a copy may have a lower one than the record that it repeats.
 test "the search finds what comparing every earlier record would" (products: List<(u8, Copies)>) {
   set_time_limit(120s)
-  var catalog = Catalog(), earlier = List<(Text, Set<Text>)>()
+  var inventory = Inventory(), earlier = List<(Text, Set<Text>)>()
   for (mask, copies) in products.first_items(60) {
     if mask == 0 { continue }
     drawn = words_in(mask)
     for _ in 0..=if earlier.size < 100 { copies } else { 0 } {
       id = "r{(earlier.size * 389 + 500) % 1_000}"
-      expect catalog.matches_for(id, drawn.keys().join(" ")) == plain_matches(earlier, drawn)
+      expect inventory.matches_for(id, drawn.keys().join(" ")) == plain_matches(earlier, drawn)
       earlier.push((id, drawn))
     }
   }
 }
 
 test "copies of other records never cost a record a match" (products: List<(u8, Copies)>, new: u8) {
-  var single = Catalog(), repeated = Catalog()
+  var single = Inventory(), repeated = Inventory()
   for n, (mask, copies) in products.first_items(20) {
     text = "item {words_in(mask).keys().join(" ")}"
     _ = single.matches_for("r{n}", text)
@@ -90,33 +90,33 @@ test "copies of other records never cost a record a match" (products: List<(u8, 
 }
 
 // Adds a record as if it had been compared already, which is quicker.
-fn Catalog.stock(edit self, id: Str, text: RecordText) {
+fn Inventory.stock(edit self, id: Str, text: RecordText) {
   expect @add(id, text, Moment.epoch()) == :added
   @end_wait(id)
 }
 
 test "a near copy is found in a catalog where every word is common" {
-  var catalog = Catalog()
+  var inventory = Inventory()
   for n in 0..4_096 {
     var text = ""
     for feature in 0..6 { text.add("f{feature}v{(n >> (2 * feature)) % 4} ") }
-    catalog.stock(n.zero_pad(4), text)
+    inventory.stock(n.zero_pad(4), text)
   }
 
-  expect catalog.matches_for("z", "f0v3 f1v3 f2v3 f3v3 f4v3 f5v3 new")[0] == ("4095", 857)
+  expect inventory.matches_for("z", "f0v3 f1v3 f2v3 f3v3 f4v3 f5v3 new")[0] == ("4095", 857)
 }
 
 fn numbered(prefix: Str, count: Int) -> Text { List.filled_by(count, n => "{prefix}{n}").join(" ") }
 
 test "a hundred records with ten of the rarer words don't hide a match" {
-  var catalog = Catalog()
+  var inventory = Inventory()
   for n in 0..100 {
-    catalog.stock("rare{n}", "{numbered("r", 10)} {numbered("x", 30)}")
-    catalog.stock("common{n}", "{numbered("c", 30)} {numbered("y", 90)}")
+    inventory.stock("rare{n}", "{numbered("r", 10)} {numbered("x", 30)}")
+    inventory.stock("common{n}", "{numbered("c", 30)} {numbered("y", 90)}")
   }
 
-  catalog.stock("match", numbered("c", 30))
-  expect catalog.matches_for("z", "{numbered("c", 30)} {numbered("r", 10)}") == [("match", 750)]
+  inventory.stock("match", numbered("c", 30))
+  expect inventory.matches_for("z", "{numbered("c", 30)} {numbered("r", 10)}") == [("match", 750)]
 }
 
 type Vocabulary = Int where 2 <= it <= 60
@@ -138,14 +138,14 @@ test "among thousands of records too, the search finds what comparing them all w
   most: Length,
 ) {
   set_time_limit(120s)
-  var rng = random.new(seed), catalog = Catalog(), earlier = List<(Text, Set<Text>)>()
+  var rng = random.new(seed), inventory = Inventory(), earlier = List<(Text, Set<Text>)>()
   for n in 0..2_005 {
     drawn = draw_words(edit rng, vocabulary, most)
     text = drawn.keys().join(" ")
     if n < 2_000 {
-      catalog.stock("r{n}", text)
+      inventory.stock("r{n}", text)
     } else {
-      expect catalog.matches_for("r{n}", text) == plain_matches(earlier, drawn)
+      expect inventory.matches_for("r{n}", text) == plain_matches(earlier, drawn)
     }
 
     earlier.push(("r{n}", drawn))
@@ -153,45 +153,45 @@ test "among thousands of records too, the search finds what comparing them all w
 }
 
 test "a search that runs out of room has found the same words, and those with the rarest one" {
-  var catalog = Catalog()
-  for n in 0..5 { catalog.stock("common{n}", "blue shirt x{n}") }
-  catalog.stock("rare", "acme blue sock")
-  catalog.stock("same", "shirt blue acme")
-  _ = catalog.add("z", "acme blue shirt", Moment.epoch())
+  var inventory = Inventory()
+  for n in 0..5 { inventory.stock("common{n}", "blue shirt x{n}") }
+  inventory.stock("rare", "acme blue sock")
+  inventory.stock("same", "shirt blue acme")
+  _ = inventory.add("z", "acme blue shirt", Moment.epoch())
   for (room, expected) in [(0, "same"), (6, "same rare"), (9, "same common0 rare")] {
-    found = catalog.best_matches(catalog.record("z"), room)
+    found = inventory.best_matches(inventory.record("z"), room)
     expect found.map(it => it.id).join(" ") == expected
   }
 }
 
 test "copies use up none of a search's room" {
-  var catalog = Catalog()
+  var inventory = Inventory()
   for n in reverse 0..1_000 {
-    catalog.stock("copy{n.zero_pad(3)}", "acme steel kettle red 2l")
+    inventory.stock("copy{n.zero_pad(3)}", "acme steel kettle red 2l")
   }
 
-  catalog.stock("t", "acme kettle 1l cordless")
-  _ = catalog.add("u", "acme steel kettle red", Moment.epoch())
-  found = catalog.best_matches(catalog.record("u"), 9)
+  inventory.stock("t", "acme kettle 1l cordless")
+  _ = inventory.add("u", "acme steel kettle red", Moment.epoch())
+  found = inventory.best_matches(inventory.record("u"), 9)
   expect found.map(it => it.id) == List.filled_by(10, n => "copy00{n}") + ["t"]
 }
 
 test "an earlier release's copies end up marked as today's are" (records: List<(u8, u8, Bool)>) {
-  var catalog = Catalog()
+  var inventory = Inventory()
   for (id, mask, is_compared) in records {
     text = "item {words_in(mask % 8).keys().join(" ")}"
-    if catalog.add("{id}", text, Moment.epoch()) is :added and is_compared {
-      _ = catalog.compare("{id}")
+    if inventory.add("{id}", text, Moment.epoch()) is :added and is_compared {
+      _ = inventory.compare("{id}")
     }
   }
 
-  var upgraded = Catalog()
-  for (id, record) in catalog.records.all().to_list() {
+  var upgraded = Inventory()
+  for (id, record) in inventory.records.all().to_list() {
     upgraded.records.insert(id, Record { ..record, is_copy: false })
   }
 
   upgraded.mark_copies(upgraded.unmarked_copies())
-  expect upgraded.records.all().to_list() == catalog.records.all().to_list()
+  expect upgraded.records.all().to_list() == inventory.records.all().to_list()
   expect upgraded.unmarked_copies().is_empty()
 }
 
