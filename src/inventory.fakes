@@ -6,3 +6,5 @@ pub fn forge_record(edit inventory: Inventory, id: Str, record: Record?) {
     inventory.records.remove(id)
   }
 }
+
+pub fn remove_catalog(edit inventory: Inventory, name: Str) { inventory.catalogs.remove(name) }

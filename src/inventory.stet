@@ -1,4 +1,4 @@
-// The uploaded records, and the search for those that are alike.
+// The uploaded records, their catalogs, and the search for those that are alike.
 import unicode
 import server/store
 import ./words { Similarity }
@@ -18,6 +18,13 @@ pub type RecordText = Text
   where it.size <= 1_000 and not unicode.trim(it).is_empty(),
     "must have 1 to 1000 bytes, and not be blank"
 
+pub type CatalogName = Text
+  where 1 <= it.size <= 40 and it.bytes.all(byte => byte is 'a'..='z' | '0'..='9' | '-'),
+    "must have 1 to 40 of a-z, 0-9 and -"
+
+// A clean catalog lists no product twice.
+pub data Catalog { is_clean: Bool }
+
 // `waiting_since` is none once the record has been compared with the earlier ones. Of the compared
 // records with one wording, the lowest id stands for them all, and the others are copies.
 pub data Record {
@@ -25,6 +32,7 @@ pub data Record {
   words: List<Text>,
   waiting_since: Moment?,
   is_copy: Bool = false,
+  catalog: Text? = none,
 }
 
 // `words` is saved, so raise the version whenever `words.of` changes.
@@ -44,6 +52,7 @@ pub RecordV1 is store.Row
 // cost a search nothing.
 pub data RecordIndexes {
   waiting: store.Due,
+  catalog: store.Index<Text>,
   word: store.Index<(Text, Int)>,
   wording: store.Index<Text>,
 }
@@ -51,6 +60,7 @@ pub data RecordIndexes {
 pub RecordIndexes is store.Indexes<Text, Record> {
   fn add_keys(edit self, _id: Text, record: Record) {
     @waiting.add(record.waiting_since)
+    if record.catalog is some(name) { @catalog.add(name) }
     if record.waiting_since is not none { return }
     @wording.add(record.wording())
     if not record.is_copy {
@@ -63,21 +73,36 @@ fn Record.wording(self) -> Text { @words.join(" ") }
 
 pub type Inventory {
   pub readonly records: store.Table<Text, Record, store.InMemory, RecordIndexes> = store.Table(),
+  pub readonly catalogs: store.Table<Text, Catalog> = store.Table(),
 }
 
 pub Inventory is store.Tables { may edit }
 
 pub fn Inventory.new() -> Inventory { Inventory {} }
 
-pub type Addition = added | unchanged | id_taken
+// Returns false if the name is taken.
+pub fn Inventory.add_catalog(edit self, name: CatalogName, is_clean: Bool) -> Bool {
+  if @catalogs.has(name) { return false }
+  @catalogs.insert(name, Catalog { is_clean })
+  true
+}
+
+pub type Addition = added | unchanged | other_text | other_catalog
 
 // A record never changes, since reviewers' answers are about its text.
-pub fn Inventory.add(edit self, id: RecordId, text: RecordText, now: Moment) -> Addition {
+pub fn Inventory.add(
+  edit self,
+  id: RecordId,
+  text: RecordText,
+  now: Moment,
+  catalog: Text? = none,
+) -> Addition {
   if @records.get(id) is some(record) {
-    return if record.text == text { :unchanged } else { :id_taken }
+    if record.text != text { return :other_text }
+    return if record.catalog == catalog { :unchanged } else { :other_catalog }
   }
 
-  @records.insert(id, Record { text, words: words.of(text), waiting_since: now })
+  @records.insert(id, Record { text, words: words.of(text), waiting_since: now, catalog })
   :added
 }
 

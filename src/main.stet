@@ -10,6 +10,7 @@ import server/members
 import server/saved_state
 import ./access
 import ./accounts
+import ./catalog_routes
 import ./dispute_routes
 import ./pairing
 import ./record_routes
@@ -19,6 +20,7 @@ import ./unsure
 
 fn add_routes(edit router: http.Router<Text>) {
   accounts.add_routes(edit router)
+  catalog_routes.add_routes(edit router)
   record_routes.add_routes(edit router)
 
   // An answer's work grows with its group, and a huge group's answers still have to be

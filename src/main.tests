@@ -18,9 +18,10 @@ fn log_in(name: Str) -> TestClient {
     .with_login(anonymous().post("/login", "name={name}&password={name}+password", :form))
 }
 
-fn upload(admin: TestClient, records: [(Str, Str)]) -> Reply {
+fn upload(admin: TestClient, records: [(Str, Str)], catalog: Str? = none) -> Reply {
   items = records.map(((id, text)) => json.object().put("id", id).put("text", text).finish())
-  admin.post("/records", "\{\"records\":[{items.join(",")}]}")
+  source = if catalog is some(name) { ",\"catalog\":{json.quote(name)}" } else { "" }
+  admin.post("/records", "\{\"records\":[{items.join(",")}]{source}}")
 }
 
 test "an upload survives a crash, and is safe to send again" {
@@ -863,11 +864,79 @@ test "whatever fails, uploads at the same time end with every pair found once" {
   })
 }
 
+fn add_catalog(admin: TestClient, name: Str, is_clean: Bool = true) -> Reply {
+  admin.post("/catalogs", json.object().put("name", name).put("clean", is_clean).finish())
+}
+
+// Uploads two kettles to each of the clean catalogs north and south.
+fn two_catalogs() -> (TestClient, Team) {
+  root = log_in("root")
+  for name in ["south", "north"] { expect add_catalog(root, name).status() == 201 }
+  _ = upload(root, [("n1", "Acme kettle red"), ("n2", "Acme kettle blue")], "north")
+  wait_for_pairs(root)
+  _ = upload(root, [("s1", "Red kettle (Acme)"), ("s2", "Blue kettle, Acme, 2L")], "south")
+  wait_for_pairs(root)
+  (root, Team { ann: hire(root, "ann"), bob: hire(root, "bob"), sue: hire(root, "sue", "senior") })
+}
+
+test "an administrator adds a catalog, under a new and valid name" {
+  with_server(() => {
+    (root, team) = two_catalogs()
+    taken = add_catalog(root, "north", false)
+    expect taken.status() == 409 and taken.text_at("error") == "name_taken"
+    for name in ["North Star", "", "a_b", "é", "x".repeat(41)] {
+      expect add_catalog(root, name).status() == 400
+    }
+
+    expect root.post("/catalogs", `{"name":"west"}`).status() == 400
+    expect add_catalog(team.sue, "west").status() == 403
+    expect add_catalog(root, "x".repeat(40)).status() == 201
+
+    added = add_catalog(root, "a-1", false)
+    expect added.status() == 201 and added.body == `{"name":"a-1","clean":false,"records":0}`
+    expect team.ann.get("/catalogs").json_at("catalogs.0") == added.body
+  })
+}
+
+test "a record is repeated only with its own catalog, and catalogs outlast a restart" {
+  with_server(() => {
+    (root, team) = two_catalogs()
+    for name in ["west", "North Star", "", "x".repeat(10_000)] {
+      unknown = upload(root, [("w1", "mug")], name)
+      expect unknown.status() == 404 and unknown.text_at("error") == "no_catalog"
+    }
+
+    _ = upload(root, [("x", "mug")])
+    n1 = ("n1", "Acme kettle red")
+    for clash in [
+      upload(root, [("s3", "Green kettle"), n1], "south"),
+      upload(root, [n1]),
+      upload(root, [("n1", "Acme kettle")], "north"),
+      upload(root, [("x", "mug")], "north"),
+    ] {
+      expect clash.status() == 409 and clash.text_at("error") == "id_taken"
+    }
+
+    expect upload(root, [n1], "north").body == `{"added":0,"unchanged":1}`
+    expect root.get("/progress").int_at("records") == 5
+
+    kill()
+    start([])
+    expect team.ann.get("/catalogs").json_at("catalogs")
+      == `[{"name":"north","clean":true,"records":2},{"name":"south","clean":true,"records":2}]`
+    question = team.ann.post("/next", "")
+    expect question.json_at("a") == `{"id":"n1","text":"Acme kettle red","catalog":"north"}`
+    expect question.json_at("b") == `{"id":"s1","text":"Red kettle (Acme)","catalog":"south"}`
+  })
+}
+
 // The whole server is one team, so a "customer" here is just some more of its members.
 fn set_up_team(name: Str) -> Customer {
   admin = upload_kettles()
   (senior, reviewer) = (hire(admin, "{name}_senior", "senior"), hire(admin, name))
+  _ = add_catalog(admin, name)
   _ = upload(admin, [("{name}1", "{name} mug"), ("{name}2", "{name} big mug")])
+  _ = upload(admin, [("{name}3", "{name} red mug"), ("{name}4", "{name} blue mug")], name)
   _ = next(reviewer)
   for (pair, verdict) in triangle { _ = answer(reviewer, pair, verdict) }
   _ = reviewer.get("/verdict?a=a&b=c")
@@ -889,8 +958,10 @@ fn set_up_team(name: Str) -> Customer {
     people: [admin, senior, reviewer],
     refused: [
       (senior, "/records"),
+      (senior, "POST /catalogs"),
       (senior, "/members/*"),
       (reviewer, "/records"),
+      (reviewer, "POST /catalogs"),
       (reviewer, "/members/*"),
       (reviewer, "/disputes/*"),
       (reviewer, "/unsure"),

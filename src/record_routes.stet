@@ -5,6 +5,7 @@ import server/http { Request, Response, SignedIn }
 import server/verbs { Verbs }
 import ./access { Admin }
 import ./answers { Answers, Status }
+import ./catalog_routes { no_catalog }
 import ./inventory { RecordId, RecordText }
 import ./state { database }
 
@@ -18,20 +19,26 @@ pub fn add_routes(edit router: http.Router<Text>) {
 
 data NewRecord is Json { id: RecordId, text: RecordText }
 type Batch = List<NewRecord> where it.size <= 10_000, "must have at most 10000 records"
-data Upload is Json { records: Batch }
+data Upload is Json { records: Batch, catalog: Text? }
 data Uploaded is Json { added: Int, unchanged: Int }
+
+fn id_taken(at: Int, message: error.Sentence) -> error.Error {
+  error.with_field(error.conflict(message, code: "id_taken"), "records[{at}].id")
+}
 
 fn upload(admin: Admin, request: Request, sent: Upload) -> Response {
   database.write(request, admin, (state, tx) => {
+    if sent.catalog is some(name) and not state.inventory.catalogs.has(name) {
+      fail error.with_field(no_catalog(), "catalog")
+    }
+
     var counts = Uploaded { added: 0, unchanged: 0 }
     for at, record in sent.records {
-      match state.inventory.add(record.id, record.text, tx.now) {
+      match state.inventory.add(record.id, record.text, tx.now, sent.catalog) {
         :added => counts.added += 1
         :unchanged => counts.unchanged += 1
-        :id_taken => {
-          taken = error.conflict("a record with another text has this id", code: "id_taken")
-          fail error.with_field(taken, "records[{at}].id")
-        }
+        :other_text => fail id_taken(at, "a record with another text has this id")
+        :other_catalog => fail id_taken(at, "a record with another catalog has this id")
       }
     }
 

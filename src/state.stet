@@ -126,11 +126,16 @@ pub State is saved_state.Stored {
     State { inventory, questions, answers } = after
 
     records_last = inventory.records.all_changes(before.inventory.records, (_, was, now) => {
-      was is none or now?.text == was?.text
+      was is none or (now?.text == was?.text and now?.catalog == was?.catalog)
     })
 
-    kept_records = tx.keeps_rule("a record stays, with its text", records_last)
+    kept_records = tx.keeps_rule("a record stays, with its text and its catalog", records_last)
     proved require kept_records
+
+    catalogs_last =
+      inventory.catalogs.all_changes(before.inventory.catalogs, (_, _, now) => now is not none)
+    kept_catalogs = tx.keeps_rule("a catalog stays", catalogs_last)
+    proved require kept_catalogs
 
     pairs_last = questions.pairs.all_changes(before.questions.pairs, (_, was, now) => {
       was is none or now?.similarity == was?.similarity
@@ -147,10 +152,14 @@ pub State is saved_state.Stored {
       tx.keeps_rule("an answer stays as it was given, and few may withdraw it", answers_last)
     proved require kept_answers
 
-    // The router checks these two roles before the change begins, where a proof can't see it.
+    // The router checks these roles before the change begins, where a proof can't see it.
     by_admin = tx.role >= access.admin_rank
       or inventory.records.all_changes(before.inventory.records, (_, was, _) => was is not none)
     tx.guard_rule("only an administrator adds a record", by_admin)
+
+    catalogs_by_admin = tx.role >= access.admin_rank
+      or inventory.catalogs.all_changes(before.inventory.catalogs, (_, _, _) => false)
+    tx.guard_rule("only an administrator adds or changes a catalog", catalogs_by_admin)
 
     by_senior = tx.role >= access.senior_rank
       or answers.rows.all_changes(before.answers.rows, (_, was, now) => {

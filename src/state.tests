@@ -1,7 +1,7 @@
 import tasks
 import server/members
 import ./answers { forge_answer, Status }
-import ./inventory { forge_record, Record }
+import ./inventory { forge_record, Record, remove_catalog }
 import ./chains
 import ./questions { forge_question, Question }
 import ./unsure
@@ -62,6 +62,28 @@ test "nobody changes a record's text or removes a record, even while it waits" {
     role,
     state => forge_record(edit state.inventory, "a", none),
   )
+}
+
+test "only an administrator adds a catalog, and nobody removes one" {
+  for (role, expected) in [(2, true), (1, false)] {
+    expect is_allowed(State {}, "root", role, state => {
+      _ = state.inventory.add_catalog("north", true)
+    }) == expected
+  }
+
+  var before = State {}
+  _ = before.inventory.add_catalog("north", true)
+  expect not is_allowed(before, "root", 2, state => remove_catalog(edit state.inventory, "north"))
+}
+
+test "nobody moves a record into a catalog, out of one or to another" {
+  catalogs: List<Text?> = [none, "north", "south"]
+  (was, now) = (each(catalogs), each(catalogs))
+  var before = State {}
+  _ = before.inventory.add("a", "kettle", Moment.epoch(), was)
+  moved = Record { ..before.inventory.record("a"), catalog: now }
+  expect is_allowed(before, "root", 2, state => forge_record(edit state.inventory, "a", moved))
+    == (was == now)
 }
 
 fn may_replace_question(was: Question, now: Question?) -> Bool {

@@ -9,11 +9,12 @@ pub type PageSize = Int where 1 <= it <= 200
 pub data WantedPage { from: Text = "", limit: PageSize = 50 }
 pub WantedPage is http.Query
 
-pub data RecordView { id: Text, text: Text }
+pub data RecordView { id: Text, text: Text, catalog: Text? }
 pub RecordView is Json
 
 pub fn record(inventory: Inventory, id: Str) -> RecordView {
-  RecordView { id, text: inventory.record(id).text }
+  row = inventory.record(id)
+  RecordView { id, text: row.text, catalog: row.catalog }
 }
 
 pub data AnswerView {
