@@ -3,8 +3,8 @@ import unicode
 import server/store
 import ./words { Similarity }
 
-// A record is paired with this many earlier records, so that a thousand copies of one product don't
-// make half a million pairs, and with this many wordings, so that those copies hide nothing.
+// A search finds this many earlier records, so that a thousand copies of one product don't make
+// half a million pairs, and this many wordings, so that those copies hide nothing.
 const max_matches = 10
 const min_similarity = 300
 
@@ -25,8 +25,9 @@ pub type CatalogName = Text
 // A clean catalog lists no product twice.
 pub data Catalog { is_clean: Bool }
 
-// `waiting_since` is none once the record has been compared with the earlier ones. Of the compared
-// records with one wording, the lowest id stands for them all, and the others are copies.
+// `waiting_since` is none once the record has been compared with the earlier ones. Of one
+// catalog's compared records with one wording, the lowest id stands for them all, and the others
+// are copies.
 pub data Record {
   text: RecordText,
   words: List<Text>,
@@ -48,13 +49,13 @@ data RecordV1 { text: RecordText, words: List<Text>, waiting_since: Moment? }
 pub RecordV1 is store.Row
 
 // A record can only be found by its words once it has been compared, so each pair is found once.
-// The key of `word` is a word, and how many words the record has. It leaves out copies, so they
-// cost a search nothing.
+// The key of `word` is a word, the record's source, and how many words it has. It leaves out
+// copies, so they cost a search nothing. The key of `wording` has the source too.
 pub data RecordIndexes {
   waiting: store.Due,
   catalog: store.Index<Text>,
-  word: store.Index<(Text, Int)>,
-  wording: store.Index<Text>,
+  word: store.Index<(Text, Text, Int)>,
+  wording: store.Index<(Text, Text)>,
 }
 
 pub RecordIndexes is store.Indexes<Text, Record> {
@@ -62,14 +63,37 @@ pub RecordIndexes is store.Indexes<Text, Record> {
     @waiting.add(record.waiting_since)
     if record.catalog is some(name) { @catalog.add(name) }
     if record.waiting_since is not none { return }
-    @wording.add(record.wording())
+    @wording.add((record.wording(), record.source()))
     if not record.is_copy {
-      for word in record.words { @word.add((word, record.words.size)) }
+      for word in record.words { @word.add((word, record.source(), record.words.size)) }
     }
   }
 }
 
 fn Record.wording(self) -> Text { @words.join(" ") }
+
+// For a search, the records with no catalog count as one, which has a name that no other can.
+fn Record.source(self) -> Text { @catalog else "" }
+
+// A search looks at the records of one source, or at all the others.
+type Scope = within(Text) | outside(Text)
+
+// Returns the sources to look at. `first_from` finds the first one, from a name on, that has any of
+// the wanted records. So the catalogs that have none cost nothing.
+fn Scope.sources(self, first_from: fn(Text) -> Text?) -> List<Text> {
+  match self {
+    :within(own) => [own]
+    :outside(own) => {
+      var sources = List<Text>(), from = ""
+      while first_from(from) is some(source) {
+        if source != own { sources.push(source) }
+        from = "{source} "  // A space sorts before all that a name may have.
+      }
+
+      sources
+    }
+  }
+}
 
 pub type Inventory {
   pub readonly records: store.Table<Text, Record, store.InMemory, RecordIndexes> = store.Table(),
@@ -111,13 +135,25 @@ pub fn Inventory.record(self, id: Str) -> Record {
 }
 
 // Returns the lowest ids of the compared records that have exactly this one's words.
-fn Inventory.worded_like(self, record: Record, most: Int) -> List<Text> {
-  @records.all_with_key(it => it.wording, record.wording()).limit(most).keys()
+fn Inventory.worded_like(self, record: Record, scope: Scope, most: Int) -> List<Text> {
+  wording = record.wording()
+  sources = scope.sources(from => {
+    var rows = @records.all_by(it => it.wording).under(wording).from((wording, from))
+    rows.next()?.walk_key().1
+  })
+
+  var ids = sources.flat_map(source => {
+    @records.all_with_key(it => it.wording, (wording, source)).limit(most).keys()
+  })
+
+  ids.sort()
+  ids.truncate(most)
+  ids
 }
 
 // Returns the copies that were compared by an earlier release, which didn't mark them.
 pub fn Inventory.unmarked_copies(self) -> List<Text> {
-  var ids = List<Text>(), previous: Text? = none
+  var ids = List<Text>(), previous: (Text, Text)? = none
   for row in @records.all_by(it => it.wording) {
     wording = row.walk_key()
     if wording == previous and not row.read(record => record.is_copy) { ids.push(row.key()) }
@@ -137,15 +173,19 @@ pub data Match { id: Text, similarity: Similarity }
 
 fn rank(edit matches: List<Match>) { matches.sort_by(found => (-found.similarity, found.id[..])) }
 
-// Ends a record's wait, and returns the earlier records to pair it with, best first.
+// Ends a record's wait, and returns the earlier records to pair it with. Its own catalog is
+// searched apart from the others, so that its other sizes and colors can't crowd out their matches.
 pub fn Inventory.compare(edit self, id: Str) -> List<Match> {
-  matches = @best_matches(@record(id), max_words_read)
+  record = @record(id)
+  matches = @best_matches(record, :within(record.source()), max_words_read)
+    + @best_matches(record, :outside(record.source()), max_words_read)
   @end_wait(id)
   matches
 }
 
 fn Inventory.end_wait(edit self, id: Str) {
-  lowest = @worded_like(@record(id), 1)
+  new = @record(id)
+  lowest = @worded_like(new, :within(new.source()), 1)
   is_copy = lowest.any(earlier => earlier < id)
   if not is_copy { @mark_copies(lowest) }
   _ = @records.update(id, record => {
@@ -155,12 +195,12 @@ fn Inventory.end_wait(edit self, id: Str) {
 }
 
 // Returns the most similar records, and the lowest id of each of the most similar wordings.
-fn Inventory.best_matches(self, record: Record, room: Int) -> List<Match> {
-  wordings = @best_wordings(record, room)
+fn Inventory.best_matches(self, record: Record, scope: Scope, room: Int) -> List<Match> {
+  wordings = @best_wordings(record, scope, room)
 
   // A record of any other wording ranks below the lowest id of each of these.
   var matches = wordings.flat_map(found => {
-    @worded_like(@record(found.id), max_matches).map(id => Match { ..found, id })
+    @worded_like(@record(found.id), scope, max_matches).map(id => Match { ..found, id })
   })
 
   rank(edit matches)
@@ -170,33 +210,44 @@ fn Inventory.best_matches(self, record: Record, room: Int) -> List<Match> {
 }
 
 // Only skips wordings that can't be among the best, unless it runs out of `room` for their words.
-fn Inventory.best_wordings(self, record: Record, room: Int) -> List<Match> {
+fn Inventory.best_wordings(self, record: Record, scope: Scope, room: Int) -> List<Match> {
   var search = Search { words: record.words, room }
 
   // This comes first, so that it's found even by a search that runs out of room.
-  for id in @worded_like(record, 1) { search.consider(id, record.words) }
+  for id in @worded_like(record, scope, 1) { search.consider(id, record.words) }
 
-  var by_rarity =
-    record.words.map(word => (@records.all_by(it => it.word).under(word).count(), word))
+  var by_rarity = record.words.map(word => {
+    sources = @sources_with(word, scope)
+    count = sources.sum(source => @records.all_by(it => it.word).under((word, source)).count())
+    (count, word, sources)
+  })
+
   by_rarity.sort()
-  for at, (_, word) in by_rarity {
+  for at, (_, word, sources) in by_rarity {
     // A wording that hasn't been met yet lacks the rarer words.
-    @search_word(edit search, word, by_rarity.size - at)
+    for source in sources { @search_word(edit search, word, source, by_rarity.size - at) }
   }
 
   search.best
 }
 
+fn Inventory.sources_with(self, word: Text, scope: Scope) -> List<Text> {
+  scope.sources(from => {
+    var rows = @records.all_by(it => it.word).under(word).from((word, from))
+    rows.next()?.walk_key().1
+  })
+}
+
 // Considers the wordings with this word that could be among the best if they shared `most_shared`.
-fn Inventory.search_word(self, edit search: Search, word: Text, most_shared: Int) {
+fn Inventory.search_word(self, edit search: Search, word: Text, source: Text, most_shared: Int) {
   var size = 0
-  while @next_size(word, size) is some(next) {
+  while @next_size(word, source, size) is some(next) {
     size = next
     at_best = words.share(min(most_shared, size), search.words.size, size)
     if at_best < search.least_kept() and size >= most_shared { return }  // Longer ones do worse.
 
     // They come in the order of their ids, so if one would lose a tie, so would the rest.
-    for row in @records.all_with_key(it => it.word, (word, size)) {
+    for row in @records.all_with_key(it => it.word, (word, source, size)) {
       id = row.key()
       if search.room <= 0 { return }
       if not search.would_keep(id, at_best) { break }
@@ -206,13 +257,20 @@ fn Inventory.search_word(self, edit search: Search, word: Text, most_shared: Int
 }
 
 // Returns the next larger number of words that a record with this word has.
-fn Inventory.next_size(self, word: Text, size: Int) -> Int? {
-  var rows = @records.all_by(it => it.word).under(word).after((word, size))
-  rows.next()?.walk_key().1
+fn Inventory.next_size(self, word: Text, source: Text, size: Int) -> Int? {
+  var rows = @records.all_by(it => it.word).under((word, source)).after((word, source, size))
+  rows.next()?.walk_key().2
 }
 
-// The search for the wordings that are most like these words. `best` has the best first.
-data Search { words: List<Text>, room: Int, best: List<Match> = [], seen: Set<Text> = Set() }
+// The search for the wordings that are most like these words. `best` has the best first. `seen` has
+// the records that were read, and `lowest` the lowest of those ids for each wording.
+data Search {
+  words: List<Text>,
+  room: Int,
+  best: List<Match> = [],
+  seen: Set<Text> = Set(),
+  lowest: Map<Text, Text> = Map(),
+}
 
 fn Search.least_kept(self) -> Int { @best.get(max_matches - 1)?.similarity else min_similarity }
 
@@ -223,7 +281,17 @@ fn Search.would_keep(self, id: Str, similarity: Similarity) -> Bool {
 
 fn Search.consider(edit self, id: Str, other: [Text]) {
   _ = @seen.add(id)
-  @room -= other.size
+
+  // A wording that several catalogs have is met in each, but takes one place, and its room once.
+  wording = other.join(" ")
+  if @lowest.get(wording) is some(met) {
+    if met < id { return }
+    @best.retain(found => found.id != met)
+  } else {
+    @room -= other.size
+  }
+
+  @lowest[wording] = id
   similarity = words.similarity(@words, other)
   if not @would_keep(id, similarity) { return }
   @best.push(Match { id, similarity })

@@ -1,7 +1,12 @@
 import random
 
-fn Inventory.matches_for(edit self, id: RecordId, text: RecordText) -> List<(Text, Int)> {
-  expect @add(id, text, Moment.epoch()) == :added
+fn Inventory.matches_for(
+  edit self,
+  id: RecordId,
+  text: RecordText,
+  catalog: Text? = none,
+) -> List<(Text, Int)> {
+  expect @add(id, text, Moment.epoch(), catalog) == :added
   @compare(id).map(found => (found.id, Int(found.similarity)))
 }
 
@@ -72,6 +77,32 @@ test "the search finds what comparing every earlier record would" (products: Lis
   }
 }
 
+// Some of these names begin with another.
+const catalogs: List<Text?> = [none, "a", "a-", "a0", "b"]
+
+type CatalogNumber = Int where 0 <= it < 5
+
+test "the search applies that rule to the record's own catalog, and again to all the others" (
+  products: [(u8, Copies); 30],
+  sources: [CatalogNumber; 23],
+) {
+  set_time_limit(120s)
+  var inventory = Inventory(), earlier = List<(Text, Set<Text>, Text?)>()
+  for (mask, copies) in products {
+    if mask == 0 { continue }
+    drawn = words_in(mask)
+    for _ in 0..=if earlier.size < 100 { copies } else { 0 } {
+      id = "r{(earlier.size * 389 + 500) % 1_000}"
+      catalog = catalogs[sources[earlier.size % sources.size]]
+      own = earlier.filter(it => it.2 == catalog).map(it => (it.0, it.1))
+      others = earlier.filter(it => it.2 != catalog).map(it => (it.0, it.1))
+      expect inventory.matches_for(id, drawn.keys().join(" "), catalog)
+        == plain_matches(own, drawn) + plain_matches(others, drawn)
+      earlier.push((id, drawn, catalog))
+    }
+  }
+}
+
 test "copies of other records never cost a record a match" (products: List<(u8, Copies)>, new: u8) {
   var single = Inventory(), repeated = Inventory()
   for n, (mask, copies) in products.first_items(20) {
@@ -90,8 +121,8 @@ test "copies of other records never cost a record a match" (products: List<(u8, 
 }
 
 // Adds a record as if it had been compared already, which is quicker.
-fn Inventory.stock(edit self, id: Str, text: RecordText) {
-  expect @add(id, text, Moment.epoch()) == :added
+fn Inventory.stock(edit self, id: Str, text: RecordText, catalog: Text? = none) {
+  expect @add(id, text, Moment.epoch(), catalog) == :added
   @end_wait(id)
 }
 
@@ -159,7 +190,7 @@ test "a search that runs out of room has found the same words, and those with th
   inventory.stock("same", "shirt blue acme")
   _ = inventory.add("z", "acme blue shirt", Moment.epoch())
   for (room, expected) in [(0, "same"), (6, "same rare"), (9, "same common0 rare")] {
-    found = inventory.best_matches(inventory.record("z"), room)
+    found = inventory.best_matches(inventory.record("z"), :within(""), room)
     expect found.map(it => it.id).join(" ") == expected
   }
 }
@@ -172,8 +203,37 @@ test "copies use up none of a search's room" {
 
   inventory.stock("t", "acme kettle 1l cordless")
   _ = inventory.add("u", "acme steel kettle red", Moment.epoch())
-  found = inventory.best_matches(inventory.record("u"), 9)
+  found = inventory.best_matches(inventory.record("u"), :within(""), 9)
   expect found.map(it => it.id) == List.filled_by(10, n => "copy00{n}") + ["t"]
+}
+
+test "a wording that many catalogs have uses a search's room once, and its own catalog uses none" {
+  var inventory = Inventory()
+  for n in 0..20 {
+    inventory.stock("copy{n.zero_pad(2)}", "acme steel kettle red 2l", "c{n}")
+    inventory.stock("own{n}", "acme steel kettle red x{n}", "a")
+  }
+
+  inventory.stock("t", "acme kettle 1l cordless", "z")
+  _ = inventory.add("u", "acme steel kettle red", Moment.epoch(), "a")
+  found = inventory.best_matches(inventory.record("u"), :outside("a"), 9)
+  expect found.map(it => it.id) == List.filled_by(10, n => "copy0{n}") + ["t"]
+}
+
+test "a search that reaches its limit leaves the other one all of its own" {
+  set_time_limit(120s)
+  (crowded, quiet) = each(("north", "south"), ("south", "north"))
+  var inventory = Inventory()
+  for n in 0..1_000 {
+    inventory.stock("a{n}", "{numbered("w", 80)} {numbered("x", 119)} y{n}", crowded)
+    for side in ["b", "c"] { inventory.stock("{side}{n}", "extra {side}{n}", crowded) }
+  }
+
+  // This is as long as those thousand, which come first and use up the room, and more similar.
+  inventory.stock("hidden", "{numbered("w", 80)} {numbered("x", 119)} extra", crowded)
+  inventory.stock("match", numbered("w", 60), quiet)
+  found = inventory.matches_for("z", "{numbered("w", 80)} extra", "north")
+  expect found.has(("match", 740)) and not found.any(it => it.0 == "hidden")
 }
 
 test "an earlier release's copies end up marked as today's are" (records: List<(u8, u8, Bool)>) {

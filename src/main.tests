@@ -930,6 +930,51 @@ test "a record is repeated only with its own catalog, and catalogs outlast a res
   })
 }
 
+// Uploads the same 36 T-shirts in two wordings.
+fn upload_shirts(admin: TestClient, first: Str?, second: Str?) {
+  var north = List<(Text, Text)>(), south = List<(Text, Text)>()
+  for color in ["black", "white", "red", "navy", "grey", "green"] {
+    for size in ["XS", "S", "M", "L", "XL", "XXL"] {
+      north.push(("n-{color}-{size}", "Northway crew tee {color} {size}"))
+      south.push(
+        ("s-{color}-{size}", "NORTHWAY mens cotton crew neck T-shirt, {color}, size {size}")
+      )
+    }
+  }
+
+  for (shirts, catalog) in [(north, first), (south, second)] {
+    expect upload(admin, shirts.map(it => (it.0[..], it.1[..])), catalog).status() == 200
+    wait_for_pairs(admin)
+  }
+}
+
+// Answers every question truthfully, and returns how many groups that makes.
+fn review_shirts(reviewer: TestClient) -> Int {
+  loop {
+    question = reviewer.post("/next", "")
+    if question.status() == 204 { return reviewer.get("/groups").int_at("groups.size") }
+    (a, b) = (question.text_at("a.id"), question.text_at("b.id"))
+    verdict = if a[1..] == b[1..] { "same" } else { "different" }
+    body = json.object().put("a", a).put("b", b).put("verdict", verdict)
+    expect reviewer.post("/answers", body.finish()).text_at("status") == "accepted"
+  }
+}
+
+test "other sizes and colors crowd out a match only if they have its catalog" {
+  set_time_limit(120s)
+  with_server(() => {
+    root = log_in("root")
+    if each(false, true) {
+      for name in ["north", "south"] { _ = add_catalog(root, name, false) }
+      upload_shirts(root, "north", "south")
+      expect review_shirts(root) == 36
+    } else {
+      upload_shirts(root, none, none)
+      expect review_shirts(root) == 10
+    }
+  })
+}
+
 // The whole server is one team, so a "customer" here is just some more of its members.
 fn set_up_team(name: Str) -> Customer {
   admin = upload_kettles()
