@@ -1,9 +1,10 @@
-// The reviewers' answers, and what follows from them.
+// The reviewers' answers, and what follows from them and the clean catalogs.
 //
 // Groups aren't stored. They're worked out from the accepted answers whenever they're needed, so
 // that nothing has to be undone when an answer is withdrawn.
 import json { Json }
 import server/store
+import ./inventory { Inventory }
 import ./pair { Pair }
 
 part lemmas/answers
@@ -107,7 +108,7 @@ pub spec fn Answers.are_same(self, x: Text, y: Text) -> Bool {
   any steps: Steps { @leads(steps.count, x, y) }
 }
 
-pub spec fn Answers.are_different(self, x: Text, y: Text) -> Bool {
+pub spec fn Answers.are_called_different(self, x: Text, y: Text) -> Bool {
   any p: Text {
     any q: Text {
       @are_same(x, p) and @says(:different, p, q) and @are_same(q, y)
@@ -115,8 +116,26 @@ pub spec fn Answers.are_different(self, x: Text, y: Text) -> Bool {
   }
 }
 
-pub spec fn Answers.settles(self, x: Text, y: Text) -> Bool {
-  @are_same(x, y) or @are_different(x, y)
+// Their groups hold two records of one clean catalog.
+pub spec fn Answers.are_listed_apart(self, inventory: Inventory, x: Text, y: Text) -> Bool {
+  any p: Text {
+    any q: Text {
+      @are_same(x, p) and inventory.keeps_apart(p, q) and @are_same(q, y)
+    }
+  }
+}
+
+pub spec fn Answers.are_different(self, inventory: Inventory, x: Text, y: Text) -> Bool {
+  @are_called_different(x, y) or @are_listed_apart(inventory, x, y)
+}
+
+pub spec fn Answers.settles(self, inventory: Inventory, x: Text, y: Text) -> Bool {
+  @are_same(x, y) or @are_different(inventory, x, y)
+}
+
+// The answers settle it, whichever catalogs are clean.
+pub spec fn Answers.settle_alone(self, x: Text, y: Text) -> Bool {
+  @are_same(x, y) or @are_called_different(x, y)
 }
 
 // x is in the group of one of these records.
@@ -151,9 +170,18 @@ pub spec fn Answers.is_consistent(self) -> Bool {
   }
 }
 
-pub spec fn Answers.rules_out(self, pair: Pair, verdict: Verdict) -> Bool {
+// No group holds two records of one clean catalog.
+pub spec fn Answers.keep_clean(self, inventory: Inventory) -> Bool {
+  every x: Text {
+    every y: Text {
+      if inventory.keeps_apart(x, y) { not @are_same(x, y) }
+    }
+  }
+}
+
+pub spec fn Answers.rules_out(self, inventory: Inventory, pair: Pair, verdict: Verdict) -> Bool {
   match verdict {
-    :same => not @are_same(pair.a, pair.b) and @are_different(pair.a, pair.b)
+    :same => not @are_same(pair.a, pair.b) and @are_different(inventory, pair.a, pair.b)
     :different => @are_same(pair.a, pair.b)
     :unsure => false
   }
@@ -369,17 +397,36 @@ pub fn Answers.is_in_dispute(self, group: [Text]) -> Bool {
   group.any(record => @rows.count_by(it => it.disputed, record) > 0)
 }
 
-// All that the accepted answers say about one record. `same` is its group, itself included.
-pub data Known { same: Set<Text>, different: Set<Text> }
+// These are the clean catalogs that the record's group has a record of.
+spec fn Answers.has_catalogs(self, inventory: Inventory, record: Text, names: Set<Text>) -> Bool {
+  every name: Text {
+    names.has(name) == any p: Text { @are_same(record, p) and inventory.is_in_clean(p, name) }
+  }
+}
 
-pub spec fn Known.settles(self, other: Text) -> Bool { @same.has(other) or @different.has(other) }
+// All that's known about one record. `same` is its group, itself included, and `different` is what
+// answers set apart from that. A clean catalog sets too many apart to list, so `clean` has its
+// name.
+pub data Known { record: Text, same: Set<Text>, different: Set<Text>, clean: Set<Text> }
 
-pub fn Answers.known_about(self, record: Text) -> Known {
-  claim every other: Text { result.same.has(other) == @are_same(record, other) }
-  claim every other: Text { result.different.has(other) == @are_different(record, other) }
+pub spec fn Known.is_true_to(self, answers: Answers, inventory: Inventory) -> Bool {
+  (every other: Text { @same.has(other) == answers.are_same(@record, other) })
+    and (every other: Text {
+      @different.has(other) == answers.are_called_different(@record, other)
+    })
+    and answers.has_catalogs(inventory, @record, @clean)
+}
+
+pub fn Answers.known_about(self, inventory: Inventory, record: Text) -> Known {
+  claim result.record == record and result.is_true_to(self, inventory)
 
   same = @spread([record])
-  Known { same, different: @spread(@opposed_to(same)) }
+  Known {
+    record,
+    same,
+    different: @spread(@opposed_to(same)),
+    clean: inventory.clean_catalogs_of(same),
+  }
 }
 
 // Returns the records that an accepted answer calls different from one of these.
@@ -401,72 +448,99 @@ fn Answers.opposed_to(self, group: Set<Text>) -> List<Text> {
   opposed
 }
 
-pub fn Known.verdict_on(self, other: Str) -> Verdict? {
-  if @same.has(other) { :same } else if @different.has(other) { :different } else { none }
+pub fn Known.verdict_on(
+  self,
+  answers: Answers,
+  inventory: Inventory,
+  edit groups: GroupCache,
+  other: Text,
+) -> Verdict? {
+  proved require @is_true_to(answers, inventory), groups.is_true_to(answers, inventory)
+  claim groups.is_true_to(answers, inventory)
+  claim (result == :same) == answers.are_same(@record, other)
+  claim (result is not none) == answers.settles(inventory, @record, other) and result != :unsure
+
+  if @same.has(other) { return :same }
+  if @different.has(other) { return :different }
+  if @clean.is_empty() { return none }
+  clean = groups.group_of(answers, inventory, other).clean
+  proof shared_catalog_parts(answers, inventory, @record, @clean, other, clean)
+  if @clean.has_any(clean) { :different } else { none }
 }
 
-// Returns none unless the accepted answers settle the pair.
-pub fn Answers.verdict_on(self, pair: Pair) -> Verdict? {
+// Returns none unless the accepted answers and the clean catalogs settle the pair.
+pub fn Answers.verdict_on(self, inventory: Inventory, pair: Pair) -> Verdict? {
   claim if @are_same(pair.a, pair.b) {
     result == :same
-  } else if @are_different(pair.a, pair.b) {
+  } else if @are_different(inventory, pair.a, pair.b) {
     result == :different
   } else {
     result is none
   }
 
-  @known_about(pair.a).verdict_on(pair.b)
+  var groups = GroupCache()
+  @known_about(inventory, pair.a).verdict_on(self, inventory, edit groups, pair.b)
 }
 
-data Group { members: Set<Text>, opposed: Set<Text> }
+data Group { members: Set<Text>, opposed: Set<Text>, clean: Set<Text> }
 
-spec fn Group.is_of(self, answers: Answers, record: Text) -> Bool {
-  (every x: Text { @members.has(x) == answers.are_same(record, x) }) and every q: Text {
-    @opposed.has(q) == any p: Text { @members.has(p) and answers.says(:different, p, q) }
-  }
+spec fn Group.is_of(self, answers: Answers, inventory: Inventory, record: Text) -> Bool {
+  (every x: Text { @members.has(x) == answers.are_same(record, x) })
+    and answers.has_catalogs(inventory, record, @clean)
+    and every q: Text {
+      @opposed.has(q) == any p: Text { @members.has(p) and answers.says(:different, p, q) }
+    }
 }
 
 // For asking about many pairs. `verdict_on` would work a large group out again for each of them.
 pub type GroupCache { groups: Map<Text, Frozen<Group>> = Map() }
 
-pub spec fn GroupCache.is_true_to(self, answers: Answers) -> Bool {
+pub spec fn GroupCache.is_true_to(self, answers: Answers, inventory: Inventory) -> Bool {
   every record: Text {
-    if @groups.get(record) is some(group) { group.is_of(answers, record) }
+    if @groups.get(record) is some(group) { group.is_of(answers, inventory, record) }
   }
 }
 
 pub fn GroupCache.new() -> GroupCache { GroupCache {} }
 
-fn GroupCache.group_of(edit self, answers: Answers, record: Text) -> Frozen<Group> {
-  proved require @is_true_to(answers)
-  claim @is_true_to(answers) and result.is_of(answers, record)
+fn GroupCache.group_of(
+  edit self,
+  answers: Answers,
+  inventory: Inventory,
+  record: Text,
+) -> Frozen<Group> {
+  proved require @is_true_to(answers, inventory)
+  claim @is_true_to(answers, inventory) and result.is_of(answers, inventory, record)
 
   if @groups.get(record) is some(group) { return group }
   members = answers.spread([record])
   opposed = Set.of(answers.opposed_to(members))
-  group = Frozen.of(Group { members, opposed })
+  group = Frozen.of(Group { members, opposed, clean: inventory.clean_catalogs_of(members) })
   for member in group.members {
-    proof group_is_shared(answers, group, record, member)
+    proof group_is_shared(answers, inventory, group, record, member)
     @groups[member] = group
   }
 
   group
 }
 
-pub fn GroupCache.settles(edit self, answers: Answers, pair: Pair) -> Bool {
-  proved require @is_true_to(answers)
-  claim @is_true_to(answers) and result == answers.settles(pair.a, pair.b)
+pub fn GroupCache.settles(edit self, answers: Answers, inventory: Inventory, pair: Pair) -> Bool {
+  proved require @is_true_to(answers, inventory)
+  claim @is_true_to(answers, inventory) and result == answers.settles(inventory, pair.a, pair.b)
 
-  first = @group_of(answers, pair.a)
-  second = @group_of(answers, pair.b)
-  proof groups_settle(answers, first, second, pair.a, pair.b)
-  first.members.has(pair.b) or first.opposed.has_any(second.members)
+  first = @group_of(answers, inventory, pair.a)
+  second = @group_of(answers, inventory, pair.b)
+  proof groups_settle(answers, inventory, first, second, pair.a, pair.b)
+  proof shared_catalog_parts(answers, inventory, pair.a, first.clean, pair.b, second.clean)
+  first.members.has(pair.b)
+    or first.opposed.has_any(second.members)
+    or first.clean.has_any(second.clean)
 }
 
-pub fn Answers.contradicts(self, pair: Pair, verdict: Verdict) -> Bool {
-  claim result == @rules_out(pair, verdict)
+pub fn Answers.contradicts(self, inventory: Inventory, pair: Pair, verdict: Verdict) -> Bool {
+  claim result == @rules_out(inventory, pair, verdict)
 
-  verdict != :unsure and @verdict_on(pair) is some(settled) and settled != verdict
+  verdict != :unsure and @verdict_on(inventory, pair) is some(settled) and settled != verdict
 }
 
 pub fn Answers.has_answered(self, reviewer: Str, pair: Pair) -> Bool {
@@ -475,9 +549,10 @@ pub fn Answers.has_answered(self, reviewer: Str, pair: Pair) -> Bool {
   @rows.count_by(it => it.standing, (reviewer, pair)) > 0
 }
 
-// Records an answer under a new id. It's accepted unless it contradicts the accepted ones.
+// Records an answer under a new id. It's accepted unless it contradicts what's settled.
 pub fn Answers.add(
   edit self,
+  inventory: Inventory,
   id: Str,
   reviewer: Str,
   pair: Pair,
@@ -485,16 +560,18 @@ pub fn Answers.add(
   now: Moment,
 ) -> Answer {
   claim if (old self).is_consistent() { @is_consistent() }
-  claim result.status == if (old self).rules_out(pair, verdict) { :disputed } else { :accepted }
+  claim if (old self).keep_clean(inventory) { @keep_clean(inventory) }
+  claim result.status
+    == if (old self).rules_out(inventory, pair, verdict) { :disputed } else { :accepted }
   claim result.pair == pair and result.verdict == verdict and result.reviewer == reviewer
   claim result.given_at == now and result.decided_by is none
   claim (old @rows).row(id) is none
   claim @rows.row(id) == result and @rows.differs_only_at(old @rows, id)
 
-  status: Status = if @contradicts(pair, verdict) { :disputed } else { :accepted }
+  status: Status = if @contradicts(inventory, pair, verdict) { :disputed } else { :accepted }
   answer = Answer { pair, verdict, reviewer, given_at: now, status }
   @rows.insert(id, answer)
-  proof stays_consistent(old self, self, id)
+  proof stays_consistent(old self, self, inventory, id)
   answer
 }
 
@@ -511,7 +588,7 @@ pub fn Answers.withdraw(edit self, id: Str, member: Str) -> Bool {
   answer = @rows.get(id) else return false
   if not answer.status.stands() { return false }
   @rows.put(id, Answer { ..answer, status: :withdrawn, decided_by: member })
-  proof stays_consistent(old self, self, id)
+  proof stays_consistent(old self, self, Inventory(), id)
   true
 }
 
@@ -538,18 +615,20 @@ pub type Outcome = done | missing | not_disputed | not_accepted | contradicted
 // Ends a dispute and withdraws the `wrong` answers, or else changes nothing.
 pub fn Answers.decide(
   edit self,
+  inventory: Inventory,
   id: Str,
   ruling: Ruling,
   senior: Str,
   wrong: [Text] = [],
 ) -> Outcome {
   claim if (old self).is_consistent() { @is_consistent() }
+  claim if (old self).keep_clean(inventory) { @keep_clean(inventory) }
   claim (result == :done)
     == ((old @rows).row(id) is some(was)
       and was.status is :disputed
       and (old self).are_accepted(wrong)
       and (ruling is :reject
-        or not (old self).without(wrong, senior).rules_out(was.pair, was.verdict)))
+        or not (old self).without(wrong, senior).rules_out(inventory, was.pair, was.verdict)))
   claim if result == :done {
     @has_ruling(old self, id, if ruling is :accept { :accepted } else { :rejected }, wrong, senior)
   } else {
@@ -561,13 +640,15 @@ pub fn Answers.decide(
   if not wrong.all(other => @rows.has(other)) { return :missing }
   if not wrong.all(other => @answer(other).status is :accepted) { return :not_accepted }
   rest = @without(wrong, senior)
-  if ruling is :accept and rest.contradicts(answer.pair, answer.verdict) { return :contradicted }
+  if ruling is :accept and rest.contradicts(inventory, answer.pair, answer.verdict) {
+    return :contradicted
+  }
 
   self = rest
   spec before = self
   status: Status = if ruling is :accept { :accepted } else { :rejected }
   @rows.put(id, Answer { ..answer, status, decided_by: senior })
-  proof stays_consistent(before, self, id)
+  proof stays_consistent(before, self, inventory, id)
   :done
 }
 

@@ -3,8 +3,13 @@ import tasks
 // In these tests a record's id is one letter, so "ab" is a pair, and also the id of its answer.
 fn pair_of(letters: Str) -> Pair { Pair { a: letters[..1], b: letters[1..] } }
 
-fn Answers.say(edit self, letters: Str, verdict: Verdict) -> Status {
-  @add(letters, "ann", pair_of(letters), verdict, Moment.epoch()).status
+fn Answers.say(
+  edit self,
+  letters: Str,
+  verdict: Verdict,
+  inventory: Inventory = Inventory(),
+) -> Status {
+  @add(inventory, letters, "ann", pair_of(letters), verdict, Moment.epoch()).status
 }
 
 fn accepted(same: [Str], different: [Str] = []) -> Answers {
@@ -15,35 +20,37 @@ fn accepted(same: [Str], different: [Str] = []) -> Answers {
 }
 
 test "two records that match a third match each other" {
-  expect accepted(["ac", "bc"]).verdict_on(pair_of("ab")) == :same
+  expect accepted(["ac", "bc"]).verdict_on(Inventory(), pair_of("ab")) == :same
 }
 
 test "one different answer separates two whole groups" {
-  expect accepted(["ab", "cd"], ["bc"]).verdict_on(pair_of("ad")) == :different
+  expect accepted(["ab", "cd"], ["bc"]).verdict_on(Inventory(), pair_of("ad")) == :different
 }
 
 test "nothing follows from two different answers" {
-  expect accepted([], ["ab", "bc"]).verdict_on(pair_of("ac")) is none
+  expect accepted([], ["ab", "bc"]).verdict_on(Inventory(), pair_of("ac")) is none
 }
 
 test "unsure settles nothing, and contradicts nothing" {
   var answers = accepted(["ab", "bc"])
   expect answers.say("ac", :unsure) == :accepted and answers.say("ad", :unsure) == :accepted
-  expect answers.verdict_on(pair_of("ac")) == :same and answers.verdict_on(pair_of("ad")) is none
+  expect answers.verdict_on(Inventory(), pair_of("ac")) == :same
+    and answers.verdict_on(Inventory(), pair_of("ad")) is none
 }
 
 test "a contradiction is disputed, and counts for nothing" {
   var answers = accepted(["ab", "bc"], ["cd"])
   expect answers.say("ac", :different) == :disputed and answers.say("ad", :same) == :disputed
-  known = answers.known_about("a")
+  known = answers.known_about(Inventory(), "a")
   expect known.same == Set.of(["a", "b", "c"]) and known.different == Set.of(["d"])
 }
 
 test "a withdrawal splits a group, and ends what followed from the answer" {
   var answers = accepted(["ab", "bc"], ["cd"])
   expect answers.withdraw("bc", "ann")
-  expect answers.known_about("a") == Known { same: Set.of(["a", "b"]), different: Set() }
-  expect answers.verdict_on(pair_of("cd")) == :different
+  expect answers.known_about(Inventory(), "a")
+    == Known { record: "a", same: Set.of(["a", "b"]), different: Set(), clean: Set() }
+  expect answers.verdict_on(Inventory(), pair_of("cd")) == :different
   expect not answers.withdraw("bc", "ann")
 }
 
@@ -55,14 +62,14 @@ test "a withdrawal or a ruling changes only the status, and says who changed it"
   expect answers.answer("bc") == Answer { ..link, status: :withdrawn, decided_by: "sue" }
 
   (ruling, status) = each((Ruling.accept, Status.accepted), (Ruling.reject, Status.rejected))
-  expect answers.decide("ac", ruling, "sam") == :done
+  expect answers.decide(Inventory(), "ac", ruling, "sam") == :done
   expect answers.answer("ac") == Answer { ..disputed, status, decided_by: "sam" }
 }
 
 test "a group stays whole while other answers support it" {
   var answers = accepted(["ab", "bc", "ac"])
   expect answers.withdraw("ab", "ann")
-  expect answers.verdict_on(pair_of("ab")) == :same
+  expect answers.verdict_on(Inventory(), pair_of("ab")) == :same
 }
 
 expect accepted(["yz", "cd", "ad"], ["az", "ef"]).groups() == [["a", "c", "d"], ["y", "z"]]
@@ -72,7 +79,14 @@ expect accepted([]).groups().is_empty()
 test "the export fits in a little memory, however many pairs were answered as different" {
   var answers = accepted(["ab"])
   for n in 0..10_000 {
-    _ = answers.add("{n}", "ann", Pair { a: "x{n}", b: "y{n}" }, :different, Moment.epoch())
+    _ = answers.add(
+      Inventory(),
+      "{n}",
+      "ann",
+      Pair { a: "x{n}", b: "y{n}" },
+      :different,
+      Moment.epoch(),
+    )
   }
 
   groups = tasks.isolated(limits: tasks.Limits { memory: 200_000 }, () => answers.groups())

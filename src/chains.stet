@@ -42,7 +42,7 @@ data Search { start: Place, steps: Map<Place, Step> = Map(), queue: Deque<Place>
 // Returns the ids of the answers in a shortest chain from `pair.a` to `pair.b`. The list is empty
 // if the pair isn't settled.
 pub fn settling(answers: Answers, pair: Pair) -> List<Text> {
-  claim result.is_empty() == not answers.settles(pair.a, pair.b)
+  claim result.is_empty() == not answers.settle_alone(pair.a, pair.b)
   claim result.is_empty() or joins(answers, pair, result)
   claim every other: List<Text> {
     if joins(answers, pair, other) { 0 < result.size <= other.size }
@@ -50,7 +50,8 @@ pub fn settling(answers: Answers, pair: Pair) -> List<Text> {
 
   // The chain supports the pair's verdict, and not the opposite one.
   claim if answers.is_consistent() {
-    end_of(answers, pair.a, result)?.is_past_different == answers.are_different(pair.a, pair.b)
+    end_of(answers, pair.a, result)?.is_past_different
+      == answers.are_called_different(pair.a, pair.b)
   }
 
   var search = Search { start: Place { record: pair.a, is_past_different: false } }

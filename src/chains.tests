@@ -1,12 +1,14 @@
+import ./inventory { Inventory }
+
 // A record's id is one letter, so "ab" is a pair, and also the id of its answer.
 fn chain_for(wanted: Str, same: [Str], different: [Str]) -> List<Text> {
   var given = Answers()
   for letters in same {
-    _ = given.add(letters, "ann", pair_of(letters), :same, Moment.epoch())
+    _ = given.add(Inventory(), letters, "ann", pair_of(letters), :same, Moment.epoch())
   }
 
   for letters in different {
-    _ = given.add(letters, "ann", pair_of(letters), :different, Moment.epoch())
+    _ = given.add(Inventory(), letters, "ann", pair_of(letters), :different, Moment.epoch())
   }
 
   settling(given, pair_of(wanted))

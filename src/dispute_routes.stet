@@ -6,6 +6,7 @@ import server/verbs { Verbs }
 import ./access { Senior, senior_rank }
 import ./answers { Answer, Answers, Ruling, Status }
 import ./chains
+import ./inventory { Inventory }
 import ./state { database, State }
 import ./views { AnswerView, RecordView, WantedPage }
 
@@ -19,8 +20,10 @@ pub fn add_routes(edit router: http.Router<Text>) {
 }
 
 // Returns a shortest chain of accepted answers that contradicts this one, if there's any.
-fn chain_against(answers: Answers, answer: Answer) -> List<AnswerView> {
-  claim result.is_empty() == not answers.rules_out(answer.pair, answer.verdict)
+fn chain_against(answers: Answers, inventory: Inventory, answer: Answer) -> List<AnswerView> {
+  claim result.is_empty()
+    == not (answers.rules_out(inventory, answer.pair, answer.verdict)
+      and answers.settle_alone(answer.pair.a, answer.pair.b))
   claim result.is_empty() or chains.joins(answers, answer.pair, result.map(link => link.id))
   claim every other: List<Text> {
     if chains.joins(answers, answer.pair, other) { result.size <= other.size }
@@ -28,7 +31,7 @@ fn chain_against(answers: Answers, answer: Answer) -> List<AnswerView> {
 
   claim every link in result { link.is_true_to(answers) }
 
-  if not answers.contradicts(answer.pair, answer.verdict) { return [] }
+  if not answers.contradicts(inventory, answer.pair, answer.verdict) { return [] }
   views.answers(answers, chains.settling(answers, answer.pair))
 }
 
@@ -36,7 +39,9 @@ fn chain_against(answers: Answers, answer: Answer) -> List<AnswerView> {
 data Dispute is Json { answer: AnswerView, against: List<AnswerView>, records: List<RecordView> }
 
 fn dispute(state: State, id: Str, answer: Answer) -> Dispute {
-  claim result.against.is_empty() == not state.answers.rules_out(answer.pair, answer.verdict)
+  claim result.against.is_empty()
+    == not (state.answers.rules_out(state.inventory, answer.pair, answer.verdict)
+      and state.answers.settle_alone(answer.pair.a, answer.pair.b))
   claim result.against.is_empty()
     or chains.joins(state.answers, answer.pair, result.against.map(link => link.id))
   claim every other: List<Text> {
@@ -45,7 +50,7 @@ fn dispute(state: State, id: Str, answer: Answer) -> Dispute {
 
   claim every link in result.against { link.is_true_to(state.answers) }
 
-  against = chain_against(state.answers, answer)
+  against = chain_against(state.answers, state.inventory, answer)
   var records = Set.of([answer.pair.a, answer.pair.b])
   for link in against { records.extend([link.a, link.b]) }
 
@@ -98,7 +103,11 @@ fn decide(senior: Senior, request: Request, id: Str, ruling: Ruling, wrong: [Tex
       :contradicted => http.json(409, json.encode(Contradicted {
         error: "contradicted",
         message: "accepted answers still contradict this one",
-        against: chain_against(state.answers.without(wrong, tx.user_id), state.answers.answer(id)),
+        against: chain_against(
+          state.answers.without(wrong, tx.user_id),
+          state.inventory,
+          state.answers.answer(id),
+        ),
       }))
     }
   })

@@ -104,6 +104,36 @@ pub Inventory is store.Tables { may edit }
 
 pub fn Inventory.new() -> Inventory { Inventory {} }
 
+// The claims' terms. They read only the stored rows, and use none of the code's indexes or helpers.
+
+// The record is from this catalog, which is clean.
+pub spec fn Inventory.is_in_clean(self, record: Text, name: Text) -> Bool {
+  @records.row(record)?.catalog == name and @catalogs.row(name)?.is_clean == true
+}
+
+// They're two records of one clean catalog.
+pub spec fn Inventory.keeps_apart(self, x: Text, y: Text) -> Bool {
+  x != y and any name: Text { @is_in_clean(x, name) and @is_in_clean(y, name) }
+}
+
+// Returns the record's catalog, if it has one and that's clean.
+pub fn Inventory.clean_catalog_of(self, record: Text) -> Text? {
+  claim every name: Text { (result == name) == @is_in_clean(record, name) }
+
+  if @catalogs.size() == 0 { return none }  // This saves a lookup for each record of a large group.
+  name = try try @records.read(record, row => row.catalog)
+  if @catalogs.get(name)?.is_clean == true { name } else { none }
+}
+
+// Returns the clean catalogs that any of these records is from.
+pub fn Inventory.clean_catalogs_of(self, records: Set<Text>) -> Set<Text> {
+  claim every name: Text {
+    result.has(name) == any record: Text { records.has(record) and @is_in_clean(record, name) }
+  }
+
+  Set.of(records.keys().filter_map(record => @clean_catalog_of(record)))
+}
+
 // Returns false if the name is taken.
 pub fn Inventory.add_catalog(edit self, name: CatalogName, is_clean: Bool) -> Bool {
   if @catalogs.has(name) { return false }

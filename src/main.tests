@@ -930,6 +930,38 @@ test "a record is repeated only with its own catalog, and catalogs outlast a res
   })
 }
 
+fn say(reviewer: TestClient, a: Str, b: Str, verdict: Str) -> Reply {
+  reviewer.post("/answers", json.object().put("a", a).put("b", b).put("verdict", verdict).finish())
+}
+
+fn pairs_open(member: TestClient) -> Int { member.get("/progress").int_at("pairs_open") }
+
+test "nobody is asked about two records of a clean catalog, or about their groups" {
+  with_server(() => {
+    ann = two_catalogs().1.ann
+    expect ann.get("/progress").int_at("pairs") == 6 and pairs_open(ann) == 4
+    expect answer_next(ann, "same") == "n1 s1 1000"
+    expect pairs_open(ann) == 1
+    expect answer_next(ann, "same") == "n2 s2 750"
+    expect next(ann) == ""
+    expect ann.get("/groups").json_at("groups") == `[["n1","s1"],["n2","s2"]]`
+  })
+}
+
+test "of two answers at the same time that would join a clean catalog's records, one is disputed" {
+  with_server(() => {
+    (_, team) = two_catalogs()
+    (reviewers, ids) = ([team.ann, team.bob], ["n1", "n2"])
+    statuses = simulate(
+      only: [],
+      () => tasks.map_index(2, i => say(reviewers[i], ids[i], "s1", "same").text_at("status")),
+    )
+    expect statuses.sorted() == ["accepted", "disputed"]
+    expect team.ann.get("/groups").json_at("groups")
+      == if statuses[0] == "accepted" { `[["n1","s1"]]` } else { `[["n2","s1"]]` }
+  })
+}
+
 // Uploads the same 36 T-shirts in two wordings.
 fn upload_shirts(admin: TestClient, first: Str?, second: Str?) {
   var north = List<(Text, Text)>(), south = List<(Text, Text)>()
@@ -972,6 +1004,23 @@ test "other sizes and colors crowd out a match only if they have its catalog" {
       upload_shirts(root, none, none)
       expect review_shirts(root) == 10
     }
+  })
+}
+
+test "two clean catalogs of 36 T-shirts take 36 questions" {
+  with_server(() => {
+    root = log_in("root")
+    for name in ["north", "south"] { _ = add_catalog(root, name) }
+    upload_shirts(root, "north", "south")
+    ann = hire(root, "ann")
+    expect pairs_open(ann) == 36
+    for _ in 0..36 {
+      asked = answer_next(ann, "same")
+      shirt = asked.cut(' ').0[1..]
+      expect asked == "n{shirt} s{shirt} 363"
+    }
+
+    expect next(ann) == "" and ann.get("/groups").int_at("groups.size") == 36
   })
 }
 

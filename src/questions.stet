@@ -1,7 +1,9 @@
 // The likely pairs, and which of them each reviewer is asked about.
 import server/store
-import ./answers { Answers, group_settles_alike, Known, same_is_transitive, settles_is_symmetric }
-import ./inventory { Match }
+import ./answers {
+  Answers, group_settles_alike, GroupCache, Known, same_is_transitive, settles_is_symmetric,
+}
+import ./inventory { Inventory, Match }
 import ./pair { Pair }
 import ./words { Similarity }
 
@@ -46,14 +48,19 @@ pub spec fn Questions.keeps_pairs_of(self, before: Questions) -> Bool {
   }
 }
 
-// If this is a likely pair, it's marked as settled exactly when the accepted answers settle it.
-pub spec fn Questions.is_right_about(self, answers: Answers, pair: Pair) -> Bool {
+// If this is a likely pair, it's marked as settled exactly when it is.
+pub spec fn Questions.is_right_about(
+  self,
+  answers: Answers,
+  inventory: Inventory,
+  pair: Pair,
+) -> Bool {
   question = @pairs.row(pair) else return true
-  question.is_settled == answers.settles(pair.a, pair.b)
+  question.is_settled == answers.settles(inventory, pair.a, pair.b)
 }
 
-pub spec fn Questions.is_current(self, answers: Answers) -> Bool {
-  every pair: Pair { @is_right_about(answers, pair) }
+pub spec fn Questions.is_current(self, answers: Answers, inventory: Inventory) -> Bool {
+  every pair: Pair { @is_right_about(answers, inventory, pair) }
 }
 
 spec fn Questions.has_match(self, record: Text, found: Match) -> Bool {
@@ -62,34 +69,44 @@ spec fn Questions.has_match(self, record: Text, found: Match) -> Bool {
   }
 }
 
-pub fn Questions.add(edit self, answers: Answers, record: Str, matches: [Match]) {
+pub fn Questions.add(
+  edit self,
+  answers: Answers,
+  inventory: Inventory,
+  record: Str,
+  matches: [Match],
+) {
   claim @keeps_pairs_of(old self)
-  claim if (old self).is_current(answers) { @is_current(answers) }
+  claim if (old self).is_current(answers, inventory) { @is_current(answers, inventory) }
   claim every found in matches { @has_match(record, found) }
 
-  known = answers.known_about(record)  // A record can be answered about while it waits.
+  known = answers.known_about(inventory, record)  // A record can be answered about while it waits.
+  var groups = GroupCache()
   for found in matches {
+    invariant groups.is_true_to(answers, inventory)
+
     pair = Pair.between(record, found.id) else panic("a record is only compared with earlier ones")
-    is_settled = known.verdict_on(found.id) is not none
-    proof settles_is_symmetric(answers, record, found.id)
+    is_settled = known.verdict_on(answers, inventory, edit groups, found.id) is not none
+    proof settles_is_symmetric(answers, inventory, record, found.id)
     @pairs.insert(pair, Question { similarity: found.similarity, is_settled })
   }
 }
 
 // Brings the queue up to date after answers about the `changed` records began or ceased to count.
 // That can only affect a pair that has a record in the group of one of those.
-pub fn Questions.refresh(edit self, answers: Answers, changed: [Text]) {
+pub fn Questions.refresh(edit self, answers: Answers, inventory: Inventory, changed: [Text]) {
   claim @keeps_pairs_of(old self)
   claim every pair: Pair {
     if answers.is_near(changed, pair.a)
         or answers.is_near(changed, pair.b)
-        or (old self).is_right_about(answers, pair) {
-      @is_right_about(answers, pair)
+        or (old self).is_right_about(answers, inventory, pair) {
+      @is_right_about(answers, inventory, pair)
     }
   }
 
-  var done = Set<Text>()
+  var done = Set<Text>(), groups = GroupCache()
   for at, record in changed {
+    invariant groups.is_true_to(answers, inventory)
     invariant every i in 0..at { done.has(changed[i]) }
     invariant every x: Text {
       every y: Text {
@@ -98,12 +115,17 @@ pub fn Questions.refresh(edit self, answers: Answers, changed: [Text]) {
     }
 
     invariant every pair: Pair {
-      if done.has(pair.a) or done.has(pair.b) or (old self).is_right_about(answers, pair) {
-        @is_right_about(answers, pair)
+      if done.has(pair.a)
+          or done.has(pair.b)
+          or (old self).is_right_about(answers, inventory, pair) {
+        @is_right_about(answers, inventory, pair)
       }
     }
 
-    if not done.has(record) { done.add_all(@refresh_group(answers, record)) }
+    if not done.has(record) {
+      done.add_all(@refresh_group(answers, inventory, edit groups, record))
+    }
+
     prove every x: Text {
       every y: Text {
         if answers.are_same(record, x) and answers.are_same(x, y) { answers.are_same(record, y) }
@@ -115,43 +137,63 @@ pub fn Questions.refresh(edit self, answers: Answers, changed: [Text]) {
 }
 
 // Refreshes the pairs of the record's group, and returns that group.
-fn Questions.refresh_group(edit self, answers: Answers, record: Text) -> Set<Text> {
+fn Questions.refresh_group(
+  edit self,
+  answers: Answers,
+  inventory: Inventory,
+  edit groups: GroupCache,
+  record: Text,
+) -> Set<Text> {
+  proved require groups.is_true_to(answers, inventory)
+  claim groups.is_true_to(answers, inventory)
   claim every x: Text { result.has(x) == answers.are_same(record, x) }
   claim @keeps_pairs_of(old self)
   claim every pair: Pair {
-    if result.has(pair.a) or result.has(pair.b) or (old self).is_right_about(answers, pair) {
-      @is_right_about(answers, pair)
+    if result.has(pair.a)
+        or result.has(pair.b)
+        or (old self).is_right_about(answers, inventory, pair) {
+      @is_right_about(answers, inventory, pair)
     }
   }
 
-  known = answers.known_about(record)
+  known = answers.known_about(inventory, record)
   for member in known.same {
-    invariant @keeps_pairs_of(old self)
+    invariant @keeps_pairs_of(old self) and groups.is_true_to(answers, inventory)
     invariant every pair: Pair {
       if (known.same.has(pair.a) and not _rest.has(pair.a))
           or (known.same.has(pair.b) and not _rest.has(pair.b))
-          or (old self).is_right_about(answers, pair) {
-        @is_right_about(answers, pair)
+          or (old self).is_right_about(answers, inventory, pair) {
+        @is_right_about(answers, inventory, pair)
       }
     }
 
     prove every pair: Pair {
       if pair.has(member) {
-        known.settles(pair.other(member)) == answers.settles(pair.a, pair.b)
+        answers.settles(inventory, record, pair.other(member))
+          == answers.settles(inventory, pair.a, pair.b)
       }
     } by {
-      group_settles_alike(answers, record, member, pair.other(member))
-      settles_is_symmetric(answers, pair.a, pair.b)
+      group_settles_alike(answers, inventory, record, member, pair.other(member))
+      settles_is_symmetric(answers, inventory, pair.a, pair.b)
     }
 
-    @refresh_record(known, member)
+    @refresh_record(answers, inventory, edit groups, known, member)
   }
 
   known.same
 }
 
 // `known` is about the record's group.
-fn Questions.refresh_record(edit self, known: Known, record: Text) {
+fn Questions.refresh_record(
+  edit self,
+  answers: Answers,
+  inventory: Inventory,
+  edit groups: GroupCache,
+  known: Known,
+  record: Text,
+) {
+  proved require known.is_true_to(answers, inventory), groups.is_true_to(answers, inventory)
+  claim groups.is_true_to(answers, inventory)
   claim @keeps_pairs_of(old self)
   claim every pair: Pair {
     if not pair.has(record) { @pairs.row(pair) == (old @pairs).row(pair) }
@@ -159,28 +201,30 @@ fn Questions.refresh_record(edit self, known: Known, record: Text) {
 
   claim every pair: Pair {
     if pair.has(record) and @pairs.row(pair) is some(question) {
-      question.is_settled == known.settles(pair.other(record))
+      question.is_settled == answers.settles(inventory, known.record, pair.other(record))
     }
   }
 
   rows = @pairs.all_with_key(it => it.record, record).to_list()
   for at, (pair, question) in rows {
+    invariant groups.is_true_to(answers, inventory)
     invariant every other: Pair {
       @pairs.row(other) == (old @pairs).row(other) or any i in 0..at { rows[i].0 == other }
     }
 
     invariant every i in 0..at {
-      @pairs.row(rows[i].0)?.is_settled == known.settles(rows[i].0.other(record))
+      @pairs.row(rows[i].0)?.is_settled
+        == answers.settles(inventory, known.record, rows[i].0.other(record))
     }
 
-    is_settled = known.verdict_on(pair.other(record)) is not none
+    is_settled = known.verdict_on(answers, inventory, edit groups, pair.other(record)) is not none
     if is_settled != question.is_settled { @pairs.put(pair, Question { ..question, is_settled }) }
   }
 }
 
 // Nothing settles the pair, and the reviewer hasn't answered it.
-spec fn is_open_to(answers: Answers, reviewer: Text, pair: Pair) -> Bool {
-  not answers.settles(pair.a, pair.b) and not answers.has_standing_answer(reviewer, pair)
+spec fn is_open_to(answers: Answers, inventory: Inventory, reviewer: Text, pair: Pair) -> Bool {
+  not answers.settles(inventory, pair.a, pair.b) and not answers.has_standing_answer(reviewer, pair)
 }
 
 spec fn Questions.is_held_by(self, reviewer: Text, pair: Pair, now: Moment) -> Bool {
@@ -191,25 +235,33 @@ spec fn Questions.is_held_by(self, reviewer: Text, pair: Pair, now: Moment) -> B
 spec fn Questions.is_free_for(
   self,
   answers: Answers,
+  inventory: Inventory,
   reviewer: Text,
   pair: Pair,
   now: Moment,
 ) -> Bool {
   @pairs.row(pair) is not none
-    and is_open_to(answers, reviewer, pair)
+    and is_open_to(answers, inventory, reviewer, pair)
     and every other: Text { other == reviewer or not @is_held_by(other, pair, now) }
 }
 
 // Returns the pair that the reviewer holds, or else gives them the most similar one that's free.
-pub fn Questions.hand_out(edit self, answers: Answers, reviewer: Str, now: Moment) -> Hold? {
+pub fn Questions.hand_out(
+  edit self,
+  answers: Answers,
+  inventory: Inventory,
+  reviewer: Str,
+  now: Moment,
+) -> Hold? {
   claim if result is some(hold) {
     not answers.are_same(hold.pair.a, hold.pair.b)
-      and not answers.are_different(hold.pair.a, hold.pair.b)
+      and not answers.are_different(inventory, hold.pair.a, hold.pair.b)
   }
 
   // A reviewer only gets nothing if no pair is free for them.
   claim every pair: Pair {
-    if (old self).is_current(answers) and (old self).is_free_for(answers, reviewer, pair, now) {
+    if (old self).is_current(answers, inventory)
+        and (old self).is_free_for(answers, inventory, reviewer, pair, now) {
       result is not none
     }
   }
@@ -217,10 +269,10 @@ pub fn Questions.hand_out(edit self, answers: Answers, reviewer: Str, now: Momen
   // A hold lasts until it ends or its pair needs no answer. A new one is on a free pair.
   claim if (old @holds).row(reviewer) is some(held)
       and now < held.until
-      and is_open_to(answers, reviewer, held.pair) {
+      and is_open_to(answers, inventory, reviewer, held.pair) {
     result == held
   } else if result is some(hold) {
-    (old self).is_free_for(answers, reviewer, hold.pair, now) and hold.until == now + 15m
+    (old self).is_free_for(answers, inventory, reviewer, hold.pair, now) and hold.until == now + 15m
   }
 
   claim @holds.row(reviewer) == result
@@ -230,32 +282,40 @@ pub fn Questions.hand_out(edit self, answers: Answers, reviewer: Str, now: Momen
 
   if @holds.get(reviewer) is some(held)
       and now < held.until
-      and can_ask(answers, reviewer, held.pair) {
+      and can_ask(answers, inventory, reviewer, held.pair) {
     return held
   }
 
   @holds.remove(reviewer)
-  hold = Hold { pair: try @first_free(answers, reviewer, now), until: now + hold_time }
+  hold = Hold { pair: try @first_free(answers, inventory, reviewer, now), until: now + hold_time }
   @holds.insert(reviewer, hold)
   hold
 }
 
-fn Questions.first_free(self, answers: Answers, reviewer: Str, now: Moment) -> Pair? {
+fn Questions.first_free(
+  self,
+  answers: Answers,
+  inventory: Inventory,
+  reviewer: Str,
+  now: Moment,
+) -> Pair? {
   proved require @holds.row(reviewer) is none
-  claim if result is some(pair) { @is_free_for(answers, reviewer, pair, now) }
+  claim if result is some(pair) { @is_free_for(answers, inventory, reviewer, pair, now) }
   claim every pair: Pair {
-    if @is_current(answers) and @is_free_for(answers, reviewer, pair, now) { result is not none }
+    if @is_current(answers, inventory) and @is_free_for(answers, inventory, reviewer, pair, now) {
+      result is not none
+    }
   }
 
   for row in @pairs.all_by(it => it.open) {
     invariant every free: Pair {
-      if @is_current(answers) and @is_free_for(answers, reviewer, free, now) {
+      if @is_current(answers, inventory) and @is_free_for(answers, inventory, reviewer, free, now) {
         _rest.rows_left().has(free)
       }
     }
 
     pair = row.key()
-    if not @is_held(pair, now) and can_ask(answers, reviewer, pair) { return pair }
+    if not @is_held(pair, now) and can_ask(answers, inventory, reviewer, pair) { return pair }
   }
 
   none
@@ -267,10 +327,10 @@ fn Questions.is_held(self, pair: Pair, now: Moment) -> Bool {
   @holds.all_with_key(it => it.pair, pair).values().any(hold => now < hold.until)
 }
 
-fn can_ask(answers: Answers, reviewer: Str, pair: Pair) -> Bool {
-  claim result == is_open_to(answers, reviewer, pair)
+fn can_ask(answers: Answers, inventory: Inventory, reviewer: Str, pair: Pair) -> Bool {
+  claim result == is_open_to(answers, inventory, reviewer, pair)
 
-  not answers.has_answered(reviewer, pair) and answers.verdict_on(pair) is none
+  not answers.has_answered(reviewer, pair) and answers.verdict_on(inventory, pair) is none
 }
 
 pub fn Questions.release(edit self, reviewer: Str, pair: Pair) {

@@ -25,7 +25,8 @@ data QuestionView is Json { a: RecordView, b: RecordView, similarity: Int, held_
 fn next_question(caller: SignedIn<Text>, request: Request) -> Response {
   // A stored reply could hand out a pair that has been settled since. Asking twice is safe anyway.
   database.write(request, rules.caller(caller).ignore_idempotency_key(), (state, tx) => {
-    hold = state.questions.hand_out(state.answers, tx.user_id, tx.now) else return http.empty(204)
+    hold = state.questions.hand_out(state.answers, state.inventory, tx.user_id, tx.now)
+      else return http.empty(204)
     question = state.questions.pairs.get(hold.pair) else panic("a pair is never removed")
     http.json_of(200, QuestionView {
       a: views.record(state.inventory, hold.pair.a),
@@ -98,7 +99,7 @@ fn show_verdict(_: SignedIn<Text>, request: Request, wanted: WantedPair) -> Verd
   database.read(request, state => {
     pair = find_pair(state, wanted.a, wanted.b)
     VerdictView {
-      verdict: state.answers.verdict_on(pair),
+      verdict: state.answers.verdict_on(state.inventory, pair),
       because: views.answers(state.answers, chains.settling(state.answers, pair)),
     }
   })

@@ -20,15 +20,15 @@ pub const database = saved_state.Database<State>.new()
 
 pub proof fn new_state_is_consistent() { claim State {}.answers.is_consistent() }
 
-// The queue has exactly the likely pairs that the accepted answers don't settle.
-pub spec fn State.has_current_queue(self) -> Bool { @questions.is_current(@answers) }
+// The queue has exactly the likely pairs that the accepted answers and clean catalogs don't settle.
+pub spec fn State.has_current_queue(self) -> Bool { @questions.is_current(@answers, @inventory) }
 
 pub proof fn new_state_has_current_queue() { claim State {}.has_current_queue() }
 
 // Pairs a waiting record with the earlier ones that are like it.
 pub fn State.find_pairs(edit self, record: Str) {
   matches = @inventory.compare(record)
-  @questions.add(@answers, record, matches)
+  @questions.add(@answers, @inventory, record, matches)
 }
 
 pub fn State.give_answer(
@@ -40,15 +40,16 @@ pub fn State.give_answer(
   now: Moment,
 ) -> Answer {
   claim if (old self).has_current_queue() { @has_current_queue() }
-  claim result.status == if (old @answers).rules_out(pair, verdict) { :disputed } else { :accepted }
+  claim result.status
+    == if (old @answers).rules_out(@inventory, pair, verdict) { :disputed } else { :accepted }
   claim result.pair == pair and result.verdict == verdict and result.reviewer == reviewer
   claim @answers.rows.row(id) == result and @answers.rows.differs_only_at(old @answers.rows, id)
 
-  answer = @answers.add(id, reviewer, pair, verdict, now)
+  answer = @answers.add(@inventory, id, reviewer, pair, verdict, now)
   changed = @answers.records_in([id])
-  proof change_is_local(old @answers, @answers, changed)
+  proof change_is_local(old @answers, @answers, @inventory, changed)
   @questions.release(reviewer, pair)
-  @questions.refresh(@answers, changed)
+  @questions.refresh(@answers, @inventory, changed)
   answer
 }
 
@@ -62,8 +63,8 @@ pub fn State.withdraw(edit self, id: Str, member: Str) -> Bool {
 
   if not @answers.withdraw(id, member) { return false }
   changed = @answers.records_in([id])
-  proof change_is_local(old @answers, @answers, changed)
-  @questions.refresh(@answers, changed)
+  proof change_is_local(old @answers, @answers, @inventory, changed)
+  @questions.refresh(@answers, @inventory, changed)
   true
 }
 
@@ -81,7 +82,7 @@ pub fn State.decide(
       and was.status is :disputed
       and (old @answers).are_accepted(wrong)
       and (ruling is :reject
-        or not (old @answers).without(wrong, senior).rules_out(was.pair, was.verdict)))
+        or not (old @answers).without(wrong, senior).rules_out(@inventory, was.pair, was.verdict)))
   claim if result == :done {
     @answers.has_ruling(
       old @answers,
@@ -94,11 +95,11 @@ pub fn State.decide(
     identical(self, old self)
   }
 
-  outcome = @answers.decide(id, ruling, senior, wrong)
+  outcome = @answers.decide(@inventory, id, ruling, senior, wrong)
   if outcome is :done {
     changed = @answers.records_in([id]) + @answers.records_in(wrong)
-    proof change_is_local(old @answers, @answers, changed)
-    @questions.refresh(@answers, changed)
+    proof change_is_local(old @answers, @answers, @inventory, changed)
+    @questions.refresh(@answers, @inventory, changed)
   }
 
   outcome

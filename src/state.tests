@@ -178,7 +178,7 @@ test "only a senior decides a dispute" {
 }
 
 // The rest compares the State with a model that's written from the spec. The model keeps a plain
-// list of answers, and applies the two rules of inference until nothing more follows.
+// list of answers, and applies the rules of inference until nothing more follows.
 
 type Item = Int where 0 <= it < 6
 type Person = Int where 0 <= it < 3
@@ -197,8 +197,11 @@ type Step =
 data Said { who: Int, x: Int, y: Int, verdict: Verdict, status: Status }
 data Lent { who: Int, x: Int, y: Int, minutes_left: Int }
 
-// An item that has been uploaded is in no likely pair until it's `paired`.
+// An item that has been uploaded is in no likely pair until it's `paired`. `catalogs` says where
+// each item comes from.
 data Model {
+  catalogs: List<Text?> = List.filled(6, none),
+  clean: Set<Text> = Set(),
   uploaded: Set<Int> = Set(),
   paired: Set<Int> = Set(),
   said: List<Said> = [],
@@ -229,6 +232,14 @@ fn Model.facts(self) -> Set<(Int, Int, Verdict)> {
     }
   }
 
+  for x in @uploaded {
+    for y in @uploaded {
+      if x != y and @catalogs[x] is some(name) and @catalogs[y] == name and @clean.has(name) {
+        _ = facts.add((x, y, :different))
+      }
+    }
+  }
+
   while facts.size != size {
     size = facts.size
     for (x, y, verdict) in facts.keys() {
@@ -249,7 +260,7 @@ fn Model.verdict(self, x: Int, y: Int) -> Verdict? {
 
 // Whether accepting `said` would make some record differ from itself.
 fn Model.is_absurd_with(self, said: Said) -> Bool {
-  facts = Model { said: @said + [Said { ..said, status: :accepted }] }.facts()
+  facts = Model { ..self, said: @said + [Said { ..said, status: :accepted }] }.facts()
   facts.any(((x, y, verdict)) => x == y and verdict is :different)
 }
 
@@ -280,7 +291,7 @@ data Both { state: State = State {}, model: Model = Model {}, now: Moment = Mome
 
 fn Both.upload(edit self, item: Int) {
   is_new = @model.uploaded.add(item)
-  expect @state.inventory.add("{item}", text_of(item), @now)
+  expect @state.inventory.add("{item}", text_of(item), @now, @model.catalogs[item])
     == if is_new { :added } else { :unchanged }
 }
 
@@ -303,7 +314,7 @@ fn Both.say(edit self, who: Int, x: Int, y: Int, verdict: Verdict) {
 
 fn Both.ask(edit self, who: Int) -> (Int, Int)? {
   expected = @model.ask(who)
-  handed = @state.questions.hand_out(@state.answers, "{who}", @now)
+  handed = @state.questions.hand_out(@state.answers, @state.inventory, "{who}", @now)
   expect handed?.pair == expected.map(((x, y)) => pair_of(x, y))
   expected
 }
@@ -414,8 +425,8 @@ fn Both.check(self) {
 
     for y in x + 1..6 {
       verdict = @model.verdict(x, y)
-      expect @state.answers.verdict_on(pair_of(x, y)) == verdict
-      @check_chain(x, y, verdict)
+      expect @state.answers.verdict_on(@state.inventory, pair_of(x, y)) == verdict
+      @check_chain(x, y, Model { said: @model.said }.verdict(x, y))
       if verdict is none and @model.is_unsure_of(x, y) { in_doubt.push(pair_of(x, y)) }
     }
   }
@@ -435,6 +446,53 @@ test "the State agrees with the model after every step" (steps: [Step; 30]) {
     both.take_step(step)
     both.check()
   }
+}
+
+type Source = Int where 0 <= it < 4
+
+// Each item comes from the clean catalog north or south, from west, or from none.
+fn with_catalogs(sources: [Source]) -> Both {
+  names: List<Text?> = ["north", "south", "west", none]
+  var both = Both {}
+  both.model.catalogs = sources.map(source => names[source])
+  both.model.clean = Set.of(["north", "south"])
+  for name in ["north", "south", "west"] {
+    expect both.state.inventory.add_catalog(name, both.model.clean.has(name))
+  }
+
+  both
+}
+
+test "the State agrees with the model after every step, with catalogs" (
+  sources: [Source; 6],
+  steps: [Step; 30],
+) {
+  set_time_limit(120s)
+  var both = with_catalogs(sources)
+  for item in [4, 0, 2, 3] { both.find_pairs(item) }
+  for step in steps {
+    both.take_step(step)
+    both.check()
+  }
+}
+
+// Drawn steps seldom make two groups of several records.
+test "the State agrees with the model when most answers are same" (
+  sources: [Source; 6],
+  said: [(Item, Item); 8],
+  withdrawn: u8,
+) {
+  set_time_limit(120s)
+  var both = with_catalogs(sources)
+  for item in 0..6 { both.find_pairs(item) }
+  both.say(0, 0, 5, :unsure)
+  for n, (x, y) in said {
+    both.take_step(:say(1, x, y, if n == 2 { :different } else { :same }))
+    both.check()
+  }
+
+  both.take_step(:overrule(0, [withdrawn, withdrawn]))
+  both.check()
 }
 
 // Drawn steps seldom reach an overruling that goes through, so this tries every list.
@@ -510,7 +568,7 @@ test "no lookup needs memory for the answers about other records, whatever becam
   tasks.isolated(limits: tasks.Limits { memory: 200_000 }, () => {
     expect answers.groups() == [["0", "1"]]
     expect not answers.is_in_dispute(["0", "1"])
-    expect answers.verdict_on(pair_of(0, 1)) == :same
+    expect answers.verdict_on(Inventory(), pair_of(0, 1)) == :same
     expect not answers.has_answered("bo", pair_of(0, 1))
     expect chains.settling(answers, pair_of(0, 1)) == ["0"]
   })

@@ -12,7 +12,8 @@ import ./views { AnswerView, RecordView, WantedPage }
 pub fn add_routes(edit router: http.Router<Text>) { router.read("GET /unsure", list) }
 
 spec fn is_in_doubt(state: State, pair: Pair) -> Bool {
-  state.answers.says(:unsure, pair.a, pair.b) and not state.answers.settles(pair.a, pair.b)
+  state.answers.says(:unsure, pair.a, pair.b)
+    and not state.answers.settles(state.inventory, pair.a, pair.b)
 }
 
 // Returns the first of those pairs that come after `last`, in order.
@@ -32,7 +33,7 @@ pub fn open_pairs(state: State, last: Pair?, most: Int) -> List<Pair> {
 
   var pairs = List<Pair>(), groups = GroupCache()
   for row in state.answers.rows.all_by(it => it.unsure).after(last) {
-    invariant groups.is_true_to(state.answers)
+    invariant groups.is_true_to(state.answers, state.inventory)
     invariant every pair in pairs {
       if state.has_current_queue() { is_in_doubt(state, pair) }
     }
@@ -43,7 +44,7 @@ pub fn open_pairs(state: State, last: Pair?, most: Int) -> List<Pair> {
           and state.answers.rows.row(id) is some(answer)
           and answer.status is :accepted
           and answer.verdict is :unsure
-          and not state.answers.settles(answer.pair.a, answer.pair.b) {
+          and not state.answers.settles(state.inventory, answer.pair.a, answer.pair.b) {
         pairs.has(answer.pair) or _rest.rows_left().has(id)
       }
     }
@@ -54,8 +55,8 @@ pub fn open_pairs(state: State, last: Pair?, most: Int) -> List<Pair> {
     if pairs.last() == pair { continue }
 
     // Most of these are likely pairs, which the queue already knows about.
-    is_settled =
-      state.questions.pairs.get(pair)?.is_settled else groups.settles(state.answers, pair)
+    is_settled = state.questions.pairs.get(pair)?.is_settled
+      else groups.settles(state.answers, state.inventory, pair)
     if not is_settled { pairs.push(pair) }
   }
 

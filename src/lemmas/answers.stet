@@ -205,9 +205,17 @@ proof fn nothing_joins(before: Answers, after: Answers, x: Text, y: Text) {
 }
 
 // Joining a and b can't join two different records, unless a and b are different themselves.
-proof fn join_is_safe(before: Answers, after: Answers, pair: Pair, x: Text, y: Text) {
-  require adds_only(before, after, :same, pair.a, pair.b), not before.rules_out(pair, :same)
-  require before.says(:different, x, y), not before.are_same(x, y)
+proof fn join_is_safe(
+  before: Answers,
+  after: Answers,
+  inventory: Inventory,
+  pair: Pair,
+  x: Text,
+  y: Text,
+) {
+  require adds_only(before, after, :same, pair.a, pair.b)
+  require not before.rules_out(inventory, pair, :same)
+  require before.says(:different, x, y) or inventory.keeps_apart(x, y), not before.are_same(x, y)
   claim not after.are_same(x, y)
 
   (a, b) = (pair.a, pair.b)
@@ -223,10 +231,11 @@ proof fn join_is_safe(before: Answers, after: Answers, pair: Pair, x: Text, y: T
   same_is_transitive(before, x, a, b)
 }
 
-proof fn stays_consistent(before: Answers, after: Answers, id: Text) {
+proof fn stays_consistent(before: Answers, after: Answers, inventory: Inventory, id: Text) {
   require after.rows.differs_only_at(before.rows, id)
   require after.rows.row(id) is some(answer)
-    and (answer.status is not :accepted or not before.rules_out(answer.pair, answer.verdict))
+    and (answer.status is not :accepted
+      or not before.rules_out(inventory, answer.pair, answer.verdict))
   claim if before.is_consistent() { after.is_consistent() }
 
   changed = after.rows.row(id) else return
@@ -238,7 +247,7 @@ proof fn stays_consistent(before: Answers, after: Answers, id: Text) {
     }
   } by {
     if changed.status is :accepted and changed.verdict is :same {
-      join_is_safe(before, after, pair, x, y)
+      join_is_safe(before, after, inventory, pair, x, y)
     } else {
       nothing_joins(before, after, x, y)
       same_is_symmetric(before, x, y)
@@ -247,11 +256,11 @@ proof fn stays_consistent(before: Answers, after: Answers, id: Text) {
 }
 
 proof fn different_is_symmetric(answers: Answers, x: Text, y: Text) {
-  claim if answers.are_different(x, y) { answers.are_different(y, x) }
+  claim if answers.are_called_different(x, y) { answers.are_called_different(y, x) }
   prove every p: Text {
     every q: Text {
       if answers.are_same(x, p) and answers.says(:different, p, q) and answers.are_same(q, y) {
-        answers.are_different(y, x)
+        answers.are_called_different(y, x)
       }
     }
   } by {
@@ -262,7 +271,9 @@ proof fn different_is_symmetric(answers: Answers, x: Text, y: Text) {
 }
 
 pub proof fn never_both(answers: Answers, x: Text, y: Text) {
-  claim not (answers.is_consistent() and answers.are_same(x, y) and answers.are_different(x, y))
+  claim not (answers.is_consistent()
+    and answers.are_same(x, y)
+    and answers.are_called_different(x, y))
   prove every p: Text {
     every q: Text {
       if answers.are_same(x, y) and answers.are_same(x, p) and answers.are_same(q, y) {
@@ -277,16 +288,16 @@ pub proof fn never_both(answers: Answers, x: Text, y: Text) {
   }
 }
 
-pub proof fn settles_is_symmetric(answers: Answers, x: Text, y: Text) {
-  claim answers.settles(x, y) == answers.settles(y, x)
+pub proof fn settles_is_symmetric(answers: Answers, inventory: Inventory, x: Text, y: Text) {
+  claim answers.settles(inventory, x, y) == answers.settles(inventory, y, x)
 
   same_is_symmetric(answers, x, y)
   different_is_symmetric(answers, x, y)
 }
 
-proof fn settles_through(answers: Answers, x: Text, via: Text, y: Text) {
+proof fn settles_through(answers: Answers, inventory: Inventory, x: Text, via: Text, y: Text) {
   require answers.are_same(x, via)
-  claim if answers.settles(via, y) { answers.settles(x, y) }
+  claim if answers.settles(inventory, via, y) { answers.settles(inventory, x, y) }
   prove every p: Text {
     if answers.are_same(via, p) { answers.are_same(x, p) }
   } by {
@@ -295,18 +306,32 @@ proof fn settles_through(answers: Answers, x: Text, via: Text, y: Text) {
 }
 
 // What's settled about one record is settled about all of its group.
-pub proof fn group_settles_alike(answers: Answers, x: Text, member: Text, y: Text) {
-  claim if answers.are_same(x, member) { answers.settles(member, y) == answers.settles(x, y) }
+pub proof fn group_settles_alike(
+  answers: Answers,
+  inventory: Inventory,
+  x: Text,
+  member: Text,
+  y: Text,
+) {
+  claim if answers.are_same(x, member) {
+    answers.settles(inventory, member, y) == answers.settles(inventory, x, y)
+  }
 
   if answers.are_same(x, member) {
     same_is_symmetric(answers, x, member)
-    settles_through(answers, x, member, y)
+    settles_through(answers, inventory, x, member, y)
   }
 }
 
-proof fn group_is_shared(answers: Answers, group: Group, record: Text, member: Text) {
-  require group.is_of(answers, record), group.members.has(member)
-  claim group.is_of(answers, member)
+proof fn group_is_shared(
+  answers: Answers,
+  inventory: Inventory,
+  group: Group,
+  record: Text,
+  member: Text,
+) {
+  require group.is_of(answers, inventory, record), group.members.has(member)
+  claim group.is_of(answers, inventory, member)
 
   same_is_symmetric(answers, record, member)
   prove every x: Text { answers.are_same(member, x) == answers.are_same(record, x) } by {
@@ -314,13 +339,46 @@ proof fn group_is_shared(answers: Answers, group: Group, record: Text, member: T
   }
 }
 
-proof fn groups_settle(answers: Answers, first: Group, second: Group, x: Text, y: Text) {
-  require first.is_of(answers, x), second.is_of(answers, y)
-  claim answers.are_different(x, y)
+proof fn groups_settle(
+  answers: Answers,
+  inventory: Inventory,
+  first: Group,
+  second: Group,
+  x: Text,
+  y: Text,
+) {
+  require first.is_of(answers, inventory, x), second.is_of(answers, inventory, y)
+  claim answers.are_called_different(x, y)
     == any q: Text { first.opposed.has(q) and second.members.has(q) }
 
   prove every q: Text { second.members.has(q) == answers.are_same(q, y) } by {
     same_is_symmetric(answers, q, y)
+  }
+}
+
+// Two groups hold two records of one clean catalog exactly when they share its name.
+proof fn shared_catalog_parts(
+  answers: Answers,
+  inventory: Inventory,
+  x: Text,
+  of_x: Set<Text>,
+  y: Text,
+  of_y: Set<Text>,
+) {
+  require answers.has_catalogs(inventory, x, of_x), answers.has_catalogs(inventory, y, of_y)
+  claim answers.are_same(x, y)
+    or answers.are_listed_apart(inventory, x, y)
+      == any name: Text { of_x.has(name) and of_y.has(name) }
+
+  prove every q: Text { answers.are_same(y, q) == answers.are_same(q, y) } by {
+    same_is_symmetric(answers, q, y)
+    same_is_symmetric(answers, y, q)
+  }
+
+  prove every p: Text {
+    if answers.are_same(x, p) and answers.are_same(p, y) { answers.are_same(x, y) }
+  } by {
+    same_is_transitive(answers, x, p, y)
   }
 }
 
@@ -378,7 +436,12 @@ proof fn far_group_stays(before: Answers, after: Answers, records: [Text], x: Te
 }
 
 // A change to the answers about some records can only settle or reopen a pair that's near them.
-pub proof fn change_is_local(before: Answers, after: Answers, records: [Text]) {
+pub proof fn change_is_local(
+  before: Answers,
+  after: Answers,
+  inventory: Inventory,
+  records: [Text],
+) {
   require every id: Text {
     after.rows.row(id) == before.rows.row(id)
       or (after.rows.row(id) is some(now)
@@ -389,7 +452,7 @@ pub proof fn change_is_local(before: Answers, after: Answers, records: [Text]) {
 
   claim every pair: Pair {
     if not after.is_near(records, pair.a) and not after.is_near(records, pair.b) {
-      after.settles(pair.a, pair.b) == before.settles(pair.a, pair.b)
+      after.settles(inventory, pair.a, pair.b) == before.settles(inventory, pair.a, pair.b)
     }
   } by {
     far_group_stays(before, after, records, pair.a)

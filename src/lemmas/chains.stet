@@ -94,7 +94,7 @@ proof fn reversal_ends_alike(
 proof fn chain_is_sound(answers: Answers, x: Text, chain: [Text]) {
   claim if end_of(answers, x, chain) is some(end) {
     if end.is_past_different {
-      answers.are_different(x, end.record)
+      answers.are_called_different(x, end.record)
     } else {
       answers.are_same(x, end.record)
     }
@@ -142,7 +142,7 @@ proof fn sees_the_group(answers: Answers, search: Search, place: Place, steps: I
 
 proof fn search_is_complete(answers: Answers, search: Search, y: Text) {
   require search.is_finished(answers), not search.start.is_past_different
-  claim if answers.settles(search.start.record, y) {
+  claim if answers.settle_alone(search.start.record, y) {
     search.has_seen(Place { record: y, is_past_different: false })
       or search.has_seen(Place { record: y, is_past_different: true })
   }
