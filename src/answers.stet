@@ -398,7 +398,7 @@ pub fn Answers.is_in_dispute(self, group: [Text]) -> Bool {
 }
 
 // These are the clean catalogs that the record's group has a record of.
-spec fn Answers.has_catalogs(self, inventory: Inventory, record: Text, names: Set<Text>) -> Bool {
+spec fn Answers.reach_catalogs(self, inventory: Inventory, record: Text, names: Set<Text>) -> Bool {
   every name: Text {
     names.has(name) == any p: Text { @are_same(record, p) and inventory.is_in_clean(p, name) }
   }
@@ -414,7 +414,7 @@ pub spec fn Known.is_true_to(self, answers: Answers, inventory: Inventory) -> Bo
     and (every other: Text {
       @different.has(other) == answers.are_called_different(@record, other)
     })
-    and answers.has_catalogs(inventory, @record, @clean)
+    and answers.reach_catalogs(inventory, @record, @clean)
 }
 
 pub fn Answers.known_about(self, inventory: Inventory, record: Text) -> Known {
@@ -486,7 +486,7 @@ data Group { members: Set<Text>, opposed: Set<Text>, clean: Set<Text> }
 
 spec fn Group.is_of(self, answers: Answers, inventory: Inventory, record: Text) -> Bool {
   (every x: Text { @members.has(x) == answers.are_same(record, x) })
-    and answers.has_catalogs(inventory, record, @clean)
+    and answers.reach_catalogs(inventory, record, @clean)
     and every q: Text {
       @opposed.has(q) == any p: Text { @members.has(p) and answers.says(:different, p, q) }
     }
@@ -535,6 +535,36 @@ pub fn GroupCache.settles(edit self, answers: Answers, inventory: Inventory, pai
   first.members.has(pair.b)
     or first.opposed.has_any(second.members)
     or first.clean.has_any(second.clean)
+}
+
+// Two records of a clean catalog, of which one is in the group of each of a pair's records.
+pub data Crossing { catalog: Text, near_a: Text, near_b: Text }
+
+// There are none for a pair that's in one group.
+pub fn Answers.crossings(self, inventory: Inventory, pair: Pair) -> List<Crossing> {
+  claim every crossing: Crossing {
+    result.has(crossing)
+      == (not @are_same(pair.a, pair.b)
+        and @are_same(pair.a, crossing.near_a)
+        and @are_same(pair.b, crossing.near_b)
+        and inventory.is_in_clean(crossing.near_a, crossing.catalog)
+        and inventory.is_in_clean(crossing.near_b, crossing.catalog))
+  }
+
+  if not inventory.has_catalogs() { return [] }
+  first = @spread([pair.a])
+  if first.has(pair.b) { return [] }
+  (left, right) = (inventory.clean_listings(first), inventory.clean_listings(@spread([pair.b])))
+  var crossings = List<Crossing>()
+  for one in left {
+    for other in right {
+      if one.catalog == other.catalog {
+        crossings.push(Crossing { catalog: one.catalog, near_a: one.record, near_b: other.record })
+      }
+    }
+  }
+
+  crossings
 }
 
 pub fn Answers.contradicts(self, inventory: Inventory, pair: Pair, verdict: Verdict) -> Bool {

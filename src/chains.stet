@@ -1,4 +1,4 @@
-// Why a pair is settled: the chain of accepted answers that leads from one record to the other.
+// The chains of accepted answers that lead from one record to another.
 import ./answers { Answers, never_both, one_more_step, Steps }
 import ./pair { Pair }
 
@@ -31,6 +31,11 @@ pub spec fn joins(answers: Answers, pair: Pair, chain: [Text]) -> Bool {
   end_of(answers, pair.a, chain)?.record == pair.b
 }
 
+// They're all answers of same, and lead from x to y.
+pub spec fn links(answers: Answers, x: Text, y: Text, chain: [Text]) -> Bool {
+  end_of(answers, x, chain) == Place { record: y, is_past_different: false }
+}
+
 data Link { answer: Text, to: Place }
 
 // `length` counts the answers from the start, this one included.
@@ -40,7 +45,7 @@ data Step { from: Place, answer: Text, length: ProofOnly<Steps> }
 data Search { start: Place, steps: Map<Place, Step> = Map(), queue: Deque<Place> = Deque() }
 
 // Returns the ids of the answers in a shortest chain from `pair.a` to `pair.b`. The list is empty
-// if the pair isn't settled.
+// unless the answers alone settle the pair.
 pub fn settling(answers: Answers, pair: Pair) -> List<Text> {
   claim result.is_empty() == not answers.settle_alone(pair.a, pair.b)
   claim result.is_empty() or joins(answers, pair, result)
@@ -83,6 +88,42 @@ pub fn settling(answers: Answers, pair: Pair) -> List<Text> {
   []
 }
 
+// The shortest chains from one record to each of the others in its group.
+pub type Paths { search: Search }
+
+pub spec fn Paths.start(self) -> Text { @search.start.record }
+
+pub spec fn Paths.is_true_to(self, answers: Answers) -> Bool {
+  @search.has_true_steps(answers) and @search.is_finished(answers)
+}
+
+pub fn paths_from(answers: Answers, record: Text) -> Paths {
+  claim result.start() == record and result.is_true_to(answers)
+
+  var search = Search { start: Place { record, is_past_different: false } }
+  search.queue.push_back(search.start)
+  while search.queue.pop_front() is some(place) {
+    invariant search.start == Place { record, is_past_different: false }
+    invariant search.has_true_steps(answers)
+    invariant search.has_nearest_first()
+    invariant search.has_searched_all_but(answers, none, search.queue.items())
+
+    search.go_on(answers, place)
+  }
+
+  Paths { search }
+}
+
+pub fn Paths.to(self, answers: Answers, end: Text) -> List<Text> {
+  proved require @is_true_to(answers), answers.are_same(@start(), end)
+  claim links(answers, @start(), end, result)
+  claim every other: List<Text> {
+    if links(answers, @start(), end, other) { result.size <= other.size }
+  }
+
+  @search.trace_back(Place { record: end, is_past_different: false })
+}
+
 fn links_from(answers: Answers, place: Place) -> List<Link> {
   claim every link in result { follow(answers, place, link.answer) == link.to }
   claim every id: Text {
@@ -112,10 +153,10 @@ fn Search.go_on(edit self, answers: Answers, place: Place) {
   claim @has_true_steps(answers) and @has_left(answers, place)
   claim @extends(old self, @distance(place) + 1)
 
-  links = links_from(answers, place)
-  for at, link in links {
+  ways = links_from(answers, place)
+  for at, link in ways {
     invariant @has_true_steps(answers) and @extends(old self, @distance(place) + 1)
-    invariant every i in 0..at { @has_seen(links[i].to) }
+    invariant every i in 0..at { @has_seen(ways[i].to) }
 
     if link.to != @start and not @steps.has(link.to) {
       @steps[link.to] = Step {

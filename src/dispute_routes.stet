@@ -5,8 +5,8 @@ import server/http { Request, Response }
 import server/verbs { Verbs }
 import ./access { Senior, senior_rank }
 import ./answers { Answer, Answers, Ruling, Status }
-import ./chains
 import ./inventory { Inventory }
+import ./reasons { CleanPair }
 import ./state { database, State }
 import ./views { AnswerView, RecordView, WantedPage }
 
@@ -19,44 +19,56 @@ pub fn add_routes(edit router: http.Router<Text>) {
   )
 }
 
-// Returns a shortest chain of accepted answers that contradicts this one, if there's any.
-fn chain_against(answers: Answers, inventory: Inventory, answer: Answer) -> List<AnswerView> {
-  claim result.is_empty()
-    == not (answers.rules_out(inventory, answer.pair, answer.verdict)
-      and answers.settle_alone(answer.pair.a, answer.pair.b))
-  claim result.is_empty() or chains.joins(answers, answer.pair, result.map(link => link.id))
-  claim every other: List<Text> {
-    if chains.joins(answers, answer.pair, other) { result.size <= other.size }
-  }
-
-  claim every link in result { link.is_true_to(answers) }
-
-  if not answers.contradicts(inventory, answer.pair, answer.verdict) { return [] }
-  views.answers(answers, chains.settling(answers, answer.pair))
+// `against` and `clean` are a shortest reason to refuse the answer, and are empty if there's none.
+spec fn refute(
+  answers: Answers,
+  inventory: Inventory,
+  answer: Answer,
+  against: [AnswerView],
+  clean: CleanPair?,
+) -> Bool {
+  (every link in against { link.is_true_to(answers) })
+    and if answers.rules_out(inventory, answer.pair, answer.verdict) {
+      reasons.explains(answers, inventory, answer.pair, against.map(link => link.id), clean)
+        and reasons.is_least(answers, inventory, answer.pair, against.size)
+    } else {
+      against.is_empty() and clean is none
+    }
 }
 
-// `against` is empty if the answers that it contradicted have been withdrawn since.
-data Dispute is Json { answer: AnswerView, against: List<AnswerView>, records: List<RecordView> }
+fn reason_against(
+  answers: Answers,
+  inventory: Inventory,
+  answer: Answer,
+) -> (List<AnswerView>, CleanPair?) {
+  claim refute(answers, inventory, answer, result.0, result.1)
+
+  if not answers.contradicts(inventory, answer.pair, answer.verdict) { return ([], none) }
+  reason = reasons.shortest(answers, inventory, answer.pair)
+  (views.answers(answers, reason.chain), reason.clean)
+}
+
+// There's nothing against it if what it contradicted has been withdrawn since.
+data Dispute is Json {
+  answer: AnswerView,
+  against: List<AnswerView>,
+  clean_catalog: CleanPair?,
+  records: List<RecordView>,
+}
 
 fn dispute(state: State, id: Str, answer: Answer) -> Dispute {
-  claim result.against.is_empty()
-    == not (state.answers.rules_out(state.inventory, answer.pair, answer.verdict)
-      and state.answers.settle_alone(answer.pair.a, answer.pair.b))
-  claim result.against.is_empty()
-    or chains.joins(state.answers, answer.pair, result.against.map(link => link.id))
-  claim every other: List<Text> {
-    if chains.joins(state.answers, answer.pair, other) { result.against.size <= other.size }
-  }
+  claim refute(state.answers, state.inventory, answer, result.against, result.clean_catalog)
 
-  claim every link in result.against { link.is_true_to(state.answers) }
-
-  against = chain_against(state.answers, state.inventory, answer)
-  var records = Set.of([answer.pair.a, answer.pair.b])
+  (against, clean_catalog) = reason_against(state.answers, state.inventory, answer)
+  var records = Set<Text>()
+  if clean_catalog is some(clean) { records.extend([clean.a, clean.b]) }
+  records.extend([answer.pair.a, answer.pair.b])
   for link in against { records.extend([link.a, link.b]) }
 
   Dispute {
     answer: views.answer(id, answer),
     against,
+    clean_catalog,
     records: records.map(record => views.record(state.inventory, record)),
   }
 }
@@ -86,8 +98,13 @@ fn accept(
   decide(senior, request, id, :accept, wrong else [])
 }
 
-// It's an error like the others, with one more field.
-data Contradicted is Json { error: Text, message: Text, against: List<AnswerView> }
+// It's an error like the others, with more fields.
+data Contradicted is Json {
+  error: Text,
+  message: Text,
+  against: List<AnswerView>,
+  clean_catalog: CleanPair?,
+}
 
 fn decide(senior: Senior, request: Request, id: Str, ruling: Ruling, wrong: [Text]) -> Response {
   database.write(request, senior.caller, (state, tx) => {
@@ -100,15 +117,22 @@ fn decide(senior: Senior, request: Request, id: Str, ruling: Ruling, wrong: [Tex
       :not_disputed => fail error.conflict("this answer isn't disputed", code: "not_disputed")
       :not_accepted =>
         fail error.conflict("an answer to withdraw isn't accepted", code: "not_accepted")
-      :contradicted => http.json(409, json.encode(Contradicted {
-        error: "contradicted",
-        message: "accepted answers still contradict this one",
-        against: chain_against(
-          state.answers.without(wrong, tx.user_id),
-          state.inventory,
-          state.answers.answer(id),
-        ),
-      }))
+      :contradicted => {
+        rest = state.answers.without(wrong, tx.user_id)
+        (against, clean_catalog) = reason_against(rest, state.inventory, state.answers.answer(id))
+        message = if clean_catalog is none {
+          "accepted answers still contradict this one"
+        } else {
+          "this answer would put two records of a clean catalog in one group"
+        }
+
+        http.json(409, json.encode(Contradicted {
+          error: "contradicted",
+          message,
+          against,
+          clean_catalog,
+        }))
+      }
     }
   })
 }

@@ -116,13 +116,27 @@ pub spec fn Inventory.keeps_apart(self, x: Text, y: Text) -> Bool {
   x != y and any name: Text { @is_in_clean(x, name) and @is_in_clean(y, name) }
 }
 
-// Returns the record's catalog, if it has one and that's clean.
-pub fn Inventory.clean_catalog_of(self, record: Text) -> Text? {
-  claim every name: Text { (result == name) == @is_in_clean(record, name) }
+// Without any, nothing needs to be looked up for each record of a large group.
+pub fn Inventory.has_catalogs(self) -> Bool {
+  claim result or every name: Text { @catalogs.row(name) is none }
 
-  if @catalogs.size() == 0 { return none }  // This saves a lookup for each record of a large group.
-  name = try try @records.read(record, row => row.catalog)
-  if @catalogs.get(name)?.is_clean == true { name } else { none }
+  @catalogs.size() > 0
+}
+
+pub data Listing { record: Text, catalog: Text }
+
+// Returns those of these records that are from a clean catalog.
+pub fn Inventory.clean_listings(self, records: Set<Text>) -> List<Listing> {
+  claim every listing: Listing {
+    result.has(listing)
+      == (records.has(listing.record) and @is_in_clean(listing.record, listing.catalog))
+  }
+
+  if not @has_catalogs() { return [] }
+  records.keys().filter_map(record => {
+    catalog = try try @records.read(record, row => row.catalog)
+    if @catalogs.get(catalog)?.is_clean == true { Listing { record, catalog } } else { none }
+  })
 }
 
 // Returns the clean catalogs that any of these records is from.
@@ -131,7 +145,7 @@ pub fn Inventory.clean_catalogs_of(self, records: Set<Text>) -> Set<Text> {
     result.has(name) == any record: Text { records.has(record) and @is_in_clean(record, name) }
   }
 
-  Set.of(records.keys().filter_map(record => @clean_catalog_of(record)))
+  Set.of(@clean_listings(records).map(listing => listing.catalog))
 }
 
 // Returns false if the name is taken.

@@ -948,6 +948,71 @@ test "nobody is asked about two records of a clean catalog, or about their group
   })
 }
 
+const norths_reason = `{"name":"north","a":"n1","b":"n2"}`
+
+test "a verdict names the clean catalog that it rests on, until its answer is withdrawn" {
+  with_server(() => {
+    ann = two_catalogs().1.ann
+    x = say(ann, "n1", "s1", "same")
+    expect ann.get("/verdict?a=n2&b=n1").body
+      == "\{\"verdict\":\"different\",\"because\":[],\"clean_catalog\":{norths_reason}}"
+    expect ann.get("/verdict?a=n2&b=s1").body
+      == "\{\"verdict\":\"different\",\"because\":[{x.body}],\"clean_catalog\":{norths_reason}}"
+    expect ann.get("/verdict?a=n1&b=s1").body == "\{\"verdict\":\"same\",\"because\":[{x.body}]}"
+
+    _ = ann.delete("/answers/{x.text_at("id")}")
+    expect ann.get("/verdict?a=n2&b=s1").body == `{"verdict":null,"because":[]}`
+    expect pairs_open(ann) == 4
+  })
+}
+
+fn records_of_first_dispute(listed: Reply) -> List<Text> {
+  List.filled_by(
+    listed.int_at("disputes.0.records.size"),
+    n => listed.text_at("disputes.0.records.{n}.id"),
+  )
+}
+
+test "an answer that would join a clean catalog's records is only accepted in place of another" {
+  with_server(() => {
+    Team { ann, bob, sue } = two_catalogs().1
+    x = say(ann, "n1", "s1", "same")
+    d = say(bob, "n2", "s1", "same")
+    expect d.text_at("status") == "disputed"
+    listed = sue.get("/disputes")
+    expect listed.json_at("disputes.0.against") == "[{x.body}]"
+    expect listed.json_at("disputes.0.clean_catalog") == norths_reason
+    expect records_of_first_dispute(listed) == ["n1", "n2", "s1"]
+    expect ann.get("/groups").json_at("in_dispute") == `[["n1","s1"]]`
+
+    refused = sue.post("/disputes/{d.text_at("id")}/accept", "")
+    expect refused.status() == 409 and refused.text_at("error") == "contradicted"
+    expect refused.json_at("against") == "[{x.body}]"
+    expect refused.json_at("clean_catalog") == norths_reason
+
+    expect overrule(sue, d.text_at("id"), [x.text_at("id")]).status() == 200
+    expect ann.get("/groups").json_at("groups") == `[["n2","s1"]]`
+    expect pairs_open(ann) == 1 and next(ann) == "n1s2"
+  })
+}
+
+test "records with no catalog differ if their groups have records of one clean catalog" {
+  with_server(() => {
+    (root, team) = two_catalogs()
+    _ = upload(root, [("x", "Water boiler"), ("y", "Tea maker")])
+    wait_for_pairs(root)
+    (x, y) = (say(team.ann, "x", "n1", "same"), say(team.ann, "y", "n2", "same"))
+    expect say(team.bob, "x", "y", "same").text_at("status") == "disputed"
+    listed = team.sue.get("/disputes")
+    expect listed.json_at("disputes.0.against") == "[{x.body},{y.body}]"
+    expect listed.json_at("disputes.0.clean_catalog") == norths_reason
+    expect records_of_first_dispute(listed) == ["n1", "n2", "x", "y"]
+    expect listed.text_at("disputes.0.records.0.catalog") == "north"
+    expect listed.json_at("disputes.0.records.2") == `{"id":"x","text":"Water boiler"}`
+    expect listed.json_at("disputes.0.records.3") == `{"id":"y","text":"Tea maker"}`
+  })
+}
+
 test "of two answers at the same time that would join a clean catalog's records, one is disputed" {
   with_server(() => {
     (_, team) = two_catalogs()

@@ -7,8 +7,8 @@ import server/verbs { Verbs }
 import ./access
 import ./answers { Verdict }
 import ./inventory { RecordId }
-import ./chains
 import ./pair { Pair }
+import ./reasons { CleanPair }
 import ./state { database, State }
 import ./views { AnswerView, PageSize, RecordView }
 
@@ -92,15 +92,18 @@ fn withdraw(caller: SignedIn<Text>, request: Request, id: Str) -> Response {
 
 data WantedPair is http.Query { a: RecordId, b: RecordId }
 
-data VerdictView { verdict: Verdict?, because: List<AnswerView> }
+// A `verdict` of none is written as null, but a `clean_catalog` of none is left out.
+data VerdictView { verdict: Verdict?, because: List<AnswerView>, clean_catalog: CleanPair?? }
 VerdictView is Json { writes_null = true }
 
 fn show_verdict(_: SignedIn<Text>, request: Request, wanted: WantedPair) -> VerdictView {
   database.read(request, state => {
     pair = find_pair(state, wanted.a, wanted.b)
+    reason = reasons.shortest(state.answers, state.inventory, pair)
     VerdictView {
       verdict: state.answers.verdict_on(state.inventory, pair),
-      because: views.answers(state.answers, chains.settling(state.answers, pair)),
+      because: views.answers(state.answers, reason.chain),
+      clean_catalog: if reason.clean is none { none } else { some(reason.clean) },
     }
   })
 }

@@ -4,6 +4,7 @@ import ./answers { forge_answer, Status }
 import ./inventory { forge_record, Record, remove_catalog }
 import ./chains
 import ./questions { forge_question, Question }
+import ./reasons
 import ./unsure
 
 // These tests break each rule that `State.rules` checks at run time, on purpose. The routes never
@@ -224,6 +225,11 @@ fn Model.pairs(self) -> List<(Int, Int)> {
   pairs.sorted_by(((x, y)) => -F64(x + 2) / F64(y + 2))
 }
 
+fn Model.are_in_one_clean_catalog(self, x: Int, y: Int) -> Bool {
+  name = @catalogs[x] else return false
+  x != y and @uploaded.has(x) and @uploaded.has(y) and @catalogs[y] == name and @clean.has(name)
+}
+
 fn Model.facts(self) -> Set<(Int, Int, Verdict)> {
   var facts = Set<(Int, Int, Verdict)>(), size = -1
   for said in @said {
@@ -232,11 +238,9 @@ fn Model.facts(self) -> Set<(Int, Int, Verdict)> {
     }
   }
 
-  for x in @uploaded {
-    for y in @uploaded {
-      if x != y and @catalogs[x] is some(name) and @catalogs[y] == name and @clean.has(name) {
-        _ = facts.add((x, y, :different))
-      }
+  for x in 0..6 {
+    for y in 0..6 {
+      if @are_in_one_clean_catalog(x, y) { _ = facts.add((x, y, :different)) }
     }
   }
 
@@ -270,8 +274,8 @@ fn Model.has_said(self, who: Int, x: Int, y: Int) -> Bool {
   )
 }
 
-fn Model.is_unsure_of(self, x: Int, y: Int) -> Bool {
-  @said.any(said => (said.x, said.y, said.verdict, said.status) == (x, y, :unsure, :accepted))
+fn Model.has_accepted(self, x: Int, y: Int, verdict: Verdict) -> Bool {
+  @said.any(said => (said.x, said.y, said.verdict, said.status) == (x, y, verdict, :accepted))
 }
 
 fn Model.ask(edit self, who: Int) -> (Int, Int)? {
@@ -401,6 +405,54 @@ fn Both.check_chain(self, x: Int, y: Int, verdict: Verdict?) {
   expect at == if verdict is none { x } else { y }
 }
 
+// Returns the fewest accepted answers of same that lead from each item to each other, or 100.
+fn Model.distances(self) -> List<List<Int>> {
+  var steps = List.filled_by(6, x => List.filled_by(6, y => if x == y { 0 } else { 100 }))
+  for said in @said {
+    if said.status is :accepted and said.verdict is :same {
+      steps[said.x][said.y] = 1
+      steps[said.y][said.x] = 1
+    }
+  }
+
+  for via in 0..6 {
+    for x in 0..6 {
+      for y in 0..6 {
+        steps[x][y] = min(steps[x][y], steps[x][via] + steps[via][y])
+      }
+    }
+  }
+
+  steps
+}
+
+// The reason has to support the verdict by itself, and no other may have fewer answers.
+fn Both.check_reason(self, x: Int, y: Int, verdict: Verdict?) {
+  reason = reasons.shortest(@state.answers, @state.inventory, pair_of(x, y))
+  var alone = Model { ..@model, uploaded: Set() }
+  alone.said = reason.chain.map(id => @model.said[id.to_int() else panic("an id is a position")])
+  if reason.clean is some(clean) {
+    items = [clean.a, clean.b].filter_map(id => id.to_int())
+    expect items[0] < items[1] and @model.catalogs[items[0]] == clean.name
+    expect verdict == :different and alone.said.all(said => said.verdict is :same)
+    alone.uploaded = Set.of(items)
+  }
+
+  expect alone.verdict(x, y) == verdict
+
+  steps = @model.distances()
+  var fewest = steps[x][y]
+  for p in 0..6 {
+    for q in 0..6 {
+      between = steps[x][p] + steps[q][y]
+      if @model.are_in_one_clean_catalog(p, q) { fewest = min(fewest, between) }
+      if @model.has_accepted(min(p, q), max(p, q), :different) { fewest = min(fewest, between + 1) }
+    }
+  }
+
+  expect reason.chain.size == if verdict is none { 0 } else { fewest }
+}
+
 fn Both.check(self) {
   for at, said in @model.said { expect @state.answers.answer("{at}").status == said.status }
 
@@ -427,7 +479,8 @@ fn Both.check(self) {
       verdict = @model.verdict(x, y)
       expect @state.answers.verdict_on(@state.inventory, pair_of(x, y)) == verdict
       @check_chain(x, y, Model { said: @model.said }.verdict(x, y))
-      if verdict is none and @model.is_unsure_of(x, y) { in_doubt.push(pair_of(x, y)) }
+      @check_reason(x, y, verdict)
+      if verdict is none and @model.has_accepted(x, y, :unsure) { in_doubt.push(pair_of(x, y)) }
     }
   }
 

@@ -365,7 +365,7 @@ proof fn shared_catalog_parts(
   y: Text,
   of_y: Set<Text>,
 ) {
-  require answers.has_catalogs(inventory, x, of_x), answers.has_catalogs(inventory, y, of_y)
+  require answers.reach_catalogs(inventory, x, of_x), answers.reach_catalogs(inventory, y, of_y)
   claim answers.are_same(x, y)
     or answers.are_listed_apart(inventory, x, y)
       == any name: Text { of_x.has(name) and of_y.has(name) }

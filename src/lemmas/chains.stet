@@ -28,7 +28,7 @@ spec fn Search.has_left(self, answers: Answers, place: Place) -> Bool {
 }
 
 // The places that have been seen and aren't waiting have been left, and none of them was the goal.
-spec fn Search.has_searched_all_but(self, answers: Answers, goal: Text, waiting: [Place]) -> Bool {
+spec fn Search.has_searched_all_but(self, answers: Answers, goal: Text?, waiting: [Place]) -> Bool {
   every place: Place {
     if @has_seen(place) and not waiting.has(place) {
       place.record != goal and @has_left(answers, place)
@@ -173,7 +173,7 @@ proof fn search_is_complete(answers: Answers, search: Search, y: Text) {
 proof fn sees_shorter_chains(
   answers: Answers,
   search: Search,
-  goal: Text,
+  goal: Text?,
   waiting: [Place],
   nearest: Int,
   chain: [Text],
