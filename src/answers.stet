@@ -179,6 +179,13 @@ pub spec fn Answers.keep_clean(self, inventory: Inventory) -> Bool {
   }
 }
 
+// The pair's records are in one group, and are both from this catalog.
+pub spec fn Answers.is_listed_twice(self, inventory: Inventory, name: Text, pair: Pair) -> Bool {
+  @are_same(pair.a, pair.b)
+    and inventory.records.row(pair.a)?.catalog == name
+    and inventory.records.row(pair.b)?.catalog == name
+}
+
 pub spec fn Answers.rules_out(self, inventory: Inventory, pair: Pair, verdict: Verdict) -> Bool {
   match verdict {
     :same => not @are_same(pair.a, pair.b) and @are_different(inventory, pair.a, pair.b)
@@ -389,6 +396,21 @@ fn Answers.group_of(self, record: Text) -> List<Text> {
   }
 
   group
+}
+
+// Returns two records of this catalog that are in one group, if there are any.
+pub fn Answers.listed_twice(self, inventory: Inventory, name: Str) -> Pair? {
+  claim if result is some(pair) { @is_listed_twice(inventory, name, pair) }
+  claim every pair: Pair {
+    if @is_listed_twice(inventory, name, pair) { result is not none }
+  }
+
+  for group in @groups() {
+    listed = group.filter(record => inventory.is_from(record, name))
+    if listed.size >= 2 { return Pair { a: listed[0], b: listed[1] } }
+  }
+
+  none
 }
 
 pub fn Answers.is_in_dispute(self, group: [Text]) -> Bool {

@@ -10,6 +10,9 @@ import ./state { database }
 pub fn add_routes(edit router: http.Router<Text>) {
   router.write("POST /catalogs", add)
   router.read("GET /catalogs", list)
+
+  // Making a catalog clean looks through every group.
+  router.with(http.Options { cpu: 10s }, group => group.write("PATCH /catalogs/:name", change))
 }
 
 pub fn no_catalog() -> error.Error {
@@ -44,5 +47,23 @@ data Catalogs is Json { catalogs: List<CatalogView> }
 fn list(_: SignedIn<Text>, request: Request) -> Catalogs {
   database.read(request, state => Catalogs {
     catalogs: state.inventory.catalogs.all().keys().map(name => view(state.inventory, name)),
+  })
+}
+
+data CatalogChange is Json { clean: Bool }
+
+// It's an error like the others, with two more fields.
+data NotClean is Json { error: Text, message: Text, a: Text, b: Text }
+
+fn change(admin: Admin, request: Request, name: Str, wanted: CatalogChange) -> Response {
+  database.write(request, admin, (state, tx) => match state.set_clean(name, wanted.clean, tx.now) {
+    :done => http.json_of(200, view(state.inventory, name))
+    :missing => fail no_catalog()
+    :not_clean(pair) => http.json(409, json.encode(NotClean {
+      error: "not_clean",
+      message: "a group holds two records of this catalog",
+      a: pair.a,
+      b: pair.b,
+    }))
   })
 }

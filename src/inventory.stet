@@ -155,6 +155,17 @@ pub fn Inventory.add_catalog(edit self, name: CatalogName, is_clean: Bool) -> Bo
   true
 }
 
+// Call this through `State.set_clean`, which checks the groups and has the queue catch up.
+pub fn Inventory.set_clean(edit self, name: Str, is_clean: Bool) {
+  @catalogs.put(name, Catalog { is_clean })
+}
+
+pub fn Inventory.is_from(self, record: Text, name: Str) -> Bool {
+  claim result == (@records.row(record)?.catalog == name)
+
+  @records.read(record, row => row.catalog == name) == true
+}
+
 pub type Addition = added | unchanged | other_text | other_catalog
 
 // A record never changes, since reviewers' answers are about its text.

@@ -31,7 +31,7 @@ fn add_routes(edit router: http.Router<Text>) {
     unsure.add_routes(edit group)
   })
 
-  pairing.add_job(edit router)
+  pairing.add_jobs(edit router)
   router.health("/healthz", () => true)
 }
 

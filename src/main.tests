@@ -1027,6 +1027,103 @@ test "of two answers at the same time that would join a clean catalog's records,
   })
 }
 
+fn set_clean(admin: TestClient, name: Str, is_clean: Bool) -> Reply {
+  admin.patch("/catalogs/{name}", json.object().put("clean", is_clean).finish())
+}
+
+test "a catalog stops being clean, and only becomes so again once no group has two of its records" {
+  with_server(() => {
+    (root, team) = two_catalogs()
+    d = say(team.bob, "n1", "n2", "same").text_at("id")
+    listed = team.sue.get("/disputes")
+    expect listed.json_at("disputes.0.against") == "[]"
+    expect listed.json_at("disputes.0.clean_catalog") == norths_reason
+    expect team.sue.post("/disputes/{d}/accept", "").text_at("error") == "contradicted"
+
+    off = set_clean(root, "north", false)
+    expect off.status() == 200 and off.body == `{"name":"north","clean":false,"records":2}`
+    wait_for_pairs(root)
+    expect pairs_open(root) == 5
+    still = team.sue.get("/disputes")
+    expect still.text_at("disputes.0.answer.id") == d and not still.contains("clean_catalog")
+    expect team.sue.post("/disputes/{d}/accept", "").status() == 200
+
+    refused = set_clean(root, "north", true)
+    expect refused.status() == 409 and refused.text_at("error") == "not_clean"
+    expect refused.text_at("a") == "n1" and refused.text_at("b") == "n2"
+    expect root.get("/catalogs").json_at("catalogs.0") == off.body
+
+    _ = team.sue.delete("/answers/{d}")
+    expect set_clean(root, "north", true).status() == 200
+    wait_for_pairs(root)
+    expect pairs_open(root) == 4
+  })
+}
+
+test "only an administrator changes a catalog, and only whether it's clean" {
+  with_server(() => {
+    (root, team) = two_catalogs()
+    catalogs = root.get("/catalogs").body
+    expect set_clean(team.sue, "north", false).status() == 403
+    for name in ["west", "North%20Star"] {
+      unknown = set_clean(root, name, true)
+      expect unknown.status() == 404 and unknown.text_at("error") == "no_catalog"
+    }
+
+    for body in [`{}`, `{"clean":null}`, `{"clean":false,"name":"west"}`] {
+      expect root.patch("/catalogs/north", body).status() == 400
+    }
+
+    expect set_clean(root, "north", true).status() == 200
+    expect root.get("/catalogs").body == catalogs
+  })
+}
+
+test "an unsure pair isn't listed while a clean catalog settles it" {
+  with_server(() => {
+    (root, team) = two_catalogs()
+    _ = say(team.ann, "n2", "s1", "unsure")
+    listed = team.sue.get("/unsure")
+    expect pairs_on(listed) == ["n2s1"]
+    expect listed.text_at("pairs.0.a.catalog") == "north"
+    expect listed.text_at("pairs.0.b.catalog") == "south"
+
+    _ = say(team.bob, "n1", "s1", "same")
+    expect team.sue.get("/unsure").body == `{"pairs":[]}`
+    _ = set_clean(root, "north", false)
+    expect team.sue.get("/unsure").body == listed.body
+  })
+}
+
+test "making a catalog clean and joining two of its records can't both happen" {
+  with_server(() => {
+    (root, team) = two_catalogs()
+    _ = set_clean(root, "north", false)
+    replies = simulate(only: [], () => tasks.map_index(2, i => {
+      if i == 0 { set_clean(root, "north", true) } else { say(team.ann, "n1", "n2", "same") }
+    }))
+
+    expect replies[0].status() == if replies[1].text_at("status") == "disputed" { 200 } else { 409 }
+    wait_for_pairs(root)
+    expect pairs_open(root) == 4
+  })
+}
+
+test "whatever fails, the queue catches up with a change to a catalog" {
+  set_time_limit(120s)
+  with_server(() => {
+    (root, team) = two_catalogs()
+    replies = simulate(() => tasks.map_index(2, i => {
+      if i == 0 { set_clean(root, "north", false) } else { team.ann.post("/next", "") }
+    }))
+
+    is_clean = root.get("/catalogs").json_at("catalogs.0.clean") == "true"
+    expect not (is_clean and replies[0].end is :status(200))
+    wait_for_pairs(root)
+    expect pairs_open(root) == if is_clean { 4 } else { 5 }
+  })
+}
+
 // Uploads the same 36 T-shirts in two wordings.
 fn upload_shirts(admin: TestClient, first: Str?, second: Str?) {
   var north = List<(Text, Text)>(), south = List<(Text, Text)>()
@@ -1096,6 +1193,7 @@ fn set_up_team(name: Str) -> Customer {
   _ = add_catalog(admin, name)
   _ = upload(admin, [("{name}1", "{name} mug"), ("{name}2", "{name} big mug")])
   _ = upload(admin, [("{name}3", "{name} red mug"), ("{name}4", "{name} blue mug")], name)
+  _ = set_clean(admin, name, true)
   _ = next(reviewer)
   for (pair, verdict) in triangle { _ = answer(reviewer, pair, verdict) }
   _ = reviewer.get("/verdict?a=a&b=c")
@@ -1117,10 +1215,10 @@ fn set_up_team(name: Str) -> Customer {
     people: [admin, senior, reviewer],
     refused: [
       (senior, "/records"),
-      (senior, "POST /catalogs"),
+      (senior, "POST PATCH /catalogs/*"),
       (senior, "/members/*"),
       (reviewer, "/records"),
-      (reviewer, "POST /catalogs"),
+      (reviewer, "POST PATCH /catalogs/*"),
       (reviewer, "/members/*"),
       (reviewer, "/disputes/*"),
       (reviewer, "/unsure"),

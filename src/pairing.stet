@@ -1,4 +1,5 @@
 // Finds the likely pairs in the background, since a large upload would hold up every other write.
+// For the same reason, this is where the queue catches up with a change to a catalog.
 import server/http
 import server/jobs
 import server/rules
@@ -7,6 +8,7 @@ import ./state { database, State }
 
 // Other writers wait for a step, so it's kept short.
 const records_per_step = 5
+const pairs_per_step = 1_000
 
 // One change may only write so much.
 const copies_per_change = 1_000
@@ -22,9 +24,13 @@ pub fn mark_old_copies() {
   }
 }
 
-pub fn add_job(edit router: http.Router<Text>) {
+pub fn add_jobs(edit router: http.Router<Text>) {
   router.background(
     () => jobs.when_due(database, state => state.inventory.records.times(it => it.waiting), step)
+  )
+
+  router.background(
+    () => jobs.when_due(database, state => state.questions.rechecks.times(it => it.due), recheck)
   )
 }
 
@@ -38,4 +44,8 @@ fn step(edit state: State, edit _tx: Tx, due: Str) {
 
     state.find_pairs(id)
   }
+}
+
+fn recheck(edit state: State, edit _tx: Tx, _due: Int) {
+  state.questions.recheck_next(state.answers, state.inventory, pairs_per_step)
 }

@@ -9,8 +9,13 @@ import ./words { Similarity }
 
 const hold_time = 15m
 
+// While the queue catches up, it may begin with any number of settled pairs. Other writers wait for
+// a reviewer's request, so that gives up after this many.
+const max_skipped = 2_000
+
 // `is_settled` keeps a pair out of the queue, so that finding the next one stays quick. Call
-// `Questions.refresh` whenever the accepted answers change, or `State.rules` won't be proved.
+// `Questions.refresh` whenever the accepted answers change, and `Questions.recheck_all` when a
+// catalog does, or `State.rules` won't be proved.
 pub data Question { similarity: Similarity, is_settled: Bool = false }
 
 // `open` is the queue, with the most similar pair first.
@@ -32,9 +37,22 @@ pub HoldIndexes is store.Indexes<Text, Hold> {
   fn add_keys(edit self, _reviewer: Text, hold: Hold) { @pair.add(hold.pair) }
 }
 
+// A change to a catalog may settle or reopen more pairs than one change can write. So a job checks
+// them all again, in order, and `last` is how far it has come.
+pub data Recheck { last: Pair?, due: Moment }
+pub data RecheckIndexes { due: store.Due }
+
+pub RecheckIndexes is store.Indexes<Int, Recheck> {
+  fn add_keys(edit self, _key: Int, recheck: Recheck) { @due.add(recheck.due) }
+}
+
+// There's one recheck at most, which has this key.
+const only = 0
+
 pub type Questions {
   pub readonly pairs: store.Table<Pair, Question, store.InMemory, QuestionIndexes> = store.Table(),
   pub readonly holds: store.Table<Text, Hold, store.InMemory, HoldIndexes> = store.Table(),
+  pub readonly rechecks: store.Table<Int, Recheck, store.InMemory, RecheckIndexes> = store.Table(),
 }
 
 pub Questions is store.Tables { may edit }
@@ -48,7 +66,11 @@ pub spec fn Questions.keeps_pairs_of(self, before: Questions) -> Bool {
   }
 }
 
-// If this is a likely pair, it's marked as settled exactly when it is.
+pub spec fn Questions.awaits_recheck(self, pair: Pair) -> Bool {
+  @rechecks.row(only) is some(recheck) and not (recheck.last is some(last) and pair <= last)
+}
+
+// If this is a likely pair, it's marked as settled exactly when it is, or awaits its recheck.
 pub spec fn Questions.is_right_about(
   self,
   answers: Answers,
@@ -56,11 +78,15 @@ pub spec fn Questions.is_right_about(
   pair: Pair,
 ) -> Bool {
   question = @pairs.row(pair) else return true
-  question.is_settled == answers.settles(inventory, pair.a, pair.b)
+  @awaits_recheck(pair) or question.is_settled == answers.settles(inventory, pair.a, pair.b)
 }
 
 pub spec fn Questions.is_current(self, answers: Answers, inventory: Inventory) -> Bool {
   every pair: Pair { @is_right_about(answers, inventory, pair) }
+}
+
+pub spec fn Questions.has_caught_up(self) -> Bool {
+  every pair: Pair { @pairs.row(pair) is none or not @awaits_recheck(pair) }
 }
 
 spec fn Questions.has_match(self, record: Text, found: Match) -> Bool {
@@ -222,6 +248,42 @@ fn Questions.refresh_record(
   }
 }
 
+// Starts a recheck from the first pair, even if one is under way.
+pub fn Questions.recheck_all(edit self, now: Moment) {
+  @rechecks.put(only, Recheck { last: none, due: now })
+}
+
+pub fn Questions.recheck(self) -> Recheck? { @rechecks.get(only) }
+
+// Checks the next `count` pairs of the recheck that's under way.
+pub fn Questions.recheck_next(edit self, answers: Answers, inventory: Inventory, count: Int) {
+  require count > 0
+  claim @keeps_pairs_of(old self)
+  claim if (old self).is_current(answers, inventory) { @is_current(answers, inventory) }
+
+  recheck = @recheck() else return
+  rows = @pairs.all().after(recheck.last).limit(count).to_list()
+  var groups = GroupCache()
+  for (pair, question) in rows {
+    invariant groups.is_true_to(answers, inventory)
+
+    is_settled = groups.settles(answers, inventory, pair)
+    if is_settled != question.is_settled { @pairs.put(pair, Question { ..question, is_settled }) }
+  }
+
+  if rows.size < count {
+    @rechecks.remove(only)
+  } else {
+    // The job only counts a step that changes its row's time.
+    @rechecks.put(only, Recheck { last: rows[count - 1].0, due: recheck.due + 1ms })
+  }
+}
+
+// Returns whether the pair is settled, if it's a likely one and the queue is sure to know.
+pub fn Questions.is_settled(self, pair: Pair) -> Bool? {
+  if @rechecks.has(only) { none } else { @pairs.get(pair)?.is_settled }
+}
+
 // Nothing settles the pair, and the reviewer hasn't answered it.
 spec fn is_open_to(answers: Answers, inventory: Inventory, reviewer: Text, pair: Pair) -> Bool {
   not answers.settles(inventory, pair.a, pair.b) and not answers.has_standing_answer(reviewer, pair)
@@ -258,9 +320,10 @@ pub fn Questions.hand_out(
       and not answers.are_different(inventory, hold.pair.a, hold.pair.b)
   }
 
-  // A reviewer only gets nothing if no pair is free for them.
+  // Once the queue has caught up, a reviewer only gets nothing if no pair is free for them.
   claim every pair: Pair {
     if (old self).is_current(answers, inventory)
+        and (old self).has_caught_up()
         and (old self).is_free_for(answers, inventory, reviewer, pair, now) {
       result is not none
     }
@@ -302,20 +365,31 @@ fn Questions.first_free(
   proved require @holds.row(reviewer) is none
   claim if result is some(pair) { @is_free_for(answers, inventory, reviewer, pair, now) }
   claim every pair: Pair {
-    if @is_current(answers, inventory) and @is_free_for(answers, inventory, reviewer, pair, now) {
+    if @is_current(answers, inventory)
+        and @has_caught_up()
+        and @is_free_for(answers, inventory, reviewer, pair, now) {
       result is not none
     }
   }
 
+  var groups = GroupCache(), skipped = 0
   for row in @pairs.all_by(it => it.open) {
+    invariant groups.is_true_to(answers, inventory)
     invariant every free: Pair {
-      if @is_current(answers, inventory) and @is_free_for(answers, inventory, reviewer, free, now) {
+      if @is_current(answers, inventory)
+          and @has_caught_up()
+          and @is_free_for(answers, inventory, reviewer, free, now) {
         _rest.rows_left().has(free)
       }
     }
 
     pair = row.key()
-    if not @is_held(pair, now) and can_ask(answers, inventory, reviewer, pair) { return pair }
+    if @rechecks.has(only) and groups.settles(answers, inventory, pair) {
+      skipped += 1
+      if skipped == max_skipped { break }
+    } else if not @is_held(pair, now) and can_ask(answers, inventory, reviewer, pair) {
+      return pair
+    }
   }
 
   none

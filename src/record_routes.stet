@@ -57,7 +57,7 @@ data Progress is Json {
 fn show_progress(_: SignedIn<Text>, request: Request) -> Progress {
   database.read(request, state => Progress {
     records: state.inventory.records.size(),
-    records_waiting: state.inventory.records.all_by(it => it.waiting.index).count(),
+    records_waiting: state.records_waiting(),
     pairs: state.questions.pairs.size(),
     pairs_open: state.questions.pairs.all_by(it => it.open).count(),
     disputes: state.answers.rows.count_by(it => it.status, Status.disputed.name),

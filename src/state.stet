@@ -20,7 +20,8 @@ pub const database = saved_state.Database<State>.new()
 
 pub proof fn new_state_is_consistent() { claim State {}.answers.is_consistent() }
 
-// The queue has exactly the likely pairs that the accepted answers and clean catalogs don't settle.
+// The queue has exactly the likely pairs that the accepted answers and clean catalogs don't settle,
+// but for those that await a recheck.
 pub spec fn State.has_current_queue(self) -> Bool { @questions.is_current(@answers, @inventory) }
 
 pub proof fn new_state_has_current_queue() { claim State {}.has_current_queue() }
@@ -29,6 +30,38 @@ pub proof fn new_state_has_current_queue() { claim State {}.has_current_queue() 
 pub fn State.find_pairs(edit self, record: Str) {
   matches = @inventory.compare(record)
   @questions.add(@answers, @inventory, record, matches)
+}
+
+// Counts the records that wait to be paired, or whose pairs with higher ids await a recheck.
+pub fn State.records_waiting(self) -> Int {
+  unpaired = @inventory.records.all_by(it => it.waiting.index)
+  recheck = @questions.recheck() else return unpaired.count()
+  from = recheck.last?.a else ""
+  @inventory.records.all().from(from).count() + unpaired.keys().count(id => id < from)
+}
+
+// `not_clean` has two of the catalog's records that are in one group.
+pub type Cleaning = done | missing | not_clean(Pair)
+
+pub fn State.set_clean(edit self, name: Str, is_clean: Bool, now: Moment) -> Cleaning {
+  claim if (old self).has_current_queue() { @has_current_queue() }
+  claim (result is :missing) == ((old @inventory).catalogs.row(name) is none)
+  claim if result is :not_clean(pair) {
+    is_clean and @answers.is_listed_twice(@inventory, name, pair)
+  }
+
+  claim if result is :done {
+    @inventory.catalogs.row(name)?.is_clean == is_clean
+  } else {
+    identical(self, old self)
+  }
+
+  catalog = @inventory.catalogs.get(name) else return :missing
+  if catalog.is_clean == is_clean { return :done }
+  if is_clean and @answers.listed_twice(@inventory, name) is some(pair) { return :not_clean(pair) }
+  @inventory.set_clean(name, is_clean)
+  @questions.recheck_all(now)
+  :done
 }
 
 pub fn State.give_answer(

@@ -65,7 +65,7 @@ test "nobody changes a record's text or removes a record, even while it waits" {
   )
 }
 
-test "only an administrator adds a catalog, and nobody removes one" {
+test "only an administrator adds or changes a catalog, and nobody removes one" {
   for (role, expected) in [(2, true), (1, false)] {
     expect is_allowed(State {}, "root", role, state => {
       _ = state.inventory.add_catalog("north", true)
@@ -74,6 +74,12 @@ test "only an administrator adds a catalog, and nobody removes one" {
 
   var before = State {}
   _ = before.inventory.add_catalog("north", true)
+  for (role, expected) in [(2, true), (1, false)] {
+    expect is_allowed(before, "root", role, state => {
+      _ = state.set_clean("north", false, Moment.epoch())
+    }) == expected
+  }
+
   expect not is_allowed(before, "root", 2, state => remove_catalog(edit state.inventory, "north"))
 }
 
@@ -316,7 +322,40 @@ fn Both.say(edit self, who: Int, x: Int, y: Int, verdict: Verdict) {
   @model.lent.retain(lent => (lent.who, lent.x, lent.y) != (who, x, y))
 }
 
+fn Both.is_catching_up(self) -> Bool { @state.questions.recheck() is not none }
+
+fn Both.catch_up(edit self) {
+  while @is_catching_up() {
+    @state.questions.recheck_next(@state.answers, @state.inventory, 4)
+  }
+}
+
+// The model has no queue that could lag, so it only says that what's handed out isn't settled.
+fn Both.ask_meanwhile(self, who: Int) {
+  var questions = copy @state.questions
+  hold = questions.hand_out(@state.answers, @state.inventory, "{who}", @now) else return
+  expect @model.pairs().any(((x, y)) => pair_of(x, y) == hold.pair and @model.verdict(x, y) is none)
+}
+
+fn Both.set_clean(edit self, name: Str, is_clean: Bool) {
+  var twice = List<Pair>()
+  for (x, y, verdict) in @model.facts() {
+    if x < y and verdict is :same and @model.catalogs[x] == name and @model.catalogs[y] == name {
+      twice.push(pair_of(x, y))
+    }
+  }
+
+  outcome = @state.set_clean(name, is_clean, @now)
+  if is_clean and not twice.is_empty() {
+    expect outcome is :not_clean(pair) and twice.has(pair)
+  } else {
+    expect outcome is :done
+    if is_clean { _ = @model.clean.add(name) } else { _ = @model.clean.swap_remove(name) }
+  }
+}
+
 fn Both.ask(edit self, who: Int) -> (Int, Int)? {
+  @catch_up()
   expected = @model.ask(who)
   handed = @state.questions.hand_out(@state.answers, @state.inventory, "{who}", @now)
   expect handed?.pair == expected.map(((x, y)) => pair_of(x, y))
@@ -461,7 +500,13 @@ fn Both.check(self) {
     == @model.uploaded.difference(@model.paired).map(item => "{item}").sorted()
 
   open = @model.pairs().filter(((x, y)) => @model.verdict(x, y) is none)
-  expect @state.questions.pairs.all_by(it => it.open).keys() == open.map(((x, y)) => pair_of(x, y))
+  queue = @state.questions.pairs.all_by(it => it.open).keys()
+  if @is_catching_up() {
+    expect max(waiting.size, 1) <= @state.records_waiting() <= @model.uploaded.size
+  } else {
+    expect queue == open.map(((x, y)) => pair_of(x, y))
+    expect @state.records_waiting() == waiting.size
+  }
 
   facts = @model.facts()
   var groups = List<List<Text>>(), in_doubt = List<Pair>()
@@ -527,6 +572,53 @@ test "the State agrees with the model after every step, with catalogs" (
     both.take_step(step)
     both.check()
   }
+}
+
+type Turn = step(Step) | same(Item, Item) | set_clean(Source, Bool) | recheck(Person)
+
+test "the State agrees with the model while catalogs change, and the queue catches up" (
+  sources: [Source; 6],
+  turns: [Turn; 30],
+) {
+  set_time_limit(120s)
+  var both = with_catalogs(sources)
+  for item in [4, 0, 2, 3] { both.find_pairs(item) }
+  for turn in turns {
+    match turn {
+      :step(step) => both.take_step(step)
+      :same(x, y) => both.take_step(:say(0, x, y, :same))
+      :set_clean(source, is_clean) =>
+        both.set_clean(["north", "south", "west"][source % 3], is_clean)
+      :recheck(n) =>
+        both.state.questions.recheck_next(both.state.answers, both.state.inventory, n + 1)
+    }
+
+    both.check()
+    both.ask_meanwhile(1)
+  }
+
+  both.catch_up()
+  both.check()
+}
+
+test "a reviewer isn't kept waiting by a queue that begins with thousands of settled pairs" {
+  var state = State {}
+  _ = state.inventory.add_catalog("north", false)
+  for n in 0..300 {
+    _ = state.inventory.add("{n}", "red kettle", Moment.epoch(), "north")
+    state.find_pairs("{n}")
+  }
+
+  _ = state.inventory.add("x", "red kettle 2L", Moment.epoch())
+  state.find_pairs("x")
+  expect state.set_clean("north", true, Moment.epoch()) is :done
+  expect state.questions.hand_out(state.answers, state.inventory, "ann", Moment.epoch()) is none
+  expect state.records_waiting() == 301
+
+  state.questions.recheck_next(state.answers, state.inventory, 2_000)
+  expect state.records_waiting() > 0
+  expect state.questions.hand_out(state.answers, state.inventory, "ann", Moment.epoch())?.pair
+    == Pair { a: "0", b: "x" }
 }
 
 // Drawn steps seldom make two groups of several records.

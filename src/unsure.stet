@@ -55,8 +55,8 @@ pub fn open_pairs(state: State, last: Pair?, most: Int) -> List<Pair> {
     if pairs.last() == pair { continue }
 
     // Most of these are likely pairs, which the queue already knows about.
-    is_settled = state.questions.pairs.get(pair)?.is_settled
-      else groups.settles(state.answers, state.inventory, pair)
+    is_settled =
+      state.questions.is_settled(pair) else groups.settles(state.answers, state.inventory, pair)
     if not is_settled { pairs.push(pair) }
   }
 
