@@ -266,7 +266,7 @@ fn Inventory.best_matches(self, record: Record, scope: Scope, room: Int) -> List
 
 // Only skips wordings that can't be among the best, unless it runs out of `room` for their words.
 fn Inventory.best_wordings(self, record: Record, scope: Scope, room: Int) -> List<Match> {
-  var search = Search { words: record.words, room }
+  var search = Search { words: record.words, scope, room }
 
   // This comes first, so that it's found even by a search that runs out of room.
   for id in @worded_like(record, scope, 1) { search.consider(id, record.words) }
@@ -321,6 +321,7 @@ fn Inventory.next_size(self, word: Text, source: Text, size: Int) -> Int? {
 // the records that were read, and `lowest` the lowest of those ids for each wording.
 data Search {
   words: List<Text>,
+  scope: Scope,
   room: Int,
   best: List<Match> = [],
   seen: Set<Text> = Set(),
@@ -334,19 +335,25 @@ fn Search.would_keep(self, id: Str, similarity: Similarity) -> Bool {
   similarity > last.similarity or (similarity == last.similarity and id < last.id)
 }
 
+// A wording that several catalogs have is met in each, but takes one place and uses its room once.
+// This returns the lowest id that it was met with before.
+fn Search.meet(edit self, id: Str, other: [Text]) -> Text? {
+  if @scope is :within(_) { return none }
+  wording = other.join(" ")
+  met = @lowest.get(wording)
+  if not (met is some(lower) and lower < id) { @lowest[wording] = id }
+  met
+}
+
 fn Search.consider(edit self, id: Str, other: [Text]) {
   _ = @seen.add(id)
-
-  // A wording that several catalogs have is met in each, but takes one place, and its room once.
-  wording = other.join(" ")
-  if @lowest.get(wording) is some(met) {
+  if @meet(id, other) is some(met) {
     if met < id { return }
     @best.retain(found => found.id != met)
   } else {
     @room -= other.size
   }
 
-  @lowest[wording] = id
   similarity = words.similarity(@words, other)
   if not @would_keep(id, similarity) { return }
   @best.push(Match { id, similarity })
