@@ -4,7 +4,7 @@
 // that nothing has to be undone when an answer is withdrawn.
 import json { Json }
 import server/store
-import ./inventory { Inventory }
+import ./inventory { Inventory, Listing }
 import ./pair { Pair }
 
 part lemmas/answers
@@ -170,6 +170,13 @@ pub spec fn Answers.is_consistent(self) -> Bool {
   }
 }
 
+// Each answer is about two records that have been uploaded.
+pub spec fn Answers.are_about(self, inventory: Inventory) -> Bool {
+  every id: Text {
+    if @rows.row(id) is some(answer) { inventory.has_both(answer.pair) }
+  }
+}
+
 // No group holds two records of one clean catalog.
 pub spec fn Answers.keep_clean(self, inventory: Inventory) -> Bool {
   every x: Text {
@@ -184,6 +191,15 @@ pub spec fn Answers.is_listed_twice(self, inventory: Inventory, name: Text, pair
   @are_same(pair.a, pair.b)
     and inventory.records.row(pair.a)?.catalog == name
     and inventory.records.row(pair.b)?.catalog == name
+}
+
+// Any two records that are in one group were so in `before`.
+pub spec fn Answers.join_no_more_than(self, before: Answers) -> Bool {
+  every x: Text {
+    every y: Text {
+      if @are_same(x, y) { before.are_same(x, y) }
+    }
+  }
 }
 
 pub spec fn Answers.rules_out(self, inventory: Inventory, pair: Pair, verdict: Verdict) -> Bool {
@@ -405,12 +421,40 @@ pub fn Answers.listed_twice(self, inventory: Inventory, name: Str) -> Pair? {
     if @is_listed_twice(inventory, name, pair) { result is not none }
   }
 
-  for group in @groups() {
-    listed = group.filter(record => inventory.is_from(record, name))
-    if listed.size >= 2 { return Pair { a: listed[0], b: listed[1] } }
+  groups = @groups()
+  for at, group in groups {
+    invariant every i in 0..at { has_one_at_most(groups[i], inventory, name) }
+
+    if two_from(group, inventory, name) is some(pair) { return pair }
+  }
+
+  prove every pair: Pair { not @is_listed_twice(inventory, name, pair) } by {
+    group_has_links(self, pair.a, pair.b)
+    same_is_symmetric(self, pair.a, pair.b)
+    prove if @are_same(pair.a, pair.b) {
+      any group in groups { group.has(pair.b) }
+    }
+
+    prove every group in groups {
+      if group.has(pair.b) and @are_same(pair.b, pair.a) { group.has(pair.a) }
+    }
   }
 
   none
+}
+
+fn two_from(group: [Text], inventory: Inventory, name: Str) -> Pair? {
+  claim if result is some(pair) {
+    every record in [pair.a, pair.b] {
+      group.has(record) and inventory.records.row(record)?.catalog == name
+    }
+  } else {
+    has_one_at_most(group, inventory, name)
+  }
+
+  listed = group.filter(record => inventory.is_from(record, name))
+  first = try listed.first()
+  Pair.between(first, try listed.first_where(record => record != first))
 }
 
 pub fn Answers.is_in_dispute(self, group: [Text]) -> Bool {
@@ -562,31 +606,59 @@ pub fn GroupCache.settles(edit self, answers: Answers, inventory: Inventory, pai
 // Two records of a clean catalog, of which one is in the group of each of a pair's records.
 pub data Crossing { catalog: Text, near_a: Text, near_b: Text }
 
-// There are none for a pair that's in one group.
+pub spec fn Crossing.parts(self, answers: Answers, inventory: Inventory, pair: Pair) -> Bool {
+  not answers.are_same(pair.a, pair.b)
+    and answers.are_same(pair.a, @near_a)
+    and answers.are_same(pair.b, @near_b)
+    and inventory.is_in_clean(@near_a, @catalog)
+    and inventory.is_in_clean(@near_b, @catalog)
+}
+
 pub fn Answers.crossings(self, inventory: Inventory, pair: Pair) -> List<Crossing> {
+  claim every crossing in result { crossing.parts(self, inventory, pair) }
   claim every crossing: Crossing {
-    result.has(crossing)
-      == (not @are_same(pair.a, pair.b)
-        and @are_same(pair.a, crossing.near_a)
-        and @are_same(pair.b, crossing.near_b)
-        and inventory.is_in_clean(crossing.near_a, crossing.catalog)
-        and inventory.is_in_clean(crossing.near_b, crossing.catalog))
+    if crossing.parts(self, inventory, pair) { result.has(crossing) }
   }
 
   if not inventory.has_catalogs() { return [] }
   first = @spread([pair.a])
   if first.has(pair.b) { return [] }
   (left, right) = (inventory.clean_listings(first), inventory.clean_listings(@spread([pair.b])))
+  match_up(left, right)
+}
+
+// Returns every way to take a record from each list, so that both are from one catalog.
+fn match_up(left: [Listing], right: [Listing]) -> List<Crossing> {
+  claim every crossing: Crossing {
+    result.has(crossing)
+      == (left.has(Listing { record: crossing.near_a, catalog: crossing.catalog })
+        and right.has(Listing { record: crossing.near_b, catalog: crossing.catalog }))
+  }
+
   var crossings = List<Crossing>()
-  for one in left {
-    for other in right {
-      if one.catalog == other.catalog {
-        crossings.push(Crossing { catalog: one.catalog, near_a: one.record, near_b: other.record })
-      }
+  for at, one in left {
+    invariant every crossing: Crossing {
+      crossings.has(crossing)
+        == (left[..at].has(Listing { record: crossing.near_a, catalog: crossing.catalog })
+          and right.has(Listing { record: crossing.near_b, catalog: crossing.catalog }))
     }
+
+    crossings += crossings_from(one, right)
   }
 
   crossings
+}
+
+fn crossings_from(one: Listing, others: [Listing]) -> List<Crossing> {
+  claim every crossing: Crossing {
+    result.has(crossing)
+      == (one == Listing { record: crossing.near_a, catalog: crossing.catalog }
+        and others.has(Listing { record: crossing.near_b, catalog: crossing.catalog }))
+  }
+
+  others
+    .filter(other => other.catalog == one.catalog)
+    .map(other => Crossing { catalog: one.catalog, near_a: one.record, near_b: other.record })
 }
 
 pub fn Answers.contradicts(self, inventory: Inventory, pair: Pair, verdict: Verdict) -> Bool {
@@ -630,6 +702,7 @@ pub fn Answers.add(
 // Returns false unless there's such an answer, and it stands.
 pub fn Answers.withdraw(edit self, id: Str, member: Str) -> Bool {
   claim if (old self).is_consistent() { @is_consistent() }
+  claim @join_no_more_than(old self)
   claim result == ((old @rows).row(id) is some(was) and was.status is :accepted | :disputed)
   claim if result {
     @has_new_status(old self, id, :withdrawn, member)
@@ -640,13 +713,14 @@ pub fn Answers.withdraw(edit self, id: Str, member: Str) -> Bool {
   answer = @rows.get(id) else return false
   if not answer.status.stands() { return false }
   @rows.put(id, Answer { ..answer, status: :withdrawn, decided_by: member })
-  proof stays_consistent(old self, self, Inventory(), id)
+  proof groups_only_split(old self, self)
   true
 }
 
 // Returns the answers as they'd be once `member` had withdrawn these. Copying a table is cheap.
 pub fn Answers.without(self, ids: [Text], member: Str) -> Answers {
   claim if @is_consistent() { result.is_consistent() }
+  claim result.join_no_more_than(self)
   claim if ids.is_empty() { identical(result, self) }
   claim every id: Text {
     if ids.has(id) and @rows.row(id) is some(was) and was.status is :accepted | :disputed {

@@ -34,7 +34,7 @@ data NewCatalog is Json { name: CatalogName, clean: Bool }
 
 fn add(admin: Admin, request: Request, new: NewCatalog) -> Response {
   database.write(request, admin, (state, _) => {
-    if not state.inventory.add_catalog(new.name, new.clean) {
+    if not state.add_catalog(new.name, new.clean) {
       fail error.conflict("a catalog has this name", code: "name_taken")
     }
 

@@ -121,7 +121,20 @@ pub fn Paths.to(self, answers: Answers, end: Text) -> List<Text> {
     if links(answers, @start(), end, other) { result.size <= other.size }
   }
 
-  @search.trace_back(Place { record: end, is_past_different: false })
+  place = Place { record: end, is_past_different: false }
+  prove every steps: Steps {
+    if answers.leads(steps.count, @start(), end) { @search.has_seen(place) }
+  } by {
+    sees_the_group(answers, @search, @search.start, steps.count, end)
+  }
+
+  prove every other: List<Text> {
+    if links(answers, @start(), end, other) { @search.distance(place) <= other.size }
+  } by {
+    sees_shorter_chains(answers, @search, none, [], other.size + 1, other)
+  }
+
+  @search.trace_back(place)
 }
 
 fn links_from(answers: Answers, place: Place) -> List<Link> {

@@ -1,6 +1,7 @@
 // The uploaded records, their catalogs, and the search for those that are alike.
 import unicode
 import server/store
+import ./pair { Pair }
 import ./words { Similarity }
 
 // A search finds this many earlier records, so that a thousand copies of one product don't make
@@ -114,6 +115,29 @@ pub spec fn Inventory.is_in_clean(self, record: Text, name: Text) -> Bool {
 // They're two records of one clean catalog.
 pub spec fn Inventory.keeps_apart(self, x: Text, y: Text) -> Bool {
   x != y and any name: Text { @is_in_clean(x, name) and @is_in_clean(y, name) }
+}
+
+// Each record's catalog is one that has been added.
+pub spec fn Inventory.has_every_catalog(self) -> Bool {
+  every id: Text {
+    if @records.row(id)?.catalog is some(name) { @catalogs.row(name) is not none }
+  }
+}
+
+pub spec fn Inventory.has_both(self, pair: Pair) -> Bool {
+  @records.row(pair.a) is not none and @records.row(pair.b) is not none
+}
+
+// Each record of `before` is still here with its catalog, and each catalog is as it was.
+pub spec fn Inventory.extends(self, before: Inventory) -> Bool {
+  (every id: Text {
+    if before.records.row(id) is some(was) {
+      @records.row(id) is some(now) and now.catalog == was.catalog
+    }
+  })
+    and every name: Text {
+      if before.catalogs.row(name) is some(was) { @catalogs.row(name) == was }
+    }
 }
 
 // Without any, nothing needs to be looked up for each record of a large group.
@@ -231,6 +255,8 @@ fn rank(edit matches: List<Match>) { matches.sort_by(found => (-found.similarity
 // Ends a record's wait, and returns the earlier records to pair it with. Its own catalog is
 // searched apart from the others, so that its other sizes and colors can't crowd out their matches.
 pub fn Inventory.compare(edit self, id: Str) -> List<Match> {
+  claim @extends(old self) and (old self).extends(self)
+
   record = @record(id)
   matches = @best_matches(record, :within(record.source()), max_words_read)
     + @best_matches(record, :outside(record.source()), max_words_read)

@@ -19,7 +19,7 @@ pub fn mark_old_copies() {
   for ids in copies.chunks(copies_per_change) {
     database.change(rules.no_caller(), (state, tx) => {
       tx.allow_when_full()  // A server that's short of memory still has to start.
-      state.inventory.mark_copies(ids)
+      state.mark_copies(ids)
     })
   }
 }
@@ -40,7 +40,7 @@ fn step(edit state: State, edit _tx: Tx, due: Str) {
   for id in ids {
     // `State.rules` needs both of these.
     invariant state.questions.keeps_pairs_of(old state.questions)
-    invariant if (old state).has_current_queue() { state.has_current_queue() }
+    invariant if (old state).is_sound() { state.is_sound() }
 
     state.find_pairs(id)
   }

@@ -70,6 +70,13 @@ pub spec fn Questions.awaits_recheck(self, pair: Pair) -> Bool {
   @rechecks.row(only) is some(recheck) and not (recheck.last is some(last) and pair <= last)
 }
 
+// It has the pairs of `before`, and no others.
+pub spec fn Questions.has_pairs_of(self, before: Questions) -> Bool {
+  every pair: Pair {
+    @pairs.row(pair)?.similarity == before.pairs.row(pair)?.similarity
+  }
+}
+
 // If this is a likely pair, it's marked as settled exactly when it is, or awaits its recheck.
 pub spec fn Questions.is_right_about(
   self,
@@ -83,6 +90,11 @@ pub spec fn Questions.is_right_about(
 
 pub spec fn Questions.is_current(self, answers: Answers, inventory: Inventory) -> Bool {
   every pair: Pair { @is_right_about(answers, inventory, pair) }
+}
+
+// Each likely pair is of two records that have been uploaded.
+pub spec fn Questions.are_about(self, inventory: Inventory) -> Bool {
+  every pair: Pair { @pairs.row(pair) is none or inventory.has_both(pair) }
 }
 
 pub spec fn Questions.has_caught_up(self) -> Bool {
@@ -102,7 +114,9 @@ pub fn Questions.add(
   record: Str,
   matches: [Match],
 ) {
+  require inventory.records.has(record), every found in matches { inventory.records.has(found.id) }
   claim @keeps_pairs_of(old self)
+  claim if (old self).are_about(inventory) { @are_about(inventory) }
   claim if (old self).is_current(answers, inventory) { @is_current(answers, inventory) }
   claim every found in matches { @has_match(record, found) }
 
@@ -121,7 +135,7 @@ pub fn Questions.add(
 // Brings the queue up to date after answers about the `changed` records began or ceased to count.
 // That can only affect a pair that has a record in the group of one of those.
 pub fn Questions.refresh(edit self, answers: Answers, inventory: Inventory, changed: [Text]) {
-  claim @keeps_pairs_of(old self)
+  claim @has_pairs_of(old self)
   claim every pair: Pair {
     if answers.is_near(changed, pair.a)
         or answers.is_near(changed, pair.b)
@@ -173,7 +187,7 @@ fn Questions.refresh_group(
   proved require groups.is_true_to(answers, inventory)
   claim groups.is_true_to(answers, inventory)
   claim every x: Text { result.has(x) == answers.are_same(record, x) }
-  claim @keeps_pairs_of(old self)
+  claim @has_pairs_of(old self)
   claim every pair: Pair {
     if result.has(pair.a)
         or result.has(pair.b)
@@ -184,7 +198,7 @@ fn Questions.refresh_group(
 
   known = answers.known_about(inventory, record)
   for member in known.same {
-    invariant @keeps_pairs_of(old self) and groups.is_true_to(answers, inventory)
+    invariant @has_pairs_of(old self) and groups.is_true_to(answers, inventory)
     invariant every pair: Pair {
       if (known.same.has(pair.a) and not _rest.has(pair.a))
           or (known.same.has(pair.b) and not _rest.has(pair.b))
@@ -220,7 +234,7 @@ fn Questions.refresh_record(
 ) {
   proved require known.is_true_to(answers, inventory), groups.is_true_to(answers, inventory)
   claim groups.is_true_to(answers, inventory)
-  claim @keeps_pairs_of(old self)
+  claim @has_pairs_of(old self)
   claim every pair: Pair {
     if not pair.has(record) { @pairs.row(pair) == (old @pairs).row(pair) }
   }
@@ -258,24 +272,46 @@ pub fn Questions.recheck(self) -> Recheck? { @rechecks.get(only) }
 // Checks the next `count` pairs of the recheck that's under way.
 pub fn Questions.recheck_next(edit self, answers: Answers, inventory: Inventory, count: Int) {
   require count > 0
-  claim @keeps_pairs_of(old self)
+  claim @has_pairs_of(old self)
   claim if (old self).is_current(answers, inventory) { @is_current(answers, inventory) }
 
   recheck = @recheck() else return
-  rows = @pairs.all().after(recheck.last).limit(count).to_list()
-  var groups = GroupCache()
-  for (pair, question) in rows {
-    invariant groups.is_true_to(answers, inventory)
+  last = @pairs.all().after(recheck.last).limit(count).keys().get(count - 1)
+  if last is some(end) {
+    @refresh_pairs(answers, inventory, @pairs.all().after(recheck.last).through(end).keys())
 
-    is_settled = groups.settles(answers, inventory, pair)
-    if is_settled != question.is_settled { @pairs.put(pair, Question { ..question, is_settled }) }
+    // The job only counts a step that changes its row's time.
+    @rechecks.put(only, Recheck { last, due: recheck.due + 1ms })
+  } else {
+    @refresh_pairs(answers, inventory, @pairs.all().after(recheck.last).keys())
+    @rechecks.remove(only)
+  }
+}
+
+fn Questions.refresh_pairs(edit self, answers: Answers, inventory: Inventory, pairs: [Pair]) {
+  claim @has_pairs_of(old self)
+  claim every pair: Pair {
+    if pairs.has(pair) {
+      @pairs.row(pair)?.is_settled == answers.settles(inventory, pair.a, pair.b)
+    } else {
+      @pairs.row(pair) == (old @pairs).row(pair)
+    }
   }
 
-  if rows.size < count {
-    @rechecks.remove(only)
-  } else {
-    // The job only counts a step that changes its row's time.
-    @rechecks.put(only, Recheck { last: rows[count - 1].0, due: recheck.due + 1ms })
+  var groups = GroupCache()
+  for at, pair in pairs {
+    invariant groups.is_true_to(answers, inventory) and @has_pairs_of(old self)
+    invariant every i in 0..at {
+      @pairs.row(pairs[i])?.is_settled == answers.settles(inventory, pairs[i].a, pairs[i].b)
+    }
+
+    invariant every other: Pair {
+      pairs.has(other) or @pairs.row(other) == (old @pairs).row(other)
+    }
+
+    question = @pairs.get(pair) else panic("a pair is never removed")
+    is_settled = groups.settles(answers, inventory, pair)
+    if is_settled != question.is_settled { @pairs.put(pair, Question { ..question, is_settled }) }
   }
 }
 

@@ -1,10 +1,12 @@
 // Why a pair is settled: a chain of accepted answers, which may rest on a clean catalog in place of
 // an answer of different.
 import json { Json }
-import ./answers { Answers }
-import ./chains { joins, links }
+import ./answers { Answers, Crossing, same_is_symmetric, same_is_transitive }
+import ./chains { chain_is_sound, joins, links }
 import ./inventory { Inventory }
 import ./pair { Pair }
+
+part lemmas/reasons
 
 // Two records of the clean catalog `name`, in order.
 pub data CleanPair { name: Text, a: Text, b: Text }
@@ -14,30 +16,26 @@ pub CleanPair is Json
 pub data Reason { chain: List<Text> = [], clean: CleanPair? = none }
 
 // A way between two groups. Answers of same lead from a pair's two records to two of a catalog's.
-pub data Bridge {
-  catalog: Text,
-  near_a: Text,
-  near_b: Text,
-  from_a: List<Text>,
-  from_b: List<Text>,
-}
+pub data Bridge { crossing: Crossing, from_a: List<Text>, from_b: List<Text> }
 
 // The claims' terms. They read only the stored rows, and use none of the code's indexes or helpers.
 
 pub spec fn Bridge.parts(self, answers: Answers, inventory: Inventory, pair: Pair) -> Bool {
+  Crossing { catalog, near_a, near_b } = @crossing
   not answers.are_same(pair.a, pair.b)
-    and @near_a != @near_b
-    and inventory.is_in_clean(@near_a, @catalog)
-    and inventory.is_in_clean(@near_b, @catalog)
-    and links(answers, pair.a, @near_a, @from_a)
-    and links(answers, pair.b, @near_b, @from_b)
+    and near_a != near_b
+    and inventory.is_in_clean(near_a, catalog)
+    and inventory.is_in_clean(near_b, catalog)
+    and links(answers, pair.a, near_a, @from_a)
+    and links(answers, pair.b, near_b, @from_b)
 }
 
 spec fn Bridge.is_shown_as(self, chain: [Text], clean: CleanPair) -> Bool {
+  Crossing { catalog, near_a, near_b } = @crossing
   chain == @from_a + @from_b.reversed()
-    and clean.name == @catalog
+    and clean.name == catalog
     and clean.a < clean.b
-    and ((clean.a == @near_a and clean.b == @near_b) or (clean.a == @near_b and clean.b == @near_a))
+    and ((clean.a == near_a and clean.b == near_b) or (clean.a == near_b and clean.b == near_a))
 }
 
 // The chain settles the pair, with the help of `clean` if that's given.
@@ -82,11 +80,13 @@ pub fn shortest(answers: Answers, inventory: Inventory, pair: Pair) -> Reason {
 
   chain = chains.settling(answers, pair)
   bridge = shortest_bridge(answers, inventory, pair) else return Reason { chain }
+  proof bridge_is_sound(answers, inventory, pair, bridge)
   if 0 < chain.size <= bridge.size() { return Reason { chain } }
-  records = Pair.between(bridge.near_a, bridge.near_b) else panic("a bridge has two records")
+  Crossing { catalog, near_a, near_b } = bridge.crossing
+  records = Pair.between(near_a, near_b) else panic("a bridge has two records")
   Reason {
     chain: bridge.from_a + bridge.from_b.reversed(),
-    clean: CleanPair { name: bridge.catalog, a: records.a, b: records.b },
+    clean: CleanPair { name: catalog, a: records.a, b: records.b },
   }
 }
 
@@ -106,18 +106,28 @@ fn shortest_bridge(answers: Answers, inventory: Inventory, pair: Pair) -> Bridge
   }
 
   crossings = answers.crossings(inventory, pair)
+  proof crossings_are_complete(answers, inventory, pair, crossings)
   if crossings.is_empty() { return none }
   (from_a, from_b) = (chains.paths_from(answers, pair.a), chains.paths_from(answers, pair.b))
   var best: Bridge? = none
-  for crossing in crossings {
+  for at, crossing in crossings {
+    invariant if best is some(found) { found.parts(answers, inventory, pair) } else { at == 0 }
+    invariant every other: Bridge {
+      every i in 0..at {
+        if other.parts(answers, inventory, pair) and other.crossing == crossings[i] {
+          best is some(found) and found.size() <= other.from_a.size + other.from_b.size
+        }
+      }
+    }
+
+    proof crossing_has_two(answers, inventory, pair, crossing)
     bridge = Bridge {
-      catalog: crossing.catalog,
-      near_a: crossing.near_a,
-      near_b: crossing.near_b,
+      crossing,
       from_a: from_a.to(answers, crossing.near_a),
       from_b: from_b.to(answers, crossing.near_b),
     }
 
+    prove bridge.parts(answers, inventory, pair)
     if not (best is some(earlier) and earlier.size() <= bridge.size()) { best = bridge }
   }
 

@@ -33,8 +33,11 @@ fn upload(admin: Admin, request: Request, sent: Upload) -> Response {
     }
 
     var counts = Uploaded { added: 0, unchanged: 0 }
+    spec was_sound = state.is_sound()
     for at, record in sent.records {
-      match state.inventory.add(record.id, record.text, tx.now, sent.catalog) {
+      invariant if was_sound { state.is_sound() }
+
+      match state.add_record(record.id, record.text, tx.now, sent.catalog) {
         :added => counts.added += 1
         :unchanged => counts.unchanged += 1
         :other_text => fail id_taken(at, "a record with another text has this id")

@@ -2,8 +2,11 @@
 import server/saved_state { Tx }
 import server/store
 import ./access
-import ./answers { Answer, Answers, change_is_local, Outcome, Ruling, Verdict }
-import ./inventory { Inventory }
+import ./answers {
+  additions_settle_nothing, Answer, Answers, change_is_local, cleaning_is_safe, Outcome, Ruling,
+  Verdict,
+}
+import ./inventory { Addition, CatalogName, Inventory, RecordId, RecordText }
 import ./pair { Pair }
 import ./questions { Questions }
 
@@ -24,16 +27,73 @@ pub proof fn new_state_is_consistent() { claim State {}.answers.is_consistent() 
 // but for those that await a recheck.
 pub spec fn State.has_current_queue(self) -> Bool { @questions.is_current(@answers, @inventory) }
 
-pub proof fn new_state_has_current_queue() { claim State {}.has_current_queue() }
+// Nothing names a record or a catalog that isn't there. So adding one can't settle an old pair.
+pub spec fn State.has_no_loose_ends(self) -> Bool {
+  @inventory.has_every_catalog()
+    and @answers.are_about(@inventory)
+    and @questions.are_about(@inventory)
+}
+
+pub spec fn State.is_sound(self) -> Bool {
+  @has_no_loose_ends() and @has_current_queue() and @answers.keep_clean(@inventory)
+}
+
+pub proof fn new_state_is_sound() { claim State {}.is_sound() }
+
+proof fn growth_is_sound(before: State, after: State) {
+  require identical(after, State { ..before, inventory: after.inventory })
+  require after.inventory.extends(before.inventory)
+  claim if before.is_sound() and after.inventory.has_every_catalog() { after.is_sound() }
+
+  if before.is_sound() {
+    additions_settle_nothing(before.answers, before.inventory, after.inventory)
+  }
+}
+
+// Returns false if the name is taken.
+pub fn State.add_catalog(edit self, name: CatalogName, is_clean: Bool) -> Bool {
+  claim if (old self).is_sound() { @is_sound() }
+
+  is_added = @inventory.add_catalog(name, is_clean)
+  proof growth_is_sound(old self, self)
+  is_added
+}
+
+pub fn State.add_record(
+  edit self,
+  id: RecordId,
+  text: RecordText,
+  now: Moment,
+  catalog: Text?,
+) -> Addition {
+  proved require if catalog is some(name) { @inventory.catalogs.row(name) is not none }
+  claim if (old self).is_sound() { @is_sound() }
+
+  addition = @inventory.add(id, text, now, catalog)
+  proof growth_is_sound(old self, self)
+  addition
+}
+
+pub fn State.mark_copies(edit self, ids: [Text]) {
+  claim if (old self).is_sound() { @is_sound() }
+
+  @inventory.mark_copies(ids)
+  proof growth_is_sound(old self, self)
+}
 
 // Pairs a waiting record with the earlier ones that are like it.
 pub fn State.find_pairs(edit self, record: Str) {
+  claim if (old self).is_sound() { @is_sound() }
+
   matches = @inventory.compare(record)
+  proof growth_is_sound(old self, self)
   @questions.add(@answers, @inventory, record, matches)
 }
 
 // Counts the records that wait to be paired, or whose pairs with higher ids await a recheck.
 pub fn State.records_waiting(self) -> Int {
+  claim if @has_no_loose_ends() and result == 0 { @questions.has_caught_up() }
+
   unpaired = @inventory.records.all_by(it => it.waiting.index)
   recheck = @questions.recheck() else return unpaired.count()
   from = recheck.last?.a else ""
@@ -44,6 +104,7 @@ pub fn State.records_waiting(self) -> Int {
 pub type Cleaning = done | missing | not_clean(Pair)
 
 pub fn State.set_clean(edit self, name: Str, is_clean: Bool, now: Moment) -> Cleaning {
+  claim if (old self).is_sound() { @is_sound() }
   claim if (old self).has_current_queue() { @has_current_queue() }
   claim (result is :missing) == ((old @inventory).catalogs.row(name) is none)
   claim if result is :not_clean(pair) {
@@ -60,6 +121,7 @@ pub fn State.set_clean(edit self, name: Str, is_clean: Bool, now: Moment) -> Cle
   if catalog.is_clean == is_clean { return :done }
   if is_clean and @answers.listed_twice(@inventory, name) is some(pair) { return :not_clean(pair) }
   @inventory.set_clean(name, is_clean)
+  proof cleaning_is_safe(@answers, old @inventory, @inventory, name)
   @questions.recheck_all(now)
   :done
 }
@@ -72,6 +134,7 @@ pub fn State.give_answer(
   verdict: Verdict,
   now: Moment,
 ) -> Answer {
+  claim if (old self).is_sound() and @inventory.has_both(pair) { @is_sound() }
   claim if (old self).has_current_queue() { @has_current_queue() }
   claim result.status
     == if (old @answers).rules_out(@inventory, pair, verdict) { :disputed } else { :accepted }
@@ -88,6 +151,7 @@ pub fn State.give_answer(
 
 // Returns false unless there's such an answer, and it stands.
 pub fn State.withdraw(edit self, id: Str, member: Str) -> Bool {
+  claim if (old self).is_sound() { @is_sound() }
   claim if (old self).has_current_queue() { @has_current_queue() }
   claim result == ((old @answers).rows.row(id) is some(was) and was.status is :accepted | :disputed)
   claim if result {
@@ -109,6 +173,7 @@ pub fn State.decide(
   senior: Str,
   wrong: [Text] = [],
 ) -> Outcome {
+  claim if (old self).is_sound() { @is_sound() }
   claim if (old self).has_current_queue() { @has_current_queue() }
   claim (result == :done)
     == ((old @answers).rows.row(id) is some(was)
@@ -212,8 +277,9 @@ pub State is saved_state.Stored {
       // No route or job can put two records that were answered as different in one group.
       proved require if before.answers.is_consistent() { answers.is_consistent() }
 
-      // Nor can one leave an unsettled pair out of the queue, or a settled one in it.
-      proved require if before.has_current_queue() { after.has_current_queue() }
+      // Nor two of a clean catalog. Nor can one leave an unsettled pair out of the queue, or a
+      // settled one in it, unless that awaits a recheck.
+      proved require if before.is_sound() { after.is_sound() }
     }
   }
 }

@@ -301,7 +301,7 @@ data Both { state: State = State {}, model: Model = Model {}, now: Moment = Mome
 
 fn Both.upload(edit self, item: Int) {
   is_new = @model.uploaded.add(item)
-  expect @state.inventory.add("{item}", text_of(item), @now, @model.catalogs[item])
+  expect @state.add_record("{item}", text_of(item), @now, @model.catalogs[item])
     == if is_new { :added } else { :unchanged }
 }
 
@@ -555,7 +555,7 @@ fn with_catalogs(sources: [Source]) -> Both {
   both.model.catalogs = sources.map(source => names[source])
   both.model.clean = Set.of(["north", "south"])
   for name in ["north", "south", "west"] {
-    expect both.state.inventory.add_catalog(name, both.model.clean.has(name))
+    expect both.state.add_catalog(name, both.model.clean.has(name))
   }
 
   both

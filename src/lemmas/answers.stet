@@ -113,7 +113,7 @@ proof fn chain_reverses(answers: Answers, steps: Int, x: Text, y: Text) {
   }
 }
 
-proof fn same_is_symmetric(answers: Answers, x: Text, y: Text) {
+pub proof fn same_is_symmetric(answers: Answers, x: Text, y: Text) {
   claim if answers.are_same(x, y) { answers.are_same(y, x) }
   prove every steps: Steps {
     if answers.leads(steps.count, x, y) { answers.are_same(y, x) }
@@ -204,6 +204,26 @@ proof fn nothing_joins(before: Answers, after: Answers, x: Text, y: Text) {
   }
 }
 
+proof fn groups_only_split(before: Answers, after: Answers) {
+  require every verdict: Verdict {
+    every x: Text {
+      every y: Text {
+        if after.says(verdict, x, y) { before.says(verdict, x, y) }
+      }
+    }
+  }
+
+  claim after.join_no_more_than(before)
+  claim if before.is_consistent() { after.is_consistent() }
+  prove every x: Text {
+    every y: Text {
+      if after.are_same(x, y) { before.are_same(x, y) }
+    }
+  } by {
+    nothing_joins(before, after, x, y)
+  }
+}
+
 // Joining a and b can't join two different records, unless a and b are different themselves.
 proof fn join_is_safe(
   before: Answers,
@@ -237,6 +257,7 @@ proof fn stays_consistent(before: Answers, after: Answers, inventory: Inventory,
     and (answer.status is not :accepted
       or not before.rules_out(inventory, answer.pair, answer.verdict))
   claim if before.is_consistent() { after.is_consistent() }
+  claim if before.keep_clean(inventory) { after.keep_clean(inventory) }
 
   changed = after.rows.row(id) else return
   pair = changed.pair
@@ -253,6 +274,18 @@ proof fn stays_consistent(before: Answers, after: Answers, inventory: Inventory,
       same_is_symmetric(before, x, y)
     }
   }
+
+  prove every x: Text {
+    every y: Text {
+      if before.keep_clean(inventory) and inventory.keeps_apart(x, y) { not after.are_same(x, y) }
+    }
+  } by {
+    if changed.status is :accepted and changed.verdict is :same {
+      join_is_safe(before, after, inventory, pair, x, y)
+    } else {
+      nothing_joins(before, after, x, y)
+    }
+  }
 }
 
 proof fn different_is_symmetric(answers: Answers, x: Text, y: Text) {
@@ -267,6 +300,21 @@ proof fn different_is_symmetric(answers: Answers, x: Text, y: Text) {
     // The same chain, read backward, leads from y to q, across to p, and on to x.
     same_is_symmetric(answers, q, y)
     same_is_symmetric(answers, x, p)
+  }
+}
+
+proof fn listed_apart_is_symmetric(answers: Answers, inventory: Inventory, x: Text, y: Text) {
+  claim if answers.are_listed_apart(inventory, x, y) { answers.are_listed_apart(inventory, y, x) }
+  prove every p: Text {
+    every q: Text {
+      if answers.are_same(x, p) and inventory.keeps_apart(p, q) and answers.are_same(q, y) {
+        answers.are_listed_apart(inventory, y, x)
+      }
+    }
+  } by {
+    same_is_symmetric(answers, q, y)
+    same_is_symmetric(answers, x, p)
+    prove inventory.keeps_apart(q, p)
   }
 }
 
@@ -293,6 +341,8 @@ pub proof fn settles_is_symmetric(answers: Answers, inventory: Inventory, x: Tex
 
   same_is_symmetric(answers, x, y)
   different_is_symmetric(answers, x, y)
+  listed_apart_is_symmetric(answers, inventory, x, y)
+  listed_apart_is_symmetric(answers, inventory, y, x)
 }
 
 proof fn settles_through(answers: Answers, inventory: Inventory, x: Text, via: Text, y: Text) {
@@ -457,5 +507,74 @@ pub proof fn change_is_local(
   } by {
     far_group_stays(before, after, records, pair.a)
     far_group_stays(before, after, records, pair.b)
+  }
+}
+
+spec fn has_one_at_most(group: [Text], inventory: Inventory, name: Text) -> Bool {
+  every x in group {
+    every y in group {
+      if inventory.records.row(x)?.catalog == name and inventory.records.row(y)?.catalog == name {
+        x == y
+      }
+    }
+  }
+}
+
+// A record is in a group of its own, unless an answer of same is about it.
+proof fn group_has_links(answers: Answers, x: Text, y: Text) {
+  claim if answers.are_same(x, y) and x != y {
+    any via: Text { answers.says(:same, via, y) }
+  }
+}
+
+// New records and catalogs are in no old group, and so change nothing about the old records.
+pub proof fn additions_settle_nothing(answers: Answers, before: Inventory, after: Inventory) {
+  require after.extends(before), before.has_every_catalog(), answers.are_about(before)
+  claim if answers.keep_clean(before) { answers.keep_clean(after) }
+  claim every pair: Pair {
+    if before.has_both(pair) {
+      answers.settles(after, pair.a, pair.b) == answers.settles(before, pair.a, pair.b)
+    }
+  }
+
+  prove every x: Text {
+    every y: Text {
+      if answers.are_same(x, y) and x != y {
+        before.records.row(x) is not none and before.records.row(y) is not none
+      }
+    }
+  } by {
+    same_is_symmetric(answers, x, y)
+    group_has_links(answers, x, y)
+    group_has_links(answers, y, x)
+  }
+
+  prove every x: Text {
+    every y: Text {
+      if before.records.row(x) is not none and before.records.row(y) is not none {
+        after.keeps_apart(x, y) == before.keeps_apart(x, y)
+      }
+    }
+  }
+}
+
+// Only the two records of a catalog that has just become clean could be in one group.
+pub proof fn cleaning_is_safe(answers: Answers, before: Inventory, after: Inventory, name: Text) {
+  require identical(after.records, before.records),
+    after.catalogs.differs_only_at(before.catalogs, name)
+  require if after.catalogs.row(name)?.is_clean == true {
+    every pair: Pair { not answers.is_listed_twice(before, name, pair) }
+  }
+
+  claim if answers.keep_clean(before) { answers.keep_clean(after) }
+  prove every x: Text {
+    every y: Text {
+      if x != y and after.is_in_clean(x, name) and after.is_in_clean(y, name) {
+        not answers.are_same(x, y)
+      }
+    }
+  } by {
+    same_is_symmetric(answers, x, y)
+    if Pair.between(x, y) is some(pair) { prove not answers.is_listed_twice(before, name, pair) }
   }
 }

@@ -91,7 +91,7 @@ proof fn reversal_ends_alike(
   }
 }
 
-proof fn chain_is_sound(answers: Answers, x: Text, chain: [Text]) {
+pub proof fn chain_is_sound(answers: Answers, x: Text, chain: [Text]) {
   claim if end_of(answers, x, chain) is some(end) {
     if end.is_past_different {
       answers.are_called_different(x, end.record)
