@@ -1,4 +1,5 @@
-// Runs the built server on the largest upload, overruling and page, and kills it on the way.
+// Runs the built server on the largest upload, overruling, page and catalog, and kills it on the
+// way.
 import exec
 import json { Json }
 import settings
@@ -8,7 +9,7 @@ import web
 data Login is Json { name: Text, password: Text }
 data LoggedIn is Json { token: Text }
 data Record is Json { id: Text, text: Text }
-data Upload is Json { records: List<Record> }
+data Upload is Json { records: List<Record>, catalog: Text? = none }
 data Uploaded is Json { added: Int }
 data Progress is Json { records_waiting: Int, pairs_open: Int }
 data NewAnswer is Json { a: Text, b: Text, verdict: Text }
@@ -17,11 +18,15 @@ data Question is Json { a: Record, b: Record }
 data Groups is Json { groups: List<List<Text>> }
 data Overruling is Json { withdraw: List<Text> }
 data UnsurePage is Json { pairs: List<Question>, next: Text? }
+data Catalog is Json { name: Text, clean: Bool }
+data Verdict is Json { verdict: Text? }
 
 const largest_upload = 10_000
 const largest_overruling = 100
 const largest_page = 200
 const chain_size = 500
+const catalog_size = 50_000
+const alike_count = 10_000
 
 // Starts the server, and waits until it says that it's ready.
 fn start() -> exec.Child {
@@ -56,6 +61,37 @@ fn group_sizes(api: web.Client) -> List<Int> {
   api.get_json<Groups>("/groups").groups.map(group => group.size)
 }
 
+fn open_after_waiting(api: web.Client) -> Int {
+  for _ in 0..1_500 {
+    progress = api.get_json<Progress>("/progress")
+    if progress.records_waiting == 0 { return progress.pairs_open }
+    _ = tasks.sleep(200ms)
+  }
+
+  panic("records are still waiting")
+}
+
+// The first ones are all alike, so each of ten is paired with all the others of those.
+fn listed(n: Int) -> Record {
+  Record { id: "n{n}", text: if n < alike_count { "item {n}" } else { "{n}" } }
+}
+
+fn upload_catalog(api: web.Client) {
+  _ = api.post_json<Catalog>("/catalogs", json.encode(Catalog { name: "north", clean: true }))
+  for first in 0..catalog_size by largest_upload {
+    records = List.filled_by(largest_upload, n => listed(first + n))
+    _ = api.post_json<Uploaded>("/records", json.encode(Upload { records, catalog: "north" }))
+  }
+}
+
+fn set_clean(api: web.Client, is_clean: Bool) {
+  body = json.object().put("clean", is_clean).finish()
+  _ = api.request("/catalogs/north", web.Request { method: "PATCH", body: :json(body) })
+  if (api.get_json<Verdict>("/verdict?a=n9998&b=n9999").verdict == "different") != is_clean {
+    panic("a verdict didn't follow at once")
+  }
+}
+
 fn main() {
   url = settings.url("URL") else panic("URL isn't set")
   var api = web.Client { site: web.site(url) }, server = start()
@@ -70,14 +106,7 @@ fn main() {
 
   _ = exec.stop(server, :kill, 0s)
   server = start()
-  for _ in 0..600 {
-    if api.get_json<Progress>("/progress").records_waiting == 0 { break }
-    _ = tasks.sleep(200ms)
-  }
-
-  if api.get_json<Progress>("/progress").pairs_open != largest_upload - 1 {
-    panic("pairs are missing")
-  }
+  if open_after_waiting(api) != largest_upload - 1 { panic("pairs are missing") }
 
   links = List.filled_by(chain_size - 1, n => answer(api, n, n + 1, "same").id)
   dispute = answer(api, 0, chain_size - 1, "different")
@@ -103,6 +132,22 @@ fn main() {
   if page.pairs.size != largest_page or rest.pairs.map(pair => pair.a.id) != [id_of(largest_page)] {
     panic("the unsure pairs weren't all listed")
   }
+
+  open = open_after_waiting(api)
+  upload_catalog(api)
+  if open_after_waiting(api) != open { panic("a clean catalog's pairs are open") }
+
+  set_clean(api, false)
+  _ = exec.stop(server, :kill, 0s)
+  server = start()
+  if open_after_waiting(api) != open + alike_count * 10 - 55 { panic("a pair didn't reopen") }
+
+  set_clean(api, true)
+  if api.post_json<Question>("/next", "\{}").a.id.starts_with("n") {
+    panic("a settled pair was handed out")
+  }
+
+  if open_after_waiting(api) != open { panic("a settled pair stayed open") }
 
   if exec.stop(server, :term, 10s) is not :exited(0) { panic("the server didn't stop cleanly") }
 }
