@@ -51,7 +51,7 @@ None.
   whose pairs are still to be checked, in any catalog. A reviewer may then get 204, or a less
   similar pair, though a better one is open. The unsure list follows at once.
 - Setting `clean` to what it is already changes nothing.
-- If a chain that rests on a clean catalog ties with one that doesn't, the one that doesn't is shown.
+- Of two chains that tie, one that needs no clean catalog is the one shown.
 - A dispute that rests on a clean catalog lists that catalog's two `records` first.
 - A reviewer has one standing (accepted or disputed) answer for each pair, "unsure" included. To
   change it, they withdraw it and answer again. Once it's withdrawn or rejected, they may be offered

@@ -2,7 +2,8 @@
 
 An HTTP service that asks reviewers whether pairs of records match, and skips every question whose
 answer follows from earlier ones. If A is the same as B, and B as C, nobody is asked about A and C.
-If C also differs from D, nobody is asked about A and D.
+If C also differs from D, nobody is asked about A and D. Nor is anyone asked about two records of a
+catalog that's known to have no duplicates.
 
 ## Running it
 
@@ -26,7 +27,32 @@ shell:
     api /next -X POST    # nothing, since b and c follows
     api /groups          # {"groups":[["a","b","c"]],"in_dispute":[]}
 
-**If no administrator can log in,** restart the service with an `ADMIN_NAME` that has never been
+### Combining two catalogs
+Say which catalog each upload is from, and call it `clean` if it lists no product twice. On a new
+service:
+
+    api /catalogs --json '{"name":"north","clean":true}'
+    api /catalogs --json '{"name":"south","clean":true}'
+    api /records --json '{"catalog":"north","records":[{"id":"n1","text":"Acme kettle red"},
+      {"id":"n2","text":"Acme kettle blue"}]}'
+    api /records --json '{"catalog":"south","records":[{"id":"s1","text":"Red kettle (Acme)"},
+      {"id":"s2","text":"Blue kettle, Acme, 2L"}]}'
+    sleep 1
+    api /progress        # 6 pairs, of which 4 are open
+    api /next -X POST    # n1 and s1
+    api /answers --json '{"a":"n1","b":"s1","verdict":"same"}'
+    api '/verdict?a=n2&b=s1'    # different, since s1 is n1, and north has both n1 and n2
+    api /next -X POST    # n2 and s2
+    api /answers --json '{"a":"n2","b":"s2","verdict":"same"}'
+    api /next -X POST    # nothing
+    api /groups          # {"groups":[["n1","s1"],["n2","s2"]],"in_dispute":[]}
+
+If north turns out to have duplicates after all:
+
+    api /catalogs/north -X PATCH --json '{"clean":false}'
+
+### Getting back in
+If no administrator can log in, restart the service with an `ADMIN_NAME` that has never been
 used, and an `ADMIN_PASSWORD`. That adds an administrator, who can set the others' passwords, or
 enable or disable them. Restarting with a name that's been used changes nothing.
 
@@ -40,10 +66,13 @@ The roles are `reviewer`, `senior` and `admin`, and each may do all that the one
 | `POST /members`, `GET /members` | admin | Adds a member from `name`, `password` and `role`, or lists them |
 | `PATCH /members/:id` | admin | Sets `role` or `disabled` of any other member. One's own id gets 403 |
 | `POST /members/:id/password` | admin | Sets another member's `password` and ends their sessions. A disabled member stays disabled |
-| `POST /records` | admin | Adds all or none of up to 10,000 `records` (16 MiB), each with an `id` of up to 100 bytes and a `text` of up to 1,000. Repeating a record is harmless, but its id with another text gets 409 |
-| `GET /progress` | reviewer | Counts `records`, `records_waiting` to be paired, `pairs`, `pairs_open` and `disputes` |
+| `POST /catalogs` | admin | Adds a catalog from `name` (1 to 40 of a-z, 0-9 and "-") and `clean`. A used name gets 409 `name_taken` |
+| `GET /catalogs` | reviewer | Lists the `catalogs` by `name`, with `clean` and a count of `records` |
+| `PATCH /catalogs/:name` | admin | Sets `clean`. Turning it on gets 409 `not_clean` if a group holds two of its records, such as `a` and `b` |
+| `POST /records` | admin | Adds all or none of up to 10,000 `records` (16 MiB), each with an `id` of up to 100 bytes and a `text` of up to 1,000. They're from the optional `catalog`, and an unknown one gets 404 `no_catalog`. Repeating a record is harmless, but its id with another text or catalog gets 409 `id_taken` |
+| `GET /progress` | reviewer | Counts `records`, `records_waiting` to be paired or checked again, `pairs`, `pairs_open` and `disputes` |
 | `POST /next` | reviewer | Hands out the most similar open pair, which is then kept from the others for 15 minutes. It's 204 if there's none for you now |
-| `POST /answers` | reviewer | Takes `a`, `b` and a `verdict` of `same`, `different` or `unsure`, about any two records. The reply's `status` is `accepted`, or `disputed` if it contradicts accepted answers |
+| `POST /answers` | reviewer | Takes `a`, `b` and a `verdict` of `same`, `different` or `unsure`, about any two records. The reply's `status` is `accepted`, or `disputed` if it contradicts accepted answers or a clean catalog |
 | `GET /answers` | reviewer | Lists your answers, or those of `?reviewer=ID`, newest first |
 | `DELETE /answers/:id` | its author, or a senior | Withdraws the answer. Pairs that it had settled are asked again |
 | `GET /verdict?a=…&b=…` | reviewer | Gives the `verdict` that follows, or null, and the chain of answers as `because` |
@@ -57,6 +86,24 @@ A list of answers, disputes or unsure pairs takes `limit`, and has a `next` to p
 there's more. An error looks like `{"error":"already_answered","message":"…"}`. A write is safe to
 retry with the same `Idempotency-Key` header.
 
+A record is shown with its `catalog`, if it has one.
+
+## Clean catalogs
+Two records of one clean catalog are different without any answer, and so are their groups. A "same"
+that would join them is disputed.
+
+A chain may rest on a clean catalog in place of a "different". Then `because` or `against` has only
+the "same" answers that lead to two of its records, and may be empty. Beside it is `clean_catalog`,
+as in `{"name":"north","a":"n1","b":"n2"}`. The shortest chain is the one with the fewest answers.
+
+When `clean` changes, verdicts, disputes and the unsure list follow at once. The queue and
+`pairs_open` catch up in the background, while `records_waiting` is above 0. No settled pair is
+handed out meanwhile, but `POST /next` may give 204 though some are open, so ask again afterwards.
+
+For a catalog of 50,000 records with half a million pairs, catching up took 9 s. It goes through
+every likely pair of the service, and 1.5 million took 30 s. Turning `clean` on also looks through
+every group, and 50,000 of those took 0.7 s.
+
 ## Likely pairs
 Two records' similarity is the share of all their words that both have, ignoring case, accents and
 punctuation. Records with exactly the same words are one *wording*. After an upload, each new record
@@ -64,7 +111,11 @@ is paired in the background with its 10 most similar earlier records that reach 
 lowest id of each of its 10 most similar earlier wordings that do. So copies of one product can't
 hide another. Ties go to the lower id.
 
-The search starts with the record's own wording, goes on from its rarest word, and skips wordings
+That's done twice: among the records of its own catalog, and among all the others. So other sizes
+and colors from its own catalog can't crowd out its match. Here the records with no catalog count as
+one catalog, and being clean makes no difference.
+
+Each search starts with the record's own wording, goes on from its rarest word, and skips wordings
 that can't be among the ten. It has two limits:
 - It gives up, and tells nobody, after reading 200,000 words, which is 20,000 wordings of ten. So a
   match can be missed if that many other wordings have the record's rarer words.
@@ -76,40 +127,53 @@ an answer then took a millisecond. An answer's time grows with its group and tha
 was up to 0.4 s in a group of 20,000 identical records. A page of disputes takes 0.1 s for each one
 in such a group. An overruling that cut it into 101 took 1.5 s. One that split 99 other groups, each
 answered as different from it, took almost the 10 s that a request may use, so send fewer ids then.
+A clean catalog's record that's paired with such a group takes 0.1 s more to pair.
+
+Pairing is slower with many catalogs, since a wording is read once for each that has it. 20,000
+records took 40 s as two catalogs, and 140 s as a hundred that all had the same 200 products.
 
 ## What's proved
 These hold for any number of records and answers.
 
 **No route or job can**
 - put two records with an accepted "different" in one group.
-- leave an unsettled likely pair out of the queue, or a settled one in it. That covers withdrawals,
-  rulings, and answers about records that still wait to be paired.
-- remove a record or a likely pair, or change its text or its similarity.
+- put two records of one clean catalog in one group, or make a catalog clean that has two in one.
+- leave an unsettled likely pair out of the queue, or a settled one in it, once `records_waiting` is
+  0. That covers withdrawals, rulings, changes to a catalog, and answers about records that still
+  wait to be paired. Until then, it holds of every pair that doesn't await its check after a change
+  to `clean`.
+- remove a catalog, a record or a likely pair, or change a record's text or catalog, or a pair's
+  similarity.
 - remove or rewrite an answer, give one in another's name, or bring back one that was withdrawn or
   rejected. Nor can one withdraw an answer for anyone but its author or a senior.
 
 **Of the functions that the routes call:**
 - *Inference.* Two records are the same exactly when a chain of accepted "same" answers links them,
-  and different exactly when an accepted "different" joins their two groups.
+  and different exactly when an accepted "different" joins their two groups, or those hold two
+  records of one clean catalog.
 - *Handing out.* A reviewer never gets a pair that's settled, or on which they have a standing
-  answer. They get nothing only if each other likely pair is held by someone else. A new hold is for
+  answer, even while the queue catches up. Once it has, they get nothing only if each other likely
+  pair is held by someone else. A new hold is for
   15 minutes, on a pair that nobody else holds. A reviewer who has a hold gets that pair again, if
   it still needs their answer.
 - *Groups.* Each exported group has exactly the records that accepted answers link, at least two and
   in order. No linked record is left out, and none is listed twice, in one group or in two.
   `in_dispute` has exactly those groups that hold a record of a disputed answer, in the same order.
-- *Disputes.* A new answer is disputed exactly when it contradicts the accepted ones, and a senior's
-  acceptance of it goes through exactly when the answers to withdraw are all accepted, and it
-  doesn't contradict the rest.
+- *Disputes.* A new answer is disputed exactly when it contradicts the accepted ones and the clean
+  catalogs. A senior's acceptance of it goes through exactly when the answers to withdraw are all
+  accepted, and it doesn't contradict what's left.
+- *Changing a catalog.* Only turning `clean` on is refused for a known catalog. The refusal names
+  two of its records that are in one group, and changes nothing.
 - *Withdrawals and rulings.* Each changes the status of the answers that it names and who decided
   them, and nothing else in any answer. So the groups are then exactly those that the accepted
   answers still support. An overruling makes all of its changes, or none.
 - *Unsure pairs.* A listed pair has an accepted "unsure" and isn't settled. If the first page isn't
   full, it has every such pair.
 - *Chains.* A pair has a chain exactly when it's settled. The chain leads from one record to the
-  other by accepted answers and supports the pair's verdict, and no chain is shorter. A dispute's
-  `against` shows a shortest chain's answers as they're stored, and is empty exactly when nothing
-  contradicts the disputed answer.
+  other by accepted answers, or by "same" answers from each to the two records of the clean catalog
+  that it names. It supports the pair's verdict, and no chain of either kind has fewer answers. A
+  dispute's `against` and `clean_catalog` show such a chain, with its answers as they're stored, and
+  both are empty exactly when nothing contradicts the disputed answer.
 
 **Where the proofs stop**
 - They assume that the store's tables and indexes work as documented.
@@ -120,16 +184,19 @@ These hold for any number of records and answers.
 - A "likely pair" is one that the search found and stored. Nothing is proved about which those are.
 
 ## What's checked at run time
-A change is refused if anyone but an administrator adds a record, or anyone below a senior decides a
-dispute, or if it leaves the administrator who makes it disabled or demoted. The proved rules
-against removing or rewriting records, pairs and answers are checked at every change too.
+A change is refused if anyone but an administrator adds a record or adds or changes a catalog, or
+anyone below a senior decides a dispute, or if it leaves the administrator who makes it disabled or
+demoted. The proved rules against removing or rewriting catalogs, records, pairs and answers are
+checked at every change too.
 
 ## What's only tested
 - That the free pair which is offered is the most similar one, the order of ties and of the groups,
   and that an answer ends only its reviewer's hold on that pair. These are compared with a plain
   model of six records.
 - Finding, scoring and storing likely pairs, and that every uploaded record gets its turn. The
-  search is compared with a plain one on catalogs of 2,000 records, and on ones with many copies.
+  search is compared with a plain one on 2,000 records, on many copies, and on five catalogs.
+- That the queue does catch up with a change to `clean`, even after a crash, and on 50,000 records.
+- That replies are as they were for those who use no catalog, by the tests from before catalogs.
 - Marking the copies in an earlier release's data, which the first start does.
 - The order and later pages of the unsure pairs, and the answers that are shown with each.
 - Which refusal an overruling gets, and that its `against` is looked for among the answers that
