@@ -431,9 +431,6 @@ pub fn Answers.listed_twice(self, inventory: Inventory, name: Str) -> Pair? {
   prove every pair: Pair { not @is_listed_twice(inventory, name, pair) } by {
     group_has_links(self, pair.a, pair.b)
     same_is_symmetric(self, pair.a, pair.b)
-    prove if @are_same(pair.a, pair.b) {
-      any group in groups { group.has(pair.b) }
-    }
 
     prove every group in groups {
       if group.has(pair.b) and @are_same(pair.b, pair.a) { group.has(pair.a) }
@@ -636,16 +633,7 @@ fn match_up(left: [Listing], right: [Listing]) -> List<Crossing> {
   }
 
   var crossings = List<Crossing>()
-  for at, one in left {
-    invariant every crossing: Crossing {
-      crossings.has(crossing)
-        == (left[..at].has(Listing { record: crossing.near_a, catalog: crossing.catalog })
-          and right.has(Listing { record: crossing.near_b, catalog: crossing.catalog }))
-    }
-
-    crossings += crossings_from(one, right)
-  }
-
+  for one in left { crossings += crossings_from(one, right) }
   crossings
 }
 

@@ -103,6 +103,7 @@ pub fn paths_from(answers: Answers, record: Text) -> Paths {
   var search = Search { start: Place { record, is_past_different: false } }
   search.queue.push_back(search.start)
   while search.queue.pop_front() is some(place) {
+    // These are as in `settling`, but there's no goal to stop at.
     invariant search.start == Place { record, is_past_different: false }
     invariant search.has_true_steps(answers)
     invariant search.has_nearest_first()

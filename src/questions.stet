@@ -123,8 +123,6 @@ pub fn Questions.add(
   known = answers.known_about(inventory, record)  // A record can be answered about while it waits.
   var groups = GroupCache()
   for found in matches {
-    invariant groups.is_true_to(answers, inventory)
-
     pair = Pair.between(record, found.id) else panic("a record is only compared with earlier ones")
     is_settled = known.verdict_on(answers, inventory, edit groups, found.id) is not none
     proof settles_is_symmetric(answers, inventory, record, found.id)
@@ -300,7 +298,6 @@ fn Questions.refresh_pairs(edit self, answers: Answers, inventory: Inventory, pa
 
   var groups = GroupCache()
   for at, pair in pairs {
-    invariant groups.is_true_to(answers, inventory) and @has_pairs_of(old self)
     invariant every i in 0..at {
       @pairs.row(pairs[i])?.is_settled == answers.settles(inventory, pairs[i].a, pairs[i].b)
     }
@@ -410,7 +407,6 @@ fn Questions.first_free(
 
   var groups = GroupCache(), skipped = 0
   for row in @pairs.all_by(it => it.open) {
-    invariant groups.is_true_to(answers, inventory)
     invariant every free: Pair {
       if @is_current(answers, inventory)
           and @has_caught_up()

@@ -127,7 +127,6 @@ fn shortest_bridge(answers: Answers, inventory: Inventory, pair: Pair) -> Bridge
       from_b: from_b.to(answers, crossing.near_b),
     }
 
-    prove bridge.parts(answers, inventory, pair)
     if not (best is some(earlier) and earlier.size() <= bridge.size()) { best = bridge }
   }
 

@@ -54,9 +54,7 @@ proof fn growth_is_sound(before: State, after: State) {
 pub fn State.add_catalog(edit self, name: CatalogName, is_clean: Bool) -> Bool {
   claim if (old self).is_sound() { @is_sound() }
 
-  is_added = @inventory.add_catalog(name, is_clean)
-  proof growth_is_sound(old self, self)
-  is_added
+  @inventory.add_catalog(name, is_clean)
 }
 
 pub fn State.add_record(
@@ -78,7 +76,6 @@ pub fn State.mark_copies(edit self, ids: [Text]) {
   claim if (old self).is_sound() { @is_sound() }
 
   @inventory.mark_copies(ids)
-  proof growth_is_sound(old self, self)
 }
 
 // Pairs a waiting record with the earlier ones that are like it.

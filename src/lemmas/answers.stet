@@ -313,8 +313,6 @@ proof fn listed_apart_is_symmetric(answers: Answers, inventory: Inventory, x: Te
     }
   } by {
     same_is_symmetric(answers, q, y)
-    same_is_symmetric(answers, x, p)
-    prove inventory.keeps_apart(q, p)
   }
 }
 
@@ -342,7 +340,6 @@ pub proof fn settles_is_symmetric(answers: Answers, inventory: Inventory, x: Tex
   same_is_symmetric(answers, x, y)
   different_is_symmetric(answers, x, y)
   listed_apart_is_symmetric(answers, inventory, x, y)
-  listed_apart_is_symmetric(answers, inventory, y, x)
 }
 
 proof fn settles_through(answers: Answers, inventory: Inventory, x: Text, via: Text, y: Text) {
@@ -422,7 +419,6 @@ proof fn shared_catalog_parts(
 
   prove every q: Text { answers.are_same(y, q) == answers.are_same(q, y) } by {
     same_is_symmetric(answers, q, y)
-    same_is_symmetric(answers, y, q)
   }
 
   prove every p: Text {
@@ -545,8 +541,6 @@ pub proof fn additions_settle_nothing(answers: Answers, before: Inventory, after
     }
   } by {
     same_is_symmetric(answers, x, y)
-    group_has_links(answers, x, y)
-    group_has_links(answers, y, x)
   }
 
   prove every x: Text {
@@ -575,6 +569,5 @@ pub proof fn cleaning_is_safe(answers: Answers, before: Inventory, after: Invent
     }
   } by {
     same_is_symmetric(answers, x, y)
-    if Pair.between(x, y) is some(pair) { prove not answers.is_listed_twice(before, name, pair) }
   }
 }

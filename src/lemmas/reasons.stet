@@ -17,7 +17,6 @@ proof fn bridge_is_sound(answers: Answers, inventory: Inventory, pair: Pair, bri
   chain_is_sound(answers, pair.a, bridge.from_a)
   chain_is_sound(answers, pair.b, bridge.from_b)
   same_is_symmetric(answers, pair.b, bridge.crossing.near_b)
-  prove inventory.keeps_apart(bridge.crossing.near_a, bridge.crossing.near_b)
 }
 
 // Every bridge has one of the crossings, and so does every pair that a clean catalog settles.
