@@ -1,14 +1,16 @@
 # Notes
 
 ## Open questions about the spec
-None.
+- What should a move do if it would put two records of one group in a clean catalog? The ticket for
+  moves lists no such refusal, but rule 12 forbids the result, and rule 15 forbids splitting the
+  group. So the whole move gets 409 `not_clean`, as making that catalog clean would.
 
 ## Rules that must always hold
 1. I am never handed a pair that accepted answers and clean catalogs already settle.
 2. No group contains two records with an accepted answer of "different".
 3. The groups are exactly those that the accepted answers support, also after a withdrawal.
 4. I am offered the most similar pair that is free, and no unsettled pair is forgotten. After a
-   catalog's `clean` changes, the queue may lag, but only while `records_waiting` is above 0.
+   move or a change to `clean`, the queue may lag, but only while `records_waiting` is above 0.
 5. An answer that contradicts accepted ones or a clean catalog waits for a senior reviewer, and
    nobody else can accept or reject it.
 6. An answer that the service has confirmed is never lost or rewritten. Only its author or a senior
@@ -24,14 +26,20 @@ None.
 12. No group holds two records of one clean catalog.
 13. If I use no catalog, every reply is as it was before there were catalogs, also on my existing
     data.
+14. A request moves all of its records or none, even if the service crashes.
+15. A move changes no record's text, no answer and no group.
 
 ## Other rules
 - An answer is accepted at once, unless it contradicts those that are accepted already, or a clean
   catalog. Then it's disputed, and counts for nothing.
 - A disputed answer waits for a senior even after those against it are withdrawn, or the catalog
-  against it stops being clean. Its pair may be offered meanwhile.
+  against it stops being clean or loses the record. Its pair may be offered meanwhile.
 - Any two records can be a likely pair, even from one upload.
-- A record can't be edited, removed or given another catalog, since answers are about it as it was.
+- A record can't be edited or removed, since answers are about it as it was. It can be moved to
+  another catalog, but not back to none.
+- A move is refused for the first of these that applies: the list is too long, the catalog is
+  unknown, an id is unknown, a group would have two records of a clean catalog. Its limit of 10,000
+  is on the list as it's sent, and an id that no record could have is unknown like any other.
 - `clean` has no default, so adding or changing a catalog without it gets 400.
 - An upload's `catalog` that's no valid name gets 404 `no_catalog`, as any unknown one does, even if
   the upload is empty. A null is the same as no catalog.
@@ -43,14 +51,15 @@ None.
   ids.
 - A record's own wording counts as one of a search's ten, if an earlier record there has it.
 - A wording that several other catalogs have is one wording, with the lowest of their ids.
-- A record is only searched for once, so a pair that an earlier release missed stays missed.
+- A record is only searched for once, so a pair that was missed by an earlier release, or before a
+  move, stays missed.
 - A reviewer keeps the pair that they hold even if a more similar one turns up. Asking again doesn't
   extend the hold.
 - While an upload's pairs are still being found, reviewers are offered those found so far.
-- While the queue catches up with a change to `clean`, `records_waiting` also counts the records
-  whose pairs are still to be checked, in any catalog. A reviewer may then get 204, or a less
-  similar pair, though a better one is open. The unsure list follows at once.
-- Setting `clean` to what it is already changes nothing.
+- While the queue catches up with a move or a change to `clean`, `records_waiting` also counts the
+  records whose pairs are still to be checked, in any catalog. A reviewer may then get 204, or a
+  less similar pair, though a better one is open. The unsure list follows at once.
+- Setting `clean` to what it is already changes nothing, and nor does a move that moves no record.
 - Of two chains that tie, one that needs no clean catalog is the one shown.
 - A dispute that rests on a clean catalog lists that catalog's two `records` first.
 - A reviewer has one standing (accepted or disputed) answer for each pair, "unsure" included. To
