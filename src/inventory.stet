@@ -192,7 +192,7 @@ pub fn Inventory.is_from(self, record: Text, name: Str) -> Bool {
 
 pub type Addition = added | unchanged | other_text | other_catalog
 
-// A record never changes, since reviewers' answers are about its text.
+// A record's text never changes, since reviewers' answers are about it.
 pub fn Inventory.add(
   edit self,
   id: RecordId,
@@ -207,6 +207,28 @@ pub fn Inventory.add(
 
   @records.insert(id, Record { text, words: words.of(text), waiting_since: now, catalog })
   :added
+}
+
+// Returns false if the record is in that catalog already.
+pub fn Inventory.move(edit self, id: Str, name: Str) -> Bool {
+  was = @record(id)
+  if was.catalog == name { return false }
+  moved = Record { ..was, catalog: name }
+  if was.waiting_since is not none {
+    @records.put(id, moved)
+    return true
+  }
+
+  @file(id, moved)
+
+  // If it stood for copies in its old catalog, the next of them now does.
+  if not was.is_copy {
+    for next in @worded_like(was, :within(was.source()), 1) {
+      _ = @records.update(next, record => { record.is_copy = false })
+    }
+  }
+
+  true
 }
 
 pub fn Inventory.record(self, id: Str) -> Record {
@@ -264,15 +286,14 @@ pub fn Inventory.compare(edit self, id: Str) -> List<Match> {
   matches
 }
 
-fn Inventory.end_wait(edit self, id: Str) {
-  new = @record(id)
+fn Inventory.end_wait(edit self, id: Str) { @file(id, @record(id)) }
+
+// Stores the record as a compared one, in a catalog where no search could find it yet.
+fn Inventory.file(edit self, id: Str, new: Record) {
   lowest = @worded_like(new, :within(new.source()), 1)
   is_copy = lowest.any(earlier => earlier < id)
   if not is_copy { @mark_copies(lowest) }
-  _ = @records.update(id, record => {
-    record.waiting_since = none
-    record.is_copy = is_copy
-  })
+  @records.put(id, Record { ..new, waiting_since: none, is_copy })
 }
 
 // Returns the most similar records, and the lowest id of each of the most similar wordings.

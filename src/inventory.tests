@@ -103,6 +103,32 @@ test "the search applies that rule to the record's own catalog, and again to all
   }
 }
 
+// A move may take the record that stands for its copies, or bring a lower id than that one's.
+test "the search finds a moved record in its new catalog, and the copies that it left behind" (
+  uploads: [(u8, CatalogNumber); 60],
+  moves: [(u8, CatalogNumber); 60],
+) {
+  set_time_limit(120s)
+  var inventory = Inventory(), earlier = List<(Text, Set<Text>, Text?)>()
+  for n, (mask, source) in uploads {
+    (id, drawn) = ("r{(n * 389 + 500) % 1_000}", words_in(mask % 15 + 1))
+    expect inventory.add(id, drawn.keys().join(" "), Moment.epoch(), catalogs[source]) == :added
+    earlier.push((id, drawn, catalogs[source]))
+
+    // This may be the new record, which still waits.
+    if catalogs[moves[n].1] is some(name) {
+      edit moved = earlier[Int(moves[n].0) % earlier.size]
+      expect inventory.move(moved.0, name) == (moved.2 != name)
+      moved.2 = name
+    }
+
+    own = earlier[..n].filter(it => it.2 == earlier[n].2).map(it => (it.0, it.1))
+    others = earlier[..n].filter(it => it.2 != earlier[n].2).map(it => (it.0, it.1))
+    expect inventory.compare(id).map(found => (found.id, Int(found.similarity)))
+      == plain_matches(own, drawn) + plain_matches(others, drawn)
+  }
+}
+
 test "copies of other records never cost a record a match" (products: List<(u8, Copies)>, new: u8) {
   var single = Inventory(), repeated = Inventory()
   for n, (mask, copies) in products.first_items(20) {
