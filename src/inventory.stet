@@ -209,8 +209,19 @@ pub fn Inventory.add(
   :added
 }
 
+// Returns how many records changed their catalog. Call this through `State.move_records`, which
+// checks the groups and has the queue catch up.
+pub fn Inventory.move_all(edit self, ids: [Text], name: Str) -> Int {
+  var count = 0
+  for id in ids {
+    if @move(id, name) { count += 1 }
+  }
+
+  count
+}
+
 // Returns false if the record is in that catalog already.
-pub fn Inventory.move(edit self, id: Str, name: Str) -> Bool {
+fn Inventory.move(edit self, id: Str, name: Str) -> Bool {
   was = @record(id)
   if was.catalog == name { return false }
   moved = Record { ..was, catalog: name }

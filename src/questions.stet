@@ -15,7 +15,7 @@ const max_skipped = 2_000
 
 // `is_settled` keeps a pair out of the queue, so that finding the next one stays quick. Call
 // `Questions.refresh` whenever the accepted answers change, and `Questions.recheck_all` when a
-// catalog does, or `State.rules` won't be proved.
+// catalog does or a record moves, or `State.rules` won't be proved.
 pub data Question { similarity: Similarity, is_settled: Bool = false }
 
 // `open` is the queue, with the most similar pair first.
@@ -37,8 +37,8 @@ pub HoldIndexes is store.Indexes<Text, Hold> {
   fn add_keys(edit self, _reviewer: Text, hold: Hold) { @pair.add(hold.pair) }
 }
 
-// A change to a catalog may settle or reopen more pairs than one change can write. So a job checks
-// them all again, in order, and `last` is how far it has come.
+// A move, or a change to a catalog, may settle or reopen more pairs than one change can write. So a
+// job checks them all again, in order, and `last` is how far it has come.
 pub data Recheck { last: Pair?, due: Moment }
 pub data RecheckIndexes { due: store.Due }
 

@@ -123,6 +123,26 @@ pub fn State.set_clean(edit self, name: Str, is_clean: Bool, now: Moment) -> Cle
   :done
 }
 
+// `no_record` has the id's place in the list. `not_clean` has two records of one group that would
+// both be in the catalog.
+pub type Move = done(moved: Int) | no_catalog | no_record(at: Int) | not_clean(Pair)
+
+// Puts all of these records in the catalog, or else changes nothing.
+pub fn State.move_records(edit self, ids: [Text], name: Str, now: Moment) -> Move {
+  catalog = @inventory.catalogs.get(name) else return :no_catalog
+  if ids.find_where(id => not @inventory.records.has(id)) is some(at) { return :no_record(at) }
+  var after = copy @inventory
+  moved = after.move_all(ids, name)
+  if moved == 0 { return :done(0) }
+  if catalog.is_clean and @answers.listed_twice(after, name) is some(pair) {
+    return :not_clean(pair)
+  }
+
+  @inventory = after
+  @questions.recheck_all(now)
+  :done(moved)
+}
+
 pub fn State.give_answer(
   edit self,
   id: Str,
@@ -222,10 +242,13 @@ pub State is saved_state.Stored {
     State { inventory, questions, answers } = after
 
     records_last = inventory.records.all_changes(before.inventory.records, (_, was, now) => {
-      was is none or (now?.text == was?.text and now?.catalog == was?.catalog)
+      was is none or (now?.text == was?.text and (was?.catalog is none or now?.catalog is not none))
     })
 
-    kept_records = tx.keeps_rule("a record stays, with its text and its catalog", records_last)
+    kept_records = tx.keeps_rule(
+      "a record stays, with its text, and in some catalog if it had one",
+      records_last,
+    )
     proved require kept_records
 
     catalogs_last =
@@ -250,8 +273,11 @@ pub State is saved_state.Stored {
 
     // The router checks these roles before the change begins, where a proof can't see it.
     by_admin = tx.role >= access.admin_rank
-      or inventory.records.all_changes(before.inventory.records, (_, was, _) => was is not none)
-    tx.guard_rule("only an administrator adds a record", by_admin)
+      or inventory.records.all_changes(before.inventory.records, (_, was, now) => {
+        was is not none and now?.catalog == was?.catalog
+      })
+
+    tx.guard_rule("only an administrator adds or moves a record", by_admin)
 
     catalogs_by_admin = tx.role >= access.admin_rank
       or inventory.catalogs.all_changes(before.inventory.catalogs, (_, _, _) => false)

@@ -83,14 +83,15 @@ test "only an administrator adds or changes a catalog, and nobody removes one" {
   expect not is_allowed(before, "root", 2, state => remove_catalog(edit state.inventory, "north"))
 }
 
-test "nobody moves a record into a catalog, out of one or to another" {
+test "only an administrator moves a record, and never back to no catalog" {
   catalogs: List<Text?> = [none, "north", "south"]
   (was, now) = (each(catalogs), each(catalogs))
   var before = State {}
   _ = before.inventory.add("a", "kettle", Moment.epoch(), was)
   moved = Record { ..before.inventory.record("a"), catalog: now }
-  expect is_allowed(before, "root", 2, state => forge_record(edit state.inventory, "a", moved))
-    == (was == now)
+  (member, role) = each(("", 0), ("ann", 0), ("sue", 1), ("root", 2))
+  expect is_allowed(before, member, role, state => forge_record(edit state.inventory, "a", moved))
+    == (was == now or (member == "root" and now is not none))
 }
 
 fn may_replace_question(was: Question, now: Question?) -> Bool {
@@ -337,20 +338,46 @@ fn Both.ask_meanwhile(self, who: Int) {
   expect @model.pairs().any(((x, y)) => pair_of(x, y) == hold.pair and @model.verdict(x, y) is none)
 }
 
-fn Both.set_clean(edit self, name: Str, is_clean: Bool) {
+// Returns every two of the catalog's items that are in one group.
+fn Model.listed_twice(self, name: Str) -> List<Pair> {
   var twice = List<Pair>()
-  for (x, y, verdict) in @model.facts() {
-    if x < y and verdict is :same and @model.catalogs[x] == name and @model.catalogs[y] == name {
+  for (x, y, verdict) in @facts() {
+    if x < y and verdict is :same and @catalogs[x] == name and @catalogs[y] == name {
       twice.push(pair_of(x, y))
     }
   }
 
+  twice
+}
+
+fn Both.set_clean(edit self, name: Str, is_clean: Bool) {
+  twice = @model.listed_twice(name)
   outcome = @state.set_clean(name, is_clean, @now)
   if is_clean and not twice.is_empty() {
     expect outcome is :not_clean(pair) and twice.has(pair)
   } else {
     expect outcome is :done
     if is_clean { _ = @model.clean.add(name) } else { _ = @model.clean.swap_remove(name) }
+  }
+}
+
+// Some of these items may not have been uploaded.
+fn Both.move(edit self, items: [Int], name: Str) {
+  var model = copy @model, count = 0
+  for item in items {
+    if model.catalogs[item] != name { count += 1 }
+    model.catalogs[item] = name
+  }
+
+  outcome = @state.move_records(items.map(item => "{item}"), name, @now)
+  twice = model.listed_twice(name)
+  if items.find_where(item => not @model.uploaded.has(item)) is some(at) {
+    expect outcome == :no_record(at)
+  } else if @model.clean.has(name) and not twice.is_empty() {
+    expect outcome is :not_clean(pair) and twice.has(pair)
+  } else {
+    expect outcome == :done(count)
+    @model = model
   }
 }
 
@@ -495,6 +522,11 @@ fn Both.check_reason(self, x: Int, y: Int, verdict: Verdict?) {
 fn Both.check(self) {
   for at, said in @model.said { expect @state.answers.answer("{at}").status == said.status }
 
+  for item in @model.uploaded {
+    record = @state.inventory.record("{item}")
+    expect record.text == text_of(item) and record.catalog == @model.catalogs[item]
+  }
+
   waiting = @state.inventory.records.all_by(it => it.waiting.index).keys()
   expect waiting.sorted()
     == @model.uploaded.difference(@model.paired).map(item => "{item}").sorted()
@@ -576,6 +608,18 @@ test "the State agrees with the model after every step, with catalogs" (
 
 type Turn = step(Step) | same(Item, Item) | set_clean(Source, Bool) | recheck(Person)
 
+fn Both.take_turn(edit self, turn: Turn) {
+  match turn {
+    :step(step) => @take_step(step)
+    :same(x, y) => @take_step(:say(0, x, y, :same))
+    :set_clean(source, is_clean) => @set_clean(["north", "south", "west"][source % 3], is_clean)
+    :recheck(n) => @state.questions.recheck_next(@state.answers, @state.inventory, n + 1)
+  }
+
+  @check()
+  @ask_meanwhile(1)
+}
+
 test "the State agrees with the model while catalogs change, and the queue catches up" (
   sources: [Source; 6],
   turns: [Turn; 30],
@@ -583,20 +627,37 @@ test "the State agrees with the model while catalogs change, and the queue catch
   set_time_limit(120s)
   var both = with_catalogs(sources)
   for item in [4, 0, 2, 3] { both.find_pairs(item) }
-  for turn in turns {
-    match turn {
-      :step(step) => both.take_step(step)
-      :same(x, y) => both.take_step(:say(0, x, y, :same))
-      :set_clean(source, is_clean) =>
-        both.set_clean(["north", "south", "west"][source % 3], is_clean)
-      :recheck(n) =>
-        both.state.questions.recheck_next(both.state.answers, both.state.inventory, n + 1)
-    }
+  for turn in turns { both.take_turn(turn) }
+  both.catch_up()
+  both.check()
+}
 
+test "the State agrees with the model while records move" (
+  sources: [Source; 6],
+  rounds: [(List<Item>, Source, [Turn; 2]); 10],
+) {
+  set_time_limit(120s)
+  var both = with_catalogs(sources)
+  for item in [4, 0, 2, 3] { both.find_pairs(item) }
+  both.upload(1)
+  for (items, source, turns) in rounds {
+    both.move(items.first_items(3), ["north", "south", "west"][source % 3])
     both.check()
     both.ask_meanwhile(1)
+    for turn in turns { both.take_turn(turn) }
   }
 
+  both.catch_up()
+  both.check()
+}
+
+// The groups are 0, 1 and 2, of which only 0 is in north, and 3 and 4, which are in no catalog.
+test "the State agrees with the model after any move of records that are in groups" {
+  set_time_limit(120s)
+  var both = with_catalogs([0, 3, 1, 3, 3, 0])
+  for item in 0..6 { both.find_pairs(item) }
+  for (x, y) in [(0, 1), (1, 2), (3, 4)] { both.say(0, x, y, :same) }
+  both.move([0, 1, 2, 3, 4, 5].filter(_ => each(false, true)), each("north", "south", "west"))
   both.catch_up()
   both.check()
 }
