@@ -5,14 +5,19 @@ import server/http { Request, Response, SignedIn }
 import server/verbs { Verbs }
 import ./access { Admin }
 import ./inventory { CatalogName, Inventory }
+import ./pair { Pair }
+import ./record_routes { no_record }
 import ./state { database }
 
 pub fn add_routes(edit router: http.Router<Text>) {
   router.write("POST /catalogs", add)
   router.read("GET /catalogs", list)
 
-  // Making a catalog clean looks through every group.
+  // Making a catalog clean, or moving records into a clean one, looks through every group.
   router.with(http.Options { cpu: 10s }, group => group.write("PATCH /catalogs/:name", change))
+  router.with(http.Options { max_body: 16 << 20, cpu: 10s }, group => {
+    group.write("POST /catalogs/:name/records", move_records)
+  })
 }
 
 pub fn no_catalog() -> error.Error {
@@ -55,15 +60,27 @@ data CatalogChange is Json { clean: Bool }
 // It's an error like the others, with two more fields.
 data NotClean is Json { error: Text, message: Text, a: Text, b: Text }
 
+fn not_clean(message: Str, pair: Pair) -> Response {
+  http.json(409, json.encode(NotClean { error: "not_clean", message, a: pair.a, b: pair.b }))
+}
+
 fn change(admin: Admin, request: Request, name: Str, wanted: CatalogChange) -> Response {
   database.write(request, admin, (state, tx) => match state.set_clean(name, wanted.clean, tx.now) {
     :done => http.json_of(200, view(state.inventory, name))
     :missing => fail no_catalog()
-    :not_clean(pair) => http.json(409, json.encode(NotClean {
-      error: "not_clean",
-      message: "a group holds two records of this catalog",
-      a: pair.a,
-      b: pair.b,
-    }))
+    :not_clean(pair) => not_clean("a group holds two records of this catalog", pair)
+  })
+}
+
+type Ids = List<Text> where it.size <= 10_000, "must have at most 10000 ids"
+data WantedMove is Json { ids: Ids }
+data Moved is Json { moved: Int, unchanged: Int }
+
+fn move_records(admin: Admin, request: Request, name: Str, wanted: WantedMove) -> Response {
+  database.write(request, admin, (state, tx) => match state.move_records(wanted.ids, name, tx.now) {
+    :done(moved) => http.json_of(200, Moved { moved, unchanged: wanted.ids.size - moved })
+    :no_catalog => fail no_catalog()
+    :no_record(at) => fail error.with_field(no_record(), "ids[{at}]")
+    :not_clean(pair) => not_clean("a group would hold two records of this clean catalog", pair)
   })
 }

@@ -1186,6 +1186,156 @@ test "two clean catalogs of 36 T-shirts take 36 questions" {
   })
 }
 
+// Adds the clean catalogs north and south, and uploads their four kettles with no catalog.
+fn loose_kettles() -> (TestClient, Team) {
+  root = log_in("root")
+  for name in ["north", "south"] { expect add_catalog(root, name).status() == 201 }
+  _ = upload(root, [("n1", "Acme kettle red"), ("n2", "Acme kettle blue")])
+  _ = upload(root, [("s1", "Red kettle (Acme)"), ("s2", "Blue kettle, Acme, 2L")])
+  wait_for_pairs(root)
+  expect pair_count(root) == 6 and pairs_open(root) == 6
+  (root, Team { ann: hire(root, "ann"), bob: hire(root, "bob"), sue: hire(root, "sue", "senior") })
+}
+
+fn pair_count(member: TestClient) -> Int { member.get("/progress").int_at("pairs") }
+
+// Returns how many records north and south have.
+fn catalog_sizes(member: TestClient) -> List<Int> {
+  listed = member.get("/catalogs")
+  List.filled_by(2, n => listed.int_at("catalogs.{n}.records"))
+}
+
+fn move(admin: TestClient, ids: [Text], name: Str) -> Reply {
+  admin.post("/catalogs/{name}/records", json.object().put("ids", ids).finish())
+}
+
+// Returns the reply's body.
+fn move_and_wait(admin: TestClient, ids: [Text], name: Str) -> Text {
+  reply = move(admin, ids, name)
+  expect reply.status() == 200
+  wait_for_pairs(admin)
+  reply.body
+}
+
+test "records that are moved into a clean catalog count as its own" {
+  with_server(() => {
+    (root, team) = loose_kettles()
+    expect move_and_wait(root, ["n1", "n2"], "north") == `{"moved":2,"unchanged":0}`
+    expect pairs_open(root) == 5
+    _ = move_and_wait(root, ["s1", "s2"], "south")
+    expect pairs_open(root) == 4 and pair_count(root) == 6 and catalog_sizes(root) == [2, 2]
+
+    question = team.ann.post("/next", "")
+    expect question.json_at("a") == `{"id":"n1","text":"Acme kettle red","catalog":"north"}`
+    expect question.json_at("b") == `{"id":"s1","text":"Red kettle (Acme)","catalog":"south"}`
+    expect team.ann.get("/verdict?a=n1&b=n2").body
+      == "\{\"verdict\":\"different\",\"because\":[],\"clean_catalog\":{norths_reason}}"
+  })
+}
+
+test "a move keeps the answers and groups, and more follows from them" {
+  with_server(() => {
+    (root, team) = loose_kettles()
+    given = say(team.ann, "n1", "s1", "same")
+    expect given.text_at("status") == "accepted" and pairs_open(root) == 5
+    _ = move_and_wait(root, ["n1", "n2"], "north")
+    _ = move_and_wait(root, ["s1", "s2"], "south")
+    expect team.ann.get("/answers").json_at("answers.0") == given.body
+    expect team.ann.get("/groups").json_at("groups") == `[["n1","s1"]]`
+    expect pairs_open(root) == 1 and next(team.ann) == "n2s2"
+  })
+}
+
+test "a move out of the wrong catalog reopens its pairs, and its dispute still waits" {
+  with_server(() => {
+    (root, team) = loose_kettles()
+    _ = move_and_wait(root, ["n1", "n2", "s2"], "north")
+    expect pairs_open(root) == 3
+    disputed = say(team.ann, "n2", "s2", "same")
+    expect disputed.text_at("status") == "disputed"
+
+    expect move_and_wait(root, ["s1", "s2"], "south") == `{"moved":2,"unchanged":0}`
+    expect catalog_sizes(root) == [2, 2] and pairs_open(root) == 4
+    expect team.ann.get("/verdict?a=n2&b=s2").body == `{"verdict":null,"because":[]}`
+    listed = team.sue.get("/disputes")
+    expect listed.json_at("disputes.0.answer") == disputed.body
+    expect not listed.contains("clean_catalog")
+    expect team.sue.post("/disputes/{disputed.text_at("id")}/accept", "").status() == 200
+  })
+}
+
+test "a move is safe to repeat, and an upload has to name the record's new catalog" {
+  with_server(() => {
+    (root, _) = loose_kettles()
+    expect move_and_wait(root, ["n1", "n1", "n2"], "north") == `{"moved":2,"unchanged":1}`
+    expect move_and_wait(root, ["n1", "n1", "n2"], "north") == `{"moved":0,"unchanged":3}`
+    expect move_and_wait(root, [], "north") == `{"moved":0,"unchanged":0}`
+
+    n1 = ("n1", "Acme kettle red")
+    expect upload(root, [n1], "north").body == `{"added":0,"unchanged":1}`
+    clash = upload(root, [n1])
+    expect clash.status() == 409 and clash.text_at("error") == "id_taken"
+  })
+}
+
+test "a move is refused for its length, then its catalog, then an id, and moves nothing" {
+  with_server(() => {
+    (root, team) = loose_kettles()
+    for name in ["north", "west"] {
+      expect move(root, List.filled(10_001, "n1"), name).status() == 400
+    }
+
+    for unknown in [move(root, ["n1"], "west"), move(root, ["zz"], "West"), move(root, [], "x")] {
+      expect unknown.status() == 404 and unknown.text_at("error") == "no_catalog"
+    }
+
+    for id in ["zz", "", "z".repeat(10_000)] {
+      unknown = move(root, ["n1", id], "north")
+      expect unknown.status() == 404 and unknown.text_at("error") == "no_record"
+      expect unknown.text_at("field") == "ids[1]"
+    }
+
+    expect root.post("/catalogs/north/records", `{}`).status() == 400
+    expect move(team.sue, ["n1"], "north").status() == 403
+    expect catalog_sizes(root) == [0, 0]
+  })
+}
+
+test "a move that would give a group two records of a clean catalog moves nothing" {
+  with_server(() => {
+    (root, team) = loose_kettles()
+    for id in ["n1", "s1"] { _ = say(team.ann, id, "s2", "same") }
+    if each(false, true) { _ = move_and_wait(root, ["n1"], "north") }
+    sizes = catalog_sizes(root)
+    refused = move(root, ["n2", "s1", "n1"], "north")
+    expect refused.status() == 409 and refused.text_at("error") == "not_clean"
+    expect refused.text_at("a") == "n1" and refused.text_at("b") == "s1"
+    expect move(root, ["s1", "n1", "zz"], "north").status() == 404
+    expect catalog_sizes(root) == sizes
+
+    _ = set_clean(root, "north", false)
+    _ = move_and_wait(root, ["n2", "s1", "n1"], "north")
+    expect catalog_sizes(root) == [3, 0]
+    expect root.get("/groups").json_at("groups") == `[["n1","s1","s2"]]`
+  })
+}
+
+test "a move finds no pairs, and a later record finds the moved one and the copies that it left" {
+  with_server(() => {
+    (root, _) = loose_kettles()
+    upload_and_wait(root, List.filled_by(12, n => "c{(n + 1).zero_pad(2)}"), "Steel toaster")
+    expect pair_count(root) == 71
+    _ = move_and_wait(root, ["c01"], "north")
+    expect pair_count(root) == 71
+    upload_and_wait(root, ["t"], "Steel toaster large")
+    expect pair_count(root) == 82
+
+    asked = List.filled_by(82, _ => answer_next(root, "unsure"))
+    expect asked.filter(question => question.contains(" t "))
+      == List.filled_by(11, n => "c{(n + 1).zero_pad(2)} t 666")
+  })
+}
+
 // The whole server is one team, so a "customer" here is just some more of its members.
 fn set_up_team(name: Str) -> Customer {
   admin = upload_kettles()
@@ -1194,6 +1344,7 @@ fn set_up_team(name: Str) -> Customer {
   _ = upload(admin, [("{name}1", "{name} mug"), ("{name}2", "{name} big mug")])
   _ = upload(admin, [("{name}3", "{name} red mug"), ("{name}4", "{name} blue mug")], name)
   _ = set_clean(admin, name, true)
+  _ = move(admin, ["{name}1"], name)
   _ = next(reviewer)
   for (pair, verdict) in triangle { _ = answer(reviewer, pair, verdict) }
   _ = reviewer.get("/verdict?a=a&b=c")

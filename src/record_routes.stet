@@ -17,6 +17,8 @@ pub fn add_routes(edit router: http.Router<Text>) {
   })
 }
 
+pub fn no_record() -> error.Error { error.new(404, "no record has this id", code: "no_record") }
+
 data NewRecord is Json { id: RecordId, text: RecordText }
 type Batch = List<NewRecord> where it.size <= 10_000, "must have at most 10000 records"
 data Upload is Json { records: Batch, catalog: Text? }

@@ -9,6 +9,7 @@ import ./answers { Verdict }
 import ./inventory { RecordId }
 import ./pair { Pair }
 import ./reasons { CleanPair }
+import ./record_routes { no_record }
 import ./state { database, State }
 import ./views { AnswerView, PageSize, RecordView }
 
@@ -39,9 +40,7 @@ fn next_question(caller: SignedIn<Text>, request: Request) -> Response {
 
 fn find_pair(state: State, a: Str, b: Str) -> Pair {
   for (field, id) in [("a", a), ("b", b)] {
-    if not state.inventory.records.has(id) {
-      fail error.with_field(error.new(404, "no record has this id", code: "no_record"), field)
-    }
+    if not state.inventory.records.has(id) { fail error.with_field(no_record(), field) }
   }
 
   Pair.between(a, b) else fail error.bad_request("a and b are one record", code: "one_record")
