@@ -29,12 +29,16 @@ pub data Catalog { is_clean: Bool }
 // `waiting_since` is none once the record has been compared with the earlier ones. Of one
 // catalog's compared records with one wording, the lowest id stands for them all, and the others
 // are copies.
+//
+// One change can't index the words of a whole move again. So a compared record that's moved stays
+// `filed_under` its old source, and waits once more, until it has been refiled.
 pub data Record {
   text: RecordText,
   words: List<Text>,
   waiting_since: Moment?,
   is_copy: Bool = false,
   catalog: Text? = none,
+  filed_under: Text? = none,
 }
 
 // `words` is saved, so raise the version whenever `words.of` changes.
@@ -55,6 +59,7 @@ pub RecordV1 is store.Row
 pub data RecordIndexes {
   waiting: store.Due,
   catalog: store.Index<Text>,
+  filed_under: store.Index<Text>,
   word: store.Index<(Text, Text, Int)>,
   wording: store.Index<(Text, Text)>,
 }
@@ -63,7 +68,8 @@ pub RecordIndexes is store.Indexes<Text, Record> {
   fn add_keys(edit self, _id: Text, record: Record) {
     @waiting.add(record.waiting_since)
     if record.catalog is some(name) { @catalog.add(name) }
-    if record.waiting_since is not none { return }
+    if record.filed_under is some(source) { @filed_under.add(source) }
+    if record.waiting_since is not none and record.filed_under is none { return }
     @wording.add((record.wording(), record.source()))
     if not record.is_copy {
       for word in record.words { @word.add((word, record.source(), record.words.size)) }
@@ -74,7 +80,7 @@ pub RecordIndexes is store.Indexes<Text, Record> {
 fn Record.wording(self) -> Text { @words.join(" ") }
 
 // For a search, the records with no catalog count as one, which has a name that no other can.
-fn Record.source(self) -> Text { @catalog else "" }
+fn Record.source(self) -> Text { @filed_under else @catalog else "" }
 
 // A search looks at the records of one source, or at all the others.
 type Scope = within(Text) | outside(Text)
@@ -211,35 +217,47 @@ pub fn Inventory.add(
 
 // Returns how many records changed their catalog. Call this through `State.move_records`, which
 // checks the groups and has the queue catch up.
-pub fn Inventory.move_all(edit self, ids: [Text], name: Str) -> Int {
+pub fn Inventory.move_all(edit self, ids: [Text], name: Str, now: Moment) -> Int {
   var count = 0
   for id in ids {
-    if @move(id, name) { count += 1 }
+    var record = @record(id)
+    if record.catalog == name { continue }
+    if record.waiting_since is none {
+      record.filed_under = record.source()
+      record.waiting_since = now
+    }
+
+    record.catalog = name
+    @records.put(id, record)
+    count += 1
   }
 
   count
 }
 
-// Returns false if the record is in that catalog already.
-fn Inventory.move(edit self, id: Str, name: Str) -> Bool {
+pub fn Inventory.has_misfiled(self) -> Bool { @records.all_by(it => it.filed_under).count() > 0 }
+
+// Lets a search find the next `count` moved records in their new catalogs.
+pub fn Inventory.refile_next(edit self, count: Int) {
+  for id in @records.all_by(it => it.filed_under).limit(count).keys() { @refile(id) }
+}
+
+fn Inventory.refile(edit self, id: Str) {
   was = @record(id)
-  if was.catalog == name { return false }
-  moved = Record { ..was, catalog: name }
-  if was.waiting_since is not none {
-    @records.put(id, moved)
-    return true
+  @file(id, Record { ..was, filed_under: none })
+  if was.is_copy { return }
+
+  // It stood for its copies in the old catalog, and now the lowest of those does.
+  for next in @worded_like(was, :within(was.source()), 1) {
+    _ = @records.update(next, record => { record.is_copy = false })
   }
+}
 
-  @file(id, moved)
-
-  // If it stood for copies in its old catalog, the next of them now does.
-  if not was.is_copy {
-    for next in @worded_like(was, :within(was.source()), 1) {
-      _ = @records.update(next, record => { record.is_copy = false })
-    }
-  }
-
-  true
+// The job only counts a step that changes its row's time. An earlier time keeps the row's turn.
+pub fn Inventory.keep_turn(edit self, id: Str) {
+  _ = @records.update(id, record => {
+    record.waiting_since = record.waiting_since.map(since => since - 1ms)
+  })
 }
 
 pub fn Inventory.record(self, id: Str) -> Record {
@@ -290,6 +308,7 @@ fn rank(edit matches: List<Match>) { matches.sort_by(found => (-found.similarity
 pub fn Inventory.compare(edit self, id: Str) -> List<Match> {
   claim @extends(old self) and (old self).extends(self)
 
+  if @has_misfiled() { panic("moved records are refiled before any search") }
   record = @record(id)
   matches = @best_matches(record, :within(record.source()), max_words_read)
     + @best_matches(record, :outside(record.source()), max_words_read)
@@ -299,7 +318,7 @@ pub fn Inventory.compare(edit self, id: Str) -> List<Match> {
 
 fn Inventory.end_wait(edit self, id: Str) { @file(id, @record(id)) }
 
-// Stores the record as a compared one, in a catalog where no search could find it yet.
+// Stores the record where a search finds it, as a copy or as the one that stands for its copies.
 fn Inventory.file(edit self, id: Str, new: Record) {
   lowest = @worded_like(new, :within(new.source()), 1)
   is_copy = lowest.any(earlier => earlier < id)

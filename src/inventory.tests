@@ -106,7 +106,7 @@ test "the search applies that rule to the record's own catalog, and again to all
 // A move may take the record that stands for its copies, or bring a lower id than that one's.
 test "the search finds a moved record in its new catalog, and the copies that it left behind" (
   uploads: [(u8, CatalogNumber); 60],
-  moves: [(u8, CatalogNumber); 60],
+  moves: [[(u8, CatalogNumber); 3]; 60],
 ) {
   set_time_limit(120s)
   var inventory = Inventory(), earlier = List<(Text, Set<Text>, Text?)>()
@@ -115,13 +115,20 @@ test "the search finds a moved record in its new catalog, and the copies that it
     expect inventory.add(id, drawn.keys().join(" "), Moment.epoch(), catalogs[source]) == :added
     earlier.push((id, drawn, catalogs[source]))
 
-    // This may be the new record, which still waits.
-    if catalogs[moves[n].1] is some(name) {
-      edit moved = earlier[Int(moves[n].0) % earlier.size]
-      expect inventory.move(moved.0, name) == (moved.2 != name)
+    // These may move the new record, which still waits, or one that hasn't been refiled yet.
+    for (at, target) in moves[n] {
+      name = catalogs[target] else {
+        inventory.refile_next(1)
+        continue
+      }
+
+      edit moved = earlier[Int(at) % earlier.size]
+      expect inventory.move_all([moved.0], name, Moment.epoch())
+        == if moved.2 == name { 0 } else { 1 }
       moved.2 = name
     }
 
+    while inventory.has_misfiled() { inventory.refile_next(2) }
     own = earlier[..n].filter(it => it.2 == earlier[n].2).map(it => (it.0, it.1))
     others = earlier[..n].filter(it => it.2 != earlier[n].2).map(it => (it.0, it.1))
     expect inventory.compare(id).map(found => (found.id, Int(found.similarity)))

@@ -87,7 +87,8 @@ pub fn State.find_pairs(edit self, record: Str) {
   @questions.add(@answers, @inventory, record, matches)
 }
 
-// Counts the records that wait to be paired, or whose pairs with higher ids await a recheck.
+// Counts the records that wait to be paired or refiled, or whose pairs with higher ids await a
+// recheck.
 pub fn State.records_waiting(self) -> Int {
   claim if @has_no_loose_ends() and result == 0 { @questions.has_caught_up() }
 
@@ -132,7 +133,7 @@ pub fn State.move_records(edit self, ids: [Text], name: Str, now: Moment) -> Mov
   catalog = @inventory.catalogs.get(name) else return :no_catalog
   if ids.find_where(id => not @inventory.records.has(id)) is some(at) { return :no_record(at) }
   var after = copy @inventory
-  moved = after.move_all(ids, name)
+  moved = after.move_all(ids, name, now)
   if moved == 0 { return :done(0) }
   if catalog.is_clean and @answers.listed_twice(after, name) is some(pair) {
     return :not_clean(pair)

@@ -206,12 +206,13 @@ data Said { who: Int, x: Int, y: Int, verdict: Verdict, status: Status }
 data Lent { who: Int, x: Int, y: Int, minutes_left: Int }
 
 // An item that has been uploaded is in no likely pair until it's `paired`. `catalogs` says where
-// each item comes from.
+// each item comes from. A paired item that has `moved` waits again, until the search catches up.
 data Model {
   catalogs: List<Text?> = List.filled(6, none),
   clean: Set<Text> = Set(),
   uploaded: Set<Int> = Set(),
   paired: Set<Int> = Set(),
+  moved: Set<Int> = Set(),
   said: List<Said> = [],
   lent: List<Lent> = [],
 }
@@ -306,7 +307,13 @@ fn Both.upload(edit self, item: Int) {
     == if is_new { :added } else { :unchanged }
 }
 
+fn Both.refile(edit self) {
+  @state.inventory.refile_next(6)
+  @model.moved = Set()
+}
+
 fn Both.find_pairs(edit self, item: Int) {
+  @refile()
   @upload(item)
   if @model.paired.add(item) { @state.find_pairs("{item}") }
 }
@@ -365,8 +372,10 @@ fn Both.set_clean(edit self, name: Str, is_clean: Bool) {
 fn Both.move(edit self, items: [Int], name: Str) {
   var model = copy @model, count = 0
   for item in items {
-    if model.catalogs[item] != name { count += 1 }
+    if model.catalogs[item] == name { continue }
     model.catalogs[item] = name
+    if model.paired.has(item) { _ = model.moved.add(item) }
+    count += 1
   }
 
   outcome = @state.move_records(items.map(item => "{item}"), name, @now)
@@ -529,7 +538,7 @@ fn Both.check(self) {
 
   waiting = @state.inventory.records.all_by(it => it.waiting.index).keys()
   expect waiting.sorted()
-    == @model.uploaded.difference(@model.paired).map(item => "{item}").sorted()
+    == @model.uploaded.difference(@model.paired).union(@model.moved).map(item => "{item}").sorted()
 
   open = @model.pairs().filter(((x, y)) => @model.verdict(x, y) is none)
   queue = @state.questions.pairs.all_by(it => it.open).keys()
