@@ -1336,6 +1336,77 @@ test "a move finds no pairs, and a later record finds the moved one and the copi
   })
 }
 
+test "records that wait are still paired after a move, without delay" {
+  with_server(() => {
+    (root, _) = loose_kettles()
+    toasters = List.filled_by(60, n => "c{n.zero_pad(2)}")
+    upload_and_wait(root, toasters, "Steel toaster")
+    before = pair_count(root)
+
+    mugs = List.filled_by(200, n => "m{n.zero_pad(3)}")
+    _ = upload(root, mugs.map(id => (id[..], "mug")), "south")
+    expect move(root, toasters, "north").int_at("moved") == 60
+    expect pair_count(root) < before + 1_945  // So the move came while some mugs were waiting.
+    expect becomes_true(2s, () => root.get("/progress").int_at("records_waiting") == 0)
+    expect pair_count(root) == before + 1_945 and pairs_open(root) == 6
+  })
+}
+
+test "a move and an answer that would join two records of its clean catalog can't both count" {
+  with_server(() => {
+    (root, team) = loose_kettles()
+    replies = simulate(only: [], () => tasks.map_index(2, i => {
+      if i == 0 { move(root, ["n1", "n2"], "north") } else { say(team.ann, "n1", "n2", "same") }
+    }))
+
+    is_moved = replies[1].text_at("status") == "disputed"
+    expect replies[0].status() == if is_moved { 200 } else { 409 }
+    expect catalog_sizes(root) == if is_moved { [2, 0] } else { [0, 0] }
+    wait_for_pairs(root)
+    expect pairs_open(root) == 5
+  })
+}
+
+test "whatever fails, moves at the same time are each whole or absent, and the queue catches up" {
+  set_time_limit(120s)
+  with_server(() => {
+    (root, _) = loose_kettles()
+    replies = simulate(() => tasks.map_index(2, i => {
+      if i == 0 {
+        move(root, ["n1", "n2", "s2"], "north")
+      } else {
+        move(root, ["s1", "s2"], "south")
+      }
+    }))
+
+    sizes = catalog_sizes(root)
+    wait_for_pairs(root)
+    expect [([0, 0], 6), ([3, 0], 3), ([0, 2], 5), ([3, 1], 3), ([2, 2], 4)].any(
+      ((expected, open)) => sizes == expected and pairs_open(root) == open
+    )
+    for i, reply in replies {
+      if reply.end is :status(200) { expect sizes[i] > 0 }
+    }
+  })
+}
+
+test "a move of 10,000 records outlasts a kill, and the queue then catches up" {
+  set_time_limit(5m)
+  with_server(() => {
+    (root, _) = loose_kettles()
+    items = List.filled_by(10_000, n => ("r{n + 1}", "Item number {n + 1}"))
+    expect upload(root, items.map(item => (item.0[..], item.1[..]))).int_at("added") == 10_000
+    wait_for_pairs(root)
+    expect move(root, items.map(item => item.0), "north").int_at("moved") == 10_000
+
+    kill()
+    start([])
+    expect catalog_sizes(root) == [10_000, 0]
+    wait_for_pairs(root)
+    expect pairs_open(root) == 6
+  })
+}
+
 // The whole server is one team, so a "customer" here is just some more of its members.
 fn set_up_team(name: Str) -> Customer {
   admin = upload_kettles()
