@@ -146,6 +146,20 @@ pub spec fn Inventory.extends(self, before: Inventory) -> Bool {
     }
 }
 
+// The records with these ids are in this catalog, and the others are where they were in `before`.
+// Every record's text is as it was, and so is every catalog.
+pub spec fn Inventory.has_moved(self, before: Inventory, ids: [Text], name: Text) -> Bool {
+  identical(@catalogs, before.catalogs) and every id: Text {
+    if before.records.row(id) is some(was) {
+      @records.row(id) is some(now)
+        and now.text == was.text
+        and if ids.has(id) { now.catalog == name } else { now.catalog == was.catalog }
+    } else {
+      @records.row(id) is none
+    }
+  }
+}
+
 // Without any, nothing needs to be looked up for each record of a large group.
 pub fn Inventory.has_catalogs(self) -> Bool {
   claim result or every name: Text { @catalogs.row(name) is none }
@@ -218,8 +232,14 @@ pub fn Inventory.add(
 // Returns how many records changed their catalog. Call this through `State.move_records`, which
 // checks the groups and has the queue catch up.
 pub fn Inventory.move_all(edit self, ids: [Text], name: Str, now: Moment) -> Int {
+  claim @has_moved(old self, ids, name)
+  claim if result == 0 { identical(self, old self) }
+
   var count = 0
-  for id in ids {
+  for at, id in ids {
+    invariant @has_moved(old self, ids[..at], name)
+    invariant count >= 0 and if count == 0 { identical(self, old self) }
+
     var record = @record(id)
     if record.catalog == name { continue }
     if record.waiting_since is none {
@@ -239,10 +259,18 @@ pub fn Inventory.has_misfiled(self) -> Bool { @records.all_by(it => it.filed_und
 
 // Lets a search find the next `count` moved records in their new catalogs.
 pub fn Inventory.refile_next(edit self, count: Int) {
-  for id in @records.all_by(it => it.filed_under).limit(count).keys() { @refile(id) }
+  claim @has_moved(old self, [], "")
+
+  for id in @records.all_by(it => it.filed_under).limit(count).keys() {
+    invariant @has_moved(old self, [], "")
+
+    @refile(id)
+  }
 }
 
 fn Inventory.refile(edit self, id: Str) {
+  claim @has_moved(old self, [], "")
+
   was = @record(id)
   @file(id, Record { ..was, filed_under: none })
   if was.is_copy { return }

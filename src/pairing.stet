@@ -36,11 +36,7 @@ pub fn add_jobs(edit router: http.Router<Text>) {
 
 fn step(edit state: State, edit _tx: Tx, due: Str) {
   // A search has to find each record in its new catalog, so moved records go first.
-  if state.inventory.has_misfiled() {
-    state.inventory.refile_next(records_per_step)
-    state.inventory.keep_turn(due)
-    return
-  }
+  if state.inventory.has_misfiled() { return state.refile_next(records_per_step, due) }
 
   var ids = state.inventory.records.all_by(it => it.waiting.index).limit(records_per_step).keys()
   ids.push_unique(due)

@@ -3,8 +3,8 @@ import server/saved_state { Tx }
 import server/store
 import ./access
 import ./answers {
-  additions_settle_nothing, Answer, Answers, change_is_local, cleaning_is_safe, Outcome, Ruling,
-  Verdict,
+  additions_settle_nothing, Answer, Answers, change_is_local, cleaning_is_safe, moving_is_safe,
+  Outcome, Ruling, Verdict,
 }
 import ./inventory { Addition, CatalogName, Inventory, RecordId, RecordText }
 import ./pair { Pair }
@@ -78,6 +78,15 @@ pub fn State.mark_copies(edit self, ids: [Text]) {
   @inventory.mark_copies(ids)
 }
 
+// Refiles the next `count` moved records, while `due` keeps its turn.
+pub fn State.refile_next(edit self, count: Int, due: Str) {
+  claim if (old self).is_sound() { @is_sound() }
+
+  @inventory.refile_next(count)
+  @inventory.keep_turn(due)
+  proof growth_is_sound(old self, self)
+}
+
 // Pairs a waiting record with the earlier ones that are like it.
 pub fn State.find_pairs(edit self, record: Str) {
   claim if (old self).is_sound() { @is_sound() }
@@ -130,6 +139,27 @@ pub type Move = done(moved: Int) | no_catalog | no_record(at: Int) | not_clean(P
 
 // Puts all of these records in the catalog, or else changes nothing.
 pub fn State.move_records(edit self, ids: [Text], name: Str, now: Moment) -> Move {
+  claim if (old self).is_sound() { @is_sound() }
+  claim identical(@answers, old @answers) and @questions.has_pairs_of(old @questions)
+  claim if result is :done(_) {
+    @inventory.has_moved(old @inventory, ids, name)
+      and every id in ids { @inventory.records.row(id)?.catalog == name }
+  } else {
+    identical(self, old self)
+  }
+
+  // Each refusal is true.
+  claim (result is :no_catalog) == (@inventory.catalogs.row(name) is none)
+  claim if result is :no_record(at) {
+    ids.get(at) is some(id) and @inventory.records.row(id) is none
+  }
+
+  claim if result is :not_clean(pair) {
+    @inventory.catalogs.row(name)?.is_clean == true
+      and @answers.are_same(pair.a, pair.b)
+      and every id in [pair.a, pair.b] { ids.has(id) or @inventory.is_in_clean(id, name) }
+  }
+
   catalog = @inventory.catalogs.get(name) else return :no_catalog
   if ids.find_where(id => not @inventory.records.has(id)) is some(at) { return :no_record(at) }
   var after = copy @inventory
@@ -139,6 +169,7 @@ pub fn State.move_records(edit self, ids: [Text], name: Str, now: Moment) -> Mov
     return :not_clean(pair)
   }
 
+  proof moving_is_safe(@answers, @inventory, after, ids, name)
   @inventory = after
   @questions.recheck_all(now)
   :done(moved)

@@ -571,3 +571,28 @@ pub proof fn cleaning_is_safe(answers: Answers, before: Inventory, after: Invent
     same_is_symmetric(answers, x, y)
   }
 }
+
+// After a move, only two records of the catalog that they went to could be in one group.
+pub proof fn moving_is_safe(
+  answers: Answers,
+  before: Inventory,
+  after: Inventory,
+  ids: [Text],
+  name: Text,
+) {
+  require after.has_moved(before, ids, name)
+  require if after.catalogs.row(name)?.is_clean == true {
+    every pair: Pair { not answers.is_listed_twice(after, name, pair) }
+  }
+
+  claim if answers.keep_clean(before) { answers.keep_clean(after) }
+  prove every x: Text {
+    every y: Text {
+      if x != y and after.is_in_clean(x, name) and after.is_in_clean(y, name) {
+        not answers.are_same(x, y)
+      }
+    }
+  } by {
+    same_is_symmetric(answers, x, y)
+  }
+}
