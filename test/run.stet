@@ -1,5 +1,5 @@
-// Runs the built server on the largest upload, overruling, page and catalog, and kills it on the
-// way.
+// Runs the built server on the largest upload, overruling, page, catalog and move, and kills it on
+// the way.
 import exec
 import json { Json }
 import settings
@@ -19,10 +19,15 @@ data Groups is Json { groups: List<List<Text>> }
 data Overruling is Json { withdraw: List<Text> }
 data UnsurePage is Json { pairs: List<Question>, next: Text? }
 data Catalog is Json { name: Text, clean: Bool }
+data CatalogSize is Json { name: Text, records: Int }
+data Catalogs is Json { catalogs: List<CatalogSize> }
+data Move is Json { ids: List<Text> }
+data Moved is Json { moved: Int }
 data Verdict is Json { verdict: Text? }
 
 const largest_upload = 10_000
 const largest_overruling = 100
+const largest_move = 10_000
 const largest_page = 200
 const chain_size = 500
 const catalog_size = 50_000
@@ -92,6 +97,28 @@ fn set_clean(api: web.Client, is_clean: Bool) {
   }
 }
 
+const longest_name = "s".repeat(40)
+
+// Moves the records that have the ids from `first` on.
+fn move_most(api: web.Client, first: Int) {
+  wanted = Move { ids: List.filled_by(largest_move, n => id_of(first + n)) }
+  if api.post_json<Moved>("/catalogs/{longest_name}/records", json.encode(wanted)).moved
+      != largest_move {
+    panic("a record wasn't moved")
+  }
+}
+
+fn size_of(api: web.Client, name: Str) -> Int? {
+  api.get_json<Catalogs>("/catalogs").catalogs.first_where(it => it.name == name)?.records
+}
+
+// Uploads records that have as many words as fit, under the ids from `first` on.
+fn upload_wordy(api: web.Client, first: Int) {
+  text = List.filled_by(345, n => n.to_radix(36, 1)).join(" ")
+  records = List.filled_by(largest_upload, n => Record { id: id_of(first + n), text })
+  _ = api.post_json<Uploaded>("/records", json.encode(Upload { records }))
+}
+
 fn main() {
   url = settings.url("URL") else panic("URL isn't set")
   var api = web.Client { site: web.site(url) }, server = start()
@@ -148,6 +175,16 @@ fn main() {
   }
 
   if open_after_waiting(api) != open { panic("a settled pair stayed open") }
+
+  _ = api.post_json<Catalog>("/catalogs", json.encode(Catalog { name: longest_name, clean: false }))
+  move_most(api, 0)
+  _ = exec.stop(server, :kill, 0s)
+  server = start()
+  if size_of(api, longest_name) != largest_move { panic("a move was lost") }
+  if open_after_waiting(api) != open { panic("a move changed the queue, with no clean catalog") }
+
+  upload_wordy(api, largest_upload)
+  move_most(api, largest_upload)
 
   if exec.stop(server, :term, 10s) is not :exited(0) { panic("the server didn't stop cleanly") }
 }
