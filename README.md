@@ -51,6 +51,26 @@ If north turns out to have duplicates after all:
 
     api /catalogs/north -X PATCH --json '{"clean":false}'
 
+### Moving records
+Records that were uploaded with no catalog, or the wrong one, can be moved. Their answers stay. On a
+new service:
+
+    api /catalogs --json '{"name":"north","clean":true}'
+    api /records --json '{"records":[{"id":"n1","text":"Acme kettle red"},
+      {"id":"n2","text":"Acme kettle blue"},{"id":"s1","text":"Red kettle (Acme)"}]}'
+    sleep 1
+    api /progress    # 3 pairs, all open
+    api /catalogs/north/records --json '{"ids":["n1","n2"]}'    # {"moved":2,"unchanged":0}
+    sleep 1
+    api /progress    # 3 pairs, of which 2 are open, since north has both n1 and n2
+
+A move is refused if a clean catalog would have two records of one group:
+
+    api /answers --json '{"a":"n1","b":"s1","verdict":"same"}'
+    api /catalogs/north/records --json '{"ids":["s1"]}'    # 409 not_clean, with n1 and s1
+
+Then withdraw an answer that joins the two, move one of them elsewhere, or turn `clean` off.
+
 ### Getting back in
 If no administrator can log in, restart the service with an `ADMIN_NAME` that has never been
 used, and an `ADMIN_PASSWORD`. That adds an administrator, who can set the others' passwords, or
@@ -69,8 +89,9 @@ The roles are `reviewer`, `senior` and `admin`, and each may do all that the one
 | `POST /catalogs` | admin | Adds a catalog from `name` (1 to 40 of a-z, 0-9 and "-") and `clean`. A used name gets 409 `name_taken` |
 | `GET /catalogs` | reviewer | Lists the `catalogs` by `name`, with `clean` and a count of `records` |
 | `PATCH /catalogs/:name` | admin | Sets `clean`. Turning it on gets 409 `not_clean` if a group holds two of its records, such as `a` and `b` |
+| `POST /catalogs/:name/records` | admin | Moves all or none of up to 10,000 records, by their `ids`, into the catalog. It counts them as `moved`, or as `unchanged` if they're there already or repeated. An unknown catalog gets 404 `no_catalog`, and an unknown id 404 `no_record`. If the catalog is clean and a group would hold two of its records, such as `a` and `b`, that's 409 `not_clean` |
 | `POST /records` | admin | Adds all or none of up to 10,000 `records` (16 MiB), each with an `id` of up to 100 bytes and a `text` of up to 1,000. They're from the optional `catalog`, and an unknown one gets 404 `no_catalog`. Repeating a record is harmless, but its id with another text or catalog gets 409 `id_taken` |
-| `GET /progress` | reviewer | Counts `records`, `records_waiting` to be paired or checked again, `pairs`, `pairs_open` and `disputes` |
+| `GET /progress` | reviewer | Counts `records`, `records_waiting` to be paired, indexed or checked again, `pairs`, `pairs_open` and `disputes` |
 | `POST /next` | reviewer | Hands out the most similar open pair, which is then kept from the others for 15 minutes. It's 204 if there's none for you now |
 | `POST /answers` | reviewer | Takes `a`, `b` and a `verdict` of `same`, `different` or `unsure`, about any two records. The reply's `status` is `accepted`, or `disputed` if it contradicts accepted answers or a clean catalog |
 | `GET /answers` | reviewer | Lists your answers, or those of `?reviewer=ID`, newest first |
@@ -96,13 +117,14 @@ A chain may rest on a clean catalog in place of a "different". Then `because` or
 the "same" answers that lead to two of its records, and may be empty. Beside it is `clean_catalog`,
 as in `{"name":"north","a":"n1","b":"n2"}`. The shortest chain is the one with the fewest answers.
 
-When `clean` changes, verdicts, disputes and the unsure list follow at once. The queue and
-`pairs_open` catch up in the background, while `records_waiting` is above 0. No settled pair is
-handed out meanwhile, but `POST /next` may give 204 though some are open, so ask again afterwards.
+When `clean` changes or records move, verdicts, disputes and the unsure list follow at once. The
+queue and `pairs_open` catch up in the background, while `records_waiting` is above 0. No settled
+pair is handed out meanwhile, but `POST /next` may give 204 though some are open, so ask again
+afterwards.
 
 For a catalog of 50,000 records with half a million pairs, catching up took 9 s. It goes through
-every likely pair of the service, and 1.5 million took 30 s. Turning `clean` on also looks through
-every group, and 50,000 of those took 0.7 s.
+every likely pair of the service, and 1.5 million took 30 s. Turning `clean` on, or moving records
+into a clean catalog, also looks through every group, and 50,000 of those took 0.7 s.
 
 ## Likely pairs
 Two records' similarity is the share of all their words that both have, ignoring case, accents and
@@ -114,6 +136,11 @@ hide another. Ties go to the lower id.
 That's done twice: among the records of its own catalog, and among all the others. So other sizes
 and colors from its own catalog can't crowd out its match. Here the records with no catalog count as
 one catalog, and being clean makes no difference.
+
+A move keeps the likely pairs, and looks for no new ones. Records that are paired afterwards find a
+moved one in its new catalog, so they wait until its words have been indexed again. A move of 10,000
+records of 20 words replied in 0.4 s, and that took 6 s more. With 333 words each, it was 2.6 s and
+a minute.
 
 Each search starts with the record's own wording, goes on from its rarest word, and skips wordings
 that can't be among the ten. It has two limits:
@@ -139,11 +166,11 @@ These hold for any number of records and answers.
 - put two records with an accepted "different" in one group.
 - put two records of one clean catalog in one group, or make a catalog clean that has two in one.
 - leave an unsettled likely pair out of the queue, or a settled one in it, once `records_waiting` is
-  0. That covers withdrawals, rulings, changes to a catalog, and answers about records that still
-  wait to be paired. Until then, it holds of every pair that doesn't await its check after a change
-  to `clean`.
-- remove a catalog, a record or a likely pair, or change a record's text or catalog, or a pair's
-  similarity.
+  0. That covers withdrawals, rulings, changes to a catalog, moves, and answers about records that
+  still wait to be paired. Until then, it holds of every pair that doesn't await its check after a
+  move or a change to `clean`.
+- remove a catalog, a record or a likely pair, change a record's text or a pair's similarity, or
+  take a record back to having no catalog.
 - remove or rewrite an answer, give one in another's name, or bring back one that was withdrawn or
   rejected. Nor can one withdraw an answer for anyone but its author or a senior.
 
@@ -164,6 +191,10 @@ These hold for any number of records and answers.
   accepted, and it doesn't contradict what's left.
 - *Changing a catalog.* Only turning `clean` on is refused for a known catalog. The refusal names
   two of its records that are in one group, and changes nothing.
+- *Moves.* A move puts every record that it lists in the catalog, and no other, or else changes
+  nothing. It changes no text and no answer, and so no group, and adds no likely pair. It's only
+  refused for an unknown catalog, an unknown id, or two records of one group that a clean catalog
+  would then have.
 - *Withdrawals and rulings.* Each changes the status of the answers that it names and who decided
   them, and nothing else in any answer. So the groups are then exactly those that the accepted
   answers still support. An overruling makes all of its changes, or none.
@@ -184,18 +215,21 @@ These hold for any number of records and answers.
 - A "likely pair" is one that the search found and stored. Nothing is proved about which those are.
 
 ## What's checked at run time
-A change is refused if anyone but an administrator adds a record or adds or changes a catalog, or
-anyone below a senior decides a dispute, or if it leaves the administrator who makes it disabled or
-demoted. The proved rules against removing or rewriting catalogs, records, pairs and answers are
-checked at every change too.
+A change is refused if anyone but an administrator adds or moves a record or adds or changes a
+catalog, or anyone below a senior decides a dispute, or if it leaves the administrator who makes it
+disabled or demoted. The proved rules against removing or rewriting catalogs, records, pairs and
+answers are checked at every change too.
 
 ## What's only tested
 - That the free pair which is offered is the most similar one, the order of ties and of the groups,
   and that an answer ends only its reviewer's hold on that pair. These are compared with a plain
   model of six records.
 - Finding, scoring and storing likely pairs, and that every uploaded record gets its turn. The
-  search is compared with a plain one on 2,000 records, on many copies, and on five catalogs.
-- That the queue does catch up with a change to `clean`, even after a crash, and on 50,000 records.
+  search is compared with a plain one on 2,000 records, on many copies, on five catalogs, and after
+  moves.
+- That the queue does catch up with a move or a change to `clean`, even after a crash, and on 50,000
+  records.
+- A move's counts, which refusal it gets, and that a crash leaves it whole or absent.
 - That replies are as they were for those who use no catalog, by the tests from before catalogs.
 - Marking the copies in an earlier release's data, which the first start does.
 - The order and later pages of the unsure pairs, and the answers that are shown with each.
