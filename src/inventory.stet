@@ -236,10 +236,7 @@ pub fn Inventory.move_all(edit self, ids: [Text], name: Str, now: Moment) -> Int
   claim if result == 0 { identical(self, old self) }
 
   var count = 0
-  for at, id in ids {
-    invariant @has_moved(old self, ids[..at], name)
-    invariant count >= 0 and if count == 0 { identical(self, old self) }
-
+  for id in ids {
     var record = @record(id)
     if record.catalog == name { continue }
     if record.waiting_since is none {
@@ -261,11 +258,7 @@ pub fn Inventory.has_misfiled(self) -> Bool { @records.all_by(it => it.filed_und
 pub fn Inventory.refile_next(edit self, count: Int) {
   claim @has_moved(old self, [], "")
 
-  for id in @records.all_by(it => it.filed_under).limit(count).keys() {
-    invariant @has_moved(old self, [], "")
-
-    @refile(id)
-  }
+  for id in @records.all_by(it => it.filed_under).limit(count).keys() { @refile(id) }
 }
 
 fn Inventory.refile(edit self, id: Str) {

@@ -297,15 +297,7 @@ fn Questions.refresh_pairs(edit self, answers: Answers, inventory: Inventory, pa
   }
 
   var groups = GroupCache()
-  for at, pair in pairs {
-    invariant every i in 0..at {
-      @pairs.row(pairs[i])?.is_settled == answers.settles(inventory, pairs[i].a, pairs[i].b)
-    }
-
-    invariant every other: Pair {
-      pairs.has(other) or @pairs.row(other) == (old @pairs).row(other)
-    }
-
+  for pair in pairs {
     question = @pairs.get(pair) else panic("a pair is never removed")
     is_settled = groups.settles(answers, inventory, pair)
     if is_settled != question.is_settled { @pairs.put(pair, Question { ..question, is_settled }) }
