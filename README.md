@@ -160,15 +160,15 @@ Pairing is slower with many catalogs, since a wording is read once for each that
 records took 40 s as two catalogs, and 140 s as a hundred that all had the same 200 products.
 
 ## What's proved
-These hold for any number of records and answers.
+These hold for any number of records and answers. A pair is *settled* if the accepted answers and
+clean catalogs make it the same or different. The *queue* has the likely pairs that are still to be
+asked about.
 
 **No route or job can**
 - put two records with an accepted "different" in one group.
 - put two records of one clean catalog in one group, or make a catalog clean that has two in one.
-- leave an unsettled likely pair out of the queue, or a settled one in it, once `records_waiting` is
-  0. That covers withdrawals, rulings, changes to a catalog, moves, and answers about records that
-  still wait to be paired. Until then, it holds of every pair that doesn't await its check after a
-  move or a change to `clean`.
+- leave an unsettled likely pair out of the queue, or a settled one in it. The one exception is
+  while the queue catches up with a move or a change to `clean`, and then `records_waiting` isn't 0.
 - remove a catalog, a record or a likely pair, change a record's text or a pair's similarity, or
   take a record back to having no catalog.
 - remove or rewrite an answer, give one in another's name, or bring back one that was withdrawn or
@@ -178,11 +178,11 @@ These hold for any number of records and answers.
 - *Inference.* Two records are the same exactly when a chain of accepted "same" answers links them,
   and different exactly when an accepted "different" joins their two groups, or those hold two
   records of one clean catalog.
-- *Handing out.* A reviewer never gets a pair that's settled, or on which they have a standing
-  answer, even while the queue catches up. Once it has, they get nothing only if each other likely
-  pair is held by someone else. A new hold is for
-  15 minutes, on a pair that nobody else holds. A reviewer who has a hold gets that pair again, if
-  it still needs their answer.
+- *Handing out.* A reviewer never gets a pair that's settled, or on which they have an accepted or
+  disputed answer, even while the queue catches up. Once it has caught up, they get a pair whenever
+  a likely one needs their answer and nobody else holds it.
+- *Holds.* A new hold is for 15 minutes, on a pair that nobody else holds. A reviewer who has a hold
+  gets that pair again, if it still needs their answer.
 - *Groups.* Each exported group has exactly the records that accepted answers link, at least two and
   in order. No linked record is left out, and none is listed twice, in one group or in two.
   `in_dispute` has exactly those groups that hold a record of a disputed answer, in the same order.
@@ -191,28 +191,31 @@ These hold for any number of records and answers.
   accepted, and it doesn't contradict what's left.
 - *Changing a catalog.* Only turning `clean` on is refused for a known catalog. The refusal names
   two of its records that are in one group, and changes nothing.
-- *Moves.* A move puts every record that it lists in the catalog, and no other, or else changes
-  nothing. It changes no text and no answer, and so no group, and adds no likely pair. It's only
-  refused for an unknown catalog, an unknown id, or two records of one group that a clean catalog
-  would then have.
+- *Moves.* A move puts all the listed records in the catalog and moves no others, or else changes
+  nothing. It changes no text, answer or group, and adds no likely pair. It's only refused if the
+  catalog or an id is unknown, or if a clean catalog would have two records of one group.
 - *Withdrawals and rulings.* Each changes the status of the answers that it names and who decided
   them, and nothing else in any answer. So the groups are then exactly those that the accepted
   answers still support. An overruling makes all of its changes, or none.
 - *Unsure pairs.* A listed pair has an accepted "unsure" and isn't settled. If the first page isn't
   full, it has every such pair.
-- *Chains.* A pair has a chain exactly when it's settled. The chain leads from one record to the
-  other by accepted answers, or by "same" answers from each to the two records of the clean catalog
-  that it names. It supports the pair's verdict, and no chain of either kind has fewer answers. A
-  dispute's `against` and `clean_catalog` show such a chain, with its answers as they're stored, and
-  both are empty exactly when nothing contradicts the disputed answer.
+- *Chains.* A pair has a chain exactly when it's settled. Either accepted answers lead from one
+  record to the other, or accepted "same" answers lead from them to two records of one clean
+  catalog. The chain supports the pair's verdict, and no other has fewer answers.
+- *What's against a dispute.* Its `against` and `clean_catalog` show such a chain, with the answers
+  as they're stored. Both are empty exactly when nothing contradicts the disputed answer.
 
 **Where the proofs stop**
-- They assume that the store's tables and indexes work as documented.
-- They cover calls that return, so they don't rule out a panic, or a request that runs out of time
-  or memory.
+- Nothing is proved about which pairs the search finds. A "likely pair" is one that it found and
+  stored, so an empty queue doesn't mean that every duplicate has been asked about.
+- The proofs assume that the store's tables and indexes work as documented. That a crash loses no
+  confirmed answer, and leaves no move or overruling half done, is only tested.
+- That each route passes the right values to its function, and replies with the result, is only
+  tested.
+- The proofs cover calls that return, so they don't rule out a panic, or a request that runs out of
+  time or memory.
 - That the groups are free of contradictions, and that the queue is right, are proved of an empty
-  store and then of each change. Nothing checks them of data that's edited in another way.
-- A "likely pair" is one that the search found and stored. Nothing is proved about which those are.
+  store and then of each change. Nothing checks data that was edited outside the service.
 
 ## What's checked at run time
 A change is refused if anyone but an administrator adds or moves a record or adds or changes a
@@ -229,15 +232,14 @@ answers are checked at every change too.
   moves.
 - That the queue does catch up with a move or a change to `clean`, even after a crash, and on 50,000
   records.
-- A move's counts, which refusal it gets, and that a crash leaves it whole or absent.
+- A move's counts, and which refusal it gets if several apply.
 - That replies are as they were for those who use no catalog, by the tests from before catalogs.
 - Marking the copies in an earlier release's data, which the first start does.
 - The order and later pages of the unsure pairs, and the answers that are shown with each.
 - Which refusal an overruling gets, and that its `against` is looked for among the answers that
   would remain.
 - That the export needs no memory for answers that make no group.
-- The routes: that they pass on the right values, who may call them, and their pages, including that
-  every dispute is listed with its records.
+- Who may call each route, and the lists' pages, including that every dispute is listed with its
+  records.
 - That an enabled administrator is left when several remove each other at the same time.
-- Reviewers and seniors who act at the same time, and that confirmed answers survive crashes and
-  disk faults.
+- Reviewers and seniors who act at the same time, and that confirmed answers survive disk faults.
