@@ -2,23 +2,13 @@
 // the way.
 import exec
 import json { Json }
-import settings
-import tasks
 import web
+import ./service {
+  Answer, Catalog, group_sizes, log_in, NewAnswer, open_after_waiting, Overruling, Question, Record,
+  start, Upload, Uploaded,
+}
 
-data Login is Json { name: Text, password: Text }
-data LoggedIn is Json { token: Text }
-data Record is Json { id: Text, text: Text }
-data Upload is Json { records: List<Record>, catalog: Text? = none }
-data Uploaded is Json { added: Int }
-data Progress is Json { records_waiting: Int, pairs_open: Int }
-data NewAnswer is Json { a: Text, b: Text, verdict: Text }
-data Answer is Json { id: Text, status: Text }
-data Question is Json { a: Record, b: Record }
-data Groups is Json { groups: List<List<Text>> }
-data Overruling is Json { withdraw: List<Text> }
 data UnsurePage is Json { pairs: List<Question>, next: Text? }
-data Catalog is Json { name: Text, clean: Bool }
 data CatalogSize is Json { name: Text, records: Int }
 data Catalogs is Json { catalogs: List<CatalogSize> }
 data Move is Json { ids: List<Text> }
@@ -33,24 +23,6 @@ const chain_size = 500
 const catalog_size = 50_000
 const alike_count = 10_000
 
-// Starts the server, and waits until it says that it's ready.
-fn start() -> exec.Child {
-  program = settings.program("PROGRAM") else panic("PROGRAM isn't set")
-  options = exec.Start {
-    output: :pipe,
-    error: :inherit,
-    overrides: exec.any_environment(),
-    env: [
-      exec.Variable { name: "ADMIN_NAME", value: "root" },
-      exec.Variable { name: "ADMIN_PASSWORD", value: "root password" },
-    ],
-  }
-
-  :started(server) = exec.start(program, options) else panic("the server didn't start")
-  if Exec.stream(server, :output)?.next() is none { panic("the server didn't start") }
-  server
-}
-
 fn id_of(n: Int) -> Text { n.zero_pad(100) }
 
 // Each record has the longest id and text, and is only like the two that are next to it.
@@ -60,20 +32,6 @@ fn record(n: Int) -> Record {
 
 fn answer(api: web.Client, a: Int, b: Int, verdict: Str) -> Answer {
   api.post_json<Answer>("/answers", json.encode(NewAnswer { a: id_of(a), b: id_of(b), verdict }))
-}
-
-fn group_sizes(api: web.Client) -> List<Int> {
-  api.get_json<Groups>("/groups").groups.map(group => group.size)
-}
-
-fn open_after_waiting(api: web.Client) -> Int {
-  for _ in 0..1_500 {
-    progress = api.get_json<Progress>("/progress")
-    if progress.records_waiting == 0 { return progress.pairs_open }
-    _ = tasks.sleep(200ms)
-  }
-
-  panic("records are still waiting")
 }
 
 // The first ones are all alike, so each of ten is paired with all the others of those.
@@ -120,11 +78,8 @@ fn upload_wordy(api: web.Client, first: Int) {
 }
 
 fn main() {
-  url = settings.url("URL") else panic("URL isn't set")
-  var api = web.Client { site: web.site(url) }, server = start()
-  login = Login { name: "root", password: "root password" }
-  api.auth =
-    web.bearer_from_secret(api.post_json<LoggedIn>("/login", json.encode(login)).token, url)
+  var server = start()
+  api = log_in("root")
 
   upload = Upload { records: List.filled_by(largest_upload, n => record(n)) }
   if api.post_json<Uploaded>("/records", json.encode(upload)).added != largest_upload {
