@@ -1,3 +1,4 @@
+import runtime
 import tasks
 import server/members
 import ./answers { forge_answer, Status }
@@ -786,5 +787,108 @@ test "no lookup needs memory for the answers about other records, whatever becam
     expect answers.verdict_on(Inventory(), pair_of(0, 1)) == :same
     expect not answers.has_answered("bo", pair_of(0, 1))
     expect chains.settling(answers, pair_of(0, 1)) == ["0"]
+  })
+}
+
+// Returns a State where the group of d0 and d1 has `count` likely pairs with the clean catalog
+// south, and none with its record s.
+fn with_many_pairs(count: Int) -> State {
+  var state = State {}
+  _ = state.add_catalog("south", true)
+  for id in ["d0", "d1", "x"] { _ = state.add_record(id, "item", Moment.epoch(), none) }
+  _ = state.add_record("s", "item", Moment.epoch(), "south")
+  _ = state.say_of_d0("copy", "ann", "d1", :same)
+  for n in 0..count {
+    _ = state.add_record("s{n}", "item", Moment.epoch(), "south")
+    pair = Pair { a: "d{n % 2}", b: "s{n}" }
+    forge_question(edit state.questions, pair, Question { similarity: 500 })
+  }
+
+  state
+}
+
+fn State.say_of_d0(edit self, id: Str, reviewer: Str, other: Str, verdict: Verdict) -> Status {
+  @give_answer(id, reviewer, Pair { a: "d0", b: other }, verdict, Moment.epoch()).status
+}
+
+fn State.catch_up(edit self) {
+  while @questions.recheck() is not none { @questions.recheck_next(@answers, @inventory, 1_000) }
+}
+
+fn State.open_count(self) -> Int { @questions.pairs.all_by(it => it.open).count() }
+
+fn State.pairs_written(self, before: State) -> Int {
+  var count = 0
+  _ = @questions.pairs.all_changes(before.questions.pairs, (_, _, _) => {
+    count += 1
+    true
+  })
+
+  count
+}
+
+// The ways to join d0 to another record, or to part them.
+type Way = answer | acceptance | withdrawal | overruling
+
+// Gives the answers that have to come first.
+fn State.prepare(edit self, way: Way, other: Str) {
+  if way is :answer { return }
+  (first, second) = if way is :acceptance {
+    (Verdict.different, Verdict.same)
+  } else {
+    (:same, :different)
+  }
+
+  expect @say_of_d0("first", "ann", other, first) == :accepted
+  expect @say_of_d0("second", "bo", other, second) == :disputed
+  if way is :acceptance { expect @withdraw("first", "ann") }
+  @catch_up()
+}
+
+fn State.go(edit self, way: Way, other: Str) {
+  match way {
+    :answer => expect @say_of_d0("first", "ann", other, :same) == :accepted
+    :acceptance => expect @decide("second", :accept, "sue") == :done
+    :withdrawal => expect @withdraw("first", "ann")
+    :overruling => expect @decide("second", :accept, "sue", ["first"]) == :done
+  }
+}
+
+// A request may only write so much, so one that wrote every such pair would be refused for good.
+test "up to 10,000 pairs are settled or reopened at once, and more are left to the background" {
+  set_time_limit(120s)
+  (way, count) = (each(Way.all), each(10_000, 10_001))
+  var state = with_many_pairs(count)
+  state.prepare(way, "s")
+  before = copy state
+  state.go(way, "s")
+  expect state.pairs_written(before) <= 10_000
+  expect (state.questions.recheck() is none) == (count == 10_000)
+
+  is_joined = way is :answer | :acceptance
+  expect (state.answers.verdict_on(state.inventory, Pair { a: "d1", b: "s7" }) is none) != is_joined
+  if is_joined {
+    expect state.questions.hand_out(state.answers, state.inventory, "cy", Moment.epoch()) is none
+  }
+
+  state.catch_up()
+  expect state.open_count() == if is_joined { 0 } else { count }
+}
+
+test "no change to the answers needs memory for the pairs that it leaves as they are" {
+  set_time_limit(120s)
+  way = each(Way.all)
+  var state = with_many_pairs(12_000)
+  if each(false, true) { _ = state.say_of_d0("match", "ann", "s", :same) }
+  state.prepare(way, "x")
+  state.catch_up()
+  tasks.isolated(limits: tasks.Limits { memory: 20_000_000 }, () => {
+    // The copy needs memory for the edits that were never saved. This takes all but 200 KB more.
+    var after = copy state
+    left = runtime.read(:memory_left) else panic("there's a limit")
+    ballast = List.filled(left - 200_000, u8(0))
+    after.go(way, "x")
+    expect after.questions.recheck() is none and after.open_count() == state.open_count()
+    expect not ballast.is_empty()
   })
 }
