@@ -6,11 +6,13 @@
   group. So the whole move gets 409 `not_clean`, as making that catalog clean would.
 
 ## Rules that must always hold
-1. I am never handed a pair that accepted answers and clean catalogs already settle.
+1. I am never handed a pair that accepted answers and clean catalogs already settle, even while the
+   queue catches up.
 2. No group contains two records with an accepted answer of "different".
 3. The groups are exactly those that the accepted answers support, also after a withdrawal.
 4. I am offered the most similar pair that is free, and no unsettled pair is forgotten. After a
-   move or a change to `clean`, the queue may lag, but only while `records_waiting` is above 0.
+   move, a change to `clean`, or an answer, withdrawal or ruling that settles or reopens more than
+   10,000 pairs, the queue may lag, but only while `records_waiting` is above 0.
 5. An answer that contradicts accepted ones or a clean catalog waits for a senior reviewer, and
    nobody else can accept or reject it.
 6. An answer that the service has confirmed is never lost or rewritten. Only its author or a senior
@@ -28,6 +30,7 @@
     data.
 14. A request moves all of its records or none, even if the service crashes.
 15. A move changes no record's text, no answer and no group.
+16. No answer, withdrawal or ruling is refused for the number of pairs that it settles or reopens.
 
 ## Other rules
 - An answer is accepted at once, unless it contradicts those that are accepted already, or a clean
@@ -56,9 +59,9 @@
 - A reviewer keeps the pair that they hold even if a more similar one turns up. Asking again doesn't
   extend the hold.
 - While an upload's pairs are still being found, reviewers are offered those found so far.
-- While the queue catches up with a move or a change to `clean`, `records_waiting` also counts the
-  records whose pairs are still to be checked, in any catalog. A reviewer may then get 204, or a
-  less similar pair, though a better one is open. The unsure list follows at once.
+- While the queue catches up, `records_waiting` also counts the records whose pairs are still to be
+  checked, in any catalog. A reviewer may then get 204, or a less similar pair, though a better one
+  is open. The unsure list follows at once.
 - Setting `clean` to what it is already changes nothing, and nor does a move that moves no record.
 - Of two chains that tie, one that needs no clean catalog is the one shown.
 - A dispute that rests on a clean catalog lists that catalog's two `records` first.

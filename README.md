@@ -117,14 +117,23 @@ A chain may rest on a clean catalog in place of a "different". Then `because` or
 the "same" answers that lead to two of its records, and may be empty. Beside it is `clean_catalog`,
 as in `{"name":"north","a":"n1","b":"n2"}`. The shortest chain is the one with the fewest answers.
 
-When `clean` changes or records move, verdicts, disputes and the unsure list follow at once. The
-queue and `pairs_open` catch up in the background, while `records_waiting` is above 0. No settled
-pair is handed out meanwhile, but `POST /next` may give 204 though some are open, so ask again
-afterwards.
+## When the queue catches up
+When `clean` changes or records move, verdicts, groups, disputes and the unsure list follow at once.
+The queue and `pairs_open` catch up in the background, while `records_waiting` is above 0. It's the
+same after an answer, withdrawal or ruling that settles or reopens more than 10,000 pairs. No
+settled pair is handed out meanwhile, but `POST /next` may give 204 though some are open, so ask
+again afterwards.
 
 For a catalog of 50,000 records with half a million pairs, catching up took 9 s. It goes through
 every likely pair of the service, and 1.5 million took 30 s. Turning `clean` on, or moving records
 into a clean catalog, also looks through every group, and 50,000 of those took 0.7 s.
+
+An answer that settles a million pairs took 0.05 s, and the queue then took 20 s. One that changes
+few of its group's pairs reads them all, which took up to 2 s for each million. A request may use
+30 s, so that works for a group with up to about 12 million pairs. slow/many_pairs.stet tries a
+million, and takes five minutes:
+
+    PROGRAM=$PWD/tmp/main PORT=8081 URL=http://127.0.0.1:8081 stet run slow/many_pairs.stet -- $(mktemp -d)
 
 ## Likely pairs
 Two records' similarity is the share of all their words that both have, ignoring case, accents and
@@ -153,7 +162,7 @@ On a four-core machine, 100,000 records of ten words were paired in five minutes
 an answer then took a millisecond. An answer's time grows with its group and that group's pairs, and
 was up to 0.4 s in a group of 20,000 identical records. A page of disputes takes 0.1 s for each one
 in such a group. An overruling that cut it into 101 took 1.5 s. One that split 99 other groups, each
-answered as different from it, took almost the 10 s that a request may use, so send fewer ids then.
+answered as different from it, took almost 10 s.
 A clean catalog's record that's paired with such a group takes 0.1 s more to pair.
 
 Pairing is slower with many catalogs, since a wording is read once for each that has it. 20,000
@@ -168,7 +177,7 @@ asked about.
 - put two records with an accepted "different" in one group.
 - put two records of one clean catalog in one group, or make a catalog clean that has two in one.
 - leave an unsettled likely pair out of the queue, or a settled one in it. The one exception is
-  while the queue catches up with a move or a change to `clean`, and then `records_waiting` isn't 0.
+  while the queue catches up, and then `records_waiting` isn't 0.
 - remove a catalog, a record or a likely pair, change a record's text or a pair's similarity, or
   take a record back to having no catalog.
 - remove or rewrite an answer, give one in another's name, or bring back one that was withdrawn or
@@ -181,6 +190,8 @@ asked about.
 - *Handing out.* A reviewer never gets a pair that's settled, or on which they have an accepted or
   disputed answer, even while the queue catches up. Once it has caught up, they get a pair whenever
   a likely one needs their answer and nobody else holds it.
+- *Catching up.* An answer, withdrawal or ruling only leaves the queue to catch up if more than
+  10,000 of its pairs would be wrong otherwise.
 - *Holds.* A new hold is for 15 minutes, on a pair that nobody else holds. A reviewer who has a hold
   gets that pair again, if it still needs their answer.
 - *Groups.* Each exported group has exactly the records that accepted answers link, at least two and
@@ -230,8 +241,8 @@ answers are checked at every change too.
 - Finding, scoring and storing likely pairs, and that every uploaded record gets its turn. The
   search is compared with a plain one on 2,000 records, on many copies, on five catalogs, and after
   moves.
-- That the queue does catch up with a move or a change to `clean`, even after a crash, and on 50,000
-  records.
+- That the queue does catch up, even after a crash, and on 50,000 records.
+- That an answer, withdrawal or ruling goes through however many pairs it settles or reopens.
 - A move's counts, and which refusal it gets if several apply.
 - That replies are as they were for those who use no catalog, by the tests from before catalogs.
 - Marking the copies in an earlier release's data, which the first start does.

@@ -273,6 +273,23 @@ fn Answers.called_same(self, record: Text) -> List<Text> {
   @rows.all_with_key(it => it.same, record).values().map(answer => answer.pair.other(record))
 }
 
+// The record is in a group of its own.
+fn Answers.is_single(self, record: Text) -> Bool {
+  claim if result {
+    every other: Text { @are_same(other, record) == (other == record) }
+  }
+
+  prove every other: Text {
+    if @are_same(other, record) and other != record {
+      any via: Text { @says(:same, via, record) }
+    }
+  } by {
+    group_has_links(self, other, record)
+  }
+
+  @rows.count_by(it => it.same, record) == 0
+}
+
 fn Answers.called_different(self, record: Text) -> List<Text> {
   claim every other: Text { result.has(other) == @says(:different, record, other) }
 
@@ -526,6 +543,12 @@ pub fn Known.verdict_on(
   if @same.has(other) { return :same }
   if @different.has(other) { return :different }
   if @clean.is_empty() { return none }
+
+  // A group may be paired with any number of single records, so those stay out of the cache.
+  if answers.is_single(other) {
+    return if inventory.is_from_any(other, @clean) { :different } else { none }
+  }
+
   clean = groups.group_of(answers, inventory, other).clean
   proof shared_catalog_parts(answers, inventory, @record, @clean, other, clean)
   if @clean.has_any(clean) { :different } else { none }

@@ -111,7 +111,7 @@ fn decide(senior: Senior, request: Request, id: Str, ruling: Ruling, wrong: [Tex
     // The router has checked this, but the proof of who may withdraw an answer can't see that.
     if tx.role < senior_rank { fail error.forbidden() }
 
-    match state.decide(id, ruling, tx.user_id, wrong) {
+    match state.decide(id, ruling, tx.user_id, tx.now, wrong) {
       :done => http.json_of(200, views.answer(id, state.answers.answer(id)))
       :missing => fail error.not_found()
       :not_disputed => fail error.conflict("this answer isn't disputed", code: "not_disputed")

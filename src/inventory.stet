@@ -210,6 +210,12 @@ pub fn Inventory.is_from(self, record: Text, name: Str) -> Bool {
   @records.read(record, row => row.catalog == name) == true
 }
 
+pub fn Inventory.is_from_any(self, record: Text, names: Set<Text>) -> Bool {
+  claim result == (@records.row(record)?.catalog is some(name) and names.has(name))
+
+  @records.read(record, row => row.catalog is some(name) and names.has(name)) == true
+}
+
 pub type Addition = added | unchanged | other_text | other_catalog
 
 // A record's text never changes, since reviewers' answers are about it.

@@ -23,9 +23,9 @@ fn add_routes(edit router: http.Router<Text>) {
   catalog_routes.add_routes(edit router)
   record_routes.add_routes(edit router)
 
-  // An answer's work grows with its group, and a huge group's answers still have to be
-  // withdrawable.
-  router.with(http.Options { cpu: 10s }, group => {
+  // An answer reads every pair of its group, and a huge group's answers still have to be
+  // withdrawable. So it may use all the time that a request has.
+  router.with(http.Options { cpu: 30s }, group => {
     review_routes.add_routes(edit group)
     dispute_routes.add_routes(edit group)
     unsure.add_routes(edit group)

@@ -501,13 +501,17 @@ test "a contradictory chain goes to a senior, who breaks it and accepts the new 
 
 data Team { ann: TestClient, bob: TestClient, sue: TestClient }
 
+fn hire_team(root: TestClient) -> Team {
+  Team { ann: hire(root, "ann"), bob: hire(root, "bob"), sue: hire(root, "sue", "senior") }
+}
+
 // Uploads three records, of which every two are a likely pair.
 fn three_kettles() -> Team {
   root = log_in("root")
   records = [("a", "Acme red kettle"), ("b", "Kettle, red (Acme)"), ("c", "Acme red kettle 2L")]
   expect upload(root, records).status() == 200
   wait_for_pairs(root)
-  Team { ann: hire(root, "ann"), bob: hire(root, "bob"), sue: hire(root, "sue", "senior") }
+  hire_team(root)
 }
 
 // Returns the ids of Ann's "same" about ab and bc, and of Bob's disputed "different" about ac.
@@ -876,7 +880,7 @@ fn two_catalogs() -> (TestClient, Team) {
   wait_for_pairs(root)
   _ = upload(root, [("s1", "Red kettle (Acme)"), ("s2", "Blue kettle, Acme, 2L")], "south")
   wait_for_pairs(root)
-  (root, Team { ann: hire(root, "ann"), bob: hire(root, "bob"), sue: hire(root, "sue", "senior") })
+  (root, hire_team(root))
 }
 
 test "an administrator adds a catalog, under a new and valid name" {
@@ -1194,7 +1198,7 @@ fn loose_kettles() -> (TestClient, Team) {
   _ = upload(root, [("s1", "Red kettle (Acme)"), ("s2", "Blue kettle, Acme, 2L")])
   wait_for_pairs(root)
   expect pair_count(root) == 6 and pairs_open(root) == 6
-  (root, Team { ann: hire(root, "ann"), bob: hire(root, "bob"), sue: hire(root, "sue", "senior") })
+  (root, hire_team(root))
 }
 
 fn pair_count(member: TestClient) -> Int { member.get("/progress").int_at("pairs") }
@@ -1404,6 +1408,39 @@ test "a move of 10,000 records outlasts a kill, and the queue then catches up" {
     expect catalog_sizes(root) == [10_000, 0]
     wait_for_pairs(root)
     expect pairs_open(root) == 6
+  })
+}
+
+// slow/many_pairs.stet does this with a million pairs.
+test "an answer that settles 11,000 pairs is withdrawn, given again and overruled" {
+  set_time_limit(120s)
+  with_server(() => {
+    root = log_in("root")
+    Team { ann, bob, sue } = hire_team(root)
+    _ = add_catalog(root, "south")
+    upload_and_wait(root, List.filled_by(10, n => "d{n}"), "Item number 0")
+    items = List.filled_by(1_101, n => ("s{n}", "Item number {n}"))
+    _ = upload(root, items.map(item => (item.0[..], item.1[..])), "south")
+    wait_for_pairs(root)
+
+    for n in 1..10 { expect answer_next(ann, "same") == "d0 d{n} 1000" }
+    expect answer_next(ann, "same") == "d0 s0 1000"
+    expect ann.get("/groups").int_at("groups.0.size") == 11 and next(bob) == ""
+    wait_for_pairs(root)
+    expect pairs_open(root) == 0
+
+    expect ann.delete("/answers/{ann.get("/answers").text_at("answers.0.id")}").status() == 200
+    expect ann.get("/groups").int_at("groups.0.size") == 10
+    kill()
+    start([])
+    wait_for_pairs(root)
+    expect pairs_open(root) == 11_010
+
+    again = say(ann, "d0", "s0", "same").text_at("id")
+    dispute = say(sue, "d0", "s0", "different").text_at("id")
+    expect next(bob) == "" and overrule(sue, dispute, [again]).status() == 200
+    wait_for_pairs(root)
+    expect pairs_open(root) == 11_000
   })
 }
 

@@ -1,5 +1,5 @@
 // Finds the likely pairs in the background, since a large upload would hold up every other write.
-// For the same reason, this is where the queue catches up with a move or a change to a catalog.
+// For the same reason, this is where the queue catches up with a change that affects many pairs.
 import server/http
 import server/jobs
 import server/rules

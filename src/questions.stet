@@ -13,6 +13,9 @@ const hold_time = 15m
 // a reviewer's request, so that gives up after this many.
 const max_skipped = 2_000
 
+// An answer, withdrawal or ruling that settles or reopens more pairs leaves them to a recheck.
+const max_refreshed = 10_000
+
 // `is_settled` keeps a pair out of the queue, so that finding the next one stays quick. Call
 // `Questions.refresh` whenever the accepted answers change, and `Questions.recheck_all` when a
 // catalog does or a record moves, or `State.rules` won't be proved.
@@ -37,8 +40,8 @@ pub HoldIndexes is store.Indexes<Text, Hold> {
   fn add_keys(edit self, _reviewer: Text, hold: Hold) { @pair.add(hold.pair) }
 }
 
-// A move, or a change to a catalog, may settle or reopen more pairs than one change can write. So a
-// job checks them all again, in order, and `last` is how far it has come.
+// A move, or a change to a catalog or to the answers, may settle or reopen more pairs than one
+// change can write. So a job checks them all again, in order, and `last` is how far it has come.
 pub data Recheck { last: Pair?, due: Moment }
 pub data RecheckIndexes { due: store.Due }
 
@@ -130,9 +133,33 @@ pub fn Questions.add(
   }
 }
 
-// Brings the queue up to date after answers about the `changed` records began or ceased to count.
-// That can only affect a pair that has a record in the group of one of those.
-pub fn Questions.refresh(edit self, answers: Answers, inventory: Inventory, changed: [Text]) {
+// It's a likely pair that's marked as settled though it isn't, or the other way round.
+spec fn Questions.is_wrong_about(self, answers: Answers, inventory: Inventory, pair: Pair) -> Bool {
+  @pairs.row(pair) is some(question)
+    and question.is_settled != answers.settles(inventory, pair.a, pair.b)
+}
+
+// No recheck has started since `before`, unless more than 10,000 of its pairs are wrong now.
+pub spec fn Questions.keeps_up(
+  self,
+  before: Questions,
+  answers: Answers,
+  inventory: Inventory,
+) -> Bool {
+  identical(@rechecks, before.rechecks) or any wrong: Set<Pair> {
+    wrong.size > 10_000 and every pair in wrong { before.is_wrong_about(answers, inventory, pair) }
+  }
+}
+
+// Brings the queue up to date after answers about the `changed` records began or ceased to count,
+// or starts a recheck if too many pairs would have to be written.
+pub fn Questions.refresh(
+  edit self,
+  answers: Answers,
+  inventory: Inventory,
+  changed: [Text],
+  now: Moment,
+) {
   claim @has_pairs_of(old self)
   claim every pair: Pair {
     if answers.is_near(changed, pair.a)
@@ -142,9 +169,67 @@ pub fn Questions.refresh(edit self, answers: Answers, inventory: Inventory, chan
     }
   }
 
-  var done = Set<Text>(), groups = GroupCache()
+  claim @keeps_up(old self, answers, inventory)
+
+  wrong = @wrong_near(answers, inventory, changed)
+  if wrong.are_too_many() { return @recheck_all(now) }
+  for pair in wrong.pairs {
+    _ = @pairs.update(pair, question => { question.is_settled = not question.is_settled })
+  }
+}
+
+// Pairs that are marked wrongly. `urgent` counts those that no recheck is going to reach.
+data WrongPairs { pairs: Set<Pair> = Set(), urgent: Int = 0 }
+
+fn WrongPairs.are_too_many(self) -> Bool { @urgent > max_refreshed }
+
+// A recheck may have any number of wrong pairs ahead of it. Those don't start it again, or it might
+// never end while reviewers are at work.
+fn WrongPairs.add(edit self, pair: Pair, can_wait: Bool) {
+  if can_wait and @pairs.size >= max_refreshed { return }
+  if @pairs.add(pair) and not can_wait { @urgent += 1 }
+}
+
+spec fn WrongPairs.is_true_to(
+  self,
+  questions: Questions,
+  answers: Answers,
+  inventory: Inventory,
+) -> Bool {
+  @urgent <= @pairs.size and every pair: Pair {
+    if @pairs.has(pair) { questions.is_wrong_about(answers, inventory, pair) }
+  }
+}
+
+// The pair will be right once these have been dealt with.
+spec fn WrongPairs.cover(
+  self,
+  questions: Questions,
+  answers: Answers,
+  inventory: Inventory,
+  pair: Pair,
+) -> Bool {
+  @urgent > max_refreshed or @pairs.has(pair) or questions.is_right_about(answers, inventory, pair)
+}
+
+// Answers about the `changed` records can only affect a pair that has a record in the group of one
+// of those.
+fn Questions.wrong_near(
+  self,
+  answers: Answers,
+  inventory: Inventory,
+  changed: [Text],
+) -> WrongPairs {
+  claim result.is_true_to(self, answers, inventory)
+  claim every pair: Pair {
+    if answers.is_near(changed, pair.a) or answers.is_near(changed, pair.b) {
+      result.cover(self, answers, inventory, pair)
+    }
+  }
+
+  var wrong = WrongPairs {}, done = Set<Text>(), groups = GroupCache()
   for at, record in changed {
-    invariant groups.is_true_to(answers, inventory)
+    invariant groups.is_true_to(answers, inventory) and wrong.is_true_to(self, answers, inventory)
     invariant every i in 0..at { done.has(changed[i]) }
     invariant every x: Text {
       every y: Text {
@@ -153,15 +238,12 @@ pub fn Questions.refresh(edit self, answers: Answers, inventory: Inventory, chan
     }
 
     invariant every pair: Pair {
-      if done.has(pair.a)
-          or done.has(pair.b)
-          or (old self).is_right_about(answers, inventory, pair) {
-        @is_right_about(answers, inventory, pair)
-      }
+      if done.has(pair.a) or done.has(pair.b) { wrong.cover(self, answers, inventory, pair) }
     }
 
+    if wrong.are_too_many() { return wrong }
     if not done.has(record) {
-      done.add_all(@refresh_group(answers, inventory, edit groups, record))
+      done.add_all(@check_group(answers, inventory, edit groups, edit wrong, record))
     }
 
     prove every x: Text {
@@ -172,36 +254,38 @@ pub fn Questions.refresh(edit self, answers: Answers, inventory: Inventory, chan
       same_is_transitive(answers, record, x, y)
     }
   }
+
+  wrong
 }
 
-// Refreshes the pairs of the record's group, and returns that group.
-fn Questions.refresh_group(
-  edit self,
+// Adds the wrong pairs of the record's group to `wrong`, and returns that group.
+fn Questions.check_group(
+  self,
   answers: Answers,
   inventory: Inventory,
   edit groups: GroupCache,
+  edit wrong: WrongPairs,
   record: Text,
 ) -> Set<Text> {
-  proved require groups.is_true_to(answers, inventory)
-  claim groups.is_true_to(answers, inventory)
+  proved require groups.is_true_to(answers, inventory), wrong.is_true_to(self, answers, inventory)
+  claim groups.is_true_to(answers, inventory) and wrong.is_true_to(self, answers, inventory)
   claim every x: Text { result.has(x) == answers.are_same(record, x) }
-  claim @has_pairs_of(old self)
   claim every pair: Pair {
     if result.has(pair.a)
         or result.has(pair.b)
-        or (old self).is_right_about(answers, inventory, pair) {
-      @is_right_about(answers, inventory, pair)
+        or (old wrong).cover(self, answers, inventory, pair) {
+      wrong.cover(self, answers, inventory, pair)
     }
   }
 
   known = answers.known_about(inventory, record)
   for member in known.same {
-    invariant @has_pairs_of(old self) and groups.is_true_to(answers, inventory)
+    invariant groups.is_true_to(answers, inventory) and wrong.is_true_to(self, answers, inventory)
     invariant every pair: Pair {
       if (known.same.has(pair.a) and not _rest.has(pair.a))
           or (known.same.has(pair.b) and not _rest.has(pair.b))
-          or (old self).is_right_about(answers, inventory, pair) {
-        @is_right_about(answers, inventory, pair)
+          or (old wrong).cover(self, answers, inventory, pair) {
+        wrong.cover(self, answers, inventory, pair)
       }
     }
 
@@ -215,49 +299,61 @@ fn Questions.refresh_group(
       settles_is_symmetric(answers, inventory, pair.a, pair.b)
     }
 
-    @refresh_record(answers, inventory, edit groups, known, member)
+    @check_record(answers, inventory, edit groups, edit wrong, known, member)
   }
 
   known.same
 }
 
-// `known` is about the record's group.
-fn Questions.refresh_record(
-  edit self,
+// `known` is about the record's group. A record may have any number of pairs, so this reads them
+// one at a time.
+fn Questions.check_record(
+  self,
   answers: Answers,
   inventory: Inventory,
   edit groups: GroupCache,
+  edit wrong: WrongPairs,
   known: Known,
   record: Text,
 ) {
   proved require known.is_true_to(answers, inventory), groups.is_true_to(answers, inventory)
-  claim groups.is_true_to(answers, inventory)
-  claim @has_pairs_of(old self)
-  claim every pair: Pair {
-    if not pair.has(record) { @pairs.row(pair) == (old @pairs).row(pair) }
-  }
-
-  claim every pair: Pair {
-    if pair.has(record) and @pairs.row(pair) is some(question) {
-      question.is_settled == answers.settles(inventory, known.record, pair.other(record))
+  proved require wrong.is_true_to(self, answers, inventory)
+  proved require every pair: Pair {
+    if pair.has(record) {
+      answers.settles(inventory, known.record, pair.other(record))
+        == answers.settles(inventory, pair.a, pair.b)
     }
   }
 
-  rows = @pairs.all_with_key(it => it.record, record).to_list()
-  for at, (pair, question) in rows {
-    invariant groups.is_true_to(answers, inventory)
-    invariant every other: Pair {
-      @pairs.row(other) == (old @pairs).row(other) or any i in 0..at { rows[i].0 == other }
+  claim groups.is_true_to(answers, inventory) and wrong.is_true_to(self, answers, inventory)
+  claim every pair: Pair {
+    if pair.has(record) or (old wrong).cover(self, answers, inventory, pair) {
+      wrong.cover(self, answers, inventory, pair)
+    }
+  }
+
+  for row in @pairs.all_with_key(it => it.record, record) {
+    invariant groups.is_true_to(answers, inventory) and wrong.is_true_to(self, answers, inventory)
+    invariant every pair: Pair {
+      if (pair.has(record) and not _rest.rows_left().has(pair))
+          or (old wrong).cover(self, answers, inventory, pair) {
+        wrong.cover(self, answers, inventory, pair)
+      }
     }
 
-    invariant every i in 0..at {
-      @pairs.row(rows[i].0)?.is_settled
-        == answers.settles(inventory, known.record, rows[i].0.other(record))
-    }
-
+    if wrong.are_too_many() { return }
+    pair = row.key()
     is_settled = known.verdict_on(answers, inventory, edit groups, pair.other(record)) is not none
-    if is_settled != question.is_settled { @pairs.put(pair, Question { ..question, is_settled }) }
+    if is_settled != row.value().is_settled { wrong.add(pair, @will_recheck(pair)) }
   }
+}
+
+fn Questions.will_recheck(self, pair: Pair) -> Bool {
+  claim result == @awaits_recheck(pair)
+
+  recheck = @recheck() else return false
+  last = recheck.last else return true
+  last < pair
 }
 
 // Starts a recheck from the first pair, even if one is under way.

@@ -81,7 +81,7 @@ fn withdraw(caller: SignedIn<Text>, request: Request, id: Str) -> Response {
       fail error.forbidden("only its author or a senior reviewer can withdraw an answer")
     }
 
-    if not state.withdraw(id, tx.user_id) {
+    if not state.withdraw(id, tx.user_id, tx.now) {
       fail error.conflict("this answer no longer stands", code: "not_standing")
     }
 

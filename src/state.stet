@@ -185,6 +185,7 @@ pub fn State.give_answer(
 ) -> Answer {
   claim if (old self).is_sound() and @inventory.has_both(pair) { @is_sound() }
   claim if (old self).has_current_queue() { @has_current_queue() }
+  claim @questions.keeps_up(old @questions, @answers, @inventory)
   claim result.status
     == if (old @answers).rules_out(@inventory, pair, verdict) { :disputed } else { :accepted }
   claim result.pair == pair and result.verdict == verdict and result.reviewer == reviewer
@@ -194,14 +195,15 @@ pub fn State.give_answer(
   changed = @answers.records_in([id])
   proof change_is_local(old @answers, @answers, @inventory, changed)
   @questions.release(reviewer, pair)
-  @questions.refresh(@answers, @inventory, changed)
+  @questions.refresh(@answers, @inventory, changed, now)
   answer
 }
 
 // Returns false unless there's such an answer, and it stands.
-pub fn State.withdraw(edit self, id: Str, member: Str) -> Bool {
+pub fn State.withdraw(edit self, id: Str, member: Str, now: Moment) -> Bool {
   claim if (old self).is_sound() { @is_sound() }
   claim if (old self).has_current_queue() { @has_current_queue() }
+  claim @questions.keeps_up(old @questions, @answers, @inventory)
   claim result == ((old @answers).rows.row(id) is some(was) and was.status is :accepted | :disputed)
   claim if result {
     @answers.has_new_status(old @answers, id, :withdrawn, member)
@@ -210,7 +212,7 @@ pub fn State.withdraw(edit self, id: Str, member: Str) -> Bool {
   if not @answers.withdraw(id, member) { return false }
   changed = @answers.records_in([id])
   proof change_is_local(old @answers, @answers, @inventory, changed)
-  @questions.refresh(@answers, @inventory, changed)
+  @questions.refresh(@answers, @inventory, changed, now)
   true
 }
 
@@ -220,10 +222,12 @@ pub fn State.decide(
   id: Str,
   ruling: Ruling,
   senior: Str,
+  now: Moment,
   wrong: [Text] = [],
 ) -> Outcome {
   claim if (old self).is_sound() { @is_sound() }
   claim if (old self).has_current_queue() { @has_current_queue() }
+  claim @questions.keeps_up(old @questions, @answers, @inventory)
   claim (result == :done)
     == ((old @answers).rows.row(id) is some(was)
       and was.status is :disputed
@@ -246,7 +250,7 @@ pub fn State.decide(
   if outcome is :done {
     changed = @answers.records_in([id]) + @answers.records_in(wrong)
     proof change_is_local(old @answers, @answers, @inventory, changed)
-    @questions.refresh(@answers, @inventory, changed)
+    @questions.refresh(@answers, @inventory, changed, now)
   }
 
   outcome

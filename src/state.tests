@@ -122,8 +122,9 @@ test "only its author or a senior withdraws an answer" {
   var before = State {}
   before.say("1", "ann", :same)
   for (member, role, expected) in [("ann", 0, true), ("sue", 1, true), ("bo", 0, false)] {
-    expect is_allowed(before, member, role, state => { _ = state.withdraw("1", member) })
-      == expected
+    expect is_allowed(before, member, role, state => {
+      _ = state.withdraw("1", member, Moment.epoch())
+    }) == expected
   }
 }
 
@@ -180,10 +181,15 @@ test "only a senior decides a dispute" {
   var before = State {}
   before.say("1", "ann", :same)
   before.say("2", "bo", :different)
-  expect before.withdraw("1", "ann")
+  expect before.withdraw("1", "ann", Moment.epoch())
   ruling = each(Ruling.all)
-  expect is_allowed(before, "sue", 1, state => { _ = state.decide("2", ruling, "sue") })
-  expect not is_allowed(before, "bo", 0, state => { _ = state.decide("2", ruling, "bo") })
+  expect is_allowed(before, "sue", 1, state => {
+    _ = state.decide("2", ruling, "sue", Moment.epoch())
+  })
+
+  expect not is_allowed(before, "bo", 0, state => {
+    _ = state.decide("2", ruling, "bo", Moment.epoch())
+  })
 }
 
 // The rest compares the State with a model that's written from the spec. The model keeps a plain
@@ -401,14 +407,14 @@ fn Both.ask(edit self, who: Int) -> (Int, Int)? {
 
 fn Both.withdraw(edit self, at: Int) {
   stood = @model.said[at].status is :accepted | :disputed
-  expect @state.withdraw("{at}", "sue") == stood
+  expect @state.withdraw("{at}", "sue", @now) == stood
   if stood { @model.said[at].status = :withdrawn }
 }
 
 fn Both.decide(edit self, at: Int, ruling: Ruling) {
   said = @model.said[at]
   is_done = said.status is :disputed and (ruling is :reject or not @model.is_absurd_with(said))
-  expect (@state.decide("{at}", ruling, "sue") == :done) == is_done
+  expect (@state.decide("{at}", ruling, "sue", @now) == :done) == is_done
   if is_done {
     @model.said[at].status = if ruling is :accept { :accepted } else { :rejected }
   }
@@ -433,7 +439,7 @@ fn Both.overrule(edit self, at: Int, wrong: [Int]) {
     :done
   }
 
-  expect @state.decide("{at}", :accept, "sue", wrong.map(n => "{n}")) == expected
+  expect @state.decide("{at}", :accept, "sue", @now, wrong.map(n => "{n}")) == expected
   if expected is :done {
     model.said[at].status = :accepted
     @model = model
@@ -672,6 +678,15 @@ test "the State agrees with the model after any move of records that are in grou
   both.check()
 }
 
+test "a withdrawal reopens a pair at once, even one that a recheck hasn't reached" {
+  var both = with_catalogs([3, 3, 3, 3, 3, 3])
+  for item in [0, 1] { both.find_pairs(item) }
+  both.say(0, 0, 1, :same)
+  both.set_clean("west", true)
+  both.withdraw(0)
+  expect both.is_catching_up() and both.state.open_count() == 1
+}
+
 test "a reviewer isn't kept waiting by a queue that begins with thousands of settled pairs" {
   var state = State {}
   _ = state.inventory.add_catalog("north", false)
@@ -841,16 +856,16 @@ fn State.prepare(edit self, way: Way, other: Str) {
 
   expect @say_of_d0("first", "ann", other, first) == :accepted
   expect @say_of_d0("second", "bo", other, second) == :disputed
-  if way is :acceptance { expect @withdraw("first", "ann") }
+  if way is :acceptance { expect @withdraw("first", "ann", Moment.epoch()) }
   @catch_up()
 }
 
 fn State.go(edit self, way: Way, other: Str) {
   match way {
     :answer => expect @say_of_d0("first", "ann", other, :same) == :accepted
-    :acceptance => expect @decide("second", :accept, "sue") == :done
-    :withdrawal => expect @withdraw("first", "ann")
-    :overruling => expect @decide("second", :accept, "sue", ["first"]) == :done
+    :acceptance => expect @decide("second", :accept, "sue", Moment.epoch()) == :done
+    :withdrawal => expect @withdraw("first", "ann", Moment.epoch())
+    :overruling => expect @decide("second", :accept, "sue", Moment.epoch(), ["first"]) == :done
   }
 }
 
@@ -873,6 +888,26 @@ test "up to 10,000 pairs are settled or reopened at once, and more are left to t
 
   state.catch_up()
   expect state.open_count() == if is_joined { 0 } else { count }
+}
+
+test "while the queue catches up, a small answer counts at once, and doesn't set it back" {
+  set_time_limit(120s)
+  var state = with_many_pairs(24_000)
+  state.prepare(:withdrawal, "s")
+  state.go(:withdrawal, "s")
+  state.questions.recheck_next(state.answers, state.inventory, 1_000)
+  recheck = state.questions.recheck()
+
+  // The recheck has passed s10, and has most of the group's pairs ahead of it.
+  expect state.say_of_d0("small", "ann", "s10", :different) == :accepted
+  expect state.questions.pairs.get(Pair { a: "d0", b: "s10" })?.is_settled == true
+  expect state.questions.recheck() == recheck
+
+  // One that settles many of those that it has passed does start it again.
+  state.questions.recheck_next(state.answers, state.inventory, 20_000)
+  expect state.say_of_d0("large", "ann", "s", :same) == :accepted
+  state.catch_up()
+  expect state.open_count() == 0
 }
 
 test "no change to the answers needs memory for the pairs that it leaves as they are" {
