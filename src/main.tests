@@ -408,6 +408,21 @@ test "a pair is held for one reviewer for 15 minutes" {
   })
 }
 
+test "disabling a member ends their hold, and enabling them doesn't bring it back" {
+  with_server(() => {
+    root = log_in("root")
+    _ = upload(root, [("a", "Acme red kettle"), ("b", "Kettle, red (Acme)")])
+    wait_for_pairs(root)
+    (ann, bob) = (hire(root, "ann"), hire(root, "bob"))
+    expect next(ann) == "ab" and next(bob) == ""
+    for change in [`{"disabled":true}`, `{"disabled":false}`] {
+      expect root.patch(path_of(root, "ann"), change).status() == 200
+    }
+
+    expect next(bob) == "ab" and next(log_in("ann")) == ""
+  })
+}
+
 test "a held pair isn't handed out again once it's settled, even for a repeated request" {
   with_server(() => {
     admin = upload_kettles()
