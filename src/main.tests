@@ -423,6 +423,37 @@ test "disabling a member ends their hold, and enabling them doesn't bring it bac
   })
 }
 
+test "a pair is kept for a member exactly if they can still come back to answer it" {
+  set_time_limit(120s)
+  with_server(() => {
+    root = upload_kettles()
+    (ann, bob) = (hire(root, "ann"), hire(root, "bob"))
+    expect next(ann) == "ab" and next(bob) == "bc"
+    path = path_of(root, "ann")
+    role = each("null", `"senior"`, `"admin"`)
+    _ = root.patch(path, "\{\"role\":{role},\"disabled\":{each("null", "false", "true")}}")
+    if each(false, true) {
+      _ = root.post("{path}/password", `{"password":"ann password"}`)
+    }
+
+    can_answer = login_status("ann", "ann password") == 200
+    expect next(root) == if can_answer { "cd" } else { "ab" }
+    expect next(bob) == "bc"
+  })
+}
+
+test "a member who is disabled as they ask for a pair holds none" {
+  with_server(() => {
+    root = upload_kettles()
+    (ann, path) = (hire(root, "ann"), path_of(root, "ann"))
+    _ = simulate(only: [], () => tasks.map_index(2, i => {
+      if i == 0 { root.patch(path, `{"disabled":true}`) } else { ann.post("/next", "") }
+    }))
+
+    expect next(root) == "ab"
+  })
+}
+
 test "a held pair isn't handed out again once it's settled, even for a repeated request" {
   with_server(() => {
     admin = upload_kettles()
