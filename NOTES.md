@@ -27,7 +27,7 @@
     `in_dispute`.
 12. No group holds two records of one clean catalog.
 13. If I use no catalog, every reply is as it was before there were catalogs, also on my existing
-    data.
+    data. The exceptions are answers that change over 10,000 pairs, and a disabled member's hold.
 14. A request moves all of its records or none, even if the service crashes.
 15. A move changes no record's text, no answer and no group.
 16. No answer, withdrawal or ruling is refused for the number of pairs that it settles or reopens.
@@ -58,6 +58,8 @@
   move, stays missed.
 - A reviewer keeps the pair that they hold even if a more similar one turns up. Asking again doesn't
   extend the hold.
+- Disabling a member ends their hold, and enabling them doesn't bring it back. Logging out, a new
+  role or a new password doesn't end it.
 - While an upload's pairs are still being found, reviewers are offered those found so far.
 - While the queue catches up, `records_waiting` also counts the records whose pairs are still to be
   checked, in any catalog. A reviewer may then get 204, or a less similar pair, though a better one

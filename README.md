@@ -84,7 +84,7 @@ The roles are `reviewer`, `senior` and `admin`, and each may do all that the one
 | `POST /login` | anyone | Takes `name` and `password`, and returns a bearer `token` |
 | `POST /logout`, `POST /password` | reviewer | Ends the session, or replaces `old_password` with `password` |
 | `POST /members`, `GET /members` | admin | Adds a member from `name`, `password` and `role`, or lists them |
-| `PATCH /members/:id` | admin | Sets `role` or `disabled` of any other member. One's own id gets 403 |
+| `PATCH /members/:id` | admin | Sets `role` or `disabled` of any other member. One's own id gets 403. Disabling a member frees the pair that they hold |
 | `POST /members/:id/password` | admin | Sets another member's `password` and ends their sessions. A disabled member stays disabled |
 | `POST /catalogs` | admin | Adds a catalog from `name` (1 to 40 of a-z, 0-9 and "-") and `clean`. A used name gets 409 `name_taken` |
 | `GET /catalogs` | reviewer | Lists the `catalogs` by `name`, with `clean` and a count of `records` |
@@ -238,6 +238,7 @@ answers are checked at every change too.
 - That the free pair which is offered is the most similar one, the order of ties and of the groups,
   and that an answer ends only its reviewer's hold on that pair. These are compared with a plain
   model of six records.
+- That disabling a member ends their hold.
 - Finding, scoring and storing likely pairs, and that every uploaded record gets its turn. The
   search is compared with a plain one on 2,000 records, on many copies, on five catalogs, and after
   moves.

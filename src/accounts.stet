@@ -4,6 +4,7 @@ import json { Json }
 import server/account
 import server/http { Anyone, NoLimit, Request, Response, SignedIn }
 import server/members
+import server/rules
 import server/verbs { Verbs }
 import ./access { Admin, Role }
 import ./state { database }
@@ -76,9 +77,13 @@ data Access is Json { role: Role?, disabled: Bool? }
 
 // Accounts are disabled and never deleted, so that every answer keeps its author.
 fn change_access(admin: Admin, request: Request, id: Str, wanted: Access) -> Response {
-  database.write(request, admin, (_, tx) => {
+  database.write(request, admin, (state, tx) => {
     permission = permission_over(id, admin)
-    if wanted.disabled == true { members.disable(edit tx, id, permission, database) }
+    if wanted.disabled == true {
+      members.disable(edit tx, id, permission, database)
+      state.questions.end_hold(id)
+    }
+
     if wanted.disabled == false { members.enable(edit tx, id, permission, database) }
     if wanted.role is some(role) {
       members.set_role(edit tx, id, role.rank, permission, database)
@@ -86,6 +91,17 @@ fn change_access(admin: Admin, request: Request, id: Str, wanted: Access) -> Res
 
     http.json_of(200, view(error.found(tx.members.get(id))))
   })
+}
+
+// An earlier release let a disabled member keep their hold.
+pub fn end_old_holds() {
+  for id in database.state().questions.holds.all().keys() {
+    if database.members().get(id)?.disabled != true { continue }
+    database.change(rules.no_caller(), (state, tx) => {
+      tx.allow_when_full()  // A server that's short of memory still has to start.
+      state.questions.end_hold(id)
+    })
+  }
 }
 
 data NewPassword is Json { password: Text }

@@ -53,6 +53,7 @@ fn main() {
   http_config.validate(host)
   with saved_state.Store = database.open() {
     members.add_admin_from_env("ADMIN_NAME", "ADMIN_PASSWORD", database, role: access.admin_rank)
+    accounts.end_old_holds()
     pairing.mark_old_copies()
     cores.each(config.core_count(port), _ => {
       http.serve(

@@ -530,3 +530,5 @@ fn can_ask(answers: Answers, inventory: Inventory, reviewer: Str, pair: Pair) ->
 pub fn Questions.release(edit self, reviewer: Str, pair: Pair) {
   if @holds.get(reviewer)?.pair == pair { @holds.remove(reviewer) }
 }
+
+pub fn Questions.end_hold(edit self, reviewer: Str) { @holds.remove(reviewer) }
