@@ -377,6 +377,21 @@ test "ten copies of one product don't hide a duplicate" {
   })
 }
 
+test "a hyphen or an apostrophe doesn't hide a match" {
+  with_server(() => {
+    root = log_in("root")
+    _ = upload(root, [("a", "WH-1000XM4 Sony"), ("b", "Sony WH1000XM4")])
+    _ = upload(root, [("c", "Levi’s 501"), ("d", "Levis 501")])
+    wait_for_pairs(root)
+    expect pair_count(root) == 2
+
+    _ = upload(root, [("e", "Blue - ray"), ("f", "Blueray blue")])
+    wait_for_pairs(root)
+    expect List.filled_by(3, _ => answer_next(root, "same")) == ["a b 500", "c d 500", "e f 333"]
+    expect pair_count(root) == 3
+  })
+}
+
 test "a wording is paired by its lowest id, even after a restart" {
   with_server(() => {
     admin = upload_ten_copies()
