@@ -47,3 +47,43 @@ test "no punctuation, space, symbol or emoji changes the words on either side of
 
   expect joining.is_empty()
 }
+
+type Letter = Int where 0 <= it < 4
+type Gap = Int where 0 <= it < 10
+
+// Only the first three join the words beside them.
+const gaps: List<Text> = ["-", "'", "’", " ", " - ", "--", "-'", "- ", "'’-", "/"]
+
+test "a whole run of joined words counts as one more word" (parts: List<(Gap, Letter)>, end: Gap) {
+  var text = "", run = "", expected = Set<Text>()
+  for (gap, letter) in parts {
+    word = ["a", "bc", "1", "x2"][letter]
+    text.add("{gaps[gap]}{word.upper_ascii()}")
+    if gap >= 3 {
+      _ = expected.add(run)
+      run = ""
+    }
+
+    run.add(word)
+    _ = expected.add(word)
+  }
+
+  _ = expected.add(run)
+  expect of(text + gaps[end]) == expected.keys().filter(word => word != "").sorted()
+}
+
+// Folding turns many other dashes and quotes into these.
+test "of all characters, only a hyphen and two apostrophes join words" {
+  var joining = List<Char>()
+  for code in u32(0)..0x20000 {
+    c = Char.of(code) else continue
+    found = of("acme{c}kettle")
+    if found.size > 1
+        and found.any(word => word.starts_with("acme") and word != "acme")
+        and found.has("acme") {
+      joining.push(c)
+    }
+  }
+
+  expect joining == ['\'', '-', '’']
+}
