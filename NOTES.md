@@ -27,7 +27,8 @@
     `in_dispute`.
 12. No group holds two records of one clean catalog.
 13. If I use no catalog, every reply is as it was before there were catalogs, also on my existing
-    data. The exceptions are answers that change over 10,000 pairs, and a disabled member's hold.
+    data. The exceptions are answers that change over 10,000 pairs, joined words, and a disabled
+    member's hold.
 14. A request moves all of its records or none, even if the service crashes.
 15. A move changes no record's text, no answer and no group.
 16. No answer, withdrawal or ruling is refused for the number of pairs that it settles or reopens.
@@ -47,9 +48,13 @@
 - An upload's `catalog` that's no valid name gets 404 `no_catalog`, as any unknown one does, even if
   the upload is empty. A null is the same as no catalog.
 - A catalog's count of `records` includes those that wait to be paired.
-- A word is a run of letters and digits, so "1.5-l" is three words. "™" and "®" are ignored. A sign
-  that stands for letters or digits, such as "№" or "½", is read as words of its own, but "m²" and
-  "10㎏" are "m2" and "10kg".
+- A word is a run of letters and digits, so "1.5-l" has 1, 5, l and the joined word 5l. "™" and "®"
+  are ignored. A sign that stands for letters or digits, such as "№" or "½", is read as words of its
+  own, but "m²" and "10㎏" are "m2" and "10kg".
+- Only `-`, `'` and `’` join words, and only with a letter or digit right on each side. Other dashes
+  and quotes, such as "–", "‑" and "‘", just part them.
+- Records that an earlier release stored are found by today's words, and their pairs keep the
+  similarity that they had.
 - Similarity is rounded down to thousandths, and pairs that tie are offered in the order of their
   ids.
 - A record's own wording counts as one of a search's ten, if an earlier record there has it.

@@ -76,6 +76,11 @@ If no administrator can log in, restart the service with an `ADMIN_NAME` that ha
 used, and an `ADMIN_PASSWORD`. That adds an administrator, who can set the others' passwords, or
 enable or disable them. Restarting with a name that's been used changes nothing.
 
+### Upgrading
+The first start on an earlier release's data may work out its records' words again, and that release
+can't open the data afterwards. So stop the service and copy its data folder first. That start took
+30 s for 10,000 identical records of 500 words.
+
 ## Routes
 The roles are `reviewer`, `senior` and `admin`, and each may do all that the ones before it may.
 
@@ -137,10 +142,15 @@ million, and takes five minutes:
 
 ## Likely pairs
 Two records' similarity is the share of all their words that both have, ignoring case, accents and
-punctuation. Records with exactly the same words are one *wording*. After an upload, each new record
-is paired in the background with its 10 most similar earlier records that reach 30%, and with the
-lowest id of each of its 10 most similar earlier wordings that do. So copies of one product can't
-hide another. Ties go to the lower id.
+punctuation. A whole run of words joined by single hyphens or apostrophes (`-`, `'` or `’`), with no
+spaces, also counts as one more word, without those signs. So "A-B-1" has the words a, b, 1 and ab1,
+and "WH-1000XM4 Sony" is paired with "Sony WH1000XM4". A space can still hide a match, as in
+"WH 1000XM4".
+
+Records with exactly the same words are one *wording*. After an upload, each new record is paired in
+the background with its 10 most similar earlier records that reach 30%, and with the lowest id of
+each of its 10 most similar earlier wordings that do. So copies of one product can't hide another.
+Ties go to the lower id.
 
 That's done twice: among the records of its own catalog, and among all the others. So other sizes
 and colors from its own catalog can't crowd out its match. Here the records with no catalog count as
@@ -246,7 +256,7 @@ answers are checked at every change too.
 - That an answer, withdrawal or ruling goes through however many pairs it settles or reopens.
 - A move's counts, and which refusal it gets if several apply.
 - That replies are as they were for those who use no catalog, by the tests from before catalogs.
-- Marking the copies in an earlier release's data, which the first start does.
+- Which words a text has, and giving an earlier release's records today's words.
 - The order and later pages of the unsure pairs, and the answers that are shown with each.
 - Which refusal an overruling gets, and that its `against` is looked for among the answers that
   would remain.

@@ -16,7 +16,7 @@ pub fn add_routes(edit router: http.Router<Text>) {
   // Making a catalog clean, or moving records into a clean one, looks through every group.
   router.with(http.Options { cpu: 10s }, group => group.write("PATCH /catalogs/:name", change))
 
-  // The largest move's rows alone take nearly all of the usual memory limit.
+  // The largest move's rows alone take more than the usual memory limit.
   router.with(http.Options { max_body: 16 << 20, cpu: 10s, memory: 512 << 20 }, group => {
     group.write("POST /catalogs/:name/records", move_records)
   })

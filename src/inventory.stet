@@ -43,10 +43,36 @@ pub data Record {
 
 // `words` is saved, so raise the version whenever `words.of` changes.
 pub Record is store.Row {
+  version = 3
+
+  // Other words make other copies, so a start marks those again.
+  fn upgrade(take old: RecordV2) -> Record {
+    _ = (old.words, old.is_copy)
+    Record {
+      text: old.text,
+      words: words.of(old.text),
+      waiting_since: old.waiting_since,
+      catalog: old.catalog,
+      filed_under: old.filed_under,
+    }
+  }
+}
+
+data RecordV2 {
+  text: RecordText,
+  words: List<Text>,
+  waiting_since: Moment?,
+  is_copy: Bool = false,
+  catalog: Text? = none,
+  filed_under: Text? = none,
+}
+
+pub RecordV2 is store.Row {
   version = 2
-  fn upgrade(take old: RecordV1) -> Record {
-    _ = old.words
-    Record { text: old.text, words: words.of(old.text), waiting_since: old.waiting_since }
+
+  // The next upgrade works the words out again.
+  fn upgrade(take old: RecordV1) -> RecordV2 {
+    RecordV2 { text: old.text, words: old.words, waiting_since: old.waiting_since }
   }
 }
 
@@ -308,7 +334,7 @@ fn Inventory.worded_like(self, record: Record, scope: Scope, most: Int) -> List<
   ids
 }
 
-// Returns the copies that were compared by an earlier release, which didn't mark them.
+// Returns the copies that were compared by an earlier release, which an upgrade leaves unmarked.
 pub fn Inventory.unmarked_copies(self) -> List<Text> {
   var ids = List<Text>(), previous: (Text, Text)? = none
   for row in @records.all_by(it => it.wording) {

@@ -51,7 +51,9 @@ fn main() {
 
   // Check the settings first, since opening the data may upgrade it, and that can't be undone.
   http_config.validate(host)
-  with saved_state.Store = database.open() {
+
+  // Joined words are saved twice, so an upload may write twice what a change usually may.
+  with saved_state.Store = database.open(saved_state.Options { max_change_bytes: 128 << 20 }) {
     members.add_admin_from_env("ADMIN_NAME", "ADMIN_PASSWORD", database, role: access.admin_rank)
     accounts.end_old_holds()
     pairing.mark_old_copies()

@@ -1244,7 +1244,7 @@ test "two clean catalogs of 36 T-shirts take 36 questions" {
     for _ in 0..36 {
       asked = answer_next(ann, "same")
       shirt = asked.cut(' ').0[1..]
-      expect asked == "n{shirt} s{shirt} 363"
+      expect asked == "n{shirt} s{shirt} 333"
     }
 
     expect next(ann) == "" and ann.get("/groups").int_at("groups.size") == 36

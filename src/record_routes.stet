@@ -12,7 +12,9 @@ import ./state { database }
 pub fn add_routes(edit router: http.Router<Text>) {
   router.read("GET /progress", show_progress)
   router.read("GET /groups", export_groups)
-  router.with(http.Options { max_body: 16 << 20, cpu: 5s }, group => {
+
+  // The largest upload's words take more than the usual memory limit.
+  router.with(http.Options { max_body: 16 << 20, cpu: 5s, memory: 512 << 20 }, group => {
     group.write("POST /records", upload)
   })
 }

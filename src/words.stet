@@ -5,12 +5,20 @@ import unicode
 // In thousandths.
 pub type Similarity = Int where 0 <= it <= 1_000
 
-// Returns the distinct words of `text` in sorted order, ignoring case, accents and punctuation.
+// This takes the place of a sign that joins words, since folding turns other dashes and quotes into
+// those signs.
+const joiner = '\u{1}'
+
+// Returns the distinct words of `text` in sorted order, ignoring case, accents and punctuation. A
+// whole run of words that single hyphens or apostrophes join is one more word.
 pub fn of(text: Str) -> List<Text> {
   folded = text_search.fold(unicode.nfkc(set_signs_apart(text)))
   var words = List<Text>()
-  for word in unicode.split_where(folded, c => not is_in_word(c)) {
-    if not word.is_empty() { words.push(word) }
+  for run in unicode.split_where(folded, c => c != joiner and not is_in_word(c)) {
+    for parts in run.split(joiner).list().split_where(part => part.is_empty()) {
+      for part in parts { words.push(part) }
+      if parts.size > 1 { words.push(parts.join("")) }
+    }
   }
 
   words.sort()
@@ -23,6 +31,8 @@ fn set_signs_apart(text: Str) -> Text {
   var spaced = ""
   for c in text.chars {
     match c {
+      '-' | '\'' | '’' => spaced.push_char(joiner)
+      _ if c == joiner => spaced.push(' ')
       '™' | '℠' => spaced.push(' ')  // They say no more than "®" does.
       '\u{FE00}'..='\u{FE0F}' => {}  // These marks only choose how an emoji or a letter is drawn.
 

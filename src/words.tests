@@ -1,4 +1,5 @@
-expect of("Red kettle, RED lid (1.5-l)") == ["1", "5", "kettle", "l", "lid", "red"]
+expect of("Red kettle, RED lid (1.5-l)") == ["1", "5", "5l", "kettle", "l", "lid", "red"]
+expect of("A-B-1") == ["1", "a", "ab1", "b"]
 expect of("Café Ｘ２") == of("cafe x2")
 expect of("किताब").size == 1
 expect of("-- ?").is_empty()

@@ -70,9 +70,10 @@ fn size_of(api: web.Client, name: Str) -> Int? {
   api.get_json<Catalogs>("/catalogs").catalogs.first_where(it => it.name == name)?.records
 }
 
-// Uploads records that have as many words as fit, under the ids from `first` on.
+// Uploads records that have 516 words, which is about as many as fit, under the ids from `first`
+// on.
 fn upload_wordy(api: web.Client, first: Int) {
-  text = List.filled_by(345, n => n.to_radix(36, 1)).join(" ")
+  text = List.filled_by(172, n => "{n.to_radix(36, 1)}-{(n + 500).to_radix(36, 1)}").join(" ")
   records = List.filled_by(largest_upload, n => Record { id: id_of(first + n), text })
   _ = api.post_json<Uploaded>("/records", json.encode(Upload { records }))
 }
