@@ -377,6 +377,35 @@ test "ten copies of one product don't hide a duplicate" {
   })
 }
 
+fn copy_ids(count: Int) -> List<Text> { List.filled_by(count, n => "d{n.zero_pad(2)}") }
+
+test "identical records that are two products end up in two groups" {
+  with_server(() => {
+    root = log_in("root")
+    upload_and_wait(root, copy_ids(14), "Acme red kettle")
+    expect pair_count(root) == 91
+
+    ann = hire(root, "ann")
+    for _ in 0..16 {
+      question = ann.post("/next", "")
+      (a, b) = (question.text_at("a.id"), question.text_at("b.id"))
+      verdict = if (a < "d10") == (b < "d10") { "same" } else { "different" }
+      expect say(ann, a, b, verdict).text_at("status") == "accepted"
+    }
+
+    expect next(ann) == ""
+    expect ann.get("/groups").json_at("groups") == json.encode([copy_ids(10), copy_ids(14)[10..]])
+  })
+}
+
+test "the first 50 identical records are all paired, and later ones with ten" {
+  with_server(() => {
+    root = log_in("root")
+    upload_and_wait(root, copy_ids(60), "Acme red kettle")
+    expect pair_count(root) == 1_325
+  })
+}
+
 test "a hyphen or an apostrophe doesn't hide a match" {
   with_server(() => {
     root = log_in("root")
