@@ -51,6 +51,32 @@ fn plain_matches(earlier: [(Text, Set<Text>)], new: Set<Text>) -> List<(Text, In
   matches
 }
 
+// Adds all the earlier records that have exactly these words, if they're fewer than 50.
+fn with_identical(
+  take matches: List<(Text, Int)>,
+  earlier: [(Text, Set<Text>)],
+  new: Set<Text>,
+) -> List<(Text, Int)> {
+  identical = earlier.filter(it => it.1 == new).map(it => (it.0, 1_000))
+  if identical.size < 50 {
+    for found in identical.sorted() { matches.push_unique(found) }
+  }
+
+  matches
+}
+
+// The whole rule: that search in the record's own catalog, again in all the others, and the
+// identical records of any catalog.
+fn plain_pairs(
+  earlier: [(Text, Set<Text>, Text?)],
+  new: Set<Text>,
+  catalog: Text?,
+) -> List<(Text, Int)> {
+  own = earlier.filter(it => it.2 == catalog).map(it => (it.0, it.1))
+  others = earlier.filter(it => it.2 != catalog).map(it => (it.0, it.1))
+  with_identical(plain_matches(own, new) + plain_matches(others, new), own + others, new)
+}
+
 fn words_in(mask: u8) -> Set<Text> {
   var drawn = Set<Text>()
   for bit in 0..8 {
@@ -71,7 +97,8 @@ test "the search finds what comparing every earlier record would" (products: Lis
     drawn = words_in(mask)
     for _ in 0..=if earlier.size < 100 { copies } else { 0 } {
       id = "r{(earlier.size * 389 + 500) % 1_000}"
-      expect inventory.matches_for(id, drawn.keys().join(" ")) == plain_matches(earlier, drawn)
+      expect inventory.matches_for(id, drawn.keys().join(" "))
+        == with_identical(plain_matches(earlier, drawn), earlier, drawn)
       earlier.push((id, drawn))
     }
   }
@@ -94,12 +121,20 @@ test "the search applies that rule to the record's own catalog, and again to all
     for _ in 0..=if earlier.size < 100 { copies } else { 0 } {
       id = "r{(earlier.size * 389 + 500) % 1_000}"
       catalog = catalogs[sources[earlier.size % sources.size]]
-      own = earlier.filter(it => it.2 == catalog).map(it => (it.0, it.1))
-      others = earlier.filter(it => it.2 != catalog).map(it => (it.0, it.1))
       expect inventory.matches_for(id, drawn.keys().join(" "), catalog)
-        == plain_matches(own, drawn) + plain_matches(others, drawn)
+        == plain_pairs(earlier, drawn, catalog)
       earlier.push((id, drawn, catalog))
     }
+  }
+}
+
+test "the limit on identical records counts all catalogs together" (sources: [CatalogNumber; 55]) {
+  var inventory = Inventory(), earlier = List<(Text, Set<Text>, Text?)>()
+  for n, source in sources {
+    (id, drawn) = ("r{(n * 389 + 500) % 1_000}", words_in(1))
+    expect inventory.matches_for(id, "w0", catalogs[source])
+      == plain_pairs(earlier, drawn, catalogs[source])
+    earlier.push((id, drawn, catalogs[source]))
   }
 }
 
@@ -129,10 +164,8 @@ test "the search finds a moved record in its new catalog, and the copies that it
     }
 
     while inventory.has_misfiled() { inventory.refile_next(2) }
-    own = earlier[..n].filter(it => it.2 == earlier[n].2).map(it => (it.0, it.1))
-    others = earlier[..n].filter(it => it.2 != earlier[n].2).map(it => (it.0, it.1))
     expect inventory.compare(id).map(found => (found.id, Int(found.similarity)))
-      == plain_matches(own, drawn) + plain_matches(others, drawn)
+      == plain_pairs(earlier[..n], drawn, earlier[n].2)
   }
 }
 
@@ -209,7 +242,8 @@ test "among thousands of records too, the search finds what comparing them all w
     if n < 2_000 {
       inventory.stock("r{n}", text)
     } else {
-      expect inventory.matches_for("r{n}", text) == plain_matches(earlier, drawn)
+      expect inventory.matches_for("r{n}", text)
+        == with_identical(plain_matches(earlier, drawn), earlier, drawn)
     }
 
     earlier.push(("r{n}", drawn))

@@ -927,3 +927,30 @@ test "no change to the answers needs memory for the pairs that it leaves as they
     expect not ballast.is_empty()
   })
 }
+
+type Product = Int where 0 <= it < 8
+
+test "whichever products 50 identical records are, a review finds their groups" (
+  records: [(Product, Bool); 50],
+) {
+  set_time_limit(120s)
+  var state = State {}, products = Map<Text, Int>()
+  _ = state.add_catalog("west", false)
+  for n, (product, is_west) in records {
+    // The first twenty are all one product, so they can't stand in for the others.
+    id = n.zero_pad(2)
+    products[id] = if n < 20 { 0 } else { product }
+    _ = state.add_record(id, "Acme red kettle", Moment.epoch(), if is_west { "west" } else { none })
+    state.find_pairs(id)
+  }
+
+  while state.questions.hand_out(state.answers, state.inventory, "ann", Moment.epoch())
+      is some(hold) {
+    pair = hold.pair
+    verdict: Verdict = if products.get(pair.a) == products.get(pair.b) { :same } else { :different }
+    _ = state.give_answer(pair.a + pair.b, "ann", pair, verdict, Moment.epoch())
+  }
+
+  groups = List.filled_by(8, product => products.keys().filter(id => products.get(id) == product))
+  expect state.answers.groups() == groups.filter(group => group.size > 1).sorted()
+}
