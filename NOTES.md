@@ -27,8 +27,8 @@
     `in_dispute`.
 12. No group holds two records of one clean catalog.
 13. If I use no catalog, every reply is as it was before there were catalogs, also on my existing
-    data. The exceptions are answers that change over 10,000 pairs, joined words, and a disabled
-    member's hold.
+    data. The exceptions are answers that change over 10,000 pairs, joined words, the pairs of
+    identical records, and a disabled member's hold.
 14. A request moves all of its records or none, even if the service crashes.
 15. A move changes no record's text, no answer and no group.
 16. No answer, withdrawal or ruling is refused for the number of pairs that it settles or reopens.
@@ -58,6 +58,7 @@
 - Similarity is rounded down to thousandths, and pairs that tie are offered in the order of their
   ids.
 - A record's own wording counts as one of a search's ten, if an earlier record there has it.
+- Records with no words at all, such as "?", aren't paired, even with each other.
 - A wording that several other catalogs have is one wording, with the lowest of their ids.
 - A record is only searched for once, so a pair that was missed by an earlier release, or before a
   move, stays missed.

@@ -156,6 +156,10 @@ That's done twice: among the records of its own catalog, and among all the other
 and colors from its own catalog can't crowd out its match. Here the records with no catalog count as
 one catalog, and being clean makes no difference.
 
+If fewer than 50 earlier records, counting all catalogs, have exactly a record's words, it's also
+paired with all of those. Past that limit it only gets the pairs above, so if more than 50 identical
+records are several products, some of their duplicates may never be asked about.
+
 A move keeps the likely pairs, and looks for no new ones. Records that are paired afterwards find a
 moved one in its new catalog, so they wait until its words have been indexed again. A move of 10,000
 records of 20 words replied in 0.4 s, and that took 6 s more. With 333 words each, it was 2.6 s and

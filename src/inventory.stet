@@ -9,6 +9,9 @@ import ./words { Similarity }
 const max_matches = 10
 const min_similarity = 300
 
+// Records with the same words may still be several products, so up to this many are all paired.
+const max_identical = 50
+
 // Other writers wait for a search, so it ends once the wordings that it has read have this many
 // words.
 const max_words_read = 200_000
@@ -363,10 +366,19 @@ pub fn Inventory.compare(edit self, id: Str) -> List<Match> {
 
   if @has_misfiled() { panic("moved records are refiled before any search") }
   record = @record(id)
-  matches = @best_matches(record, :within(record.source()), max_words_read)
+  var matches = @best_matches(record, :within(record.source()), max_words_read)
     + @best_matches(record, :outside(record.source()), max_words_read)
+  for found in @identical_to(record) { matches.push_unique(found) }
   @end_wait(id)
   matches
+}
+
+// Returns the compared records of any catalog that have exactly this one's words, unless they're
+// too many. Records with no words have nothing in common.
+fn Inventory.identical_to(self, record: Record) -> List<Match> {
+  ids = @records.all_by(it => it.wording).under(record.wording()).limit(max_identical).keys()
+  if ids.size == max_identical or record.words.is_empty() { return [] }
+  ids.sorted().map(id => Match { id, similarity: 1_000 })
 }
 
 fn Inventory.end_wait(edit self, id: Str) { @file(id, @record(id)) }

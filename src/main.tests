@@ -1418,13 +1418,13 @@ test "a move finds no pairs, and a later record finds the moved one and the copi
   with_server(() => {
     (root, _) = loose_kettles()
     upload_and_wait(root, List.filled_by(12, n => "c{(n + 1).zero_pad(2)}"), "Steel toaster")
-    expect pair_count(root) == 71
+    expect pair_count(root) == 72
     _ = move_and_wait(root, ["c01"], "north")
-    expect pair_count(root) == 71
+    expect pair_count(root) == 72
     upload_and_wait(root, ["t"], "Steel toaster large")
-    expect pair_count(root) == 82
+    expect pair_count(root) == 83
 
-    asked = List.filled_by(82, _ => answer_next(root, "unsure"))
+    asked = List.filled_by(83, _ => answer_next(root, "unsure"))
     expect asked.filter(question => question.contains(" t "))
       == List.filled_by(11, n => "c{(n + 1).zero_pad(2)} t 666")
   })
@@ -1440,9 +1440,9 @@ test "records that wait are still paired after a move, without delay" {
     mugs = List.filled_by(200, n => "m{n.zero_pad(3)}")
     _ = upload(root, mugs.map(id => (id[..], "mug")), "south")
     expect move(root, toasters, "north").int_at("moved") == 60
-    expect pair_count(root) < before + 1_945  // So the move came while some mugs were waiting.
+    expect pair_count(root) < before + 2_725  // So the move came while some mugs were waiting.
     expect becomes_true(2s, () => root.get("/progress").int_at("records_waiting") == 0)
-    expect pair_count(root) == before + 1_945 and pairs_open(root) == 6
+    expect pair_count(root) == before + 2_725 and pairs_open(root) == 6
   })
 }
 
