@@ -1430,6 +1430,50 @@ test "a move finds no pairs, and a later record finds the moved one and the copi
   })
 }
 
+// Returns the ids of 36 T-shirts, which it uploads with no catalog.
+fn upload_loose_shirts(admin: TestClient, prefix: Str, text: Str) -> List<Text> {
+  var shirts = List<(Text, Text)>()
+  for color in ["black", "white", "red", "navy", "grey", "green"] {
+    for size in ["XS", "S", "M", "L", "XL", "XXL"] {
+      shirts.push(("{prefix}-{color}-{size}", "{text} {color} {size}"))
+    }
+  }
+
+  expect upload(admin, shirts.map(it => (it.0[..], it.1[..]))).status() == 200
+  wait_for_pairs(admin)
+  shirts.map(it => it.0)
+}
+
+test "a move brings back the matches that were crowded out, even after a kill" {
+  set_time_limit(120s)
+  is_killed = each(false, true)
+  with_server(() => {
+    root = log_in("root")
+    north = upload_loose_shirts(root, "n", "Acme classic cotton crew shirt")
+    south = upload_loose_shirts(root, "s", "Acme cotton crew tee mens short sleeve")
+    expect pair_count(root) == 665
+    for (name, ids) in [("north", north), ("south", south)] {
+      _ = add_catalog(root, name)
+      expect move(root, ids, name).int_at("moved") == 36
+      if is_killed {
+        kill()
+        start([])
+      }
+
+      wait_for_pairs(root)
+    }
+
+    ann = hire(root, "ann")
+    for _ in 0..36 {
+      asked = answer_next(ann, "same")
+      shirt = asked.cut(' ').0[1..]
+      expect asked == "n{shirt} s{shirt} 454"
+    }
+
+    expect next(ann) == "" and ann.get("/groups").int_at("groups.size") == 36
+  })
+}
+
 test "records that wait are still paired after a move, without delay" {
   with_server(() => {
     (root, _) = loose_kettles()
