@@ -176,13 +176,15 @@ pub spec fn Inventory.extends(self, before: Inventory) -> Bool {
 }
 
 // The records with these ids are in this catalog, and the others are where they were in `before`.
-// Every record's text is as it was, and so is every catalog.
+// Every record's text is as it was, and so is every catalog. Those that have changed their catalog
+// wait for a search, and so do those that were waiting, but no others.
 pub spec fn Inventory.has_moved(self, before: Inventory, ids: [Text], name: Text) -> Bool {
   identical(@catalogs, before.catalogs) and every id: Text {
     if before.records.row(id) is some(was) {
       @records.row(id) is some(now)
         and now.text == was.text
         and if ids.has(id) { now.catalog == name } else { now.catalog == was.catalog }
+        and (now.waiting_since is none) == (was.waiting_since is none and now.catalog == was.catalog)
     } else {
       @records.row(id) is none
     }

@@ -1,3 +1,5 @@
+import ./pair { Pair }
+
 fn toasters(count: Int) -> List<Text> { List.filled_by(count, n => "c{n.zero_pad(2)}") }
 
 // Runs the job until nothing waits. It only saves a step that changes its row's time.
@@ -60,4 +62,82 @@ test "a move doesn't change the order in which waiting records are paired" {
   }
 
   expect states[0].questions.pairs.all().keys() == states[1].questions.pairs.all().keys()
+}
+
+type Wording = Int where 1 <= it < 32
+type Place = Int where 0 <= it < 3
+type Item = Int where 0 <= it < 40
+type StepCount = Int where 0 <= it < 5
+
+data Listed { id: Text, text: Text, catalog: Text? }
+
+const places: List<Text?> = ["north", "south", none]
+
+// Returns a State with these records, once they have been paired in this order.
+fn uploaded(records: [Listed]) -> State {
+  var state = State {}
+  for name in ["north", "south"] { _ = state.add_catalog(name, false) }
+  for record in records {
+    _ = state.add_record(record.id, record.text, Moment.epoch(), record.catalog)
+    state.find_pairs(record.id)
+  }
+
+  state
+}
+
+fn pairs_of(state: State) -> Set<Pair> { Set.of(state.questions.pairs.all().keys()) }
+
+// Returns the pairs that this one would get if it were uploaded after all the others.
+fn pairs_as_upload(records: [Listed], at: Int) -> Set<Pair> {
+  state = uploaded(records[..at] + records[at + 1..] + [records[at]])
+  Set.of(state.questions.pairs.all_with_key(it => it.record, records[at].id).keys())
+}
+
+// Moves the items in both, and returns those that changed their catalog.
+fn move_items(edit state: State, edit records: List<Listed>, items: [Int], name: Str) -> Set<Int> {
+  moved = Set.of(items.filter(at => records[at].catalog != name))
+  ids = items.map(at => records[at].id)
+  expect state.move_records(ids, name, Moment.epoch()) == :done(moved.size)
+  for at in items { records[at].catalog = name }
+  moved
+}
+
+// The second move comes before, during or after the work on the first, and may take its records.
+test "moved records get the pairs that uploads to their new catalogs would, and no others" (
+  drawn: [(Wording, Place); 40],
+  first: [Item; 7],
+  steps: StepCount,
+  second: [Item; 3],
+  is_back: Bool,
+) {
+  set_time_limit(120s)
+  var records = List.filled_by(40, n => Listed {
+    id: "r{n * 17 % 40}",
+    text: [0, 1, 2, 3, 4]
+      .filter(bit => (drawn[n].0 >> bit) % 2 == 1)
+      .map(bit => "w{bit}")
+      .join(" "),
+    catalog: places[drawn[n].1],
+  })
+
+  var state = uploaded(records), expected = pairs_of(state)
+  var unsearched = move_items(edit state, edit records, first, "north")
+  var tx = saved_state.fake_tx("", Moment.epoch())
+  for _ in 0..steps {
+    due = state.inventory.records.all_by(it => it.waiting.index).keys().first() else break
+    step(edit state, edit tx, due)
+  }
+
+  for at in unsearched.keys() {
+    if state.inventory.record(records[at].id).waiting_since is none {
+      expected.add_all(pairs_as_upload(records, at))
+      _ = unsearched.swap_remove(at)
+    }
+  }
+
+  items = if is_back { first[..3] } else { second[..] }
+  unsearched.add_all(move_items(edit state, edit records, items, "south"))
+  run_job(edit state)
+  for at in unsearched { expected.add_all(pairs_as_upload(records, at)) }
+  expect pairs_of(state) == expected
 }
