@@ -1,9 +1,7 @@
 # Notes
 
 ## Open questions about the spec
-- What should a move do if it would put two records of one group in a clean catalog? The ticket for
-  moves lists no such refusal, but rule 12 forbids the result, and rule 15 forbids splitting the
-  group. So the whole move gets 409 `not_clean`, as making that catalog clean would.
+None.
 
 ## Rules that must always hold
 1. I am never handed a pair that accepted answers and clean catalogs already settle, even while the
@@ -25,13 +23,16 @@
     answers then support.
 11. A group that holds a record of a disputed answer is never exported without being in
     `in_dispute`.
-12. No group holds two records of one clean catalog.
+12. No group holds two records of one clean catalog. A move that would put two there gets 409
+    `not_clean`, and moves nothing.
 13. If I use no catalog, every reply is as it was before there were catalogs, also on my existing
     data. The exceptions are answers that change over 10,000 pairs, joined words, the pairs of
     identical records, and a disabled member's hold.
 14. A request moves all of its records or none, even if the service crashes.
 15. A move changes no record's text, no answer and no group.
 16. No answer, withdrawal or ruling is refused for the number of pairs that it settles or reopens.
+17. Once `records_waiting` is 0, each record that I moved has been searched for again, even if the
+    service crashed.
 
 ## Other rules
 - An answer is accepted at once, unless it contradicts those that are accepted already, or a clean
@@ -60,8 +61,10 @@
 - A record's own wording counts as one of a search's ten, if an earlier record there has it.
 - Records with no words at all, such as "?", aren't paired, even with each other.
 - A wording that several other catalogs have is one wording, with the lowest of their ids.
-- A record is only searched for once, so a pair that was missed by an earlier release, or before a
-  move, stays missed.
+- A record is only searched for again when it changes catalog. So a pair that an earlier release
+  missed stays missed until then, even if that release had moved the record and finished.
+- A record that's moved again before its search, or is moved while it waits for its first, is
+  searched for once, in its latest catalog.
 - A reviewer keeps the pair that they hold even if a more similar one turns up. Asking again doesn't
   extend the hold.
 - Disabling a member ends their hold, and enabling them doesn't bring it back. Logging out, a new

@@ -52,8 +52,8 @@ If north turns out to have duplicates after all:
     api /catalogs/north -X PATCH --json '{"clean":false}'
 
 ### Moving records
-Records that were uploaded with no catalog, or the wrong one, can be moved. Their answers stay. On a
-new service:
+Records that were uploaded with no catalog, or the wrong one, can be moved. Their answers stay, and
+they're searched for again. On a new service:
 
     api /catalogs --json '{"name":"north","clean":true}'
     api /records --json '{"records":[{"id":"n1","text":"Acme kettle red"},
@@ -96,7 +96,7 @@ The roles are `reviewer`, `senior` and `admin`, and each may do all that the one
 | `PATCH /catalogs/:name` | admin | Sets `clean`. Turning it on gets 409 `not_clean` if a group holds two of its records, such as `a` and `b` |
 | `POST /catalogs/:name/records` | admin | Moves all or none of up to 10,000 records, by their `ids`, into the catalog. It counts them as `moved`, or as `unchanged` if they're there already or repeated. An unknown catalog gets 404 `no_catalog`, and an unknown id 404 `no_record`. If the catalog is clean and a group would hold two of its records, such as `a` and `b`, that's 409 `not_clean` |
 | `POST /records` | admin | Adds all or none of up to 10,000 `records` (16 MiB), each with an `id` of up to 100 bytes and a `text` of up to 1,000. They're from the optional `catalog`, and an unknown one gets 404 `no_catalog`. Repeating a record is harmless, but its id with another text or catalog gets 409 `id_taken` |
-| `GET /progress` | reviewer | Counts `records`, `records_waiting` to be paired, indexed or checked again, `pairs`, `pairs_open` and `disputes` |
+| `GET /progress` | reviewer | Counts `records`, `records_waiting` to be paired, searched for after a move or checked again, `pairs`, `pairs_open` and `disputes` |
 | `POST /next` | reviewer | Hands out the most similar open pair, which is then kept from the others for 15 minutes. It's 204 if there's none for you now |
 | `POST /answers` | reviewer | Takes `a`, `b` and a `verdict` of `same`, `different` or `unsure`, about any two records. The reply's `status` is `accepted`, or `disputed` if it contradicts accepted answers or a clean catalog |
 | `GET /answers` | reviewer | Lists your answers, or those of `?reviewer=ID`, newest first |
@@ -160,10 +160,12 @@ If fewer than 50 earlier records, counting all catalogs, have exactly a record's
 paired with all of those. Past that limit it only gets the pairs above, so if more than 50 identical
 records are several products, some of their duplicates may never be asked about.
 
-A move keeps the likely pairs, and looks for no new ones. Records that are paired afterwards find a
-moved one in its new catalog, so they wait until its words have been indexed again. A move of 10,000
-records of 20 words replied in 0.4 s, and that took 6 s more. With 333 words each, it was 2.6 s and
-a minute.
+A move keeps the likely pairs. Each record that changes catalog is then searched for again, while
+`records_waiting` is above 0. It's paired as an upload to its new catalog would be, with every other
+record that has been paired counting as earlier, each in the catalog that it has now. So matches
+that were crowded out come back. A move of 10,000 records of 20 words replied in 0.2 s, and the
+search took 50 s more. With 500 words each, it was 2 s and two minutes. A moved record that gets a
+new pair takes 0.1 s more if it's in a group of 20,000.
 
 Each search starts with the record's own wording, goes on from its rarest word, and skips wordings
 that can't be among the ten. It has two limits:
@@ -217,8 +219,10 @@ asked about.
 - *Changing a catalog.* Only turning `clean` on is refused for a known catalog. The refusal names
   two of its records that are in one group, and changes nothing.
 - *Moves.* A move puts all the listed records in the catalog and moves no others, or else changes
-  nothing. It changes no text, answer or group, and adds no likely pair. It's only refused if the
-  catalog or an id is unknown, or if a clean catalog would have two records of one group.
+  nothing. It changes no text, answer or group. It's only refused if the catalog or an id is
+  unknown, or if a clean catalog would have two records of one group. It makes the records that
+  change catalog wait for a search, and no others. Indexing them again ends no wait, and a search
+  ends only that of its own record.
 - *Withdrawals and rulings.* Each changes the status of the answers that it names and who decided
   them, and nothing else in any answer. So the groups are then exactly those that the accepted
   answers still support. An overruling makes all of its changes, or none.
@@ -255,7 +259,8 @@ answers are checked at every change too.
 - That disabling a member ends their hold.
 - Finding, scoring and storing likely pairs, and that every uploaded record gets its turn. The
   search is compared with a plain one on 2,000 records, on many copies, on five catalogs, and after
-  moves.
+  moves. A moved record's new pairs are compared with an upload's.
+- That `records_waiting` counts each moved record until its search, even after a crash.
 - That the queue does catch up, even after a crash, and on 50,000 records.
 - That an answer, withdrawal or ruling goes through however many pairs it settles or reopens.
 - A move's counts, and which refusal it gets if several apply.

@@ -33,8 +33,9 @@ pub data Catalog { is_clean: Bool }
 // catalog's compared records with one wording, the lowest id stands for them all, and the others
 // are copies.
 //
-// One change can't index the words of a whole move again. So a compared record that's moved stays
-// `filed_under` its old source, and waits once more, until it has been refiled.
+// A compared record that's moved waits to be compared again, and meanwhile others find it
+// `filed_under` a source. One change can't index the words of a whole move again, so that's its old
+// source until it has been refiled.
 pub data Record {
   text: RecordText,
   words: List<Text>,
@@ -82,13 +83,13 @@ pub RecordV2 is store.Row {
 data RecordV1 { text: RecordText, words: List<Text>, waiting_since: Moment? }
 pub RecordV1 is store.Row
 
-// A record can only be found by its words once it has been compared, so each pair is found once.
+// A record can only be found by its words once it has been compared, so it only finds earlier ones.
 // The key of `word` is a word, the record's source, and how many words it has. It leaves out
 // copies, so they cost a search nothing. The key of `wording` has the source too.
 pub data RecordIndexes {
   waiting: store.Due,
   catalog: store.Index<Text>,
-  filed_under: store.Index<Text>,
+  misfiled: store.Index<Text>,
   word: store.Index<(Text, Text, Int)>,
   wording: store.Index<(Text, Text)>,
 }
@@ -97,7 +98,7 @@ pub RecordIndexes is store.Indexes<Text, Record> {
   fn add_keys(edit self, _id: Text, record: Record) {
     @waiting.add(record.waiting_since)
     if record.catalog is some(name) { @catalog.add(name) }
-    if record.filed_under is some(source) { @filed_under.add(source) }
+    if record.filed_under is some(source) and source != record.catalog { @misfiled.add(source) }
     if record.waiting_since is not none and record.filed_under is none { return }
     @wording.add((record.wording(), record.source()))
     if not record.is_copy {
@@ -184,7 +185,8 @@ pub spec fn Inventory.has_moved(self, before: Inventory, ids: [Text], name: Text
       @records.row(id) is some(now)
         and now.text == was.text
         and if ids.has(id) { now.catalog == name } else { now.catalog == was.catalog }
-        and (now.waiting_since is none) == (was.waiting_since is none and now.catalog == was.catalog)
+        and (now.waiting_since is none)
+          == (was.waiting_since is none and now.catalog == was.catalog)
     } else {
       @records.row(id) is none
     }
@@ -289,24 +291,24 @@ pub fn Inventory.move_all(edit self, ids: [Text], name: Str, now: Moment) -> Int
   count
 }
 
-pub fn Inventory.has_misfiled(self) -> Bool { @records.all_by(it => it.filed_under).count() > 0 }
+pub fn Inventory.has_misfiled(self) -> Bool { @records.all_by(it => it.misfiled).count() > 0 }
 
 // Lets a search find the next `count` moved records in their new catalogs.
 pub fn Inventory.refile_next(edit self, count: Int) {
   claim @has_moved(old self, [], "")
 
-  for id in @records.all_by(it => it.filed_under).limit(count).keys() { @refile(id) }
+  for id in @records.all_by(it => it.misfiled).limit(count).keys() { @refile(id) }
 }
 
 fn Inventory.refile(edit self, id: Str) {
   claim @has_moved(old self, [], "")
 
   was = @record(id)
-  @file(id, Record { ..was, filed_under: none })
+  @file(id, Record { ..was, filed_under: was.catalog })
   if was.is_copy { return }
 
   // It stood for its copies in the old catalog, and now the lowest of those does.
-  for next in @worded_like(was, :within(was.source()), 1) {
+  for next in @worded_like(was, :within(was.source()), 1, except: id) {
     _ = @records.update(next, record => { record.is_copy = false })
   }
 }
@@ -323,7 +325,7 @@ pub fn Inventory.record(self, id: Str) -> Record {
 }
 
 // Returns the lowest ids of the compared records that have exactly this one's words.
-fn Inventory.worded_like(self, record: Record, scope: Scope, most: Int) -> List<Text> {
+fn Inventory.worded_like(self, record: Record, scope: Scope, most: Int, except: Str) -> List<Text> {
   wording = record.wording()
   sources = scope.sources(from => {
     var rows = @records.all_by(it => it.wording).under(wording).from((wording, from))
@@ -331,9 +333,10 @@ fn Inventory.worded_like(self, record: Record, scope: Scope, most: Int) -> List<
   })
 
   var ids = sources.flat_map(source => {
-    @records.all_with_key(it => it.wording, (wording, source)).limit(most).keys()
+    @records.all_with_key(it => it.wording, (wording, source)).limit(most + 1).keys()
   })
 
+  ids.retain(id => id != except)
   ids.sort()
   ids.truncate(most)
   ids
@@ -361,45 +364,54 @@ pub data Match { id: Text, similarity: Similarity }
 
 fn rank(edit matches: List<Match>) { matches.sort_by(found => (-found.similarity, found.id[..])) }
 
-// Ends a record's wait, and returns the earlier records to pair it with. Its own catalog is
-// searched apart from the others, so that its other sizes and colors can't crowd out their matches.
+// Ends a record's wait, and returns the earlier records to pair it with. For a moved one, those are
+// all the others that have been compared. Its own catalog is searched apart from the others, so
+// that its other sizes and colors can't crowd out their matches.
 pub fn Inventory.compare(edit self, id: Str) -> List<Match> {
   claim @extends(old self) and (old self).extends(self)
+  claim every other: Text {
+    other == id or @records.row(other)?.waiting_since == (old @records).row(other)?.waiting_since
+  }
 
   if @has_misfiled() { panic("moved records are refiled before any search") }
   record = @record(id)
-  var matches = @best_matches(record, :within(record.source()), max_words_read)
-    + @best_matches(record, :outside(record.source()), max_words_read)
-  for found in @identical_to(record) { matches.push_unique(found) }
+  var matches = @best_matches(id, :within(record.source()), max_words_read)
+    + @best_matches(id, :outside(record.source()), max_words_read)
+  for found in @identical_to(id) { matches.push_unique(found) }
   @end_wait(id)
   matches
 }
 
 // Returns the compared records of any catalog that have exactly this one's words, unless they're
 // too many. Records with no words have nothing in common.
-fn Inventory.identical_to(self, record: Record) -> List<Match> {
-  ids = @records.all_by(it => it.wording).under(record.wording()).limit(max_identical).keys()
-  if ids.size == max_identical or record.words.is_empty() { return [] }
-  ids.sorted().map(id => Match { id, similarity: 1_000 })
+fn Inventory.identical_to(self, id: Str) -> List<Match> {
+  wording = @record(id).wording()
+  var others = @records.all_by(it => it.wording).under(wording).limit(max_identical + 1).keys()
+  others.retain(other => other != id)
+  if others.size >= max_identical or wording.is_empty() { return [] }
+  others.sorted().map(other => Match { id: other, similarity: 1_000 })
 }
 
-fn Inventory.end_wait(edit self, id: Str) { @file(id, @record(id)) }
+fn Inventory.end_wait(edit self, id: Str) {
+  @file(id, Record { ..@record(id), waiting_since: none, filed_under: none })
+}
 
 // Stores the record where a search finds it, as a copy or as the one that stands for its copies.
 fn Inventory.file(edit self, id: Str, new: Record) {
-  lowest = @worded_like(new, :within(new.source()), 1)
+  lowest = @worded_like(new, :within(new.source()), 1, except: id)
   is_copy = lowest.any(earlier => earlier < id)
   if not is_copy { @mark_copies(lowest) }
-  @records.put(id, Record { ..new, waiting_since: none, is_copy })
+  @records.put(id, Record { ..new, is_copy })
 }
 
 // Returns the most similar records, and the lowest id of each of the most similar wordings.
-fn Inventory.best_matches(self, record: Record, scope: Scope, room: Int) -> List<Match> {
-  wordings = @best_wordings(record, scope, room)
+fn Inventory.best_matches(self, id: Str, scope: Scope, room: Int) -> List<Match> {
+  wordings = @best_wordings(id, scope, room)
 
   // A record of any other wording ranks below the lowest id of each of these.
   var matches = wordings.flat_map(found => {
-    @worded_like(@record(found.id), scope, max_matches).map(id => Match { ..found, id })
+    others = @worded_like(@record(found.id), scope, max_matches, except: id)
+    others.map(other => Match { ..found, id: other })
   })
 
   rank(edit matches)
@@ -409,11 +421,13 @@ fn Inventory.best_matches(self, record: Record, scope: Scope, room: Int) -> List
 }
 
 // Only skips wordings that can't be among the best, unless it runs out of `room` for their words.
-fn Inventory.best_wordings(self, record: Record, scope: Scope, room: Int) -> List<Match> {
+fn Inventory.best_wordings(self, id: Str, scope: Scope, room: Int) -> List<Match> {
+  record = @record(id)
   var search = Search { words: record.words, scope, room }
+  _ = search.seen.add(id)  // A moved record would find itself.
 
   // This comes first, so that it's found even by a search that runs out of room.
-  for id in @worded_like(record, scope, 1) { search.consider(id, record.words) }
+  for other in @worded_like(record, scope, 1, except: id) { search.consider(other, record.words) }
 
   var by_rarity = record.words.map(word => {
     sources = @sources_with(word, scope)

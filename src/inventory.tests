@@ -257,7 +257,7 @@ test "a search that runs out of room has found the same words, and those with th
   inventory.stock("same", "shirt blue acme")
   _ = inventory.add("z", "acme blue shirt", Moment.epoch())
   for (room, expected) in [(0, "same"), (6, "same rare"), (9, "same common0 rare")] {
-    found = inventory.best_matches(inventory.record("z"), :within(""), room)
+    found = inventory.best_matches("z", :within(""), room)
     expect found.map(it => it.id).join(" ") == expected
   }
 }
@@ -270,7 +270,7 @@ test "copies use up none of a search's room" {
 
   inventory.stock("t", "acme kettle 1l cordless")
   _ = inventory.add("u", "acme steel kettle red", Moment.epoch())
-  found = inventory.best_matches(inventory.record("u"), :within(""), 9)
+  found = inventory.best_matches("u", :within(""), 9)
   expect found.map(it => it.id) == List.filled_by(10, n => "copy00{n}") + ["t"]
 }
 
@@ -283,7 +283,7 @@ test "a wording that many catalogs have uses a search's room once, and its own c
 
   inventory.stock("t", "acme kettle 1l cordless", "z")
   _ = inventory.add("u", "acme steel kettle red", Moment.epoch(), "a")
-  found = inventory.best_matches(inventory.record("u"), :outside("a"), 9)
+  found = inventory.best_matches("u", :outside("a"), 9)
   expect found.map(it => it.id) == List.filled_by(10, n => "copy0{n}") + ["t"]
 }
 

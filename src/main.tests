@@ -1414,7 +1414,7 @@ test "a move that would give a group two records of a clean catalog moves nothin
   })
 }
 
-test "a move finds no pairs, and a later record finds the moved one and the copies that it left" {
+test "a move adds no pair twice, and a later record finds the moved one and the copies that it left" {
   with_server(() => {
     (root, _) = loose_kettles()
     upload_and_wait(root, List.filled_by(12, n => "c{(n + 1).zero_pad(2)}"), "Steel toaster")
@@ -1525,6 +1525,29 @@ test "whatever fails, moves at the same time are each whole or absent, and the q
     for i, reply in replies {
       if reply.end is :status(200) { expect sizes[i] > 0 }
     }
+  })
+}
+
+test "whatever fails, a moved record has been searched for again once nothing waits" {
+  set_time_limit(120s)
+  with_server(() => {
+    root = log_in("root")
+    _ = add_catalog(root, "north")
+    mugs = List.filled_by(12, n => ("m{n.zero_pad(2)}", "Acme blue mug {n}"))
+    _ = upload(root, mugs.map(mug => (mug.0[..], mug.1[..])))
+    wait_for_pairs(root)
+    expect pair_count(root) == 65  // The last two aren't a pair.
+
+    reply = simulate(() => {
+      sent = move(root, mugs[6..].map(mug => mug.0), "north")
+      wait(1s)
+      sent
+    })
+
+    is_moved = root.get("/catalogs").int_at("catalogs.0.records") == 6
+    expect is_moved or reply.end is not :status(200)
+    wait_for_pairs(root)
+    expect pair_count(root) == if is_moved { 66 } else { 65 }
   })
 }
 

@@ -35,8 +35,11 @@ pub fn add_jobs(edit router: http.Router<Text>) {
 }
 
 fn step(edit state: State, edit _tx: Tx, due: Str) {
-  // A search has to find each record in its new catalog, so moved records go first.
-  if state.inventory.has_misfiled() { return state.refile_next(records_per_step, due) }
+  // A search has to find each record in its new catalog, so moved records are refiled first.
+  if state.inventory.has_misfiled() {
+    state.refile_next(records_per_step, due)
+    if state.inventory.has_misfiled() { return }
+  }
 
   var ids = state.inventory.records.all_by(it => it.waiting.index).limit(records_per_step).keys()
   ids.push_unique(due)

@@ -1,3 +1,4 @@
+import ./inventory { forge_record, Record }
 import ./pair { Pair }
 
 fn toasters(count: Int) -> List<Text> { List.filled_by(count, n => "c{n.zero_pad(2)}") }
@@ -33,7 +34,9 @@ test "a record that was waiting before a move finds the moved ones in their new 
   _ = state.add_record("t", "Steel toaster large", Moment.epoch(), none)
   expect state.move_records(toasters(12), "north", Moment.epoch() + 1s) == :done(12)
   run_job(edit state)
-  expect partners_of(state, "t") == toasters(10) + toasters(22)[12..]
+
+  // It finds ten in each catalog, and then c10 and c11 find it.
+  expect partners_of(state, "t") == toasters(22)
 }
 
 test "a record that's moved while it waits is paired as one of its new catalog" {
@@ -62,6 +65,20 @@ test "a move doesn't change the order in which waiting records are paired" {
   }
 
   expect states[0].questions.pairs.all().keys() == states[1].questions.pairs.all().keys()
+}
+
+test "a move that an earlier release left unfinished ends with a search" {
+  var state = with_toasters()
+  saved = state.inventory.record("c00")
+  for id in ["x", "y"] {
+    forge_record(edit state.inventory, id, Record { ..saved, is_copy: id == "y", catalog: "north" })
+  }
+
+  unfinished = Record { ..saved, is_copy: true, catalog: "north", filed_under: "" }
+  forge_record(edit state.inventory, "z", Record { ..unfinished, waiting_since: Moment.epoch() })
+  run_job(edit state)
+  expect partners_of(state, "z") == toasters(23) + ["x", "y"]
+  expect partners_of(state, "x") == ["z"]
 }
 
 type Wording = Int where 1 <= it < 32

@@ -106,10 +106,15 @@ pub spec fn Questions.has_caught_up(self) -> Bool {
 
 spec fn Questions.has_match(self, record: Text, found: Match) -> Bool {
   any pair: Pair {
-    pair.has(record) and pair.has(found.id) and @pairs.row(pair)?.similarity == found.similarity
+    pair.has(record) and pair.has(found.id) and @pairs.row(pair) is not none
   }
 }
 
+fn pair_with(record: Str, found: Match) -> Pair {
+  Pair.between(record, found.id) else panic("a record is only compared with others")
+}
+
+// A moved record may be paired with some of its matches already.
 pub fn Questions.add(
   edit self,
   answers: Answers,
@@ -123,10 +128,21 @@ pub fn Questions.add(
   claim if (old self).is_current(answers, inventory) { @is_current(answers, inventory) }
   claim every found in matches { @has_match(record, found) }
 
+  // Each new pair is a match, and has its similarity.
+  claim every pair: Pair {
+    if (old @pairs).row(pair) is none and @pairs.row(pair) is some(new) {
+      pair.has(record) and matches.has(Match { id: pair.other(record), similarity: new.similarity })
+    }
+  }
+
+  // A large group is slow to work out, and a move may take thousands of its records.
+  if matches.all(found => @pairs.has(pair_with(record, found))) { return }
+
   known = answers.known_about(inventory, record)  // A record can be answered about while it waits.
   var groups = GroupCache()
   for found in matches {
-    pair = Pair.between(record, found.id) else panic("a record is only compared with earlier ones")
+    pair = pair_with(record, found)
+    if @pairs.has(pair) { continue }
     is_settled = known.verdict_on(answers, inventory, edit groups, found.id) is not none
     proof settles_is_symmetric(answers, inventory, record, found.id)
     @pairs.insert(pair, Question { similarity: found.similarity, is_settled })

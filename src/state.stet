@@ -87,7 +87,7 @@ pub fn State.refile_next(edit self, count: Int, due: Str) {
   proof growth_is_sound(old self, self)
 }
 
-// Pairs a waiting record with the earlier ones that are like it.
+// Pairs a new or moved record with the earlier ones that are like it.
 pub fn State.find_pairs(edit self, record: Str) {
   claim if (old self).is_sound() { @is_sound() }
 
@@ -96,8 +96,8 @@ pub fn State.find_pairs(edit self, record: Str) {
   @questions.add(@answers, @inventory, record, matches)
 }
 
-// Counts the records that wait to be paired or refiled, or whose pairs with higher ids await a
-// recheck.
+// Counts the records that wait to be paired, for the first time or after a move, or whose pairs
+// with higher ids await a recheck.
 pub fn State.records_waiting(self) -> Int {
   claim if @has_no_loose_ends() and result == 0 { @questions.has_caught_up() }
 

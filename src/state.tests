@@ -213,7 +213,7 @@ data Said { who: Int, x: Int, y: Int, verdict: Verdict, status: Status }
 data Lent { who: Int, x: Int, y: Int, minutes_left: Int }
 
 // An item that has been uploaded is in no likely pair until it's `paired`. `catalogs` says where
-// each item comes from. A paired item that has `moved` waits again, until the search catches up.
+// each item comes from. A paired item that has `moved` waits again, until it's searched for.
 data Model {
   catalogs: List<Text?> = List.filled(6, none),
   clean: Set<Text> = Set(),
@@ -314,15 +314,10 @@ fn Both.upload(edit self, item: Int) {
     == if is_new { :added } else { :unchanged }
 }
 
-fn Both.refile(edit self) {
-  @state.inventory.refile_next(6)
-  @model.moved = Set()
-}
-
 fn Both.find_pairs(edit self, item: Int) {
-  @refile()
+  @state.inventory.refile_next(6)
   @upload(item)
-  if @model.paired.add(item) { @state.find_pairs("{item}") }
+  if @model.paired.add(item) or @model.moved.swap_remove(item) { @state.find_pairs("{item}") }
 }
 
 // An item that's new here is answered about while it waits to be paired.
