@@ -1,7 +1,9 @@
 # Notes
 
 ## Open questions about the spec
-None.
+- What should happen in a group with over about 12 million likely pairs? A change that settles or
+  reopens up to 10,000 has to leave the queue right at once, so it reads all of its group's pairs,
+  and would then run out of time. Should it go through, and let the queue catch up?
 
 ## Rules that must always hold
 1. I am never handed a pair that accepted answers and clean catalogs already settle, even while the

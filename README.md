@@ -52,8 +52,8 @@ If north turns out to have duplicates after all:
     api /catalogs/north -X PATCH --json '{"clean":false}'
 
 ### Moving records
-Records that were uploaded with no catalog, or the wrong one, can be moved. Their answers stay, and
-they're searched for again. On a new service:
+Records that were uploaded with no catalog, or the wrong one, can be moved. They keep their
+answers, and are searched for again. On a new service:
 
     api /catalogs --json '{"name":"north","clean":true}'
     api /records --json '{"records":[{"id":"n1","text":"Acme kettle red"},
@@ -138,7 +138,8 @@ few of its group's pairs reads them all, which took up to 2 s for each million. 
 30 s, so that works for a group with up to about 12 million pairs. slow/many_pairs.stet tries a
 million, and takes five minutes:
 
-    PROGRAM=$PWD/tmp/main PORT=8081 URL=http://127.0.0.1:8081 stet run slow/many_pairs.stet -- $(mktemp -d)
+    PROGRAM=$PWD/tmp/main PORT=8081 URL=http://127.0.0.1:8081 \
+      stet run slow/many_pairs.stet -- $(mktemp -d)
 
 ## Likely pairs
 Two records' similarity is the share of all their words that both have, ignoring case, accents and
@@ -207,7 +208,7 @@ asked about.
   disputed answer, even while the queue catches up. Once it has caught up, they get a pair whenever
   a likely one needs their answer and nobody else holds it.
 - *Catching up.* An answer, withdrawal or ruling only leaves the queue to catch up if more than
-  10,000 of its pairs would be wrong otherwise.
+  10,000 likely pairs would otherwise be wrongly in it or out of it.
 - *Holds.* A new hold is for 15 minutes, on a pair that nobody else holds. A reviewer who has a hold
   gets that pair again, if it still needs their answer.
 - *Groups.* Each exported group has exactly the records that accepted answers link, at least two and
@@ -262,7 +263,8 @@ answers are checked at every change too.
   moves. A moved record's new pairs are compared with an upload's.
 - That `records_waiting` counts each moved record until its search, even after a crash.
 - That the queue does catch up, even after a crash, and on 50,000 records.
-- That an answer, withdrawal or ruling goes through however many pairs it settles or reopens.
+- That an answer, withdrawal or ruling goes through however many pairs it settles or reopens. The
+  most that's tested is a million.
 - A move's counts, and which refusal it gets if several apply.
 - That replies are as they were for those who use no catalog, by the tests from before catalogs.
 - Which words a text has, and giving an earlier release's records today's words.
