@@ -18,7 +18,7 @@ fn log_in(name: Str) -> TestClient {
     .with_login(anonymous().post("/login", "name={name}&password={name}+password", :form))
 }
 
-fn upload(admin: TestClient, records: [(Str, Str)], catalog: Str? = none) -> Reply {
+fn upload(admin: TestClient, records: [(Text, Text)], catalog: Str? = none) -> Reply {
   items = records.map(((id, text)) => json.object().put("id", id).put("text", text).finish())
   source = if catalog is some(name) { ",\"catalog\":{json.quote(name)}" } else { "" }
   admin.post("/records", "\{\"records\":[{items.join(",")}]{source}}")
@@ -257,13 +257,13 @@ test "pairs are found within an upload and between uploads, even after a crash" 
     admin = log_in("root")
     _ = upload(admin, [("a", "red kettle"), ("b", "Kettle, red"), ("c", "blue mug")])
     wait_for_pairs(admin)
-    expect admin.get("/progress").int_at("pairs") == 1
+    expect pair_count(admin) == 1
 
     _ = upload(admin, [("d", "large blue mug")])
     kill()
     start([])
     wait_for_pairs(admin)
-    expect admin.get("/progress").int_at("pairs") == 2
+    expect pair_count(admin) == 2
   })
 }
 
@@ -278,15 +278,14 @@ const kettles: List<(Text, Text)> = [
 // Returns the administrator.
 fn upload_kettles() -> TestClient {
   admin = log_in("root")
-  expect upload(admin, kettles.map(kettle => (kettle.0[..], kettle.1[..]))).status() == 200
+  expect upload(admin, kettles).status() == 200
   wait_for_pairs(admin)
   admin
 }
 
-// Here a record's id is one letter, so "ab" is a pair.
+// This is for records whose ids are one letter, so that "ab" is a pair.
 fn answer(reviewer: TestClient, pair: Str, verdict: Str) -> Reply {
-  body = json.object().put("a", pair[..1]).put("b", pair[1..]).put("verdict", verdict)
-  reviewer.post("/answers", body.finish())
+  say(reviewer, pair[..1], pair[1..], verdict)
 }
 
 fn verdict_on(member: TestClient, pair: Str) -> Text {
@@ -340,7 +339,7 @@ test "the most similar pair comes first, and settled pairs are skipped" {
 }
 
 fn upload_and_wait(admin: TestClient, ids: [Text], text: Str) {
-  expect upload(admin, ids.map(id => (id[..], text))).status() == 200
+  expect upload(admin, ids.map(id => (id, text))).status() == 200
   wait_for_pairs(admin)
 }
 
@@ -355,8 +354,7 @@ fn upload_ten_copies() -> TestClient {
 fn answer_next(reviewer: TestClient, verdict: Str) -> Text {
   question = reviewer.post("/next", "")
   (a, b) = (question.text_at("a.id"), question.text_at("b.id"))
-  body = json.object().put("a", a).put("b", b).put("verdict", verdict)
-  expect reviewer.post("/answers", body.finish()).status() == 201
+  expect say(reviewer, a, b, verdict).status() == 201
   "{a} {b} {question.int_at("similarity")}"
 }
 
@@ -365,7 +363,7 @@ test "ten copies of one product don't hide a duplicate" {
     admin = upload_ten_copies()
     upload_and_wait(admin, ["t"], "Acme kettle 1L cordless")
     upload_and_wait(admin, ["u"], "Acme steel kettle red 1L")
-    expect admin.get("/progress").int_at("pairs") == 56
+    expect pair_count(admin) == 56
 
     ann = hire(admin, "ann")
     for n in 1..10 { expect answer_next(ann, "same") == "d0 d{n} 1000" }
@@ -431,7 +429,7 @@ test "a wording is paired by its lowest id, even after a restart" {
     }
 
     upload_and_wait(admin, ["u"], "Acme steel kettle red 1L")
-    expect admin.get("/progress").int_at("pairs") == 57
+    expect pair_count(admin) == 57
 
     // "unsure" settles nothing, so this goes through every pair.
     asked = List.filled_by(57, _ => answer_next(admin, "unsure"))
@@ -455,7 +453,7 @@ test "a pair is held for one reviewer for 15 minutes" {
 test "disabling a member ends their hold, and enabling them doesn't bring it back" {
   with_server(() => {
     root = log_in("root")
-    _ = upload(root, [("a", "Acme red kettle"), ("b", "Kettle, red (Acme)")])
+    _ = upload(root, twin_kettles)
     wait_for_pairs(root)
     (ann, bob) = (hire(root, "ann"), hire(root, "bob"))
     expect next(ann) == "ab" and next(bob) == ""
@@ -529,7 +527,7 @@ test "withdrawing an answer brings back the pairs that it settled" {
     _ = answer(ann, "cd", "different")
     expect ann.delete("/answers/{id}").text_at("status") == "withdrawn"
     expect verdict_on(ann, "ab") == "same" and verdict_on(ann, "ad") == "null"
-    expect ann.get("/progress").int_at("pairs_open") == 4
+    expect pairs_open(ann) == 4
     expect next(ann) == "bc" and answer(ann, "bc", "different").text_at("status") == "accepted"
   })
 }
@@ -585,7 +583,7 @@ test "a contradictory chain goes to a senior, who breaks it and accepts the new 
     expect sue.post("/disputes/{id}/accept", "").text_at("status") == "accepted"
     expect verdict_on(sue, "bc") == "different"
       and sue.get("/disputes").int_at("disputes.size") == 0
-    expect sue.get("/progress").int_at("pairs_open") == 3
+    expect pairs_open(sue) == 3
   })
 }
 
@@ -595,11 +593,12 @@ fn hire_team(root: TestClient) -> Team {
   Team { ann: hire(root, "ann"), bob: hire(root, "bob"), sue: hire(root, "sue", "senior") }
 }
 
+const twin_kettles: List<(Text, Text)> = [("a", "Acme red kettle"), ("b", "Kettle, red (Acme)")]
+
 // Uploads three records, of which every two are a likely pair.
 fn three_kettles() -> Team {
   root = log_in("root")
-  records = [("a", "Acme red kettle"), ("b", "Kettle, red (Acme)"), ("c", "Acme red kettle 2L")]
-  expect upload(root, records).status() == 200
+  expect upload(root, twin_kettles + [("c", "Acme red kettle 2L")]).status() == 200
   wait_for_pairs(root)
   hire_team(root)
 }
@@ -819,7 +818,7 @@ test "withdrawals, rulings, holds and the queue outlast a power failure" {
     listed = sue.get("/answers")
     expect listed.json_at("answers.0") == accepted.body
     expect listed.json_at("answers.1") == withdrawn.body
-    expect sue.get("/progress").int_at("pairs_open") == 3
+    expect pairs_open(sue) == 3
     expect next(admin) == "bd" and next(sue) == "cd"
   })
 }
@@ -947,14 +946,13 @@ test "whatever fails, uploads at the same time end with every pair found once" {
   set_time_limit(120s)
   with_server(() => {
     admin = log_in("root")
-    replies =
-      simulate(() => tasks.map_index(4, i => upload(admin, [(kettles[i].0[..], kettles[i].1[..])])))
+    replies = simulate(() => tasks.map_index(4, i => upload(admin, [kettles[i]])))
     for i, reply in replies {
-      if reply.end is not :status(200) { _ = upload(admin, [(kettles[i].0[..], kettles[i].1[..])]) }
+      if reply.end is not :status(200) { _ = upload(admin, [kettles[i]]) }
     }
 
     wait_for_pairs(admin)
-    expect admin.get("/progress").int_at("pairs_open") == 6
+    expect pairs_open(admin) == 6
   })
 }
 
@@ -962,14 +960,17 @@ fn add_catalog(admin: TestClient, name: Str, is_clean: Bool = true) -> Reply {
   admin.post("/catalogs", json.object().put("name", name).put("clean", is_clean).finish())
 }
 
-// Uploads two kettles to each of the clean catalogs north and south.
-fn two_catalogs() -> (TestClient, Team) {
+// Adds the clean catalogs north and south, and uploads two kettles to each. Loose kettles are
+// uploaded with no catalog instead.
+fn two_catalogs(is_loose: Bool = false) -> (TestClient, Team) {
   root = log_in("root")
   for name in ["south", "north"] { expect add_catalog(root, name).status() == 201 }
-  _ = upload(root, [("n1", "Acme kettle red"), ("n2", "Acme kettle blue")], "north")
+  (north, south): (Str?, Str?) = if is_loose { (none, none) } else { ("north", "south") }
+  _ = upload(root, [("n1", "Acme kettle red"), ("n2", "Acme kettle blue")], north)
   wait_for_pairs(root)
-  _ = upload(root, [("s1", "Red kettle (Acme)"), ("s2", "Blue kettle, Acme, 2L")], "south")
+  _ = upload(root, [("s1", "Red kettle (Acme)"), ("s2", "Blue kettle, Acme, 2L")], south)
   wait_for_pairs(root)
+  expect pair_count(root) == 6 and pairs_open(root) == if is_loose { 6 } else { 4 }
   (root, hire_team(root))
 }
 
@@ -1001,7 +1002,7 @@ test "a record is repeated only with its own catalog, and catalogs outlast a res
     }
 
     _ = upload(root, [("x", "mug")])
-    n1 = ("n1", "Acme kettle red")
+    n1: (Text, Text) = ("n1", "Acme kettle red")
     for clash in [
       upload(root, [("s3", "Green kettle"), n1], "south"),
       upload(root, [n1]),
@@ -1033,7 +1034,7 @@ fn pairs_open(member: TestClient) -> Int { member.get("/progress").int_at("pairs
 test "nobody is asked about two records of a clean catalog, or about their groups" {
   with_server(() => {
     ann = two_catalogs().1.ann
-    expect ann.get("/progress").int_at("pairs") == 6 and pairs_open(ann) == 4
+    expect pair_count(ann) == 6 and pairs_open(ann) == 4
     expect answer_next(ann, "same") == "n1 s1 1000"
     expect pairs_open(ann) == 1
     expect answer_next(ann, "same") == "n2 s2 750"
@@ -1218,22 +1219,35 @@ test "whatever fails, the queue catches up with a change to a catalog" {
   })
 }
 
-// Uploads the same 36 T-shirts in two wordings.
-fn upload_shirts(admin: TestClient, first: Str?, second: Str?) {
-  var north = List<(Text, Text)>(), south = List<(Text, Text)>()
+// Uploads 36 T-shirts, and returns their ids. Each has its own COLOR and SIZE in `wording`.
+fn upload_shirts(admin: TestClient, prefix: Str, wording: Str, catalog: Str? = none) -> List<Text> {
+  var shirts = List<(Text, Text)>()
   for color in ["black", "white", "red", "navy", "grey", "green"] {
     for size in ["XS", "S", "M", "L", "XL", "XXL"] {
-      north.push(("n-{color}-{size}", "Northway crew tee {color} {size}"))
-      south.push(
-        ("s-{color}-{size}", "NORTHWAY mens cotton crew neck T-shirt, {color}, size {size}")
-      )
+      text = wording.replace("COLOR", color).replace("SIZE", size)
+      shirts.push(("{prefix}-{color}-{size}", text))
     }
   }
 
-  for (shirts, catalog) in [(north, first), (south, second)] {
-    expect upload(admin, shirts.map(it => (it.0[..], it.1[..])), catalog).status() == 200
-    wait_for_pairs(admin)
+  expect upload(admin, shirts, catalog).status() == 200
+  wait_for_pairs(admin)
+  shirts.map(shirt => shirt.0)
+}
+
+// The reviewer is asked about each "n" shirt with its own "s" shirt, and about nothing else.
+fn expect_only_matching_shirts(reviewer: TestClient, similarity: Int) {
+  for _ in 0..36 {
+    asked = answer_next(reviewer, "same")
+    shirt = asked.cut(' ').0[1..]
+    expect asked == "n{shirt} s{shirt} {similarity}"
   }
+
+  expect next(reviewer) == "" and reviewer.get("/groups").int_at("groups.size") == 36
+}
+
+fn upload_northway_twice(admin: TestClient, first: Str?, second: Str?) {
+  _ = upload_shirts(admin, "n", "Northway crew tee COLOR SIZE", first)
+  _ = upload_shirts(admin, "s", "NORTHWAY mens cotton crew neck T-shirt, COLOR, size SIZE", second)
 }
 
 // Answers every question truthfully, and returns how many groups that makes.
@@ -1243,8 +1257,7 @@ fn review_shirts(reviewer: TestClient) -> Int {
     if question.status() == 204 { return reviewer.get("/groups").int_at("groups.size") }
     (a, b) = (question.text_at("a.id"), question.text_at("b.id"))
     verdict = if a[1..] == b[1..] { "same" } else { "different" }
-    body = json.object().put("a", a).put("b", b).put("verdict", verdict)
-    expect reviewer.post("/answers", body.finish()).text_at("status") == "accepted"
+    expect say(reviewer, a, b, verdict).text_at("status") == "accepted"
   }
 }
 
@@ -1254,10 +1267,10 @@ test "other sizes and colors crowd out a match only if they have its catalog" {
     root = log_in("root")
     if each(false, true) {
       for name in ["north", "south"] { _ = add_catalog(root, name, false) }
-      upload_shirts(root, "north", "south")
+      upload_northway_twice(root, "north", "south")
       expect review_shirts(root) == 36
     } else {
-      upload_shirts(root, none, none)
+      upload_northway_twice(root, none, none)
       expect review_shirts(root) == 10
     }
   })
@@ -1267,28 +1280,11 @@ test "two clean catalogs of 36 T-shirts take 36 questions" {
   with_server(() => {
     root = log_in("root")
     for name in ["north", "south"] { _ = add_catalog(root, name) }
-    upload_shirts(root, "north", "south")
+    upload_northway_twice(root, "north", "south")
     ann = hire(root, "ann")
     expect pairs_open(ann) == 36
-    for _ in 0..36 {
-      asked = answer_next(ann, "same")
-      shirt = asked.cut(' ').0[1..]
-      expect asked == "n{shirt} s{shirt} 333"
-    }
-
-    expect next(ann) == "" and ann.get("/groups").int_at("groups.size") == 36
+    expect_only_matching_shirts(ann, 333)
   })
-}
-
-// Adds the clean catalogs north and south, and uploads their four kettles with no catalog.
-fn loose_kettles() -> (TestClient, Team) {
-  root = log_in("root")
-  for name in ["north", "south"] { expect add_catalog(root, name).status() == 201 }
-  _ = upload(root, [("n1", "Acme kettle red"), ("n2", "Acme kettle blue")])
-  _ = upload(root, [("s1", "Red kettle (Acme)"), ("s2", "Blue kettle, Acme, 2L")])
-  wait_for_pairs(root)
-  expect pair_count(root) == 6 and pairs_open(root) == 6
-  (root, hire_team(root))
 }
 
 fn pair_count(member: TestClient) -> Int { member.get("/progress").int_at("pairs") }
@@ -1313,7 +1309,7 @@ fn move_and_wait(admin: TestClient, ids: [Text], name: Str) -> Text {
 
 test "records that are moved into a clean catalog count as its own" {
   with_server(() => {
-    (root, team) = loose_kettles()
+    (root, team) = two_catalogs(is_loose: true)
     expect move_and_wait(root, ["n1", "n2"], "north") == `{"moved":2,"unchanged":0}`
     expect pairs_open(root) == 5
     _ = move_and_wait(root, ["s1", "s2"], "south")
@@ -1329,7 +1325,7 @@ test "records that are moved into a clean catalog count as its own" {
 
 test "a move keeps the answers and groups, and more follows from them" {
   with_server(() => {
-    (root, team) = loose_kettles()
+    (root, team) = two_catalogs(is_loose: true)
     given = say(team.ann, "n1", "s1", "same")
     expect given.text_at("status") == "accepted" and pairs_open(root) == 5
     _ = move_and_wait(root, ["n1", "n2"], "north")
@@ -1342,7 +1338,7 @@ test "a move keeps the answers and groups, and more follows from them" {
 
 test "a move out of the wrong catalog reopens its pairs, and its dispute still waits" {
   with_server(() => {
-    (root, team) = loose_kettles()
+    (root, team) = two_catalogs(is_loose: true)
     _ = move_and_wait(root, ["n1", "n2", "s2"], "north")
     expect pairs_open(root) == 3
     disputed = say(team.ann, "n2", "s2", "same")
@@ -1360,12 +1356,12 @@ test "a move out of the wrong catalog reopens its pairs, and its dispute still w
 
 test "a move is safe to repeat, and an upload has to name the record's new catalog" {
   with_server(() => {
-    (root, _) = loose_kettles()
+    (root, _) = two_catalogs(is_loose: true)
     expect move_and_wait(root, ["n1", "n1", "n2"], "north") == `{"moved":2,"unchanged":1}`
     expect move_and_wait(root, ["n1", "n1", "n2"], "north") == `{"moved":0,"unchanged":3}`
     expect move_and_wait(root, [], "north") == `{"moved":0,"unchanged":0}`
 
-    n1 = ("n1", "Acme kettle red")
+    n1: (Text, Text) = ("n1", "Acme kettle red")
     expect upload(root, [n1], "north").body == `{"added":0,"unchanged":1}`
     clash = upload(root, [n1])
     expect clash.status() == 409 and clash.text_at("error") == "id_taken"
@@ -1374,7 +1370,7 @@ test "a move is safe to repeat, and an upload has to name the record's new catal
 
 test "a move is refused for its length, then its catalog, then an id, and moves nothing" {
   with_server(() => {
-    (root, team) = loose_kettles()
+    (root, team) = two_catalogs(is_loose: true)
     for name in ["north", "west"] {
       expect move(root, List.filled(10_001, "n1"), name).status() == 400
     }
@@ -1397,7 +1393,7 @@ test "a move is refused for its length, then its catalog, then an id, and moves 
 
 test "a move that would give a group two records of a clean catalog moves nothing" {
   with_server(() => {
-    (root, team) = loose_kettles()
+    (root, team) = two_catalogs(is_loose: true)
     for id in ["n1", "s1"] { _ = say(team.ann, id, "s2", "same") }
     if each(false, true) { _ = move_and_wait(root, ["n1"], "north") }
     sizes = catalog_sizes(root)
@@ -1416,7 +1412,7 @@ test "a move that would give a group two records of a clean catalog moves nothin
 
 test "a move adds no pair twice, and a later record finds the moved one and the copies that it left" {
   with_server(() => {
-    (root, _) = loose_kettles()
+    (root, _) = two_catalogs(is_loose: true)
     upload_and_wait(root, List.filled_by(12, n => "c{(n + 1).zero_pad(2)}"), "Steel toaster")
     expect pair_count(root) == 72
     _ = move_and_wait(root, ["c01"], "north")
@@ -1430,27 +1426,13 @@ test "a move adds no pair twice, and a later record finds the moved one and the 
   })
 }
 
-// Returns the ids of 36 T-shirts, which it uploads with no catalog.
-fn upload_loose_shirts(admin: TestClient, prefix: Str, text: Str) -> List<Text> {
-  var shirts = List<(Text, Text)>()
-  for color in ["black", "white", "red", "navy", "grey", "green"] {
-    for size in ["XS", "S", "M", "L", "XL", "XXL"] {
-      shirts.push(("{prefix}-{color}-{size}", "{text} {color} {size}"))
-    }
-  }
-
-  expect upload(admin, shirts.map(it => (it.0[..], it.1[..]))).status() == 200
-  wait_for_pairs(admin)
-  shirts.map(it => it.0)
-}
-
 test "a move brings back the matches that were crowded out, even after a kill" {
   set_time_limit(120s)
   is_killed = each(false, true)
   with_server(() => {
     root = log_in("root")
-    north = upload_loose_shirts(root, "n", "Acme classic cotton crew shirt")
-    south = upload_loose_shirts(root, "s", "Acme cotton crew tee mens short sleeve")
+    north = upload_shirts(root, "n", "Acme classic cotton crew shirt COLOR SIZE")
+    south = upload_shirts(root, "s", "Acme cotton crew tee mens short sleeve COLOR SIZE")
     expect pair_count(root) == 665
     for (name, ids) in [("north", north), ("south", south)] {
       _ = add_catalog(root, name)
@@ -1463,26 +1445,19 @@ test "a move brings back the matches that were crowded out, even after a kill" {
       wait_for_pairs(root)
     }
 
-    ann = hire(root, "ann")
-    for _ in 0..36 {
-      asked = answer_next(ann, "same")
-      shirt = asked.cut(' ').0[1..]
-      expect asked == "n{shirt} s{shirt} 454"
-    }
-
-    expect next(ann) == "" and ann.get("/groups").int_at("groups.size") == 36
+    expect_only_matching_shirts(hire(root, "ann"), 454)
   })
 }
 
 test "records that wait are still paired after a move, without delay" {
   with_server(() => {
-    (root, _) = loose_kettles()
+    (root, _) = two_catalogs(is_loose: true)
     toasters = List.filled_by(60, n => "c{n.zero_pad(2)}")
     upload_and_wait(root, toasters, "Steel toaster")
     before = pair_count(root)
 
     mugs = List.filled_by(200, n => "m{n.zero_pad(3)}")
-    _ = upload(root, mugs.map(id => (id[..], "mug")), "south")
+    _ = upload(root, mugs.map(id => (id, "mug")), "south")
     expect move(root, toasters, "north").int_at("moved") == 60
     expect pair_count(root) < before + 2_725  // So the move came while some mugs were waiting.
     expect becomes_true(2s, () => root.get("/progress").int_at("records_waiting") == 0)
@@ -1492,7 +1467,7 @@ test "records that wait are still paired after a move, without delay" {
 
 test "a move and an answer that would join two records of its clean catalog can't both count" {
   with_server(() => {
-    (root, team) = loose_kettles()
+    (root, team) = two_catalogs(is_loose: true)
     replies = simulate(only: [], () => tasks.map_index(2, i => {
       if i == 0 { move(root, ["n1", "n2"], "north") } else { say(team.ann, "n1", "n2", "same") }
     }))
@@ -1508,7 +1483,7 @@ test "a move and an answer that would join two records of its clean catalog can'
 test "whatever fails, moves at the same time are each whole or absent, and the queue catches up" {
   set_time_limit(120s)
   with_server(() => {
-    (root, _) = loose_kettles()
+    (root, _) = two_catalogs(is_loose: true)
     replies = simulate(() => tasks.map_index(2, i => {
       if i == 0 {
         move(root, ["n1", "n2", "s2"], "north")
@@ -1534,7 +1509,7 @@ test "whatever fails, a moved record has been searched for again once nothing wa
     root = log_in("root")
     _ = add_catalog(root, "north")
     mugs = List.filled_by(12, n => ("m{n.zero_pad(2)}", "Acme blue mug {n}"))
-    _ = upload(root, mugs.map(mug => (mug.0[..], mug.1[..])))
+    _ = upload(root, mugs)
     wait_for_pairs(root)
     expect pair_count(root) == 65  // The last two aren't a pair.
 
@@ -1554,9 +1529,9 @@ test "whatever fails, a moved record has been searched for again once nothing wa
 test "a move of 10,000 records outlasts a kill, and the queue then catches up" {
   set_time_limit(5m)
   with_server(() => {
-    (root, _) = loose_kettles()
+    (root, _) = two_catalogs(is_loose: true)
     items = List.filled_by(10_000, n => ("r{n + 1}", "Item number {n + 1}"))
-    expect upload(root, items.map(item => (item.0[..], item.1[..]))).int_at("added") == 10_000
+    expect upload(root, items).int_at("added") == 10_000
     wait_for_pairs(root)
     expect move(root, items.map(item => item.0), "north").int_at("moved") == 10_000
 
@@ -1577,7 +1552,7 @@ test "an answer that settles 11,000 pairs is withdrawn, given again and overrule
     _ = add_catalog(root, "south")
     upload_and_wait(root, List.filled_by(10, n => "d{n}"), "Item number 0")
     items = List.filled_by(1_101, n => ("s{n}", "Item number {n}"))
-    _ = upload(root, items.map(item => (item.0[..], item.1[..])), "south")
+    _ = upload(root, items, "south")
     wait_for_pairs(root)
 
     for n in 1..10 { expect answer_next(ann, "same") == "d0 d{n} 1000" }
@@ -1613,8 +1588,7 @@ fn set_up_team(name: Str) -> Customer {
   _ = next(reviewer)
   for (pair, verdict) in triangle { _ = answer(reviewer, pair, verdict) }
   _ = reviewer.get("/verdict?a=a&b=c")
-  unsure = json.object().put("a", "{name}1").put("b", "{name}2").put("verdict", "unsure")
-  _ = reviewer.post("/answers", unsure.finish())
+  _ = say(reviewer, "{name}1", "{name}2", "unsure")
 
   // This leaves a disputed answer that can be accepted, and one that can't.
   blocker = answer(reviewer, "cd", "different").text_at("id")
