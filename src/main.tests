@@ -6,23 +6,17 @@ import server/request_search
 import server/scenarios {
   Reply, TestClient, anonymous, as_user, becomes_true, kill, power_loss, start, wait,
 }
+import ./scenes/client {
+  add_catalog, add_member, answer, answer_next, hire, hire_team, log_in, login_status, move,
+  new_password, next, overrule, pair_count, pairs_on, pairs_open, path_of, say, set_clean, Team,
+  upload, upload_and_wait, verdict_on, wait_for_pairs, with_server,
+}
+import ./scenes/samples {
+  expect_only_matching_shirts, kettles, norths_reason, three_kettles, triangle, twin_kettles,
+  two_catalogs, upload_kettles, upload_shirts,
+}
 
 with scenarios
-
-fn with_server(scene: fn()) {
-  scenarios.run(main, settings: ["ADMIN_NAME=root", "ADMIN_PASSWORD=root password"], scene)
-}
-
-fn log_in(name: Str) -> TestClient {
-  as_user(name)
-    .with_login(anonymous().post("/login", "name={name}&password={name}+password", :form))
-}
-
-fn upload(admin: TestClient, records: [(Text, Text)], catalog: Str? = none) -> Reply {
-  items = records.map(((id, text)) => json.object().put("id", id).put("text", text).finish())
-  source = if catalog is some(name) { ",\"catalog\":{json.quote(name)}" } else { "" }
-  admin.post("/records", "\{\"records\":[{items.join(",")}]{source}}")
-}
 
 test "an upload survives a crash, and is safe to send again" {
   with_server(() => {
@@ -47,17 +41,6 @@ test "an upload with one bad record saves nothing" {
     expect upload(anonymous(), [("a", "red kettle")]).status() == 401
     expect upload(admin, [("a", "green kettle")]).int_at("added") == 1
   })
-}
-
-fn add_member(admin: TestClient, name: Str, role: Str) -> Reply {
-  member = json.object().put("name", name).put("password", "{name} password").put("role", role)
-  admin.post("/members", member.finish())
-}
-
-// Adds a member, and logs them in.
-fn hire(admin: TestClient, name: Str, role: Str = "reviewer") -> TestClient {
-  expect add_member(admin, name, role).status() == 201
-  log_in(name)
 }
 
 test "only an administrator adds members and records" {
@@ -86,17 +69,6 @@ test "an administrator changes a member's role, and disables them" {
     expect log_in("ann").post("/logout", "").status() == 204
     expect admin.patch("/members/nobody", `{"role":"senior"}`).status() == 404
   })
-}
-
-fn path_of(admin: TestClient, name: Str) -> Text {
-  team = admin.get("/members")
-  for at in 0..team.int_at("members.size") {
-    if team.text_at("members.{at}.name") == name {
-      return "/members/{team.text_at("members.{at}.id")}"
-    }
-  }
-
-  panic("no member has this name")
 }
 
 test "administrators change each other, but not themselves" {
@@ -191,13 +163,6 @@ test "a member replaces the password that they were given" {
   })
 }
 
-fn login_status(name: Str, password: Str) -> Int {
-  login = json.object().put("name", name).put("password", password)
-  anonymous().post("/login", login.finish()).status()
-}
-
-const new_password = `{"password":"a brand new password"}`
-
 test "an administrator sets another member's password, which ends their sessions" {
   with_server(() => {
     root = log_in("root")
@@ -248,10 +213,6 @@ test "whoever runs the service gets back in by starting it with a new name" {
   })
 }
 
-fn wait_for_pairs(member: TestClient) {
-  expect becomes_true(5m, () => member.get("/progress").int_at("records_waiting") == 0)
-}
-
 test "pairs are found within an upload and between uploads, even after a crash" {
   with_server(() => {
     admin = log_in("root")
@@ -265,31 +226,6 @@ test "pairs are found within an upload and between uploads, even after a crash" 
     wait_for_pairs(admin)
     expect pair_count(admin) == 2
   })
-}
-
-// Every two of these are a likely pair. From the most similar, they're ab, bc, cd, ac, bd and ad.
-const kettles: List<(Text, Text)> = [
-  ("a", "acme red steel kettle 2 l"),
-  ("b", "acme red steel kettle 2 l new"),
-  ("c", "acme red steel kettle 2 l new boxed gift"),
-  ("d", "acme red steel kettle l new boxed gift with lid"),
-]
-
-// Returns the administrator.
-fn upload_kettles() -> TestClient {
-  admin = log_in("root")
-  expect upload(admin, kettles).status() == 200
-  wait_for_pairs(admin)
-  admin
-}
-
-// This is for records whose ids are one letter, so that "ab" is a pair.
-fn answer(reviewer: TestClient, pair: Str, verdict: Str) -> Reply {
-  say(reviewer, pair[..1], pair[1..], verdict)
-}
-
-fn verdict_on(member: TestClient, pair: Str) -> Text {
-  member.get("/verdict?a={pair[..1]}&b={pair[1..]}").json_at("verdict").replace(`"`, "")
 }
 
 test "further answers follow from those that were given" {
@@ -315,12 +251,6 @@ test "an answer is about two known records, and a reviewer gives one for each pa
   })
 }
 
-// Returns the pair that the reviewer is handed, or "" if there's none.
-fn next(reviewer: TestClient) -> Text {
-  reply = reviewer.post("/next", "")
-  if reply.status() == 204 { "" } else { reply.text_at("a.id") + reply.text_at("b.id") }
-}
-
 test "the most similar pair comes first, and settled pairs are skipped" {
   with_server(() => {
     ann = hire(upload_kettles(), "ann")
@@ -338,24 +268,11 @@ test "the most similar pair comes first, and settled pairs are skipped" {
   })
 }
 
-fn upload_and_wait(admin: TestClient, ids: [Text], text: Str) {
-  expect upload(admin, ids.map(id => (id, text))).status() == 200
-  wait_for_pairs(admin)
-}
-
 // Uploads d0 to d9, and returns the administrator.
 fn upload_ten_copies() -> TestClient {
   admin = log_in("root")
   upload_and_wait(admin, List.filled_by(10, n => "d{n}"), "Acme steel kettle red 2L")
   admin
-}
-
-// Answers the reviewer's next question, and returns its ids and similarity.
-fn answer_next(reviewer: TestClient, verdict: Str) -> Text {
-  question = reviewer.post("/next", "")
-  (a, b) = (question.text_at("a.id"), question.text_at("b.id"))
-  expect say(reviewer, a, b, verdict).status() == 201
-  "{a} {b} {question.int_at("similarity")}"
 }
 
 test "ten copies of one product don't hide a duplicate" {
@@ -587,37 +504,17 @@ test "a contradictory chain goes to a senior, who breaks it and accepts the new 
   })
 }
 
-data Team { ann: TestClient, bob: TestClient, sue: TestClient }
-
-fn hire_team(root: TestClient) -> Team {
-  Team { ann: hire(root, "ann"), bob: hire(root, "bob"), sue: hire(root, "sue", "senior") }
-}
-
-const twin_kettles: List<(Text, Text)> = [("a", "Acme red kettle"), ("b", "Kettle, red (Acme)")]
-
-// Uploads three records, of which every two are a likely pair.
-fn three_kettles() -> Team {
-  root = log_in("root")
-  expect upload(root, twin_kettles + [("c", "Acme red kettle 2L")]).status() == 200
-  wait_for_pairs(root)
-  hire_team(root)
-}
-
 // Returns the ids of Ann's "same" about ab and bc, and of Bob's disputed "different" about ac.
-fn Team.disagree(self) -> (Text, Text, Text) {
-  x = answer(@ann, "ab", "same").text_at("id")
-  y = answer(@ann, "bc", "same").text_at("id")
-  (x, y, answer(@bob, "ac", "different").text_at("id"))
-}
-
-fn overrule(senior: TestClient, id: Str, wrong: [Text]) -> Reply {
-  senior.post("/disputes/{id}/accept", json.object().put("withdraw", wrong).finish())
+fn disagree(team: Team) -> (Text, Text, Text) {
+  x = answer(team.ann, "ab", "same").text_at("id")
+  y = answer(team.ann, "bc", "same").text_at("id")
+  (x, y, answer(team.bob, "ac", "different").text_at("id"))
 }
 
 test "a senior overrules in one step" {
   with_server(() => {
     team = three_kettles()
-    (_, y, d) = team.disagree()
+    (_, y, d) = disagree(team)
     expect team.ann.get("/groups").body == `{"groups":[["a","b","c"]],"in_dispute":[["a","b","c"]]}`
     expect overrule(team.sue, d, [y, "nothing"]).status() == 404
     expect overrule(team.bob, d, [y]).status() == 403
@@ -661,7 +558,7 @@ test "an overruling that would leave a contradiction shows it, and changes nothi
 test "an acceptance withdraws nothing unless it's given a list, of up to 100 ids" {
   with_server(() => {
     team = three_kettles()
-    (_, y, d) = team.disagree()
+    (_, y, d) = disagree(team)
     against = team.sue.get("/disputes").json_at("disputes.0.against")
     for body in ["", `{}`, `{"withdraw":[]}`, `{"withdraw":null}`] {
       expect team.sue.post("/disputes/{d}/accept", body).json_at("against") == against
@@ -676,7 +573,7 @@ test "an acceptance withdraws nothing unless it's given a list, of up to 100 ids
 test "of two seniors who overrule one dispute at the same time, one withdraws nothing" {
   with_server(() => {
     team = three_kettles()
-    (x, y, d) = team.disagree()
+    (x, y, d) = disagree(team)
     (seniors, wrong) = ([team.sue, log_in("root")], [x, y])
     statuses = simulate(
       only: [],
@@ -692,7 +589,7 @@ test "whatever fails, an overruling is whole or absent, and no reviewer is asked
   set_time_limit(120s)
   with_server(() => {
     team = three_kettles()
-    (_, y, d) = team.disagree()
+    (_, y, d) = disagree(team)
     replies = simulate(() => tasks.map_index(2, i => {
       if i == 0 { overrule(team.sue, d, [y]) } else { team.bob.post("/next", "") }
     }))
@@ -728,13 +625,6 @@ test "a senior sees what reviewers were unsure of, until it's settled" {
     _ = ann.delete("/answers/{first.text_at("id")}")
     expect sue.get("/unsure").json_at("pairs.0.answers") == "[{second.body}]"
   })
-}
-
-fn pairs_on(page: Reply) -> List<Text> {
-  List.filled_by(
-    page.int_at("pairs.size"),
-    n => page.text_at("pairs.{n}.a.id") + page.text_at("pairs.{n}.b.id"),
-  )
 }
 
 test "unsure pairs are listed once each, likely or not, even if they change between pages" {
@@ -867,8 +757,6 @@ test "reviewers who ask at the same time get different pairs" {
   })
 }
 
-const triangle: List<(Text, Text)> = [("ab", "same"), ("bc", "same"), ("ac", "different")]
-
 // Whichever answer of the triangle comes last is disputed, and the others make the groups.
 fn expect_one_dispute(senior: TestClient) {
   disputes = senior.get("/disputes")
@@ -956,24 +844,6 @@ test "whatever fails, uploads at the same time end with every pair found once" {
   })
 }
 
-fn add_catalog(admin: TestClient, name: Str, is_clean: Bool = true) -> Reply {
-  admin.post("/catalogs", json.object().put("name", name).put("clean", is_clean).finish())
-}
-
-// Adds the clean catalogs north and south, and uploads two kettles to each. Loose kettles are
-// uploaded with no catalog instead.
-fn two_catalogs(is_loose: Bool = false) -> (TestClient, Team) {
-  root = log_in("root")
-  for name in ["south", "north"] { expect add_catalog(root, name).status() == 201 }
-  (north, south): (Str?, Str?) = if is_loose { (none, none) } else { ("north", "south") }
-  _ = upload(root, [("n1", "Acme kettle red"), ("n2", "Acme kettle blue")], north)
-  wait_for_pairs(root)
-  _ = upload(root, [("s1", "Red kettle (Acme)"), ("s2", "Blue kettle, Acme, 2L")], south)
-  wait_for_pairs(root)
-  expect pair_count(root) == 6 and pairs_open(root) == if is_loose { 6 } else { 4 }
-  (root, hire_team(root))
-}
-
 test "an administrator adds a catalog, under a new and valid name" {
   with_server(() => {
     (root, team) = two_catalogs()
@@ -1025,12 +895,6 @@ test "a record is repeated only with its own catalog, and catalogs outlast a res
   })
 }
 
-fn say(reviewer: TestClient, a: Str, b: Str, verdict: Str) -> Reply {
-  reviewer.post("/answers", json.object().put("a", a).put("b", b).put("verdict", verdict).finish())
-}
-
-fn pairs_open(member: TestClient) -> Int { member.get("/progress").int_at("pairs_open") }
-
 test "nobody is asked about two records of a clean catalog, or about their groups" {
   with_server(() => {
     ann = two_catalogs().1.ann
@@ -1042,8 +906,6 @@ test "nobody is asked about two records of a clean catalog, or about their group
     expect ann.get("/groups").json_at("groups") == `[["n1","s1"],["n2","s2"]]`
   })
 }
-
-const norths_reason = `{"name":"north","a":"n1","b":"n2"}`
 
 test "a verdict names the clean catalog that it rests on, until its answer is withdrawn" {
   with_server(() => {
@@ -1120,10 +982,6 @@ test "of two answers at the same time that would join a clean catalog's records,
     expect team.ann.get("/groups").json_at("groups")
       == if statuses[0] == "accepted" { `[["n1","s1"]]` } else { `[["n2","s1"]]` }
   })
-}
-
-fn set_clean(admin: TestClient, name: Str, is_clean: Bool) -> Reply {
-  admin.patch("/catalogs/{name}", json.object().put("clean", is_clean).finish())
 }
 
 test "a catalog stops being clean, and only becomes so again once no group has two of its records" {
@@ -1219,32 +1077,6 @@ test "whatever fails, the queue catches up with a change to a catalog" {
   })
 }
 
-// Uploads 36 T-shirts, and returns their ids. Each has its own COLOR and SIZE in `wording`.
-fn upload_shirts(admin: TestClient, prefix: Str, wording: Str, catalog: Str? = none) -> List<Text> {
-  var shirts = List<(Text, Text)>()
-  for color in ["black", "white", "red", "navy", "grey", "green"] {
-    for size in ["XS", "S", "M", "L", "XL", "XXL"] {
-      text = wording.replace("COLOR", color).replace("SIZE", size)
-      shirts.push(("{prefix}-{color}-{size}", text))
-    }
-  }
-
-  expect upload(admin, shirts, catalog).status() == 200
-  wait_for_pairs(admin)
-  shirts.map(shirt => shirt.0)
-}
-
-// The reviewer is asked about each "n" shirt with its own "s" shirt, and about nothing else.
-fn expect_only_matching_shirts(reviewer: TestClient, similarity: Int) {
-  for _ in 0..36 {
-    asked = answer_next(reviewer, "same")
-    shirt = asked.cut(' ').0[1..]
-    expect asked == "n{shirt} s{shirt} {similarity}"
-  }
-
-  expect next(reviewer) == "" and reviewer.get("/groups").int_at("groups.size") == 36
-}
-
 fn upload_northway_twice(admin: TestClient, first: Str?, second: Str?) {
   _ = upload_shirts(admin, "n", "Northway crew tee COLOR SIZE", first)
   _ = upload_shirts(admin, "s", "NORTHWAY mens cotton crew neck T-shirt, COLOR, size SIZE", second)
@@ -1287,16 +1119,10 @@ test "two clean catalogs of 36 T-shirts take 36 questions" {
   })
 }
 
-fn pair_count(member: TestClient) -> Int { member.get("/progress").int_at("pairs") }
-
 // Returns how many records north and south have.
 fn catalog_sizes(member: TestClient) -> List<Int> {
   listed = member.get("/catalogs")
   List.filled_by(2, n => listed.int_at("catalogs.{n}.records"))
-}
-
-fn move(admin: TestClient, ids: [Text], name: Str) -> Reply {
-  admin.post("/catalogs/{name}/records", json.object().put("ids", ids).finish())
 }
 
 // Returns the reply's body.
