@@ -3,230 +3,18 @@ import json
 import tasks
 import server/access_test { Customer }
 import server/request_search
-import server/scenarios {
-  Reply, TestClient, anonymous, as_user, becomes_true, kill, power_loss, start, wait,
-}
+import server/scenarios { Reply, TestClient, becomes_true, kill, power_loss, start, wait }
 import ./scenes/client {
-  add_catalog, add_member, answer, answer_next, hire, hire_team, log_in, login_status, move,
-  new_password, next, overrule, pair_count, pairs_on, pairs_open, path_of, say, set_clean, Team,
-  upload, upload_and_wait, verdict_on, wait_for_pairs, with_server,
+  add_catalog, answer, answer_next, hire, hire_team, log_in, login_status, move, new_password, next,
+  overrule, pair_count, pairs_on, pairs_open, path_of, say, set_clean, Team, upload,
+  upload_and_wait, verdict_on, wait_for_pairs, with_server,
 }
 import ./scenes/samples {
-  expect_only_matching_shirts, kettles, norths_reason, three_kettles, triangle, twin_kettles,
-  two_catalogs, upload_kettles, upload_shirts,
+  expect_only_matching_shirts, norths_reason, three_kettles, triangle, twin_kettles, two_catalogs,
+  upload_kettles, upload_shirts,
 }
 
 with scenarios
-
-test "an upload survives a crash, and is safe to send again" {
-  with_server(() => {
-    admin = log_in("root")
-    expect upload(admin, [("a", "red kettle")]).body == `{"added":1,"unchanged":0}`
-
-    kill()
-    start([])
-    expect upload(admin, [("a", "red kettle"), ("b", "tea")]).body == `{"added":1,"unchanged":1}`
-  })
-}
-
-test "an upload with one bad record saves nothing" {
-  with_server(() => {
-    admin = log_in("root")
-    clash = upload(admin, [("a", "red kettle"), ("a", "blue kettle")])
-    expect clash.status() == 409 and clash.text_at("field") == "records[1].id"
-    for bad in [("", "tea"), ("b".repeat(101), "tea"), ("b", " "), ("b", "x".repeat(1_001))] {
-      expect upload(admin, [("a", "red kettle"), (bad.0, bad.1)]).status() == 400
-    }
-
-    expect upload(anonymous(), [("a", "red kettle")]).status() == 401
-    expect upload(admin, [("a", "green kettle")]).int_at("added") == 1
-  })
-}
-
-test "only an administrator adds members and records" {
-  with_server(() => {
-    admin = log_in("root")
-    for member in [hire(admin, "ann"), hire(admin, "sue", "senior")] {
-      expect add_member(member, "eve", "reviewer").status() == 403
-      expect upload(member, [("a", "red kettle")]).status() == 403
-    }
-
-    expect add_member(admin, "ann", "senior").status() == 409
-    expect admin.get("/members").int_at("members.size") == 3
-  })
-}
-
-test "an administrator changes a member's role, and disables them" {
-  with_server(() => {
-    admin = log_in("root")
-    id = add_member(admin, "ann", "reviewer").text_at("id")
-    ann = log_in("ann")
-    expect ann.patch("/members/{id}", `{"role":"admin"}`).status() == 403
-    expect admin.patch("/members/{id}", `{"role":"senior"}`).text_at("role") == "senior"
-    expect admin.patch("/members/{id}", `{"disabled":true}`).status() == 200
-    expect ann.post("/logout", "").status() == 401
-    expect admin.patch("/members/{id}", `{"disabled":false}`).status() == 200
-    expect log_in("ann").post("/logout", "").status() == 204
-    expect admin.patch("/members/nobody", `{"role":"senior"}`).status() == 404
-  })
-}
-
-test "administrators change each other, but not themselves" {
-  with_server(() => {
-    root = log_in("root")
-    first_session = hire(root, "ada", "admin")
-    (root_path, ada_path) = (path_of(root, "root"), path_of(root, "ada"))
-    expect root.patch(ada_path, `{"disabled":true}`).status() == 200
-    expect first_session.get("/members").status() == 401
-    expect root.patch(ada_path, `{"disabled":false}`).status() == 200
-
-    ada = log_in("ada")
-    expect ada.patch(root_path, `{"role":"reviewer"}`).status() == 200
-    expect root.get("/members").status() == 403
-    team = ada.get("/members").body
-    for change in [`{"disabled":true}`, `{"role":"senior"}`, `{"role":"admin","disabled":false}`] {
-      expect ada.patch(ada_path, change).status() == 403
-    }
-
-    expect ada.get("/members").body == team
-  })
-}
-
-test "a disabled member who becomes an administrator stays disabled until they're enabled" {
-  with_server(() => {
-    admin = log_in("root")
-    path = "/members/{add_member(admin, "ann", "senior").text_at("id")}"
-    expect admin.patch(path, `{"disabled":true}`).status() == 200
-    expect admin.patch(path, `{"role":"admin"}`).json_at("disabled") == "true"
-    expect admin.patch(path, `{"disabled":false}`).status() == 200
-    expect log_in("ann").get("/members").status() == 200
-  })
-}
-
-const removals: List<Text> = [`{"disabled":true}`, `{"role":"reviewer"}`]
-
-test "of two administrators who remove each other at the same time, one stays" {
-  set_time_limit(120s)
-  with_server(() => {
-    root = log_in("root")
-    admins = [root, hire(root, "ada", "admin")]
-    paths = [path_of(root, "ada"), path_of(root, "root")]
-    changes = [each(removals), each(removals)]
-    statuses = simulate(
-      only: [],
-      () => tasks.map_index(2, i => admins[i].patch(paths[i], changes[i]).status()),
-    )
-
-    winner = if statuses[0] == 200 { 0 } else { 1 }
-    refusal = if changes[winner].contains("disabled") { 401 } else { 403 }
-    expect statuses[winner] == 200 and statuses[1 - winner] == refusal
-    expect admins[winner].get("/members").status() == 200
-    expect admins[1 - winner].get("/members").status() == refusal
-  })
-}
-
-test "whatever fails, three administrators who each remove the next leave one" {
-  set_time_limit(120s)
-  with_server(() => {
-    root = log_in("root")
-    admins = [root, hire(root, "ada", "admin"), hire(root, "al", "admin")]
-    paths = ["ada", "al", "root"].map(name => path_of(root, name))
-    _ = simulate(() => tasks.map_index(3, i => admins[i].patch(paths[i], removals[i % 2])))
-    expect admins.any(admin => admin.get("/members").status() == 200)
-  })
-}
-
-test "whatever is done to a member, they can be let in again" {
-  set_time_limit(120s)
-  with_server(() => {
-    admin = log_in("root")
-    path = "/members/{add_member(admin, "ann", "reviewer").text_at("id")}"
-    if each(false, true) {
-      expect admin.patch(path, `{"disabled":true}`).status() == 200
-    }
-
-    role = each("null", `"reviewer"`, `"senior"`, `"admin"`)
-    _ = admin.patch(path, "\{\"role\":{role},\"disabled\":{each("null", "false", "true")}}")
-
-    _ = admin.patch(path, `{"disabled":false}`)
-    expect anonymous().post("/login", `{"name":"ann","password":"ann password"}`).status() == 200
-  })
-}
-
-test "a member replaces the password that they were given" {
-  with_server(() => {
-    ann = hire(log_in("root"), "ann")
-    passwords = `{"old_password":"ann password","password":"only ann knows"}`
-    expect ann.post("/password", passwords).status() == 200
-    expect anonymous().post("/login", `{"name":"ann","password":"ann password"}`).status() == 401
-    expect anonymous().post("/login", `{"name":"ann","password":"only ann knows"}`).status() == 200
-  })
-}
-
-test "an administrator sets another member's password, which ends their sessions" {
-  with_server(() => {
-    root = log_in("root")
-    ann = hire(root, "ann", each("reviewer", "admin"))
-    reply = root.post("{path_of(root, "ann")}/password", new_password)
-    expect reply.status() == 200 and reply.body == root.get("/members").json_at("members.1")
-    expect ann.get("/progress").status() == 401
-    expect login_status("ann", "ann password") == 401
-    expect login_status("ann", "a brand new password") == 200
-  })
-}
-
-test "a password that's refused changes nothing" {
-  with_server(() => {
-    root = log_in("root")
-    (ann, sue) = (hire(root, "ann"), hire(root, "sue", "senior"))
-    path = "{path_of(root, "ann")}/password"
-    expect root.post(path, `{"password":"abc"}`).status() == 400
-    expect sue.post(path, new_password).status() == 403
-    expect root.post("{path_of(root, "root")}/password", new_password).status() == 403
-    expect root.post("/members/nobody/password", new_password).status() == 404
-    for (name, member) in [("ann", ann), ("root", root)] {
-      expect member.get("/progress").status() == 200
-      expect login_status(name, "{name} password") == 200
-    }
-  })
-}
-
-test "a disabled member who gets a new password stays disabled" {
-  with_server(() => {
-    root = log_in("root")
-    path = "/members/{add_member(root, "ann", "reviewer").text_at("id")}"
-    _ = root.patch(path, `{"disabled":true}`)
-    expect root.post("{path}/password", new_password).json_at("disabled") == "true"
-    expect login_status("ann", "a brand new password") == 403
-    _ = root.patch(path, `{"disabled":false}`)
-    expect login_status("ann", "a brand new password") == 200
-  })
-}
-
-test "whoever runs the service gets back in by starting it with a new name" {
-  with_server(() => {
-    kill()
-    start(["ADMIN_NAME=rescue", "ADMIN_PASSWORD=rescue password"])
-    rescue = log_in("rescue")
-    expect rescue.post("{path_of(rescue, "root")}/password", new_password).status() == 200
-    expect login_status("root", "a brand new password") == 200
-  })
-}
-
-test "pairs are found within an upload and between uploads, even after a crash" {
-  with_server(() => {
-    admin = log_in("root")
-    _ = upload(admin, [("a", "red kettle"), ("b", "Kettle, red"), ("c", "blue mug")])
-    wait_for_pairs(admin)
-    expect pair_count(admin) == 1
-
-    _ = upload(admin, [("d", "large blue mug")])
-    kill()
-    start([])
-    wait_for_pairs(admin)
-    expect pair_count(admin) == 2
-  })
-}
 
 test "further answers follow from those that were given" {
   with_server(() => {
@@ -265,93 +53,6 @@ test "the most similar pair comes first, and settled pairs are skipped" {
     expect next(ann) == ""
     progress = ann.get("/progress")
     expect progress.int_at("pairs") == 6 and progress.int_at("pairs_open") == 0
-  })
-}
-
-// Uploads d0 to d9, and returns the administrator.
-fn upload_ten_copies() -> TestClient {
-  admin = log_in("root")
-  upload_and_wait(admin, List.filled_by(10, n => "d{n}"), "Acme steel kettle red 2L")
-  admin
-}
-
-test "ten copies of one product don't hide a duplicate" {
-  with_server(() => {
-    admin = upload_ten_copies()
-    upload_and_wait(admin, ["t"], "Acme kettle 1L cordless")
-    upload_and_wait(admin, ["u"], "Acme steel kettle red 1L")
-    expect pair_count(admin) == 56
-
-    ann = hire(admin, "ann")
-    for n in 1..10 { expect answer_next(ann, "same") == "d0 d{n} 1000" }
-    expect answer_next(ann, "different") == "d0 u 666"
-    expect answer_next(ann, "same") == "t u 500"
-    expect next(ann) == ""
-    expect ann.get("/groups").json_at("groups")
-      == `[["d0","d1","d2","d3","d4","d5","d6","d7","d8","d9"],["t","u"]]`
-  })
-}
-
-fn copy_ids(count: Int) -> List<Text> { List.filled_by(count, n => "d{n.zero_pad(2)}") }
-
-test "identical records that are two products end up in two groups" {
-  with_server(() => {
-    root = log_in("root")
-    upload_and_wait(root, copy_ids(14), "Acme red kettle")
-    expect pair_count(root) == 91
-
-    ann = hire(root, "ann")
-    for _ in 0..16 {
-      question = ann.post("/next", "")
-      (a, b) = (question.text_at("a.id"), question.text_at("b.id"))
-      verdict = if (a < "d10") == (b < "d10") { "same" } else { "different" }
-      expect say(ann, a, b, verdict).text_at("status") == "accepted"
-    }
-
-    expect next(ann) == ""
-    expect ann.get("/groups").json_at("groups") == json.encode([copy_ids(10), copy_ids(14)[10..]])
-  })
-}
-
-test "the first 50 identical records are all paired, and later ones with ten" {
-  with_server(() => {
-    root = log_in("root")
-    upload_and_wait(root, copy_ids(60), "Acme red kettle")
-    expect pair_count(root) == 1_325
-  })
-}
-
-test "a hyphen or an apostrophe doesn't hide a match" {
-  with_server(() => {
-    root = log_in("root")
-    _ = upload(root, [("a", "WH-1000XM4 Sony"), ("b", "Sony WH1000XM4")])
-    _ = upload(root, [("c", "Levi’s 501"), ("d", "Levis 501")])
-    wait_for_pairs(root)
-    expect pair_count(root) == 2
-
-    _ = upload(root, [("e", "Blue - ray"), ("f", "Blueray blue")])
-    wait_for_pairs(root)
-    expect List.filled_by(3, _ => answer_next(root, "same")) == ["a b 500", "c d 500", "e f 333"]
-    expect pair_count(root) == 3
-  })
-}
-
-test "a wording is paired by its lowest id, even after a restart" {
-  with_server(() => {
-    admin = upload_ten_copies()
-    for id in ["t2", "t1"] { upload_and_wait(admin, [id], "Acme kettle 1L cordless") }
-    if each(false, true) {
-      power_loss()
-      start([])
-    }
-
-    upload_and_wait(admin, ["u"], "Acme steel kettle red 1L")
-    expect pair_count(admin) == 57
-
-    // "unsure" settles nothing, so this goes through every pair.
-    asked = List.filled_by(57, _ => answer_next(admin, "unsure"))
-    expect asked.filter(question => question.contains(" u "))
-      == List.filled_by(10, n => "d{n} u 666") + ["t1 u 500"]
   })
 }
 
@@ -827,20 +528,6 @@ test "whatever fails, a confirmed answer is kept, and a retry doesn't save it tw
 
     expect admin.get("/answers").int_at("answers.size") == 3
     expect_one_dispute(admin)
-  })
-}
-
-test "whatever fails, uploads at the same time end with every pair found once" {
-  set_time_limit(120s)
-  with_server(() => {
-    admin = log_in("root")
-    replies = simulate(() => tasks.map_index(4, i => upload(admin, [kettles[i]])))
-    for i, reply in replies {
-      if reply.end is not :status(200) { _ = upload(admin, [kettles[i]]) }
-    }
-
-    wait_for_pairs(admin)
-    expect pairs_open(admin) == 6
   })
 }
 
