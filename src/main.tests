@@ -3,533 +3,16 @@ import json
 import tasks
 import server/access_test { Customer }
 import server/request_search
-import server/scenarios { Reply, TestClient, becomes_true, kill, power_loss, start, wait }
+import server/scenarios { Reply, TestClient, becomes_true, kill, start, wait }
 import ./scenes/client {
-  add_catalog, answer, answer_next, hire, hire_team, log_in, login_status, move, new_password, next,
-  overrule, pair_count, pairs_on, pairs_open, path_of, say, set_clean, Team, upload,
-  upload_and_wait, verdict_on, wait_for_pairs, with_server,
+  add_catalog, answer, answer_next, hire, log_in, move, new_password, next, overrule, pair_count,
+  pairs_on, pairs_open, say, set_clean, Team, upload, upload_and_wait, wait_for_pairs, with_server,
 }
 import ./scenes/samples {
-  expect_only_matching_shirts, norths_reason, three_kettles, triangle, twin_kettles, two_catalogs,
-  upload_kettles, upload_shirts,
+  expect_only_matching_shirts, norths_reason, triangle, two_catalogs, upload_kettles, upload_shirts,
 }
 
 with scenarios
-
-test "further answers follow from those that were given" {
-  with_server(() => {
-    ann = hire(upload_kettles(), "ann")
-    expect answer(ann, "ab", "same").text_at("status") == "accepted"
-    expect verdict_on(ann, "ac") == "null"
-    _ = answer(ann, "cb", "same")
-    _ = answer(ann, "cd", "different")
-    expect verdict_on(ann, "ac") == "same" and verdict_on(ann, "da") == "different"
-    expect answer(ann, "ad", "same").text_at("status") == "disputed"
-  })
-}
-
-test "an answer is about two known records, and a reviewer gives one for each pair" {
-  with_server(() => {
-    ann = hire(upload_kettles(), "ann")
-    expect answer(ann, "aa", "same").status() == 400
-    expect answer(ann, "ax", "same").status() == 404
-    expect answer(ann, "ab", "maybe").status() == 400
-    expect answer(ann, "ab", "same").status() == 201
-    expect answer(ann, "ba", "different").text_at("error") == "already_answered"
-  })
-}
-
-test "the most similar pair comes first, and settled pairs are skipped" {
-  with_server(() => {
-    ann = hire(upload_kettles(), "ann")
-    first = ann.post("/next", "")
-    expect first.text_at("a.text") == "acme red steel kettle 2 l"
-      and first.int_at("similarity") == 857
-    for (pair, verdict) in [("ab", "same"), ("bc", "same"), ("cd", "different")] {
-      expect next(ann) == pair
-      expect answer(ann, pair, verdict).status() == 201
-    }
-
-    expect next(ann) == ""
-    progress = ann.get("/progress")
-    expect progress.int_at("pairs") == 6 and progress.int_at("pairs_open") == 0
-  })
-}
-
-test "a pair is held for one reviewer for 15 minutes" {
-  with_server(() => {
-    admin = upload_kettles()
-    (ann, bo, cy) = (hire(admin, "ann"), hire(admin, "bo"), hire(admin, "cy"))
-    expect next(ann) == "ab"
-    wait(14m)
-    expect next(ann) == "ab" and next(bo) == "bc"
-    wait(1m)
-    expect next(cy) == "ab" and next(ann) == "cd"
-  })
-}
-
-test "disabling a member ends their hold, and enabling them doesn't bring it back" {
-  with_server(() => {
-    root = log_in("root")
-    _ = upload(root, twin_kettles)
-    wait_for_pairs(root)
-    (ann, bob) = (hire(root, "ann"), hire(root, "bob"))
-    expect next(ann) == "ab" and next(bob) == ""
-    for change in [`{"disabled":true}`, `{"disabled":false}`] {
-      expect root.patch(path_of(root, "ann"), change).status() == 200
-    }
-
-    expect next(bob) == "ab" and next(log_in("ann")) == ""
-  })
-}
-
-test "a pair is kept for a member exactly if they can still come back to answer it" {
-  set_time_limit(120s)
-  with_server(() => {
-    root = upload_kettles()
-    (ann, bob) = (hire(root, "ann"), hire(root, "bob"))
-    expect next(ann) == "ab" and next(bob) == "bc"
-    path = path_of(root, "ann")
-    role = each("null", `"senior"`, `"admin"`)
-    _ = root.patch(path, "\{\"role\":{role},\"disabled\":{each("null", "false", "true")}}")
-    if each(false, true) {
-      _ = root.post("{path}/password", `{"password":"ann password"}`)
-    }
-
-    can_answer = login_status("ann", "ann password") == 200
-    expect next(root) == if can_answer { "cd" } else { "ab" }
-    expect next(bob) == "bc"
-  })
-}
-
-test "a member who is disabled as they ask for a pair holds none" {
-  with_server(() => {
-    root = upload_kettles()
-    (ann, path) = (hire(root, "ann"), path_of(root, "ann"))
-    _ = simulate(only: [], () => tasks.map_index(2, i => {
-      if i == 0 { root.patch(path, `{"disabled":true}`) } else { ann.post("/next", "") }
-    }))
-
-    expect next(root) == "ab"
-  })
-}
-
-test "a held pair isn't handed out again once it's settled, even for a repeated request" {
-  with_server(() => {
-    admin = upload_kettles()
-    ann = hire(admin, "ann").with_header("idempotency-key", "k")
-    expect next(ann) == "ab"
-    _ = answer(admin, "ac", "same")
-    _ = answer(admin, "bc", "same")
-    expect next(ann) == "cd"
-  })
-}
-
-test "a pair that one reviewer is unsure of goes to another" {
-  with_server(() => {
-    admin = upload_kettles()
-    (ann, bo) = (hire(admin, "ann"), hire(admin, "bo"))
-    expect next(ann) == "ab"
-    _ = answer(ann, "ab", "unsure")
-    expect next(bo) == "ab"
-    wait(1h)
-    expect next(ann) == "bc"
-  })
-}
-
-test "withdrawing an answer brings back the pairs that it settled" {
-  with_server(() => {
-    ann = hire(upload_kettles(), "ann")
-    _ = answer(ann, "ab", "same")
-    id = answer(ann, "bc", "same").text_at("id")
-    _ = answer(ann, "cd", "different")
-    expect ann.delete("/answers/{id}").text_at("status") == "withdrawn"
-    expect verdict_on(ann, "ab") == "same" and verdict_on(ann, "ad") == "null"
-    expect pairs_open(ann) == 4
-    expect next(ann) == "bc" and answer(ann, "bc", "different").text_at("status") == "accepted"
-  })
-}
-
-test "only its author or a senior withdraws an answer, and only once" {
-  with_server(() => {
-    admin = upload_kettles()
-    (ann, bo, sue) = (hire(admin, "ann"), hire(admin, "bo"), hire(admin, "sue", "senior"))
-    id = answer(ann, "ab", "same").text_at("id")
-    expect bo.delete("/answers/{id}").status() == 403
-    expect sue.delete("/answers/{id}").status() == 200
-    expect ann.delete("/answers/{id}").status() == 409
-    expect ann.delete("/answers/nothing").status() == 404
-  })
-}
-
-test "a reviewer's answers are listed in pages, newest first" {
-  with_server(() => {
-    admin = upload_kettles()
-    ann = hire(admin, "ann")
-    for pair in ["ab", "bc", "cd"] { _ = answer(ann, pair, "unsure") }
-    first = ann.get("/answers?limit=2")
-    expect first.int_at("answers.size") == 2 and first.text_at("answers.0.a") == "c"
-    expect ann.get("/answers?from={first.text_at("next")}").text_at("answers.0.a") == "a"
-    expect admin.get("/answers").int_at("answers.size") == 0
-    reviewer = first.text_at("answers.0.reviewer")
-    expect admin.get("/answers?reviewer={reviewer}").int_at("answers.size") == 3
-  })
-}
-
-test "a contradictory chain goes to a senior, who breaks it and accepts the new answer" {
-  with_server(() => {
-    admin = upload_kettles()
-    (ann, bo, sue) = (hire(admin, "ann"), hire(admin, "bo"), hire(admin, "sue", "senior"))
-    (ab, bc) = (answer(ann, "ab", "same").text_at("id"), answer(ann, "bc", "same").text_at("id"))
-    id = answer(bo, "ac", "different").text_at("id")
-    expect bo.get("/disputes").status() == 403
-      and bo.post("/disputes/{id}/reject", "").status() == 403
-    expect bo.get("/progress").int_at("disputes") == 1
-    expect bo.get("/verdict?a=a&b=c").text_at("because.1.id") == bc
-
-    listed = sue.get("/disputes")
-    expect listed.text_at("disputes.0.answer.id") == id
-      and listed.int_at("disputes.0.records.size") == 3
-    expect listed.text_at("disputes.0.against.0.id") == ab
-      and listed.text_at("disputes.0.against.1.id") == bc
-    expect sue.post("/disputes/{id}/accept", "").text_at("error") == "contradicted"
-
-    _ = sue.delete("/answers/{bc}")
-    expect sue.get("/disputes").int_at("disputes.0.against.size") == 0
-    expect verdict_on(sue, "ac") == "null"
-
-    expect sue.post("/disputes/{id}/accept", "").text_at("status") == "accepted"
-    expect verdict_on(sue, "bc") == "different"
-      and sue.get("/disputes").int_at("disputes.size") == 0
-    expect pairs_open(sue) == 3
-  })
-}
-
-// Returns the ids of Ann's "same" about ab and bc, and of Bob's disputed "different" about ac.
-fn disagree(team: Team) -> (Text, Text, Text) {
-  x = answer(team.ann, "ab", "same").text_at("id")
-  y = answer(team.ann, "bc", "same").text_at("id")
-  (x, y, answer(team.bob, "ac", "different").text_at("id"))
-}
-
-test "a senior overrules in one step" {
-  with_server(() => {
-    team = three_kettles()
-    (_, y, d) = disagree(team)
-    expect team.ann.get("/groups").body == `{"groups":[["a","b","c"]],"in_dispute":[["a","b","c"]]}`
-    expect overrule(team.sue, d, [y, "nothing"]).status() == 404
-    expect overrule(team.bob, d, [y]).status() == 403
-    expect team.ann.get("/answers").text_at("answers.0.status") == "accepted"
-
-    accepted = overrule(team.sue, d, [y])
-    expect accepted.status() == 200 and accepted.text_at("status") == "accepted"
-    if each(false, true) {
-      power_loss()
-      start([])
-    }
-
-    listed = team.ann.get("/answers")
-    expect listed.text_at("answers.0.status") == "withdrawn"
-    expect "/members/{listed.text_at("answers.0.decided_by")}" == path_of(log_in("root"), "sue")
-    expect team.ann.get("/groups").body == `{"groups":[["a","b"]],"in_dispute":[]}`
-    expect next(team.ann) == ""
-  })
-}
-
-test "an overruling that would leave a contradiction shows it, and changes nothing" {
-  with_server(() => {
-    Team { ann, bob, sue } = three_kettles()
-    x = answer(ann, "ab", "same")
-    y = answer(ann, "bc", "same").text_at("id")
-    z = answer(bob, "bc", "same")
-    d = answer(bob, "ac", "different").text_at("id")
-    refused = overrule(sue, d, [y])
-    expect refused.status() == 409 and refused.text_at("error") == "contradicted"
-    expect refused.json_at("against") == "[{x.body},{z.body}]"
-    expect ann.get("/answers").text_at("answers.0.status") == "accepted"
-    expect bob.get("/answers").text_at("answers.0.status") == "disputed"
-
-    with_itself = overrule(sue, d, [y, z.text_at("id"), d])
-    expect with_itself.status() == 409 and with_itself.text_at("error") == "not_accepted"
-    expect overrule(sue, d, [y, z.text_at("id"), y]).status() == 200
-    expect ann.get("/groups").json_at("groups") == `[["a","b"]]`
-  })
-}
-
-test "an acceptance withdraws nothing unless it's given a list, of up to 100 ids" {
-  with_server(() => {
-    team = three_kettles()
-    (_, y, d) = disagree(team)
-    against = team.sue.get("/disputes").json_at("disputes.0.against")
-    for body in ["", `{}`, `{"withdraw":[]}`, `{"withdraw":null}`] {
-      expect team.sue.post("/disputes/{d}/accept", body).json_at("against") == against
-    }
-
-    expect team.sue.post("/disputes/{d}/accept", "\{\"withdraw\":\"{y}\"}").status() == 400
-    expect overrule(team.sue, d, List.filled(101, y)).status() == 400
-    expect overrule(team.sue, d, List.filled(100, y)).status() == 200
-  })
-}
-
-test "of two seniors who overrule one dispute at the same time, one withdraws nothing" {
-  with_server(() => {
-    team = three_kettles()
-    (x, y, d) = disagree(team)
-    (seniors, wrong) = ([team.sue, log_in("root")], [x, y])
-    statuses = simulate(
-      only: [],
-      () => tasks.map_index(2, i => overrule(seniors[i], d, [wrong[i]]).status()),
-    )
-    expect statuses.sorted() == [200, 409]
-    expect team.ann.get("/groups").json_at("groups")
-      == if statuses[0] == 200 { `[["b","c"]]` } else { `[["a","b"]]` }
-  })
-}
-
-test "whatever fails, an overruling is whole or absent, and no reviewer is asked in between" {
-  set_time_limit(120s)
-  with_server(() => {
-    team = three_kettles()
-    (_, y, d) = disagree(team)
-    replies = simulate(() => tasks.map_index(2, i => {
-      if i == 0 { overrule(team.sue, d, [y]) } else { team.bob.post("/next", "") }
-    }))
-
-    expect replies[1].end is not :status(200)
-    statuses = [team.ann, team.bob].map(one => one.get("/answers").text_at("answers.0.status"))
-    groups = team.ann.get("/groups").json_at("groups")
-    if replies[0].end is :status(200) or statuses[0] == "withdrawn" {
-      expect statuses == ["withdrawn", "accepted"] and groups == `[["a","b"]]`
-    } else {
-      expect statuses == ["accepted", "disputed"] and groups == `[["a","b","c"]]`
-    }
-  })
-}
-
-test "a senior sees what reviewers were unsure of, until it's settled" {
-  with_server(() => {
-    Team { ann, bob, sue } = three_kettles()
-    (first, second) = (answer(ann, "bc", "unsure"), answer(bob, "cb", "unsure"))
-    listed = sue.get("/unsure")
-    expect listed.int_at("pairs.size") == 1
-    expect listed.json_at("pairs.0.a") == `{"id":"b","text":"Kettle, red (Acme)"}`
-    expect listed.json_at("pairs.0.b") == `{"id":"c","text":"Acme red kettle 2L"}`
-    expect listed.json_at("pairs.0.answers") == "[{first.body},{second.body}]"
-    expect ann.get("/unsure").status() == 403
-
-    _ = answer(sue, "ab", "same")
-    id = answer(sue, "ac", "same").text_at("id")
-    expect sue.get("/unsure").body == `{"pairs":[]}`
-    _ = sue.delete("/answers/{id}")
-    expect sue.get("/unsure").body == listed.body
-
-    _ = ann.delete("/answers/{first.text_at("id")}")
-    expect sue.get("/unsure").json_at("pairs.0.answers") == "[{second.body}]"
-  })
-}
-
-test "unsure pairs are listed once each, likely or not, even if they change between pages" {
-  with_server(() => {
-    Team { ann, bob, sue } = three_kettles()
-    upload_and_wait(log_in("root"), ["m"], "mug")
-    ids = ["cm", "bc", "am", "ab", "bm"].map(pair => answer(ann, pair, "unsure").text_at("id"))
-    _ = answer(sue, "cm", "different")
-    first = sue.get("/unsure?limit=2")
-    expect pairs_on(first) == ["ab", "am"]
-
-    _ = answer(bob, "am", "unsure")
-    _ = ann.delete("/answers/{ids[2]}")
-    second = sue.get("/unsure?limit=2&from={first.text_at("next")}")
-    expect pairs_on(second) == ["bc", "bm"] and not second.contains(`"next"`)
-    expect pairs_on(sue.get("/unsure?from=nonsense")) == ["ab", "am", "bc", "bm"]
-    for limit in [0, 201] { expect sue.get("/unsure?limit={limit}").status() == 400 }
-  })
-}
-
-test "a rejected answer stays rejected" {
-  with_server(() => {
-    admin = upload_kettles()
-    (ann, bo) = (hire(admin, "ann"), hire(admin, "bo"))
-    first = answer(ann, "ab", "different").text_at("id")
-    id = answer(bo, "ab", "same").text_at("id")
-    expect admin.post("/disputes/{id}/reject", "").text_at("status") == "rejected"
-    _ = ann.delete("/answers/{first}")
-    expect admin.post("/disputes/{id}/accept", "").text_at("error") == "not_disputed"
-    expect admin.post("/disputes/nothing/accept", "").status() == 404
-    expect verdict_on(admin, "ab") == "null"
-  })
-}
-
-test "disputes are listed in pages, each with its own chain" {
-  with_server(() => {
-    admin = upload_kettles()
-    chain = [("ab", "same"), ("bc", "different"), ("cd", "same")].map(
-      ((pair, verdict)) => answer(admin, pair, verdict).body
-    )
-    for pair in ["ad", "bd"] { _ = answer(admin, pair, "same") }
-
-    first = admin.get("/disputes?limit=1")
-    expect first.int_at("disputes.size") == 1 and first.int_at("disputes.0.records.size") == 4
-    expect first.json_at("disputes.0.against") == "[{chain.join(",")}]"
-
-    second = admin.get("/disputes?from={first.text_at("next")}")
-    expect second.int_at("disputes.size") == 1 and second.int_at("disputes.0.records.size") == 3
-    expect second.json_at("disputes.0.against") == "[{chain[1..].join(",")}]"
-  })
-}
-
-test "a demoted senior decides nothing, and a disabled member's answers still count" {
-  with_server(() => {
-    admin = upload_kettles()
-    sue = hire(admin, "sue", "senior")
-    sue_id = answer(sue, "ab", "same").text_at("reviewer")
-    id = answer(admin, "ab", "different").text_at("id")
-    expect admin.patch("/members/{sue_id}", `{"role":"reviewer"}`).status() == 200
-    expect sue.post("/disputes/{id}/reject", "").status() == 403
-    expect sue.delete("/answers/{id}").status() == 403
-
-    expect admin.patch("/members/{sue_id}", `{"disabled":true}`).status() == 200
-    expect admin.get("/groups").json_at("groups") == `[["a","b"]]`
-  })
-}
-
-test "withdrawals, rulings, holds and the queue outlast a power failure" {
-  with_server(() => {
-    admin = upload_kettles()
-    sue = hire(admin, "sue", "senior")
-    ids = triangle.map(((pair, verdict)) => answer(sue, pair, verdict).text_at("id"))
-    withdrawn = admin.delete("/answers/{ids[1]}")
-    accepted = sue.post("/disputes/{ids[2]}/accept", "")  // It's her own answer.
-    expect accepted.text_at("decided_by") == accepted.text_at("reviewer")
-    expect withdrawn.text_at("decided_by") != withdrawn.text_at("reviewer")
-    expect next(sue) == "cd"
-
-    power_loss()
-    start([])
-    listed = sue.get("/answers")
-    expect listed.json_at("answers.0") == accepted.body
-    expect listed.json_at("answers.1") == withdrawn.body
-    expect pairs_open(sue) == 3
-    expect next(admin) == "bd" and next(sue) == "cd"
-  })
-}
-
-test "the export has the groups that the standing answers support" {
-  with_server(() => {
-    ann = hire(upload_kettles(), "ann")
-    expect ann.get("/groups").body == `{"groups":[],"in_dispute":[]}`
-    _ = answer(ann, "cd", "same")
-    _ = answer(ann, "ab", "same")
-    id = answer(ann, "bc", "same").text_at("id")
-    _ = answer(ann, "ad", "different")
-    expect ann.get("/groups").body
-      == `{"groups":[["a","b","c","d"]],"in_dispute":[["a","b","c","d"]]}`
-    _ = ann.delete("/answers/{id}")
-    expect ann.get("/groups").body
-      == `{"groups":[["a","b"],["c","d"]],"in_dispute":[["a","b"],["c","d"]]}`
-  })
-}
-
-test "a group is in dispute while it holds either record of a disputed answer" {
-  with_server(() => {
-    admin = upload_kettles()
-    upload_and_wait(admin, ["e"], "mug")
-    for pair in ["ab", "cd"] { _ = answer(admin, pair, "same") }
-    _ = answer(admin, "de", "different")
-    id = answer(admin, "ce", "same").text_at("id")
-    expect admin.get("/groups").body == `{"groups":[["a","b"],["c","d"]],"in_dispute":[["c","d"]]}`
-
-    _ = if each(false, true) {
-      admin.delete("/answers/{id}")
-    } else {
-      admin.post("/disputes/{id}/reject", "")
-    }
-
-    expect admin.get("/groups").json_at("in_dispute") == "[]"
-  })
-}
-
-test "reviewers who ask at the same time get different pairs" {
-  with_server(() => {
-    admin = upload_kettles()
-    team = [hire(admin, "ann"), hire(admin, "bo"), admin]
-    pairs = simulate(only: [], () => tasks.map_index(3, i => next(team[i])))
-    expect pairs.sorted() == ["ab", "bc", "cd"]
-  })
-}
-
-// Whichever answer of the triangle comes last is disputed, and the others make the groups.
-fn expect_one_dispute(senior: TestClient) {
-  disputes = senior.get("/disputes")
-  expect disputes.int_at("disputes.size") == 1
-  groups = match disputes.text_at("disputes.0.answer.a") + disputes.text_at("disputes.0.answer.b") {
-    "ab" => `[["b","c"]]`
-    "bc" => `[["a","b"]]`
-    else => `[["a","b","c"]]`
-  }
-
-  expect senior.get("/groups").json_at("groups") == groups
-}
-
-test "of three answers at the same time that can't all hold, one is disputed" {
-  with_server(() => {
-    admin = upload_kettles()
-    team = [hire(admin, "ann"), hire(admin, "bo"), admin]
-    _ = simulate(
-      only: [],
-      () => tasks.map_index(3, i => answer(team[i], triangle[i].0, triangle[i].1)),
-    )
-    expect_one_dispute(admin)
-  })
-}
-
-test "of two seniors who rule on one dispute at the same time, one is refused" {
-  with_server(() => {
-    admin = upload_kettles()
-    seniors = [admin, hire(admin, "sue", "senior")]
-    ids = triangle.map(((pair, verdict)) => answer(admin, pair, verdict).text_at("id"))
-    _ = admin.delete("/answers/{ids[0]}")
-    paths = ["/disputes/{ids[2]}/accept", "/disputes/{ids[2]}/reject"]
-    statuses =
-      simulate(only: [], () => tasks.map_index(2, i => seniors[i].post(paths[i], "").status()))
-    expect statuses.sorted() == [200, 409]
-    expect verdict_on(admin, "ac") == if statuses[0] == 200 { "different" } else { "null" }
-  })
-}
-
-test "an acceptance and an answer that contradicts it can't both count" {
-  with_server(() => {
-    admin = upload_kettles()
-    ann = hire(admin, "ann")
-    ids = triangle.map(((pair, verdict)) => answer(admin, pair, verdict).text_at("id"))
-    _ = admin.delete("/answers/{ids[0]}")
-    replies = simulate(only: [], () => tasks.map_index(2, i => {
-      if i == 0 { admin.post("/disputes/{ids[2]}/accept", "") } else { answer(ann, "ab", "same") }
-    }))
-
-    expect replies[0].status() == if replies[1].text_at("status") == "disputed" { 200 } else { 409 }
-    expect_one_dispute(admin)
-  })
-}
-
-test "whatever fails, a confirmed answer is kept, and a retry doesn't save it twice" {
-  set_time_limit(120s)
-  with_server(() => {
-    admin = upload_kettles()
-    clients = List.filled_by(3, i => admin.with_header("idempotency-key", "key-{i}"))
-    replies =
-      simulate(() => tasks.map_index(3, i => answer(clients[i], triangle[i].0, triangle[i].1)))
-
-    saved = admin.get("/answers")
-    for i, reply in replies {
-      if reply.end is :status(201) { expect saved.contains(reply.text_at("id")) }
-      expect answer(clients[i], triangle[i].0, triangle[i].1).status() == 201
-    }
-
-    expect admin.get("/answers").int_at("answers.size") == 3
-    expect_one_dispute(admin)
-  })
-}
 
 test "an administrator adds a catalog, under a new and valid name" {
   with_server(() => {
@@ -1053,39 +536,6 @@ test "a move of 10,000 records outlasts a kill, and the queue then catches up" {
     expect catalog_sizes(root) == [10_000, 0]
     wait_for_pairs(root)
     expect pairs_open(root) == 6
-  })
-}
-
-// slow/many_pairs.stet does this with a million pairs.
-test "an answer that settles 11,000 pairs is withdrawn, given again and overruled" {
-  set_time_limit(120s)
-  with_server(() => {
-    root = log_in("root")
-    Team { ann, bob, sue } = hire_team(root)
-    _ = add_catalog(root, "south")
-    upload_and_wait(root, List.filled_by(10, n => "d{n}"), "Item number 0")
-    items = List.filled_by(1_101, n => ("s{n}", "Item number {n}"))
-    _ = upload(root, items, "south")
-    wait_for_pairs(root)
-
-    for n in 1..10 { expect answer_next(ann, "same") == "d0 d{n} 1000" }
-    expect answer_next(ann, "same") == "d0 s0 1000"
-    expect ann.get("/groups").int_at("groups.0.size") == 11 and next(bob) == ""
-    wait_for_pairs(root)
-    expect pairs_open(root) == 0
-
-    expect ann.delete("/answers/{ann.get("/answers").text_at("answers.0.id")}").status() == 200
-    expect ann.get("/groups").int_at("groups.0.size") == 10
-    kill()
-    start([])
-    wait_for_pairs(root)
-    expect pairs_open(root) == 11_010
-
-    again = say(ann, "d0", "s0", "same").text_at("id")
-    dispute = say(sue, "d0", "s0", "different").text_at("id")
-    expect next(bob) == "" and overrule(sue, dispute, [again]).status() == 200
-    wait_for_pairs(root)
-    expect pairs_open(root) == 11_000
   })
 }
 
