@@ -2,13 +2,20 @@
 import json
 import server/access_test { Customer }
 import server/request_search
-import server/scenarios
+import server/scenarios { anonymous }
 import ./scenes/client {
   add_catalog, answer, hire, move, new_password, next, say, set_clean, upload, with_server,
 }
 import ./scenes/samples { triangle, upload_kettles }
 
 with scenarios
+
+test "a stranger may check the service's health, but not its progress" {
+  with_server(() => {
+    expect anonymous().get("/healthz").status() == 200
+    expect anonymous().get("/progress").status() == 401
+  })
+}
 
 // The whole server is one team, so a "customer" here is just some more of its members.
 fn set_up_team(name: Str) -> Customer {

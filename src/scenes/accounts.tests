@@ -2,7 +2,7 @@
 import tasks
 import server/scenarios { anonymous, kill, start }
 import ./client {
-  add_member, hire, log_in, login_status, new_password, path_of, upload, with_server,
+  add_member, hire, hire_team, log_in, login_status, new_password, path_of, upload, with_server,
 }
 
 with scenarios
@@ -174,5 +174,18 @@ test "whoever runs the service gets back in by starting it with a new name" {
     rescue = log_in("rescue")
     expect rescue.post("{path_of(rescue, "root")}/password", new_password).status() == 200
     expect login_status("root", "a brand new password") == 200
+  })
+}
+
+test "starting with a name that's been used changes no password, and adds nobody" {
+  with_server(() => {
+    root = log_in("root")
+    _ = hire_team(root)
+    team = root.get("/members").body
+    kill()
+    start(["ADMIN_NAME=root", "ADMIN_PASSWORD=another password"])
+    expect login_status("root", "another password") == 401
+    expect login_status("root", "root password") == 200
+    expect log_in("root").get("/members").body == team
   })
 }

@@ -4,7 +4,7 @@ import ./client {
   add_catalog, answer, answer_next, hire, hire_team, log_in, next, overrule, pairs_on, pairs_open,
   say, Team, upload, upload_and_wait, verdict_on, wait_for_pairs, with_server,
 }
-import ./samples { three_kettles, upload_kettles }
+import ./samples { three_kettles, upload_kettles, upload_twin_kettles }
 
 with scenarios
 
@@ -28,6 +28,21 @@ test "an answer is about two known records, and a reviewer gives one for each pa
     expect answer(ann, "ab", "maybe").status() == 400
     expect answer(ann, "ab", "same").status() == 201
     expect answer(ann, "ba", "different").text_at("error") == "already_answered"
+  })
+}
+
+test "a refusal says that the two ids are one record, or which of them is unknown" {
+  with_server(() => {
+    ann = hire(upload_twin_kettles(), "ann")
+    twice = say(ann, "a", "a", "same")
+    expect twice.status() == 400 and twice.text_at("error") == "one_record"
+    for (reply, field) in [
+      (say(ann, "a", "zz", "same"), "b"),
+      (ann.get("/verdict?a=zz&b=zz"), "a"),
+    ] {
+      expect reply.status() == 404 and reply.text_at("error") == "no_record"
+      expect reply.text_at("field") == field
+    }
   })
 }
 

@@ -3,9 +3,9 @@ import json
 import server/scenarios { Reply, TestClient, anonymous, as_user, becomes_true }
 import ../main
 
-pub fn with_server(scene: fn()) {
-  scenarios.run(main.main, settings: ["ADMIN_NAME=root", "ADMIN_PASSWORD=root password"], scene)
-}
+pub const admin_settings: [Str] = ["ADMIN_NAME=root", "ADMIN_PASSWORD=root password"]
+
+pub fn with_server(scene: fn()) { scenarios.run(main.main, settings: admin_settings, scene) }
 
 // Members.
 

@@ -2,10 +2,10 @@
 import tasks
 import server/scenarios { TestClient, power_loss, start }
 import ./client {
-  answer, hire, log_in, next, overrule, pairs_open, path_of, Team, upload_and_wait, verdict_on,
-  with_server,
+  answer, hire, hire_team, log_in, next, overrule, pairs_open, path_of, Team, upload_and_wait,
+  verdict_on, with_server,
 }
-import ./samples { three_kettles, triangle, upload_kettles }
+import ./samples { three_kettles, triangle, upload_kettles, upload_twin_kettles }
 
 with scenarios
 
@@ -49,6 +49,23 @@ test "a rejected answer stays rejected" {
     expect admin.post("/disputes/{id}/accept", "").text_at("error") == "not_disputed"
     expect admin.post("/disputes/nothing/accept", "").status() == 404
     expect verdict_on(admin, "ab") == "null"
+  })
+}
+
+test "a rejected answer can't be withdrawn, but its reviewer may answer again" {
+  with_server(() => {
+    Team { ann, bob, sue } = hire_team(upload_twin_kettles())
+    _ = answer(ann, "ab", "same")
+    first = answer(bob, "ab", "different")
+    expect first.text_at("status") == "disputed"
+    rejected = sue.post("/disputes/{first.text_at("id")}/reject", "")
+    expect rejected.text_at("status") == "rejected"
+    refused = bob.delete("/answers/{first.text_at("id")}")
+    expect refused.status() == 409 and refused.text_at("error") == "not_standing"
+
+    second = answer(bob, "ab", "different")
+    expect second.status() == 201 and second.text_at("status") == "disputed"
+    expect bob.get("/answers").json_at("answers") == "[{second.body},{rejected.body}]"
   })
 }
 

@@ -1,10 +1,8 @@
 // Which pair a reviewer is handed, and how long they hold it.
 import tasks
 import server/scenarios { wait }
-import ./client {
-  answer, hire, log_in, login_status, next, path_of, upload, wait_for_pairs, with_server,
-}
-import ./samples { twin_kettles, upload_kettles }
+import ./client { answer, hire, hire_team, log_in, login_status, next, path_of, Team, with_server }
+import ./samples { upload_kettles, upload_twin_kettles }
 
 with scenarios
 
@@ -58,6 +56,19 @@ test "a pair is held for one reviewer for 15 minutes" {
   })
 }
 
+test "logging out neither ends a hold nor extends it" {
+  with_server(() => {
+    Team { ann, bob, .. } = hire_team(upload_twin_kettles())
+    first = ann.post("/next", "")
+    expect first.text_at("a.id") == "a" and first.text_at("b.id") == "b"
+    expect ann.post("/logout", "").status() == 204
+    expect next(bob) == ""
+
+    wait(1m)
+    expect log_in("ann").post("/next", "").body == first.body
+  })
+}
+
 test "a held pair isn't handed out again once it's settled, even for a repeated request" {
   with_server(() => {
     admin = upload_kettles()
@@ -71,9 +82,7 @@ test "a held pair isn't handed out again once it's settled, even for a repeated 
 
 test "disabling a member ends their hold, and enabling them doesn't bring it back" {
   with_server(() => {
-    root = log_in("root")
-    _ = upload(root, twin_kettles)
-    wait_for_pairs(root)
+    root = upload_twin_kettles()
     (ann, bob) = (hire(root, "ann"), hire(root, "bob"))
     expect next(ann) == "ab" and next(bob) == ""
     for change in [`{"disabled":true}`, `{"disabled":false}`] {

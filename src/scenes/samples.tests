@@ -24,7 +24,15 @@ pub fn upload_kettles() -> TestClient {
 // These three answers can't all hold.
 pub const triangle: List<(Text, Text)> = [("ab", "same"), ("bc", "same"), ("ac", "different")]
 
-pub const twin_kettles: List<(Text, Text)> = [("a", "Acme red kettle"), ("b", "Kettle, red (Acme)")]
+const twin_kettles: List<(Text, Text)> = [("a", "Acme red kettle"), ("b", "Kettle, red (Acme)")]
+
+// Uploads two records that are a likely pair, and returns the administrator.
+pub fn upload_twin_kettles() -> TestClient {
+  root = log_in("root")
+  expect upload(root, twin_kettles).status() == 200
+  wait_for_pairs(root)
+  root
+}
 
 // Uploads three records, of which every two are a likely pair.
 pub fn three_kettles() -> Team {

@@ -3,7 +3,7 @@ import json
 import tasks
 import server/scenarios { TestClient, anonymous, kill, power_loss, start }
 import ./client {
-  answer_next, hire, log_in, next, pair_count, pairs_open, say, upload, upload_and_wait,
+  answer, answer_next, hire, log_in, next, pair_count, pairs_open, say, upload, upload_and_wait,
   wait_for_pairs, with_server,
 }
 import ./samples { kettles }
@@ -32,6 +32,20 @@ test "an upload with one bad record saves nothing" {
 
     expect upload(anonymous(), [("a", "red kettle")]).status() == 401
     expect upload(admin, [("a", "green kettle")]).int_at("added") == 1
+  })
+}
+
+test "even an empty upload's catalog has to be known, and a null is no catalog" {
+  with_server(() => {
+    root = log_in("root")
+    unknown = upload(root, [], "west")
+    expect unknown.status() == 404 and unknown.text_at("error") == "no_catalog"
+    expect unknown.text_at("field") == "catalog"
+
+    with_null = `{"records":[{"id":"a","text":"mug"}],"catalog":null}`
+    expect root.post("/records", with_null).body == `{"added":1,"unchanged":0}`
+    wait_for_pairs(root)
+    expect upload(root, [("a", "mug")]).body == `{"added":0,"unchanged":1}`
   })
 }
 
@@ -76,6 +90,21 @@ test "a hyphen or an apostrophe doesn't hide a match" {
     wait_for_pairs(root)
     expect List.filled_by(3, _ => answer_next(root, "same")) == ["a b 500", "c d 500", "e f 333"]
     expect pair_count(root) == 3
+  })
+}
+
+test "records with no words aren't paired, but an answer can still join them" {
+  with_server(() => {
+    root = log_in("root")
+    _ = upload(root, [("a", "?"), ("b", "?"), ("c", "2-4 kg"), ("d", "24 kg")])
+    wait_for_pairs(root)
+    ann = hire(root, "ann")
+    expect pair_count(ann) == 1 and next(ann) == "cd"
+    expect ann.post("/next", "").int_at("similarity") == 500
+
+    expect answer(ann, "ab", "same").text_at("status") == "accepted"
+    expect ann.get("/groups").json_at("groups") == `[["a","b"]]`
+    expect pair_count(ann) == 1 and pairs_open(ann) == 1
   })
 }
 
