@@ -1,8 +1,7 @@
 import tasks
+import ./pair { pair_of }
 
-// In these tests a record's id is one letter, so "ab" is a pair, and also the id of its answer.
-fn pair_of(letters: Str) -> Pair { Pair { a: letters[..1], b: letters[1..] } }
-
+// A record's id is one letter, so "ab" is a pair, and also the id of its answer.
 fn Answers.say(
   edit self,
   letters: Str,

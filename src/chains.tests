@@ -1,4 +1,5 @@
 import ./inventory { Inventory }
+import ./pair { pair_of }
 
 // A record's id is one letter, so "ab" is a pair, and also the id of its answer.
 fn chain_for(wanted: Str, same: [Str], different: [Str]) -> List<Text> {
@@ -13,8 +14,6 @@ fn chain_for(wanted: Str, same: [Str], different: [Str]) -> List<Text> {
 
   settling(given, pair_of(wanted))
 }
-
-fn pair_of(letters: Str) -> Pair { Pair { a: letters[..1], b: letters[1..] } }
 
 expect chain_for("ad", ["ab", "bc", "cd", "bd"], []) == ["ab", "bd"]
 expect chain_for("ab", ["ad", "bc"], ["cd"]) == ["ad", "cd", "bc"]

@@ -1,3 +1,5 @@
+import ./pair { pair_of }
+
 // A record's id is one letter, so "ab" is a pair, and also the id of its answer. Each clean catalog
 // is named by its records.
 fn reason_for(wanted: Str, catalogs: [Str], same: [Str], different: [Str] = []) -> Text {
@@ -17,8 +19,6 @@ fn reason_for(wanted: Str, catalogs: [Str], same: [Str], different: [Str] = []) 
   clean = reason.clean else return reason.chain.join(" ")
   "{reason.chain.join(" ")} and {clean.a}{clean.b} of {clean.name}"
 }
-
-fn pair_of(letters: Str) -> Pair { Pair { a: letters[..1], b: letters[1..] } }
 
 expect reason_for("ab", ["ab"], []) == " and ab of ab"
 expect reason_for("ab", ["ac", "bd"], []) == ""
