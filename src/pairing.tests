@@ -1,3 +1,4 @@
+import ./answers { Verdict }
 import ./inventory { forge_record, Record }
 import ./pair { Pair }
 
@@ -157,4 +158,31 @@ test "moved records get the pairs that uploads to their new catalogs would, and 
   run_job(edit state)
   for at in unsearched { expected.add_all(pairs_as_upload(records, at)) }
   expect pairs_of(state) == expected
+}
+
+type Product = Int where 0 <= it < 8
+
+test "whichever products 50 identical records are, a review finds their groups" (
+  records: [(Product, Bool); 50],
+) {
+  set_time_limit(120s)
+  var state = State {}, products = Map<Text, Int>()
+  _ = state.add_catalog("west", false)
+  for n, (product, is_west) in records {
+    // The first twenty are all one product, so they can't stand in for the others.
+    id = n.zero_pad(2)
+    products[id] = if n < 20 { 0 } else { product }
+    _ = state.add_record(id, "Acme red kettle", Moment.epoch(), if is_west { "west" } else { none })
+    state.find_pairs(id)
+  }
+
+  while state.questions.hand_out(state.answers, state.inventory, "ann", Moment.epoch())
+      is some(hold) {
+    pair = hold.pair
+    verdict: Verdict = if products.get(pair.a) == products.get(pair.b) { :same } else { :different }
+    _ = state.give_answer(pair.a + pair.b, "ann", pair, verdict, Moment.epoch())
+  }
+
+  groups = List.filled_by(8, product => products.keys().filter(id => products.get(id) == product))
+  expect state.answers.groups() == groups.filter(group => group.size > 1).sorted()
 }
