@@ -78,51 +78,64 @@ fn upload_wordy(api: web.Client, first: Int) {
   _ = api.post_json<Uploaded>("/records", json.encode(Upload { records }))
 }
 
-fn main() {
-  var server = start()
-  api = log_in("root")
+fn kill_and_start(edit server: exec.Child) {
+  _ = exec.stop(server, :kill, 0s)
+  server = start()
+}
 
+fn check_largest_upload(api: web.Client, edit server: exec.Child) {
   upload = Upload { records: List.filled_by(largest_upload, n => record(n)) }
   if api.post_json<Uploaded>("/records", json.encode(upload)).added != largest_upload {
     panic("the upload wasn't saved")
   }
 
-  _ = exec.stop(server, :kill, 0s)
-  server = start()
+  kill_and_start(edit server)
   if open_after_waiting(api) != largest_upload - 1 { panic("pairs are missing") }
+}
 
+// The ids of the answers that join the first records, and of the disputed one about its two ends.
+data Chain { links: List<Text>, dispute: Text }
+
+fn answer_long_chain(api: web.Client, edit server: exec.Child) -> Chain {
   links = List.filled_by(chain_size - 1, n => answer(api, n, n + 1, "same").id)
   dispute = answer(api, 0, chain_size - 1, "different")
   if dispute.status != "disputed" { panic("a contradiction was accepted") }
 
-  _ = exec.stop(server, :kill, 0s)
-  server = start()
+  kill_and_start(edit server)
   if group_sizes(api) != [chain_size] { panic("an answer was lost") }
+  Chain { links, dispute: dispute.id }
+}
 
-  _ = api.request("/answers/{links[99]}", web.Request { method: "DELETE" })
+fn check_withdrawal(api: web.Client, chain: Chain) {
+  _ = api.request("/answers/{chain.links[99]}", web.Request { method: "DELETE" })
   if group_sizes(api) != [100, chain_size - 100] { panic("the group wasn't split") }
   if api.post_json<Question>("/next", "\{}").a.id != id_of(99) {
     panic("the pair didn't come back")
   }
+}
 
-  overruling = Overruling { withdraw: links[200..200 + largest_overruling] }
-  _ = api.post_json<Answer>("/disputes/{dispute.id}/accept", json.encode(overruling))
+fn check_largest_overruling(api: web.Client, chain: Chain) {
+  overruling = Overruling { withdraw: chain.links[200..200 + largest_overruling] }
+  _ = api.post_json<Answer>("/disputes/{chain.dispute}/accept", json.encode(overruling))
   if group_sizes(api) != [100, 101, chain_size - 300] { panic("the overruling wasn't whole") }
+}
 
+fn check_largest_page(api: web.Client) {
   for n in 0..=largest_page { _ = answer(api, n, largest_upload - 1, "unsure") }
   page = api.get_json<UnsurePage>("/unsure?limit={largest_page}")
   rest = api.get_json<UnsurePage>("/unsure?from={page.next else panic("a page is missing")}")
   if page.pairs.size != largest_page or rest.pairs.map(pair => pair.a.id) != [id_of(largest_page)] {
     panic("the unsure pairs weren't all listed")
   }
+}
 
+fn check_large_clean_catalog(api: web.Client, edit server: exec.Child) {
   open = open_after_waiting(api)
   upload_catalog(api)
   if open_after_waiting(api) != open { panic("a clean catalog's pairs are open") }
 
   set_clean(api, false)
-  _ = exec.stop(server, :kill, 0s)
-  server = start()
+  kill_and_start(edit server)
   if open_after_waiting(api) != open + alike_count * 10 - 55 { panic("a pair didn't reopen") }
 
   set_clean(api, true)
@@ -131,16 +144,33 @@ fn main() {
   }
 
   if open_after_waiting(api) != open { panic("a settled pair stayed open") }
+}
 
+fn check_largest_move(api: web.Client, edit server: exec.Child) {
+  open = open_after_waiting(api)
   _ = api.post_json<Catalog>("/catalogs", json.encode(Catalog { name: longest_name, clean: false }))
   move_most(api, 0)
-  _ = exec.stop(server, :kill, 0s)
-  server = start()
+  kill_and_start(edit server)
   if size_of(api, longest_name) != largest_move { panic("a move was lost") }
   if open_after_waiting(api) != open { panic("a move changed the queue, with no clean catalog") }
+}
 
+fn check_wordiest_records(api: web.Client) {
   upload_wordy(api, largest_upload)
   move_most(api, largest_upload)
+}
 
+// Each step goes on from the data that the ones before it left.
+fn main() {
+  var server = start()
+  api = log_in("root")
+  check_largest_upload(api, edit server)
+  chain = answer_long_chain(api, edit server)
+  check_withdrawal(api, chain)
+  check_largest_overruling(api, chain)
+  check_largest_page(api)
+  check_large_clean_catalog(api, edit server)
+  check_largest_move(api, edit server)
+  check_wordiest_records(api)
   if exec.stop(server, :term, 10s) is not :exited(0) { panic("the server didn't stop cleanly") }
 }
