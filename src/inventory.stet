@@ -1,20 +1,8 @@
-// The uploaded records, their catalogs, and the search for those that are alike.
+// The uploaded records and their catalogs.
 import unicode
 import server/store
 import ./pair { Pair }
-import ./words { Similarity }
-
-// A search finds this many earlier records, so that a thousand copies of one product don't make
-// half a million pairs, and this many wordings, so that those copies hide nothing.
-const max_matches = 10
-const min_similarity = 300
-
-// Records with the same words may still be several products, so up to this many are all paired.
-const max_identical = 50
-
-// Other writers wait for a search, so it ends once the wordings that it has read have this many
-// words.
-const max_words_read = 200_000
+import ./words
 
 pub type RecordId = Text where 1 <= it.size <= 100
 
@@ -107,17 +95,17 @@ pub RecordIndexes is store.Indexes<Text, Record> {
   }
 }
 
-fn Record.wording(self) -> Text { @words.join(" ") }
+pub fn Record.wording(self) -> Text { @words.join(" ") }
 
 // For a search, the records with no catalog count as one, which has a name that no other can.
-fn Record.source(self) -> Text { @filed_under else @catalog else "" }
+pub fn Record.source(self) -> Text { @filed_under else @catalog else "" }
 
 // A search looks at the records of one source, or at all the others.
-type Scope = within(Text) | outside(Text)
+pub type Scope = within(Text) | outside(Text)
 
 // Returns the sources to look at. `first_from` finds the first one, from a name on, that has any of
 // the wanted records. So the catalogs that have none cost nothing.
-fn Scope.sources(self, first_from: fn(Text) -> Text?) -> List<Text> {
+pub fn Scope.sources(self, first_from: fn(Text) -> Text?) -> List<Text> {
   match self {
     :within(own) => [own]
     :outside(own) => {
@@ -325,7 +313,13 @@ pub fn Inventory.record(self, id: Str) -> Record {
 }
 
 // Returns the lowest ids of the compared records that have exactly this one's words.
-fn Inventory.worded_like(self, record: Record, scope: Scope, most: Int, except: Str) -> List<Text> {
+pub fn Inventory.worded_like(
+  self,
+  record: Record,
+  scope: Scope,
+  most: Int,
+  except: Str,
+) -> List<Text> {
   wording = record.wording()
   sources = scope.sources(from => {
     var rows = @records.all_by(it => it.wording).under(wording).from((wording, from))
@@ -360,39 +354,13 @@ pub fn Inventory.mark_copies(edit self, ids: [Text]) {
   }
 }
 
-pub data Match { id: Text, similarity: Similarity }
-
-fn rank(edit matches: List<Match>) { matches.sort_by(found => (-found.similarity, found.id[..])) }
-
-// Ends a record's wait, and returns the earlier records to pair it with. For a moved one, those are
-// all the others that have been compared. Its own catalog is searched apart from the others, so
-// that its other sizes and colors can't crowd out their matches.
-pub fn Inventory.compare(edit self, id: Str) -> List<Match> {
+// Call this once the record has been searched for. Other searches then find it.
+pub fn Inventory.end_wait(edit self, id: Str) {
   claim @extends(old self) and (old self).extends(self)
   claim every other: Text {
     other == id or @records.row(other)?.waiting_since == (old @records).row(other)?.waiting_since
   }
 
-  if @has_misfiled() { panic("moved records are refiled before any search") }
-  record = @record(id)
-  var matches = @best_matches(id, :within(record.source()), max_words_read)
-    + @best_matches(id, :outside(record.source()), max_words_read)
-  for found in @identical_to(id) { matches.push_unique(found) }
-  @end_wait(id)
-  matches
-}
-
-// Returns the compared records of any catalog that have exactly this one's words, unless they're
-// too many. Records with no words have nothing in common.
-fn Inventory.identical_to(self, id: Str) -> List<Match> {
-  wording = @record(id).wording()
-  var others = @records.all_by(it => it.wording).under(wording).limit(max_identical + 1).keys()
-  others.retain(other => other != id)
-  if others.size >= max_identical or wording.is_empty() { return [] }
-  others.sorted().map(other => Match { id: other, similarity: 1_000 })
-}
-
-fn Inventory.end_wait(edit self, id: Str) {
   @file(id, Record { ..@record(id), waiting_since: none, filed_under: none })
 }
 
@@ -402,119 +370,4 @@ fn Inventory.file(edit self, id: Str, new: Record) {
   is_copy = lowest.any(earlier => earlier < id)
   if not is_copy { @mark_copies(lowest) }
   @records.put(id, Record { ..new, is_copy })
-}
-
-// Returns the most similar records, and the lowest id of each of the most similar wordings.
-fn Inventory.best_matches(self, id: Str, scope: Scope, room: Int) -> List<Match> {
-  wordings = @best_wordings(id, scope, room)
-
-  // A record of any other wording ranks below the lowest id of each of these.
-  var matches = wordings.flat_map(found => {
-    others = @worded_like(@record(found.id), scope, max_matches, except: id)
-    others.map(other => Match { ..found, id: other })
-  })
-
-  rank(edit matches)
-  matches.truncate(max_matches)
-  for found in wordings { matches.push_unique(found) }
-  matches
-}
-
-// Only skips wordings that can't be among the best, unless it runs out of `room` for their words.
-fn Inventory.best_wordings(self, id: Str, scope: Scope, room: Int) -> List<Match> {
-  record = @record(id)
-  var search = Search { words: record.words, scope, room }
-  _ = search.seen.add(id)  // A moved record would find itself.
-
-  // This comes first, so that it's found even by a search that runs out of room.
-  for other in @worded_like(record, scope, 1, except: id) { search.consider(other, record.words) }
-
-  var by_rarity = record.words.map(word => {
-    sources = @sources_with(word, scope)
-    count = sources.sum(source => @records.all_by(it => it.word).under((word, source)).count())
-    (count, word, sources)
-  })
-
-  by_rarity.sort()
-  for at, (_, word, sources) in by_rarity {
-    // A wording that hasn't been met yet lacks the rarer words.
-    for source in sources { @search_word(edit search, word, source, by_rarity.size - at) }
-  }
-
-  search.best
-}
-
-fn Inventory.sources_with(self, word: Text, scope: Scope) -> List<Text> {
-  scope.sources(from => {
-    var rows = @records.all_by(it => it.word).under(word).from((word, from))
-    rows.next()?.walk_key().1
-  })
-}
-
-// Considers the wordings with this word that could be among the best if they shared `most_shared`.
-fn Inventory.search_word(self, edit search: Search, word: Text, source: Text, most_shared: Int) {
-  var size = 0
-  while @next_size(word, source, size) is some(next) {
-    size = next
-    at_best = words.share(min(most_shared, size), search.words.size, size)
-    if at_best < search.least_kept() and size >= most_shared { return }  // Longer ones do worse.
-
-    // They come in the order of their ids, so if one would lose a tie, so would the rest.
-    for row in @records.all_with_key(it => it.word, (word, source, size)) {
-      id = row.key()
-      if search.room <= 0 { return }
-      if not search.would_keep(id, at_best) { break }
-      if not search.seen.has(id) { search.consider(id, row.value().words) }
-    }
-  }
-}
-
-// Returns the next larger number of words that a record with this word has.
-fn Inventory.next_size(self, word: Text, source: Text, size: Int) -> Int? {
-  var rows = @records.all_by(it => it.word).under((word, source)).after((word, source, size))
-  rows.next()?.walk_key().2
-}
-
-// The search for the wordings that are most like these words. `best` has the best first. `seen` has
-// the records that were read, and `lowest` the lowest of those ids for each wording.
-data Search {
-  words: List<Text>,
-  scope: Scope,
-  room: Int,
-  best: List<Match> = [],
-  seen: Set<Text> = Set(),
-  lowest: Map<Text, Text> = Map(),
-}
-
-fn Search.least_kept(self) -> Int { @best.get(max_matches - 1)?.similarity else min_similarity }
-
-fn Search.would_keep(self, id: Str, similarity: Similarity) -> Bool {
-  last = @best.get(max_matches - 1) else return similarity >= min_similarity
-  similarity > last.similarity or (similarity == last.similarity and id < last.id)
-}
-
-// A wording that several catalogs have is met in each, but takes one place and uses its room once.
-// This returns the lowest id that it was met with before.
-fn Search.meet(edit self, id: Str, other: [Text]) -> Text? {
-  if @scope is :within(_) { return none }
-  wording = other.join(" ")
-  met = @lowest.get(wording)
-  if not (met is some(lower) and lower < id) { @lowest[wording] = id }
-  met
-}
-
-fn Search.consider(edit self, id: Str, other: [Text]) {
-  _ = @seen.add(id)
-  if @meet(id, other) is some(met) {
-    if met < id { return }
-    @best.retain(found => found.id != met)
-  } else {
-    @room -= other.size
-  }
-
-  similarity = words.similarity(@words, other)
-  if not @would_keep(id, similarity) { return }
-  @best.push(Match { id, similarity })
-  rank(edit @best)
-  @best.truncate(max_matches)
 }

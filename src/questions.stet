@@ -3,8 +3,9 @@ import server/store
 import ./answers {
   Answers, group_settles_alike, GroupCache, Known, same_is_transitive, settles_is_symmetric,
 }
-import ./inventory { Inventory, Match }
+import ./inventory { Inventory }
 import ./pair { Pair }
+import ./search { Match }
 import ./words { Similarity }
 
 const hold_time = 15m

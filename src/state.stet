@@ -9,6 +9,7 @@ import ./answers {
 import ./inventory { Addition, CatalogName, Inventory, RecordId, RecordText }
 import ./pair { Pair }
 import ./questions { Questions }
+import ./search
 
 pub type State {
   pub inventory: Inventory = Inventory(),
@@ -91,7 +92,8 @@ pub fn State.refile_next(edit self, count: Int, due: Str) {
 pub fn State.find_pairs(edit self, record: Str) {
   claim if (old self).is_sound() { @is_sound() }
 
-  matches = @inventory.compare(record)
+  matches = search.find_matches(@inventory, record)
+  @inventory.end_wait(record)
   proof growth_is_sound(old self, self)
   @questions.add(@answers, @inventory, record, matches)
 }
