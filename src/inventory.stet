@@ -1,14 +1,7 @@
 // The uploaded records and their catalogs.
-import unicode
 import server/store
 import ./pair { Pair }
-import ./words
-
-pub type RecordId = Text where 1 <= it.size <= 100
-
-pub type RecordText = Text
-  where it.size <= 1_000 and not unicode.trim(it).is_empty(),
-    "must have 1 to 1000 bytes, and not be blank"
+import ./record { Record, RecordId, RecordText }
 
 pub type CatalogName = Text
   where 1 <= it.size <= 40 and it.bytes.all(byte => byte is 'a'..='z' | '0'..='9' | '-'),
@@ -16,60 +9,6 @@ pub type CatalogName = Text
 
 // A clean catalog lists no product twice.
 pub data Catalog { is_clean: Bool }
-
-// `waiting_since` is none once the record has been compared with the earlier ones. Of one
-// catalog's compared records with one wording, the lowest id stands for them all, and the others
-// are copies.
-//
-// A compared record that's moved waits to be compared again, and meanwhile others find it
-// `filed_under` a source. One change can't index the words of a whole move again, so that's its old
-// source until it has been refiled.
-pub data Record {
-  text: RecordText,
-  words: List<Text>,
-  waiting_since: Moment?,
-  is_copy: Bool = false,
-  catalog: Text? = none,
-  filed_under: Text? = none,
-}
-
-// `words` is saved, so raise the version whenever `words.of` changes.
-pub Record is store.Row {
-  version = 3
-
-  // Other words make other copies, so a start marks those again.
-  fn upgrade(take old: RecordV2) -> Record {
-    _ = (old.words, old.is_copy)
-    Record {
-      text: old.text,
-      words: words.of(old.text),
-      waiting_since: old.waiting_since,
-      catalog: old.catalog,
-      filed_under: old.filed_under,
-    }
-  }
-}
-
-data RecordV2 {
-  text: RecordText,
-  words: List<Text>,
-  waiting_since: Moment?,
-  is_copy: Bool = false,
-  catalog: Text? = none,
-  filed_under: Text? = none,
-}
-
-pub RecordV2 is store.Row {
-  version = 2
-
-  // The next upgrade works the words out again.
-  fn upgrade(take old: RecordV1) -> RecordV2 {
-    RecordV2 { text: old.text, words: old.words, waiting_since: old.waiting_since }
-  }
-}
-
-data RecordV1 { text: RecordText, words: List<Text>, waiting_since: Moment? }
-pub RecordV1 is store.Row
 
 // A record can only be found by its words once it has been compared, so it only finds earlier ones.
 // The key of `word` is a word, the record's source, and how many words it has. It leaves out
@@ -86,19 +25,18 @@ pub RecordIndexes is store.Indexes<Text, Record> {
   fn add_keys(edit self, _id: Text, record: Record) {
     @waiting.add(record.waiting_since)
     if record.catalog is some(name) { @catalog.add(name) }
-    if record.filed_under is some(source) and source != record.catalog { @misfiled.add(source) }
-    if record.waiting_since is not none and record.filed_under is none { return }
+    match record.stage() {
+      :new => return
+      :moved => @misfiled.add(record.source())
+      :paired | :refiled => {}
+    }
+
     @wording.add((record.wording(), record.source()))
     if not record.is_copy {
       for word in record.words { @word.add((word, record.source(), record.words.size)) }
     }
   }
 }
-
-pub fn Record.wording(self) -> Text { @words.join(" ") }
-
-// For a search, the records with no catalog count as one, which has a name that no other can.
-pub fn Record.source(self) -> Text { @filed_under else @catalog else "" }
 
 // A search looks at the records of one source, or at all the others.
 pub type Scope = within(Text) | outside(Text)
@@ -252,7 +190,7 @@ pub fn Inventory.add(
     return if record.catalog == catalog { :unchanged } else { :other_catalog }
   }
 
-  @records.insert(id, Record { text, words: words.of(text), waiting_since: now, catalog })
+  @records.insert(id, Record(text, catalog, now))
   :added
 }
 
@@ -266,12 +204,7 @@ pub fn Inventory.move_all(edit self, ids: [Text], name: Str, now: Moment) -> Int
   for id in ids {
     var record = @record(id)
     if record.catalog == name { continue }
-    if record.waiting_since is none {
-      record.filed_under = record.source()
-      record.waiting_since = now
-    }
-
-    record.catalog = name
+    record.move_to(name, now)
     @records.put(id, record)
     count += 1
   }
@@ -292,7 +225,7 @@ fn Inventory.refile(edit self, id: Str) {
   claim @has_moved(old self, [], "")
 
   was = @record(id)
-  @file(id, Record { ..was, filed_under: was.catalog })
+  @file(id, was.as_refiled())
   if was.is_copy { return }
 
   // It stood for its copies in the old catalog, and now the lowest of those does.
@@ -361,7 +294,7 @@ pub fn Inventory.end_wait(edit self, id: Str) {
     other == id or @records.row(other)?.waiting_since == (old @records).row(other)?.waiting_since
   }
 
-  @file(id, Record { ..@record(id), waiting_since: none, filed_under: none })
+  @file(id, @record(id).as_paired())
 }
 
 // Stores the record where a search finds it, as a copy or as the one that stands for its copies.

@@ -1,4 +1,6 @@
+import ./record { from_version_2 }
 import ./search { Match, words_in }
+import ./words
 
 test "an earlier release's copies end up marked as today's are" (records: List<(u8, u8, Bool)>) {
   var inventory = Inventory()
@@ -19,19 +21,6 @@ test "an earlier release's copies end up marked as today's are" (records: List<(
   expect upgraded.unmarked_copies().is_empty()
 }
 
-test "a record that an earlier release saved gets today's words" {
-  saved = RecordV1 { text: "Acme™ kettle", words: ["acmetm", "kettle"], waiting_since: none }
-  expect Record.upgrade(RecordV2.upgrade(saved))
-    == Record { text: "Acme™ kettle", words: ["acme", "kettle"], waiting_since: none }
-}
-
-test "an upgrade keeps a record's catalog, and its place in an unfinished move" {
-  (text, since) = ("A-1", Moment.epoch())
-  saved = RecordV2 { text, words: ["1", "a"], waiting_since: since, catalog: "n", filed_under: "" }
-  expect Record.upgrade(saved)
-    == Record { text, words: ["1", "a", "a1"], waiting_since: since, catalog: "n", filed_under: "" }
-}
-
 // The earlier release saw one wording in all of these, for which "a" stood.
 test "stored records are found by their new words, even those that were copies" {
   (spaced, joined) = ("Sony WH 1000XM4", "WH-1000XM4 Sony")
@@ -43,14 +32,7 @@ test "stored records are found by their new words, even those that were copies" 
 
   var inventory = Inventory()
   for at, id in ["a", "b", "b2"] {
-    saved = RecordV2 {
-      text: texts[at],
-      words: words.of(spaced),
-      waiting_since: none,
-      is_copy: at > 0,
-    }
-
-    inventory.records.insert(id, Record.upgrade(saved))
+    inventory.records.insert(id, from_version_2(texts[at], words.of(spaced), is_copy: at > 0))
   }
 
   expect inventory.unmarked_copies() == ["b2"]

@@ -1,6 +1,7 @@
 import ./answers { Verdict }
-import ./inventory { forge_record, Record }
+import ./inventory { forge_record }
 import ./pair { Pair }
+import ./record { Record }
 
 fn toasters(count: Int) -> List<Text> { List.filled_by(count, n => "c{n.zero_pad(2)}") }
 

@@ -6,7 +6,7 @@ import server/verbs { Verbs }
 import ./access { Admin }
 import ./answers { Answers, Status }
 import ./catalog_routes { no_catalog }
-import ./inventory { RecordId, RecordText }
+import ./record { RecordId, RecordText }
 import ./state { database }
 
 pub fn add_routes(edit router: http.Router<Text>) {

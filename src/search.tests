@@ -1,5 +1,5 @@
 import random
-import ./inventory { RecordId, RecordText }
+import ./record { RecordId, RecordText }
 
 // Searches for a record that waits, and ends its wait.
 fn Inventory.search_for(edit self, id: Str) -> List<(Text, Int)> {

@@ -6,9 +6,10 @@ import ./answers {
   additions_settle_nothing, Answer, Answers, change_is_local, cleaning_is_safe, moving_is_safe,
   Outcome, Ruling, Verdict,
 }
-import ./inventory { Addition, CatalogName, Inventory, RecordId, RecordText }
+import ./inventory { Addition, CatalogName, Inventory }
 import ./pair { Pair }
 import ./questions { Questions }
+import ./record { RecordId, RecordText }
 import ./search
 
 pub type State {

@@ -1,7 +1,8 @@
 import server/members
 import ./answers { forge_answer, Status }
-import ./inventory { forge_record, Record, remove_catalog }
+import ./inventory { forge_record, remove_catalog }
 import ./questions { forge_question, Question }
+import ./record { Record }
 
 // These tests break each rule that `State.rules` checks at run time, on purpose. The routes never
 // do, so nothing else would notice if a rule were weakened or removed.
