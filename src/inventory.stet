@@ -166,11 +166,8 @@ pub fn Inventory.move_all(edit self, ids: [Text], name: Str, now: Moment) -> Int
   count
 }
 
-// The job only counts a step that changes its row's time. An earlier time keeps the row's turn.
 pub fn Inventory.keep_turn(edit self, id: Str) {
-  _ = @records.update(id, record => {
-    record.waiting_since = record.waiting_since.map(since => since - 1ms)
-  })
+  _ = @records.update(id, record => record.keep_turn())
 }
 
 pub fn Inventory.record(self, id: Str) -> Record {

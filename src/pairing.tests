@@ -10,7 +10,7 @@ fn run_job(edit state: State) {
   var tx = saved_state.fake_tx("", Moment.epoch())
   while state.inventory.records.all_by(it => it.waiting.index).keys().first() is some(due) {
     since = state.inventory.record(due).waiting_since
-    step(edit state, edit tx, due)
+    pair_next(edit state, edit tx, due)
     expect state.inventory.record(due).waiting_since != since
   }
 }
@@ -67,6 +67,16 @@ test "a move doesn't change the order in which waiting records are paired" {
   }
 
   expect states[0].questions.pairs.all().keys() == states[1].questions.pairs.all().keys()
+}
+
+test "a step that's called out of order pairs its own record too" {
+  var state = State {}, tx = saved_state.fake_tx("", Moment.epoch())
+  for id in toasters(8) {
+    _ = state.add_record(id, "Steel toaster", Moment.epoch(), none)
+  }
+
+  pair_next(edit state, edit tx, "c07")
+  expect state.inventory.records.all_by(it => it.waiting.index).keys() == ["c05", "c06"]
 }
 
 test "a move that an earlier release left unfinished ends with a search" {
@@ -144,7 +154,7 @@ test "moved records get the pairs that uploads to their new catalogs would, and 
   var tx = saved_state.fake_tx("", Moment.epoch())
   for _ in 0..steps {
     due = state.inventory.records.all_by(it => it.waiting.index).keys().first() else break
-    step(edit state, edit tx, due)
+    pair_next(edit state, edit tx, due)
   }
 
   for at in unsearched.keys() {

@@ -3,6 +3,7 @@ import server/store
 import ./answers {
   Answers, group_settles_alike, GroupCache, Known, same_is_transitive, settles_is_symmetric,
 }
+import ./due
 import ./inventory { Inventory }
 import ./pair { Pair }
 import ./search { Match }
@@ -390,9 +391,7 @@ pub fn Questions.recheck_next(edit self, answers: Answers, inventory: Inventory,
   last = @pairs.all().after(recheck.last).limit(count).keys().get(count - 1)
   if last is some(end) {
     @refresh_pairs(answers, inventory, @pairs.all().after(recheck.last).through(end).keys())
-
-    // The job only counts a step that changes its row's time.
-    @rechecks.put(only, Recheck { last, due: recheck.due + 1ms })
+    @rechecks.put(only, Recheck { last, due: due.without_pause(recheck.due) })
   } else {
     @refresh_pairs(answers, inventory, @pairs.all().after(recheck.last).keys())
     @rechecks.remove(only)

@@ -1,6 +1,7 @@
 // An uploaded record, and how far its pairing has come.
 import unicode
 import server/store
+import ./due
 import ./words
 
 part upgrades/record_versions
@@ -66,6 +67,9 @@ pub fn Record.as_paired(self) -> Record {
 
   Record { ..self, waiting_since: none, filed_under: none }
 }
+
+// Call this if the job's step for this record ends before its search.
+pub fn Record.keep_turn(edit self) { @waiting_since = @waiting_since.map(due.keeping_turn) }
 
 pub fn Record.wording(self) -> Text { @words.join(" ") }
 
