@@ -4,7 +4,7 @@
 // that nothing has to be undone when an answer is withdrawn.
 import json { Json }
 import server/store
-import ./inventory { Inventory, Listing }
+import ./inventory { Inventory }
 import ./pair { Pair }
 
 part lemmas/answers
@@ -297,7 +297,7 @@ fn Answers.called_different(self, record: Text) -> List<Text> {
 }
 
 // Returns these records, and all that are in a group with one of them.
-fn Answers.spread(self, records: [Text]) -> Set<Text> {
+pub fn Answers.spread(self, records: [Text]) -> Set<Text> {
   claim every y: Text {
     result.has(y) == any x in records { @are_same(x, y) }
   }
@@ -621,55 +621,6 @@ pub fn GroupCache.settles(edit self, answers: Answers, inventory: Inventory, pai
   first.members.has(pair.b)
     or first.opposed.has_any(second.members)
     or first.clean.has_any(second.clean)
-}
-
-// Two records of a clean catalog, of which one is in the group of each of a pair's records.
-pub data Crossing { catalog: Text, near_a: Text, near_b: Text }
-
-pub spec fn Crossing.parts(self, answers: Answers, inventory: Inventory, pair: Pair) -> Bool {
-  not answers.are_same(pair.a, pair.b)
-    and answers.are_same(pair.a, @near_a)
-    and answers.are_same(pair.b, @near_b)
-    and inventory.is_in_clean(@near_a, @catalog)
-    and inventory.is_in_clean(@near_b, @catalog)
-}
-
-pub fn Answers.crossings(self, inventory: Inventory, pair: Pair) -> List<Crossing> {
-  claim every crossing in result { crossing.parts(self, inventory, pair) }
-  claim every crossing: Crossing {
-    if crossing.parts(self, inventory, pair) { result.has(crossing) }
-  }
-
-  if not inventory.has_catalogs() { return [] }
-  first = @spread([pair.a])
-  if first.has(pair.b) { return [] }
-  (left, right) = (inventory.clean_listings(first), inventory.clean_listings(@spread([pair.b])))
-  match_up(left, right)
-}
-
-// Returns every way to take a record from each list, so that both are from one catalog.
-fn match_up(left: [Listing], right: [Listing]) -> List<Crossing> {
-  claim every crossing: Crossing {
-    result.has(crossing)
-      == (left.has(Listing { record: crossing.near_a, catalog: crossing.catalog })
-        and right.has(Listing { record: crossing.near_b, catalog: crossing.catalog }))
-  }
-
-  var crossings = List<Crossing>()
-  for one in left { crossings += crossings_from(one, right) }
-  crossings
-}
-
-fn crossings_from(one: Listing, others: [Listing]) -> List<Crossing> {
-  claim every crossing: Crossing {
-    result.has(crossing)
-      == (one == Listing { record: crossing.near_a, catalog: crossing.catalog }
-        and others.has(Listing { record: crossing.near_b, catalog: crossing.catalog }))
-  }
-
-  others
-    .filter(other => other.catalog == one.catalog)
-    .map(other => Crossing { catalog: one.catalog, near_a: one.record, near_b: other.record })
 }
 
 pub fn Answers.contradicts(self, inventory: Inventory, pair: Pair, verdict: Verdict) -> Bool {

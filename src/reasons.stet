@@ -1,12 +1,12 @@
 // Why a pair is settled: a chain of accepted answers, which may rest on a clean catalog in place of
 // an answer of different.
 import json { Json }
-import ./answers { Answers, Crossing, same_is_symmetric, same_is_transitive }
+import ./answers { Answers, same_is_symmetric, same_is_transitive }
 import ./chains { chain_is_sound, joins, links }
-import ./inventory { Inventory }
+import ./inventory { Inventory, Listing }
 import ./pair { Pair }
 
-part lemmas/reasons
+part reasons/crossings, lemmas/reasons
 
 // Two records of the clean catalog `name`, in order.
 pub data CleanPair { name: Text, a: Text, b: Text }
@@ -105,7 +105,7 @@ fn shortest_bridge(answers: Answers, inventory: Inventory, pair: Pair) -> Bridge
     }
   }
 
-  crossings = answers.crossings(inventory, pair)
+  crossings = crossings_of(answers, inventory, pair)
   proof crossings_are_complete(answers, inventory, pair, crossings)
   if crossings.is_empty() { return none }
   (from_a, from_b) = (chains.paths_from(answers, pair.a), chains.paths_from(answers, pair.b))
