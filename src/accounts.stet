@@ -81,7 +81,7 @@ fn change_access(admin: Admin, request: Request, id: Str, wanted: Access) -> Res
     permission = permission_over(id, admin)
     if wanted.disabled == true {
       members.disable(edit tx, id, permission, database)
-      state.questions.end_hold(id)
+      state.questions.end_any_hold(id)
     }
 
     if wanted.disabled == false { members.enable(edit tx, id, permission, database) }
@@ -99,7 +99,7 @@ pub fn end_old_holds() {
     if database.members().get(id)?.disabled != true { continue }
     database.change(rules.no_caller(), (state, tx) => {
       tx.allow_when_full()  // A server that's short of memory still has to start.
-      state.questions.end_hold(id)
+      state.questions.end_any_hold(id)
     })
   }
 }

@@ -197,7 +197,7 @@ pub fn State.give_answer(
   answer = @answers.add(@inventory, id, reviewer, pair, verdict, now)
   changed = @answers.records_in([id])
   proof change_is_local(old @answers, @answers, @inventory, changed)
-  @questions.release(reviewer, pair)
+  @questions.end_hold_on(reviewer, pair)
   @questions.refresh(@answers, @inventory, changed, now)
   answer
 }
