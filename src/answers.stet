@@ -7,7 +7,7 @@ import server/store
 import ./inventory { Inventory }
 import ./pair { Pair }
 
-part answers/terms, answers/groups, lemmas/answers
+part answers/terms, answers/groups, answers/inference, lemmas/answers
 
 pub type Verdict = same | different | unsure
 pub Verdict is Json
@@ -80,158 +80,6 @@ pub fn Answers.new() -> Answers {
 
 pub fn Answers.answer(self, id: Str) -> Answer {
   @rows.get(id) else panic("an answer is never removed")
-}
-
-// These are the clean catalogs that the record's group has a record of.
-spec fn Answers.reach_catalogs(self, inventory: Inventory, record: Text, names: Set<Text>) -> Bool {
-  every name: Text {
-    names.has(name) == any p: Text { @are_same(record, p) and inventory.is_in_clean(p, name) }
-  }
-}
-
-// All that's known about one record. `same` is its group, itself included, and `different` is what
-// answers set apart from that. A clean catalog sets too many apart to list, so `clean` has its
-// name.
-pub data Known { record: Text, same: Set<Text>, different: Set<Text>, clean: Set<Text> }
-
-pub spec fn Known.is_true_to(self, answers: Answers, inventory: Inventory) -> Bool {
-  (every other: Text { @same.has(other) == answers.are_same(@record, other) })
-    and (every other: Text {
-      @different.has(other) == answers.are_called_different(@record, other)
-    })
-    and answers.reach_catalogs(inventory, @record, @clean)
-}
-
-pub fn Answers.known_about(self, inventory: Inventory, record: Text) -> Known {
-  claim result.record == record and result.is_true_to(self, inventory)
-
-  same = @spread([record])
-  Known {
-    record,
-    same,
-    different: @spread(@opposed_to(same)),
-    clean: inventory.clean_catalogs_of(same),
-  }
-}
-
-fn Answers.called_different(self, record: Text) -> List<Text> {
-  claim every other: Text { result.has(other) == @says(:different, record, other) }
-
-  @rows.all_with_key(it => it.different, record).values().map(answer => answer.pair.other(record))
-}
-
-// Returns the records that an accepted answer calls different from one of these.
-fn Answers.opposed_to(self, group: Set<Text>) -> List<Text> {
-  claim every q: Text {
-    result.has(q) == any p: Text { group.has(p) and @says(:different, p, q) }
-  }
-
-  var opposed = List<Text>()
-  members = group.keys()
-  for at, member in members {
-    invariant every q: Text {
-      opposed.has(q) == any i in 0..at { @says(:different, members[i], q) }
-    }
-
-    opposed += @called_different(member)
-  }
-
-  opposed
-}
-
-pub fn Known.verdict_on(
-  self,
-  answers: Answers,
-  inventory: Inventory,
-  edit groups: GroupCache,
-  other: Text,
-) -> Verdict? {
-  proved require @is_true_to(answers, inventory), groups.is_true_to(answers, inventory)
-  claim groups.is_true_to(answers, inventory)
-  claim (result == :same) == answers.are_same(@record, other)
-  claim (result is not none) == answers.settles(inventory, @record, other) and result != :unsure
-
-  if @same.has(other) { return :same }
-  if @different.has(other) { return :different }
-  if @clean.is_empty() { return none }
-
-  // A group may be paired with any number of single records, so those stay out of the cache.
-  if answers.is_single(other) {
-    return if inventory.is_from_any(other, @clean) { :different } else { none }
-  }
-
-  clean = groups.group_of(answers, inventory, other).clean
-  proof shared_catalog_parts(answers, inventory, @record, @clean, other, clean)
-  if @clean.has_any(clean) { :different } else { none }
-}
-
-// Returns none unless the accepted answers and the clean catalogs settle the pair.
-pub fn Answers.verdict_on(self, inventory: Inventory, pair: Pair) -> Verdict? {
-  claim if @are_same(pair.a, pair.b) {
-    result == :same
-  } else if @are_different(inventory, pair.a, pair.b) {
-    result == :different
-  } else {
-    result is none
-  }
-
-  var groups = GroupCache()
-  @known_about(inventory, pair.a).verdict_on(self, inventory, edit groups, pair.b)
-}
-
-data Group { members: Set<Text>, opposed: Set<Text>, clean: Set<Text> }
-
-spec fn Group.is_of(self, answers: Answers, inventory: Inventory, record: Text) -> Bool {
-  (every x: Text { @members.has(x) == answers.are_same(record, x) })
-    and answers.reach_catalogs(inventory, record, @clean)
-    and every q: Text {
-      @opposed.has(q) == any p: Text { @members.has(p) and answers.says(:different, p, q) }
-    }
-}
-
-// For asking about many pairs. `verdict_on` would work a large group out again for each of them.
-pub type GroupCache { groups: Map<Text, Frozen<Group>> = Map() }
-
-pub spec fn GroupCache.is_true_to(self, answers: Answers, inventory: Inventory) -> Bool {
-  every record: Text {
-    if @groups.get(record) is some(group) { group.is_of(answers, inventory, record) }
-  }
-}
-
-pub fn GroupCache.new() -> GroupCache { GroupCache {} }
-
-fn GroupCache.group_of(
-  edit self,
-  answers: Answers,
-  inventory: Inventory,
-  record: Text,
-) -> Frozen<Group> {
-  proved require @is_true_to(answers, inventory)
-  claim @is_true_to(answers, inventory) and result.is_of(answers, inventory, record)
-
-  if @groups.get(record) is some(group) { return group }
-  members = answers.spread([record])
-  opposed = Set.of(answers.opposed_to(members))
-  group = Frozen.of(Group { members, opposed, clean: inventory.clean_catalogs_of(members) })
-  for member in group.members {
-    proof group_is_shared(answers, inventory, group, record, member)
-    @groups[member] = group
-  }
-
-  group
-}
-
-pub fn GroupCache.settles(edit self, answers: Answers, inventory: Inventory, pair: Pair) -> Bool {
-  proved require @is_true_to(answers, inventory)
-  claim @is_true_to(answers, inventory) and result == answers.settles(inventory, pair.a, pair.b)
-
-  first = @group_of(answers, inventory, pair.a)
-  second = @group_of(answers, inventory, pair.b)
-  proof groups_settle(answers, inventory, first, second, pair.a, pair.b)
-  proof shared_catalog_parts(answers, inventory, pair.a, first.clean, pair.b, second.clean)
-  first.members.has(pair.b)
-    or first.opposed.has_any(second.members)
-    or first.clean.has_any(second.clean)
 }
 
 pub fn Answers.contradicts(self, inventory: Inventory, pair: Pair, verdict: Verdict) -> Bool {

@@ -40,15 +40,15 @@ test "unsure settles nothing, and contradicts nothing" {
 test "a contradiction is disputed, and counts for nothing" {
   var answers = accepted(["ab", "bc"], ["cd"])
   expect answers.say("ac", :different) == :disputed and answers.say("ad", :same) == :disputed
-  known = answers.known_about(Inventory(), "a")
-  expect known.same == Set.of(["a", "b", "c"]) and known.different == Set.of(["d"])
+  group = Group.of(answers, Inventory(), "a", is_complete: true)
+  expect group.members == Set.of(["a", "b", "c"]) and group.different == Set.of(["d"])
 }
 
 test "a withdrawal splits a group, and ends what followed from the answer" {
   var answers = accepted(["ab", "bc"], ["cd"])
   expect answers.withdraw("bc", "ann")
-  expect answers.known_about(Inventory(), "a")
-    == Known { record: "a", same: Set.of(["a", "b"]), different: Set(), clean: Set() }
+  expect Group.of(answers, Inventory(), "a", is_complete: true)
+    == Group { members: Set.of(["a", "b"]), different: Set(), is_complete: true, clean: Set() }
   expect answers.verdict_on(Inventory(), pair_of("cd")) == :different
   expect not answers.withdraw("bc", "ann")
 }
@@ -69,6 +69,17 @@ test "a group stays whole while other answers support it" {
   var answers = accepted(["ab", "bc", "ac"])
   expect answers.withdraw("ab", "ann")
   expect answers.verdict_on(Inventory(), pair_of("ab")) == :same
+}
+
+test "a focus changes no verdict, and spares working out the groups at its pairs' other ends" {
+  answers = accepted(["ab", "cd", "ef"], ["bc"])
+  var inference = Inference()
+  focus = each("", "a", "d", "e")
+  if focus != "" { _ = inference.focus_on(answers, Inventory(), focus) }
+  pairs = ["ab", "ad", "ae", "de", "ef"].filter(letters => letters.contains(focus))
+  expect pairs.filter(letters => inference.settles(answers, Inventory(), pair_of(letters)))
+    == pairs.filter(letters => letters is "ab" | "ad" | "ef")
+  expect inference.groups.is_empty() == (focus != "")
 }
 
 expect accepted(["yz", "cd", "ad"], ["az", "ef"]).groups() == [["a", "c", "d"], ["y", "z"]]

@@ -1,8 +1,6 @@
 // The likely pairs, and which of them each reviewer is asked about.
 import server/store
-import ./answers {
-  Answers, group_settles_alike, GroupCache, Known, same_is_transitive, settles_is_symmetric,
-}
+import ./answers { Answers, Inference, same_is_transitive }
 import ./due
 import ./inventory { Inventory }
 import ./pair { Pair }
@@ -128,13 +126,12 @@ pub fn Questions.add(
   // A large group is slow to work out, and a move may take thousands of its records.
   if matches.all(found => @pairs.has(pair_with(record, found))) { return }
 
-  known = answers.known_about(inventory, record)  // A record can be answered about while it waits.
-  var groups = GroupCache()
+  var inference = Inference()  // A record can be answered about while it waits.
+  _ = inference.focus_on(answers, inventory, record)
   for found in matches {
     pair = pair_with(record, found)
     if @pairs.has(pair) { continue }
-    is_settled = known.verdict_on(answers, inventory, edit groups, found.id) is not none
-    proof settles_is_symmetric(answers, inventory, record, found.id)
+    is_settled = inference.settles(answers, inventory, pair)
     @pairs.insert(pair, Question { similarity: found.similarity, is_settled })
   }
 }
@@ -233,9 +230,10 @@ fn Questions.wrong_near(
     }
   }
 
-  var wrong = WrongPairs {}, done = Set<Text>(), groups = GroupCache()
+  var wrong = WrongPairs {}, done = Set<Text>(), inference = Inference()
   for at, record in changed {
-    invariant groups.is_true_to(answers, inventory) and wrong.is_true_to(self, answers, inventory)
+    invariant inference.is_true_to(answers, inventory)
+      and wrong.is_true_to(self, answers, inventory)
     invariant every i in 0..at { done.has(changed[i]) }
     invariant every x: Text {
       every y: Text {
@@ -249,7 +247,7 @@ fn Questions.wrong_near(
 
     if wrong.are_too_many() { return wrong }
     if not done.has(record) {
-      done.add_all(@check_group(answers, inventory, edit groups, edit wrong, record))
+      done.add_all(@check_group(answers, inventory, edit inference, edit wrong, record))
     }
 
     prove every x: Text {
@@ -269,12 +267,13 @@ fn Questions.check_group(
   self,
   answers: Answers,
   inventory: Inventory,
-  edit groups: GroupCache,
+  edit inference: Inference,
   edit wrong: WrongPairs,
   record: Text,
 ) -> Set<Text> {
-  proved require groups.is_true_to(answers, inventory), wrong.is_true_to(self, answers, inventory)
-  claim groups.is_true_to(answers, inventory) and wrong.is_true_to(self, answers, inventory)
+  proved require inference.is_true_to(answers, inventory),
+    wrong.is_true_to(self, answers, inventory)
+  claim inference.is_true_to(answers, inventory) and wrong.is_true_to(self, answers, inventory)
   claim every x: Text { result.has(x) == answers.are_same(record, x) }
   claim every pair: Pair {
     if result.has(pair.a)
@@ -284,54 +283,36 @@ fn Questions.check_group(
     }
   }
 
-  known = answers.known_about(inventory, record)
-  for member in known.same {
-    invariant groups.is_true_to(answers, inventory) and wrong.is_true_to(self, answers, inventory)
+  group = inference.focus_on(answers, inventory, record)
+  for member in group.members {
+    invariant inference.is_true_to(answers, inventory)
+      and wrong.is_true_to(self, answers, inventory)
     invariant every pair: Pair {
-      if (known.same.has(pair.a) and not _rest.has(pair.a))
-          or (known.same.has(pair.b) and not _rest.has(pair.b))
+      if (group.members.has(pair.a) and not _rest.has(pair.a))
+          or (group.members.has(pair.b) and not _rest.has(pair.b))
           or (old wrong).cover(self, answers, inventory, pair) {
         wrong.cover(self, answers, inventory, pair)
       }
     }
 
-    prove every pair: Pair {
-      if pair.has(member) {
-        answers.settles(inventory, record, pair.other(member))
-          == answers.settles(inventory, pair.a, pair.b)
-      }
-    } by {
-      group_settles_alike(answers, inventory, record, member, pair.other(member))
-      settles_is_symmetric(answers, inventory, pair.a, pair.b)
-    }
-
-    @check_record(answers, inventory, edit groups, edit wrong, known, member)
+    @check_record(answers, inventory, edit inference, edit wrong, member)
   }
 
-  known.same
+  group.members
 }
 
-// `known` is about the record's group. A record may have any number of pairs, so this reads them
-// one at a time.
+// A record may have any number of pairs, so this reads them one at a time.
 fn Questions.check_record(
   self,
   answers: Answers,
   inventory: Inventory,
-  edit groups: GroupCache,
+  edit inference: Inference,
   edit wrong: WrongPairs,
-  known: Known,
   record: Text,
 ) {
-  proved require known.is_true_to(answers, inventory), groups.is_true_to(answers, inventory)
+  proved require inference.is_true_to(answers, inventory)
   proved require wrong.is_true_to(self, answers, inventory)
-  proved require every pair: Pair {
-    if pair.has(record) {
-      answers.settles(inventory, known.record, pair.other(record))
-        == answers.settles(inventory, pair.a, pair.b)
-    }
-  }
-
-  claim groups.is_true_to(answers, inventory) and wrong.is_true_to(self, answers, inventory)
+  claim inference.is_true_to(answers, inventory) and wrong.is_true_to(self, answers, inventory)
   claim every pair: Pair {
     if pair.has(record) or (old wrong).cover(self, answers, inventory, pair) {
       wrong.cover(self, answers, inventory, pair)
@@ -339,7 +320,8 @@ fn Questions.check_record(
   }
 
   for row in @pairs.all_with_key(it => it.record, record) {
-    invariant groups.is_true_to(answers, inventory) and wrong.is_true_to(self, answers, inventory)
+    invariant inference.is_true_to(answers, inventory)
+      and wrong.is_true_to(self, answers, inventory)
     invariant every pair: Pair {
       if (pair.has(record) and not _rest.rows_left().has(pair))
           or (old wrong).cover(self, answers, inventory, pair) {
@@ -349,7 +331,7 @@ fn Questions.check_record(
 
     if wrong.are_too_many() { return }
     pair = row.key()
-    is_settled = known.verdict_on(answers, inventory, edit groups, pair.other(record)) is not none
+    is_settled = inference.settles(answers, inventory, pair)
     if is_settled != row.value().is_settled { wrong.add(pair, @will_recheck(pair)) }
   }
 }
@@ -396,10 +378,10 @@ fn Questions.refresh_pairs(edit self, answers: Answers, inventory: Inventory, pa
     }
   }
 
-  var groups = GroupCache()
+  var inference = Inference()
   for pair in pairs {
     question = @pairs.get(pair) else panic("a pair is never removed")
-    is_settled = groups.settles(answers, inventory, pair)
+    is_settled = inference.settles(answers, inventory, pair)
     if is_settled != question.is_settled { @pairs.put(pair, Question { ..question, is_settled }) }
   }
 }

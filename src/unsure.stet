@@ -4,7 +4,7 @@ import json { Json }
 import server/http { Request }
 import server/verbs { Verbs }
 import ./access { Senior }
-import ./answers { GroupCache }
+import ./answers { Inference }
 import ./pair { Pair }
 import ./state { database, State }
 import ./views { AnswerView, RecordView, WantedPage }
@@ -31,9 +31,9 @@ pub fn open_pairs(state: State, last: Pair?, most: Int) -> List<Pair> {
     }
   }
 
-  var pairs = List<Pair>(), groups = GroupCache()
+  var pairs = List<Pair>(), inference = Inference()
   for row in state.answers.rows.all_by(it => it.unsure).after(last) {
-    invariant groups.is_true_to(state.answers, state.inventory)
+    invariant inference.is_true_to(state.answers, state.inventory)
     invariant every pair in pairs {
       if state.has_current_queue() { is_in_doubt(state, pair) }
     }
@@ -56,7 +56,7 @@ pub fn open_pairs(state: State, last: Pair?, most: Int) -> List<Pair> {
 
     // Most of these are likely pairs, which the queue already knows about.
     is_settled =
-      state.questions.is_settled(pair) else groups.settles(state.answers, state.inventory, pair)
+      state.questions.is_settled(pair) else inference.settles(state.answers, state.inventory, pair)
     if not is_settled { pairs.push(pair) }
   }
 

@@ -334,40 +334,12 @@ pub proof fn never_both(answers: Answers, x: Text, y: Text) {
   }
 }
 
-pub proof fn settles_is_symmetric(answers: Answers, inventory: Inventory, x: Text, y: Text) {
+proof fn settles_is_symmetric(answers: Answers, inventory: Inventory, x: Text, y: Text) {
   claim answers.settles(inventory, x, y) == answers.settles(inventory, y, x)
 
   same_is_symmetric(answers, x, y)
   different_is_symmetric(answers, x, y)
   listed_apart_is_symmetric(answers, inventory, x, y)
-}
-
-proof fn settles_through(answers: Answers, inventory: Inventory, x: Text, via: Text, y: Text) {
-  require answers.are_same(x, via)
-  claim if answers.settles(inventory, via, y) { answers.settles(inventory, x, y) }
-  prove every p: Text {
-    if answers.are_same(via, p) { answers.are_same(x, p) }
-  } by {
-    same_is_transitive(answers, x, via, p)
-  }
-}
-
-// What's settled about one record is settled about all of its group.
-pub proof fn group_settles_alike(
-  answers: Answers,
-  inventory: Inventory,
-  x: Text,
-  member: Text,
-  y: Text,
-) {
-  claim if answers.are_same(x, member) {
-    answers.settles(inventory, member, y) == answers.settles(inventory, x, y)
-  }
-
-  if answers.are_same(x, member) {
-    same_is_symmetric(answers, x, member)
-    settles_through(answers, inventory, x, member, y)
-  }
 }
 
 proof fn group_is_shared(
@@ -395,8 +367,9 @@ proof fn groups_settle(
   y: Text,
 ) {
   require first.is_of(answers, inventory, x), second.is_of(answers, inventory, y)
-  claim answers.are_called_different(x, y)
-    == any q: Text { first.opposed.has(q) and second.members.has(q) }
+  claim first.is_complete
+    or answers.are_called_different(x, y)
+      == any q: Text { first.different.has(q) and second.members.has(q) }
 
   prove every q: Text { second.members.has(q) == answers.are_same(q, y) } by {
     same_is_symmetric(answers, q, y)

@@ -103,7 +103,7 @@ fn Questions.first_free(
     }
   }
 
-  var groups = GroupCache(), skipped = 0
+  var inference = Inference(), skipped = 0
   for row in @pairs.all_by(it => it.open) {
     invariant every free: Pair {
       if @is_current(answers, inventory)
@@ -114,7 +114,7 @@ fn Questions.first_free(
     }
 
     pair = row.key()
-    if @rechecks.has(only) and groups.settles(answers, inventory, pair) {
+    if @rechecks.has(only) and inference.settles(answers, inventory, pair) {
       skipped += 1
       if skipped == max_skipped { break }
     } else if not @is_held(pair, now) and can_ask(answers, inventory, reviewer, pair) {
