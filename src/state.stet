@@ -198,7 +198,7 @@ pub fn State.give_answer(
   changed = @answers.records_in([id])
   proof change_is_local(old @answers, @answers, @inventory, changed)
   @questions.end_hold_on(reviewer, pair)
-  @questions.refresh(@answers, @inventory, changed, now)
+  @questions.correct_near(@answers, @inventory, changed, now)
   answer
 }
 
@@ -215,7 +215,7 @@ pub fn State.withdraw(edit self, id: Str, member: Str, now: Moment) -> Bool {
   if not @answers.withdraw(id, member) { return false }
   changed = @answers.records_in([id])
   proof change_is_local(old @answers, @answers, @inventory, changed)
-  @questions.refresh(@answers, @inventory, changed, now)
+  @questions.correct_near(@answers, @inventory, changed, now)
   true
 }
 
@@ -253,7 +253,7 @@ pub fn State.decide(
   if outcome is :done {
     changed = @answers.records_in([id]) + @answers.records_in(wrong)
     proof change_is_local(old @answers, @answers, @inventory, changed)
-    @questions.refresh(@answers, @inventory, changed, now)
+    @questions.correct_near(@answers, @inventory, changed, now)
   }
 
   outcome
