@@ -54,7 +54,7 @@ pub spec fn Questions.has_pairs_of(self, before: Questions) -> Bool {
 }
 
 // If this is a likely pair, it's marked as settled exactly when it is, or awaits its recheck.
-pub spec fn Questions.is_right_about(
+pub spec fn Questions.is_right_if_checked(
   self,
   answers: Answers,
   inventory: Inventory,
@@ -64,8 +64,9 @@ pub spec fn Questions.is_right_about(
   @awaits_recheck(pair) or question.is_settled == answers.settles(inventory, pair.a, pair.b)
 }
 
-pub spec fn Questions.is_current(self, answers: Answers, inventory: Inventory) -> Bool {
-  every pair: Pair { @is_right_about(answers, inventory, pair) }
+// This holds while the queue lags too. It says that every mark is right once `has_caught_up` does.
+pub spec fn Questions.is_right_where_checked(self, answers: Answers, inventory: Inventory) -> Bool {
+  every pair: Pair { @is_right_if_checked(answers, inventory, pair) }
 }
 
 // Each likely pair is of two records that have been uploaded.
@@ -98,7 +99,10 @@ pub fn Questions.add(
   require inventory.records.has(record), every found in matches { inventory.records.has(found.id) }
   claim @keeps_pairs_of(old self)
   claim if (old self).are_about(inventory) { @are_about(inventory) }
-  claim if (old self).is_current(answers, inventory) { @is_current(answers, inventory) }
+  claim if (old self).is_right_where_checked(answers, inventory) {
+    @is_right_where_checked(answers, inventory)
+  }
+
   claim every found in matches { @has_match(record, found) }
 
   // Each new pair is a match, and has its similarity.
@@ -122,6 +126,6 @@ pub fn Questions.add(
 }
 
 // Returns whether the pair is settled, if it's a likely one and the queue is sure to know.
-pub fn Questions.is_settled(self, pair: Pair) -> Bool? {
+pub fn Questions.is_settled_if_known(self, pair: Pair) -> Bool? {
   if @rechecks.has(only) { none } else { @pairs.get(pair)?.is_settled }
 }

@@ -27,7 +27,9 @@ pub proof fn new_state_is_consistent() { claim State {}.answers.is_consistent() 
 
 // The queue has exactly the likely pairs that the accepted answers and clean catalogs don't settle,
 // but for those that await a recheck.
-pub spec fn State.has_current_queue(self) -> Bool { @questions.is_current(@answers, @inventory) }
+pub spec fn State.queue_is_right_where_checked(self) -> Bool {
+  @questions.is_right_where_checked(@answers, @inventory)
+}
 
 // Nothing names a record or a catalog that isn't there. So adding one can't settle an old pair.
 pub spec fn State.has_no_loose_ends(self) -> Bool {
@@ -37,7 +39,7 @@ pub spec fn State.has_no_loose_ends(self) -> Bool {
 }
 
 pub spec fn State.is_sound(self) -> Bool {
-  @has_no_loose_ends() and @has_current_queue() and @answers.keep_clean(@inventory)
+  @has_no_loose_ends() and @queue_is_right_where_checked() and @answers.keep_clean(@inventory)
 }
 
 pub proof fn new_state_is_sound() { claim State {}.is_sound() }
@@ -115,7 +117,7 @@ pub type Cleaning = done | missing | not_clean(Pair)
 
 pub fn State.set_clean(edit self, name: Str, is_clean: Bool, now: Moment) -> Cleaning {
   claim if (old self).is_sound() { @is_sound() }
-  claim if (old self).has_current_queue() { @has_current_queue() }
+  claim if (old self).queue_is_right_where_checked() { @queue_is_right_where_checked() }
   claim (result is :missing) == ((old @inventory).catalogs.row(name) is none)
   claim if result is :not_clean(pair) {
     is_clean and @answers.is_listed_twice(@inventory, name, pair)
@@ -187,7 +189,7 @@ pub fn State.give_answer(
   now: Moment,
 ) -> Answer {
   claim if (old self).is_sound() and @inventory.has_both(pair) { @is_sound() }
-  claim if (old self).has_current_queue() { @has_current_queue() }
+  claim if (old self).queue_is_right_where_checked() { @queue_is_right_where_checked() }
   claim @questions.keeps_up(old @questions, @answers, @inventory)
   claim result.status
     == if (old @answers).rules_out(@inventory, pair, verdict) { :disputed } else { :accepted }
@@ -205,7 +207,7 @@ pub fn State.give_answer(
 // Returns false unless there's such an answer, and it stands.
 pub fn State.withdraw(edit self, id: Str, member: Str, now: Moment) -> Bool {
   claim if (old self).is_sound() { @is_sound() }
-  claim if (old self).has_current_queue() { @has_current_queue() }
+  claim if (old self).queue_is_right_where_checked() { @queue_is_right_where_checked() }
   claim @questions.keeps_up(old @questions, @answers, @inventory)
   claim result == ((old @answers).rows.row(id) is some(was) and was.status is :accepted | :disputed)
   claim if result {
@@ -229,7 +231,7 @@ pub fn State.decide(
   wrong: [Text] = [],
 ) -> Outcome {
   claim if (old self).is_sound() { @is_sound() }
-  claim if (old self).has_current_queue() { @has_current_queue() }
+  claim if (old self).queue_is_right_where_checked() { @queue_is_right_where_checked() }
   claim @questions.keeps_up(old @questions, @answers, @inventory)
   claim (result == :done)
     == ((old @answers).rows.row(id) is some(was)

@@ -19,11 +19,11 @@ spec fn is_in_doubt(state: State, pair: Pair) -> Bool {
 // Returns the first of those pairs that come after `last`, in order.
 pub fn open_pairs(state: State, last: Pair?, most: Int) -> List<Pair> {
   claim every pair in result {
-    if state.has_current_queue() { is_in_doubt(state, pair) }
+    if state.queue_is_right_where_checked() { is_in_doubt(state, pair) }
   }
 
   claim every pair: Pair {
-    if state.has_current_queue()
+    if state.queue_is_right_where_checked()
         and last is none
         and result.size < most
         and is_in_doubt(state, pair) {
@@ -35,11 +35,11 @@ pub fn open_pairs(state: State, last: Pair?, most: Int) -> List<Pair> {
   for row in state.answers.rows.all_by(it => it.unsure).after(last) {
     invariant inference.is_true_to(state.answers, state.inventory)
     invariant every pair in pairs {
-      if state.has_current_queue() { is_in_doubt(state, pair) }
+      if state.queue_is_right_where_checked() { is_in_doubt(state, pair) }
     }
 
     invariant every id: Text {
-      if state.has_current_queue()
+      if state.queue_is_right_where_checked()
           and last is none
           and state.answers.rows.row(id) is some(answer)
           and answer.status is :accepted
@@ -55,8 +55,8 @@ pub fn open_pairs(state: State, last: Pair?, most: Int) -> List<Pair> {
     if pairs.last() == pair { continue }
 
     // Most of these are likely pairs, which the queue already knows about.
-    is_settled =
-      state.questions.is_settled(pair) else inference.settles(state.answers, state.inventory, pair)
+    is_settled = state.questions.is_settled_if_known(pair)
+      else inference.settles(state.answers, state.inventory, pair)
     if not is_settled { pairs.push(pair) }
   }
 

@@ -55,7 +55,7 @@ spec fn Audit.covers(
   inventory: Inventory,
   pair: Pair,
 ) -> Bool {
-  @corrections.has(pair) or questions.is_right_about(answers, inventory, pair)
+  @corrections.has(pair) or questions.is_right_if_checked(answers, inventory, pair)
 }
 
 fn Questions.audit_pair(
@@ -133,8 +133,8 @@ pub fn Questions.correct_near(
   claim every pair: Pair {
     if answers.is_near(changed, pair.a)
         or answers.is_near(changed, pair.b)
-        or (old self).is_right_about(answers, inventory, pair) {
-      @is_right_about(answers, inventory, pair)
+        or (old self).is_right_if_checked(answers, inventory, pair) {
+      @is_right_if_checked(answers, inventory, pair)
     }
   }
 
@@ -226,7 +226,9 @@ pub fn Questions.recheck(self) -> Recheck? { @rechecks.get(only) }
 pub fn Questions.recheck_next(edit self, answers: Answers, inventory: Inventory, count: Int) {
   require count > 0
   claim @has_pairs_of(old self)
-  claim if (old self).is_current(answers, inventory) { @is_current(answers, inventory) }
+  claim if (old self).is_right_where_checked(answers, inventory) {
+    @is_right_where_checked(answers, inventory)
+  }
 
   pairs = @advance_recheck(count)
   var audit = Audit {}

@@ -53,7 +53,7 @@ pub fn Questions.hand_out(
 
   // Once the queue has caught up, a reviewer only gets nothing if no pair is free for them.
   claim every pair: Pair {
-    if (old self).is_current(answers, inventory)
+    if (old self).is_right_where_checked(answers, inventory)
         and (old self).has_caught_up()
         and (old self).is_free_for(answers, inventory, reviewer, pair, now) {
       result is not none
@@ -96,7 +96,7 @@ fn Questions.first_free(
   proved require @holds.row(reviewer) is none
   claim if result is some(pair) { @is_free_for(answers, inventory, reviewer, pair, now) }
   claim every pair: Pair {
-    if @is_current(answers, inventory)
+    if @is_right_where_checked(answers, inventory)
         and @has_caught_up()
         and @is_free_for(answers, inventory, reviewer, pair, now) {
       result is not none
@@ -106,7 +106,7 @@ fn Questions.first_free(
   var inference = Inference(), skipped = 0
   for row in @pairs.all_by(it => it.open) {
     invariant every free: Pair {
-      if @is_current(answers, inventory)
+      if @is_right_where_checked(answers, inventory)
           and @has_caught_up()
           and @is_free_for(answers, inventory, reviewer, free, now) {
         _rest.rows_left().has(free)
