@@ -4,9 +4,9 @@ import json { Json }
 import server/http { Request, Response, SignedIn }
 import server/verbs { Verbs }
 import ./access { Admin }
+import ./errors { no_catalog, no_record }
 import ./inventory { CatalogName, Inventory }
 import ./pair { Pair }
-import ./record_routes { no_record }
 import ./state { database }
 
 pub fn add_routes(edit router: http.Router<Text>) {
@@ -20,10 +20,6 @@ pub fn add_routes(edit router: http.Router<Text>) {
   router.with(http.Options { max_body: 16 << 20, cpu: 10s, memory: 512 << 20 }, group => {
     group.write("POST /catalogs/:name/records", move_records)
   })
-}
-
-pub fn no_catalog() -> error.Error {
-  error.new(404, "no catalog has this name", code: "no_catalog")
 }
 
 data CatalogView is Json { name: Text, clean: Bool, records: Int }
@@ -59,11 +55,10 @@ fn list(_: SignedIn<Text>, request: Request) -> Catalogs {
 
 data CatalogChange is Json { clean: Bool }
 
-// It's an error like the others, with two more fields.
-data NotClean is Json { error: Text, message: Text, a: Text, b: Text }
+data ListedTwice is Json { a: Text, b: Text }
 
 fn not_clean(message: Str, pair: Pair) -> Response {
-  http.json(409, json.encode(NotClean { error: "not_clean", message, a: pair.a, b: pair.b }))
+  errors.conflict_with("not_clean", message, ListedTwice { a: pair.a, b: pair.b })
 }
 
 fn change(admin: Admin, request: Request, name: Str, wanted: CatalogChange) -> Response {

@@ -5,6 +5,7 @@ import server/http { Request, Response }
 import server/verbs { Verbs }
 import ./access { Senior, senior_rank }
 import ./answers { Answer, Answers, Ruling, Status }
+import ./errors
 import ./inventory { Inventory }
 import ./reasons { CleanPair }
 import ./state { database, State }
@@ -98,12 +99,18 @@ fn accept(
   decide(senior, request, id, :accept, wrong else [])
 }
 
-// It's an error like the others, with more fields.
-data Contradicted is Json {
-  error: Text,
-  message: Text,
-  against: List<AnswerView>,
-  clean_catalog: CleanPair?,
+data Contradiction is Json { against: List<AnswerView>, clean_catalog: CleanPair? }
+
+// `rest` is the answers that the overruling would leave.
+fn contradicted(rest: Answers, inventory: Inventory, answer: Answer) -> Response {
+  (against, clean_catalog) = reason_against(rest, inventory, answer)
+  message = if clean_catalog is none {
+    "accepted answers still contradict this one"
+  } else {
+    "this answer would put two records of a clean catalog in one group"
+  }
+
+  errors.conflict_with("contradicted", message, Contradiction { against, clean_catalog })
 }
 
 fn decide(senior: Senior, request: Request, id: Str, ruling: Ruling, wrong: [Text]) -> Response {
@@ -119,19 +126,7 @@ fn decide(senior: Senior, request: Request, id: Str, ruling: Ruling, wrong: [Tex
         fail error.conflict("an answer to withdraw isn't accepted", code: "not_accepted")
       :contradicted => {
         rest = state.answers.without(wrong, tx.user_id)
-        (against, clean_catalog) = reason_against(rest, state.inventory, state.answers.answer(id))
-        message = if clean_catalog is none {
-          "accepted answers still contradict this one"
-        } else {
-          "this answer would put two records of a clean catalog in one group"
-        }
-
-        http.json(409, json.encode(Contradicted {
-          error: "contradicted",
-          message,
-          against,
-          clean_catalog,
-        }))
+        contradicted(rest, state.inventory, state.answers.answer(id))
       }
     }
   })

@@ -5,7 +5,7 @@ import server/http { Request, Response, SignedIn }
 import server/verbs { Verbs }
 import ./access { Admin }
 import ./answers { Answers, Status }
-import ./catalog_routes { no_catalog }
+import ./errors { no_catalog }
 import ./record { RecordId, RecordText }
 import ./state { database }
 
@@ -18,8 +18,6 @@ pub fn add_routes(edit router: http.Router<Text>) {
     group.write("POST /records", upload)
   })
 }
-
-pub fn no_record() -> error.Error { error.new(404, "no record has this id", code: "no_record") }
 
 data NewRecord is Json { id: RecordId, text: RecordText }
 type Batch = List<NewRecord> where it.size <= 10_000, "must have at most 10000 records"

@@ -6,10 +6,10 @@ import server/rules
 import server/verbs { Verbs }
 import ./access
 import ./answers { Verdict }
+import ./errors { no_record }
 import ./pair { Pair }
 import ./reasons { CleanPair }
 import ./record { RecordId }
-import ./record_routes { no_record }
 import ./state { database, State }
 import ./views { AnswerView, PageSize, RecordView }
 

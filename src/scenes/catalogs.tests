@@ -202,8 +202,10 @@ test "a catalog stops being clean, and only becomes so again once no group has t
     expect team.sue.post("/disputes/{d}/accept", "").status() == 200
 
     refused = set_clean(root, "north", true)
-    expect refused.status() == 409 and refused.text_at("error") == "not_clean"
-    expect refused.text_at("a") == "n1" and refused.text_at("b") == "n2"
+    expect refused.status() == 409
+    expect refused.body
+      == `{"error":"not_clean",`
+        + `"message":"a group holds two records of this catalog","a":"n1","b":"n2"}`
     expect root.get("/catalogs").json_at("catalogs.0") == off.body
 
     _ = team.sue.delete("/answers/{d}")

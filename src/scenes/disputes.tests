@@ -254,8 +254,11 @@ test "an overruling that would leave a contradiction shows it, and changes nothi
     z = answer(bob, "bc", "same")
     d = answer(bob, "ac", "different").text_at("id")
     refused = overrule(sue, d, [y])
-    expect refused.status() == 409 and refused.text_at("error") == "contradicted"
-    expect refused.json_at("against") == "[{x.body},{z.body}]"
+    expect refused.status() == 409
+    expect refused.body
+      == `{"error":"contradicted",`
+        + `"message":"accepted answers still contradict this one",`
+        + "\"against\":[{x.body},{z.body}]}"
     expect ann.get("/answers").text_at("answers.0.status") == "accepted"
     expect bob.get("/answers").text_at("answers.0.status") == "disputed"
 
