@@ -4,7 +4,6 @@ import json { Json }
 import server/account
 import server/http { Anyone, NoLimit, Request, Response, SignedIn }
 import server/members
-import server/rules
 import server/verbs { Verbs }
 import ./access { Admin, Role }
 import ./state { database }
@@ -91,17 +90,6 @@ fn change_access(admin: Admin, request: Request, id: Str, wanted: Access) -> Res
 
     http.json_of(200, view(error.found(tx.members.get(id))))
   })
-}
-
-// An earlier release let a disabled member keep their hold.
-pub fn end_old_holds() {
-  for id in database.state().questions.holds.all().keys() {
-    if database.members().get(id)?.disabled != true { continue }
-    database.change(rules.no_caller(), (state, tx) => {
-      tx.allow_when_full()  // A server that's short of memory still has to start.
-      state.questions.end_any_hold(id)
-    })
-  }
 }
 
 data NewPassword is Json { password: Text }

@@ -17,6 +17,7 @@ import ./record_routes
 import ./review_routes
 import ./state { database }
 import ./unsure
+import ./upgrades/repairs
 
 fn add_routes(edit router: http.Router<Text>) {
   accounts.add_routes(edit router)
@@ -55,8 +56,7 @@ fn main() {
   // Joined words are saved twice, so an upload may write twice what a change usually may.
   with saved_state.Store = database.open(saved_state.Options { max_change_bytes: 128 << 20 }) {
     members.add_admin_from_env("ADMIN_NAME", "ADMIN_PASSWORD", database, role: access.admin_rank)
-    accounts.end_old_holds()
-    pairing.mark_old_copies()
+    repairs.make_all()
     cores.each(config.core_count(port), _ => {
       http.serve(
         host,

@@ -2,7 +2,6 @@
 // For the same reason, this is where the queue catches up with a change that affects many pairs.
 import server/http
 import server/jobs
-import server/rules
 import server/saved_state { Tx }
 import ./inventory { Inventory }
 import ./state { database, State }
@@ -10,20 +9,6 @@ import ./state { database, State }
 // Other writers wait for a step, so it's kept short.
 const records_per_step = 5
 const pairs_per_step = 1_000
-
-// One change may only write so much.
-const copies_per_change = 1_000
-
-// The search counts on copies being marked, so call this before the job starts.
-pub fn mark_old_copies() {
-  copies = database.state().inventory.unmarked_copies()
-  for ids in copies.chunks(copies_per_change) {
-    database.change(rules.no_caller(), (state, tx) => {
-      tx.allow_when_full()  // A server that's short of memory still has to start.
-      state.mark_copies(ids)
-    })
-  }
-}
 
 pub fn add_jobs(edit router: http.Router<Text>) {
   router.background(

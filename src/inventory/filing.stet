@@ -133,15 +133,3 @@ fn Inventory.refile(edit self, id: Str) {
     _ = @records.update(next, record => { record.is_copy = false })
   }
 }
-
-// Returns the copies that were compared by an earlier release, which an upgrade leaves unmarked.
-pub fn Inventory.unmarked_copies(self) -> List<Text> {
-  var ids = List<Text>(), previous: (Text, Text)? = none
-  for row in @records.all_by(it => it.wording) {
-    wording = row.walk_key()
-    if wording == previous and not row.read(record => record.is_copy) { ids.push(row.key()) }
-    previous = wording
-  }
-
-  ids
-}
