@@ -148,6 +148,7 @@ fn Inference.verdict_on(
   claim (result is not none) == answers.settles(inventory, record, other) and result != :unsure
 
   own = @group_of(answers, inventory, record)
+  proof listed_is_different(answers, inventory, own, record, other)
   if own.members.has(other) { return :same }
   if own.different.has(other) { return :different }
   if own.is_complete and own.clean.is_empty() { return none }

@@ -358,6 +358,20 @@ proof fn group_is_shared(
   }
 }
 
+// A group lists only records that are different from it, even if it isn't complete.
+proof fn listed_is_different(
+  answers: Answers,
+  inventory: Inventory,
+  group: Group,
+  x: Text,
+  y: Text,
+) {
+  require group.is_of(answers, inventory, x)
+  claim if group.different.has(y) { answers.are_called_different(x, y) }
+
+  same_as_itself(answers, y)
+}
+
 proof fn groups_settle(
   answers: Answers,
   inventory: Inventory,

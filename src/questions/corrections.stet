@@ -114,8 +114,10 @@ pub spec fn Questions.keeps_up(
   answers: Answers,
   inventory: Inventory,
 ) -> Bool {
-  identical(@rechecks, before.rechecks) or any wrong: Set<Pair> {
-    wrong.size > 10_000 and every pair in wrong { before.is_wrong_about(answers, inventory, pair) }
+  identical(@rechecks, before.rechecks) or any corrections: Map<Pair, Bool> {
+    corrections.size > 10_000 and every pair: Pair {
+      if corrections.has(pair) { before.is_wrong_about(answers, inventory, pair) }
+    }
   }
 }
 
