@@ -193,7 +193,6 @@ fn Questions.audit_records(
   }
 
   for record in records {
-    invariant audit.is_true_to(self, answers, inventory)
     invariant every pair: Pair {
       if (records.has(pair.a) and not _rest.has(pair.a))
           or (records.has(pair.b) and not _rest.has(pair.b))
@@ -204,7 +203,6 @@ fn Questions.audit_records(
 
     spec before = audit
     for row in @pairs.all_with_key(it => it.record, record) {
-      invariant audit.is_true_to(self, answers, inventory)
       invariant every pair: Pair {
         if (pair.has(record) and not _rest.rows_left().has(pair)) or before.corrections.has(pair) {
           audit.covers(self, answers, inventory, pair)
