@@ -79,7 +79,7 @@ test "a focus changes no verdict, and spares working out the groups at its pairs
   pairs = ["ab", "ad", "ae", "de", "ef"].filter(letters => letters.contains(focus))
   expect pairs.filter(letters => inference.settles(answers, Inventory(), pair_of(letters)))
     == pairs.filter(letters => letters is "ab" | "ad" | "ef")
-  expect inference.groups.is_empty() == (focus != "")
+  expect inference.known.groups.is_empty() == (focus != "")
 }
 
 expect accepted(["yz", "cd", "ad"], ["az", "ef"]).groups() == [["a", "c", "d"], ["y", "z"]]

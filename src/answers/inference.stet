@@ -12,9 +12,9 @@ pub fn Answers.verdict_on(self, inventory: Inventory, pair: Pair) -> Verdict? {
     result is none
   }
 
-  var inference = Inference()
-  _ = inference.focus_on(self, inventory, pair.a)
-  inference.verdict_on(self, inventory, pair.a, pair.b)
+  var known = KnownGroups {}
+  group = Group.of(self, inventory, pair.a, is_complete: true)
+  group.verdict_on(self, inventory, edit known, pair.a, pair.b)
 }
 
 // A group, and what sets it apart. `different` has the records that an accepted answer calls
@@ -81,21 +81,78 @@ fn Answers.opposed_to(self, group: Set<Text>) -> List<Text> {
   opposed
 }
 
-// It remembers the groups that it has worked out, since a large one is slow. So it's only good
-// until the answers or the catalogs change.
-pub type Inference { groups: Map<Text, Frozen<Group>> = Map(), focus: Frozen<Group>? = none }
+// Every verdict is decided here. `record` is one of this group's members.
+fn Group.verdict_on(
+  self,
+  answers: Answers,
+  inventory: Inventory,
+  edit known: KnownGroups,
+  record: Text,
+  other: Text,
+) -> Verdict? {
+  proved require @is_of(answers, inventory, record), known.are_true_to(answers, inventory)
+  claim known.are_true_to(answers, inventory)
+  claim (result == :same) == answers.are_same(record, other)
+  claim (result is not none) == answers.settles(inventory, record, other) and result != :unsure
+
+  proof listed_is_different(answers, inventory, self, record, other)
+  if @members.has(other) { return :same }
+  if @different.has(other) { return :different }
+  if @clean.is_empty() and (@is_complete or @different.is_empty()) { return none }
+
+  // What's left depends on the other record's group. A complete group may be asked about any number
+  // of single records, so those are looked up, and not remembered.
+  is_different = if @is_complete and answers.is_single(other) {
+    inventory.is_from_any(other, @clean)
+  } else {
+    theirs = known.group_of(answers, inventory, other)
+    proof groups_settle(answers, inventory, self, theirs, record, other)
+    proof shared_catalog_parts(answers, inventory, record, @clean, other, theirs.clean)
+    @clean.has_any(theirs.clean) or (not @is_complete and @different.has_any(theirs.members))
+  }
+
+  if is_different { :different } else { none }
+}
+
+// The groups that have been worked out, by each of their members, since a large one is slow.
+data KnownGroups { groups: Map<Text, Frozen<Group>> = Map() }
+
+spec fn KnownGroups.are_true_to(self, answers: Answers, inventory: Inventory) -> Bool {
+  every record: Text {
+    if @groups.get(record) is some(group) { group.is_of(answers, inventory, record) }
+  }
+}
+
+fn KnownGroups.group_of(
+  edit self,
+  answers: Answers,
+  inventory: Inventory,
+  record: Text,
+) -> Frozen<Group> {
+  proved require @are_true_to(answers, inventory)
+  claim @are_true_to(answers, inventory) and result.is_of(answers, inventory, record)
+
+  if @groups.get(record) is some(group) { return group }
+  group = Frozen.of(Group.of(answers, inventory, record, is_complete: false))
+  for member in group.members {
+    proof group_is_shared(answers, inventory, group, record, member)
+    @groups[member] = group
+  }
+
+  group
+}
+
+// It remembers groups between pairs, so it's only good until the answers or the catalogs change.
+pub type Inference { known: KnownGroups = KnownGroups {}, focus: Frozen<Group>? = none }
 
 pub fn Inference.new() -> Inference { Inference {} }
 
 pub spec fn Inference.is_true_to(self, answers: Answers, inventory: Inventory) -> Bool {
-  (every record: Text {
-    if @groups.get(record) is some(group) { group.is_of(answers, inventory, record) }
-  })
-    and every record: Text {
-      if @focus is some(group) and group.members.has(record) {
-        group.is_of(answers, inventory, record)
-      }
+  @known.are_true_to(answers, inventory) and every record: Text {
+    if @focus is some(group) and group.members.has(record) {
+      group.is_of(answers, inventory, record)
     }
+  }
 }
 
 // Call this before asking about many pairs of the record's group, which it returns. It changes no
@@ -127,63 +184,14 @@ pub fn Inference.settles(edit self, answers: Answers, inventory: Inventory, pair
   claim @is_true_to(answers, inventory) and result == answers.settles(inventory, pair.a, pair.b)
 
   proof settles_is_symmetric(answers, inventory, pair.a, pair.b)
-  if @focus is some(group) and group.members.has(pair.b) {
-    @verdict_on(answers, inventory, pair.b, pair.a) is not none
+  verdict = if @focus is some(group) and group.members.has(pair.a) {
+    group.verdict_on(answers, inventory, edit @known, pair.a, pair.b)
+  } else if @focus is some(group) and group.members.has(pair.b) {
+    group.verdict_on(answers, inventory, edit @known, pair.b, pair.a)
   } else {
-    @verdict_on(answers, inventory, pair.a, pair.b) is not none
-  }
-}
-
-// Every verdict is decided here. It's quickest if `record` is the one that's in focus.
-fn Inference.verdict_on(
-  edit self,
-  answers: Answers,
-  inventory: Inventory,
-  record: Text,
-  other: Text,
-) -> Verdict? {
-  proved require @is_true_to(answers, inventory)
-  claim @is_true_to(answers, inventory)
-  claim (result == :same) == answers.are_same(record, other)
-  claim (result is not none) == answers.settles(inventory, record, other) and result != :unsure
-
-  own = @group_of(answers, inventory, record)
-  proof listed_is_different(answers, inventory, own, record, other)
-  if own.members.has(other) { return :same }
-  if own.different.has(other) { return :different }
-  if own.is_complete and own.clean.is_empty() { return none }
-
-  // What's left depends on the other record's group. Any number of them may be single, so those
-  // are looked up and not remembered.
-  is_different = if answers.is_single(other) {
-    inventory.is_from_any(other, own.clean)
-  } else {
-    theirs = @group_of(answers, inventory, other)
-    proof groups_settle(answers, inventory, own, theirs, record, other)
-    proof shared_catalog_parts(answers, inventory, record, own.clean, other, theirs.clean)
-    own.clean.has_any(theirs.clean)
-      or (not own.is_complete and own.different.has_any(theirs.members))
+    group = @known.group_of(answers, inventory, pair.a)
+    group.verdict_on(answers, inventory, edit @known, pair.a, pair.b)
   }
 
-  if is_different { :different } else { none }
-}
-
-fn Inference.group_of(
-  edit self,
-  answers: Answers,
-  inventory: Inventory,
-  record: Text,
-) -> Frozen<Group> {
-  proved require @is_true_to(answers, inventory)
-  claim @is_true_to(answers, inventory) and result.is_of(answers, inventory, record)
-
-  if @focus is some(group) and group.members.has(record) { return group }
-  if @groups.get(record) is some(group) { return group }
-  group = Frozen.of(Group.of(answers, inventory, record, is_complete: false))
-  for member in group.members {
-    proof group_is_shared(answers, inventory, group, record, member)
-    @groups[member] = group
-  }
-
-  group
+  verdict is not none
 }

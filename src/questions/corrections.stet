@@ -230,13 +230,12 @@ pub fn Questions.recheck_next(edit self, answers: Answers, inventory: Inventory,
     @is_right_where_checked(answers, inventory)
   }
 
-  pairs = @advance_recheck(count)
+  passed = @advance_recheck(count)
   var audit = Audit {}
-  for at, pair in pairs {
+  for at, (pair, question) in passed {
     invariant audit.is_true_to(self, answers, inventory)
-    invariant every i in 0..at { audit.covers(self, answers, inventory, pairs[i]) }
+    invariant every i in 0..at { audit.covers(self, answers, inventory, passed[i].0) }
 
-    question = @pairs.get(pair) else panic("a pair is never removed")
     @audit_pair(answers, inventory, edit audit, pair, question)
   }
 
@@ -244,12 +243,13 @@ pub fn Questions.recheck_next(edit self, answers: Answers, inventory: Inventory,
 }
 
 // Moves the recheck past its next `count` pairs, or ends it, and returns the pairs that it passed.
-fn Questions.advance_recheck(edit self, count: Int) -> List<Pair> {
+fn Questions.advance_recheck(edit self, count: Int) -> List<(Pair, Question)> {
   require count > 0
   claim identical(@pairs, old @pairs)
+  claim every row in result { @pairs.row(row.0) == row.1 }
   claim every pair: Pair {
-    if @pairs.row(pair) is not none and (old self).awaits_recheck(pair) {
-      @awaits_recheck(pair) or result.has(pair)
+    if @pairs.row(pair) is some(question) and (old self).awaits_recheck(pair) {
+      @awaits_recheck(pair) or result.has((pair, question))
     }
   }
 
@@ -257,9 +257,9 @@ fn Questions.advance_recheck(edit self, count: Int) -> List<Pair> {
   last = @pairs.all().after(recheck.last).limit(count).keys().get(count - 1)
   if last is some(end) {
     @rechecks.put(only, Recheck { last, due: due.without_pause(recheck.due) })
-    @pairs.all().after(recheck.last).through(end).keys()
+    @pairs.all().after(recheck.last).through(end).to_list()
   } else {
     @rechecks.remove(only)
-    @pairs.all().after(recheck.last).keys()
+    @pairs.all().after(recheck.last).to_list()
   }
 }
