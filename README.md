@@ -1,120 +1,201 @@
 # Duplicate Record Review
 
-An HTTP service that asks reviewers whether pairs of records match, and skips every question whose
-answer follows from earlier ones. If A is the same as B, and B as C, nobody is asked about A and C.
-If C also differs from D, nobody is asked about A and D. Nor is anyone asked about two records of a
-catalog that's known to have no duplicates.
+After two product catalogs are combined, many entries describe the same thing. This HTTP service
+helps a team to find them. An administrator uploads the records, and the service finds the likely
+pairs by the words that they share. Reviewers say whether each pair is the same, and the service
+exports the groups of duplicates.
 
-## Running it
+It skips every question whose answer follows from earlier ones. If A is the same as B, and B as C,
+nobody is asked about A and C. If C also differs from D, nobody is asked about A and D. Nor is
+anyone asked about two records of a *clean* catalog, which is one that lists no product twice. An
+answer that contradicts the others goes to a senior reviewer.
+
+## A review from upload to export
+Run these commands in one Bash shell, from the project's folder. They need `stet` and `curl`.
+
+**1. Start the service.** It listens on 127.0.0.1:8080 and keeps its data in data/, unless you set
+`HOST`, `PORT` or `DATA`. The first start adds the administrator that you name.
 
     stet build
-    ADMIN_NAME=root ADMIN_PASSWORD='a long password' tmp/main
+    start() {
+      ADMIN_NAME=root ADMIN_PASSWORD='a long password' tmp/main >> review.log 2>&1 &
+      server=$!
+      curl -s --retry 30 --retry-delay 1 --retry-connrefused 127.0.0.1:8080/healthz
+    }
+    start
 
-It listens on 127.0.0.1:8080 (`HOST`, `PORT`), and keeps its data in data/ (`DATA`). In another
-shell:
+**2. Log in, and add a reviewer.** Every request after a login carries the member's token.
 
-    token=$(curl -s 127.0.0.1:8080/login --json '{"name":"root","password":"a long password"}' |
-      sed 's/.*"token":"\([^"]*\)".*/\1/')
-    api() { route=$1; shift; curl -s "127.0.0.1:8080$route" -H "Authorization: Bearer $token" "$@"; echo; }
+    field() { sed "s/.*\"$1\":\"\([^\"]*\)\".*/\1/"; }
+    log_in() { curl -s 127.0.0.1:8080/login --json "$1" | field token; }
+    api() {
+      curl -s -w '\n' -H "Authorization: Bearer $1" "127.0.0.1:8080$2" "${@:3}"
+    }
 
-    api /records --json '{"records":[{"id":"a","text":"Acme red kettle"},
-      {"id":"b","text":"Kettle, red (Acme)"},{"id":"c","text":"Acme red kettle 2L"}]}'
-    sleep 1
-    api /next -X POST    # a and b
-    api /answers --json '{"a":"a","b":"b","verdict":"same"}'
-    api /next -X POST    # a and c
-    api /answers --json '{"a":"a","b":"c","verdict":"same"}'
-    api /next -X POST    # nothing, since b and c follows
-    api /groups          # {"groups":[["a","b","c"]],"in_dispute":[]}
+    root=$(log_in '{"name":"root","password":"a long password"}')
+    api $root /members --json '{"name":"ann","password":"another password","role":"reviewer"}'
+    ann=$(log_in '{"name":"ann","password":"another password"}')
 
-### Combining two catalogs
-Say which catalog each upload is from, and call it `clean` if it lists no product twice. On a new
-service:
+**3. Upload the records.** Say which catalog each upload is from, if you know. The service pairs the
+records in the background, and has finished when `records_waiting` is 0.
 
-    api /catalogs --json '{"name":"north","clean":true}'
-    api /catalogs --json '{"name":"south","clean":true}'
-    api /records --json '{"catalog":"north","records":[{"id":"n1","text":"Acme kettle red"},
-      {"id":"n2","text":"Acme kettle blue"}]}'
-    api /records --json '{"catalog":"south","records":[{"id":"s1","text":"Red kettle (Acme)"},
-      {"id":"s2","text":"Blue kettle, Acme, 2L"}]}'
-    sleep 1
-    api /progress        # 6 pairs, of which 4 are open
-    api /next -X POST    # n1 and s1
-    api /answers --json '{"a":"n1","b":"s1","verdict":"same"}'
-    api '/verdict?a=n2&b=s1'    # different, since s1 is n1, and north has both n1 and n2
-    api /next -X POST    # n2 and s2
-    api /answers --json '{"a":"n2","b":"s2","verdict":"same"}'
-    api /next -X POST    # nothing
-    api /groups          # {"groups":[["n1","s1"],["n2","s2"]],"in_dispute":[]}
+    api $root /catalogs --json '{"name":"north","clean":true}'
+    api $root /catalogs --json '{"name":"south","clean":true}'
+    api $root /records --json '{"catalog":"north","records":[
+      {"id":"n1","text":"Acme kettle red"},{"id":"n2","text":"Acme kettle blue"}]}'
+    api $root /records --json '{"catalog":"south","records":[
+      {"id":"s1","text":"Red kettle (Acme)"},{"id":"s2","text":"Blue kettle, Acme, 2L"}]}'
+    until api $root /progress | grep '"records_waiting":0'; do sleep 1; done
 
-If north turns out to have duplicates after all:
+The four records make six pairs. Only four of those are open, since both catalogs are clean.
 
-    api /catalogs/north -X PATCH --json '{"clean":false}'
+**4. Answer the questions.** The most similar pair comes first. Here two answers settle all four.
 
-### Moving records
-Records that were uploaded with no catalog, or the wrong one, can be moved. They keep their
-answers, and are searched for again. On a new service:
+    api $ann /next -X POST          # This hands out n1 and s1.
+    api $ann /answers --json '{"a":"n1","b":"s1","verdict":"same"}'
+    api $ann '/verdict?a=n2&b=s1'   # They differ, since s1 is n1, and north has both n1 and n2.
+    api $ann /next -X POST          # This hands out n2 and s2.
+    api $ann /answers --json '{"a":"n2","b":"s2","verdict":"same"}'
+    api $ann /next -X POST          # The reply is empty, since no pair is left.
 
-    api /catalogs --json '{"name":"north","clean":true}'
-    api /records --json '{"records":[{"id":"n1","text":"Acme kettle red"},
-      {"id":"n2","text":"Acme kettle blue"},{"id":"s1","text":"Red kettle (Acme)"}]}'
-    sleep 1
-    api /progress    # 3 pairs, all open
-    api /catalogs/north/records --json '{"ids":["n1","n2"]}'    # {"moved":2,"unchanged":0}
-    sleep 1
-    api /progress    # 3 pairs, of which 2 are open, since north has both n1 and n2
+**5. Decide the disputes.** The next answer contradicts Ann's first, so it's disputed and counts for
+nothing. A senior reviewer or an administrator then accepts or rejects it.
 
-A move is refused if a clean catalog would have two records of one group:
+    id=$(api $ann /answers --json '{"a":"n2","b":"s1","verdict":"same"}' | field id)
+    api $root /disputes             # This shows the answer, and what's against it.
+    api $root /disputes/$id/reject -X POST
 
-    api /answers --json '{"a":"n1","b":"s1","verdict":"same"}'
-    api /catalogs/north/records --json '{"ids":["s1"]}'    # 409 not_clean, with n1 and s1
+**6. Export the groups.**
 
-Then withdraw an answer that joins the two, move one of them elsewhere, or turn `clean` off.
+    api $root /groups               # {"groups":[["n1","s1"],["n2","s2"]],"in_dispute":[]}
+
+### Correcting a catalog
+You can move records that were uploaded with no catalog, or with the wrong one. They keep their
+answers, and are searched for again.
+
+    api $root /records --json '{"records":[{"id":"n3","text":"Acme kettle green"}]}'
+    api $root /catalogs/north/records --json '{"ids":["n3"]}'   # {"moved":1,"unchanged":0}
+
+A move is refused if a clean catalog would have two records of one group. You can then withdraw an
+answer that joins the two, move one of them elsewhere, or say that the catalog isn't clean.
+
+    api $root /catalogs/north/records --json '{"ids":["s1"]}'   # This gets 409 not_clean.
+    api $root /catalogs/north -X PATCH --json '{"clean":false}'
+
+## Looking after the service
+### Backing up and restoring
+Stop the service, wait until it has ended, and copy its whole data folder. These commands go on from
+the example above.
+
+    backup=~/review-backup-$(date +%F-%H%M%S)
+    kill $server; wait $server
+    cp -a data "$backup" && echo 'The backup is complete.'
+    start
+
+Don't copy the folder while the service runs, and don't keep a copy that didn't finish. The service
+takes a cut-short copy for a crash, so it starts without its last answers and doesn't tell you.
+
+To restore a backup, stop the service and put a copy of the backup in place of the data folder. That
+takes everything back to the time of the backup, including members and their passwords.
+
+    kill $server; wait $server
+    mv data "$backup-replaced"
+    cp -a "$backup" data
+    start
+    api $root /groups
+
+When you've finished with the example, stop the service.
+
+    kill $server
+
+### Upgrading
+Take a backup before you start a new release. It opens any earlier release's data, but it may work
+out the records' words again, and the earlier release then can't open the data.
+
+### Checking that it's up
+`GET /healthz` needs no token, and gets 200 while the service is running. It doesn't tell you
+whether memory is full.
+
+### When memory is full
+The service keeps all of its data in memory, and an upload can be accepted that there's no room to
+pair. When memory is full, pairing stops and reviewers get 507. Records can't be removed, so restart
+the service with more memory, as in `STET_MEMORY=4G`. Pairing then goes on where it stopped.
 
 ### Getting back in
 If no administrator can log in, restart the service with an `ADMIN_NAME` that has never been
 used, and an `ADMIN_PASSWORD`. That adds an administrator, who can set the others' passwords, or
 enable or disable them. Restarting with a name that's been used changes nothing.
 
-### Upgrading
-The first start on an earlier release's data may work out its records' words again, and that release
-can't open the data afterwards. So stop the service and copy its data folder first. That start took
-30 s for 10,000 identical records of 500 words.
-
 ## Routes
 The roles are `reviewer`, `senior` and `admin`, and each may do all that the ones before it may.
 
 | Route | Who | What it does |
 |-|-|-|
-| `POST /login` | anyone | Takes `name` and `password`, and returns a bearer `token` |
-| `POST /logout`, `POST /password` | reviewer | Ends the session, or replaces `old_password` with `password` |
-| `POST /members`, `GET /members` | admin | Adds a member from `name`, `password` and `role`, or lists them |
-| `PATCH /members/:id` | admin | Sets `role` or `disabled` of any other member. One's own id gets 403. Disabling a member frees the pair that they hold |
-| `POST /members/:id/password` | admin | Sets another member's `password` and ends their sessions. A disabled member stays disabled |
-| `POST /catalogs` | admin | Adds a catalog from `name` (1 to 40 of a-z, 0-9 and "-") and `clean`. A used name gets 409 `name_taken` |
-| `GET /catalogs` | reviewer | Lists the `catalogs` by `name`, with `clean` and a count of `records` |
-| `PATCH /catalogs/:name` | admin | Sets `clean`. Turning it on gets 409 `not_clean` if a group holds two of its records, such as `a` and `b` |
-| `POST /catalogs/:name/records` | admin | Moves all or none of up to 10,000 records, by their `ids`, into the catalog. It counts them as `moved`, or as `unchanged` if they're there already or repeated. An unknown catalog gets 404 `no_catalog`, and an unknown id 404 `no_record`. If the catalog is clean and a group would hold two of its records, such as `a` and `b`, that's 409 `not_clean` |
-| `POST /records` | admin | Adds all or none of up to 10,000 `records` (16 MiB), each with an `id` of up to 100 bytes and a `text` of up to 1,000. They're from the optional `catalog`, and an unknown one gets 404 `no_catalog`. Repeating a record is harmless, but its id with another text or catalog gets 409 `id_taken` |
-| `GET /progress` | reviewer | Counts `records`, `records_waiting` to be paired, searched for after a move or checked again, `pairs`, `pairs_open` and `disputes` |
-| `POST /next` | reviewer | Hands out the most similar open pair, which is then kept from the others for 15 minutes. It's 204 if there's none for you now |
-| `POST /answers` | reviewer | Takes `a`, `b` and a `verdict` of `same`, `different` or `unsure`, about any two records. The reply's `status` is `accepted`, or `disputed` if it contradicts accepted answers or a clean catalog |
-| `GET /answers` | reviewer | Lists your answers, or those of `?reviewer=ID`, newest first |
-| `DELETE /answers/:id` | its author, or a senior | Withdraws the answer. Pairs that it had settled are asked again |
-| `GET /verdict?a=…&b=…` | reviewer | Gives the `verdict` that follows, or null, and the chain of answers as `because` |
-| `GET /groups` | reviewer | Exports the ids of every group of two or more records as `groups`. Those that hold a record of a disputed answer are also `in_dispute` |
-| `GET /disputes` | senior | Lists each disputed `answer`, a shortest chain of accepted answers `against` it, and their `records` |
-| `POST /disputes/:id/reject` | senior | Rejects the disputed answer |
-| `POST /disputes/:id/accept` | senior | Accepts it, and withdraws the up to 100 accepted answers in the optional list `withdraw`, all or nothing. An unknown id gets 404, and one that isn't accepted 409 `not_accepted`. If a chain would still be against it, that's 409 `contradicted`, with a shortest one as `against` |
-| `GET /unsure` | senior | Lists the `pairs`, likely or not, that have an accepted "unsure" and aren't settled, by their ids. Each has `a`, `b` and those `answers`, oldest first. Settle one by an ordinary answer |
+| `GET /healthz` | anyone | It gets 200 while the service is running. |
+| `POST /login` | anyone | It takes `name` and `password`, and returns a bearer `token`. |
+| `POST /logout` | reviewer | It ends the session. |
+| `POST /password` | reviewer | It replaces your `old_password` with `password`. |
+| `POST /members` | admin | It adds a member from `name`, `password` and `role`. |
+| `GET /members` | admin | It lists the members. |
+| `PATCH /members/:id` | admin | It sets `role` or `disabled` of any other member. Your own id gets 403. Disabling a member frees the pair that they hold. |
+| `POST /members/:id/password` | admin | It sets another member's `password` and ends their sessions. A disabled member stays disabled. |
+| `POST /catalogs` | admin | It adds a catalog from `name` (1 to 40 of a-z, 0-9 and "-") and `clean`. A used name gets 409 `name_taken`. |
+| `GET /catalogs` | reviewer | It lists the `catalogs` by `name`, with `clean` and a count of `records`. |
+| `PATCH /catalogs/:name` | admin | It sets `clean`. Turning that on gets 409 `not_clean` if a group holds two of the catalog's records, which it names as `a` and `b`. |
+| `POST /catalogs/:name/records` | admin | It moves all or none of up to 10,000 records, by their `ids`, into the catalog. It counts them as `moved`, or as `unchanged` if they're there already or repeated. An unknown catalog gets 404 `no_catalog`, and an unknown id 404 `no_record`. If the catalog is clean and a group would hold two of its records, that's 409 `not_clean`, with those as `a` and `b`. |
+| `POST /records` | admin | It adds all or none of up to 10,000 `records` (16 MiB), each with an `id` of up to 100 bytes and a `text` of up to 1,000. They're from the optional `catalog`, and an unknown one gets 404 `no_catalog`. Repeating a record is harmless, but its id with another text or catalog gets 409 `id_taken`. |
+| `GET /progress` | reviewer | It counts `records`, `pairs`, `pairs_open` and `disputes`. `records_waiting` counts the records that are still to be paired, searched for after a move or checked again. |
+| `POST /next` | reviewer | It hands out the most similar open pair, which is then kept from the others for 15 minutes. It gets 204 if there's none for you now. |
+| `POST /answers` | reviewer | It takes `a`, `b` and a `verdict` of `same`, `different` or `unsure`, about any two records. The reply's `status` is `accepted`, or `disputed` if it contradicts accepted answers or a clean catalog. |
+| `GET /answers` | reviewer | It lists your answers, or those of `?reviewer=ID`, newest first. |
+| `DELETE /answers/:id` | its author, or a senior | It withdraws the answer. Pairs that it had settled are asked again. |
+| `GET /verdict?a=…&b=…` | reviewer | It gives the `verdict` that follows, or null, and the chain of answers as `because`. |
+| `GET /groups` | reviewer | It exports the ids of every group of two or more records as `groups`. Those that hold a record of a disputed answer are also `in_dispute`. |
+| `GET /disputes` | senior | It lists each disputed `answer`, a shortest chain of accepted answers `against` it, and their `records`. |
+| `POST /disputes/:id/reject` | senior | It rejects the disputed answer. |
+| `POST /disputes/:id/accept` | senior | It accepts the disputed answer, and withdraws up to 100 accepted ones in the optional list `withdraw`. This *overruling* is all or nothing. An unknown id gets 404, and one that isn't accepted 409 `not_accepted`. If a chain would still be against the answer, that's 409 `contradicted`, with a shortest one as `against`. |
+| `GET /unsure` | senior | It lists the `pairs`, likely or not, that have an accepted "unsure" and aren't settled, by their ids. Each has `a`, `b` and those `answers`, oldest first. You settle one by an ordinary answer. |
 
 A list of answers, disputes or unsure pairs takes `limit`, and has a `next` to pass as `from` if
-there's more. An error looks like `{"error":"already_answered","message":"…"}`. A write is safe to
-retry with the same `Idempotency-Key` header.
+there's more. A record is shown with its `catalog`, if it has one. An error looks like
+`{"error":"already_answered","message":"…"}`. A write is safe to retry with the same
+`Idempotency-Key` header.
 
-A record is shown with its `catalog`, if it has one.
+## How it decides what to ask
+### Likely pairs
+Two records' similarity is the share of all their words that both have, ignoring case, accents and
+punctuation. A whole run of words joined by single hyphens or apostrophes (`-`, `'` or `’`), with no
+spaces, also counts as one more word, without those signs. So "A-B-1" has the words a, b, 1 and ab1,
+and "WH-1000XM4 Sony" is paired with "Sony WH1000XM4".
 
-## Clean catalogs
+Records with exactly the same words are one *wording*. Each new record is paired with its 10 most
+similar earlier records that reach 30%, and with the lowest id of each of its 10 most similar
+earlier wordings that do. So copies of one product can't hide another. Ties go to the lower id.
+
+That's done twice: among the records of its own catalog, and among all the others. So other sizes
+and colors from its own catalog can't crowd out its match. Here the records with no catalog count as
+one catalog, and being clean makes no difference. If fewer than 50 earlier records, counting all
+catalogs, have exactly a record's words, it's also paired with all of those.
+
+An earlier record is one that has been paired already, even if it's from the same upload. An
+upload's records are paired in no promised order, so the pairs can differ a little between runs. The
+same 10,000 records gave 96,905 pairs on one run, and 96,951 on another.
+
+A move keeps the likely pairs, and each record that changes catalog is then searched for again. It's
+paired as an upload to its new catalog would be, with every other record that has been paired
+counting as earlier, each in the catalog that it has now. So matches that were crowded out come
+back.
+
+The search can miss a duplicate, and it doesn't tell you when it has:
+- A space can hide a match, as in "WH 1000XM4" and "WH1000XM4". Text without spaces, such as
+  Chinese, is one word, so such records are seldom paired unless they're equal.
+- If more than 50 identical records are several products, some of their duplicates may never be
+  asked about.
+- A search starts with the record's own wording, goes on from its rarest word, and gives up after
+  reading 200,000 words. That's 20,000 wordings of ten words, or 2,000 of a hundred. So a match can
+  be missed if that many other wordings have the record's rarer words.
+
+### Clean catalogs
 Two records of one clean catalog are different without any answer, and so are their groups. A "same"
 that would join them is disputed.
 
@@ -122,83 +203,51 @@ A chain may rest on a clean catalog in place of a "different". Then `because` or
 the "same" answers that lead to two of its records, and may be empty. Beside it is `clean_catalog`,
 as in `{"name":"north","a":"n1","b":"n2"}`. The shortest chain is the one with the fewest answers.
 
-## When the queue catches up
+### When the queue catches up
+A pair is *settled* if the accepted answers and clean catalogs make it the same or different. The
+*queue* has the likely pairs that are still to be asked about.
+
 When `clean` changes or records move, verdicts, groups, disputes and the unsure list follow at once.
 The queue and `pairs_open` catch up in the background, while `records_waiting` is above 0. It's the
 same after an answer, withdrawal or ruling that settles or reopens more than 10,000 pairs. No
 settled pair is handed out meanwhile, but `POST /next` may give 204 though some are open, so ask
 again afterwards.
 
-For a catalog of 50,000 records with half a million pairs, catching up took 9 s. It goes through
-every likely pair of the service, and 1.5 million took 30 s. Turning `clean` on, or moving records
-into a clean catalog, also looks through every group, and 50,000 of those took 0.7 s.
+## Size and speed
+**A group can have up to about 12 million likely pairs.** An answer, withdrawal or ruling that
+changes few of its group's pairs has to read them all, which takes up to 2 s for each million. A
+request may use 30 s, so in a larger group it can run out of time.
 
-An answer that settles a million pairs took 0.05 s, and the queue then took 20 s. One that changes
-few of its group's pairs reads them all, which took up to 2 s for each million. A request may use
-30 s, so that works for a group with up to about 12 million pairs. slow/many_pairs.stet tries a
-million, and takes five minutes:
+These times were measured on a four-core machine. Long texts pair slowly, and so do many catalogs
+that have the same products.
 
-    PROGRAM=$PWD/tmp/main PORT=8081 URL=http://127.0.0.1:8081 \
-      stet run slow/many_pairs.stet -- $(mktemp -d)
+| Work | Time |
+|-|-|
+| Pairing 100,000 records of ten words, which then take 80 MB | 5 minutes |
+| Pairing two catalogs of 5,000 records, with 960 bytes each | 4 minutes |
+| Pairing 20,000 short records as two catalogs | 40 s |
+| Pairing them as a hundred catalogs of the same 200 products | 140 s |
+| Searching again after a move of 10,000 records of 20 words | 50 s |
+| The same with 500 words each | 2 minutes |
+| Catching up, which goes through all of the service's pairs | 20 s for each million |
+| An ordinary answer | 1 ms |
+| An answer in a group of 20,000 records | up to 0.4 s |
+| An overruling in or beside such a group | up to 10 s |
+| A first start that works out the words of 10,000 records again, with 500 each | 30 s |
 
-## Likely pairs
-Two records' similarity is the share of all their words that both have, ignoring case, accents and
-punctuation. A whole run of words joined by single hyphens or apostrophes (`-`, `'` or `’`), with no
-spaces, also counts as one more word, without those signs. So "A-B-1" has the words a, b, 1 and ab1,
-and "WH-1000XM4 Sony" is paired with "Sony WH1000XM4". A space can still hide a match, as in
-"WH 1000XM4".
+## What's proved, and what's only tested
+### Proved
+These hold for any number of records and answers.
 
-Records with exactly the same words are one *wording*. After an upload, each new record is paired in
-the background with its 10 most similar earlier records that reach 30%, and with the lowest id of
-each of its 10 most similar earlier wordings that do. So copies of one product can't hide another.
-Ties go to the lower id.
-
-That's done twice: among the records of its own catalog, and among all the others. So other sizes
-and colors from its own catalog can't crowd out its match. Here the records with no catalog count as
-one catalog, and being clean makes no difference.
-
-If fewer than 50 earlier records, counting all catalogs, have exactly a record's words, it's also
-paired with all of those. Past that limit it only gets the pairs above, so if more than 50 identical
-records are several products, some of their duplicates may never be asked about.
-
-A move keeps the likely pairs. Each record that changes catalog is then searched for again, while
-`records_waiting` is above 0. It's paired as an upload to its new catalog would be, with every other
-record that has been paired counting as earlier, each in the catalog that it has now. So matches
-that were crowded out come back. A move of 10,000 records of 20 words replied in 0.2 s, and the
-search took 50 s more. With 500 words each, it was 2 s and two minutes. A moved record that gets a
-new pair takes 0.1 s more if it's in a group of 20,000.
-
-Each search starts with the record's own wording, goes on from its rarest word, and skips wordings
-that can't be among the ten. It has two limits:
-- It gives up, and tells nobody, after reading 200,000 words, which is 20,000 wordings of ten. So a
-  match can be missed if that many other wordings have the record's rarer words.
-- Text without spaces, such as Chinese, is one word. Such records are seldom paired unless they're
-  equal.
-
-On a four-core machine, 100,000 records of ten words were paired in five minutes and took 80 MB, and
-an answer then took a millisecond. An answer's time grows with its group and that group's pairs, and
-was up to 0.4 s in a group of 20,000 identical records. A page of disputes takes 0.1 s for each one
-in such a group. An overruling that cut it into 101 took 1.5 s. One that split 99 other groups, each
-answered as different from it, took almost 10 s.
-A clean catalog's record that's paired with such a group takes 0.1 s more to pair.
-
-Pairing is slower with many catalogs, since a wording is read once for each that has it. 20,000
-records took 40 s as two catalogs, and 140 s as a hundred that all had the same 200 products.
-
-## What's proved
-These hold for any number of records and answers. A pair is *settled* if the accepted answers and
-clean catalogs make it the same or different. The *queue* has the likely pairs that are still to be
-asked about.
-
-**No route or job can**
-- put two records with an accepted "different" in one group.
-- put two records of one clean catalog in one group, or make a catalog clean that has two in one.
-- leave an unsettled likely pair out of the queue, or a settled one in it. The one exception is
+**Of every route and job:**
+- No group gets two records with an accepted "different".
+- No group gets two records of one clean catalog, and no catalog becomes clean that has two in one.
+- No unsettled likely pair is left out of the queue, and no settled one in it. The one exception is
   while the queue catches up, and then `records_waiting` isn't 0.
-- remove a catalog, a record or a likely pair, change a record's text or a pair's similarity, or
-  take a record back to having no catalog.
-- remove or rewrite an answer, give one in another's name, or bring back one that was withdrawn or
-  rejected. Nor can one withdraw an answer for anyone but its author or a senior.
+- No catalog, record or likely pair is removed. A record's text and a pair's similarity never
+  change, and a record never goes back to having no catalog.
+- No answer is removed, rewritten, given in another's name, or brought back once it's withdrawn or
+  rejected. Only its author or a senior withdraws one.
 
 **Of the functions that the routes call:**
 - *Inference.* Two records are the same exactly when a chain of accepted "same" answers links them,
@@ -235,7 +284,7 @@ asked about.
 - *What's against a dispute.* Its `against` and `clean_catalog` show such a chain, with the answers
   as they're stored. Both are empty exactly when nothing contradicts the disputed answer.
 
-**Where the proofs stop**
+### Where the proofs stop
 - Nothing is proved about which pairs the search finds. A "likely pair" is one that it found and
   stored, so an empty queue doesn't mean that every duplicate has been asked about.
 - The proofs assume that the store's tables and indexes work as documented. That a crash loses no
@@ -247,32 +296,43 @@ asked about.
 - That the groups are free of contradictions, and that the queue is right, are proved of an empty
   store and then of each change. Nothing checks data that was edited outside the service.
 
-## What's checked at run time
+### Checked at run time
 A change is refused if anyone but an administrator adds or moves a record or adds or changes a
 catalog, or anyone below a senior decides a dispute, or if it leaves the administrator who makes it
 disabled or demoted. The proved rules against removing or rewriting catalogs, records, pairs and
 answers are checked at every change too.
 
-## What's only tested
-- That the free pair which is offered is the most similar one, the order of ties and of the groups,
-  and that an answer ends only its reviewer's hold on that pair. These are compared with a plain
-  model of six records.
-- That disabling a member ends their hold.
-- Finding, scoring and storing likely pairs, and that every uploaded record gets its turn. The
-  search is compared with a plain one on 2,000 records, on many copies, on five catalogs, and after
-  moves. A moved record's new pairs are compared with an upload's.
-- That `records_waiting` counts each moved record until its search, even after a crash.
-- That the queue does catch up, even after a crash, and on 50,000 records.
-- That an answer, withdrawal or ruling goes through however many pairs it settles or reopens. The
-  most that's tested is a million.
-- A move's counts, and which refusal it gets if several apply.
-- That replies are as they were for those who use no catalog, by the tests from before catalogs.
-- Which words a text has, and giving an earlier release's records today's words.
-- The order and later pages of the unsure pairs, and the answers that are shown with each.
-- Which refusal an overruling gets, and that its `against` is looked for among the answers that
-  would remain.
-- That the export needs no memory for answers that make no group.
-- Who may call each route, and the lists' pages, including that every dispute is listed with its
-  records.
-- That an enabled administrator is left when several remove each other at the same time.
-- Reviewers and seniors who act at the same time, and that confirmed answers survive disk faults.
+### Only tested
+- The free pair that's offered is the most similar one, ties and groups come in order, and an answer
+  ends only its reviewer's hold on that pair. These are compared with a plain model of six records.
+- Disabling a member ends their hold, and a start ends one that an earlier release left them.
+- A text has the right words, and an earlier release's records get today's.
+- The likely pairs are found, scored and stored, and every uploaded record gets its turn. The search
+  is compared with a plain one on 2,000 records, on many copies, on five catalogs, and after moves.
+  A moved record's new pairs are compared with an upload's.
+- `records_waiting` counts each moved record until its search, even after a crash.
+- The queue does catch up, even after a crash, and on 50,000 records.
+- An answer, withdrawal or ruling goes through however many pairs it settles or reopens. The most
+  that's tested is a million.
+- A move's counts are right, and a move or an overruling gets the right refusal if several apply.
+  An overruling's `against` is looked for among the answers that would remain.
+- The unsure pairs come in order, on later pages too, and each is shown with its answers.
+- The export needs no memory for answers that make no group.
+- Each route refuses the roles below its own. The lists' pages are right, and every dispute is
+  listed with its records.
+- An enabled administrator is left when several remove each other at the same time.
+- Reviewers and seniors can act at the same time, and confirmed answers survive disk faults.
+
+Backing up, restoring and running out of memory were only tried by hand.
+
+## Working on it
+AGENTS.md says where things are, and NOTES.md has the rules that this page doesn't give. Run these
+before you commit:
+
+    stet prove --thorough
+    stet test --thorough --scripts
+
+The test of a million pairs takes five minutes, so it's run separately, after `stet build`:
+
+    PROGRAM=$PWD/tmp/main PORT=8081 URL=http://127.0.0.1:8081 \
+      stet run slow/many_pairs.stet -- $(mktemp -d)
