@@ -166,6 +166,7 @@ pub fn Inventory.move_all(edit self, ids: [Text], name: Str, now: Moment) -> Int
   count
 }
 
+// Call this if the job's step for this record ends before its search.
 pub fn Inventory.keep_turn(edit self, id: Str) {
   _ = @records.update(id, record => record.keep_turn())
 }

@@ -13,8 +13,8 @@ pub type RecordText = Text
     "must have 1 to 1000 bytes, and not be blank"
 
 // Of one source's filed records with one wording, the lowest id stands for them all, and the others
-// are copies. `waiting_since` and `filed_under` are how the `stage` is saved, so only this file's
-// methods set them.
+// are copies. `waiting_since` and `filed_under` are how the `stage` is saved, so only this module
+// sets them.
 pub data Record {
   text: RecordText,
   words: List<Text>,
@@ -68,7 +68,6 @@ pub fn Record.as_paired(self) -> Record {
   Record { ..self, waiting_since: none, filed_under: none }
 }
 
-// Call this if the job's step for this record ends before its search.
 pub fn Record.keep_turn(edit self) { @waiting_since = @waiting_since.map(due.keeping_turn) }
 
 pub fn Record.wording(self) -> Text { @words.join(" ") }

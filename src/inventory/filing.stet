@@ -1,9 +1,9 @@
 // Filing puts a record in the indexes where a search finds it.
 part of inventory
 
-// A new record can't be found by its words, so a search only finds earlier ones.
-// The key of `word` is a word, the record's source, and how many words it has. It leaves out
-// copies, so they cost a search nothing. The key of `wording` has the source too.
+// A new record can't be found by its words, so a search only finds earlier ones. The key of `word`
+// is a word, the record's source, and how many words it has. It leaves out copies, so they cost a
+// search nothing. The key of `wording` has the source too.
 pub data RecordIndexes {
   waiting: store.Due,
   catalog: store.Index<Text>,
