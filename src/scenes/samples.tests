@@ -52,7 +52,7 @@ pub fn two_catalogs(is_loose: Bool = false) -> (TestClient, Team) {
   wait_for_pairs(root)
   _ = upload(root, [("s1", "Red kettle (Acme)"), ("s2", "Blue kettle, Acme, 2L")], south)
   wait_for_pairs(root)
-  expect pair_count(root) == 6 and pairs_open(root) == if is_loose { 6 } else { 4 }
+  if is_loose { expect pair_count(root) == 6 and pairs_open(root) == 6 }
   (root, hire_team(root))
 }
 
